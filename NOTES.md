@@ -1,0 +1,15 @@
+# Notes
+
+## Open questions about the spec
+- **Does including a tag also include what's beneath it?** SPEC.md says so only of excluding. Here it does, so that including and excluding a tag always divide the results between them.
+- **Is "choosing" a suggestion including it or excluding it?** Here it's either, and a suggestion has both counts. So a tag that's on every result isn't suggested, nor is one that's on none: one choice would change nothing, and the other would leave nothing.
+- **Which tags are "useful"?** Here, those that divide the results most evenly.
+- **Should a query that names an unknown tag be refused?** Here it isn't, since a reader's block list may name tags that nobody has used yet. The price is that a misspelled exclusion hides nothing, unless the caller looks the name up first.
+
+## Rules that must always hold
+1. When I exclude a tag, I never see a story that has it, one of its synonyms or anything beneath it.
+2. I see every story that has all the tags I included and none that I excluded, once each, and no others.
+3. The count beside a suggested tag is exactly what choosing it leaves.
+4. A tag that would change nothing is never suggested.
+5. Renumbering never alters a result: not the stories, their order, the counts or the suggestions.
+6. A tag's list reads back exactly as it was stored.

@@ -1,0 +1,3 @@
+// Filters a fiction archive's stories by their tags.
+
+pub module
