@@ -1,0 +1,109 @@
+// Binary interpolative coding of one block of rising numbers.
+//
+// The caller keeps a block's first number, last number and size, and the code holds the numbers
+// between. Each is written once a number on either side of it is known, as its offset in the range
+// that those two leave for it. The ranges narrow as the code goes on, and a number that has only
+// one place to be, as in a run of consecutive numbers, takes no bits.
+//
+// The order is position 64, then 32 and 96, then 16, 48, 80 and 112, and so on, leaving out those
+// past the block's end. Going level by level needs no stack, and lets the processor work out one
+// number's range while it's still reading the number before.
+//
+// An offset is in truncated binary. Bits are packed lowest first, and padded to a whole byte.
+
+pub const max_block_size = 128
+
+// The decoder loads eight bytes at a time, so this many bytes have to follow a block's code.
+pub const padding = 8
+
+pub type Buffer = [u32; max_block_size]
+
+pub fn empty_buffer() -> Buffer { [u32(0); max_block_size] }
+
+// Appends the code for all but the first and last of the numbers, which have to rise strictly.
+pub fn encode(numbers: [u32], edit code: List<u8>) {
+  require 1 <= numbers.size <= max_block_size
+
+  var pending = u64(0), pending_bits = 0
+  each_split(numbers.size, (left, middle, right) => {
+    lowest = numbers[left] + u32(middle - left)
+    highest = numbers[right] - u32(right - middle)
+    word = to_codeword(numbers[middle] - lowest, highest - lowest)
+    pending |= word.bits << pending_bits
+    pending_bits += word.width
+    while pending_bits >= 8 {
+      code.push(u8.wrap(pending))
+      pending >>= 8
+      pending_bits -= 8
+    }
+  })
+
+  if pending_bits > 0 { code.push(u8(pending)) }
+}
+
+// Fills `numbers[..size]` with the block whose code is at the start of `code`.
+pub fn decode(code: [u8], first: u32, last: u32, size: Size, edit numbers: Buffer) {
+  require 1 <= size <= max_block_size
+
+  numbers[0] = first
+  numbers[size - 1] = last
+  var position = 0
+  each_split(size, (left, middle, right) => {
+    lowest = numbers[left] + u32(middle - left)
+    highest = numbers[right] - u32(right - middle)
+    window = code.load_le64(position >> 3) >> (position & 7)
+    (offset, width) = from_codeword(window, highest - lowest)
+    numbers[middle] = lowest + offset
+    position += width
+  })
+}
+
+// Visits each inner position of a block, with the nearest positions on its left and right whose
+// numbers are known by then.
+inline fn each_split(size: Size, visit: fn(Int, Int, Int)) {
+  require 1 <= size <= max_block_size
+
+  last = size - 1
+  var stride = (1 << u64(last).bit_width()) / 2
+  while stride > 0 {
+    var middle = stride
+    while middle < last {
+      visit(middle - stride, middle, min(middle + stride, last))
+      middle += 2 * stride
+    }
+
+    stride /= 2
+  }
+}
+
+data Codeword { bits: u64, width: Int }
+
+// Truncated binary, for an offset from 0 to `largest`. With `span` the greatest power of two that's
+// at most the number of choices, the offsets whose low bits are ambiguous are followed by one more
+// bit, which says whether to add `span`.
+fn to_codeword(offset: u32, largest: u32) -> Codeword {
+  require offset <= largest
+
+  short_width = (u64(largest) + 1).bit_width() - 1
+  span = u64(1) << short_width
+  is_long = (u64(offset) & (span - 1)) + span <= largest
+  Codeword { bits: offset, width: short_width + Int(is_long) }
+}
+
+// Returns the offset whose codeword is in the window's lowest bits, and that codeword's width.
+inline fn from_codeword(window: u64, largest: u32) -> (u32, Int) {
+  short_width = (u64(largest) + 1).bit_width() - 1
+  span = u64(1) << short_width
+  low = window & (span - 1)
+  is_long = low + span <= largest
+  (u32(low | (window & (u64(is_long) << short_width))), short_width + Int(is_long))
+}
+
+// A codeword reads back as the same offset and width, whatever bits follow it.
+pub proof fn codeword_reads_back(offset: u32, largest: u32, following: u64) {
+  require offset <= largest
+
+  spec word = to_codeword(offset, largest)
+  claim from_codeword(word.bits | (following <<% word.width), largest)
+    == (offset, word.width) by bits
+}
