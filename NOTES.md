@@ -13,3 +13,9 @@
 4. A tag that would change nothing is never suggested.
 5. Renumbering never alters a result: not the stories, their order, the counts or the suggestions.
 6. A tag's list reads back exactly as it was stored.
+
+## Other rules
+- Names that differ only in case, in spaces at either end or in how an accent was typed are one tag. Accents themselves count.
+- A blank name is no tag. Stories, synonyms and the hierarchy are read as if it weren't there.
+- Groups of synonyms that share a name are merged.
+- A tag is shown by the first name that it was given: in the synonyms, or else the hierarchy, or else the stories.
