@@ -19,3 +19,7 @@
 - A blank name is no tag. Stories, synonyms and the hierarchy are read as if it weren't there.
 - Groups of synonyms that share a name are merged.
 - A tag is shown by the first name that it was given: in the synonyms, or else the hierarchy, or else the stories.
+- A tag may be beneath several others. Tags that form a loop are all beneath each other, so they match the same stories.
+- If a story matches both an included and an excluded tag, it's left out.
+- Results come in the order that the stories were given.
+- Two stories with the same id are refused.

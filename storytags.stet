@@ -1,3 +1,125 @@
 // Filters a fiction archive's stories by their tags.
+//
+// `Archive.build` does the slow work once, and the archive never changes after that. Inside it,
+// stories have numbers of its own choosing. Callers only ever see their own ids, in their own
+// order.
 
 pub module
+
+import ./src/hierarchy { Hierarchy }
+import ./src/rows { Rows }
+import ./src/story_set { StorySet }
+import ./src/tag_lists { TagLists }
+import ./src/vocabulary { Vocabulary }
+
+pub data Story { id: Int, tags: List<Text> }
+
+// Puts `tag` directly beneath `broader`.
+pub data Link { tag: Text, broader: Text }
+
+// Each group of synonyms holds names for one tag, which is shown by the first of them.
+pub data TagRules { synonyms: List<List<Text>> = [], hierarchy: List<Link> = [] }
+
+// A story matches if it has every included tag and no excluded one. It has a tag if it's tagged
+// with that, a synonym or anything beneath either. No story has a tag that the archive doesn't
+// know.
+pub data Query { include: List<Text> = [], exclude: List<Text> = [] }
+
+// If two stories shared an id, one could put that id in the results while the other was excluded.
+pub data DuplicateId { id: Int }
+
+DuplicateId is Shown {
+  fn text(self) -> Text { "two stories have the id {@id}" }
+}
+
+pub type Archive { ids: List<Int>, vocabulary: Vocabulary, lists: TagLists }
+
+pub fn Archive.build(stories: [Story], rules: TagRules = TagRules {}) -> Archive fails DuplicateId {
+  require stories.size <= u32.max_value()
+
+  var seen = Set<Int>()
+  for story in stories {
+    if not seen.add(story.id) { fail DuplicateId { id: story.id } }
+  }
+
+  (vocabulary, tags) = resolve_tags(stories, rules)
+  stories_by_tag = tags.transposed(vocabulary.size())
+  var lists = TagLists.new()
+  for tag in 0..vocabulary.size() { lists.add(stories_by_tag.row(tag)) }
+
+  Archive { ids: stories.map(story => story.id), vocabulary, lists }
+}
+
+// Numbers the tags, and returns a row for each story with all the tags that it has.
+fn resolve_tags(stories: [Story], rules: TagRules) -> (Vocabulary, Rows) {
+  var vocabulary = Vocabulary.new(rules.synonyms), hierarchy = Hierarchy.new()
+  for link in rules.hierarchy {
+    if (vocabulary.add(link.tag), vocabulary.add(link.broader)) is (some(tag), some(broader)) {
+      hierarchy.link(tag, broader)
+    }
+  }
+
+  // Most spellings come up many times, and folding one costs far more than looking it up.
+  var tag_by_spelling = Map<Text, u32?>(), written = Rows.new()
+  for story in stories {
+    for name in story.tags {
+      tag = tag_by_spelling.get_or_insert_by(name, () => vocabulary.add(name)) else continue
+      written.push(tag)
+    }
+
+    written.end_row()
+  }
+
+  tags = hierarchy.widen(written, vocabulary.size())
+  (vocabulary, tags)
+}
+
+// Returns the name that a tag is shown by, or none if no story or rule mentions it. Use it to warn
+// a reader about a misspelled tag, since excluding one of those hides nothing.
+pub fn Archive.tag_name(self, name: Str) -> Str? {
+  from self
+
+  @vocabulary.name_of(try @vocabulary.find(name))
+}
+
+// The stories that match a query.
+pub type Results { archive: read Archive, stories: StorySet, pub readonly count: Size }
+
+pub fn Archive.search(self, query: Query) -> Results {
+  from self
+
+  var stories = @having_all(query.include)
+  var unwanted = StorySet.empty(@ids.size)
+  for name in query.exclude {
+    if @vocabulary.find(name) is some(tag) { @lists.mark(tag, stories, edit unwanted) }
+  }
+
+  stories.remove_all(unwanted)
+  count = stories.count()
+  Results { archive: self, stories, count }
+}
+
+fn Archive.having_all(self, names: [Text]) -> StorySet {
+  var tags = List<u32>()
+  for name in names {
+    tags.push(@vocabulary.find(name) else return StorySet.empty(@ids.size))
+  }
+
+  // The rarest tag goes first, so that most blocks of the longer lists are skipped.
+  tags.sort_by(tag => @lists.size_of(tag))
+  var stories = StorySet.full(@ids.size)
+  for tag in tags {
+    var tagged = StorySet.empty(@ids.size)
+    @lists.mark(tag, stories, edit tagged)
+    stories.keep_only(tagged)
+  }
+
+  stories
+}
+
+// Returns the stories' ids, in the order that the stories were given to `build`.
+pub fn Results.ids(self) -> List<Int> {
+  var ids = List<Int>()
+  @stories.each_member(story => ids.push(@archive.ids[story]))
+  ids
+}

@@ -1,0 +1,38 @@
+// Many short lists of numbers in one allocation, such as each story's tags.
+
+// Row i is `items[bounds[i]..bounds[i + 1]]`.
+pub type Rows { bounds: List<Size>, pub readonly items: List<u32> }
+
+pub fn Rows.new() -> Rows { Rows { bounds: [0], items: [] } }
+
+pub fn Rows.size(self) -> Size { @bounds.size - 1 }
+
+pub inline fn Rows.row(self, at: Int) -> [u32] { @items[@bounds[at]..@bounds[at + 1]] }
+
+// Adds an item to the row that the next `end_row` will finish.
+pub inline fn Rows.push(edit self, item: u32) { @items.push(item) }
+
+pub fn Rows.end_row(edit self) { @bounds.push(@items.size) }
+
+// Returns how many times each number below `limit` is an item.
+pub fn Rows.tally(self, limit: Size) -> List<u32> {
+  var counts = List.filled(limit, u32(0))
+  for item in @items { counts[item] += 1 }
+  counts
+}
+
+// Returns a row for each number below `limit`, which lists the rows that have it, in rising order.
+pub fn Rows.transposed(self, limit: Size) -> Rows {
+  var bounds: List<Size> = [0]
+  for at, count in @tally(limit) { bounds.push(bounds[at] + count) }
+
+  var ends = copy bounds, items = List.filled(@items.size, u32(0))
+  for at in 0..@size() {
+    for item in @row(at) {
+      items[ends[item]] = u32(at)
+      ends[item] += 1
+    }
+  }
+
+  Rows { bounds, items }
+}

@@ -1,0 +1,86 @@
+import storytags { Archive, DuplicateId, Link, Query, Story, TagRules }
+
+fn shelf() -> Archive {
+  stories = [
+    Story { id: 70, tags: ["Fluff", "Coffee Shop AU"] },
+    Story { id: 20, tags: ["angst", "MCD"] },
+    Story { id: 50, tags: ["Fluff", "AU", "Ghost Barista"] },
+    Story { id: -3, tags: [] },
+    Story { id: 10, tags: ["Angst", "Café AU", "ANGST", " "] },
+  ]
+
+  Archive.build(stories, TagRules {
+    synonyms: [
+      ["Alternate Universe", "AU"],
+      ["Coffee Shop AU", "Café AU"],
+      ["Major Character Death", "MCD"],
+    ],
+    hierarchy: [
+      Link { tag: "Café AU", broader: "AU" },
+      Link { tag: "Major Character Death", broader: "Death" },
+      Link { tag: "Ghost Barista", broader: "Coffee Shop AU" },
+      Link { tag: "Ghost Barista", broader: "MCD" },
+      Link { tag: "Space AU", broader: "AU" },
+    ],
+  })
+}
+
+fn found(query: Query) -> List<Int> { shelf().search(query).ids() }
+
+test "an empty query finds every story, in the order given" {
+  expect found(Query {}) == [70, 20, 50, -3, 10]
+}
+
+test "a story needs every included tag" {
+  expect found(Query { include: ["AU"] }) == [70, 50, 10]
+  expect found(Query { include: ["AU", "fluff", "Alternate Universe"] }) == [70, 50]
+}
+
+test "excluding a tag excludes its synonyms and everything beneath it" {
+  expect found(Query { exclude: [each("AU", "Alternate Universe", "Café AU")] }) == [20, -3]
+  expect found(Query { exclude: ["Death"] }) == [70, -3, 10]
+  expect found(Query { exclude: ["Death", "Angst"] }) == [70, -3]
+}
+
+test "excluding a tag leaves what's above and beside it" {
+  expect found(Query { include: ["AU"], exclude: ["Ghost Barista", "Space AU"] }) == [70, 10]
+}
+
+test "an exclusion wins over an inclusion" {
+  expect found(Query { include: ["Ghost Barista"], exclude: [each("Ghost Barista", "AU")] }) == []
+}
+
+test "an unknown or blank tag is on no story" {
+  name = each("Flufff", "")
+  expect found(Query { include: ["Fluff", name] }) == []
+  expect found(Query { exclude: [name] }) == found(Query {})
+  expect shelf().tag_name(name) is none
+}
+
+test "a tag's name is found from a synonym" {
+  expect shelf().tag_name("mcd") == "Major Character Death"
+}
+
+test "tags in a loop are all beneath each other" {
+  hierarchy = [Link { tag: "a", broader: "b" }, Link { tag: "b", broader: "a" }].list()
+  stories = [Story { id: 1, tags: ["a"] }, Story { id: 2, tags: ["b"] }, Story { id: 3, tags: [] }]
+  archive = Archive.build(stories, TagRules { hierarchy })
+  expect archive.search(Query { exclude: [each("a", "b")] }).ids() == [3]
+}
+
+test "an exclusion reaches the bottom of a deep hierarchy" {
+  hierarchy = List.filled_by(5000, i => Link { tag: "t{i + 1}", broader: "t{i}" })
+  stories = [Story { id: 1, tags: ["t5000"] }, Story { id: 2, tags: ["other"] }]
+  archive = Archive.build(stories, TagRules { hierarchy })
+  expect archive.search(Query { exclude: ["t0"] }).ids() == [2]
+}
+
+test "an empty archive finds nothing" {
+  archive = Archive.build([])
+  expect archive.search(each(Query {}, Query { include: ["a"], exclude: ["b"] })).count == 0
+}
+
+test "two stories can't share an id" {
+  stories = [Story { id: 4, tags: ["a"] }, Story { id: 5, tags: [] }, Story { id: 4, tags: [] }]
+  expect Archive.build(stories) fails DuplicateId { id: 4 }
+}
