@@ -1,0 +1,86 @@
+import random
+import storytags { Archive, Link, Query, Story, TagRules }
+import ./model { Model }
+
+// With so few names, generated rules often overlap, loop and contradict each other.
+type Name = a | b | c | d | e | f | g | capital_a
+
+fn spelled(name: Name) -> Text {
+  if name is :capital_a { "A" } else { name.name }
+}
+
+fn all_spelled(names: [Name]) -> List<Text> { names.map(name => spelled(name)) }
+
+data SmallWorld {
+  stories: List<List<Name>>,
+  synonyms: List<(Name, Name)>,
+  links: List<(Name, Name)>,
+}
+
+data World { stories: List<Story>, rules: TagRules }
+
+// Only the first few tags and rules are used, or nearly every story would have every tag.
+fn SmallWorld.world(self) -> World {
+  World {
+    stories: List.filled_by(@stories.size, i => {
+      Story { id: 100 - i, tags: all_spelled(@stories[i].first_items(3)) }
+    }),
+    rules: TagRules {
+      synonyms: @synonyms.first_items(3).map(((one, other)) => all_spelled([one, other])),
+      hierarchy: @links.first_items(5)
+        .map(((tag, broader)) => { Link { tag: spelled(tag), broader: spelled(broader) } }),
+    },
+  }
+}
+
+const large_tag_count = 60
+
+// Low numbers come up the most.
+fn any_tag(edit rng: random.Rng) -> Text { "t{rng.below(1 + rng.below(large_tag_count))}" }
+
+// Enough stories for lists of many blocks, with clusters, scattered tags and one on nearly all.
+fn large_world(edit rng: random.Rng, story_count: Size) -> World {
+  stories = List.filled_by(story_count, i => {
+    var tags = List.filled_by(rng.below(5), _ => any_tag(edit rng))
+    tags.push("t{10 + rng.below(3)}")
+    if rng.chance(0.98) { tags.push("t20") }
+    if i < story_count / 3 { tags.push("t21") }
+    Story { id: i * 7919 % 100_003, tags }
+  })
+
+  synonyms = List.filled_by(5, _ => [any_tag(edit rng), any_tag(edit rng)].list())
+  hierarchy = List.filled_by(20, _ => Link { tag: any_tag(edit rng), broader: any_tag(edit rng) })
+  World { stories, rules: TagRules { synonyms, hierarchy } }
+}
+
+fn any_query(edit rng: random.Rng) -> Query {
+  Query {
+    include: List.filled_by(rng.below(3), _ => any_tag(edit rng)),
+    exclude: List.filled_by(rng.below(3), _ => any_tag(edit rng)),
+  }
+}
+
+fn expect_agreement(world: World, queries: [Query]) {
+  model = Model.new(world.stories, world.rules)
+  archive = Archive.build(world.stories, world.rules)
+  for query in queries {
+    results = archive.search(query)
+    expected = model.search(query)
+    expect results.ids() == expected
+    expect results.count == expected.size
+  }
+}
+
+test "small archives agree with the model" (small: SmallWorld) {
+  var choices: List<List<Text>> = [[], ["a", "b"], ["c", "d", "e"]]
+  for name in Name.all { choices.push([spelled(name)]) }
+  queries = choices.flat_map(include => choices.map(exclude => Query { include, exclude }))
+  expect_agreement(small.world(), queries)
+}
+
+test "large archives agree with the model" {
+  story_count = each(64, 129, 700, 2500)
+  var rng = random.new(story_count)
+  world = large_world(edit rng, story_count)
+  expect_agreement(world, [Query {}] + List.filled_by(40, _ => any_query(edit rng)))
+}

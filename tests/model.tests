@@ -1,0 +1,64 @@
+// A slow, plain archive, written from SPEC.md and NOTES.md. It takes only its input types from the
+// package. It works down from a query's tags, whereas the package works up from a story's, and it
+// only knows ASCII names.
+
+import storytags { Query, Story, TagRules }
+
+// `tags` has an entry for each name, in lower case.
+pub type Model { ids: List<Int>, tags: Map<Text, Tag> }
+
+data Tag { shown_as: Text, is_on: List<Bool> }
+
+pub fn Model.new(stories: [Story], rules: TagRules) -> Model {
+  mentions = rules.synonyms.flatten()
+    + rules.hierarchy.flat_map(link => [link.tag, link.broader])
+    + stories.flat_map(story => story.tags)
+  var spellings = Map<Text, Text>()
+  for name in mentions { _ = spellings.get_or_insert(name.lower_ascii(), name) }
+
+  written = stories.map(story => story.tags.map(name => name.lower_ascii()))
+  var tags = Map<Text, Tag>()
+  for name, _ in spellings {
+    synonyms = covered_by(name, TagRules { synonyms: rules.synonyms })
+    first = spellings.keys().filter(other => synonyms.has(other))[0]
+    covered = covered_by(name, rules)
+    is_on = written.map(names => names.any(other => covered.has(other)))
+    tags[name] = Tag { shown_as: spellings.get(first) else panic("it's a key"), is_on }
+  }
+
+  Model { ids: stories.map(story => story.id), tags }
+}
+
+// Returns a name, its synonyms and everything beneath it.
+fn covered_by(name: Str, rules: TagRules) -> Set<Text> {
+  var covered = Set<Text>()
+  covered.add(name)
+  loop {
+    size = covered.size
+    for group in rules.synonyms {
+      if group.any(other => covered.has(other.lower_ascii())) {
+        for other in group { covered.add(other.lower_ascii()) }
+      }
+    }
+
+    for link in rules.hierarchy {
+      if covered.has(link.broader.lower_ascii()) { covered.add(link.tag.lower_ascii()) }
+    }
+
+    if covered.size == size { return covered }
+  }
+}
+
+fn Model.has(self, story: Int, name: Str) -> Bool {
+  @tags.get(name.lower_ascii()) is some(tag) and tag.is_on[story]
+}
+
+// Returns the positions of the stories that match.
+fn Model.matches(self, query: Query) -> List<Int> {
+  List.filled_by(@ids.size, story => story).filter(story => {
+    query.include.all(name => @has(story, name))
+      and not query.exclude.any(name => @has(story, name))
+  })
+}
+
+pub fn Model.search(self, query: Query) -> List<Int> { @matches(query).map(story => @ids[story]) }
