@@ -61,6 +61,30 @@ pub inline fn StorySet.each_member(self, visit: fn(u32)) {
   }
 }
 
+// A set with an index that counts its members in any range in constant time.
+pub type CountedSet {
+  pub readonly set: read StorySet,
+  before_word: List<u32>,
+  pub readonly total: Size,
+}
+
+pub simd fn StorySet.counted(self) -> CountedSet {
+  var before_word = List.filled(@words.size, u32(0)), total: Size = 0
+  for at, word in @words {
+    before_word[at] = u32(total)
+    total += word.count_ones()
+  }
+
+  CountedSet { set: self, before_word, total }
+}
+
+pub inline fn CountedSet.count_in(self, first: u32, last: u32) -> Int {
+  below_first = @set.words[first >> 6] & ~(u64.max_value() <<% (first & 63))
+  up_to_last = @set.words[last >> 6] <<% (63 - (last & 63))
+  whole_words = Int(@before_word[last >> 6]) - Int(@before_word[first >> 6])
+  whole_words + up_to_last.count_ones() - below_first.count_ones()
+}
+
 // Returns the bits of word `at` that stand for stories in the range.
 fn range_mask(at: u32, first: u32, last: u32) -> u64 {
   from_first = if at == first >> 6 { u64.max_value() <<% (first & 63) } else { u64.max_value() }

@@ -40,3 +40,14 @@ test "keeping and removing agree with plain lists" (ours: List<u8>, theirs: List
     expect rest.has(u32(story)) == (ours.has(u8(story)) and not theirs.has(u8(story)))
   }
 }
+
+test "counting a range agrees with a plain count" (stories: List<u8>) {
+  set = set_of(stories)
+  counted = set.counted()
+  expect counted.total == set.members().size
+  for first in word_edges {
+    for last in word_edges.filter(edge => edge >= first) {
+      expect counted.count_in(first, last) == set.members().count(story => first <= story <= last)
+    }
+  }
+}

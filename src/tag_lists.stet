@@ -5,7 +5,7 @@
 // be any length and has no code, or up to 128 stories in interpolative code.
 
 import ./interpolative { Buffer, max_block_size, padding }
-import ./story_set { StorySet }
+import ./story_set { CountedSet, StorySet }
 
 // `offset` is where the block's code starts, in bytes from the start of its list's code.
 data Block { first: u32, last: u32, size: u32, offset: u32 }
@@ -69,6 +69,48 @@ pub fn TagLists.mark(self, tag: u32, wanted: StorySet, edit marks: StorySet) {
       for story in buffer[..block.size] { marks.add(story) }
     }
   }
+}
+
+// Returns how many of the chosen stories have the tag, if that's more than `above` and less than
+// `below`. The headers alone put bounds on the count. It then decodes the blocks that they leave in
+// doubt, and gives up as soon as the bounds rule the tag out.
+pub simd fn TagLists.count_between(
+  self,
+  tag: u32,
+  chosen: CountedSet,
+  above: Int,
+  below: Int,
+) -> Int? {
+  claim if result is some(count) { above < count < below }
+
+  blocks = @blocks_of(tag)
+  var least = 0, most = 0
+  for block in blocks {
+    (block_least, block_most) = block.overlap_bounds(chosen)
+    least += block_least
+    most += block_most
+  }
+
+  var buffer = interpolative.empty_buffer()
+  for block in blocks {
+    if least == most or most <= above or least >= below { break }
+    (block_least, block_most) = block.overlap_bounds(chosen)
+    if block_least == block_most { continue }
+
+    @decode(tag, block, edit buffer)
+    overlap = buffer[..block.size].count(story => chosen.set.has(story))
+    least += overlap - block_least
+    most += overlap - block_most
+  }
+
+  if least == most and above < least < below { least } else { none }
+}
+
+// Returns the fewest and the most of a block's stories that can be chosen ones. The two are equal
+// for a run, and for a block in whose range all or none of the stories are chosen.
+inline fn Block.overlap_bounds(self, chosen: CountedSet) -> (Int, Int) {
+  in_range = chosen.count_in(@first, @last)
+  (max(in_range - (@span() - @size), 0), min(in_range, Int(@size)))
 }
 
 fn TagLists.blocks_of(self, tag: u32) -> [Block] {

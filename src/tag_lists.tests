@@ -83,3 +83,28 @@ test "a run of any length is one header and no code" {
   coded = lists_of([List.filled_by(100_000, i => u32(7 + i))])
   expect coded.blocks.size == 1 and coded.code_bytes() == 0
 }
+
+test "a count is exact, and is given just when it's between the limits" (
+  list: List<Stretch>,
+  picked: List<Stretch>,
+) {
+  stories = stories_in(list)
+  set = set_of(stories_in(picked))
+  chosen = set.counted()
+  coded = lists_of([every_third(200), stories])
+  count = stories.count(story => set.has(story))
+  expect coded.count_between(1, chosen, -1, story_count + 1) == count
+  expect coded.count_between(1, chosen, count - 1, count + 1) == count
+  expect coded.count_between(1, chosen, count, story_count + 1) is none
+  expect coded.count_between(1, chosen, -1, count) is none
+}
+
+test "a count that the headers settle decodes nothing" {
+  var coded = lists_of([every_third(1000)])
+  coded.code.clear()  // Decoding any block would now panic.
+  first_two_blocks = set_of(List.filled_by(3 * 256, i => u32(i)))
+  expect coded.count_between(0, first_two_blocks.counted(), 0, story_count) == 256
+
+  too_few = set_of([3, 4, 500])
+  expect coded.count_between(0, too_few.counted(), 3, story_count) is none
+}
