@@ -23,3 +23,4 @@
 - If a story matches both an included and an excluded tag, it's left out.
 - Results come in the order that the stories were given.
 - Two stories with the same id are refused.
+- Among tags that divide the results equally well, the one that the whole archive uses more is suggested first, and then they go by name. Two tags that divide them in the same way may both be suggested.

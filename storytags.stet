@@ -8,6 +8,7 @@ pub module
 
 import ./src/hierarchy { Hierarchy }
 import ./src/rows { Rows }
+import ./src/splits
 import ./src/story_set { StorySet }
 import ./src/tag_lists { TagLists }
 import ./src/vocabulary { Vocabulary }
@@ -50,7 +51,8 @@ pub fn Archive.build(stories: [Story], rules: TagRules = TagRules {}) -> Archive
   Archive { ids: stories.map(story => story.id), vocabulary, lists }
 }
 
-// Numbers the tags, and returns a row for each story with all the tags that it has.
+// Numbers the tags, most used first, and returns a row for each story with all the tags that it
+// has.
 fn resolve_tags(stories: [Story], rules: TagRules) -> (Vocabulary, Rows) {
   var vocabulary = Vocabulary.new(rules.synonyms), hierarchy = Hierarchy.new()
   for link in rules.hierarchy {
@@ -70,7 +72,8 @@ fn resolve_tags(stories: [Story], rules: TagRules) -> (Vocabulary, Rows) {
     written.end_row()
   }
 
-  tags = hierarchy.widen(written, vocabulary.size())
+  var tags = hierarchy.widen(written, vocabulary.size())
+  tags.relabel(vocabulary.sort_by_use(tags.tally(vocabulary.size())))
   (vocabulary, tags)
 }
 
@@ -122,4 +125,26 @@ pub fn Results.ids(self) -> List<Int> {
   var ids = List<Int>()
   @stories.each_member(story => ids.push(@archive.ids[story]))
   ids
+}
+
+// A tag, and how many stories would be left if the query also included it, or also excluded it.
+pub data Suggestion { tag: Text, if_included: Size, if_excluded: Size }
+
+// Returns up to `limit` tags to narrow the results by. Those that divide them most evenly come
+// first. Ties go to the tag that the whole archive uses more, and then by name.
+pub fn Results.suggest(self, limit: Size = 10) -> List<Suggestion> {
+  claim result.size <= limit
+
+  // Either choice leaves some of the results and takes some away.
+  claim every suggestion in result {
+    0 < suggestion.if_included < @count and 0 < suggestion.if_excluded < @count
+  }
+
+  claim every suggestion in result { suggestion.if_included + suggestion.if_excluded == @count }
+
+  splits.most_even(@archive.lists, @stories, limit).map(split => Suggestion {
+    tag: @archive.vocabulary.name_of(split.tag),
+    if_included: split.having,
+    if_excluded: split.lacking,
+  })
 }

@@ -14,6 +14,11 @@ pub inline fn Rows.push(edit self, item: u32) { @items.push(item) }
 
 pub fn Rows.end_row(edit self) { @bounds.push(@items.size) }
 
+// Changes each item i to `numbers[i]`.
+pub fn Rows.relabel(edit self, numbers: [u32]) {
+  for edit item in @items { item = numbers[item] }
+}
+
 // Returns how many times each number below `limit` is an item.
 pub fn Rows.tally(self, limit: Size) -> List<u32> {
   var counts = List.filled(limit, u32(0))

@@ -49,6 +49,8 @@ fn next_block_size(stories: [u32]) -> Size {
   min(max(run, max_block_size), stories.size)
 }
 
+pub fn TagLists.count(self) -> Size { @heads.size }
+
 // The number of stories in a tag's list.
 pub fn TagLists.size_of(self, tag: u32) -> Size { @heads[tag].size }
 

@@ -63,6 +63,19 @@ pub fn Vocabulary.name_of(self, tag: u32) -> Str { @names[tag] }
 
 pub fn Vocabulary.size(self) -> Size { @names.size }
 
+// Numbers the tags again, from the most used to the least and then by name, and returns each one's
+// new number.
+pub fn Vocabulary.sort_by_use(edit self, counts: [u32]) -> List<u32> {
+  keys = @names.map(name => unicode.name_key(name))
+  var tags = List.filled_by(@size(), i => u32(i))
+  tags.sort_by(tag => (-Int(counts[tag]), keys[tag][..]))
+
+  var numbers = List.filled(@size(), u32(0))
+  for number, tag in tags { numbers[tag] = u32(number) }
+  @relabel(numbers, tags.map(tag => copy @names[tag]))
+  numbers
+}
+
 // Changes each tag t to `numbers[t]`. The names are those of the new numbers.
 fn Vocabulary.relabel(edit self, numbers: [u32], take names: List<Text>) {
   for _, edit tag in @tag_by_key { tag = numbers[tag] }

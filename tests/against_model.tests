@@ -68,6 +68,11 @@ fn expect_agreement(world: World, queries: [Query]) {
     expected = model.search(query)
     expect results.ids() == expected
     expect results.count == expected.size
+
+    suggestions = model.suggest(query)
+    for limit in [0, 1, 3, 10, 1000] {
+      expect results.suggest(limit) == suggestions.first_items(limit)
+    }
   }
 }
 
@@ -83,4 +88,28 @@ test "large archives agree with the model" {
   var rng = random.new(story_count)
   world = large_world(edit rng, story_count)
   expect_agreement(world, [Query {}] + List.filled_by(40, _ => any_query(edit rng)))
+}
+
+// This doesn't use the model. It does what a reader would, and counts the stories that come back.
+test "choosing a suggestion leaves just as many stories as it said, and fewer than before" {
+  var rng = random.new(each(0..5))
+  world = large_world(edit rng, 3000)
+  archive = Archive.build(world.stories, world.rules)
+  var query = Query {}
+  loop {
+    before = archive.search(query).ids().size
+    var choices = List<Query>()
+    for suggestion in archive.search(query).suggest(large_tag_count) {
+      including = Query { ..query, include: query.include + [suggestion.tag] }
+      excluding = Query { ..query, exclude: query.exclude + [suggestion.tag] }
+      expect archive.search(including).ids().size == suggestion.if_included
+      expect archive.search(excluding).ids().size == suggestion.if_excluded
+      expect suggestion.if_included < before and suggestion.if_excluded < before
+      choices.extend([including, excluding])
+    }
+
+    query = rng.choice(choices.first_items(6)) else break
+  }
+
+  expect query.include.size + query.exclude.size >= 5
 }

@@ -1,8 +1,8 @@
-// A slow, plain archive, written from SPEC.md and NOTES.md. It takes only its input types from the
+// A slow, plain archive, written from SPEC.md and NOTES.md. It takes only data types from the
 // package. It works down from a query's tags, whereas the package works up from a story's, and it
 // only knows ASCII names.
 
-import storytags { Query, Story, TagRules }
+import storytags { Query, Story, Suggestion, TagRules }
 
 // `tags` has an entry for each name, in lower case.
 pub type Model { ids: List<Int>, tags: Map<Text, Tag> }
@@ -62,3 +62,22 @@ fn Model.matches(self, query: Query) -> List<Int> {
 }
 
 pub fn Model.search(self, query: Query) -> List<Int> { @matches(query).map(story => @ids[story]) }
+
+// Tries both choices on every tag, and returns all the tags for which both change something.
+pub fn Model.suggest(self, query: Query) -> List<Suggestion> {
+  now = @matches(query).size
+  var suggestions = List<Suggestion>()
+  for name, tag in @tags {
+    if name != tag.shown_as.lower_ascii() { continue }
+    if_included = @matches(Query { ..query, include: query.include + [name] }).size
+    if_excluded = @matches(Query { ..query, exclude: query.exclude + [name] }).size
+    if if_included != now and if_excluded != now {
+      suggestions.push(Suggestion { tag: tag.shown_as, if_included, if_excluded })
+    }
+  }
+
+  suggestions.sorted_by(one => {
+    overall = @matches(Query { include: [one.tag] }).size
+    ((one.if_included - one.if_excluded).abs(), -overall, one.tag.lower_ascii())
+  })
+}

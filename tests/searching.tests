@@ -1,4 +1,4 @@
-import storytags { Archive, DuplicateId, Link, Query, Story, TagRules }
+import storytags { Archive, DuplicateId, Link, Query, Story, Suggestion, TagRules }
 
 fn shelf() -> Archive {
   stories = [
@@ -83,4 +83,27 @@ test "an empty archive finds nothing" {
 test "two stories can't share an id" {
   stories = [Story { id: 4, tags: ["a"] }, Story { id: 5, tags: [] }, Story { id: 4, tags: [] }]
   expect Archive.build(stories) fails DuplicateId { id: 4 }
+}
+
+fn suggested(query: Query) -> List<Text> { shelf().search(query).suggest().map(one => one.tag) }
+
+test "the most even splits come first, then the most used tags, then by name" {
+  expect shelf().search(Query {}).suggest(3) == [
+    Suggestion { tag: "Alternate Universe", if_included: 3, if_excluded: 2 },
+    Suggestion { tag: "Coffee Shop AU", if_included: 3, if_excluded: 2 },
+    Suggestion { tag: "angst", if_included: 2, if_excluded: 3 },
+  ]
+
+  expect suggested(Query {}).last() == "Ghost Barista"
+}
+
+test "a tag that's on all of the results, or on none, isn't suggested" {
+  // Both stories are coffee shop AUs, and neither is angst or a space AU.
+  expect suggested(Query { include: ["Fluff"] })
+    == ["Death", "Major Character Death", "Ghost Barista"]
+}
+
+test "there's nothing to suggest for one story or none" {
+  expect suggested(Query { include: [each("Ghost Barista", "Space AU")] }).is_empty()
+  expect Archive.build([]).search(Query {}).suggest().is_empty()
 }
