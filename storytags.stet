@@ -85,6 +85,17 @@ pub fn Archive.tag_name(self, name: Str) -> Str? {
   @vocabulary.name_of(try @vocabulary.find(name))
 }
 
+// The room that the tags' lists take. There's an entry for each tag that each story has.
+pub data ListSize { entries: Size, code_bytes: Size, header_bytes: Size }
+
+pub fn Archive.list_size(self) -> ListSize {
+  ListSize {
+    entries: @lists.entries(),
+    code_bytes: @lists.code_bytes(),
+    header_bytes: @lists.header_bytes(),
+  }
+}
+
 // The stories that match a query.
 pub type Results { archive: read Archive, stories: StorySet, pub readonly count: Size }
 

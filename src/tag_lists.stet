@@ -54,6 +54,8 @@ pub fn TagLists.count(self) -> Size { @heads.size }
 // The number of stories in a tag's list.
 pub fn TagLists.size_of(self, tag: u32) -> Size { @heads[tag].size }
 
+pub fn TagLists.entries(self) -> Size { @heads.sum(head => Int(head.size)) }
+
 pub fn TagLists.code_bytes(self) -> Size { @code.size - padding }
 
 pub fn TagLists.header_bytes(self) -> Size { @heads.size * head_bytes + @blocks.size * block_bytes }

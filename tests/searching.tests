@@ -107,3 +107,7 @@ test "there's nothing to suggest for one story or none" {
   expect suggested(Query { include: [each("Ghost Barista", "Space AU")] }).is_empty()
   expect Archive.build([]).search(Query {}).suggest().is_empty()
 }
+
+test "a story has one entry for each of its tags and the tags above them" {
+  expect shelf().list_size().entries == 3 + 3 + 6 + 0 + 3
+}

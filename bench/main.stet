@@ -1,0 +1,60 @@
+// Times the package on a made-up archive. Its one argument is the number of stories.
+
+import storytags { Archive, Query }
+import ./made_up
+
+const rounds = 9
+
+fn main() -> u8 {
+  story_count = Size.of(Env.args().first()?.to_int() else -1) else {
+    Log.line("usage: bench STORY_COUNT")
+    return 2
+  }
+
+  input = made_up.archive(story_count)
+  start = Clock.monotonic()
+  archive = Archive.build(input.stories, input.rules)
+  Console.print("built in {(Clock.monotonic() - start).ms()} ms")
+  report(archive)
+  0
+}
+
+fn report(archive: Archive) {
+  size = archive.list_size()
+  Console.print(
+    "{size.entries} entries in {size.code_bytes} bytes of code and {size.header_bytes} of headers"
+  )
+  Console.print("   stories  search us     ids us  suggest us  query")
+  block_list = List.filled_by(50, i => "trope {i * 7 + 3}")
+  queries = [
+    ("everything", Query {}),
+    ("a rating", Query { include: ["rating 1"] }),
+    ("50 exclusions", Query { exclude: block_list }),
+    ("a large fandom", Query { include: ["fandom 0"], exclude: ["theme 0"] }),
+    ("a trope", Query { include: ["alias 20"], exclude: ["medium 0"] }),
+    ("a small fandom", Query { include: ["fandom 200", "rating 1"], exclude: block_list }),
+    ("a rare trope", Query { include: ["trope 3001"] }),
+  ]
+
+  for (title, query) in queries {
+    results = archive.search(query)
+    searching = best_micros(() => archive.search(query).count)
+    listing = best_micros(() => results.ids().size)
+    suggesting = best_micros(() => results.suggest().size)
+    cells = [results.count, searching, listing, suggesting].map(n => "{n}".pad_start(10))
+    Console.print("{cells.join(" ")}   {title}")
+  }
+}
+
+// The answers are compared so that the compiler can't drop the work.
+fn best_micros(work: fn() -> Int) -> Int {
+  answer = work()
+  var best = Int.max_value()
+  for _ in 0..rounds {
+    start = Clock.monotonic()
+    if work() != answer { panic("the same query gave two answers") }
+    best = min(best, (Clock.monotonic() - start).micros())
+  }
+
+  best
+}
