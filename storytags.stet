@@ -7,6 +7,7 @@
 pub module
 
 import ./src/hierarchy { Hierarchy }
+import ./src/renumber
 import ./src/rows { Rows }
 import ./src/splits
 import ./src/story_set { StorySet }
@@ -33,9 +34,18 @@ DuplicateId is Shown {
   fn text(self) -> Text { "two stories have the id {@id}" }
 }
 
-pub type Archive { ids: List<Int>, vocabulary: Vocabulary, lists: TagLists }
+// How an archive numbers its stories. `as_given` is quicker to build, but its lists are usually
+// larger and slower. The results are the same.
+pub type Numbering = similar_together | as_given
 
-pub fn Archive.build(stories: [Story], rules: TagRules = TagRules {}) -> Archive fails DuplicateId {
+// `ids` is in the order given, and `positions` says where in it each story number belongs.
+pub type Archive { ids: List<Int>, positions: List<u32>, vocabulary: Vocabulary, lists: TagLists }
+
+pub fn Archive.build(
+  stories: [Story],
+  rules: TagRules = TagRules {},
+  numbering: Numbering = :similar_together,
+) -> Archive fails DuplicateId {
   require stories.size <= u32.max_value()
 
   var seen = Set<Int>()
@@ -44,11 +54,16 @@ pub fn Archive.build(stories: [Story], rules: TagRules = TagRules {}) -> Archive
   }
 
   (vocabulary, tags) = resolve_tags(stories, rules)
-  stories_by_tag = tags.transposed(vocabulary.size())
+  positions = match numbering {
+    :similar_together => renumber.similar_together(tags, vocabulary.size())
+    :as_given => List.filled_by(stories.size, i => u32(i))
+  }
+
+  stories_by_tag = tags.picked(positions).transposed(vocabulary.size())
   var lists = TagLists.new()
   for tag in 0..vocabulary.size() { lists.add(stories_by_tag.row(tag)) }
 
-  Archive { ids: stories.map(story => story.id), vocabulary, lists }
+  Archive { ids: stories.map(story => story.id), positions, vocabulary, lists }
 }
 
 // Numbers the tags, most used first, and returns a row for each story with all the tags that it
@@ -133,8 +148,9 @@ fn Archive.having_all(self, names: [Text]) -> StorySet {
 
 // Returns the stories' ids, in the order that the stories were given to `build`.
 pub fn Results.ids(self) -> List<Int> {
-  var ids = List<Int>()
-  @stories.each_member(story => ids.push(@archive.ids[story]))
+  var positions = StorySet.empty(@archive.ids.size), ids = List<Int>()
+  @stories.each_member(story => positions.add(@archive.positions[story]))
+  positions.each_member(position => ids.push(@archive.ids[position]))
   ids
 }
 

@@ -1,6 +1,6 @@
 // Times the package on a made-up archive. Its one argument is the number of stories.
 
-import storytags { Archive, Query }
+import storytags { Archive, Numbering, Query }
 import ./made_up
 
 const rounds = 9
@@ -12,10 +12,13 @@ fn main() -> u8 {
   }
 
   input = made_up.archive(story_count)
-  start = Clock.monotonic()
-  archive = Archive.build(input.stories, input.rules)
-  Console.print("built in {(Clock.monotonic() - start).ms()} ms")
-  report(archive)
+  for numbering in Numbering.all {
+    start = Clock.monotonic()
+    archive = Archive.build(input.stories, input.rules, numbering)
+    Console.print("{numbering.name}: built in {(Clock.monotonic() - start).ms()} ms")
+    report(archive)
+  }
+
   0
 }
 

@@ -19,6 +19,17 @@ pub fn Rows.relabel(edit self, numbers: [u32]) {
   for edit item in @items { item = numbers[item] }
 }
 
+// Returns the rows at these positions, in this order.
+pub fn Rows.picked(self, positions: [u32]) -> Rows {
+  var picked = Rows.new()
+  for at in positions {
+    picked.items.extend(@row(at))
+    picked.end_row()
+  }
+
+  picked
+}
+
 // Returns how many times each number below `limit` is an item.
 pub fn Rows.tally(self, limit: Size) -> List<u32> {
   var counts = List.filled(limit, u32(0))

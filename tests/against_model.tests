@@ -1,5 +1,5 @@
 import random
-import storytags { Archive, Link, Query, Story, TagRules }
+import storytags { Archive, Link, Numbering, Query, Story, TagRules }
 import ./model { Model }
 
 // With so few names, generated rules often overlap, loop and contradict each other.
@@ -60,18 +60,20 @@ fn any_query(edit rng: random.Rng) -> Query {
   }
 }
 
+// The model has no numbering, so this also shows that renumbering alters nothing.
 fn expect_agreement(world: World, queries: [Query]) {
   model = Model.new(world.stories, world.rules)
-  archive = Archive.build(world.stories, world.rules)
+  archives = Numbering.all.map(numbering => Archive.build(world.stories, world.rules, numbering))
   for query in queries {
-    results = archive.search(query)
-    expected = model.search(query)
-    expect results.ids() == expected
-    expect results.count == expected.size
-
+    ids = model.search(query)
     suggestions = model.suggest(query)
-    for limit in [0, 1, 3, 10, 1000] {
-      expect results.suggest(limit) == suggestions.first_items(limit)
+    for archive in archives {
+      results = archive.search(query)
+      expect results.ids() == ids
+      expect results.count == ids.size
+      for limit in [0, 1, 3, 10, 1000] {
+        expect results.suggest(limit) == suggestions.first_items(limit)
+      }
     }
   }
 }

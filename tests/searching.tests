@@ -111,3 +111,9 @@ test "there's nothing to suggest for one story or none" {
 test "a story has one entry for each of its tags and the tags above them" {
   expect shelf().list_size().entries == 3 + 3 + 6 + 0 + 3
 }
+
+test "renumbering turns interleaved fandoms into runs, which take no code" {
+  stories = List.filled_by(2048, id => Story { id, tags: ["fandom {id % 8}", "ship {id % 8}"] })
+  expect Archive.build(stories, numbering: :as_given).list_size().code_bytes > 2000
+  expect Archive.build(stories).list_size().code_bytes == 0
+}
