@@ -113,6 +113,7 @@ pub fn Archive.list_size(self) -> ListSize {
 
 // The stories that match a query.
 pub type Results { archive: read Archive, stories: StorySet, pub readonly count: Size }
+  claim @count == @stories.count()
 
 pub fn Archive.search(self, query: Query) -> Results {
   from self

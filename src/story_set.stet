@@ -69,6 +69,8 @@ pub type CountedSet {
 }
 
 pub simd fn StorySet.counted(self) -> CountedSet {
+  claim result.total == @count()
+
   var before_word = List.filled(@words.size, u32(0)), total: Size = 0
   for at, word in @words {
     before_word[at] = u32(total)
