@@ -25,6 +25,9 @@ const max_imbalance = 8
 
 // Returns the positions of the rows, in their new order.
 pub fn similar_together(tags: Rows, tag_count: Size) -> List<u32> {
+  // No story is lost or repeated.
+  claim is_permutation(result, List.filled_by(tags.size(), i => u32(i)))
+
   var whole = Part { stories: List.filled_by(tags.size(), i => u32(i)), tags, tag_count }
   whole.arrange(Costs.new(tags.size()))
   take whole.stories
@@ -45,7 +48,10 @@ fn Costs.new(story_count: Size) -> Costs {
 data Part { stories: List<u32>, tags: Rows, tag_count: Size }
 
 // Puts the stories in order, and uses up the tags.
+// allow(may-not-terminate): each side of a cut has at most seven eighths of the stories.
 fn Part.arrange(edit self, costs: Costs) {
+  claim is_permutation(@stories, old @stories)
+
   if @stories.size <= leaf_size or @tag_count == 0 { return }
 
   var (front, back) = @divided(costs)
@@ -57,8 +63,7 @@ fn Part.arrange(edit self, costs: Costs) {
     back.arrange(costs)
   }
 
-  @stories[..front.stories.size].copy_from(front.stories)
-  @stories[front.stories.size..].copy_from(back.stories)
+  @stories = front.stories + back.stories
 }
 
 // One side of a cut. `counts` says how many of its stories have each tag, and `entries` is their
@@ -78,6 +83,8 @@ inline fn Side.remove(edit self, tags: [u32]) {
 }
 
 fn Part.divided(self, costs: Costs) -> (Part, Part) {
+  claim is_permutation(result.0.stories + result.1.stories, @stories)
+
   // The sides start out alike. Starting from stories sorted by their tags does worse, since the cut
   // then stays on a common tag, such as a rating, that says nothing about a story's other tags.
   var side_of = List.filled_by(@stories.size, row => u8(row % 2))
@@ -101,7 +108,23 @@ fn Part.divided(self, costs: Costs) -> (Part, Part) {
     if not has_moved { break }
   }
 
-  (@subset(sides[0], row => side_of[row] == 0), @subset(sides[1], row => side_of[row] == 1))
+  (front, back) = deal(@stories, side_of)
+  front_part = @subset(front, sides[0], row => side_of[row] == 0)
+  back_part = @subset(back, sides[1], row => side_of[row] == 1)
+  (front_part, back_part)
+}
+
+fn deal(stories: [u32], side_of: [u8]) -> (List<u32>, List<u32>) {
+  claim is_permutation(result.0 + result.1, stories)
+
+  var front = List<u32>(), back = List<u32>()
+  for row, story in stories {
+    invariant is_permutation(front + back, stories[..row])
+
+    if side_of[row] == 0 { front.push(story) } else { back.push(story) }
+  }
+
+  (front, back)
 }
 
 // Returns how many bits the lists would save if a story with these tags went from here to there.
@@ -117,9 +140,11 @@ inline fn gain(tags: [u32], here: Side, there: Side, costs: Costs) -> F64 {
   F64(from_tags) + before - after
 }
 
-// Returns the stories on one side. It drops each tag that only one of them has, or that all do,
-// since no order makes that one cheaper.
-fn Part.subset(self, side: Side, is_on_side: fn(Int) -> Bool) -> Part {
+// Returns the part for one side's stories. It drops each tag that only one of them has, or that all
+// do, since no order makes that one cheaper.
+fn Part.subset(self, take stories: List<u32>, side: Side, is_on_side: fn(Int) -> Bool) -> Part {
+  claim result.stories == stories
+
   var numbers = List<u32?>.filled(@tag_count, none), tag_count = 0
   for tag, count in side.counts {
     if 1 < count < side.size {
@@ -128,10 +153,9 @@ fn Part.subset(self, side: Side, is_on_side: fn(Int) -> Bool) -> Part {
     }
   }
 
-  var stories = List<u32>(), tags = Rows.new()
-  for row, story in @stories {
+  var tags = Rows.new()
+  for row in 0..@tags.size() {
     if not is_on_side(row) { continue }
-    stories.push(story)
     for tag in @tags.row(row) {
       if numbers[tag] is some(number) { tags.push(number) }
     }
