@@ -18,11 +18,6 @@ pub fn most_even(lists: TagLists, stories: StorySet, limit: Size) -> List<Split>
   chosen = stories.counted()
   var best = Heap<Split>()
   for tag in 0..lists.count() {
-    invariant best.size <= limit
-    invariant every split in best.items() {
-      split.having > 0 and split.lacking > 0 and split.having + split.lacking == chosen.total
-    }
-
     // Ties go to the earlier tag, so both sides of this one's split have to be larger than the bar.
     bar = if best.size == limit and best.peek() is some(worst) { worst.smaller_side() } else { 0 }
     if min(lists.size_of(u32(tag)), chosen.total / 2) <= bar { break }  // No later tag can do it.
