@@ -41,8 +41,12 @@ pub fn encode(numbers: [u32], edit code: List<u8>) {
   if pending_bits > 0 { code.push(u8(pending)) }
 }
 
-// Fills `numbers[..size]` with the block whose code is at the start of `code`.
-pub fn decode(code: [u8], first: u32, last: u32, size: Size, edit numbers: Buffer) {
+// The bytes ended before the block's code and its padding did.
+pub data Truncated {}
+
+// Fills `numbers[..size]` with the block whose code is at the start of `code`. Any bits are the
+// code of some block, so the only damage that it can notice is that there are too few.
+pub fn decode(code: [u8], first: u32, last: u32, size: Size, edit numbers: Buffer) fails Truncated {
   require 1 <= size <= max_block_size
 
   numbers[0] = first
@@ -51,8 +55,8 @@ pub fn decode(code: [u8], first: u32, last: u32, size: Size, edit numbers: Buffe
   each_split(size, (left, middle, right) => {
     lowest = numbers[left] + u32(middle - left)
     highest = numbers[right] - u32(right - middle)
-    window = code.load_le64(position >> 3) >> (position & 7)
-    (offset, width) = from_codeword(window, highest - lowest)
+    bytes = code.le64(position >> 3) else fail Truncated {}
+    (offset, width) = from_codeword(bytes >> (position & 7), highest - lowest)
     numbers[middle] = lowest + offset
     position += width
   })
@@ -60,7 +64,7 @@ pub fn decode(code: [u8], first: u32, last: u32, size: Size, edit numbers: Buffe
 
 // Visits each inner position of a block, with the nearest positions on its left and right whose
 // numbers are known by then.
-inline fn each_split(size: Size, visit: fn(Int, Int, Int)) {
+inline fn each_split<E>(size: Size, visit: fn(Int, Int, Int) fails E) fails E {
   require 1 <= size <= max_block_size
 
   last = size - 1

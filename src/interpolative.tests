@@ -67,3 +67,8 @@ test "any block reads back" (first: u32, others: List<u32>) {
   numbers = Set.of([first] + others.first_items(max_block_size - 1)).keys().sorted()
   expect round_trip(numbers) == numbers
 }
+
+test "code that's cut short is refused" {
+  var buffer = empty_buffer()
+  expect decode(List.filled(each(0, padding - 1), u8(0)), 0, 100, 3, edit buffer) fails Truncated {}
+}

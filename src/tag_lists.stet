@@ -124,7 +124,9 @@ fn TagLists.blocks_of(self, tag: u32) -> [Block] {
 
 fn TagLists.decode(self, tag: u32, block: Block, edit buffer: Buffer) {
   code = @code[@heads[tag].code_start + block.offset..]
-  interpolative.decode(code, block.first, block.last, block.size, edit buffer)
+  interpolative.decode(code, block.first, block.last, block.size, edit buffer) catch _ {
+    panic("`add` stores each block whole, and pads the last")
+  }
 }
 
 // The number of stories in the block's range, whether or not they're in the list.
