@@ -42,8 +42,8 @@ fn check(stories: [Story], rules: TagRules, wanted: Str, unwanted: Str) {
   }
 
   for one in suggestions {
-    including = archive.search(Query { ..query, include: query.include + [one.tag] })
-    excluding = archive.search(Query { ..query, exclude: query.exclude + [one.tag] })
+    including = archive.search(Query { include: [wanted, one.tag], exclude: [unwanted] })
+    excluding = archive.search(Query { include: [wanted], exclude: [unwanted, one.tag] })
     if including.count != one.if_included or excluding.count != one.if_excluded {
       fail Mismatch { what: "the counts beside {one.tag}" }
     }
