@@ -7,7 +7,6 @@
 //
 // Nothing here can change a query's answer, as long as the order has each story exactly once.
 
-import arrays
 import parallel
 import ./rows { Rows }
 
@@ -88,7 +87,8 @@ fn Part.divided(self, costs: Costs) -> (Part, Part) {
   // The sides start out alike. Starting from stories sorted by their tags does worse, since the cut
   // then stays on a common tag, such as a rating, that says nothing about a story's other tags.
   var side_of = List.filled_by(@stories.size, row => u8(row % 2))
-  var sides = arrays.map([0, 1], _ => Side { counts: List.filled(@tag_count, u32(0)) })
+  empty = Side { counts: List.filled(@tag_count, u32(0)) }
+  var sides = [empty, empty]
   for row, side in side_of { sides[side].add(@tags.row(row)) }
 
   smallest_side = @stories.size.ceil_div(max_imbalance)
