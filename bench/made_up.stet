@@ -46,6 +46,6 @@ pub fn archive(story_count: Size) -> MadeUp {
 }
 
 // Returns a number below `count`, with a chance that falls off roughly as Zipf's law says.
-fn popular(edit rng: random.Rng, count: Size) -> Int {
+pub fn popular(edit rng: random.Rng, count: Size) -> Int {
   (F64(count + 1).pow(rng.float()) - 1.0).to_int_clamped(0, count - 1)
 }
