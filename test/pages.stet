@@ -1,0 +1,20 @@
+// Compares readers' pages with the plain archive's, at the benchmark's size and on real threads.
+
+import random
+import storytags { Archive, Numbering }
+import ../bench/fan_archive
+import ../tests/plain { PlainArchive }
+import ../tests/readers
+
+fn main() {
+  world = fan_archive.make(1_000_000)
+  input = world.input
+  plain = PlainArchive.new(input.stories, input.rules)
+  archives = Numbering.all.map(numbering => Archive.build(input.stories, input.rules, numbering))
+  var rng = random.new(1)
+  for blocked in [0, 0, 5, 5, 50, 50] {
+    for query in readers.narrowing(world, blocked, edit rng) { plain.compare(archives, query) }
+  }
+
+  Console.print("the pages agree")
+}

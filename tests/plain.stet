@@ -1,0 +1,105 @@
+// A plain archive, which keeps each story's tags and scans them all for each query. It shares no
+// code with the package. Unlike the model, it knows Unicode names, and it's quick enough for
+// archives that are large enough to take the package's fast paths.
+
+import storytags { Archive, Query, Story, Suggestion, TagRules }
+import unicode
+
+data Tag { shown_as: Text, key: Text, broader: List<Int> = [], uses: Int = 0 }
+
+data Tagged { id: Int, tags: List<Int> }
+
+pub type PlainArchive { tag_by_key: Map<Text, Int>, tags: List<Tag>, stories: List<Tagged> }
+
+pub fn PlainArchive.new(stories: [Story], rules: TagRules) -> PlainArchive {
+  var plain = PlainArchive { tag_by_key: Map(), tags: [], stories: [] }
+  plain.add_synonyms(rules.synonyms)
+  for link in rules.hierarchy {
+    if (plain.add(link.tag), plain.add(link.broader)) is (some(tag), some(broader)) {
+      plain.tags[tag].broader.push(broader)
+    }
+  }
+
+  for story in stories {
+    var pending = story.tags.filter_map(name => plain.add(name)), tags = Set<Int>()
+    while pending.pop() is some(tag) {
+      if tags.add(tag) { pending.extend(plain.tags[tag].broader) }
+    }
+
+    for tag in tags { plain.tags[tag].uses += 1 }
+    plain.stories.push(Tagged { id: story.id, tags: tags.keys() })
+  }
+
+  plain
+}
+
+// Gives all of a group's names the earliest tag that any of them has, until nothing changes.
+fn PlainArchive.add_synonyms(edit self, synonyms: [List<Text>]) {
+  var has_changed = true
+  while has_changed {
+    has_changed = false
+    for group in synonyms {
+      earliest = group.filter_map(name => @add(name)).min() else continue
+      for name in group {
+        edit tag = @tag_by_key.get(unicode.name_key(name)) else continue
+        has_changed = has_changed or tag != earliest
+        tag = earliest
+      }
+    }
+  }
+}
+
+fn PlainArchive.add(edit self, name: Str) -> Int? {
+  key = unicode.name_key(name)
+  if key.is_empty() { return none }
+  if not @tag_by_key.has(key) {
+    @tag_by_key[key] = @tags.size
+    @tags.push(Tag { shown_as: unicode.trim(name), key })
+  }
+
+  @find(name)
+}
+
+fn PlainArchive.find(self, name: Str) -> Int? { @tag_by_key.get(unicode.name_key(name)) }
+
+pub fn PlainArchive.tag_name(self, name: Str) -> Str? { @tags[try @find(name)].shown_as }
+
+fn PlainArchive.page(self, query: Query) -> (List<Int>, List<Suggestion>) {
+  included = query.include.map(name => @find(name) else -1)
+  excluded = Set.of(query.exclude.filter_map(name => @find(name)))
+  var ids = List<Int>(), counts = List.filled(@tags.size, 0)
+  for story in @stories {
+    if included.all(tag => story.tags.has(tag)) and not story.tags.any(tag => excluded.has(tag)) {
+      ids.push(story.id)
+      for tag in story.tags { counts[tag] += 1 }
+    }
+  }
+
+  useful = List.filled_by(@tags.size, tag => tag).filter(tag => 0 < counts[tag] < ids.size)
+  suggestions = useful
+    .sorted_by(tag => ((2 * counts[tag] - ids.size).abs(), -@tags[tag].uses, @tags[tag].key[..]))
+    .map(tag => Suggestion {
+      tag: @tags[tag].shown_as,
+      if_included: counts[tag],
+      if_excluded: ids.size - counts[tag],
+    })
+
+  (ids, suggestions)
+}
+
+pub data Disagreement { about: Text, query: Query }
+
+// Fails unless each of the archives gives this one's answers.
+pub fn PlainArchive.compare(self, archives: [Archive], query: Query) fails Disagreement {
+  (ids, suggestions) = @page(query)
+  for archive in archives {
+    results = archive.search(query)
+    if results.count != ids.size { fail Disagreement { about: "the count", query } }
+    if results.ids() != ids { fail Disagreement { about: "the ids", query } }
+    for limit in [1, 10, 300, 10_000_000] {
+      if results.suggest(limit) != suggestions.first_items(limit) {
+        fail Disagreement { about: "{limit} suggestions", query }
+      }
+    }
+  }
+}

@@ -1,0 +1,19 @@
+// Makes up readers' queries for a fan archive.
+
+import random
+import storytags { Query }
+import ../bench/fan_archive { FanArchive }
+import ../bench/made_up { popular }
+
+// Returns the pages of a reader who has a block list of this size, and narrows down to one story's
+// tags, starting from the whole archive.
+pub fn narrowing(world: FanArchive, blocked: Size, edit rng: random.Rng) -> List<Query> {
+  exclude = List.filled_by(blocked, at => {
+    names = if at % 5 == 4 { world.fandoms[..] } else { world.tropes[..] }
+    copy names[popular(edit rng, names.size)]
+  })
+
+  var tags = copy world.input.stories[rng.below(world.input.stories.size)].tags
+  if rng.chance(0.5) { rng.shuffle(edit tags) }
+  List.filled_by(4, count => Query { include: tags.first_items(count), exclude })
+}
