@@ -53,22 +53,23 @@ pub fn Archive.build(
     if not seen.add(story.id) { fail DuplicateId { id: story.id } }
   }
 
-  (vocabulary, tags) = resolve_tags(stories, rules)
+  var (vocabulary, hierarchy, written) = resolve_tags(stories, rules)
   positions = match numbering {
-    :similar_together => renumber.similar_together(tags, vocabulary.size())
+    :similar_together => renumber.similar_together(written, vocabulary.size(), hierarchy)
     :as_given => List.filled_by(stories.size, i => u32(i))
   }
 
-  stories_by_tag = tags.picked(positions).transposed(vocabulary.size())
+  var tags = hierarchy.widen(written.picked(positions), vocabulary.size())
+  tags.relabel(vocabulary.sort_by_use(tags.tally(vocabulary.size())))
+  stories_by_tag = tags.transposed(vocabulary.size())
   var lists = TagLists.new()
   for tag in 0..vocabulary.size() { lists.add(stories_by_tag.row(tag)) }
 
   Archive { ids: stories.map(story => story.id), positions, vocabulary, lists }
 }
 
-// Numbers the tags, most used first, and returns a row for each story with all the tags that it
-// has.
-fn resolve_tags(stories: [Story], rules: TagRules) -> (Vocabulary, Rows) {
+// Numbers the tags, and returns a row for each story with its tags as written.
+fn resolve_tags(stories: [Story], rules: TagRules) -> (Vocabulary, Hierarchy, Rows) {
   var vocabulary = Vocabulary.new(rules.synonyms), hierarchy = Hierarchy.new()
   for link in rules.hierarchy {
     if (vocabulary.add(link.tag), vocabulary.add(link.broader)) is (some(tag), some(broader)) {
@@ -87,9 +88,7 @@ fn resolve_tags(stories: [Story], rules: TagRules) -> (Vocabulary, Rows) {
     written.end_row()
   }
 
-  var tags = hierarchy.widen(written, vocabulary.size())
-  tags.relabel(vocabulary.sort_by_use(tags.tally(vocabulary.size())))
-  (vocabulary, tags)
+  (vocabulary, hierarchy, written)
 }
 
 // Returns the name that a tag is shown by, or none if no story or rule mentions it. Use it to warn

@@ -30,3 +30,11 @@ pub fn Hierarchy.widen(self, stories: Rows, tag_count: Size) -> Rows {
 
   widened
 }
+
+// Returns up to `most` tags that lead down to this one, which is the last of them. Where a tag is
+// beneath several, it follows the first.
+pub fn Hierarchy.lineage(self, tag: u32, most: Size) -> List<u32> {
+  var tags: List<u32> = [tag]
+  while tags.size < most and @broader.get(tags[0])?.first() is some(above) { tags.insert(0, above) }
+  tags
+}

@@ -52,3 +52,28 @@ pub fn Rows.transposed(self, limit: Size) -> Rows {
 
   Rows { bounds, items }
 }
+
+// Returns up to `most` different rows. Any run of them is spread evenly over all the rows, whatever
+// order those are in.
+pub fn Rows.sample(self, most: Size) -> Rows {
+  var step = @size() * 618 / 1000  // The golden ratio.
+  while step.gcd(@size()) > 1 { step += 1 }
+  @picked(List.filled_by(min(most, @size()), at => u32(at * step % @size())))
+}
+
+// Changes each item to its new number, and drops it unless that's below the limit.
+pub inline fn Rows.relabel_below(edit self, limit: u32, number_of: fn(u32) -> u32) {
+  var start = 0, kept = 0
+  for row in 1..@bounds.size {
+    end = @bounds[row]
+    for at in start..end {
+      number = number_of(@items[at])
+      @items[kept] = number
+      kept += Int(number < limit)
+    }
+
+    (start, @bounds[row]) = (end, kept)
+  }
+
+  @items.truncate(kept)
+}
