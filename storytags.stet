@@ -12,7 +12,7 @@ import ./src/rows { Rows }
 import ./src/splits
 import ./src/story_set { StorySet }
 import ./src/tag_lists { TagLists }
-import ./src/vocabulary { Vocabulary }
+import ./src/vocabulary { Vocabulary, blank }
 
 pub data Story { id: Int, tags: List<Text> }
 
@@ -39,7 +39,14 @@ DuplicateId is Shown {
 pub type Numbering = similar_together | as_given
 
 // `ids` is in the order given, and `positions` says where in it each story number belongs.
-pub type Archive { ids: List<Int>, positions: List<u32>, vocabulary: Vocabulary, lists: TagLists }
+pub type Archive {
+  ids: List<Int>,
+  positions: List<u32>,
+  vocabulary: Vocabulary,
+  rank_of: List<u32>,
+  tag_of: List<u32>,
+  lists: TagLists,
+}
 
 pub fn Archive.build(
   stories: [Story],
@@ -60,34 +67,36 @@ pub fn Archive.build(
   }
 
   var tags = hierarchy.widen(written.picked(positions), vocabulary.size())
-  tags.relabel(vocabulary.sort_by_use(tags.tally(vocabulary.size())))
+  counts = tags.tally(vocabulary.size())
+  var tag_of = List.filled_by(counts.size, tag => u32(tag)), rank_of = copy tag_of
+  tag_of.sort_by_int(tag => -Int(counts[tag]))
+  for rank, tag in tag_of { rank_of[tag] = u32(rank) }
+  tags.relabel(rank_of)
   stories_by_tag = tags.transposed(vocabulary.size())
   var lists = TagLists.new()
   for tag in 0..vocabulary.size() { lists.add(stories_by_tag.row(tag)) }
 
-  Archive { ids: stories.map(story => story.id), positions, vocabulary, lists }
+  Archive { ids: stories.map(story => story.id), positions, vocabulary, rank_of, tag_of, lists }
 }
 
 // Numbers the tags, and returns a row for each story with its tags as written.
 fn resolve_tags(stories: [Story], rules: TagRules) -> (Vocabulary, Hierarchy, Rows) {
   var vocabulary = Vocabulary.new(rules.synonyms), hierarchy = Hierarchy.new()
-  for link in rules.hierarchy {
-    if (vocabulary.add(link.tag), vocabulary.add(link.broader)) is (some(tag), some(broader)) {
+  links = vocabulary.add_all(
+    rules.hierarchy,
+    _ => 2,
+    (link, at) => {
+      if at == 0 { link.tag[..] } else { link.broader[..] }
+    },
+  )
+
+  for at in 0..links.size() {
+    if links.row(at) is [tag, broader] and tag != blank and broader != blank {
       hierarchy.link(tag, broader)
     }
   }
 
-  // Most spellings come up many times, and folding one costs far more than looking it up.
-  var tag_by_spelling = Map<Text, u32?>(), written = Rows.new()
-  for story in stories {
-    for name in story.tags {
-      tag = tag_by_spelling.get_or_insert_by(name, () => vocabulary.add(name)) else continue
-      written.push(tag)
-    }
-
-    written.end_row()
-  }
-
+  written = vocabulary.add_all(stories, story => story.tags.size, (story, at) => story.tags[at])
   (vocabulary, hierarchy, written)
 }
 
@@ -112,7 +121,7 @@ pub fn Archive.list_size(self) -> ListSize {
 
 // The stories that match a query.
 pub type Results { archive: read Archive, stories: StorySet, pub readonly count: Size }
-  claim @count == @stories.count()
+  tested claim @count == @stories.count()
 
 pub fn Archive.search(self, query: Query) -> Results {
   from self
@@ -120,7 +129,7 @@ pub fn Archive.search(self, query: Query) -> Results {
   var stories = @having_all(query.include)
   var unwanted = StorySet.empty(@ids.size)
   for name in query.exclude {
-    if @vocabulary.find(name) is some(tag) { @lists.mark(tag, stories, edit unwanted) }
+    if @vocabulary.find(name) is some(tag) { @lists.mark(@rank_of[tag], stories, edit unwanted) }
   }
 
   stories.remove_all(unwanted)
@@ -131,7 +140,7 @@ pub fn Archive.search(self, query: Query) -> Results {
 fn Archive.having_all(self, names: [Text]) -> StorySet {
   var tags = List<u32>()
   for name in names {
-    tags.push(@vocabulary.find(name) else return StorySet.empty(@ids.size))
+    tags.push(@rank_of[@vocabulary.find(name) else return StorySet.empty(@ids.size)])
   }
 
   // The rarest tag goes first, so that most blocks of the longer lists are skipped.
@@ -160,18 +169,27 @@ pub data Suggestion { tag: Text, if_included: Size, if_excluded: Size }
 // Returns up to `limit` tags to narrow the results by. Those that divide them most evenly come
 // first. Ties go to the tag that the whole archive uses more, and then by name.
 pub fn Results.suggest(self, limit: Size = 10) -> List<Suggestion> {
-  claim result.size <= limit
+  tested claim result.size <= limit
 
   // Either choice leaves some of the results and takes some away.
-  claim every suggestion in result {
+  tested claim every suggestion in result {
     0 < suggestion.if_included < @count and 0 < suggestion.if_excluded < @count
   }
 
-  claim every suggestion in result { suggestion.if_included + suggestion.if_excluded == @count }
+  tested claim every suggestion in result {
+    suggestion.if_included + suggestion.if_excluded == @count
+  }
 
-  splits.most_even(@archive.lists, @stories, limit).map(split => Suggestion {
-    tag: @archive.vocabulary.name_of(split.tag),
-    if_included: split.having,
-    if_excluded: split.lacking,
-  })
+  splits
+    .most_even(
+      @archive.lists,
+      @stories,
+      limit,
+      (a, b) => @archive.vocabulary.is_before(@archive.tag_of[a], @archive.tag_of[b]),
+    )
+    .map(split => Suggestion {
+      tag: @archive.vocabulary.name_of(@archive.tag_of[split.tag]),
+      if_included: split.having,
+      if_excluded: split.lacking,
+    })
 }

@@ -1,6 +1,7 @@
 // Which tags are broader than which. A tag may be beneath several, and the links may form loops.
 
 import ./rows { Rows }
+import ./vocabulary { blank }
 
 pub type Hierarchy { broader: List<List<u32>> }
 
@@ -19,7 +20,7 @@ pub fn Hierarchy.widen(self, stories: Rows, tag_count: Size) -> Rows {
   for story in 0..stories.size() {
     pending.extend(stories.row(story))
     while pending.pop() is some(tag) {
-      if last_story_with[tag] == story { continue }
+      if tag == blank or last_story_with[tag] == story { continue }
       last_story_with[tag] = story
       widened.push(tag)
       if @broader.get(tag) is some(above) { pending.extend(above) }

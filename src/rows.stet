@@ -1,9 +1,18 @@
 // Many short lists of numbers in one allocation, such as each story's tags.
 
 // Row i is `items[bounds[i]..bounds[i + 1]]`.
-pub type Rows { bounds: List<Size>, pub readonly items: List<u32> }
+pub type Rows { bounds: List<Size>, pub items: List<u32> }
 
 pub fn Rows.new() -> Rows { Rows { bounds: [0], items: [] } }
+
+// Returns rows of zeros.
+pub inline fn Rows.of_sizes(count: Size, size_of: fn(Int) -> Size) -> Rows {
+  var bounds = List.filled(count + 1, Size(0))
+  for at in 0..count { bounds[at + 1] = bounds[at] + size_of(at) }
+  Rows { items: List.filled(bounds[count], u32(0)), bounds }
+}
+
+pub inline fn Rows.start_of(self, at: Int) -> Size { @bounds[at] }
 
 pub fn Rows.size(self) -> Size { @bounds.size - 1 }
 
