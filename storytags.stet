@@ -11,8 +11,9 @@ import ./src/renumber
 import ./src/rows { Rows }
 import ./src/splits
 import ./src/story_set { StorySet }
+import ./src/story_tags { StoryTags }
 import ./src/tag_lists { TagLists }
-import ./src/vocabulary { Vocabulary, blank }
+import ./src/vocabulary { Vocabulary }
 
 pub data Story { id: Int, tags: List<Text> }
 
@@ -66,15 +67,24 @@ pub fn Archive.build(
     :as_given => List.filled_by(stories.size, i => u32(i))
   }
 
-  var tags = hierarchy.widen(written.picked(positions), vocabulary.size())
-  counts = tags.tally(vocabulary.size())
-  var tag_of = List.filled_by(counts.size, tag => u32(tag)), rank_of = copy tag_of
-  tag_of.sort_by_int(tag => -Int(counts[tag]))
-  for rank, tag in tag_of { rank_of[tag] = u32(rank) }
-  tags.relabel(rank_of)
-  stories_by_tag = tags.transposed(vocabulary.size())
+  tags = StoryTags.new(written, positions, hierarchy, vocabulary.size())
+  var others = Rows.new()
+  for story in 0..stories.size {
+    others.items.extend(tags.row(u32(story)))
+    others.end_row()
+  }
+
+  stories_by_tag = others.transposed(vocabulary.size())
+  var stories_of = List.filled_by(vocabulary.size(), tag => copy stories_by_tag.row(tag))
+  for bit, tag in tags.common { tags.list_stories(bit, edit stories_of[tag]) }
+
+  var tag_of = List.filled_by(vocabulary.size(), tag => u32(tag)), rank_of = copy tag_of
+  tag_of.sort_by_int(tag => -stories_of[tag].size)
   var lists = TagLists.new()
-  for tag in 0..vocabulary.size() { lists.add(stories_by_tag.row(tag)) }
+  for rank, tag in tag_of {
+    rank_of[tag] = u32(rank)
+    lists.add(stories_of[tag])
+  }
 
   Archive { ids: stories.map(story => story.id), positions, vocabulary, rank_of, tag_of, lists }
 }
@@ -90,11 +100,7 @@ fn resolve_tags(stories: [Story], rules: TagRules) -> (Vocabulary, Hierarchy, Ro
     },
   )
 
-  for at in 0..links.size() {
-    if links.row(at) is [tag, broader] and tag != blank and broader != blank {
-      hierarchy.link(tag, broader)
-    }
-  }
+  for at in 0..links.size() { hierarchy.link(links.row(at)[0], links.row(at)[1]) }
 
   written = vocabulary.add_all(stories, story => story.tags.size, (story, at) => story.tags[at])
   (vocabulary, hierarchy, written)

@@ -86,3 +86,18 @@ pub inline fn Rows.relabel_below(edit self, limit: u32, number_of: fn(u32) -> u3
 
   @items.truncate(kept)
 }
+
+// To read a row that's not in the cache, call `prefetch_start` well before, and then
+// `prefetch_row`.
+pub inline fn Rows.prefetch_start(self, at: Int) { @bounds.prefetch(at) }
+
+pub inline fn Rows.prefetch_row(self, at: Int) {
+  @items.prefetch(@bounds[at])
+  @items.prefetch(@bounds[at + 1] - 1)
+}
+
+// Like `push`, without a branch on whether to keep the item.
+pub inline fn Rows.push_if(edit self, item: u32, keep: Bool) {
+  @items.push(item)
+  @items.truncate(@items.size - 1 + Int(keep))
+}

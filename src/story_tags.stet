@@ -1,0 +1,156 @@
+// Each story's tags, with all those above them, by story number.
+//
+// The few common tags make up about half of the entries. Each has a bit in every story's mask, and
+// a bitmap of the archive. A story's other tags are in a row.
+
+import parallel
+import ./hierarchy { Hierarchy, Widener }
+import ./rows { Rows }
+import ./tiles { Tile, empty_tile, tile_size, tile_words }
+
+pub const mask_words = 4
+
+pub type Mask = [u64; mask_words]
+
+pub const empty_mask: Mask = [0; mask_words]
+
+// A mask's last bit is spare. Setting it for every other tag saves a branch.
+pub const max_common = 64 * mask_words - 1
+
+// A common tag seems, from a sample, to be on this many stories and on one in `least_share`.
+const least_common = 128
+const least_share = 512
+const sample_size = 8192
+
+// The rows are kept in sections of this many stories, so that threads can make them separately.
+pub const section_size = 1 << 14
+const max_passes = 16
+
+const prefetch_distance = 8
+
+// `common` has the tag of each bit, and `bitmaps` has each one's tiles in turn.
+pub type StoryTags {
+  pub readonly common: List<u32>,
+  pub readonly masks: List<Mask>,
+  pub readonly sections: List<Rows>,
+  pub readonly tile_count: Size,
+  bitmaps: List<Tile>,
+}
+
+// Story n has the tags `written.row(positions[n])`.
+pub fn StoryTags.new(
+  written: Rows,
+  positions: [u32],
+  hierarchy: Hierarchy,
+  tag_count: Size,
+) -> StoryTags {
+  common = common_tags(written, hierarchy, tag_count)
+  var bit_of = List.filled(tag_count, u8(max_common))
+  for bit, tag in common { bit_of[tag] = u8(bit) }
+
+  var masks = List.filled(positions.size, empty_mask)
+  var sections = List.filled(positions.size.ceil_div(section_size), Rows.new())
+  per_pass = max(sections.size.ceil_div(max_passes), 1)
+  parallel.each_index(sections.size.ceil_div(per_pass), pass => {
+    edit our_masks = masks.chunk_up_to(pass, per_pass * section_size)
+    var scratch = Widener.new(tag_count)
+    for at, edit section in sections.chunk_up_to(pass, per_pass) {
+      stories = positions.chunk_up_to(pass * per_pass + at, section_size)
+      edit section_masks = our_masks.chunk_up_to(at, section_size)
+      section = widen_all(written, stories, hierarchy, bit_of, edit section_masks, edit scratch)
+    }
+  })
+
+  tile_count = positions.size.ceil_div(tile_size)
+  var bitmaps = List.filled(common.size * tile_count, empty_tile)
+  bitmaps.parallel_chunks(max(64 * tile_count, 1), (start, edit group) => {
+    word = start / (64 * tile_count)
+    fill_bitmaps(edit group, masks.size, story => masks[story][word])
+  })
+
+  StoryTags { common, masks, sections, tile_count, bitmaps }
+}
+
+// Returns the common tags, most used first.
+fn common_tags(written: Rows, hierarchy: Hierarchy, tag_count: Size) -> List<u32> {
+  if written.size() < least_common { return [] }
+
+  sample = written.sample(min(written.size() / 4, sample_size))
+  var counts = List.filled(tag_count, u16(0)), scratch = Widener.new(tag_count)
+  for story in 0..sample.size() {
+    hierarchy.widen(sample.row(story), edit scratch, tag => { counts[tag] += 1 })
+  }
+
+  least = (max(least_common, written.size() / least_share) * sample.size()).ceil_div(written.size())
+  var tags = List<u32>()
+  for tag, count in counts {
+    if count >= least { tags.push(u32(tag)) }
+  }
+
+  tags.sort_by_int(tag => -Int(counts[tag]))
+  tags.truncate(max_common)
+  tags
+}
+
+// Sets the masks of the stories at these positions, and returns the rows of their other tags.
+simd fn widen_all(
+  written: Rows,
+  positions: [u32],
+  hierarchy: Hierarchy,
+  bit_of: [u8],
+  edit masks: [Mask],
+  edit scratch: Widener,
+) -> Rows {
+  var rows = Rows.new()
+  for story, position in positions {
+    if positions.get(story + 2 * prefetch_distance) is some(later) { written.prefetch_start(later) }
+    if positions.get(story + prefetch_distance) is some(later) { written.prefetch_row(later) }
+
+    edit mask = masks[story]
+    hierarchy.widen(written.row(position), edit scratch, tag => {
+      bit = bit_of[tag]
+      mask[bit / 64] |= u64(1) << (bit % 64)
+      rows.push_if(tag, bit == max_common)
+    })
+
+    mask[mask_words - 1] &= u64.max_value() >> 1
+    rows.end_row()
+  }
+
+  rows.items.shrink_to_fit()
+  rows
+}
+
+// Fills up to 64 bitmaps, of which the n-th has the stories whose word has bit n.
+pub simd fn fill_bitmaps(edit bitmaps: [Tile], story_count: Size, word_of: fn(Int) -> u64) {
+  tile_count = story_count.ceil_div(tile_size)
+  for first in 0..story_count by 64 {
+    var words = [u64(0); 64]
+    for at in 0..min(64, story_count - first) { words[at] = word_of(first + at) }
+    tiles.transpose(edit words)
+    for bit in 0..bitmaps.size / tile_count {
+      bitmaps[bit * tile_count + first / tile_size][first / 64 % tile_words] = words[bit]
+    }
+  }
+}
+
+pub inline fn StoryTags.bitmap(self, bit: Int) -> [Tile] { @bitmaps.chunk(bit, @tile_count) }
+
+// Returns a story's tags other than the common ones.
+pub inline fn StoryTags.row(self, story: u32) -> [u32] {
+  @sections[story / section_size].row(story % section_size)
+}
+
+// Changes each tag t in the rows to `numbers[t]`.
+pub fn StoryTags.relabel_rows(edit self, numbers: [u32]) {
+  @sections.parallel_each((_, edit section) => section.relabel(numbers))
+}
+
+// Appends the stories that have a common tag, in rising order.
+pub simd fn StoryTags.list_stories(self, bit: Int, edit stories: List<u32>) {
+  var buffer = tiles.no_members
+  for index, tile in @bitmap(bit) {
+    size = tiles.members(tile, index, edit buffer)
+    stories.extend(buffer[..size])
+  }
+}

@@ -1,0 +1,101 @@
+// A tile has a bit for each of 4,096 stories in a row. Bitmaps are made of them.
+
+pub const tile_words = 64
+pub const tile_size = 64 * tile_words
+
+pub type Tile = [u64; tile_words]
+
+pub const empty_tile: Tile = [0; tile_words]
+
+// Returns a tile with all of an archive's stories that it has room for.
+pub inline fn full(index: Int, story_count: Size) -> Tile {
+  var tile = [u64.max_value(); tile_words]
+  size = story_count - index * tile_size
+  if size < tile_size {
+    tile[size / 64] = (u64(1) << (size % 64)) - 1
+    tile[size / 64 + 1..].fill(0)
+  }
+
+  tile
+}
+
+pub inline fn count(tile: Tile) -> Size {
+  var total = u64(0)
+  for at in 0..tile_words { total += u64(tile[at].count_ones()) }
+  Size(total)
+}
+
+pub inline fn count_both(tile: Tile, other: Tile) -> Size {
+  var total = u64(0)
+  for at in 0..tile_words { total += u64((tile[at] & other[at]).count_ones()) }
+  Size(total)
+}
+
+pub inline fn keep_only(edit tile: Tile, other: Tile) {
+  for at in 0..tile_words { tile[at] &= other[at] }
+}
+
+pub inline fn remove_all(edit tile: Tile, other: Tile) {
+  for at in 0..tile_words { tile[at] &= ~other[at] }
+}
+
+// `members` writes up to eight numbers past its answer.
+pub type Members = [u32; tile_size + 8]
+
+pub const no_members: Members = [0; tile_size + 8]
+
+// Starts the buffer with the stories in the tile with this index, in rising order, and returns how
+// many there are.
+//
+// It takes several from a word before it asks whether there were that many, since the processor
+// can't predict the answer.
+pub inline fn members(tile: Tile, index: Int, edit buffer: Members) -> Size {
+  if count(tile) < 3 * tile_words {
+    members_by<3>(tile, index, edit buffer)
+  } else {
+    members_by<8>(tile, index, edit buffer)
+  }
+}
+
+inline fn members_by<step>(tile: Tile, index: Int, edit buffer: Members) -> Size {
+  var size = 0
+  for at, word in tile {
+    first = u32(index * tile_size + 64 * at)
+    var rest = word, next = size
+    size += word.count_ones()
+    loop {
+      edit out = buffer[next..next + step]
+      for lane in 0..step {
+        // A lane past the word's last member gets a number that's never read.
+        out[lane] = first +% u32(rest.trailing_zeros())
+        rest &= rest -% 1
+      }
+
+      next += step
+      if rest == 0 { break }
+    }
+  }
+
+  size
+}
+
+// Makes bit j of word i into bit i of word j.
+pub inline fn transpose(edit words: [u64; 64]) {
+  swap_blocks<32>(edit words, 0x0000_0000_ffff_ffff)
+  swap_blocks<16>(edit words, 0x0000_ffff_0000_ffff)
+  swap_blocks<8>(edit words, 0x00ff_00ff_00ff_00ff)
+  swap_blocks<4>(edit words, 0x0f0f_0f0f_0f0f_0f0f)
+  swap_blocks<2>(edit words, 0x3333_3333_3333_3333)
+  swap_blocks<1>(edit words, 0x5555_5555_5555_5555)
+}
+
+inline fn swap_blocks<width>(edit words: [u64; 64], low_halves: u64) {
+  for block in 0..32 / width {
+    for lane in 0..width {
+      at = 2 * width * block + lane
+      change = ((words[at] >> width) ^ words[at + width]) & low_halves
+      words[at] ^= change <<% width
+      words[at + width] ^= change
+    }
+  }
+}
