@@ -7,12 +7,12 @@
 pub module
 
 import ./src/hierarchy { Hierarchy }
+import ./src/index { Index }
 import ./src/renumber
 import ./src/rows { Rows }
+import ./src/search { Choice, Filter }
 import ./src/splits
-import ./src/story_set { StorySet }
-import ./src/story_tags { StoryTags }
-import ./src/tag_lists { TagLists }
+import ./src/story_set { StorySet, any_size }
 import ./src/vocabulary { Vocabulary }
 
 pub data Story { id: Int, tags: List<Text> }
@@ -40,14 +40,7 @@ DuplicateId is Shown {
 pub type Numbering = similar_together | as_given
 
 // `ids` is in the order given, and `positions` says where in it each story number belongs.
-pub type Archive {
-  ids: List<Int>,
-  positions: List<u32>,
-  vocabulary: Vocabulary,
-  rank_of: List<u32>,
-  tag_of: List<u32>,
-  lists: TagLists,
-}
+pub type Archive { ids: List<Int>, positions: List<u32>, vocabulary: Vocabulary, index: Index }
 
 pub fn Archive.build(
   stories: [Story],
@@ -61,32 +54,14 @@ pub fn Archive.build(
     if not seen.add(story.id) { fail DuplicateId { id: story.id } }
   }
 
-  var (vocabulary, hierarchy, written) = resolve_tags(stories, rules)
+  (vocabulary, hierarchy, written) = resolve_tags(stories, rules)
   positions = match numbering {
     :similar_together => renumber.similar_together(written, vocabulary.size(), hierarchy)
     :as_given => List.filled_by(stories.size, i => u32(i))
   }
 
-  tags = StoryTags.new(written, positions, hierarchy, vocabulary.size())
-  var others = Rows.new()
-  for story in 0..stories.size {
-    others.items.extend(tags.row(u32(story)))
-    others.end_row()
-  }
-
-  stories_by_tag = others.transposed(vocabulary.size())
-  var stories_of = List.filled_by(vocabulary.size(), tag => copy stories_by_tag.row(tag))
-  for bit, tag in tags.common { tags.list_stories(bit, edit stories_of[tag]) }
-
-  var tag_of = List.filled_by(vocabulary.size(), tag => u32(tag)), rank_of = copy tag_of
-  tag_of.sort_by_int(tag => -stories_of[tag].size)
-  var lists = TagLists.new()
-  for rank, tag in tag_of {
-    rank_of[tag] = u32(rank)
-    lists.add(stories_of[tag])
-  }
-
-  Archive { ids: stories.map(story => story.id), positions, vocabulary, rank_of, tag_of, lists }
+  index = Index.new(written, positions, hierarchy, vocabulary.size())
+  Archive { ids: stories.map(story => story.id), positions, vocabulary, index }
 }
 
 // Numbers the tags, and returns a row for each story with its tags as written.
@@ -119,54 +94,51 @@ pub data ListSize { entries: Size, code_bytes: Size, header_bytes: Size }
 
 pub fn Archive.list_size(self) -> ListSize {
   ListSize {
-    entries: @lists.entries(),
-    code_bytes: @lists.code_bytes(),
-    header_bytes: @lists.header_bytes(),
+    entries: @index.lists.entries(),
+    code_bytes: @index.lists.code_bytes(),
+    header_bytes: @index.lists.header_bytes(),
   }
 }
 
 // The stories that match a query.
-pub type Results { archive: read Archive, stories: StorySet, pub readonly count: Size }
-  tested claim @count == @stories.count()
+pub type Results {
+  archive: read Archive,
+  filter: Filter,
+  stories: StorySet,
+  pub readonly count: Size,
+}
+  tested claim @count == @stories.count
 
 pub fn Archive.search(self, query: Query) -> Results {
   from self
 
-  var stories = @having_all(query.include)
-  var unwanted = StorySet.empty(@ids.size)
-  for name in query.exclude {
-    if @vocabulary.find(name) is some(tag) { @lists.mark(@rank_of[tag], stories, edit unwanted) }
+  included = @ranks_of(query.include)
+  is_possible = included.size == query.include.size
+  filter = Filter {
+    included: Choice.new(included, @index.common_count()),
+    excluded: Choice.new(@ranks_of(query.exclude), @index.common_count()),
   }
 
-  stories.remove_all(unwanted)
-  count = stories.count()
-  Results { archive: self, stories, count }
+  stories = if is_possible { search.matching(@index, filter) } else { StorySet.of([]) }
+  Results { archive: self, filter, count: stories.count, stories }
 }
 
-fn Archive.having_all(self, names: [Text]) -> StorySet {
-  var tags = List<u32>()
-  for name in names {
-    tags.push(@rank_of[@vocabulary.find(name) else return StorySet.empty(@ids.size)])
-  }
-
-  // The rarest tag goes first, so that most blocks of the longer lists are skipped.
-  tags.sort_by(tag => @lists.size_of(tag))
-  var stories = StorySet.full(@ids.size)
-  for tag in tags {
-    var tagged = StorySet.empty(@ids.size)
-    @lists.mark(tag, stories, edit tagged)
-    stories.keep_only(tagged)
-  }
-
-  stories
+// Leaves out the names that are no tag's.
+fn Archive.ranks_of(self, names: [Text]) -> List<u32> {
+  names.filter_map(name => @vocabulary.find(name)).map(tag => @index.rank_of[tag])
 }
 
 // Returns the stories' ids, in the order that the stories were given to `build`.
 pub fn Results.ids(self) -> List<Int> {
-  var positions = StorySet.empty(@archive.ids.size), ids = List<Int>()
-  @stories.each_member(story => positions.add(@archive.positions[story]))
-  positions.each_member(position => ids.push(@archive.ids[position]))
-  ids
+  var positions = List<u32>()
+  for piece in @stories.pieces {
+    piece.each_batch(any_size, stories => {
+      for story in stories { positions.push(@archive.positions[story]) }
+    })
+  }
+
+  positions.sort_by_int(position => position)
+  positions.map(position => @archive.ids[position])
 }
 
 // A tag, and how many stories would be left if the query also included it, or also excluded it.
@@ -186,16 +158,10 @@ pub fn Results.suggest(self, limit: Size = 10) -> List<Suggestion> {
     suggestion.if_included + suggestion.if_excluded == @count
   }
 
-  splits
-    .most_even(
-      @archive.lists,
-      @stories,
-      limit,
-      (a, b) => @archive.vocabulary.is_before(@archive.tag_of[a], @archive.tag_of[b]),
-    )
-    .map(split => Suggestion {
-      tag: @archive.vocabulary.name_of(@archive.tag_of[split.tag]),
-      if_included: split.having,
-      if_excluded: split.lacking,
-    })
+  index = @archive.index
+  splits.most_even(index, @archive.vocabulary, @filter, @stories, limit).map(split => Suggestion {
+    tag: @archive.vocabulary.name_of(index.tag_of[split.rank]),
+    if_included: split.having,
+    if_excluded: split.lacking,
+  })
 }

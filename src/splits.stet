@@ -1,54 +1,109 @@
 // Finds the tags that divide a set of stories most evenly.
+//
+// The best splits so far set a bar, and a tag that's on fewer stories than that in the whole
+// archive needn't be counted. So the common tags go first, and for a large set they're all it
+// takes.
 
+import ./counting
+import ./index { Index }
+import ./search { Filter }
 import ./story_set { StorySet }
-import ./tag_lists { TagLists }
+import ./vocabulary { Vocabulary }
+
+// The bar usually ends up near this share of the set.
+const usual_share = 5
+
+// Counting a tag in a tile takes about as long as reading this many stories' masks.
+const masks_per_tile = 6
+
+// The bar is raised each time that this many bitmaps have been counted.
+const bitmaps_per_round = 16
 
 // How many of the stories have a tag, and how many lack it.
-pub data Split { tag: u32, uses: Size, having: Size, lacking: Size }
+pub data Split { rank: u32, having: Size, lacking: Size }
 
 // Returns up to `limit` splits, best first. A tag that all or none of the stories have isn't one.
-// The tags have to be numbered from the longest list to the shortest.
+// The stories have to be those that match the filter.
 pub fn most_even(
-  lists: TagLists,
+  index: Index,
+  names: Vocabulary,
+  filter: Filter,
   stories: StorySet,
   limit: Size,
-  is_before: fn(u32, u32) -> Bool,
 ) -> List<Split> {
   tested claim result.size <= limit
   tested claim every split in result { split.having > 0 and split.lacking > 0 }
-  tested claim every split in result { split.having + split.lacking == stories.count() }
+  tested claim every split in result { split.having + split.lacking == stories.count }
 
-  if limit == 0 { return [] }
+  if limit == 0 or stories.count < 2 { return [] }
 
-  chosen = stories.counted()
-  var best = Heap<Split>()
-  for tag in 0..lists.count() {
-    uses = lists.size_of(u32(tag))
-
-    // Both sides of this tag's split have to be larger than the bar. It may win a tie by its name.
-    bar = if best.size == limit and best.peek() is some(worst) {
-      worst.smaller_side() - Int(worst.uses == uses)
-    } else {
-      0
+  var best = Best { order: Order { index, names }, total: stories.count, limit }
+  if stories.count == index.story_count {
+    for rank, uses in index.uses {
+      if rank >= index.common_count() and uses < best.bar { break }
+      best.offer(u32(rank), uses)
     }
-
-    if min(uses, chosen.total / 2) <= bar { break }  // No later tag can do it.
-
-    having = lists.count_between(u32(tag), chosen, bar, chosen.total - bar) else continue
-    split = Split { tag: u32(tag), uses, having, lacking: chosen.total - having }
-    best.push(split, (a, b) => is_worse(a, b, is_before))
-    if best.size > limit { best.pop((a, b) => is_worse(a, b, is_before)) }
+  } else {
+    best.offer_common(index, filter, stories)
+    for (rank, having) in counting.others(index, stories, best.bar) { best.offer(rank, having) }
   }
 
-  var splits = best.into_list()
-  splits.sort_with((a, b) => is_worse(b, a, is_before))
+  best.into_list()
+}
+
+fn Best.offer_common(edit self, index: Index, filter: Filter, stories: StorySet) {
+  // A tag that the filter names is on all of the stories or on none.
+  var pending = List.filled_by(index.common_count(), bit => u32(bit))
+  pending.retain(bit => not filter.included.has_common(bit) and not filter.excluded.has_common(bit))
+
+  // A crowd that's packed enough is counted against each tag's bitmap, and the rest by their masks.
+  likely = pending.count(bit => index.uses[bit] >= stories.count / usual_share)
+  packed = masks_per_tile * max(likely, bitmaps_per_round)
+  in_masks = counting.by_masks(index, stories, packed)
+  in_crowds = stories.count_in_crowds(packed)
+  while not pending.is_empty() {
+    size = if in_crowds == 0 { pending.size } else { min(bitmaps_per_round, pending.size) }
+    bits = pending[..size]
+    in_bitmaps = counting.by_bitmaps(index, stories, packed, bits)
+    for at, bit in bits { @offer(bit, in_masks[bit] + in_bitmaps[at]) }
+    pending.remove_range(0, size)
+    pending.retain(bit => min(index.uses[bit], in_masks[bit] + in_crowds) >= @bar)
+  }
+}
+
+// The best splits so far. A split can only join them if its smaller side is at least `bar`.
+type Best { order: Order, total: Size, limit: Size, splits: Heap<Split> = Heap(), bar: Size = 1 }
+
+inline fn Best.offer(edit self, rank: u32, having: Size) {
+  if min(having, @total - having) >= @bar {
+    @admit(Split { rank, having, lacking: @total - having })
+  }
+}
+
+fn Best.admit(edit self, split: Split) {
+  order = @order
+  if @splits.size < @limit {
+    @splits.push(split, (a, b) => order.is_worse(a, b))
+  } else if @splits.peek() is some(worst) and order.is_worse(worst, split) {
+    _ = @splits.replace_first(split, (a, b) => order.is_worse(a, b))
+  }
+
+  if @splits.size == @limit and @splits.peek() is some(worst) { @bar = worst.smaller_side() }
+}
+
+fn Best.into_list(take self) -> List<Split> {
+  var splits = (take @splits).into_list()
+  splits.sort_with((a, b) => @order.is_worse(b, a))
   splits
 }
 
 fn Split.smaller_side(self) -> Size { min(@having, @lacking) }
 
-fn is_worse(a: Split, b: Split, is_before: fn(u32, u32) -> Bool) -> Bool {
-  ours = (a.smaller_side(), a.uses)
-  theirs = (b.smaller_side(), b.uses)
-  ours < theirs or (ours == theirs and is_before(b.tag, a.tag))
+data Order { index: read Index, names: read Vocabulary }
+
+// Ties go to the tag that the whole archive uses more, and then by name.
+fn Order.is_worse(self, a: Split, b: Split) -> Bool {
+  if a.smaller_side() != b.smaller_side() { return a.smaller_side() < b.smaller_side() }
+  if @index.uses[a.rank] != @index.uses[b.rank] { return @index.uses[a.rank] < @index.uses[b.rank] }
+  @names.is_before(@index.tag_of[b.rank], @index.tag_of[a.rank])
 }

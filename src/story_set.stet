@@ -1,95 +1,47 @@
-// A set of story numbers, with a bit for each story in the archive.
+// A set of story numbers. It has tiles where its stories are crowded, and lists the rest, so that
+// work on it takes time in proportion to its size, and not to the archive's.
 
-pub type StorySet { words: List<u64> }
+import parallel
+import ./tiles { Tile }
 
-// Returns an empty set with room for the numbers below `story_count`.
-pub fn StorySet.empty(story_count: Size) -> StorySet {
-  StorySet { words: List.filled(story_count.ceil_div(64), u64(0)) }
+// A smaller set isn't worth sharing among threads.
+const parallel_size = 1500
+
+// `count` is how many stories the tile with this index has.
+pub data Crowd { index: Size, count: Size, bits: Tile }
+
+// What one thread finds in its range of the archive. Both lists are in rising order, and no story
+// is in both.
+pub data Piece { crowds: List<Crowd> = [], loose: List<u32> = [] }
+
+pub type StorySet { pub readonly pieces: List<Piece>, pub readonly count: Size }
+
+pub fn StorySet.of(take pieces: List<Piece>) -> StorySet {
+  count = pieces.sum(piece => piece.loose.size + piece.crowds.sum(crowd => crowd.count))
+  StorySet { pieces, count }
 }
 
-pub fn StorySet.full(story_count: Size) -> StorySet {
-  var set = StorySet.empty(story_count)
-  if story_count > 0 { set.add_range(0, u32(story_count - 1)) }
-  set
+pub inline fn StorySet.map_pieces<T>(self, work: pure fn(Piece) -> T) -> List<T> {
+  if @count < parallel_size { @pieces.map(work) } else { parallel.map(@pieces, work) }
 }
 
-pub inline fn StorySet.has(self, story: u32) -> Bool {
-  (@words[story >> 6] >> (story & 63)) & 1 == 1
-}
+// Visits the loose stories, and those of each crowd that has fewer than `below`, a batch at a time.
+pub inline fn Piece.each_batch(self, below: Size, visit: fn([u32])) {
+  visit(@loose)
+  if @crowds.is_empty() { return }
 
-pub inline fn StorySet.add(edit self, story: u32) { @words[story >> 6] |= u64(1) << (story & 63) }
-
-// In this module, a range includes both of its ends.
-pub fn StorySet.add_range(edit self, first: u32, last: u32) {
-  require first <= last
-
-  for at in first >> 6..=last >> 6 { @words[at] |= range_mask(at, first, last) }
-}
-
-pub fn StorySet.has_any_in(self, first: u32, last: u32) -> Bool {
-  require first <= last
-
-  for at in first >> 6..=last >> 6 {
-    if @words[at] != 0 and @words[at] & range_mask(at, first, last) != 0 { return true }
-  }
-
-  false
-}
-
-pub fn StorySet.keep_only(edit self, other: StorySet) {
-  require other.words.size == @words.size
-
-  for at, word in other.words { @words[at] &= word }
-}
-
-pub fn StorySet.remove_all(edit self, other: StorySet) {
-  require other.words.size == @words.size
-
-  for at, word in other.words { @words[at] &= ~word }
-}
-
-pub simd fn StorySet.count(self) -> Size { @words.sum(word => word.count_ones()) }
-
-// Visits the members in rising order.
-pub inline fn StorySet.each_member(self, visit: fn(u32)) {
-  for at, word in @words {
-    var rest = word
-    while rest != 0 {
-      visit(u32(at * 64 + rest.trailing_zeros()))
-      rest &= rest - 1
-    }
+  var buffer = tiles.no_members
+  for crowd in @crowds {
+    if crowd.count >= below { continue }
+    size = tiles.members(crowd.bits, crowd.index, edit buffer)
+    visit(buffer[..size])
   }
 }
 
-// A set with an index that counts its members in any range in constant time.
-pub type CountedSet {
-  pub readonly set: read StorySet,
-  before_word: List<u32>,
-  pub readonly total: Size,
-}
+// To visit all of a piece's stories, pass this to `each_batch`.
+pub const any_size = tiles.tile_size + 1
 
-pub simd fn StorySet.counted(self) -> CountedSet {
-  claim result.total == @count()
-
-  var before_word = List.filled(@words.size, u32(0)), total: Size = 0
-  for at, word in @words {
-    before_word[at] = u32(total)
-    total += word.count_ones()
-  }
-
-  CountedSet { set: self, before_word, total }
-}
-
-pub inline fn CountedSet.count_in(self, first: u32, last: u32) -> Int {
-  below_first = @set.words[first >> 6] & ~(u64.max_value() <<% (first & 63))
-  up_to_last = @set.words[last >> 6] <<% (63 - (last & 63))
-  whole_words = Int(@before_word[last >> 6]) - Int(@before_word[first >> 6])
-  whole_words + up_to_last.count_ones() - below_first.count_ones()
-}
-
-// Returns the bits of word `at` that stand for stories in the range.
-fn range_mask(at: u32, first: u32, last: u32) -> u64 {
-  from_first = if at == first >> 6 { u64.max_value() <<% (first & 63) } else { u64.max_value() }
-  up_to_last = if at == last >> 6 { u64.max_value() >> (63 - (last & 63)) } else { u64.max_value() }
-  from_first & up_to_last
+// How many stories are in the crowds of at least `least`.
+pub fn StorySet.count_in_crowds(self, least: Size) -> Size {
+  @pieces.sum(piece => piece.crowds.sum(crowd => if crowd.count < least { 0 } else { crowd.count }))
 }

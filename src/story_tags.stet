@@ -141,6 +141,28 @@ pub inline fn StoryTags.row(self, story: u32) -> [u32] {
   @sections[story / section_size].row(story % section_size)
 }
 
+pub inline fn StoryTags.each_mask(self, stories: [u32], visit: fn(u32, Mask)) {
+  for story in stories.first_items(4 * prefetch_distance) { @masks.prefetch(story) }
+  for at, story in stories {
+    if stories.get(at + 4 * prefetch_distance) is some(later) { @masks.prefetch(later) }
+    visit(story, @masks[story])
+  }
+}
+
+pub inline fn StoryTags.each_row(self, stories: [u32], visit: fn(u32, [u32])) {
+  for at in -2 * prefetch_distance..stories.size {
+    if stories.get(at + 2 * prefetch_distance) is some(later) {
+      @sections[later / section_size].prefetch_start(later % section_size)
+    }
+
+    if stories.get(at + prefetch_distance) is some(later) {
+      @sections[later / section_size].prefetch_row(later % section_size)
+    }
+
+    if at >= 0 { visit(stories[at], @row(stories[at])) }
+  }
+}
+
 // Changes each tag t in the rows to `numbers[t]`.
 pub fn StoryTags.relabel_rows(edit self, numbers: [u32]) {
   @sections.parallel_each((_, edit section) => section.relabel(numbers))

@@ -5,10 +5,9 @@
 // be any length and has no code, or up to 128 stories in interpolative code.
 
 import ./interpolative { Buffer, max_block_size, padding }
-import ./story_set { CountedSet, StorySet }
 
 // `offset` is where the block's code starts, in bytes from the start of its list's code.
-data Block { first: u32, last: u32, size: u32, offset: u32 }
+pub data Block { first: u32, last: u32, size: u32, offset: u32 }
 
 // A list's blocks end where the next list's begin.
 data Head { first_block: Size, code_start: Size, size: u32 }
@@ -49,8 +48,6 @@ fn next_block_size(stories: [u32]) -> Size {
   min(max(run, max_block_size), stories.size)
 }
 
-pub fn TagLists.count(self) -> Size { @heads.size }
-
 // The number of stories in a tag's list.
 pub fn TagLists.size_of(self, tag: u32) -> Size { @heads[tag].size }
 
@@ -60,61 +57,63 @@ pub fn TagLists.code_bytes(self) -> Size { @code.size - padding }
 
 pub fn TagLists.header_bytes(self) -> Size { @heads.size * head_bytes + @blocks.size * block_bytes }
 
-// Adds to `marks` each of the tag's stories that's in `wanted`, and maybe others of the tag's. It
-// skips every block whose range has nothing that's wanted.
-pub fn TagLists.mark(self, tag: u32, wanted: StorySet, edit marks: StorySet) {
-  var buffer = interpolative.empty_buffer()
-  for block in @blocks_of(tag) {
-    if not wanted.has_any_in(block.first, block.last) { continue }
-    if block.is_run() {
-      marks.add_range(block.first, block.last)
-    } else {
-      @decode(tag, block, edit buffer)
-      for story in buffer[..block.size] { marks.add(story) }
-    }
-  }
+pub inline fn TagLists.each_block(self, tag: u32, visit: fn(Block)) {
+  for block in @blocks_of(tag) { visit(block) }
 }
 
-// Returns how many of the chosen stories have the tag, if that's more than `above` and less than
-// `below`. The headers alone put bounds on the count. It then decodes the blocks that they leave in
-// doubt, and gives up as soon as the bounds rule the tag out.
-pub simd fn TagLists.count_between(
+// Visits the stories of one of a tag's blocks, in rising order.
+pub inline fn TagLists.each_story(
   self,
   tag: u32,
-  chosen: CountedSet,
-  above: Int,
-  below: Int,
-) -> Int? {
-  claim if result is some(count) { above < count < below }
-
-  blocks = @blocks_of(tag)
-  var least = 0, most = 0
-  for block in blocks {
-    (block_least, block_most) = block.overlap_bounds(chosen)
-    least += block_least
-    most += block_most
-  }
-
-  var buffer = interpolative.empty_buffer()
-  for block in blocks {
-    if least == most or most <= above or least >= below { break }
-    (block_least, block_most) = block.overlap_bounds(chosen)
-    if block_least == block_most { continue }
-
+  block: Block,
+  edit buffer: Buffer,
+  visit: fn(u32),
+) {
+  if block.is_run() {
+    for story in block.first..=block.last { visit(story) }
+  } else {
     @decode(tag, block, edit buffer)
-    overlap = buffer[..block.size].count(story => chosen.set.has(story))
-    least += overlap - block_least
-    most += overlap - block_most
+    for story in buffer[..block.size] { visit(story) }
   }
-
-  if least == most and above < least < below { least } else { none }
 }
 
-// Returns the fewest and the most of a block's stories that can be chosen ones. The two are equal
-// for a run, and for a block in whose range all or none of the stories are chosen.
-inline fn Block.overlap_bounds(self, chosen: CountedSet) -> (Int, Int) {
-  in_range = chosen.count_in(@first, @last)
-  (max(in_range - (@span() - @size), 0), min(in_range, Int(@size)))
+pub fn TagLists.stories_of(self, tag: u32) -> List<u32> {
+  var stories = List<u32>(), buffer = interpolative.empty_buffer()
+  stories.reserve(@size_of(tag))
+  @each_block(tag, block => @each_story(tag, block, edit buffer, story => stories.push(story)))
+  stories
+}
+
+// Keeps those of the stories that have the tag. They have to be in rising order. It skips every
+// block whose range has none of them.
+pub fn TagLists.keep_tagged(self, tag: u32, edit stories: List<u32>) {
+  var buffer = interpolative.empty_buffer(), next = 0, kept = 0
+  @each_block(tag, block => {
+    while next < stories.size and stories[next] < block.first { next += 1 }
+    if next == stories.size or stories[next] > block.last { return }
+
+    is_run = block.is_run()
+    if not is_run { @decode(tag, block, edit buffer) }
+    while next < stories.size and stories[next] <= block.last {
+      story = stories[next]
+      stories[kept] = story
+      kept += Int(is_run or has(buffer, block.size, story))
+      next += 1
+    }
+  })
+
+  stories.truncate(kept)
+}
+
+// A binary search of `buffer[..size]` that doesn't branch on the numbers.
+inline fn has(buffer: Buffer, size: Size, story: u32) -> Bool {
+  var at = 0
+  for level in reverse 0..7 {
+    probe = min(at + (1 << level), size - 1)
+    at = if buffer[probe] <= story { probe } else { at }
+  }
+
+  buffer[at] == story
 }
 
 fn TagLists.blocks_of(self, tag: u32) -> [Block] {
@@ -122,7 +121,7 @@ fn TagLists.blocks_of(self, tag: u32) -> [Block] {
   @blocks[@heads[tag].first_block..end]
 }
 
-fn TagLists.decode(self, tag: u32, block: Block, edit buffer: Buffer) {
+simd fn TagLists.decode(self, tag: u32, block: Block, edit buffer: Buffer) {
   code = @code[@heads[tag].code_start + block.offset..]
   interpolative.decode(code, block.first, block.last, block.size, edit buffer) catch _ {
     panic("`add` stores each block whole, and pads the last")

@@ -33,16 +33,8 @@ fn lists_of(lists: [List<u32>]) -> TagLists {
   coded
 }
 
-fn set_of(stories: [u32]) -> StorySet {
-  var set = StorySet.empty(story_count)
-  for story in stories { set.add(story) }
-  set
-}
-
-fn TagLists.marked(self, tag: u32, wanted: StorySet) -> List<u32> {
-  var marks = StorySet.empty(story_count), stories = List<u32>()
-  @mark(tag, wanted, edit marks)
-  marks.each_member(story => stories.push(story))
+fn TagLists.tagged(self, tag: u32, take stories: List<u32>) -> List<u32> {
+  @keep_tagged(tag, edit stories)
   stories
 }
 
@@ -53,58 +45,37 @@ test "lists that are stored together read back" (shapes: [List<Stretch>; 3]) {
   coded = lists_of(lists)
   for tag, stories in lists {
     expect coded.size_of(u32(tag)) == stories.size
-    expect coded.marked(u32(tag), StorySet.full(story_count)) == stories
+    expect coded.stories_of(u32(tag)) == stories
   }
 }
 
 test "lists that end at the edge of a block read back" {
   size = each(0, 1, 127, 128, 129, 256, 257)
   lists = [every_third(size), List.filled_by(size, i => u32(i)) + [999]]
-  for tag, stories in lists {
-    expect lists_of(lists).marked(u32(tag), StorySet.full(story_count)) == stories
-  }
+  for tag, stories in lists { expect lists_of(lists).stories_of(u32(tag)) == stories }
 }
 
 test "skipping loses no wanted story" (list: List<Stretch>, chosen: List<Stretch>) {
   stories = stories_in(list)
-  wanted = set_of(stories_in(chosen))
-  marked = lists_of([stories]).marked(0, wanted)
-  expect marked.filter(story => wanted.has(story)) == stories.filter(story => wanted.has(story))
+  wanted = stories_in(chosen)
+  is_wanted = Set.of(wanted)
+  expect lists_of([stories]).tagged(0, wanted) == stories.filter(story => is_wanted.has(story))
 }
 
 test "only a block whose range has a wanted story is decoded" {
   stories = every_third(1000)
-  coded = lists_of([stories])
-  expect coded.marked(0, set_of([stories[each(256, 300, 383)]])) == stories[256..384]
-  expect coded.marked(0, set_of([stories[255] + 1])).is_empty()
+  var coded = lists_of([stories])
+
+  // Decoding any block after the first two would now panic.
+  coded.code.truncate(coded.blocks[2].offset + padding)
+  wanted = stories[each(128, 200, 255)]
+  expect coded.tagged(0, [wanted, stories[255] + 1, stories[383] + 2]) == [wanted]
+
+  coded.code.clear()
+  expect coded.tagged(0, [stories[127] + 1, stories[999] + 1]).is_empty()
 }
 
 test "a run of any length is one header and no code" {
   coded = lists_of([List.filled_by(100_000, i => u32(7 + i))])
   expect coded.blocks.size == 1 and coded.code_bytes() == 0
-}
-
-test "a count is exact, and is given just when it's between the limits" (
-  list: List<Stretch>,
-  picked: List<Stretch>,
-) {
-  stories = stories_in(list)
-  set = set_of(stories_in(picked))
-  chosen = set.counted()
-  coded = lists_of([every_third(200), stories])
-  count = stories.count(story => set.has(story))
-  expect coded.count_between(1, chosen, -1, story_count + 1) == count
-  expect coded.count_between(1, chosen, count - 1, count + 1) == count
-  expect coded.count_between(1, chosen, count, story_count + 1) is none
-  expect coded.count_between(1, chosen, -1, count) is none
-}
-
-test "a count that the headers settle decodes nothing" {
-  var coded = lists_of([every_third(1000)])
-  coded.code.clear()  // Decoding any block would now panic.
-  first_two_blocks = set_of(List.filled_by(3 * 256, i => u32(i)))
-  expect coded.count_between(0, first_two_blocks.counted(), 0, story_count) == 256
-
-  too_few = set_of([3, 4, 500])
-  expect coded.count_between(0, too_few.counted(), 3, story_count) is none
 }

@@ -1,5 +1,7 @@
 // A tile has a bit for each of 4,096 stories in a row. Bitmaps are made of them.
 
+import masks
+
 pub const tile_words = 64
 pub const tile_size = 64 * tile_words
 
@@ -37,6 +39,21 @@ pub inline fn keep_only(edit tile: Tile, other: Tile) {
 
 pub inline fn remove_all(edit tile: Tile, other: Tile) {
   for at in 0..tile_words { tile[at] &= ~other[at] }
+}
+
+// Appends the stories in the tile with this index, in rising order. It suits a tile with few.
+pub inline fn append_few(tile: Tile, index: Int, edit stories: List<u32>) {
+  var in_use = masks.bitmask_x64(at => tile[at] != 0)
+  while in_use != 0 {
+    at = in_use.trailing_zeros()
+    var rest = tile[at]
+    while rest != 0 {
+      stories.push(u32(index * tile_size + 64 * at + rest.trailing_zeros()))
+      rest &= rest - 1
+    }
+
+    in_use &= in_use - 1
+  }
 }
 
 // `members` writes up to eight numbers past its answer.

@@ -20,6 +20,10 @@ test "members are listed in order, at any density and up to the last story numbe
   size = members(tile, index, edit buffer)
   expect buffer[..size] == expected
   expect count(tile) == expected.size
+
+  var appended: List<u32> = [7]
+  append_few(tile, index, edit appended)
+  expect appended[1..] == expected
 }
 
 test "a full tile has no story past the end" {
