@@ -6,13 +6,16 @@
 
 pub module
 
+import parallel
 import ./src/hierarchy { Hierarchy }
+import ./src/ids { Ids }
 import ./src/index { Index }
+import ./src/listing { Listing }
 import ./src/renumber
 import ./src/rows { Rows }
 import ./src/search { Choice, Filter }
 import ./src/splits
-import ./src/story_set { StorySet, any_size }
+import ./src/story_set { StorySet }
 import ./src/vocabulary { Vocabulary }
 
 pub data Story { id: Int, tags: List<Text> }
@@ -39,8 +42,7 @@ DuplicateId is Shown {
 // larger and slower. The results are the same.
 pub type Numbering = similar_together | as_given
 
-// `ids` is in the order given, and `positions` says where in it each story number belongs.
-pub type Archive { ids: List<Int>, positions: List<u32>, vocabulary: Vocabulary, index: Index }
+pub type Archive { vocabulary: Vocabulary, index: Index, listing: Listing }
 
 pub fn Archive.build(
   stories: [Story],
@@ -49,10 +51,9 @@ pub fn Archive.build(
 ) -> Archive fails DuplicateId {
   require stories.size <= u32.max_value()
 
-  var seen = Set<Int>()
-  for story in stories {
-    if not seen.add(story.id) { fail DuplicateId { id: story.id } }
-  }
+  given_ids = parallel.map(stories, story => story.id)
+  if ids.first_repeat(given_ids) is some(id) { fail DuplicateId { id } }
+  packed_ids = Ids.of(given_ids)
 
   (vocabulary, hierarchy, written) = resolve_tags(stories, rules)
   positions = match numbering {
@@ -61,7 +62,8 @@ pub fn Archive.build(
   }
 
   index = Index.new(written, positions, hierarchy, vocabulary.size())
-  Archive { ids: stories.map(story => story.id), positions, vocabulary, index }
+  listing = Listing.new(packed_ids, positions, index)
+  Archive { vocabulary, index, listing }
 }
 
 // Numbers the tags, and returns a row for each story with its tags as written.
@@ -129,17 +131,7 @@ fn Archive.ranks_of(self, names: [Text]) -> List<u32> {
 }
 
 // Returns the stories' ids, in the order that the stories were given to `build`.
-pub fn Results.ids(self) -> List<Int> {
-  var positions = List<u32>()
-  for piece in @stories.pieces {
-    piece.each_batch(any_size, stories => {
-      for story in stories { positions.push(@archive.positions[story]) }
-    })
-  }
-
-  positions.sort_by_int(position => position)
-  positions.map(position => @archive.ids[position])
-}
+pub fn Results.ids(self) -> List<Int> { @archive.listing.ids_of(@archive.index, @filter, @stories) }
 
 // A tag, and how many stories would be left if the query also included it, or also excluded it.
 pub data Suggestion { tag: Text, if_included: Size, if_excluded: Size }

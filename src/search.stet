@@ -26,6 +26,8 @@ pub fn Choice.new(take ranks: List<u32>, common_count: Size) -> Choice {
   Choice { common: ranks, others, mask }
 }
 
+pub fn Choice.size(self) -> Size { @common.size + @others.size }
+
 pub fn Choice.has_common(self, bit: u32) -> Bool { (@mask[bit / 64] >> (bit % 64)) & 1 == 1 }
 
 pub data Filter { included: Choice, excluded: Choice }
@@ -37,7 +39,7 @@ pub fn matching(index: Index, filter: Filter) -> StorySet {
     var loose = index.lists.stories_of(index.tag_of[rarest])
     for rank in reverse wider { index.lists.keep_tagged(index.tag_of[rank], edit loose) }
     screen(index, filter.included.mask, filter.excluded, edit loose)
-    return StorySet.of([Piece { loose }])
+    return StorySet.of([Piece { start: 0, end: index.by_story.tile_count, loose }])
   }
 
   tile_count = index.by_story.tile_count
@@ -68,7 +70,7 @@ simd fn search_tiles(index: Index, filter: Filter, start: Size, end: Size) -> Pi
   }
 
   screen(index, empty_mask, filter.excluded, edit loose)
-  if not (filter.excluded.common.is_empty() and filter.excluded.others.is_empty()) {
+  if filter.excluded.size() > 0 {
     for bit in filter.excluded.common {
       bitmap = index.by_story.bitmap(bit)
       for edit crowd in crowds {
@@ -81,7 +83,7 @@ simd fn search_tiles(index: Index, filter: Filter, start: Size, end: Size) -> Pi
     for edit crowd in crowds { crowd.count = tiles.count(crowd.bits) }
   }
 
-  Piece { crowds, loose }
+  Piece { start, end, crowds, loose }
 }
 
 // Removes these tags' stories from the crowds. It skips each block whose range has no crowd.

@@ -10,9 +10,9 @@ const parallel_size = 1500
 // `count` is how many stories the tile with this index has.
 pub data Crowd { index: Size, count: Size, bits: Tile }
 
-// What one thread finds in its range of the archive. Both lists are in rising order, and no story
+// What one thread finds in the tiles `start..end`. Both lists are in rising order, and no story
 // is in both.
-pub data Piece { crowds: List<Crowd> = [], loose: List<u32> = [] }
+pub data Piece { start: Size, end: Size, crowds: List<Crowd> = [], loose: List<u32> = [] }
 
 pub type StorySet { pub readonly pieces: List<Piece>, pub readonly count: Size }
 

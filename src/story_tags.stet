@@ -34,7 +34,7 @@ pub type StoryTags {
   pub readonly masks: List<Mask>,
   pub readonly sections: List<Rows>,
   pub readonly tile_count: Size,
-  bitmaps: List<Tile>,
+  pub readonly bitmaps: List<Tile>,
 }
 
 // Story n has the tags `written.row(positions[n])`.

@@ -41,6 +41,10 @@ pub inline fn remove_all(edit tile: Tile, other: Tile) {
   for at in 0..tile_words { tile[at] &= ~other[at] }
 }
 
+pub inline fn flip(edit tile: Tile, other: Tile) {
+  for at in 0..tile_words { tile[at] ^= other[at] }
+}
+
 // Appends the stories in the tile with this index, in rising order. It suits a tile with few.
 pub inline fn append_few(tile: Tile, index: Int, edit stories: List<u32>) {
   var in_use = masks.bitmask_x64(at => tile[at] != 0)
@@ -67,11 +71,46 @@ pub const no_members: Members = [0; tile_size + 8]
 // It takes several from a word before it asks whether there were that many, since the processor
 // can't predict the answer.
 pub inline fn members(tile: Tile, index: Int, edit buffer: Members) -> Size {
-  if count(tile) < 3 * tile_words {
-    members_by<3>(tile, index, edit buffer)
-  } else {
+  size = count(tile)
+  if size < 2 * tile_words {
+    members_by<4>(tile, index, edit buffer)
+  } else if size < 5 * tile_words {
     members_by<8>(tile, index, edit buffer)
+  } else {
+    members_by_byte(tile, index, edit buffer)
   }
+}
+
+// The positions of each byte's set bits, followed by zeros.
+const bits_of_byte: List<[u8; 8]> = List.filled_by(256, byte => {
+  var bits = [u8(0); 8], size = 0
+  for bit in 0..8 {
+    if (byte >> bit) & 1 == 1 {
+      bits[size] = u8(bit)
+      size += 1
+    }
+  }
+
+  bits
+})
+
+inline fn members_by_byte(tile: Tile, index: Int, edit buffer: Members) -> Size {
+  var size = 0
+  for at, word in tile {
+    first = u32(index * tile_size + 64 * at)
+    edit out = buffer[size..size + 72]
+    for byte in 0..8 {
+      next = (word & ((u64(1) << (8 * byte)) - 1)).count_ones()
+      bits = bits_of_byte[u8.wrap(word >> (8 * byte))]
+      var stories = [u32(0); 8]
+      for lane in 0..8 { stories[lane] = first +% u32(8 * byte) +% u32(bits[lane]) }
+      out[next..next + 8].copy_from(stories)
+    }
+
+    size += word.count_ones()
+  }
+
+  size
 }
 
 inline fn members_by<step>(tile: Tile, index: Int, edit buffer: Members) -> Size {

@@ -14,7 +14,7 @@ fn plain_members(tile: Tile) -> List<Int> {
 
 test "members are listed in order, at any density and up to the last story number" {
   var rng = random.new(1), buffer = no_members
-  tile = any_tile(edit rng, each(0.0, 0.001, 0.04, 0.5, 1.0))
+  tile = any_tile(edit rng, each(0.0, 0.001, 0.02, 0.06, 0.5, 1.0))
   index = each(0, 3, (1 << 32) / tile_size - 1)
   expected = plain_members(tile).map(story => u32(index * tile_size + story))
   size = members(tile, index, edit buffer)
