@@ -5,8 +5,9 @@
 
 import ./hierarchy { Hierarchy }
 import ./rows { Rows }
+import ./shelving
 import ./story_tags { StoryTags }
-import ./tag_lists { TagLists }
+import ./tag_lists { TagList, TagLists }
 
 // `lists` and `rank_of` go by the vocabulary's numbers, and `tag_of` and `uses` by rank.
 pub type Index {
@@ -26,24 +27,7 @@ pub fn Index.new(
   tag_count: Size,
 ) -> Index {
   var by_story = StoryTags.new(written, positions, hierarchy, tag_count)
-  var others = Rows.new()
-  for story in 0..positions.size {
-    others.items.extend(by_story.row(u32(story)))
-    others.end_row()
-  }
-
-  stories_by_tag = others.transposed(tag_count)
-  var lists = TagLists.new()
-  for tag in 0..tag_count {
-    var stories = copy stories_by_tag.row(tag)
-    if stories.is_empty() and by_story.common.find(u32(tag)) is some(bit) {
-      by_story.list_stories(bit, edit stories)
-    }
-
-    lists.add(stories)
-  }
-
-  sizes = List.filled_by(tag_count, tag => u32(lists.size_of(u32(tag))))
+  (lists, sizes) = shelving.shelve(by_story, tag_count)
   rank_of = ranks(sizes, by_story.common)
   var tag_of = List.filled(tag_count, u32(0)), uses = List.filled(tag_count, u32(0))
   for tag, rank in rank_of { (tag_of[rank], uses[rank]) = (u32(tag), sizes[tag]) }
@@ -70,3 +54,5 @@ fn ranks(sizes: [u32], common: [u32]) -> List<u32> {
 }
 
 pub inline fn Index.common_count(self) -> Size { @by_story.common.size }
+
+pub inline fn Index.list(self, rank: u32) -> TagList { @lists.list(@tag_of[rank]) }

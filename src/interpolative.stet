@@ -21,24 +21,27 @@ pub type Buffer = [u32; max_block_size]
 pub fn empty_buffer() -> Buffer { [u32(0); max_block_size] }
 
 // Appends the code for all but the first and last of the numbers, which have to rise strictly.
-pub fn encode(numbers: [u32], edit code: List<u8>) {
+pub simd fn encode(numbers: [u32], edit code: List<u8>) {
   require 1 <= numbers.size <= max_block_size
 
-  var pending = u64(0), pending_bits = 0
+  // Each step stores a whole word, and moves on by the bytes that are finished.
+  start = code.size
+  code.grow_by(4 * numbers.size + padding, 0)
+  edit room = code[start..]
+  var pending = u64(0), pending_bits = 0, size = 0
   each_split(numbers.size, (left, middle, right) => {
     lowest = numbers[left] + u32(middle - left)
     highest = numbers[right] - u32(right - middle)
     word = to_codeword(numbers[middle] - lowest, highest - lowest)
-    pending |= word.bits << pending_bits
-    pending_bits += word.width
-    while pending_bits >= 8 {
-      code.push(u8.wrap(pending))
-      pending >>= 8
-      pending_bits -= 8
-    }
+    pending |= word.bits <<% pending_bits
+    room.store_le64(size, pending)
+    bits = pending_bits + word.width
+    size += bits >> 3
+    pending >>= bits & 56
+    pending_bits = bits & 7
   })
 
-  if pending_bits > 0 { code.push(u8(pending)) }
+  code.truncate(start + size + Int(pending_bits > 0))
 }
 
 // The bytes ended before the block's code and its padding did.
@@ -46,7 +49,8 @@ pub data Truncated {}
 
 // Fills `numbers[..size]` with the block whose code is at the start of `code`. Any bits are the
 // code of some block, so the only damage that it can notice is that there are too few.
-pub fn decode(code: [u8], first: u32, last: u32, size: Size, edit numbers: Buffer) fails Truncated {
+pub inline fn decode(code: [u8], first: u32, last: u32, size: Size, edit numbers: Buffer)
+    fails Truncated {
   require 1 <= size <= max_block_size
 
   numbers[0] = first

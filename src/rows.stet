@@ -46,22 +46,6 @@ pub fn Rows.tally(self, limit: Size) -> List<u32> {
   counts
 }
 
-// Returns a row for each number below `limit`, which lists the rows that have it, in rising order.
-pub fn Rows.transposed(self, limit: Size) -> Rows {
-  var bounds: List<Size> = [0]
-  for at, count in @tally(limit) { bounds.push(bounds[at] + count) }
-
-  var ends = copy bounds, items = List.filled(@items.size, u32(0))
-  for at in 0..@size() {
-    for item in @row(at) {
-      items[ends[item]] = u32(at)
-      ends[item] += 1
-    }
-  }
-
-  Rows { bounds, items }
-}
-
 // Returns up to `most` different rows. Any run of them is spread evenly over all the rows, whatever
 // order those are in.
 pub fn Rows.sample(self, most: Size) -> Rows {

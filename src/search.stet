@@ -36,8 +36,8 @@ pub fn matching(index: Index, filter: Filter) -> StorySet {
   if filter.included.others.last() is some(rarest) {
     // The rarest tag goes first, so that most blocks of the longer lists are skipped.
     wider = filter.included.others[..filter.included.others.size - 1]
-    var loose = index.lists.stories_of(index.tag_of[rarest])
-    for rank in reverse wider { index.lists.keep_tagged(index.tag_of[rank], edit loose) }
+    var loose = index.list(rarest).stories()
+    for rank in reverse wider { index.list(rank).keep_listed(edit loose) }
     screen(index, filter.included.mask, filter.excluded, edit loose)
     return StorySet.of([Piece { start: 0, end: index.by_story.tile_count, loose }])
   }
@@ -98,13 +98,14 @@ simd fn remove_listed(index: Index, ranks: [u32], edit crowds: [Crowd]) {
   for at in 1..before.size { before[at] += before[at - 1] }
 
   var buffer = interpolative.empty_buffer()
-  for rank in ranks {
-    tag = index.tag_of[rank]
-    index.lists.each_block(tag, block => {
+  lists = ranks.map(rank => index.list(rank))
+  for list in lists { list.prefetch() }
+  for list in lists {
+    list.each_block(block => {
       first = (Int(block.first / tile_size) - start).clamp(0, end - start)
       last = (Int(block.last / tile_size) + 1 - start).clamp(0, end - start)
       if before[first] == before[last] { return }
-      index.lists.each_story(tag, block, edit buffer, story => {
+      list.each_story(block, edit buffer, story => {
         at = Int(story / tile_size) - start
         if 0 <= at < end - start and before[at] < before[at + 1] {
           crowds[before[at]].bits[story / 64 % tile_words] &= ~(u64(1) << (story % 64))

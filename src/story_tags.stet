@@ -168,11 +168,14 @@ pub fn StoryTags.relabel_rows(edit self, numbers: [u32]) {
   @sections.parallel_each((_, edit section) => section.relabel(numbers))
 }
 
-// Appends the stories that have a common tag, in rising order.
-pub simd fn StoryTags.list_stories(self, bit: Int, edit stories: List<u32>) {
-  var buffer = tiles.no_members
+// Returns the stories that have a common tag, in rising order.
+pub simd fn StoryTags.stories_with(self, bit: Int) -> List<u32> {
+  var stories = List<u32>(), buffer = tiles.no_members
+  stories.reserve_exact(@bitmap(bit).sum(tile => tiles.count(tile)))
   for index, tile in @bitmap(bit) {
     size = tiles.members(tile, index, edit buffer)
     stories.extend(buffer[..size])
   }
+
+  stories
 }

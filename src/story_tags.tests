@@ -27,9 +27,7 @@ test "masks, bitmaps and rows hold each story's tags and those above them" {
 
   var from_bitmaps = List.filled(story_count, List<u32>())
   for bit, tag in tags.common {
-    var stories = List<u32>()
-    tags.list_stories(bit, edit stories)
-    for story in stories {
+    for story in tags.stories_with(bit) {
       from_bitmaps[story].push(tag)
       expect (tags.masks[story][bit / 64] >> (bit % 64)) & 1 == 1
     }

@@ -1,44 +1,76 @@
-// The coded story lists of all the tags, packed end to end.
+// The coded story lists of all the tags.
 //
 // A list is cut into blocks. Each has a header with its first and last story, so a query can tell
 // without decoding it whether it matters. A block is either a run of consecutive stories, which can
 // be any length and has no code, or up to 128 stories in interpolative code.
+//
+// Most lists are short, with one block at most. Such a list is a byte for its size, its first
+// story, its last story if that's another, and its code. A long one is `long_list`, its number of
+// blocks, their headers and their code. Numbers take four bytes, lowest first.
 
 import ./interpolative { Buffer, max_block_size, padding }
 
-// `offset` is where the block's code starts, in bytes from the start of its list's code.
-pub data Block { first: u32, last: u32, size: u32, offset: u32 }
-
-// A list's blocks end where the next list's begin.
-data Head { first_block: Size, code_start: Size, size: u32 }
-
+const long_list = 255
 const block_bytes = 16
-const head_bytes = 24
+const start_bytes = 8
 
-// Lists are numbered in the order that they were added.
-pub type TagLists { heads: List<Head>, blocks: List<Block>, code: List<u8> }
+// `code` is where the block's code starts in its shelf.
+pub data Block { first: u32, last: u32, size: u32, code: Size }
 
-pub fn TagLists.new() -> TagLists {
-  TagLists { heads: [], blocks: [], code: List.filled(padding, u8(0)) }
+// Some of the lists, end to end, so that one thread can make them.
+pub type Shelf { starts: List<Size>, bytes: List<u8>, entries: Size, code_bytes: Size }
+
+// Returns a shelf of the lists that `fill` adds.
+pub inline fn Shelf.filled_by(fill: fn(edit Shelf)) -> Shelf {
+  var shelf = Shelf { starts: [], bytes: [], entries: 0, code_bytes: 0 }
+  fill(edit shelf)
+  shelf.bytes.grow_by(padding, 0)
+  shelf.bytes.shrink_to_fit()
+  shelf.starts.shrink_to_fit()
+  shelf
 }
 
 // Adds a list, whose stories have to rise strictly.
-pub fn TagLists.add(edit self, stories: [u32]) {
-  code_start = @code.size - padding
-  @code.truncate(code_start)
-  @heads.push(Head { first_block: @blocks.size, code_start, size: u32(stories.size) })
+pub inline fn Shelf.add(edit self, stories: [u32]) {
+  @starts.push(@bytes.size)
+  @entries += stories.size
+  if stories.size > max_block_size { return @add_long(stories) }
 
-  var rest = stories
+  @bytes.push(u8(stories.size))
+  if stories.size > 0 { @bytes.put_le32(stories[0]) }
+  if stories.size > 1 { @bytes.put_le32(stories[stories.size - 1]) }
+  if stories.size > 2 { @add_code(stories) }
+}
+
+fn Shelf.add_long(edit self, stories: [u32]) {
+  var blocks = List<[u32]>(), rest = stories
   while not rest.is_empty() {
     size = next_block_size(rest)
-    offset = u32(@code.size - code_start)
-    block = Block { first: rest[0], last: rest[size - 1], size: u32(size), offset }
-    if not block.is_run() { interpolative.encode(rest[..size], edit @code) }
-    @blocks.push(block)
+    blocks.push(rest[..size])
     rest = rest[size..]
   }
 
-  @code.grow_by(padding, 0)
+  @bytes.push(long_list)
+  @bytes.put_le32(u32(blocks.size))
+  headers = @bytes.size
+  @bytes.grow_by(blocks.size * block_bytes, 0)
+  code = @bytes.size
+  for at, block in blocks {
+    fields = [block[0], block[block.size - 1], u32(block.size), u32(@bytes.size - code)]
+    for field, number in fields {
+      @bytes.store_le32(headers + at * block_bytes + 4 * field, number)
+    }
+
+    @add_code(block)
+  }
+}
+
+fn Shelf.add_code(edit self, block: [u32]) {
+  if block[block.size - 1] - block[0] == block.size - 1 { return }
+
+  start = @bytes.size
+  interpolative.encode(block, edit @bytes)
+  @code_bytes += @bytes.size - start
 }
 
 // Returns a full block's worth of stories, or more if they begin with a longer run.
@@ -48,52 +80,76 @@ fn next_block_size(stories: [u32]) -> Size {
   min(max(run, max_block_size), stories.size)
 }
 
-// The number of stories in a tag's list.
-pub fn TagLists.size_of(self, tag: u32) -> Size { @heads[tag].size }
+// With n shelves, tag t's list is number t / n on shelf t % n.
+pub data TagLists { shelves: List<Shelf> }
 
-pub fn TagLists.entries(self) -> Size { @heads.sum(head => Int(head.size)) }
+pub fn TagLists.entries(self) -> Size { @shelves.sum(shelf => shelf.entries) }
 
-pub fn TagLists.code_bytes(self) -> Size { @code.size - padding }
+pub fn TagLists.code_bytes(self) -> Size { @shelves.sum(shelf => shelf.code_bytes) }
 
-pub fn TagLists.header_bytes(self) -> Size { @heads.size * head_bytes + @blocks.size * block_bytes }
-
-pub inline fn TagLists.each_block(self, tag: u32, visit: fn(Block)) {
-  for block in @blocks_of(tag) { visit(block) }
+pub fn TagLists.header_bytes(self) -> Size {
+  @shelves.sum(shelf => shelf.starts.size * start_bytes + shelf.bytes.size - padding)
+    - @code_bytes()
 }
 
-// Visits the stories of one of a tag's blocks, in rising order.
-pub inline fn TagLists.each_story(
-  self,
-  tag: u32,
-  block: Block,
-  edit buffer: Buffer,
-  visit: fn(u32),
-) {
+// One tag's list.
+pub type TagList { bytes: [u8], start: Size }
+
+pub inline fn TagLists.list(self, tag: u32) -> TagList {
+  shelf = @shelves[tag % u32(@shelves.size)]
+  TagList { bytes: shelf.bytes, start: shelf.starts[tag / u32(@shelves.size)] }
+}
+
+pub inline fn TagList.prefetch(self) { @bytes.prefetch(@start) }
+
+pub inline fn TagList.each_block(self, visit: fn(Block)) {
+  size = @bytes[@start]
+  if size == 0 { return }
+
+  at = @start + 1
+  if size != long_list {
+    last = @bytes.load_le32(if size == 1 { at } else { at + 4 })
+    return visit(Block { first: @bytes.load_le32(at), last, size, code: at + 8 })
+  }
+
+  code = at + 4 + block_bytes * Int(@bytes.load_le32(at))
+  for header in at + 4..code by block_bytes {
+    fields = @bytes[header..header + block_bytes]
+    visit(Block {
+      first: fields.load_le32(0),
+      last: fields.load_le32(4),
+      size: fields.load_le32(8),
+      code: code + fields.load_le32(12),
+    })
+  }
+}
+
+// Visits the stories of one of the list's blocks, in rising order.
+pub inline fn TagList.each_story(self, block: Block, edit buffer: Buffer, visit: fn(u32)) {
   if block.is_run() {
     for story in block.first..=block.last { visit(story) }
   } else {
-    @decode(tag, block, edit buffer)
+    @decode(block, edit buffer)
     for story in buffer[..block.size] { visit(story) }
   }
 }
 
-pub fn TagLists.stories_of(self, tag: u32) -> List<u32> {
+pub fn TagList.stories(self) -> List<u32> {
   var stories = List<u32>(), buffer = interpolative.empty_buffer()
-  stories.reserve(@size_of(tag))
-  @each_block(tag, block => @each_story(tag, block, edit buffer, story => stories.push(story)))
+  @each_block(block => @each_story(block, edit buffer, story => stories.push(story)))
   stories
 }
 
-// Keeps those of the stories that have the tag. They have to be in rising order. It skips every
+// Keeps those of the stories that are in the list. They have to be in rising order. It skips every
 // block whose range has none of them.
-pub fn TagLists.keep_tagged(self, tag: u32, edit stories: List<u32>) {
+pub fn TagList.keep_listed(self, edit stories: List<u32>) {
   var buffer = interpolative.empty_buffer(), next = 0, kept = 0
-  @each_block(tag, block => {
+  @each_block(block => {
     while next < stories.size and stories[next] < block.first { next += 1 }
     if next == stories.size or stories[next] > block.last { return }
 
     is_run = block.is_run()
-    if not is_run { @decode(tag, block, edit buffer) }
+    if not is_run { @decode(block, edit buffer) }
     while next < stories.size and stories[next] <= block.last {
       story = stories[next]
       stories[kept] = story
@@ -116,19 +172,16 @@ inline fn has(buffer: Buffer, size: Size, story: u32) -> Bool {
   buffer[at] == story
 }
 
-fn TagLists.blocks_of(self, tag: u32) -> [Block] {
-  end = @heads.get(Int(tag) + 1)?.first_block else @blocks.size
-  @blocks[@heads[tag].first_block..end]
-}
-
-simd fn TagLists.decode(self, tag: u32, block: Block, edit buffer: Buffer) {
-  code = @code[@heads[tag].code_start + block.offset..]
-  interpolative.decode(code, block.first, block.last, block.size, edit buffer) catch _ {
-    panic("`add` stores each block whole, and pads the last")
+simd fn TagList.decode(self, block: Block, edit buffer: Buffer) {
+  interpolative.decode(
+    @bytes[block.code..],
+    block.first,
+    block.last,
+    block.size,
+    edit buffer,
+  ) catch _ {
+    panic("a shelf stores each block whole, and pads the last")
   }
 }
 
-// The number of stories in the block's range, whether or not they're in the list.
-fn Block.span(self) -> Int { Int(@last) - Int(@first) + 1 }
-
-fn Block.is_run(self) -> Bool { @span() == @size }
+fn Block.is_run(self) -> Bool { Int(@last) - Int(@first) + 1 == @size }

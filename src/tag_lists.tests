@@ -28,14 +28,22 @@ fn stories_in(stretches: [Stretch]) -> List<u32> {
 }
 
 fn lists_of(lists: [List<u32>]) -> TagLists {
-  var coded = TagLists.new()
-  for stories in lists { coded.add(stories) }
-  coded
+  shelf = Shelf.filled_by((edit filling) => {
+    for stories in lists { filling.add(stories) }
+  })
+
+  TagLists { shelves: [shelf] }
 }
 
 fn TagLists.tagged(self, tag: u32, take stories: List<u32>) -> List<u32> {
-  @keep_tagged(tag, edit stories)
+  @list(tag).keep_listed(edit stories)
   stories
+}
+
+fn TagLists.blocks(self, tag: u32) -> List<Block> {
+  var blocks = List<Block>()
+  @list(tag).each_block(block => blocks.push(block))
+  blocks
 }
 
 fn every_third(count: Size) -> List<u32> { List.filled_by(count, i => u32(3 * i)) }
@@ -44,15 +52,15 @@ test "lists that are stored together read back" (shapes: [List<Stretch>; 3]) {
   lists = shapes.map(shape => stories_in(shape))
   coded = lists_of(lists)
   for tag, stories in lists {
-    expect coded.size_of(u32(tag)) == stories.size
-    expect coded.stories_of(u32(tag)) == stories
+    expect coded.blocks(u32(tag)).sum(block => Int(block.size)) == stories.size
+    expect coded.list(u32(tag)).stories() == stories
   }
 }
 
 test "lists that end at the edge of a block read back" {
-  size = each(0, 1, 127, 128, 129, 256, 257)
+  size = each(0, 1, 2, 3, 127, 128, 129, 256, 257)
   lists = [every_third(size), List.filled_by(size, i => u32(i)) + [999]]
-  for tag, stories in lists { expect lists_of(lists).stories_of(u32(tag)) == stories }
+  for tag, stories in lists { expect lists_of(lists).list(u32(tag)).stories() == stories }
 }
 
 test "skipping loses no wanted story" (list: List<Stretch>, chosen: List<Stretch>) {
@@ -67,15 +75,16 @@ test "only a block whose range has a wanted story is decoded" {
   var coded = lists_of([stories])
 
   // Decoding any block after the first two would now panic.
-  coded.code.truncate(coded.blocks[2].offset + padding)
+  blocks = coded.blocks(0)
+  coded.shelves[0].bytes.truncate(blocks[2].code + padding)
   wanted = stories[each(128, 200, 255)]
   expect coded.tagged(0, [wanted, stories[255] + 1, stories[383] + 2]) == [wanted]
 
-  coded.code.clear()
+  coded.shelves[0].bytes.truncate(blocks[0].code)
   expect coded.tagged(0, [stories[127] + 1, stories[999] + 1]).is_empty()
 }
 
 test "a run of any length is one header and no code" {
   coded = lists_of([List.filled_by(100_000, i => u32(7 + i))])
-  expect coded.blocks.size == 1 and coded.code_bytes() == 0
+  expect coded.blocks(0).size == 1 and coded.code_bytes() == 0
 }
