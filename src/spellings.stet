@@ -4,6 +4,8 @@
 // top bits of a spelling's hash, and below them where its record starts. So a lookup reads one slot
 // and one record, and a batch of lookups can fetch those ahead of time.
 
+import hint
+
 // Where a record starts. No record starts at 0, so that an empty slot can be 0.
 pub type Record = Size
 
@@ -18,7 +20,12 @@ const long_size = 255
 // this many goes in a Map, and tags that were made to collide can't make a build quadratic.
 const max_probes = 48
 
-const batch_size = 64
+// How many spellings apart the stages of `find_all` are. It's a power of two.
+const lead = 16
+
+pub const shard_count = 4
+
+pub inline fn shard_of(hash: u64) -> Int { Int(hash % shard_count) }
 
 // The size of `slots` is a power of two, and at most half of them are used.
 pub type Spellings {
@@ -53,35 +60,51 @@ pub inline fn Spellings.find(self, spelling: [u8], hash: u64) -> Record? {
   if @crowded_out.is_empty() { none } else { @crowded_out.get(spelling.lower_ascii()) }
 }
 
-// Puts each spelling's tag in `tags`, or calls `missing` with its position and its hash.
-pub inline fn Spellings.find_all(self, spellings: [Str], edit tags: [u32], missing: fn(Int, u64)) {
-  require tags.size == spellings.size
+// Looks each spelling up in its shard, and puts its tag in `tags`. Returns the positions of those
+// that it didn't find.
+//
+// Each pass of the loop hashes one spelling, reads an earlier one's slot and compares a still
+// earlier one, so that the fetches overlap with the work.
+pub simd fn find_all(shards: [Spellings], spellings: [Str], edit tags: [u32]) -> List<Size> {
+  require tags.size == spellings.size, shards.size == shard_count
 
-  var hashes = [u64(0); batch_size], records = [0; batch_size]
-  for start in 0..spellings.size by batch_size {
-    batch = spellings[start..min(start + batch_size, spellings.size)]
-    for at, spelling in batch {
-      if spellings.get(start + at + batch_size) is some(later) { later.bytes.prefetch(0) }
-      hashes[at] = hash_of(spelling)
-      @prefetch(hashes[at])
+  var hashes = [u64(0); 4 * lead], records = [0; 4 * lead], unknown = List<Size>()
+  for at in -2 * lead..spellings.size {
+    if spellings.get(at + 3 * lead) is some(spelling) { spelling.bytes.prefetch(0) }
+    if spellings.get(at + 2 * lead) is some(spelling) {
+      hash = hash_of(spelling)
+      hashes[(at + 2 * lead) & (4 * lead - 1)] = hash
+      shards[shard_of(hash)].prefetch(hash)
     }
 
-    for at in 0..batch.size {
-      records[at] = @likely_record(hashes[at])
-      @records.prefetch(records[at])
-      @records.prefetch(records[at] + tag_bytes + batch[at].size)
+    if spellings.get(at + lead) is some(spelling) {
+      hash = hashes[(at + lead) & (4 * lead - 1)]
+      table = shards[shard_of(hash)]
+      record = table.likely_record(hash)
+      records[(at + lead) & (4 * lead - 1)] = record
+      table.records.prefetch(record)
+      table.records.prefetch(record + tag_bytes + spelling.size)
     }
 
-    for at, spelling in batch {
-      if records[at] != 0 and is_same(@spelling_at(records[at]), spelling) {
-        tags[start + at] = @tag_at(records[at])
-      } else if @find(spelling, hashes[at]) is some(record) {
-        tags[start + at] = @tag_at(record)
-      } else {
-        missing(start + at, hashes[at])
-      }
+    if at < 0 { continue }
+    (hash, record) = (hashes[at & (4 * lead - 1)], records[at & (4 * lead - 1)])
+    table = shards[shard_of(hash)]
+    if record != 0 and is_same(table.spelling_at(record), spellings[at]) {
+      tags[at] = table.tag_at(record)
+    } else if table.find_again(spellings[at], hash, record) is some(found) {
+      tags[at] = table.tag_at(found)
+    } else {
+      unknown.push(at)
     }
   }
+
+  unknown
+}
+
+// Finds a spelling that isn't at its likely record.
+fn Spellings.find_again(self, spelling: [u8], hash: u64, likely: Record) -> Record? {
+  hint.no_inline()
+  if likely == 0 and @crowded_out.is_empty() { none } else { @find(spelling, hash) }
 }
 
 // Returns the first record whose slot matches the hash, or 0.

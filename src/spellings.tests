@@ -50,8 +50,8 @@ test "spellings that collide are crowded out, and are still found" {
 
   table.relabel(List.filled_by(1000, number => u32(number + 1)))
   names = List.filled_by(1001, number => colliding(number).lower_ascii())
-  var tags = List.filled(names.size, u32(0)), missed = List<Int>()
-  table.find_all(names.map(name => name[..]), edit tags, (at, _) => missed.push(at))
+  var tags = List.filled(names.size, u32(0))
+  missed = find_all(List.filled(shard_count, table), names.map(name => name[..]), edit tags)
   expect tags[..1000] == List.filled_by(1000, number => u32(number + 1))
   expect missed == [1000]
 }

@@ -1,6 +1,17 @@
 fn Vocabulary.shown(self, name: Str) -> Str? { @name_of(try @find(name)) }
 
-fn Vocabulary.tag_count(self) -> Int { @size() - 1 }
+// Counts the numbers whose names lead back to them.
+fn Vocabulary.tag_count(self) -> Int {
+  var count = 0
+  for shard, names in @names {
+    for at in 0..names.keys.size {
+      tag = u32(at * shard_count + shard)
+      count += Int(@find(@name_of(tag)) == tag)
+    }
+  }
+
+  count
+}
 
 fn Vocabulary.add_one(edit self, name: Str) -> u32? {
   tag = @add_all([name], _ => 1, (one, _) => one).row(0)[0]
