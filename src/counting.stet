@@ -3,7 +3,7 @@
 import sorted/numbers
 import ./index { Index }
 import ./story_set { Piece, StorySet, any_size }
-import ./story_tags { mask_words }
+import ./tag_masks { mask_words }
 import ./tiles
 
 // For each story in the set, sorting its tags takes about as long as this many counters would.

@@ -41,6 +41,32 @@ pub fn Hierarchy.lineage(self, tag: u32, most: Size) -> List<u32> {
   tags
 }
 
+// No tag from this one on is beneath another.
+pub fn Hierarchy.end(self) -> Size { @above.size - 1 }
+
+// Starts `found` with a tag and all the tags above it, once each, and returns how many those are.
+// It gives up if there's no room for them, so it's quick however large the hierarchy is.
+pub inline fn Hierarchy.widen_one(self, tag: u32, edit found: [u32]) -> Size? {
+  found[0] = tag
+  var size = 1, done = 0
+  while done < size {
+    above = @above_of(found[done])
+    rest = @rests[above.rest]
+    if rest.size > found.size { return none }
+    for at in 0..2 + rest.size {
+      broader = if at == 0 { above.first } else if at == 1 { above.second } else { rest[at - 2] }
+      if broader == blank or found[..size].has(broader) { continue }
+      if size == found.size { return none }
+      found[size] = broader
+      size += 1
+    }
+
+    done += 1
+  }
+
+  size
+}
+
 // Scratch space for `widen`. `is_new` is 1 for each tag that isn't in `found`, other than `blank`.
 pub type Widener { is_new: List<u8>, found: List<u32> }
 

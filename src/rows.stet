@@ -1,5 +1,7 @@
 // Many short lists of numbers in one allocation, such as each story's tags.
 
+const prefetch_distance = 16
+
 // Row i is `items[bounds[i]..bounds[i + 1]]`.
 pub type Rows { bounds: List<Size>, pub items: List<u32> }
 
@@ -30,10 +32,14 @@ pub fn Rows.relabel(edit self, numbers: [u32]) {
 
 // Returns the rows at these positions, in this order.
 pub fn Rows.picked(self, positions: [u32]) -> Rows {
-  var picked = Rows.new()
-  for at in positions {
-    picked.items.extend(@row(at))
-    picked.end_row()
+  var picked = Rows.of_sizes(positions.size, at => {
+    if positions.get(at + prefetch_distance) is some(later) { @prefetch_start(later) }
+    @row(positions[at]).size
+  })
+
+  for at, position in positions {
+    if positions.get(at + prefetch_distance) is some(later) { @prefetch_row(later) }
+    picked.items[picked.bounds[at]..picked.bounds[at + 1]].copy_from(@row(position))
   }
 
   picked
@@ -78,10 +84,4 @@ pub inline fn Rows.prefetch_start(self, at: Int) { @bounds.prefetch(at) }
 pub inline fn Rows.prefetch_row(self, at: Int) {
   @items.prefetch(@bounds[at])
   @items.prefetch(@bounds[at + 1] - 1)
-}
-
-// Like `push`, without a branch on whether to keep the item.
-pub inline fn Rows.push_if(edit self, item: u32, keep: Bool) {
-  @items.push(item)
-  @items.truncate(@items.size - 1 + Int(keep))
 }

@@ -4,7 +4,7 @@ import parallel
 import ./index { Index }
 import ./interpolative
 import ./story_set { Crowd, Piece, StorySet }
-import ./story_tags { Mask, empty_mask, mask_words }
+import ./tag_masks { Mask, empty_mask, mask_words }
 import ./tiles { tile_size, tile_words }
 
 // With fewer stories than this in a tile, it's quicker to look at each one's tags.
@@ -22,13 +22,13 @@ pub fn Choice.new(take ranks: List<u32>, common_count: Size) -> Choice {
   ranks.dedup()
   others = ranks.split_off(ranks.partition_point(rank => rank < common_count))
   var mask = empty_mask
-  for bit in ranks { mask[bit / 64] |= u64(1) << (bit % 64) }
+  for bit in ranks { tag_masks.add(edit mask, bit) }
   Choice { common: ranks, others, mask }
 }
 
 pub fn Choice.size(self) -> Size { @common.size + @others.size }
 
-pub fn Choice.has_common(self, bit: u32) -> Bool { (@mask[bit / 64] >> (bit % 64)) & 1 == 1 }
+pub fn Choice.has_common(self, bit: u32) -> Bool { tag_masks.has(@mask, bit) }
 
 pub data Filter { included: Choice, excluded: Choice }
 

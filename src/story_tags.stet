@@ -6,16 +6,9 @@
 import parallel
 import ./hierarchy { Hierarchy, Widener }
 import ./rows { Rows }
+import ./tag_masks { Mask, empty_mask, max_common }
 import ./tiles { Tile, empty_tile, tile_size, tile_words }
-
-pub const mask_words = 4
-
-pub type Mask = [u64; mask_words]
-
-pub const empty_mask: Mask = [0; mask_words]
-
-// A mask's last bit is spare. Setting it for every other tag saves a branch.
-pub const max_common = 64 * mask_words - 1
+import ./widening { Widening }
 
 // A common tag seems, from a sample, to be on this many stories and on one in `least_share`.
 const least_common = 128
@@ -24,7 +17,6 @@ const sample_size = 8192
 
 // The rows are kept in sections of this many stories, so that threads can make them separately.
 pub const section_size = 1 << 14
-const max_passes = 16
 
 const prefetch_distance = 8
 
@@ -45,20 +37,12 @@ pub fn StoryTags.new(
   tag_count: Size,
 ) -> StoryTags {
   common = common_tags(written, hierarchy, tag_count)
-  var bit_of = List.filled(tag_count, u8(max_common))
-  for bit, tag in common { bit_of[tag] = u8(bit) }
-
+  widening = Widening.new(hierarchy, common, tag_count)
   var masks = List.filled(positions.size, empty_mask)
   var sections = List.filled(positions.size.ceil_div(section_size), Rows.new())
-  per_pass = max(sections.size.ceil_div(max_passes), 1)
-  parallel.each_index(sections.size.ceil_div(per_pass), pass => {
-    edit our_masks = masks.chunk_up_to(pass, per_pass * section_size)
-    var scratch = Widener.new(tag_count)
-    for at, edit section in sections.chunk_up_to(pass, per_pass) {
-      stories = positions.chunk_up_to(pass * per_pass + at, section_size)
-      edit section_masks = our_masks.chunk_up_to(at, section_size)
-      section = widen_all(written, stories, hierarchy, bit_of, edit section_masks, edit scratch)
-    }
+  parallel.each_index(sections.size, at => {
+    stories = positions.chunk_up_to(at, section_size)
+    sections[at] = widening.widen_all(written, stories, edit masks.chunk_up_to(at, section_size))
   })
 
   tile_count = positions.size.ceil_div(tile_size)
@@ -90,35 +74,6 @@ fn common_tags(written: Rows, hierarchy: Hierarchy, tag_count: Size) -> List<u32
   tags.sort_by_int(tag => -Int(counts[tag]))
   tags.truncate(max_common)
   tags
-}
-
-// Sets the masks of the stories at these positions, and returns the rows of their other tags.
-simd fn widen_all(
-  written: Rows,
-  positions: [u32],
-  hierarchy: Hierarchy,
-  bit_of: [u8],
-  edit masks: [Mask],
-  edit scratch: Widener,
-) -> Rows {
-  var rows = Rows.new()
-  for story, position in positions {
-    if positions.get(story + 2 * prefetch_distance) is some(later) { written.prefetch_start(later) }
-    if positions.get(story + prefetch_distance) is some(later) { written.prefetch_row(later) }
-
-    edit mask = masks[story]
-    hierarchy.widen(written.row(position), edit scratch, tag => {
-      bit = bit_of[tag]
-      mask[bit / 64] |= u64(1) << (bit % 64)
-      rows.push_if(tag, bit == max_common)
-    })
-
-    mask[mask_words - 1] &= u64.max_value() >> 1
-    rows.end_row()
-  }
-
-  rows.items.shrink_to_fit()
-  rows
 }
 
 // Fills up to 64 bitmaps, of which the n-th has the stories whose word has bit n.
