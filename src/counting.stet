@@ -1,6 +1,7 @@
 // Counts how many of a set's stories have each tag.
 
 import sorted/numbers
+import ./frequent_tags { frequent_end, lanes, overflow }
 import ./index { Index }
 import ./story_set { Piece, StorySet, any_size }
 import ./tag_masks { mask_words }
@@ -73,8 +74,15 @@ pub fn others(index: Index, stories: StorySet, least: Size) -> List<(u32, u32)> 
   var found = List<(u32, u32)>()
   if end == start { return found }
 
-  if end / counters_per_story < stories.count {
-    counts = total_of(stories.map_pieces(piece => count_rows(index, piece, end)))
+  if end <= frequent_end or end / counters_per_story < stories.count {
+    counts = total_of(stories.map_pieces(piece => {
+      if end <= frequent_end {
+        count_frequent(index, piece, end)
+      } else {
+        count_rows(index, piece, end)
+      }
+    }))
+
     for rank in start..end {
       if counts[rank] >= least { found.push((u32(rank), counts[rank])) }
     }
@@ -89,6 +97,23 @@ pub fn others(index: Index, stories: StorySet, least: Size) -> List<(u32, u32)> 
   }
 
   found
+}
+
+fn count_frequent(index: Index, piece: Piece, end: Size) -> List<u32> {
+  require end <= frequent_end
+
+  var counts = List.filled(overflow + 1, u32(0)), overflowed = List<u32>()
+  piece.each_batch(any_size, stories => index.by_story.each_frequent(stories, (story, ranks) => {
+    for rank in ranks { counts[rank] += 1 }
+    if ranks[0] == overflow { overflowed.push(story) }
+  }))
+
+  index.by_story.each_row(overflowed, (_, ranks) => {
+    for rank in ranks { counts[min(Int(rank), frequent_end + rank % lanes)] +%= 1 }
+  })
+
+  counts.truncate(end)
+  counts
 }
 
 // Counts the ranks below `end`. Later ones share some spare counters, which saves a branch. With

@@ -31,7 +31,7 @@ pub fn Index.new(
   rank_of = ranks(sizes, by_story.common)
   var tag_of = List.filled(tag_count, u32(0)), uses = List.filled(tag_count, u32(0))
   for tag, rank in rank_of { (tag_of[rank], uses[rank]) = (u32(tag), sizes[tag]) }
-  by_story.relabel_rows(rank_of)
+  by_story.apply_ranks(rank_of)
   Index { story_count: positions.size, by_story, lists, rank_of, tag_of, uses }
 }
 

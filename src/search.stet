@@ -3,14 +3,13 @@
 import parallel
 import ./index { Index }
 import ./interpolative
-import ./story_set { Crowd, Piece, StorySet }
+import ./story_set { Crowd, Piece, StorySet, max_pieces }
 import ./tag_masks { Mask, empty_mask, mask_words }
 import ./tiles { tile_size, tile_words }
 
 // With fewer stories than this in a tile, it's quicker to look at each one's tags.
 const least_crowd = 40
 
-const max_pieces = 4
 const least_piece_tiles = 16
 
 // One half of a query. `common` and `others` are ranks, in rising order, and `mask` has the common

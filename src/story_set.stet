@@ -7,6 +7,8 @@ import ./tiles { Tile }
 // A smaller set isn't worth sharing among threads.
 const parallel_size = 1500
 
+pub const max_pieces = 4
+
 // `count` is how many stories the tile with this index has.
 pub data Crowd { index: Size, count: Size, bits: Tile }
 
@@ -17,8 +19,50 @@ pub data Piece { start: Size, end: Size, crowds: List<Crowd> = [], loose: List<u
 pub type StorySet { pub readonly pieces: List<Piece>, pub readonly count: Size }
 
 pub fn StorySet.of(take pieces: List<Piece>) -> StorySet {
-  count = pieces.sum(piece => piece.loose.size + piece.crowds.sum(crowd => crowd.count))
-  StorySet { pieces, count }
+  counts = pieces.map(piece => piece.count())
+  count = counts.sum()
+  is_lopsided = count >= parallel_size and counts.any(ours => 2 * ours * max_pieces > 3 * count)
+  StorySet { pieces: if is_lopsided { evened_out(pieces, count) } else { pieces }, count }
+}
+
+fn Piece.count(self) -> Size { @loose.size + @crowds.sum(crowd => crowd.count) }
+
+// Cuts the same stories into pieces of about equal size, so that threads share the later work.
+fn evened_out(pieces: [Piece], count: Size) -> List<Piece> {
+  var whole = Piece { start: pieces[0].start, end: pieces[pieces.size - 1].end }
+  for piece in pieces {
+    whole.crowds.extend(piece.crowds)
+    whole.loose.extend(piece.loose)
+  }
+
+  var before_crowd: List<Int> = [0]
+  for at, crowd in whole.crowds { before_crowd.push(before_crowd[at] + crowd.count) }
+
+  var even = List<Piece>(), start = whole.start, first_crowd = 0, first_loose = 0
+  for number in 1..=max_pieces {
+    // A binary search for the first tile that has this piece's share of the stories before it.
+    var end = start, last = whole.end
+    while end < last {
+      middle = (end + last) / 2
+      (crowds, loose) = whole.before(middle)
+      is_enough =
+        number < max_pieces and (before_crowd[crowds] + loose) * max_pieces >= number * count
+      if is_enough { last = middle } else { end = middle + 1 }
+    }
+
+    (end_crowd, end_loose) = whole.before(end)
+    crowds = whole.crowds[first_crowd..end_crowd]
+    even.push(Piece { start, end, crowds, loose: whole.loose[first_loose..end_loose] })
+    (start, first_crowd, first_loose) = (end, end_crowd, end_loose)
+  }
+
+  even
+}
+
+// Returns how many of the crowds, and of the loose stories, come before a tile.
+fn Piece.before(self, tile: Int) -> (Int, Int) {
+  crowds = @crowds.partition_point(crowd => crowd.index < tile)
+  (crowds, @loose.partition_point(story => story / tiles.tile_size < tile))
 }
 
 pub inline fn StorySet.map_pieces<T>(self, work: pure fn(Piece) -> T) -> List<T> {

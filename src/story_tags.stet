@@ -4,6 +4,7 @@
 // a bitmap of the archive. A story's other tags are in a row.
 
 import parallel
+import ./frequent_tags { Frequent }
 import ./hierarchy { Hierarchy, Widener }
 import ./rows { Rows }
 import ./tag_masks { Mask, empty_mask, max_common }
@@ -27,6 +28,7 @@ pub type StoryTags {
   pub readonly sections: List<Rows>,
   pub readonly tile_count: Size,
   pub readonly bitmaps: List<Tile>,
+  frequent: List<Frequent> = [],
 }
 
 // Story n has the tags `written.row(positions[n])`.
@@ -97,10 +99,18 @@ pub inline fn StoryTags.row(self, story: u32) -> [u32] {
 }
 
 pub inline fn StoryTags.each_mask(self, stories: [u32], visit: fn(u32, Mask)) {
-  for story in stories.first_items(4 * prefetch_distance) { @masks.prefetch(story) }
+  each_item(@masks, stories, visit)
+}
+
+pub inline fn StoryTags.each_frequent(self, stories: [u32], visit: fn(u32, Frequent)) {
+  each_item(@frequent, stories, visit)
+}
+
+inline fn each_item<T>(items: [T], stories: [u32], visit: fn(u32, T)) {
+  for story in stories.first_items(4 * prefetch_distance) { items.prefetch(story) }
   for at, story in stories {
-    if stories.get(at + 4 * prefetch_distance) is some(later) { @masks.prefetch(later) }
-    visit(story, @masks[story])
+    if stories.get(at + 4 * prefetch_distance) is some(later) { items.prefetch(later) }
+    visit(story, items[story])
   }
 }
 
@@ -118,9 +128,15 @@ pub inline fn StoryTags.each_row(self, stories: [u32], visit: fn(u32, [u32])) {
   }
 }
 
-// Changes each tag t in the rows to `numbers[t]`.
-pub fn StoryTags.relabel_rows(edit self, numbers: [u32]) {
-  @sections.parallel_each((_, edit section) => section.relabel(numbers))
+// Changes each tag in the rows to its rank, and picks out the frequent ones.
+pub fn StoryTags.apply_ranks(edit self, rank_of: [u32]) {
+  @frequent = List.filled(@masks.size, [u16(0); frequent_tags.lanes])
+  edit sections = @sections[..]
+  edit frequent = @frequent[..]
+  parallel.each_index(sections.size, at => {
+    sections[at].relabel(rank_of)
+    frequent_tags.fill(sections[at], edit frequent.chunk_up_to(at, section_size))
+  })
 }
 
 // Returns the stories that have a common tag, in rising order.
