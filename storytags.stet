@@ -16,7 +16,7 @@ import ./src/rows { Rows }
 import ./src/search { Choice, Filter }
 import ./src/splits
 import ./src/story_set { StorySet }
-import ./src/vocabulary { Vocabulary }
+import ./src/vocabulary { Vocabulary, blank }
 
 pub data Story { id: Int, tags: List<Text> }
 
@@ -127,7 +127,8 @@ pub fn Archive.search(self, query: Query) -> Results {
 
 // Leaves out the names that are no tag's.
 fn Archive.ranks_of(self, names: [Text]) -> List<u32> {
-  names.filter_map(name => @vocabulary.find(name)).map(tag => @index.rank_of[tag])
+  @vocabulary.find_each(names)
+    .filter_map(tag => if tag == blank { none } else { @index.rank_of[tag] })
 }
 
 // Returns the stories' ids, in the order that the stories were given to `build`.

@@ -4,7 +4,7 @@ import sorted/numbers
 import ./frequent_tags { frequent_end, lanes, overflow }
 import ./index { Index }
 import ./story_set { Piece, StorySet, any_size }
-import ./tag_masks { mask_words }
+import ./tag_masks { MaskTally }
 import ./tiles
 
 // For each story in the set, sorting its tags takes about as long as this many counters would.
@@ -15,31 +15,13 @@ pub fn by_masks(index: Index, stories: StorySet, packed: Size) -> List<u32> {
   total_of(stories.map_pieces(piece => count_masks(index, piece, packed)))
 }
 
-// Each byte of `sums[shift]` counts one bit of that byte of the masks, for up to 255 stories.
 simd fn count_masks(index: Index, piece: Piece, packed: Size) -> List<u32> {
-  var counts = List.filled(64 * mask_words, u32(0))
-  piece.each_batch(packed, batch => {
-    for stories in batch.chunks(255) {
-      var sums = [[u64(0); mask_words]; 8]
-      index.by_story.each_mask(stories, (_, mask) => {
-        for shift in 0..8 {
-          for at in 0..mask_words {
-            sums[shift][at] +%= (mask[at] >> shift) & 0x0101_0101_0101_0101
-          }
-        }
-      })
-
-      for shift in 0..8 {
-        for at in 0..mask_words {
-          for byte in 0..8 {
-            counts[64 * at + 8 * byte + shift] += u8.wrap(sums[shift][at] >> (8 * byte))
-          }
-        }
-      }
-    }
-  })
-
-  counts
+  var tally = MaskTally.new()
+  piece.each_batch(
+    packed,
+    stories => index.by_story.each_mask(stories, (_, mask) => tally.add(mask)),
+  )
+  tally.into_counts()
 }
 
 // Counts each of these common tags, in only the crowds of `packed` stories or more.
@@ -109,7 +91,7 @@ fn count_frequent(index: Index, piece: Piece, end: Size) -> List<u32> {
   }))
 
   index.by_story.each_row(overflowed, (_, ranks) => {
-    for rank in ranks { counts[min(Int(rank), frequent_end + rank % lanes)] +%= 1 }
+    for rank in ranks { counts[min(Int(rank), frequent_end + rank % lanes)] += 1 }
   })
 
   counts.truncate(end)
@@ -121,7 +103,7 @@ fn count_frequent(index: Index, piece: Piece, end: Size) -> List<u32> {
 fn count_rows(index: Index, piece: Piece, end: Size) -> List<u32> {
   var counts = List.filled(end + 16, u32(0))
   piece.each_batch(any_size, stories => index.by_story.each_row(stories, (_, ranks) => {
-    for rank in ranks { counts[min(Int(rank), end + rank % 16)] +%= 1 }
+    for rank in ranks { counts[min(Int(rank), end + rank % 16)] += 1 }
   }))
 
   counts.truncate(end)

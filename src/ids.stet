@@ -2,14 +2,17 @@
 
 import parallel
 
-// Listing results is mostly reading these, so they take as little room as they can. The Int is the
-// least id.
-pub type Ids = counting(Int) | narrow(Int, List<u32>) | wide(List<Int>)
+// The least id, if adding any u32 to it gives an Int.
+type Base = Int where it <= Int.max_value() - (1 << 32)
+
+// Listing results is mostly reading these, so they take as little room as they can.
+pub type Ids = counting(Base) | narrow(Base, List<u32>) | wide(List<Int>)
 
 pub fn Ids.of(take ids: List<Int>) -> Ids {
   (least, span) = span_of(ids) else return :wide(ids)
-  if span == ids.size - 1 and ids.is_sorted() { return :counting(least) }
-  if span > u32.max_value() { :wide(ids) } else { :narrow(least, ids.map(id => u32(id - least))) }
+  base = Base.of(least) else return :wide(ids)
+  if span == ids.size - 1 and ids.is_sorted() { return :counting(base) }
+  if span > u32.max_value() { :wide(ids) } else { :narrow(base, ids.map(id => u32(id - least))) }
 }
 
 // Returns the least id and how much larger the greatest is, if that fits in an Int.
@@ -32,6 +35,15 @@ pub inline fn Ids.copy_to(self, positions: [u32], edit out: [Int]) {
     :wide(ids) => {
       for at, position in positions { out[at] = ids[position] }
     }
+  }
+}
+
+// Returns the first `count` ids.
+pub fn Ids.first(self, count: Size) -> List<Int> {
+  match self {
+    :counting(least) => parallel.filled_by(count, at => least + at)
+    :narrow(least, offsets) => parallel.map(offsets[..count], offset => least + offset)
+    :wide(ids) => parallel.map(ids[..count], id => id)
   }
 }
 

@@ -17,7 +17,7 @@ import ./tiles { Tile, empty_tile, tile_size, tile_words }
 const max_bitmaps = 64
 
 // A set is sorted if it has at most this many stories for each tile of the archive.
-const sorted_per_tile = 8
+const sorted_per_tile = 16
 
 // Using a bitmap takes about as long as marking this many stories in each of its tiles.
 const marks_per_tile = 24
@@ -40,6 +40,8 @@ pub fn Listing.new(take ids: Ids, take positions: List<u32>, index: Index) -> Li
 
 // The stories have to be those that match the filter.
 pub fn Listing.ids_of(self, index: Index, filter: Filter, stories: StorySet) -> List<Int> {
+  if stories.count == @positions.size { return @ids.first(stories.count) }
+
   var ids = List.filled(stories.count, 0)
   if stories.count <= sorted_per_tile * @tile_count {
     @ids.copy_to(@sorted_positions(stories), edit ids)

@@ -50,7 +50,7 @@ pub fn matching(index: Index, filter: Filter) -> StorySet {
 
 // Searches the tiles in `start..end`, for a filter that includes only common tags.
 simd fn search_tiles(index: Index, filter: Filter, start: Size, end: Size) -> Piece {
-  var crowds = List<Crowd>(), loose = List<u32>()
+  var crowds = List<Crowd>(), loose = List<u32>(), buffer = tiles.no_members
   crowds.reserve(end - start)
   for at in start..end {
     var bits = tiles.full(at, index.story_count)
@@ -64,7 +64,8 @@ simd fn search_tiles(index: Index, filter: Filter, start: Size, end: Size) -> Pi
     if count >= least_crowd {
       crowds.push(Crowd { index: at, count, bits })
     } else if count > 0 {
-      tiles.append_few(bits, at, edit loose)
+      size = tiles.members(bits, at, edit buffer)
+      loose.extend(buffer[..size])
     }
   }
 

@@ -45,21 +45,6 @@ pub inline fn flip(edit tile: Tile, other: Tile) {
   for at in 0..tile_words { tile[at] ^= other[at] }
 }
 
-// Appends the stories in the tile with this index, in rising order. It suits a tile with few.
-pub inline fn append_few(tile: Tile, index: Int, edit stories: List<u32>) {
-  var in_use = masks.bitmask_x64(at => tile[at] != 0)
-  while in_use != 0 {
-    at = in_use.trailing_zeros()
-    var rest = tile[at]
-    while rest != 0 {
-      stories.push(u32(index * tile_size + 64 * at + rest.trailing_zeros()))
-      rest &= rest - 1
-    }
-
-    in_use &= in_use - 1
-  }
-}
-
 // `members` writes up to eight numbers past its answer.
 pub type Members = [u32; tile_size + 8]
 
@@ -72,13 +57,26 @@ pub const no_members: Members = [0; tile_size + 8]
 // can't predict the answer.
 pub inline fn members(tile: Tile, index: Int, edit buffer: Members) -> Size {
   size = count(tile)
-  if size < 2 * tile_words {
+  if size < tile_words {
+    few_members(tile, index, edit buffer)
+  } else if size < 2 * tile_words {
     members_by<4>(tile, index, edit buffer)
   } else if size < 5 * tile_words {
     members_by<8>(tile, index, edit buffer)
   } else {
     members_by_byte(tile, index, edit buffer)
   }
+}
+
+inline fn few_members(tile: Tile, index: Int, edit buffer: Members) -> Size {
+  var in_use = masks.bitmask_x64(at => tile[at] != 0), size = 0
+  while in_use != 0 {
+    at = in_use.trailing_zeros()
+    size = add_word<3>(tile[at], u32(index * tile_size + 64 * at), size, edit buffer)
+    in_use &= in_use - 1
+  }
+
+  size
 }
 
 // The positions of each byte's set bits, followed by zeros.
@@ -103,7 +101,7 @@ inline fn members_by_byte(tile: Tile, index: Int, edit buffer: Members) -> Size 
       next = (word & ((u64(1) << (8 * byte)) - 1)).count_ones()
       bits = bits_of_byte[u8.wrap(word >> (8 * byte))]
       var stories = [u32(0); 8]
-      for lane in 0..8 { stories[lane] = first +% u32(8 * byte) +% u32(bits[lane]) }
+      for lane in 0..8 { stories[lane] = first | u32(8 * byte) | u32(bits[lane]) }
       out[next..next + 8].copy_from(stories)
     }
 
@@ -116,23 +114,26 @@ inline fn members_by_byte(tile: Tile, index: Int, edit buffer: Members) -> Size 
 inline fn members_by<step>(tile: Tile, index: Int, edit buffer: Members) -> Size {
   var size = 0
   for at, word in tile {
-    first = u32(index * tile_size + 64 * at)
-    var rest = word, next = size
-    size += word.count_ones()
-    loop {
-      edit out = buffer[next..next + step]
-      for lane in 0..step {
-        // A lane past the word's last member gets a number that's never read.
-        out[lane] = first +% u32(rest.trailing_zeros())
-        rest &= rest -% 1
-      }
-
-      next += step
-      if rest == 0 { break }
-    }
+    size = add_word<step>(word, u32(index * tile_size + 64 * at), size, edit buffer)
   }
 
   size
+}
+
+// Adds a word's stories after `buffer[..size]`, and returns the new size.
+inline fn add_word<step>(word: u64, first: u32, size: Size, edit buffer: Members) -> Size {
+  var rest = word, next = size
+  loop {
+    edit out = buffer[next..next + step]
+    for lane in 0..step {
+      // A lane past the word's last member gets a number that's never read.
+      out[lane] = first | u32(rest.trailing_zeros())
+      rest &= rest -% 1
+    }
+
+    next += step
+    if rest == 0 { return size + word.count_ones() }
+  }
 }
 
 // Makes bit j of word i into bit i of word j.

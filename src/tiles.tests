@@ -14,16 +14,12 @@ fn plain_members(tile: Tile) -> List<Int> {
 
 test "members are listed in order, at any density and up to the last story number" {
   var rng = random.new(1), buffer = no_members
-  tile = any_tile(edit rng, each(0.0, 0.001, 0.02, 0.06, 0.5, 1.0))
+  tile = any_tile(edit rng, each(0.0, 0.001, 0.012, 0.02, 0.06, 0.5, 1.0))
   index = each(0, 3, (1 << 32) / tile_size - 1)
   expected = plain_members(tile).map(story => u32(index * tile_size + story))
   size = members(tile, index, edit buffer)
   expect buffer[..size] == expected
   expect count(tile) == expected.size
-
-  var appended: List<u32> = [7]
-  append_few(tile, index, edit appended)
-  expect appended[1..] == expected
 }
 
 test "a full tile has no story past the end" {

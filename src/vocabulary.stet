@@ -225,6 +225,18 @@ pub fn Vocabulary.find(self, name: Str) -> u32? {
   if tag == blank { none } else { tag }
 }
 
+// Like `find` for each name, with `blank` for none. It's quicker for a long list.
+pub fn Vocabulary.find_each(self, names: [Text]) -> List<u32> {
+  if names.size < 4 { return names.map(name => @find(name) else blank) }
+
+  var tags = List.filled(names.size, blank)
+  for at in spellings.find_all(@tables, names.map(name => name[..]), edit tags) {
+    tags[at] = @find(names[at]) else blank
+  }
+
+  tags
+}
+
 fn Vocabulary.tag_of(self, spelling: Str) -> u32? {
   hash = hash_of(spelling)
   table = @tables[shard_of(hash)]

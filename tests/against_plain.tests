@@ -70,6 +70,7 @@ test "odd names agree with the plain archive's" (seed: u32, size: u8) {
   plain = PlainArchive.new(stories, rules)
   archives = both_numberings(stories, rules)
   plain.compare(archives, Query {})
+  plain.compare(archives, Query { exclude: any_names(edit rng, 8) })
   for name in any_names(edit rng, 10) {
     expect archives[0].tag_name(name) == plain.tag_name(name)
     plain.compare(archives, Query { include: [name] })
