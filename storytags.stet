@@ -51,10 +51,7 @@ pub fn Archive.build(
 ) -> Archive fails DuplicateId {
   require stories.size <= u32.max_value()
 
-  given_ids = parallel.map(stories, story => story.id)
-  if ids.first_repeat(given_ids) is some(id) { fail DuplicateId { id } }
-  packed_ids = Ids.of(given_ids)
-
+  packed_ids = ids_of(stories)
   (vocabulary, hierarchy, written) = resolve_tags(stories, rules)
   positions = match numbering {
     :similar_together => renumber.similar_together(written, vocabulary.size(), hierarchy)
@@ -64,6 +61,12 @@ pub fn Archive.build(
   index = Index.new(written, positions, hierarchy, vocabulary.size())
   listing = Listing.new(packed_ids, positions, index)
   Archive { vocabulary, index, listing }
+}
+
+fn ids_of(stories: [Story]) -> Ids fails DuplicateId {
+  given = parallel.map(stories, story => story.id)
+  if ids.first_repeat(given) is some(id) { fail DuplicateId { id } }
+  Ids.of(given)
 }
 
 // Numbers the tags, and returns a row for each story with its tags as written.

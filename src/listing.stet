@@ -22,6 +22,8 @@ const sorted_per_tile = 16
 // Using a bitmap takes about as long as marking this many stories in each of its tiles.
 const marks_per_tile = 24
 
+const prefetch_distance = 32
+
 const max_parts = 4
 const least_part_tiles = 16
 
@@ -30,7 +32,10 @@ pub type Listing { ids: Ids, positions: List<u32>, tile_count: Size, bitmaps: Li
 
 pub fn Listing.new(take ids: Ids, take positions: List<u32>, index: Index) -> Listing {
   var words = List.filled(positions.size, u64(0))
-  for story, mask in index.by_story.masks { words[positions[story]] = mask[0] }
+  for story, mask in index.by_story.masks {
+    if positions.get(story + prefetch_distance) is some(later) { words.prefetch(later) }
+    words[positions[story]] = mask[0]
+  }
 
   tile_count = index.by_story.tile_count
   var bitmaps = List.filled(min(index.common_count(), max_bitmaps) * tile_count, empty_tile)

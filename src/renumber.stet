@@ -1,14 +1,17 @@
 // Orders stories so that those with similar tags sit together.
 //
-// Each story goes with the topic that most of its tags are in, and stories of one topic are sorted
-// by their tags. That takes one pass over the stories and one sort.
+// Each story goes with the topic of one of its tags, and stories of one topic are sorted by their
+// other tags. That takes one pass over the stories and one sort.
 //
 // Nothing here can change a query's answer, as long as the order has each story exactly once.
 
 import parallel
 import ./hierarchy { Hierarchy }
 import ./rows { Rows }
-import ./topics { Placing, no_topic }
+import ./topics { Topics }
+
+const stories_per_pass = 1 << 13
+const prefetch_distance = 32
 
 data Keyed { key: u32, position: u32 }
 
@@ -17,26 +20,33 @@ pub fn similar_together(stories: Rows, tag_count: Size, hierarchy: Hierarchy) ->
   // No story is lost or repeated.
   tested claim is_permutation(result, List.filled_by(stories.size(), i => u32(i)))
 
-  placings = topics.find(stories, tag_count, hierarchy)
-  var keyed = parallel.filled_by(stories.size(), at => {
-    Keyed { key: sort_key(stories.row(at), placings), position: u32(at) }
-  })
-
+  found = topics.find(stories, tag_count, hierarchy)
+  var keyed = List.filled(stories.size(), Keyed { key: 0, position: 0 })
+  keyed.parallel_chunks(
+    stories_per_pass,
+    (start, edit chunk) => fill_keys(stories, found, start, edit chunk),
+  )
   parallel.sort_by_int(edit keyed, story => Int(story.key))
   keyed.map(story => story.position)
 }
 
-inline fn sort_key(tags: [u32], placings: [Placing]) -> u32 {
-  // This is Boyer and Moore's majority vote, among the tags that have a topic.
-  var topic = no_topic, lead = 0, first_rank = u16.max_value(), most_used = u16(0)
-  for tag in tags {
-    placing = placings[tag]
-    has_vote = placing.topic != no_topic
-    topic = if has_vote & (lead == 0) { placing.topic } else { topic }
-    lead += Int(has_vote) * (2 * Int(placing.topic == topic) - 1)
-    first_rank = min(first_rank, placing.rank)
-    most_used |= u16.wrap(u32(0x8000) >> min(placing.rank, 16))
-  }
+// A story's key is its group, and then a bit for each of the most used tags that are in no topic.
+simd fn fill_keys(stories: Rows, found: Topics, start: Size, edit keyed: [Keyed]) {
+  for at, edit story in keyed {
+    var best = u32.max_value(), loners = u32(0)
+    for item in stories.start_of(start + at)..stories.start_of(start + at + 1) {
+      if stories.items.get(item + prefetch_distance) is some(later) {
+        found.placings.prefetch(later)
+      }
 
-  (u32(topic) << 16) | if topic == no_topic { first_rank } else { ~most_used }
+      placing = found.placings[stories.items[item]]
+      best = min(best, (u32(placing.priority) << 16) | placing.group)
+      loners |= u32(1 << 16) >> (Int(placing.priority) + 1 - found.first_loner).clamp(0, 17)
+    }
+
+    story = Keyed {
+      key: (u32(u16.wrap(best)) << 16) | ~u16.wrap(loners),
+      position: u32(start + at),
+    }
+  }
 }

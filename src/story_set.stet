@@ -5,7 +5,7 @@ import parallel
 import ./tiles { Tile }
 
 // A smaller set isn't worth sharing among threads.
-const parallel_size = 1500
+const parallel_size = 800
 
 pub const max_pieces = 4
 

@@ -33,7 +33,7 @@ pub type StoryTags {
 
 // Story n has the tags `written.row(positions[n])`.
 pub fn StoryTags.new(
-  written: Rows,
+  take written: Rows,
   positions: [u32],
   hierarchy: Hierarchy,
   tag_count: Size,
@@ -47,6 +47,7 @@ pub fn StoryTags.new(
     sections[at] = widening.widen_all(written, stories, edit masks.chunk_up_to(at, section_size))
   })
 
+  _ = take written  // Freeing it now lowers the build's peak.
   tile_count = positions.size.ceil_div(tile_size)
   var bitmaps = List.filled(common.size * tile_count, empty_tile)
   bitmaps.parallel_chunks(max(64 * tile_count, 1), (start, edit group) => {

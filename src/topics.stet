@@ -28,13 +28,16 @@ const max_tags_read = 64
 
 const tags_per_pass = 1024
 
-pub const no_topic = u16.max_value()
+// A story goes in the group of whichever of its tags has the least `priority`. Tags that follow a
+// leader come first, since in a crossover the characters say which fandom matters more. Then come
+// the leaders, and then the tags that are in no topic, each of which is a group by itself.
+pub data Placing { group: u16 = u16.max_value(), priority: u16 = u16.max_value() }
 
-// `rank` is a tag's place in the order of use. All rare tags have the last place.
-pub data Placing { topic: u16 = no_topic, rank: u16 = u16.max_value() }
+// `first_loner` is the priority of the most used tag that's in no topic.
+pub data Topics { placings: List<Placing>, first_loner: Size }
 
-// Returns a placing for each tag. Topics that are beneath the same tag get numbers in a row.
-pub fn find(stories: Rows, tag_count: Size, hierarchy: Hierarchy) -> List<Placing> {
+// Places each tag. Topics that are beneath the same tag get groups in a row.
+pub fn find(stories: Rows, tag_count: Size, hierarchy: Hierarchy) -> Topics {
   sample = Sample.new(stories, tag_count)
 
   // A leader is always earlier, so it has its root by the time that it's needed.
@@ -45,17 +48,22 @@ pub fn find(stories: Rows, tag_count: Size, hierarchy: Hierarchy) -> List<Placin
     is_leader[roots[rank]] = true
   }
 
-  var leaders = List.filled_by(roots.size, rank => rank).filter(rank => is_leader[rank])
+  ranks = List.filled_by(roots.size, rank => rank)
+  followers = ranks.filter(rank => roots[rank] != rank)
+  leaders = ranks.filter(rank => is_leader[rank])
+  loners = ranks.filter(rank => roots[rank] == rank and not is_leader[rank])
+
   lineages = leaders.map(rank => hierarchy.lineage(sample.tags[rank], max_lineage))
-  var topic_of = List.filled(roots.size, no_topic)
-  for topic, at in lineages.sorted_indexes((a, b) => a < b) { topic_of[leaders[at]] = u16(topic) }
+  in_order = lineages.sorted_indexes((a, b) => a < b).map(at => leaders[at])
+  var group_of = List.filled(roots.size, u16(0))
+  for group, rank in in_order + loners { group_of[rank] = u16(group) }
 
   var placings = List.filled(tag_count, Placing {})
-  for rank, tag in sample.tags {
-    placings[tag] = Placing { topic: topic_of[roots[rank]], rank: u16(rank) }
+  for priority, rank in followers + leaders + loners {
+    placings[sample.tags[rank]] = Placing { group: group_of[roots[rank]], priority: u16(priority) }
   }
 
-  placings
+  Topics { placings, first_loner: followers.size + leaders.size }
 }
 
 // `tags` has those that the sample uses more than once, most used first, and `rows` has each

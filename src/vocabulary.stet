@@ -17,7 +17,7 @@ pub const blank: u32 = 0
 
 // `add_all` gives a thread this many items at a time, and up to this many such passes in a round.
 const items_per_pass = 512
-const max_passes = 48
+const max_passes = 96
 
 const prefetch_distance = 12
 
