@@ -14,7 +14,7 @@ import ./src/listing { Listing }
 import ./src/renumber
 import ./src/rows { Rows }
 import ./src/search { Choice, Filter }
-import ./src/splits
+import ./src/splits { Judge }
 import ./src/story_set { StorySet }
 import ./src/vocabulary { Vocabulary, blank }
 
@@ -42,7 +42,7 @@ DuplicateId is Shown {
 // larger and slower. The results are the same.
 pub type Numbering = similar_together | as_given
 
-pub type Archive { vocabulary: Vocabulary, index: Index, listing: Listing }
+pub type Archive { vocabulary: Vocabulary, index: Index, listing: Listing, favorites: List<u32> }
 
 pub fn Archive.build(
   stories: [Story],
@@ -60,7 +60,8 @@ pub fn Archive.build(
 
   index = Index.new(written, positions, hierarchy, vocabulary.size())
   listing = Listing.new(packed_ids, positions, index)
-  Archive { vocabulary, index, listing }
+  favorites = splits.find_favorites(index, vocabulary)
+  Archive { vocabulary, index, listing, favorites }
 }
 
 fn ids_of(stories: [Story]) -> Ids fails DuplicateId {
@@ -155,7 +156,8 @@ pub fn Results.suggest(self, limit: Size = 10) -> List<Suggestion> {
   }
 
   index = @archive.index
-  splits.most_even(index, @archive.vocabulary, @filter, @stories, limit).map(split => Suggestion {
+  judge = Judge { index, names: @archive.vocabulary, favorites: @archive.favorites }
+  splits.most_even(judge, @filter, @stories, limit).map(split => Suggestion {
     tag: @archive.vocabulary.name_of(index.tag_of[split.rank]),
     if_included: split.having,
     if_excluded: split.lacking,

@@ -22,33 +22,50 @@ const bitmaps_per_round = 16
 // How many of the stories have a tag, and how many lack it.
 pub data Split { rank: u32, having: Size, lacking: Size }
 
+// How many of the whole archive's best splits are found as it's built. Otherwise an archive whose
+// tags are nearly all tied would compare all of their names for its front page.
+const favorite_count = 64
+
+// Breaks ties between splits. `favorites` has the ranks of the whole archive's best.
+pub data Judge { index: read Index, names: read Vocabulary, favorites: [u32] }
+
+pub fn find_favorites(index: Index, names: Vocabulary) -> List<u32> {
+  judge = Judge { index, names, favorites: [] }
+  var best = Best { judge, total: index.story_count, limit: favorite_count }
+  best.offer_by_uses()
+  best.splits.unordered().map(split => split.rank)
+}
+
 // Returns up to `limit` splits, best first. A tag that all or none of the stories have isn't one.
 // The stories have to be those that match the filter.
-pub fn most_even(
-  index: Index,
-  names: Vocabulary,
-  filter: Filter,
-  stories: StorySet,
-  limit: Size,
-) -> List<Split> {
+pub fn most_even(judge: Judge, filter: Filter, stories: StorySet, limit: Size) -> List<Split> {
   tested claim result.size <= limit
   tested claim every split in result { split.having > 0 and split.lacking > 0 }
   tested claim every split in result { split.having + split.lacking == stories.count }
 
   if limit == 0 or stories.count < 2 { return [] }
 
-  var best = Best { order: Order { index, names }, total: stories.count, limit }
-  if stories.count == index.story_count {
-    for rank, uses in index.uses {
-      if rank >= index.common_count() and uses < best.bar { break }
-      best.offer(u32(rank), uses)
-    }
-  } else {
+  index = judge.index
+  var best = Best { judge, total: stories.count, limit }
+  if stories.count < index.story_count {
     best.offer_common(index, filter, stories)
     for (rank, having) in counting.others(index, stories, best.bar) { best.offer(rank, having) }
+  } else if limit <= favorite_count {
+    for rank in judge.favorites { best.offer(rank, index.uses[rank]) }
+  } else {
+    best.offer_by_uses()
   }
 
   best.into_list()
+}
+
+// Offers the splits of the whole archive, which need no counting.
+fn Best.offer_by_uses(edit self) {
+  index = @judge.index
+  for rank, uses in index.uses {
+    if rank >= index.common_count() and uses < @bar { break }
+    @offer(u32(rank), uses)
+  }
 }
 
 fn Best.offer_common(edit self, index: Index, filter: Filter, stories: StorySet) {
@@ -72,7 +89,7 @@ fn Best.offer_common(edit self, index: Index, filter: Filter, stories: StorySet)
 }
 
 // The best splits so far. A split can only join them if its smaller side is at least `bar`.
-type Best { order: Order, total: Size, limit: Size, splits: Heap<Split> = Heap(), bar: Size = 1 }
+type Best { judge: Judge, total: Size, limit: Size, splits: Heap<Split> = Heap(), bar: Size = 1 }
 
 inline fn Best.offer(edit self, rank: u32, having: Size) {
   if min(having, @total - having) >= @bar {
@@ -81,11 +98,11 @@ inline fn Best.offer(edit self, rank: u32, having: Size) {
 }
 
 fn Best.admit(edit self, split: Split) {
-  order = @order
+  judge = @judge
   if @splits.size < @limit {
-    @splits.push(split, (a, b) => order.is_worse(a, b))
-  } else if @splits.peek() is some(worst) and order.is_worse(worst, split) {
-    _ = @splits.replace_first(split, (a, b) => order.is_worse(a, b))
+    @splits.push(split, (a, b) => judge.is_worse(a, b))
+  } else if @splits.peek() is some(worst) and judge.is_worse(worst, split) {
+    _ = @splits.replace_first(split, (a, b) => judge.is_worse(a, b))
   }
 
   if @splits.size == @limit and @splits.peek() is some(worst) { @bar = worst.smaller_side() }
@@ -93,16 +110,14 @@ fn Best.admit(edit self, split: Split) {
 
 fn Best.into_list(take self) -> List<Split> {
   var splits = (take @splits).into_list()
-  splits.sort_with((a, b) => @order.is_worse(b, a))
+  splits.sort_with((a, b) => @judge.is_worse(b, a))
   splits
 }
 
 fn Split.smaller_side(self) -> Size { min(@having, @lacking) }
 
-data Order { index: read Index, names: read Vocabulary }
-
 // Ties go to the tag that the whole archive uses more, and then by name.
-fn Order.is_worse(self, a: Split, b: Split) -> Bool {
+fn Judge.is_worse(self, a: Split, b: Split) -> Bool {
   if a.smaller_side() != b.smaller_side() { return a.smaller_side() < b.smaller_side() }
   if @index.uses[a.rank] != @index.uses[b.rank] { return @index.uses[a.rank] < @index.uses[b.rank] }
   @names.is_before(@index.tag_of[b.rank], @index.tag_of[a.rank])

@@ -96,7 +96,7 @@ pub fn PlainArchive.compare(self, archives: [Archive], query: Query) fails Disag
     results = archive.search(query)
     if results.count != ids.size { fail Disagreement { about: "the count", query } }
     if results.ids() != ids { fail Disagreement { about: "the ids", query } }
-    for limit in [1, 10, 300, 10_000_000] {
+    for limit in [1, 10, 64, 65, 300, 10_000_000] {
       if results.suggest(limit) != suggestions.first_items(limit) {
         fail Disagreement { about: "{limit} suggestions", query }
       }
