@@ -113,7 +113,7 @@ pub type Results {
   stories: StorySet,
   pub readonly count: Size,
 }
-  tested claim @count == @stories.count
+  claim @count == @stories.count
 
 pub fn Archive.search(self, query: Query) -> Results {
   from self
@@ -144,16 +144,14 @@ pub data Suggestion { tag: Text, if_included: Size, if_excluded: Size }
 // Returns up to `limit` tags to narrow the results by. Those that divide them most evenly come
 // first. Ties go to the tag that the whole archive uses more, and then by name.
 pub fn Results.suggest(self, limit: Size = 10) -> List<Suggestion> {
-  tested claim result.size <= limit
+  claim result.size <= limit
 
   // Either choice leaves some of the results and takes some away.
-  tested claim every suggestion in result {
+  claim every suggestion in result {
     0 < suggestion.if_included < @count and 0 < suggestion.if_excluded < @count
   }
 
-  tested claim every suggestion in result {
-    suggestion.if_included + suggestion.if_excluded == @count
-  }
+  claim every suggestion in result { suggestion.if_included + suggestion.if_excluded == @count }
 
   index = @archive.index
   judge = Judge { index, names: @archive.vocabulary, favorites: @archive.favorites }

@@ -17,22 +17,36 @@ data Keyed { key: u32, position: u32 }
 
 // Returns the positions of the rows, in their new order. A row has a story's tags as written.
 pub fn similar_together(stories: Rows, tag_count: Size, hierarchy: Hierarchy) -> List<u32> {
+  require stories.size() <= u32.max_value()
+
   // No story is lost or repeated.
-  tested claim is_permutation(result, List.filled_by(stories.size(), i => u32(i)))
+  claim is_permutation(result, List.filled_by(stories.size(), i => u32(i)))
 
   found = topics.find(stories, tag_count, hierarchy)
-  var keyed = List.filled(stories.size(), Keyed { key: 0, position: 0 })
-  keyed.parallel_chunks(
+  var keys = List.filled(stories.size(), u32(0))
+  keys.parallel_chunks(
     stories_per_pass,
     (start, edit chunk) => fill_keys(stories, found, start, edit chunk),
   )
+  sorted_positions(keys)
+}
+
+fn sorted_positions(keys: [u32]) -> List<u32> {
+  require keys.size <= u32.max_value()
+
+  claim is_permutation(result, List.filled_by(keys.size, i => u32(i)))
+
+  var keyed = List.filled_by(keys.size, at => Keyed { key: keys[at], position: u32(at) })
+  spec unsorted = keyed
   parallel.sort_by_int(edit keyed, story => Int(story.key))
+  proof permutation_map(keyed, unsorted, story => story.position)
+  prove unsorted.map(story => story.position) == List.filled_by(keys.size, i => u32(i))
   keyed.map(story => story.position)
 }
 
 // A story's key is its group, and then a bit for each of the most used tags that are in no topic.
-simd fn fill_keys(stories: Rows, found: Topics, start: Size, edit keyed: [Keyed]) {
-  for at, edit story in keyed {
+simd fn fill_keys(stories: Rows, found: Topics, start: Size, edit keys: [u32]) {
+  for at, edit key in keys {
     var best = u32.max_value(), loners = u32(0)
     for item in stories.start_of(start + at)..stories.start_of(start + at + 1) {
       if stories.items.get(item + prefetch_distance) is some(later) {
@@ -44,9 +58,6 @@ simd fn fill_keys(stories: Rows, found: Topics, start: Size, edit keyed: [Keyed]
       loners |= u32(1 << 16) >> (Int(placing.priority) + 1 - found.first_loner).clamp(0, 17)
     }
 
-    story = Keyed {
-      key: (u32(u16.wrap(best)) << 16) | ~u16.wrap(loners),
-      position: u32(start + at),
-    }
+    key = (u32(u16.wrap(best)) << 16) | ~u16.wrap(loners)
   }
 }

@@ -39,9 +39,9 @@ pub fn find_favorites(index: Index, names: Vocabulary) -> List<u32> {
 // Returns up to `limit` splits, best first. A tag that all or none of the stories have isn't one.
 // The stories have to be those that match the filter.
 pub fn most_even(judge: Judge, filter: Filter, stories: StorySet, limit: Size) -> List<Split> {
-  tested claim result.size <= limit
-  tested claim every split in result { split.having > 0 and split.lacking > 0 }
-  tested claim every split in result { split.having + split.lacking == stories.count }
+  claim result.size <= limit
+  claim every split in result { split.having > 0 and split.lacking > 0 }
+  claim every split in result { split.having + split.lacking == stories.count }
 
   if limit == 0 or stories.count < 2 { return [] }
 
@@ -90,6 +90,8 @@ fn Best.offer_common(edit self, index: Index, filter: Filter, stories: StorySet)
 
 // The best splits so far. A split can only join them if its smaller side is at least `bar`.
 type Best { judge: Judge, total: Size, limit: Size, splits: Heap<Split> = Heap(), bar: Size = 1 }
+  claim @bar >= 1 and @splits.size <= @limit
+  claim every split in @splits.unordered() { split.divides(@total) }
 
 inline fn Best.offer(edit self, rank: u32, having: Size) {
   if min(having, @total - having) >= @bar {
@@ -98,6 +100,8 @@ inline fn Best.offer(edit self, rank: u32, having: Size) {
 }
 
 fn Best.admit(edit self, split: Split) {
+  proved require split.divides(@total)
+
   judge = @judge
   if @splits.size < @limit {
     @splits.push(split, (a, b) => judge.is_worse(a, b))
@@ -109,9 +113,16 @@ fn Best.admit(edit self, split: Split) {
 }
 
 fn Best.into_list(take self) -> List<Split> {
+  claim result.size <= old @limit
+  claim every split in result { split.divides(old @total) }
+
   var splits = (take @splits).into_list()
   splits.sort_with((a, b) => @judge.is_worse(b, a))
   splits
+}
+
+spec fn Split.divides(self, total: Size) -> Bool {
+  @having > 0 and @lacking > 0 and @having + @lacking == total
 }
 
 fn Split.smaller_side(self) -> Size { min(@having, @lacking) }
