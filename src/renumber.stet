@@ -39,7 +39,6 @@ fn sorted_positions(keys: [u32]) -> List<u32> {
   var keyed = List.filled_by(keys.size, at => Keyed { key: keys[at], position: u32(at) })
   spec unsorted = keyed
   parallel.sort_by_int(edit keyed, story => Int(story.key))
-  proof permutation_map(keyed, unsorted, story => story.position)
   prove unsorted.map(story => story.position) == List.filled_by(keys.size, i => u32(i))
   keyed.map(story => story.position)
 }
