@@ -1,0 +1,45 @@
+// Compares pages with the plain archive's, in a large archive that's unlike the benchmark's. It has
+// ids too wide for 32 bits, many tags to a story, long runs, names that need folding, and a
+// hierarchy with loops and many parents.
+
+import parallel
+import random
+import storytags { Archive, Link, Numbering, Query, Story, Suggestion, TagRules }
+import ../tests/plain { PlainArchive }
+
+fn main() {
+  var rng = random.new(1)
+  stories = List.filled_by(140_000, at => {
+    var tags = List.filled_by(rng.below(1 + rng.below(60)), _ => any_tag(edit rng))
+    tags.push("Тег {at / 200}")
+    Story { id: at *% 0x1e37_79b9_7f4a_7c15, tags }
+  })
+
+  hierarchy = List.filled_by(600, _ => Link { tag: any_tag(edit rng), broader: any_tag(edit rng) })
+  queries = List.filled_by(24, at => Query {
+    include: List.filled_by(at % 3, _ => any_tag(edit rng)),
+    exclude: List.filled_by(at % 4 * (at % 5), _ => any_tag(edit rng)),
+  })
+
+  rules = TagRules { hierarchy }
+  plain = PlainArchive.new(stories, rules)
+  archives = Numbering.all.map(numbering => Archive.build(stories, rules, numbering))
+  for query in queries { plain.compare(archives, query) }
+
+  // A caller may serve several readers from one archive at once.
+  pages = parallel.map(queries, query => page_of(archives[0], query))
+  if pages != queries.map(query => page_of(archives[0], query)) {
+    panic("readers disturbed each other")
+  }
+
+  Console.print("the pages agree")
+}
+
+fn any_tag(edit rng: random.Rng) -> Text {
+  "{if rng.chance(0.5) { "Тег" } else { "тег" }} {rng.below(2 << rng.below(14))}"
+}
+
+fn page_of(archive: Archive, query: Query) -> (List<Int>, List<Suggestion>) {
+  results = archive.search(query)
+  (results.ids(), results.suggest())
+}
