@@ -10,6 +10,8 @@ import ./tiles
 // For each story in the set, sorting its tags takes about as long as this many counters would.
 const counters_per_story = 64
 
+const spare_counters = 16
+
 // Counts the common tags by their bits, leaving out the crowds of `packed` stories or more.
 pub fn by_masks(index: Index, stories: StorySet, packed: Size) -> List<u32> {
   total_of(stories.map_pieces(piece => count_masks(index, piece, packed)))
@@ -81,6 +83,7 @@ pub fn others(index: Index, stories: StorySet, least: Size) -> List<(u32, u32)> 
   found
 }
 
+// Counts the ranks below `end`, which are all frequent ones.
 fn count_frequent(index: Index, piece: Piece, end: Size) -> List<u32> {
   require end <= frequent_end
 
@@ -101,9 +104,9 @@ fn count_frequent(index: Index, piece: Piece, end: Size) -> List<u32> {
 // Counts the ranks below `end`. Later ones share some spare counters, which saves a branch. With
 // only one, each addition would wait for the last.
 fn count_rows(index: Index, piece: Piece, end: Size) -> List<u32> {
-  var counts = List.filled(end + 16, u32(0))
+  var counts = List.filled(end + spare_counters, u32(0))
   piece.each_batch(any_size, stories => index.by_story.each_row(stories, (_, ranks) => {
-    for rank in ranks { counts[min(Int(rank), end + rank % 16)] += 1 }
+    for rank in ranks { counts[min(Int(rank), end + rank % spare_counters)] += 1 }
   }))
 
   counts.truncate(end)

@@ -33,7 +33,7 @@ pub simd fn encode(numbers: [u32], edit code: List<u8>) {
     lowest = numbers[left] + u32(middle - left)
     highest = numbers[right] - u32(right - middle)
     word = to_codeword(numbers[middle] - lowest, highest - lowest)
-    pending |= word.bits <<% pending_bits
+    pending |= word.bits << pending_bits
     room.store_le64(size, pending)
     bits = pending_bits + word.width
     size += bits >> 3

@@ -4,8 +4,6 @@
 // top bits of a spelling's hash, and below them where its record starts. So a lookup reads one slot
 // and one record, and a batch of lookups can fetch those ahead of time.
 
-import hint
-
 // Where a record starts. No record starts at 0, so that an empty slot can be 0.
 pub type Record = Size
 
@@ -103,7 +101,6 @@ pub simd fn find_all(shards: [Spellings], spellings: [Str], edit tags: [u32]) ->
 
 // Finds a spelling that isn't at its likely record.
 fn Spellings.find_again(self, spelling: [u8], hash: u64, likely: Record) -> Record? {
-  hint.no_inline()
   if likely == 0 and @crowded_out.is_empty() { none } else { @find(spelling, hash) }
 }
 

@@ -151,7 +151,7 @@ inline fn swap_blocks<width>(edit words: [u64; 64], low_halves: u64) {
     for lane in 0..width {
       at = 2 * width * block + lane
       change = ((words[at] >> width) ^ words[at + width]) & low_halves
-      words[at] ^= change <<% width
+      words[at] ^= change << width
       words[at + width] ^= change
     }
   }
