@@ -47,36 +47,42 @@ To try the demo:
     tmp/demo AU -Death
 
 ## How it works
-1. Each story gets the tags above its own, so a query reads one list for a tag. A build's time and memory therefore grow with the hierarchy's depth (src/hierarchy.stet).
-2. Recursive bisection puts stories with similar tags together (src/renumber.stet).
-3. Each tag's list is cut into blocks of 128 in binary interpolative code (src/interpolative.stet). A run of consecutive stories, however long, is one 16-byte header.
-4. A search skips each block whose range has no story that's still in the running (src/tag_lists.stet).
-5. Suggestions try the most used tags first. The headers put bounds on each count, and blocks are only decoded while a tag could still be among the best (src/splits.stet).
+1. Names are looked up in a packed hash table. Only those that aren't plain ASCII are folded by Unicode's rules (src/vocabulary.stet).
+2. A sample shows which tags go together, such as a fandom and its characters. Stories are sorted by those topics, which puts similar ones together (src/topics.stet, src/renumber.stet).
+3. Each story gets the tags above its own, so a query reads one list for a tag. A build's time and memory therefore grow with the hierarchy's depth (src/widening.stet).
+4. Each tag's list is cut into blocks of 128 in binary interpolative code (src/interpolative.stet, src/tag_lists.stet). A run of consecutive stories, however long, is one header.
+5. Two indexes are kept beside the lists. Up to 255 of the most common tags have bitmaps, which queries read in place of their lists, and each story's tags are stored by story (src/story_tags.stet).
+6. A search decodes the other tags' lists, and skips each block whose range has nothing that's still in the running. Where few stories are left, it checks their own tags for exclusions instead (src/search.stet).
+7. Suggestions count the common tags first. Another tag is only considered if it's used enough to be among the best (src/splits.stet).
 
 ## Speed
-    stet build bench/main.stet -o tmp/bench
-    tmp/bench 1000000
+    stet build bench/browse.stet -o tmp/browse
+    tmp/browse 1000000 2000
 
-These are for made-up archives with about 13 tags to a story, on a four-core Xeon. Only renumbering uses more than one core.
+That builds a made-up archive with about 12 tags to a story, and serves 2,000 readers' pages from it. They narrow from the whole archive or a large fandom, with block lists of up to fifty tags. These times are from a four-core Xeon, and vary by about a tenth from run to run. Large builds and large pages use several cores.
 
-| | 10,000 stories | A million | A million, not renumbered |
+| | 10,000 stories | A million | A million, on one core |
 |-|-|-|-|
-| Build | 21 ms | 2.9 s | 1.0 s |
-| Code, in bits for each entry | 4.4 | 6.1 | 9.1 |
-| The same with headers | 8.3 | 9.4 | 12.5 |
-| Slowest search | 0.04 ms | 1.6 ms | 2.2 ms |
-| Slowest ten suggestions | 0.4 ms | 27 ms | 44 ms |
+| Build | 15 ms | 0.47 s | 1.8 s |
+| 2,000 searches | 10 ms | 0.13 s | 0.23 s |
+| Their ids | 8 ms | 0.32 s | 0.85 s |
+| Ten suggestions for each | 20 ms | 0.25 s | 0.55 s |
 
-The benchmark peaks at 800 MB for a million stories, including its input. Suggestions can take time in proportion to the archive even when there are few results, since nothing is stored by story.
+With a million stories, the build adds 290 MB to the 750 MB of the benchmark's input. The coded lists take 24 MB with their headers, the names about 45 MB, and the bitmaps and the index by story about 130 MB.
+
+bench/main.stet times single queries under both numberings. On its million stories, renumbering cuts the code from 9.1 to 6.5 bits for each entry.
+
+Suggestions are slowest for a large result in which nearly all the tags are rare and tied, since their names then have to be compared. That takes about 30 ms for half a million stories.
 
 ## What's proved
-- The two counts beside a suggested tag are each at least 1 and less than the number of results, and they add up to that number. There are never more suggestions than were asked for. That the counts are the true ones is only tested.
+- The two counts beside a suggested tag are each at least 1 and less than `results.count`, and they add up to it. There are never more suggestions than were asked for. That these counts, and `results.count`, are the true ones is only tested.
 - The order that renumbering chooses has each story exactly once. Applying that order, and undoing it for results, is only tested.
 - One number's codeword reads back as that number, whatever bits follow it. Whole blocks and lists are only tested.
 
 ## What's only tested
 - Searches find just the right stories, exclusions cover synonyms and everything beneath, counts are exact, a tag that would change nothing isn't suggested, and renumbering alters no result. These are compared with a plain model (tests/model.tests), under both numberings, on generated archives of up to 2,500 stories.
+- The same, along with Unicode names and the order of suggestions, are compared with a plain archive (tests/plain.stet). test/pages.stet does that on a million stories, and test/odd_pages.stet on an unusual archive, where it also serves several readers at once.
 - Choosing each suggestion leaves as many stories as it said. test/large.stet checks that, and compares searches with a plain scan, on a million stories.
-- Blocks are skipped, runs take no code, and similar stories end up together.
+- An included tag's blocks are skipped, runs take no code, and similar stories end up together.
 
 Indexes and arithmetic that the compiler couldn't prove safe are checked at run time.
