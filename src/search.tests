@@ -1,0 +1,59 @@
+import ./hierarchy { Hierarchy }
+import ./index { cut_at_block }
+import ./rows { Rows }
+
+// Only the first of these tags is common.
+const crowded: u32 = 1
+const rare: u32 = 2
+const long: u32 = 3
+
+const story_count = 80 * tile_size
+
+// The list of `long` has two blocks: one in tile 1, and one from tile 3 to tile 5.
+// `crowded` is on all of the stories in the wanted tiles, and `rare` is on eight in each.
+fn index_with(wanted_tiles: [Int]) -> Index {
+  var written = Rows.new()
+  for story in 0..story_count {
+    tile = story / tile_size
+    if wanted_tiles.has(tile) { written.push(crowded) }
+    if wanted_tiles.has(tile) and story % 512 == 0 { written.push(rare) }
+    if (tile == 1 and story % 32 == 0) or (tile is 3..=5 and story % 128 == 0) {
+      written.push(long)
+    }
+
+    written.end_row()
+  }
+
+  index = Index.new(written, List.filled_by(story_count, story => u32(story)), Hierarchy.new(), 4)
+  expect index.by_story.common == [crowded]
+  index
+}
+
+fn count_matching(index: Index, included: [u32], excluded: [u32]) -> Size {
+  filter = Filter {
+    included: Choice.new(included.map(tag => index.rank_of[tag]), index.common_count()),
+    excluded: Choice.new(excluded.map(tag => index.rank_of[tag]), index.common_count()),
+  }
+
+  matching(index, filter).count
+}
+
+test "a block is skipped unless its range has a story that's still in the running" {
+  // The second block lies between these tiles, and touches two of them.
+  var index = index_with([1, 2, 6])
+  cut_at_block(edit index, long, 1)
+  expect count_matching(index, [crowded], [long]) == 3 * tile_size - 128
+  expect count_matching(index, [rare, long], []) == 8
+  expect count_matching(index, [rare], [long]) == 16
+
+  index = index_with([0, 2, 6])
+  cut_at_block(edit index, long, 0)
+  expect count_matching(index, [crowded], [long]) == 3 * tile_size
+  expect count_matching(index, [rare, long], []) == 0
+}
+
+test "a block is read if any tile in its range has a story that's still in the running" {
+  index = index_with([each(3, 4, 5)])
+  expect count_matching(index, [crowded], [long]) == tile_size - 32
+  expect count_matching(index, [rare, long], []) == 8
+}
