@@ -1,6 +1,9 @@
 // A tile has a bit for each of 4,096 stories in a row. Bitmaps are made of them.
 
+part proofs/tiles
+
 import masks
+import ./sequences { filtered_range, is_rising }
 
 pub const tile_words = 64
 pub const tile_size = 64 * tile_words
@@ -9,8 +12,24 @@ pub type Tile = [u64; tile_words]
 
 pub const empty_tile: Tile = [0; tile_words]
 
+// Whether a story's bit is set, if this is the tile that has room for it.
+pub spec fn holds(tile: Tile, story: Int) -> Bool {
+  story >= 0 and has_bit(tile[story / 64 % tile_words], story % 64)
+}
+
+// The stories in the tile with this index, in rising order.
+pub spec fn stories_of(tile: Tile, index: Int) -> [Int] {
+  range_list(index * tile_size, index * tile_size + tile_size).filter(story => holds(tile, story))
+}
+
+pub spec fn size_of(tile: Tile) -> Int { tile.sum(word => word.count_ones()) }
+
 // Returns a tile with all of an archive's stories that it has room for.
 pub inline fn full(index: Int, story_count: Size) -> Tile {
+  claim every story: u32 {
+    if story / tile_size == index { holds(result, story) == (story < story_count) }
+  }
+
   var tile = [u64.max_value(); tile_words]
   size = story_count - index * tile_size
   if size < tile_size {
@@ -22,6 +41,8 @@ pub inline fn full(index: Int, story_count: Size) -> Tile {
 }
 
 pub inline fn count(tile: Tile) -> Size {
+  claim result == size_of(tile)
+
   var total = u64(0)
   for at in 0..tile_words { total += u64(tile[at].count_ones()) }
   Size(total)
@@ -34,14 +55,26 @@ pub inline fn count_both(tile: Tile, other: Tile) -> Size {
 }
 
 pub inline fn keep_only(edit tile: Tile, other: Tile) {
+  claim every story: u32 {
+    holds(tile, story) == (holds(old tile, story) and holds(other, story))
+  }
+
   for at in 0..tile_words { tile[at] &= other[at] }
 }
 
 pub inline fn remove_all(edit tile: Tile, other: Tile) {
+  claim every story: u32 {
+    holds(tile, story) == (holds(old tile, story) and not holds(other, story))
+  }
+
   for at in 0..tile_words { tile[at] &= ~other[at] }
 }
 
 pub inline fn flip(edit tile: Tile, other: Tile) {
+  claim every story: u32 {
+    holds(tile, story) == (holds(old tile, story) != holds(other, story))
+  }
+
   for at in 0..tile_words { tile[at] ^= other[at] }
 }
 
@@ -56,6 +89,10 @@ pub const no_members: Members = [0; tile_size + 8]
 // It takes several from a word before it asks whether there were that many, since the processor
 // can't predict the answer.
 pub inline fn members(tile: Tile, index: Int, edit buffer: Members) -> Size {
+  proved require index >= 0
+
+  claim result <= buffer.size and buffer[..result] == stories_of(tile, index)
+
   size = count(tile)
   if size < tile_words {
     few_members(tile, index, edit buffer)
@@ -69,13 +106,32 @@ pub inline fn members(tile: Tile, index: Int, edit buffer: Members) -> Size {
 }
 
 inline fn few_members(tile: Tile, index: Int, edit buffer: Members) -> Size {
+  proved require index >= 0
+
+  claim result <= buffer.size and buffer[..result] == stories_of(tile, index)
+
   var in_use = masks.bitmask_x64(at => tile[at] != 0), size = 0
+  spec var done = 0
   while in_use != 0 {
+    invariant 0 <= done <= tile_words
+    invariant every word in 0..64 { has_bit(in_use, word) == (word >= done and tile[word] != 0) }
+    invariant 0 <= size <= buffer.size and buffer[..size] == first_stories(tile, index, done)
+
     at = in_use.trailing_zeros()
+    prove has_bit(in_use, at) and every word in 0..at { not has_bit(in_use, word) }
+    proof empty_words(tile, index, done, at)
+    proof one_more_word(tile, index, at)
+    prove every word in 0..64 {
+      has_bit(in_use & (in_use - 1), word) == (has_bit(in_use, word) and word != at)
+    }
+
+    spec done = at + 1
     size = add_word<3>(tile[at], u32(index * tile_size + 64 * at), size, edit buffer)
     in_use &= in_use - 1
   }
 
+  prove every word in done..64 { tile[word] == 0 } by { prove not has_bit(in_use, word) }
+  proof empty_words(tile, index, done, tile_words)
   size
 }
 
@@ -93,18 +149,43 @@ const bits_of_byte: List<[u8; 8]> = List.filled_by(256, byte => {
 })
 
 inline fn members_by_byte(tile: Tile, index: Int, edit buffer: Members) -> Size {
+  proved require index >= 0
+
+  claim result <= buffer.size and buffer[..result] == stories_of(tile, index)
+
   var size = 0
   for at, word in tile {
+    invariant 0 <= size <= buffer.size and buffer[..size] == first_stories(tile, index, at)
+
     first = u32(index * tile_size + 64 * at)
+    proof one_more_word(tile, index, at)
+    proof word_size(word, first)
+    spec before = buffer[..size]
     edit out = buffer[size..size + 72]
     for byte in 0..8 {
+      spec done = lowest_stories(word, first, 8 * byte)
+
+      invariant done.size <= 8 * byte and out[..done.size] == done
+
+      proof lowest_size(word, first, 8 * byte)
+      proof one_more_byte(word, first, byte)
+      proof table_lists_bits(u8.wrap(word >> (8 * byte)), first + 8 * byte)
       next = (word & ((u64(1) << (8 * byte)) - 1)).count_ones()
       bits = bits_of_byte[u8.wrap(word >> (8 * byte))]
       var stories = [u32(0); 8]
       for lane in 0..8 { stories[lane] = first | u32(8 * byte) | u32(bits[lane]) }
+      spec added = lowest_stories(u64(u8.wrap(word >> (8 * byte))), first + 8 * byte, 8)
+      prove every lane in 0..added.size { stories[lane] == added[lane] } by {
+        prove bits[lane] < 8
+        prove first | u32(8 * byte) | u32(bits[lane]) == first + 8 * byte + bits[lane]
+      }
+
       out[next..next + 8].copy_from(stories)
     }
 
+    prove out[..word.count_ones()] == word_stories(word, first)
+    prove buffer[..size] == before
+    prove buffer[size..size + word.count_ones()] == word_stories(word, first)
     size += word.count_ones()
   }
 
@@ -112,8 +193,15 @@ inline fn members_by_byte(tile: Tile, index: Int, edit buffer: Members) -> Size 
 }
 
 inline fn members_by<step>(tile: Tile, index: Int, edit buffer: Members) -> Size {
+  proved require index >= 0
+
+  claim result <= buffer.size and buffer[..result] == stories_of(tile, index)
+
   var size = 0
   for at, word in tile {
+    invariant 0 <= size <= buffer.size and buffer[..size] == first_stories(tile, index, at)
+
+    proof one_more_word(tile, index, at)
     size = add_word<step>(word, u32(index * tile_size + 64 * at), size, edit buffer)
   }
 
@@ -122,15 +210,38 @@ inline fn members_by<step>(tile: Tile, index: Int, edit buffer: Members) -> Size
 
 // Adds a word's stories after `buffer[..size]`, and returns the new size.
 inline fn add_word<step>(word: u64, first: u32, size: Size, edit buffer: Members) -> Size {
+  proved require first % 64 == 0, size <= buffer.size
+
+  claim result <= buffer.size
+    and buffer[..result] == (old buffer)[..size] + word_stories(word, first)
+
+  spec stories = word_stories(word, first)
+  proof word_size(word, first)
+  proof no_stories(first)
   var rest = word, next = size
   loop {
+    invariant size <= next <= size + stories.size and next <= buffer.size
+    invariant word_stories(rest, first) == stories[next - size..]
+    invariant buffer[..next] == (old buffer)[..size] + stories[..next - size]
+
     edit out = buffer[next..next + step]
     for lane in 0..step {
+      invariant word_stories(rest, first) == stories[min(next - size + lane, stories.size)..]
+      invariant every done in 0..lane {
+        next - size + done >= stories.size or out[done] == stories[next - size + done]
+      }
+
+      proof if rest != 0 { without_lowest(rest, first) }
+      prove if rest != 0 {
+        first | u32(rest.trailing_zeros()) == first + rest.trailing_zeros()
+      }
+
       // A lane past the word's last member gets a number that's never read.
       out[lane] = first | u32(rest.trailing_zeros())
       rest &= rest -% 1
     }
 
+    proof if rest != 0 { without_lowest(rest, first) }
     next += step
     if rest == 0 { return size + word.count_ones() }
   }

@@ -1,0 +1,17 @@
+// Words and lemmas about lists of numbers, for the other modules' claims. Nothing here is built.
+
+pub spec fn is_rising(numbers: [Int]) -> Bool {
+  every later in 0..numbers.size {
+    every earlier in 0..later { numbers[earlier] < numbers[later] }
+  }
+}
+
+// Filtering a range gives the numbers in it that pass the test, in rising order.
+pub proof fn filtered_range(start: Int, end: Int, test: fn(Int) -> Bool) {
+  spec numbers = range_list(start, end).filter(test)
+  claim is_rising(numbers)
+  claim every number in numbers { start <= number < end and test(number) }
+  claim every number in start..end { not test(number) or numbers.has(number) }
+
+  prove every number in start..end { range_list(start, end)[number - start] == number }
+}
