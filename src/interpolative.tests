@@ -10,7 +10,14 @@ fn encoded(numbers: [u32]) -> List<u8> {
 fn round_trip(numbers: [u32]) -> List<u32> {
   var code = encoded(numbers), buffer = empty_buffer()
   code.grow_by(padding, 0xff)
-  decode(code, numbers[0], numbers[numbers.size - 1], numbers.size, edit buffer)
+  decode(
+    code,
+    numbers[0],
+    numbers[numbers.size - 1],
+    numbers.size,
+    edit buffer,
+    proof_only(numbers),
+  )
   copy buffer[..numbers.size]
 }
 
@@ -70,5 +77,12 @@ test "any block reads back" (first: u32, others: List<u32>) {
 
 test "code that's cut short is refused" {
   var buffer = empty_buffer()
-  expect decode(List.filled(each(0, padding - 1), u8(0)), 0, 100, 3, edit buffer) fails Truncated {}
+  expect decode(
+    List.filled(each(0, padding - 1), u8(0)),
+    0,
+    100,
+    3,
+    edit buffer,
+    proof_only([0, 1, 100]),
+  ) fails Truncated {}
 }

@@ -179,6 +179,7 @@ simd fn TagList.decode(self, block: Block, edit buffer: Buffer) {
     block.last,
     block.size,
     edit buffer,
+    proof_only([]),
   ) catch _ {
     panic("a shelf stores each block whole, and pads the last")
   }
