@@ -13,7 +13,7 @@
 
 part proofs/interpolative
 
-import ./sequences { is_rising }
+import ./sequences { is_rising, rises_by_steps }
 
 pub const max_block_size = 128
 
@@ -86,7 +86,7 @@ pub inline fn decode(
   last: u32,
   size: Size,
   edit numbers: Buffer,
-  block: ProofOnly<[u32]>,
+  block: ProofOnly<List<u32>>,
 ) fails Truncated {
   require 1 <= size <= max_block_size
   proved require is_block(block), size == block.size, first == block[0], last == block[size - 1]

@@ -101,17 +101,18 @@ simd fn remove_listed(index: Index, ranks: [u32], edit crowds: [Crowd]) {
   lists = ranks.map(rank => index.list(rank))
   for list in lists { list.prefetch() }
   for list in lists {
-    list.each_block(block => {
+    for number in 0..list.block_count() {
+      block = list.block(number)
       first = (Int(block.first / tile_size) - start).clamp(0, end - start)
       last = (Int(block.last / tile_size) + 1 - start).clamp(0, end - start)
-      if before[first] == before[last] { return }
+      if before[first] == before[last] { continue }
       list.each_story(block, edit buffer, story => {
         at = Int(story / tile_size) - start
         if 0 <= at < end - start and before[at] < before[at + 1] {
           crowds[before[at]].bits[story / 64 % tile_words] &= ~(u64(1) << (story % 64))
         }
       })
-    })
+    }
   }
 }
 

@@ -6,6 +6,15 @@ pub spec fn is_rising(numbers: [Int]) -> Bool {
   }
 }
 
+pub proof fn rises_by_steps(numbers: [Int], left: Int, right: Int) {
+  require is_rising(numbers), 0 <= left <= right < numbers.size
+  decreases right
+
+  claim numbers[right] - numbers[left] >= right - left
+
+  if left < right { rises_by_steps(numbers, left, right - 1) }
+}
+
 // Filtering a range gives the numbers in it that pass the test, in rising order.
 pub proof fn filtered_range(start: Int, end: Int, test: fn(Int) -> Bool) {
   spec numbers = range_list(start, end).filter(test)

@@ -30,7 +30,7 @@ pub fn shelve(by_story: StoryTags, tag_count: Size) -> (TagLists, List<u32>) {
   sizes = List.filled_by(tag_count, tag => made[tag & ((1 << shift) - 1)].sizes[tag >> shift])
   var shelves = List<Shelf>()
   for one in take made { shelves.push(take one.shelf) }
-  (TagLists { shelves }, sizes)
+  (TagLists.of(shelves), sizes)
 }
 
 // Returns a row of entries for each of the 2^shift shelves.
@@ -85,17 +85,17 @@ fn fill_shelf(
     if tag % (1 << shift) == number { bit_of[tag >> shift] = u8(bit) }
   }
 
-  shelf = Shelf.filled_by((edit filling) => {
-    for list, edit size in sizes {
-      if bit_of[list] is some(bit) {
-        stories = by_story.stories_with(bit)
-        size = u32(stories.size)
-        filling.add(stories)
-      } else {
-        filling.add(lists.row(list))
-      }
+  var shelf = Shelf.new()
+  for list, edit size in sizes {
+    if bit_of[list] is some(bit) {
+      stories = by_story.stories_with(bit)
+      size = u32(stories.size)
+      shelf.add(stories)
+    } else {
+      shelf.add(lists.row(list))
     }
-  })
+  }
 
+  shelf.finish()
   Filled { shelf, sizes }
 }

@@ -1,7 +1,6 @@
 // Damages the lists, so that decoding this block of a tag's list, or a later one, would panic. The
 // tag has to be the last on its shelf whose list is read.
 pub fn cut_at_block(edit lists: TagLists, tag: u32, number: Int) {
-  var starts = List<Size>()
-  lists.list(tag).each_block(block => starts.push(block.code))
-  lists.shelves[tag % u32(lists.shelves.size)].bytes.truncate(starts[number] + padding - 1)
+  start = lists.list(tag).block(number).code
+  lists.shelves[tag % u32(lists.shelves.size)].bytes.truncate(start + padding - 1)
 }

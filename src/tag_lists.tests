@@ -28,11 +28,10 @@ fn stories_in(stretches: [Stretch]) -> List<u32> {
 }
 
 fn lists_of(lists: [List<u32>]) -> TagLists {
-  shelf = Shelf.filled_by((edit filling) => {
-    for stories in lists { filling.add(stories) }
-  })
-
-  TagLists { shelves: [shelf] }
+  var shelf = Shelf.new()
+  for stories in lists { shelf.add(stories) }
+  shelf.finish()
+  TagLists.of([shelf])
 }
 
 fn TagLists.tagged(self, tag: u32, take stories: List<u32>) -> List<u32> {
@@ -41,9 +40,7 @@ fn TagLists.tagged(self, tag: u32, take stories: List<u32>) -> List<u32> {
 }
 
 fn TagLists.blocks(self, tag: u32) -> List<Block> {
-  var blocks = List<Block>()
-  @list(tag).each_block(block => blocks.push(block))
-  blocks
+  List.filled_by(@list(tag).block_count(), number => @list(tag).block(number))
 }
 
 fn every_third(count: Size) -> List<u32> { List.filled_by(count, i => u32(3 * i)) }

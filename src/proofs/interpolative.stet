@@ -45,15 +45,6 @@ spec fn exact_range(block: [u32], stride: Int, middle: Int) -> (Int, Int) {
   (block[middle - stride] + stride, block[right] - (right - middle))
 }
 
-proof fn rises_by_steps(block: [u32], left: Int, right: Int) {
-  require is_rising(block), 0 <= left <= right < block.size
-  decreases right
-
-  claim block[right] - block[left] >= right - left
-
-  if left < right { rises_by_steps(block, left, right - 1) }
-}
-
 spec fn codeword_at(block: [u32], stride: Int, middle: Int) -> Codeword {
   require is_block(block), 0 < stride <= middle < block.size - 1
 
@@ -90,6 +81,16 @@ spec fn bits_of(block: [u32]) -> [Bool] {
   require is_block(block)
 
   bits_from(block, first_stride(block.size), first_stride(block.size))
+}
+
+pub proof fn pair_has_no_code(block: [u32]) {
+  require is_block(block), block.size == 2
+
+  claim code_of(block) == []
+
+  unfold code_of(block)
+  prove first_stride(2) == 1
+  prove bits_from(block, 1, 1) == bits_from(block, 0, 0)
 }
 
 spec fn is_word_at(bits: [Bool], position: Int, word: Codeword) -> Bool {
