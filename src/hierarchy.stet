@@ -1,5 +1,8 @@
 // Which tags are broader than which. A tag may be beneath several, and the links may form loops.
 
+part proofs/hierarchy
+
+import ./sequences { is_distinct }
 import ./vocabulary { blank }
 
 // Few tags are beneath more than two others, so two are stored in place, with `blank` for none.
@@ -8,10 +11,60 @@ data Above { first: u32 = blank, second: u32 = blank, rest: u32 = 0 }
 
 // The last item of `above` is empty, and stands for all the tags from there on.
 pub type Hierarchy { above: List<Above>, rests: List<List<u32>> }
+  claim @above.size > 0 and @above[@above.size - 1] == Above {} and @above[blank] == Above {}
+  claim @rests.size > 0 and @rests[0] == []
+  claim every tag, above in @above {
+    above.rest < @rests.size
+      and every other in 0..tag { above.rest == 0 or above.rest != @above[other].rest }
+  }
 
-pub fn Hierarchy.new() -> Hierarchy { Hierarchy { above: [Above {}], rests: [[]] } }
+// Whether `tag` is directly beneath `broader`.
+pub spec fn Hierarchy.has_link(self, tag: u32, broader: u32) -> Bool {
+  above = @above[min(Int(tag), @above.size - 1)]
+  broader != blank
+    and (broader == above.first or broader == above.second or @rests[above.rest].has(broader))
+}
+
+// Whether `tag` is `broader`, or is beneath it by any number of links.
+pub spec fn Hierarchy.leads_to(self, tag: u32, broader: u32) -> Bool {
+  opaque
+
+  any chain: Chain { @leads_within(tag, broader, chain.links) }
+}
+
+spec data Chain { links: Int }
+
+spec fn Hierarchy.leads_within(self, tag: u32, broader: u32, links: Int) -> Bool {
+  decreases links
+
+  tag == broader
+    or links > 0 and any between: u32 {
+      @leads_within(tag, between, links - 1) and @has_link(between, broader)
+    }
+}
+
+// Whether a story that's written with these tags has this one.
+pub spec fn Hierarchy.gives(self, written: [u32], tag: u32) -> Bool {
+  tag != blank and any own in written { @leads_to(own, tag) }
+}
+
+pub fn Hierarchy.new() -> Hierarchy {
+  claim every tag: u32 {
+    every broader: u32 { not result.has_link(tag, broader) }
+  }
+
+  Hierarchy { above: [Above {}], rests: [[]] }
+}
 
 pub fn Hierarchy.link(edit self, tag: u32, broader: u32) {
+  claim every lower: u32 {
+    every upper: u32 {
+      @has_link(lower, upper)
+        == ((old self).has_link(lower, upper)
+          or (lower == tag and upper == broader and tag != blank and broader != blank))
+    }
+  }
+
   if tag == blank or broader == blank { return }
 
   @above.grow_to(Int(tag) + 2, Above {})
@@ -42,33 +95,70 @@ pub fn Hierarchy.lineage(self, tag: u32, most: Size) -> List<u32> {
 }
 
 // No tag from this one on is beneath another.
-pub fn Hierarchy.end(self) -> Size { @above.size - 1 }
+pub fn Hierarchy.end(self) -> Size {
+  claim every tag: u32 {
+    every broader: u32 { tag < result or not @has_link(tag, broader) }
+  }
+
+  @above.size - 1
+}
 
 // Starts `found` with a tag and all the tags above it, once each, and returns how many those are.
 // It gives up if there's no room for them, so it's quick however large the hierarchy is.
 pub inline fn Hierarchy.widen_one(self, tag: u32, edit found: [u32]) -> Size? {
+  claim found.size == (old found).size
+  claim if result is some(size) {
+    1 <= size <= found.size
+      and found[0] == tag
+      and is_distinct(found[..size])
+      and every other: u32 { found[..size].has(other) == @leads_to(tag, other) }
+  }
+
   found[0] = tag
   var size = 1, done = 0
+  proof leads_to_itself(self, tag)
   while done < size {
+    invariant 0 <= done <= size <= found.size
+      and size >= 1
+      and found[0] == tag
+      and is_distinct(found[..size])
+    invariant every other in found[..size] { @leads_to(tag, other) }
+    invariant @is_closed(found[..done], found[..size])
+
     above = @above_of(found[done])
     rest = @rests[above.rest]
     if rest.size > found.size { return none }
+    spec before = found[..size]
     for at in 0..2 + rest.size {
+      invariant before.size <= size <= found.size
+        and found[..before.size] == before
+        and is_distinct(found[..size])
+      invariant every other in found[..size] { @leads_to(tag, other) }
+      invariant at < 1 or above.first == blank or found[..size].has(above.first)
+      invariant at < 2 or above.second == blank or found[..size].has(above.second)
+      invariant every seen in 0..at - 2 { rest[seen] == blank or found[..size].has(rest[seen]) }
+
       broader = if at == 0 { above.first } else if at == 1 { above.second } else { rest[at - 2] }
       if broader == blank or found[..size].has(broader) { continue }
       if size == found.size { return none }
+      proof leads_further(self, tag, before[done], broader)
+      spec shorter = found[..size]
       found[size] = broader
       size += 1
+      prove found[..size] == shorter + [broader]
     }
 
+    proof closes_one_more(self, before, found[..size], done)
     done += 1
   }
 
+  proof closed_has_all(self, found[..size], tag)
   size
 }
 
 // Scratch space for `widen`. `is_new` is 1 for each tag that isn't in `found`, other than `blank`.
-pub type Widener { is_new: List<u8>, found: List<u32> }
+pub type Widener { is_new: List<u8>, pub readonly found: List<u32> }
+  claim every tag, is_new in @is_new { is_new == Int(tag != blank) }
 
 pub fn Widener.new(tag_count: Size) -> Widener {
   var is_new = List.filled(tag_count, u8(1))
@@ -76,32 +166,92 @@ pub fn Widener.new(tag_count: Size) -> Widener {
   Widener { is_new, found: List.filled(tag_count, blank) }
 }
 
-// Visits a story's tags and all the tags above them, once each. Storing these means that a query
-// reads one list for a tag, however much is beneath it.
-pub inline fn Hierarchy.widen(self, written: [u32], edit scratch: Widener, visit: fn(u32)) {
-  edit is_new = scratch.is_new[..]
-  edit found = scratch.found[..]
-  var size = 0, done = 0
-  for tag in written { size = note(tag, edit is_new, edit found, size) }
+// Starts `scratch.found` with a story's tags and all the tags above them, once each, and returns
+// how many those are. Storing these means that a query reads one list for a tag, however much is
+// beneath it.
+pub inline fn Hierarchy.widen(self, written: [u32], edit scratch: Widener) -> Size {
+  claim result <= scratch.found.size and is_distinct(scratch.found[..result])
+  claim every tag: u32 { scratch.found[..result].has(tag) == @gives(written, tag) }
+
+  size = @find_all(written, edit scratch.is_new, edit scratch.found)
+  for at, tag in scratch.found[..size] {
+    invariant is_noted(scratch.is_new, scratch.found[at..size])
+
+    scratch.is_new[tag] = 1
+  }
+
+  size
+}
+
+inline fn Hierarchy.find_all(self, written: [u32], edit is_new: [u8], edit found: [u32]) -> Size {
+  proved require is_noted(is_new, [])
+
+  claim result <= found.size and is_noted(is_new, found[..result])
+  claim every tag: u32 { found[..result].has(tag) == @gives(written, tag) }
+
+  var size = note_all(written, edit is_new, edit found, 0), done = 0
+  proof own_tags_are_given(self, written)
   while done < size {
+    invariant 0 <= done <= size <= found.size and is_noted(is_new, found[..size])
+    invariant every tag in written { tag == blank or found[..size].has(tag) }
+    invariant every tag in found[..size] { @gives(written, tag) }
+    invariant @is_closed(found[..done], found[..size])
+
+    spec before = found[..size]
     above = @above_of(found[done])
     size = note(above.first, edit is_new, edit found, size)
     size = note(above.second, edit is_new, edit found, size)
     if above.rest != 0 {
-      for tag in @rests[above.rest] { size = note(tag, edit is_new, edit found, size) }
+      size = note_all(@rests[above.rest], edit is_new, edit found, size)
     }
 
+    prove every tag: u32 {
+      found[..size].has(tag) == (before.has(tag) or @has_link(before[done], tag))
+    }
+
+    proof broader_tags_are_given(self, written, before[done])
+    proof closes_one_more(self, before, found[..size], done)
     done += 1
   }
 
-  for tag in found[..size] {
-    is_new[tag] = 1
-    visit(tag)
+  proof closed_has_all_given(self, written, found[..size])
+  size
+}
+
+inline fn note_all(tags: [u32], edit is_new: [u8], edit found: [u32], start: Size) -> Size {
+  spec before = (old found)[..start]
+  proved require start <= found.size, is_noted(is_new, before)
+
+  claim start <= result <= found.size
+    and found[..start] == before
+    and is_noted(is_new, found[..result])
+  claim every other: u32 {
+    found[..result].has(other) == (before.has(other) or other != blank and tags.has(other))
   }
+
+  var size = start
+  for at, tag in tags {
+    invariant start <= size <= found.size
+      and found[..start] == before
+      and is_noted(is_new, found[..size])
+    invariant every other: u32 {
+      found[..size].has(other) == (before.has(other) or other != blank and tags[..at].has(other))
+    }
+
+    size = note(tag, edit is_new, edit found, size)
+  }
+
+  size
 }
 
 // Adds the tag after `found[..size]` if it's new, without a branch, and returns the new size.
-inline fn note(tag: u32, edit is_new: [u8], edit found: [u32], size: Int) -> Int {
+inline fn note(tag: u32, edit is_new: [u8], edit found: [u32], size: Size) -> Size {
+  spec before = (old found)[..size]
+  proved require size <= found.size, is_noted(is_new, before)
+
+  claim result <= found.size and is_noted(is_new, found[..result])
+  claim found[..result] == if tag == blank or before.has(tag) { before } else { before + [tag] }
+
   found[size] = tag
   size + replace(edit is_new[tag], 0)
 }

@@ -6,6 +6,8 @@ pub spec fn is_rising(numbers: [Int]) -> Bool {
   }
 }
 
+pub spec fn is_distinct(numbers: [Int]) -> Bool { numbers.all_distinct(number => number) }
+
 pub proof fn rises_by_steps(numbers: [Int], left: Int, right: Int) {
   require is_rising(numbers), 0 <= left <= right < numbers.size
   decreases right

@@ -65,7 +65,8 @@ fn common_tags(written: Rows, hierarchy: Hierarchy, tag_count: Size) -> List<u32
   sample = written.sample(min(written.size() / 4, sample_size))
   var counts = List.filled(tag_count, u16(0)), scratch = Widener.new(tag_count)
   for story in 0..sample.size() {
-    hierarchy.widen(sample.row(story), edit scratch, tag => { counts[tag] += 1 })
+    size = hierarchy.widen(sample.row(story), edit scratch)
+    for tag in scratch.found[..size] { counts[tag] += 1 }
   }
 
   least = (max(least_common, written.size() / least_share) * sample.size()).ceil_div(written.size())

@@ -143,9 +143,10 @@ inline fn without_repeats(candidates: [u32], size: Size, edit kept: [u32]) -> Si
 fn Widening.walk(self, written: [u32], edit scratch: Widener?, edit rows: Rows) -> Mask {
   var widener = scratch.take() else Widener.new(@bit_of.size)
   var mask = empty_mask
-  @hierarchy.widen(written, edit widener, tag => {
+  size = @hierarchy.widen(written, edit widener)
+  for tag in widener.found[..size] {
     if @bit_of[tag] == max_common { rows.push(tag) } else { tag_masks.add(edit mask, @bit_of[tag]) }
-  })
+  }
 
   scratch = widener
   mask

@@ -21,13 +21,14 @@ test "widening agrees with walking the hierarchy" (seed: u32, link_count: u8, co
     widening.widen_all(written, List.filled_by(written.size(), at => u32(at)), edit story_masks)
   for story, mask in story_masks {
     var expected_mask = empty_mask, others = List<u32>()
-    hierarchy.widen(written.row(story), edit scratch, tag => {
+    size = hierarchy.widen(written.row(story), edit scratch)
+    for tag in scratch.found[..size] {
       if common.find(tag) is some(bit) {
         tag_masks.add(edit expected_mask, u32(bit))
       } else {
         others.push(tag)
       }
-    })
+    }
 
     expect mask == expected_mask
     expect rows.row(story).sorted() == others.sorted()
