@@ -2,11 +2,7 @@ import random
 
 fn rows_of(stories: [List<u32>]) -> Rows {
   var rows = Rows.new()
-  for tags in stories {
-    for tag in Set.of(tags) { rows.push(tag) }
-    rows.end_row()
-  }
-
+  for tags in stories { rows.add(Set.of(tags).keys()) }
   rows
 }
 

@@ -5,12 +5,43 @@ const prefetch_distance = 16
 // Row i is `items[bounds[i]..bounds[i + 1]]`.
 pub type Rows { bounds: List<Size>, pub items: List<u32> }
 
-pub fn Rows.new() -> Rows { Rows { bounds: [0], items: [] } }
+// The row at a position, or none of the items if there's no such row.
+pub spec fn Rows.at(self, at: Int) -> [u32] {
+  if 0 <= at < @bounds.size - 1 and @bounds[at] <= @bounds[at + 1] <= @items.size {
+    @items[@bounds[at]..@bounds[at + 1]]
+  } else {
+    []
+  }
+}
+
+// Whether the rows follow each other, and have all the items.
+pub spec fn Rows.is_whole(self) -> Bool {
+  @bounds.size > 0
+    and @bounds[0] == 0
+    and @bounds[@bounds.size - 1] == @items.size
+    and every later in 0..@bounds.size {
+      every earlier in 0..later { @bounds[earlier] <= @bounds[later] }
+    }
+}
+
+pub fn Rows.new() -> Rows {
+  claim result.is_whole() and result.size() == 0
+
+  Rows { bounds: [0], items: [] }
+}
 
 // Returns rows of zeros.
 pub inline fn Rows.of_sizes(count: Size, size_of: fn(Int) -> Size) -> Rows {
   var bounds = List.filled(count + 1, Size(0))
-  for at in 0..count { bounds[at + 1] = bounds[at] + size_of(at) }
+  for at in 0..count {
+    invariant bounds.size == count + 1 and bounds[0] == 0
+    invariant every later in 0..at + 1 {
+      every earlier in 0..later { bounds[earlier] <= bounds[later] }
+    }
+
+    bounds[at + 1] = bounds[at] + size_of(at)
+  }
+
   Rows { items: List.filled(bounds[count], u32(0)), bounds }
 }
 
@@ -18,12 +49,21 @@ pub inline fn Rows.start_of(self, at: Int) -> Size { @bounds[at] }
 
 pub fn Rows.size(self) -> Size { @bounds.size - 1 }
 
-pub inline fn Rows.row(self, at: Int) -> [u32] { @items[@bounds[at]..@bounds[at + 1]] }
+pub inline fn Rows.row(self, at: Int) -> [u32] {
+  claim result == @at(at) and 0 <= at < @size()
 
-// Adds an item to the row that the next `end_row` will finish.
-pub inline fn Rows.push(edit self, item: u32) { @items.push(item) }
+  @items[@bounds[at]..@bounds[at + 1]]
+}
 
-pub fn Rows.end_row(edit self) { @bounds.push(@items.size) }
+pub inline fn Rows.add(edit self, row: [u32]) {
+  proved require @is_whole()
+
+  claim @is_whole() and @size() == (old self).size() + 1 and @at(@size() - 1) == row
+  claim every at in 0..@size() - 1 { @at(at) == (old self).at(at) }
+
+  @items.extend(row)
+  @bounds.push(@items.size)
+}
 
 // Changes each item i to `numbers[i]`.
 pub fn Rows.relabel(edit self, numbers: [u32]) {
@@ -32,12 +72,18 @@ pub fn Rows.relabel(edit self, numbers: [u32]) {
 
 // Returns the rows at these positions, in this order.
 pub fn Rows.picked(self, positions: [u32]) -> Rows {
+  claim result.is_whole() and result.size() == positions.size
+  claim every at, position in positions { result.at(at) == @at(position) }
+
   var picked = Rows.of_sizes(positions.size, at => {
     if positions.get(at + prefetch_distance) is some(later) { @prefetch_start(later) }
     @row(positions[at]).size
   })
 
   for at, position in positions {
+    invariant picked.is_whole() and picked.size() == positions.size
+    invariant every done in 0..at { picked.at(done) == @at(positions[done]) }
+
     if positions.get(at + prefetch_distance) is some(later) { @prefetch_row(later) }
     picked.items[picked.bounds[at]..picked.bounds[at + 1]].copy_from(@row(position))
   }

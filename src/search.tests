@@ -15,13 +15,12 @@ fn index_with(wanted_tiles: [Int]) -> Index {
   var written = Rows.new()
   for story in 0..story_count {
     tile = story / tile_size
-    if wanted_tiles.has(tile) { written.push(crowded) }
-    if wanted_tiles.has(tile) and story % 512 == 0 { written.push(rare) }
-    if (tile == 1 and story % 32 == 0) or (tile is 3..=5 and story % 128 == 0) {
-      written.push(long)
-    }
+    var tags = List<u32>()
+    if wanted_tiles.has(tile) { tags.push(crowded) }
+    if wanted_tiles.has(tile) and story % 512 == 0 { tags.push(rare) }
+    if (tile == 1 and story % 32 == 0) or (tile is 3..=5 and story % 128 == 0) { tags.push(long) }
 
-    written.end_row()
+    written.add(tags)
   }
 
   index = Index.new(written, List.filled_by(story_count, story => u32(story)), Hierarchy.new(), 4)

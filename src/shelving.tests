@@ -8,12 +8,9 @@ test "each tag's list has just its stories, common or not" {
     each((0, 2), (500, 40), (2 * section_size + 1, 3000), (50, max_lists_per_shelf + 2))
   var rng = random.new(1), written = Rows.new(), expected = List.filled(tag_count, List<u32>())
   for story in 0..story_count {
-    for tag in Set.of([tag_count - 1 - rng.below(3), 1 + rng.below(tag_count - 1)]) {
-      written.push(u32(tag))
-      expected[tag].push(u32(story))
-    }
-
-    written.end_row()
+    tags = Set.of([u32(tag_count - 1 - rng.below(3)), u32(1 + rng.below(tag_count - 1))]).keys()
+    written.add(tags)
+    for tag in tags { expected[tag].push(u32(story)) }
   }
 
   positions = List.filled_by(story_count, story => u32(story))

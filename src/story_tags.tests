@@ -17,8 +17,7 @@ test "masks, bitmaps and rows hold each story's tags and those above them" {
   for tag in 1..=3 { hierarchy.link(4, u32(tag)) }
   for tag in 10..tag_count by 10 { hierarchy.link(u32(tag), 4) }
   for _ in 0..story_count {
-    for _ in 0..rng.below(16) { written.push(u32(rng.below(1 + rng.below(tag_count)))) }
-    written.end_row()
+    written.add(List.filled_by(rng.below(16), _ => u32(rng.below(1 + rng.below(tag_count)))))
   }
 
   positions = List.filled_by(story_count, story => u32(story_count - 1 - story))

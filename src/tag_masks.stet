@@ -9,9 +9,23 @@ pub const empty_mask: Mask = [0; mask_words]
 // The last bit isn't used, so that a byte can hold any bit's number or else this one.
 pub const max_common = 64 * mask_words - 1
 
-pub inline fn add(edit mask: Mask, bit: u32) { mask[bit / 64] |= u64(1) << (bit % 64) }
+pub spec fn marks(mask: Mask, bit: Int) -> Bool {
+  0 <= bit < 64 * mask_words and has_bit(mask[bit / 64], bit % 64)
+}
 
-pub inline fn has(mask: Mask, bit: u32) -> Bool { (mask[bit / 64] >> (bit % 64)) & 1 == 1 }
+pub inline fn add(edit mask: Mask, bit: u32) {
+  claim every other in 0..64 * mask_words {
+    marks(mask, other) == (marks(old mask, other) or other == bit)
+  }
+
+  mask[bit / 64] |= u64(1) << (bit % 64)
+}
+
+pub inline fn has(mask: Mask, bit: u32) -> Bool {
+  claim result == marks(mask, bit)
+
+  (mask[bit / 64] >> (bit % 64)) & 1 == 1
+}
 
 // Counts how many masks have each bit, with a carry-save adder (Harley and Seal's method).
 //

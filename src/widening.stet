@@ -5,9 +5,10 @@
 
 import masks
 import parallel
-import ./hierarchy { Hierarchy, Widener }
+import ./hierarchy { Hierarchy, Widener, leads_nowhere, nothing_leads_to_blank }
 import ./rows { Rows }
-import ./tag_masks { Mask, empty_mask, mask_words, max_common }
+import ./sequences { is_distinct }
+import ./tag_masks { Mask, empty_mask, marks, mask_words, max_common }
 import ./vocabulary { blank }
 
 const max_others = 6
@@ -38,36 +39,136 @@ const mask_of_bit: List<Mask> = List.filled_by(max_common + 1, bit => {
   mask
 })
 
+// Whether a mask and a row have just the tags that a story is given by those written on it.
+pub spec fn is_widened(
+  hierarchy: Hierarchy,
+  common: [u32],
+  written: [u32],
+  mask: Mask,
+  row: [u32],
+) -> Bool {
+  is_distinct(row) and has_given(hierarchy, common, written, mask, row)
+}
+
+spec fn has_given(
+  hierarchy: Hierarchy,
+  common: [u32],
+  written: [u32],
+  mask: Mask,
+  others: [u32],
+) -> Bool {
+  (every bit, tag in common { marks(mask, bit) == hierarchy.gives(written, tag) })
+    and every tag: u32 {
+      others.has(tag) == (hierarchy.gives(written, tag) and not common.has(tag))
+    }
+}
+
+spec fn Addition.is_for(self, tag: u32, hierarchy: Hierarchy, common: [u32]) -> Bool {
+  @size == too_many
+    or @size <= max_others
+      and (every bit, other in common {
+        @bits.has(u8.wrap(bit)) == (other != blank and hierarchy.leads_to(tag, other))
+      })
+      and every other: u32 {
+        (@adds_itself and other == tag or @others[..@size].has(other))
+          == (other != blank and hierarchy.leads_to(tag, other) and not common.has(other))
+      }
+}
+
+spec fn are_bits_of(bit_of: [u8], common: [u32]) -> Bool {
+  common.size <= max_common
+    and (every bit, tag in common { tag < bit_of.size and bit_of[tag] == bit })
+    and every tag, bit in bit_of {
+      bit == max_common or bit < common.size and common[bit] == tag
+    }
+}
+
 // `bit_of` is `max_common` for a tag that isn't common. The last addition stands for all the tags
 // from there on.
-pub type Widening { hierarchy: read Hierarchy, bit_of: List<u8>, additions: List<Addition> }
+pub type Widening {
+  pub readonly hierarchy: read Hierarchy,
+  pub readonly common: ProofOnly<List<u32>>,
+  bit_of: List<u8>,
+  additions: List<Addition>,
+}
+  claim are_bits_of(@bit_of, @common) and @additions.size > 0
+  claim every tag: u32 {
+    @additions[min(Int(tag), @additions.size - 1)].is_for(tag, @hierarchy, @common)
+  }
 
 pub fn Widening.new(hierarchy: Hierarchy, common: [u32], tag_count: Size) -> Widening {
   from hierarchy
 
+  proved require is_distinct(common), common.size <= max_common
+
+  claim identical(result.hierarchy, hierarchy) and result.common == common
+
   var bit_of = List.filled(tag_count, u8(max_common))
-  for bit, tag in common { bit_of[tag] = u8(bit) }
+  for bit, tag in common {
+    invariant are_bits_of(bit_of, common[..bit])
+
+    bit_of[tag] = u8(bit)
+  }
 
   end = max(hierarchy.end(), Int(common.max() else blank) + 1)
+  known: ProofOnly<List<u32>> = proof_only(common)
   additions = parallel.filled_by(end + 1, tag => {
-    if tag < end { addition_of(u32(tag), hierarchy, bit_of) } else { Addition {} }
+    if tag < end { addition_of(u32(tag), hierarchy, bit_of, known) } else { Addition {} }
   })
 
-  Widening { hierarchy, bit_of, additions }
+  prove every tag: u32 { tag < end or Addition {}.is_for(tag, hierarchy, common) } by {
+    leads_nowhere(hierarchy, tag)
+    prove not common.has(tag)
+  }
+
+  Widening { hierarchy, common: known, bit_of, additions }
 }
 
-fn addition_of(tag: u32, hierarchy: Hierarchy, bit_of: [u8]) -> Addition {
+fn addition_of(
+  tag: u32,
+  hierarchy: Hierarchy,
+  bit_of: [u8],
+  common: ProofOnly<List<u32>>,
+) -> Addition {
+  proved require are_bits_of(bit_of, common)
+
+  claim result.is_for(tag, hierarchy, common)
+
   var found = [blank; max_others + max_bits]
   count = hierarchy.widen_one(tag, edit found) else return Addition { size: too_many }
 
   var addition = Addition { adds_itself: tag != blank and bit_of[tag] == max_common }, bit_count = 0
-  for other in found[Int(addition.adds_itself or tag == blank)..count] {
+  rest = found[Int(addition.adds_itself or tag == blank)..count]
+  proof nothing_leads_to_blank(hierarchy, tag)
+  prove found[..count] == if addition.adds_itself or tag == blank { [tag] + rest } else { rest }
+  prove every other: u32 {
+    (addition.adds_itself and other == tag or rest.has(other))
+      == (other != blank and hierarchy.leads_to(tag, other))
+  } by {
+    if tag == blank { leads_nowhere(hierarchy, tag) }
+    prove found[..count].has(other) == hierarchy.leads_to(tag, other)
+  }
+
+  for at, other in rest {
+    invariant addition.size <= max_others and 0 <= bit_count <= max_bits
+    invariant every lane in bit_count..max_bits { addition.bits[lane] == max_common }
+    invariant every bit, one in common {
+      addition.bits[..bit_count].has(u8.wrap(bit)) == rest[..at].has(one)
+    }
+
+    invariant every one: u32 {
+      addition.others[..addition.size].has(one) == (rest[..at].has(one) and not common.has(one))
+    }
+
+    spec before = addition
     if bit_of[other] != max_common and bit_count < max_bits {
       addition.bits[bit_count] = bit_of[other]
       bit_count += 1
+      prove addition.bits[..bit_count] == before.bits[..bit_count - 1] + [bit_of[other]]
     } else if bit_of[other] == max_common and addition.size < max_others {
       addition.others[addition.size] = other
       addition.size += 1
+      prove addition.others[..addition.size] == before.others[..before.size] + [other]
     } else {
       return Addition { size: too_many }
     }
@@ -83,71 +184,209 @@ pub simd fn Widening.widen_all(
   positions: [u32],
   edit story_masks: [Mask],
 ) -> Rows {
+  require story_masks.size == positions.size
+
+  claim result.is_whole() and result.size() == positions.size
+  claim @has_widened(written, positions, story_masks, result)
+
   var rows = Rows.new(), scratch: Widener? = none
   var candidates = [blank; max_candidates + max_others + 1], kept = [blank; max_candidates + 1]
-  last = @additions.size - 1
-  for start in 0..positions.size by stories_per_batch {
+  var start = 0
+  while start < positions.size {
+    invariant rows.is_whole() and rows.size() == start <= positions.size
+    invariant @has_widened(written, positions, story_masks, rows)
+
     batch = written.picked(positions[start..min(start + stories_per_batch, positions.size)])
     for story in 0..batch.size() {
-      var mask = empty_mask, size = 0
-      for at in batch.start_of(story)..batch.start_of(story + 1) {
-        if batch.items.get(at + prefetch_distance) is some(later) {
-          @additions.prefetch(min(Int(later), last))
-        }
+      invariant rows.is_whole() and rows.size() == start + story
+      invariant @has_widened(written, positions, story_masks, rows)
 
-        tag = batch.items[at]
-        addition = @additions[min(Int(tag), last)]
-        for bit in addition.bits {
-          for word in 0..mask_words { mask[word] |= mask_of_bit[bit][word] }
-        }
-
-        candidates[size] = tag
-        size += Int(addition.adds_itself)
-        candidates[size..size + max_others].copy_from(addition.others)
-        size += addition.size
-        if size > max_candidates { break }
-      }
-
+      prove batch.at(story) == written.at(positions[start + story])
+      (mask, size) = @gather(batch, story, edit candidates)
       if size > max_candidates {
-        story_masks[start + story] = @walk(batch.row(story), edit scratch, edit rows)
+        (walked, others) = @walk(batch.row(story), edit scratch)
+        story_masks[start + story] = walked
+        rows.add(others)
       } else {
         story_masks[start + story] = mask
         count = without_repeats(candidates, size, edit kept)
-        rows.items.extend(kept[..count])
+        rows.add(kept[..count])
       }
 
-      rows.end_row()
+      prove is_widened(
+        @hierarchy,
+        @common,
+        batch.at(story),
+        story_masks[start + story],
+        rows.at(start + story),
+      )
     }
+
+    start += batch.size()
   }
 
   rows.items.shrink_to_fit()
   rows
 }
 
+pub spec fn Widening.has_widened(
+  self,
+  written: Rows,
+  positions: [u32],
+  story_masks: [Mask],
+  rows: Rows,
+) -> Bool {
+  rows.is_whole()
+    and rows.size() <= positions.size == story_masks.size
+    and every story in 0..rows.size() {
+      is_widened(
+        @hierarchy,
+        @common,
+        written.at(positions[story]),
+        story_masks[story],
+        rows.at(story),
+      )
+    }
+}
+
+// Returns a story's mask, and how many of the candidates are its other tags, some perhaps repeated.
+// If that's more than `max_candidates`, it has given up.
+inline fn Widening.gather(self, batch: Rows, story: Int, edit candidates: [u32]) -> (Mask, Size) {
+  proved require batch.is_whole(), 0 <= story < batch.size()
+
+  claim result.1 > max_candidates
+    or result.1 <= candidates.size
+      and has_given(@hierarchy, @common, batch.at(story), result.0, candidates[..result.1])
+
+  last = @additions.size - 1
+  first = batch.start_of(story)
+  var mask = empty_mask, size = 0
+  for at in first..batch.start_of(story + 1) {
+    invariant 0 <= size <= candidates.size
+      and has_given(@hierarchy, @common, batch.items[first..at], mask, candidates[..size])
+
+    if batch.items.get(at + prefetch_distance) is some(later) {
+      @additions.prefetch(min(Int(later), last))
+    }
+
+    tag = batch.items[at]
+    addition = @additions[min(Int(tag), last)]
+    spec (mask_before, before) = (mask, candidates[..size])
+    add_bits(edit mask, addition.bits)
+    candidates[size] = tag
+    size += Int(addition.adds_itself)
+    candidates[size..size + max_others].copy_from(addition.others)
+    size += addition.size
+    if size > max_candidates { break }
+    prove candidates[..size]
+      == before + (if addition.adds_itself { [tag] } else { [] }) + addition.others[..addition.size]
+    prove batch.items[first..at + 1] == batch.items[first..at] + [tag]
+    proof one_more_tag(@hierarchy, batch.items[first..at], tag)
+    prove every bit, other in @common {
+      marks(mask, bit)
+        == (marks(mask_before, bit) or other != blank and @hierarchy.leads_to(tag, other))
+    }
+  }
+
+  (mask, size)
+}
+
+proof fn one_more_tag(hierarchy: Hierarchy, written: [u32], tag: u32) {
+  claim every other: u32 {
+    hierarchy.gives(written + [tag], other)
+      == (hierarchy.gives(written, other) or other != blank and hierarchy.leads_to(tag, other))
+  }
+}
+
+inline fn add_bits(edit mask: Mask, bits: [u8; max_bits]) {
+  claim every bit in 0..max_common {
+    marks(mask, bit) == (marks(old mask, bit) or bits.has(u8(bit)))
+  }
+
+  for at, bit in bits {
+    invariant every other in 0..max_common {
+      marks(mask, other) == (marks(old mask, other) or bits[..at].has(u8(other)))
+    }
+
+    spec before = mask
+    for word in 0..mask_words { mask[word] |= mask_of_bit[bit][word] }
+    prove every other in 0..max_common {
+      marks(mask, other) == (marks(before, other) or other == bit)
+    } by {
+      prove mask[other / 64] == before[other / 64] | mask_of_bit[bit][other / 64]
+      mask_has_its_bit(bit, other)
+    }
+  }
+}
+
+proof fn mask_has_its_bit(bit: u8, other: Int) {
+  require 0 <= other < max_common
+
+  claim marks(mask_of_bit[bit], other) == (other == bit)
+
+  prove mask_of_bit[bit][other / 64]
+      == if bit < max_common and bit / 64 == other / 64 { u64(1) << (bit % 64) } else { 0 } by {
+    cases other / 64
+  }
+}
+
 // Copies the first of each tag among `candidates[..size]`, and returns how many that is.
 inline fn without_repeats(candidates: [u32], size: Size, edit kept: [u32]) -> Size {
   require size <= max_candidates <= candidates.size, max_candidates < kept.size
 
+  claim result <= size and is_distinct(kept[..result])
+  claim every tag: u32 { kept[..result].has(tag) == candidates[..size].has(tag) }
+
   var lanes = [blank; max_candidates], count = 0
   for lane in 0..max_candidates { lanes[lane] = candidates[lane] }
   for at in 0..size {
+    invariant 0 <= count <= at and is_distinct(kept[..count])
+    invariant every tag: u32 { kept[..count].has(tag) == candidates[..at].has(tag) }
+
     tag = candidates[at]
+    spec before = kept[..count]
     kept[count] = tag
-    count += Int(masks.bitmask_x32(lane => lanes[lane] == tag).trailing_zeros() == at)
+    same = masks.bitmask_x32(lane => lanes[lane] == tag)
+    proof lowest_bit_is(same, at)
+    prove (same.trailing_zeros() == at) == not candidates[..at].has(tag)
+    count += Int(same.trailing_zeros() == at)
+    prove kept[..count] == if candidates[..at].has(tag) { before } else { before + [tag] }
   }
 
   count
 }
 
-// Pushes a story's other tags to its row, and returns its mask.
-fn Widening.walk(self, written: [u32], edit scratch: Widener?, edit rows: Rows) -> Mask {
+proof fn lowest_bit_is(word: u32, bit: Int) {
+  require 0 <= bit < 32
+
+  claim (word.trailing_zeros() == bit)
+    == (has_bit(word, bit)
+      and every lower in 0..32 { lower >= bit or not has_bit(word, lower) }) by bits
+}
+
+// Returns a story's mask, and its other tags.
+fn Widening.walk(self, written: [u32], edit scratch: Widener?) -> (Mask, List<u32>) {
+  claim is_widened(@hierarchy, @common, written, result.0, result.1)
+
   var widener = scratch.take() else Widener.new(@bit_of.size)
-  var mask = empty_mask
+  var mask = empty_mask, others = List<u32>()
   size = @hierarchy.widen(written, edit widener)
-  for tag in widener.found[..size] {
-    if @bit_of[tag] == max_common { rows.push(tag) } else { tag_masks.add(edit mask, @bit_of[tag]) }
+  found = widener.found[..size]
+  others.reserve(size)
+  for at, tag in found {
+    invariant is_distinct(others)
+    invariant every bit, one in @common { marks(mask, bit) == found[..at].has(one) }
+    invariant every one: u32 {
+      others.has(one) == (found[..at].has(one) and not @common.has(one))
+    }
+
+    if @bit_of[tag] == max_common {
+      others.push(tag)
+    } else {
+      tag_masks.add(edit mask, @bit_of[tag])
+    }
   }
 
   scratch = widener
-  mask
+  (mask, others)
 }

@@ -10,8 +10,7 @@ test "widening agrees with walking the hierarchy" (seed: u32, link_count: u8, co
   }
 
   for _ in 0..40 {
-    for _ in 0..rng.below(1 + rng.below(50)) { written.push(u32(rng.below(tag_count))) }
-    written.end_row()
+    written.add(List.filled_by(rng.below(1 + rng.below(50)), _ => u32(rng.below(tag_count))))
   }
 
   common = Set.of(List.filled_by(common_count / 4, _ => u32(1 + rng.below(70)))).keys()
