@@ -249,21 +249,53 @@ inline fn add_word<step>(word: u64, first: u32, size: Size, edit buffer: Members
 
 // Makes bit j of word i into bit i of word j.
 pub inline fn transpose(edit words: [u64; 64]) {
-  swap_blocks<32>(edit words, 0x0000_0000_ffff_ffff)
-  swap_blocks<16>(edit words, 0x0000_ffff_0000_ffff)
-  swap_blocks<8>(edit words, 0x00ff_00ff_00ff_00ff)
-  swap_blocks<4>(edit words, 0x0f0f_0f0f_0f0f_0f0f)
-  swap_blocks<2>(edit words, 0x3333_3333_3333_3333)
-  swap_blocks<1>(edit words, 0x5555_5555_5555_5555)
+  claim every i in 0..64 {
+    every j in 0..64 { has_bit(words[i], j) == has_bit((old words)[j], i) }
+  }
+
+  first: ProofOnly<[u64; 64]> = proof_only(words)
+  proof ends_of_transposing(words, first)
+  swap_blocks<32>(edit words, 0x0000_0000_ffff_ffff, first)
+  swap_blocks<16>(edit words, 0x0000_ffff_0000_ffff, first)
+  swap_blocks<8>(edit words, 0x00ff_00ff_00ff_00ff, first)
+  swap_blocks<4>(edit words, 0x0f0f_0f0f_0f0f_0f0f, first)
+  swap_blocks<2>(edit words, 0x3333_3333_3333_3333, first)
+  swap_blocks<1>(edit words, 0x5555_5555_5555_5555, first)
+  proof ends_of_transposing(words, first)
 }
 
-inline fn swap_blocks<width>(edit words: [u64; 64], low_halves: u64) {
+inline fn swap_blocks<width>(edit words: [u64; 64], low_halves: u64, first: ProofOnly<[u64; 64]>) {
+  proved require are_low_halves(low_halves, width), is_transposed(words, first, 2 * width)
+
+  claim is_transposed(words, first, width)
+
   for block in 0..32 / width {
+    invariant every at in 0..64 {
+      if at < 2 * width * block {
+        is_swapped(words[at], old words, at, width)
+      } else {
+        words[at] == (old words)[at]
+      }
+    }
+
     for lane in 0..width {
+      invariant every at in 0..64 {
+        if at < 2 * width * block or at < 2 * width * (block + 1) and at % width < lane {
+          is_swapped(words[at], old words, at, width)
+        } else {
+          words[at] == (old words)[at]
+        }
+      }
+
       at = 2 * width * block + lane
+      proof halves_swap(words[at], words[at + width], low_halves, width)
       change = ((words[at] >> width) ^ words[at + width]) & low_halves
       words[at] ^= change << width
       words[at + width] ^= change
+      prove is_swapped(words[at], old words, at, width)
+        and is_swapped(words[at + width], old words, at + width, width)
     }
   }
+
+  proof one_more_level(first, old words, words, width)
 }

@@ -170,3 +170,128 @@ pub proof fn stories_are_held(tile: Tile, index: Int) {
 
   filtered_range(index * tile_size, index * tile_size + tile_size, story => holds(tile, story))
 }
+
+// Whether the squares of this width have been transposed, but not yet the bits within each.
+spec fn is_transposed(words: [u64; 64], before: [u64; 64], width: Int) -> Bool {
+  opaque
+
+  require width > 0
+
+  every i in 0..64 {
+    every j in 0..64 {
+      has_bit(words[i], j) == bit_at(before, source(i, j, width), source(j, i, width))
+    }
+  }
+}
+
+spec fn bit_at(words: [u64; 64], i: Int, j: Int) -> Bool { 0 <= i < 64 and has_bit(words[i], j) }
+
+// The row that the bit in row i and column j started in. For the column, swap i and j.
+spec fn source(i: Int, j: Int, width: Int) -> Int {
+  opaque
+
+  require width > 0
+
+  j - j % width + i % width
+}
+
+// The row that it was in before the blocks of this width were swapped.
+spec fn last_source(i: Int, j: Int, width: Int) -> Int {
+  require width > 0
+
+  i + width * (j / width % 2 - i / width % 2)
+}
+
+proof fn sources_compose(i: Int, j: Int, width: Int) {
+  require 0 <= i < 64, 0 <= j < 64, is_width(width)
+
+  claim 0 <= last_source(i, j, width) < 64
+  claim source(last_source(i, j, width), last_source(j, i, width), 2 * width)
+    == source(i, j, width) by bits
+}
+
+spec fn is_width(width: Int) -> Bool {
+  width == 1 or width == 2 or width == 4 or width == 8 or width == 16 or width == 32
+}
+
+proof fn one_more_level(first: [u64; 64], before: [u64; 64], words: [u64; 64], width: Int) {
+  require is_width(width), is_transposed(before, first, 2 * width)
+  require every at in 0..64 { is_swapped(words[at], before, at, width) }
+
+  claim is_transposed(words, first, width)
+
+  unfold is_transposed(before, first, 2 * width)
+  unfold is_transposed(words, first, width)
+  prove every i in 0..64 {
+    every j in 0..64 {
+      has_bit(words[i], j) == bit_at(first, source(i, j, width), source(j, i, width))
+    }
+  } by {
+    sources_compose(i, j, width)
+    sources_compose(j, i, width)
+    prove has_bit(words[i], j)
+      == has_bit(before[last_source(i, j, width)], last_source(j, i, width))
+  }
+}
+
+proof fn ends_of_transposing(words: [u64; 64], before: [u64; 64]) {
+  claim is_transposed(before, before, 64)
+  claim if is_transposed(words, before, 1) {
+    every i in 0..64 {
+      every j in 0..64 { has_bit(words[i], j) == has_bit(before[j], i) }
+    }
+  }
+
+  unfold is_transposed(before, before, 64)
+  unfold is_transposed(words, before, 1)
+  prove every i in 0..64 {
+    every j in 0..64 { source(i, j, 64) == i and source(i, j, 1) == j }
+  } by {
+    unfold source(i, j, 64)
+    unfold source(i, j, 1)
+  }
+}
+
+spec fn are_low_halves(word: u64, width: Int) -> Bool {
+  width == 32 and word == 0x0000_0000_ffff_ffff
+    or width == 16 and word == 0x0000_ffff_0000_ffff
+    or width == 8 and word == 0x00ff_00ff_00ff_00ff
+    or width == 4 and word == 0x0f0f_0f0f_0f0f_0f0f
+    or width == 2 and word == 0x3333_3333_3333_3333
+    or width == 1 and word == 0x5555_5555_5555_5555
+}
+
+// Whether a word has swapped half of its bits with the word that's `width` away.
+spec fn is_swapped(word: u64, before: [u64; 64], at: Int, width: Int) -> Bool {
+  require 0 <= at < 64, width > 0
+
+  every bit in 0..64 {
+    has_bit(word, bit)
+      == if at / width % 2 == bit / width % 2 {
+        has_bit(before[at], bit)
+      } else if at / width % 2 == 0 {
+        has_bit(before.get(at + width) else 0, bit - width)
+      } else {
+        has_bit(before.get(at - width) else 0, bit + width)
+      }
+  }
+}
+
+proof fn halves_swap(upper: u64, lower: u64, low_halves: u64, width: Int) {
+  require are_low_halves(low_halves, width)
+
+  spec change = ((upper >> width) ^ lower) & low_halves
+  claim every bit in 0..64 {
+    has_bit(upper ^ (change <<% width), bit)
+      == if bit / width % 2 == 0 { has_bit(upper, bit) } else { has_bit(lower, bit - width) }
+  } by {
+    cases width == 1, width == 2, width == 4, width == 8, width == 16
+  }
+
+  claim every bit in 0..64 {
+    has_bit(lower ^ change, bit)
+      == if bit / width % 2 == 1 { has_bit(lower, bit) } else { has_bit(upper, bit + width) }
+  } by {
+    cases width == 1, width == 2, width == 4, width == 8, width == 16
+  }
+}
