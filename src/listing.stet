@@ -38,8 +38,9 @@ pub fn Listing.new(take ids: Ids, take positions: List<u32>, index: Index) -> Li
   }
 
   tile_count = index.by_story.tile_count
-  var bitmaps = List.filled(min(index.common_count(), max_bitmaps) * tile_count, empty_tile)
-  story_tags.fill_bitmaps(edit bitmaps, words.size, position => words[position])
+  count = min(index.common_count(), max_bitmaps)
+  var bitmaps = List.filled(count * tile_count, empty_tile)
+  story_tags.fill_bitmaps(edit bitmaps, count, words.size, position => words[position])
   Listing { ids, positions, tile_count, bitmaps }
 }
 

@@ -4,6 +4,7 @@ const prefetch_distance = 16
 
 // Row i is `items[bounds[i]..bounds[i + 1]]`.
 pub type Rows { bounds: List<Size>, pub items: List<u32> }
+  claim @bounds.size > 0
 
 // The row at a position, or none of the items if there's no such row.
 pub spec fn Rows.at(self, at: Int) -> [u32] {
@@ -65,9 +66,28 @@ pub inline fn Rows.add(edit self, row: [u32]) {
   @bounds.push(@items.size)
 }
 
+pub spec fn is_relabeled(row: [u32], before: [u32], numbers: [u32]) -> Bool {
+  row.size == before.size
+    and every at, item in before { item < numbers.size and row[at] == numbers[item] }
+}
+
 // Changes each item i to `numbers[i]`.
 pub fn Rows.relabel(edit self, numbers: [u32]) {
-  for edit item in @items { item = numbers[item] }
+  claim @size() == (old self).size() and @is_whole() == (old self).is_whole()
+  claim every at in 0..@size() { is_relabeled(@at(at), (old self).at(at), numbers) }
+
+  for at in 0..@items.size {
+    invariant @bounds == old @bounds and @items.size == old @items.size
+    invariant every other in 0..@items.size {
+      if other < at {
+        numbers.get(old @items[other]) == @items[other]
+      } else {
+        @items[other] == old @items[other]
+      }
+    }
+
+    @items[at] = numbers[@items[at]]
+  }
 }
 
 // Returns the rows at these positions, in this order.
