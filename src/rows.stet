@@ -17,13 +17,13 @@ pub spec fn Rows.at(self, at: Int) -> [u32] {
 
 // Whether the rows follow each other, and have all the items.
 pub spec fn Rows.is_whole(self) -> Bool {
-  @bounds.size > 0
-    and @bounds[0] == 0
-    and @bounds[@bounds.size - 1] == @items.size
-    and every later in 0..@bounds.size {
-      every earlier in 0..later { @bounds[earlier] <= @bounds[later] }
-    }
+  @bounds[0] == 0 and @bounds[@bounds.size - 1] == @items.size and every later in 0..@bounds.size {
+    every earlier in 0..later { @bounds[earlier] <= @bounds[later] }
+  }
 }
+
+// How many items come before a row.
+pub spec fn Rows.items_before(self, at: Int) -> Int { @bounds.get(at) else 0 }
 
 pub fn Rows.new() -> Rows {
   claim result.is_whole() and result.size() == 0
@@ -36,6 +36,7 @@ pub inline fn Rows.of_sizes(count: Size, size_of: fn(Int) -> Size) -> Rows {
   var bounds = List.filled(count + 1, Size(0))
   for at in 0..count {
     invariant bounds.size == count + 1 and bounds[0] == 0
+    invariant every done in 0..at { bounds[done + 1] == bounds[done] + size_of(done) }
     invariant every later in 0..at + 1 {
       every earlier in 0..later { bounds[earlier] <= bounds[later] }
     }
@@ -150,4 +151,52 @@ pub inline fn Rows.prefetch_start(self, at: Int) { @bounds.prefetch(at) }
 pub inline fn Rows.prefetch_row(self, at: Int) {
   @items.prefetch(@bounds[at])
   @items.prefetch(@bounds[at + 1] - 1)
+}
+
+// Fills rows whose sizes are known, from items that come in any order. `given` has what each row
+// has been given so far.
+pub type Filler { rows: Rows, ends: List<Size>, pub readonly given: ProofOnly<List<List<u32>>> }
+  claim @rows.is_whole() and @ends.size == @given.size == @rows.bounds.size - 1
+  claim every row, end in @ends { end == @rows.bounds[row] + @given[row].size }
+  claim if every row, end in @ends { end <= @rows.bounds[row + 1] } {
+    every row, items in @given {
+      every at, item in items { @rows.items[@rows.bounds[row] + at] == item }
+    }
+  }
+
+pub spec fn Filler.sizes(self) -> [Int] {
+  range_list(0, @ends.size).map(row => @rows.bounds[row + 1] - @rows.bounds[row])
+}
+
+pub inline fn Filler.new(sizes: [Size]) -> Filler {
+  claim result.sizes() == sizes
+    and result.given.size == sizes.size
+    and every items in result.given { items == [] }
+
+  rows = Rows.of_sizes(sizes.size, row => sizes[row])
+  ends = copy rows.bounds[..sizes.size]
+  Filler { rows, ends, given: proof_only(sizes.map(_ => [])) }
+}
+
+pub inline fn Filler.add(edit self, row: Int, item: u32) {
+  claim @sizes() == (old self).sizes() and 0 <= row < @given.size
+  claim @given == (old @given).with_item_at(row, old @given[row] + [item])
+
+  @rows.items[@ends[row]] = item
+  @ends[row] += 1
+  @given = proof_only(@given.with_item_at(row, @given[row] + [item]))
+}
+
+pub inline fn Filler.into_rows(take self) -> Rows {
+  proved require every row, items in @given { items.size == @sizes()[row] }
+
+  claim result.size() == old @given.size
+    and every row, items in old @given { result.at(row) == items }
+
+  prove every row, end in @ends { end == @rows.bounds[row + 1] } by {
+    prove @given[row].size == @sizes()[row]
+  }
+
+  prove every row, items in @given { @rows.at(row) == items }
+  take @rows
 }

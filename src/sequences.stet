@@ -26,3 +26,12 @@ pub proof fn filtered_range(start: Int, end: Int, test: fn(Int) -> Bool) {
 
   prove every number in start..end { range_list(start, end)[number - start] == number }
 }
+
+pub proof fn same_if_rising(ours: [Int], theirs: [Int]) {
+  require is_rising(ours), is_rising(theirs)
+  require every number in ours { theirs.has(number) }, every number in theirs { ours.has(number) }
+
+  claim ours == theirs
+
+  same_members_sorted(ours, theirs, (one, other) => one < other)
+}

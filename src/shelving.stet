@@ -4,8 +4,12 @@
 // from the sections, sorts them by tag and codes them. Both steps work on little enough at a time
 // to stay in the cache.
 
+part proofs/shelving
+
 import parallel
-import ./rows { Rows }
+import ./interpolative { padding }
+import ./rows { Filler, Rows }
+import ./sequences { filtered_range, is_distinct, is_rising, same_if_rising }
 import ./story_tags { StoryTags, section_size }
 import ./tag_lists { Shelf, TagLists }
 
@@ -17,41 +21,104 @@ const usual_max_shelves = 128
 
 // Returns the lists, and the size of each.
 pub fn shelve(by_story: StoryTags, tag_count: Size) -> (TagLists, List<u32>) {
+  require tag_count <= u32.max_value()
+  proved require every story in 0..by_story.masks.size { is_distinct(by_story.others(story)) }
+
+  claim result.1.size == tag_count
+  claim every tag in 0..tag_count {
+    result.0.stories_of(tag) == by_story.tagged(u32(tag))
+      and result.1[tag] == by_story.tagged(u32(tag)).size
+  }
+
   wanted = max(
     min(by_story.masks.size / stories_per_shelf, usual_max_shelves),
     tag_count.ceil_div(max_lists_per_shelf),
   )
 
   shift = u64(max(wanted, 1) - 1).bit_width()
-  sections = parallel.map(by_story.sections, section => by_shelf(section, shift))
+  sections = parallel.filled_by(by_story.sections.size, at => by_shelf(by_story, at, shift))
   var made =
     parallel.filled_by(1 << shift, shelf => fill_shelf(by_story, sections, shelf, shift, tag_count))
 
   sizes = List.filled_by(tag_count, tag => made[tag & ((1 << shift) - 1)].sizes[tag >> shift])
+  spec all = made
   var shelves = List<Shelf>()
-  for one in take made { shelves.push(take one.shelf) }
+  for at, one in take made {
+    invariant identical(shelves, all[..at].map(filled => filled.shelf))
+
+    shelves.push(take one.shelf)
+  }
+
+  prove every tag in 0..tag_count {
+    tag_lists.stored_for(shelves, tag) == by_story.tagged(u32(tag))
+      and sizes[tag] == by_story.tagged(u32(tag)).size
+  } by {
+    place_of_tag(u32(tag), shift)
+    prove all[shelf_of(tag, shift)].has_lists(by_story, shelf_of(tag, shift), shift, tag_count)
+  }
+
   (TagLists.of(shelves), sizes)
 }
 
-// Returns a row of entries for each of the 2^shift shelves.
-simd fn by_shelf(section: Rows, shift: Int) -> Rows {
-  require 0 <= shift < 32
+// Returns a section's entries, in a row for each of the 2^shift shelves.
+simd fn by_shelf(by_story: StoryTags, number: Size, shift: Int) -> Rows {
+  require 0 <= shift < 32, number < by_story.sections.size
+  proved require every story in 0..by_story.masks.size { is_distinct(by_story.others(story)) }
 
+  claim has_entries(result, by_story, number, shift)
+
+  section = by_story.sections[number]
   low_bits = (u32(1) << shift) - 1
-  var ends = List.filled(1 << shift, 0)
-  for tag in section.items { ends[tag & low_bits] += 1 }
+  var sizes = List.filled(1 << shift, Size(0))
+  for at, tag in section.items {
+    invariant every shelf, size in sizes {
+      size == section.items[..at].count(other => shelf_of(other, shift) == shelf)
+    }
 
-  var entries = Rows.of_sizes(ends.size, shelf => ends[shelf])
-  for shelf, edit end in ends { end = entries.start_of(shelf) }
+    proof place_of_tag(tag, shift)
+    sizes[tag & low_bits] += 1
+  }
+
+  var entries = Filler.new(sizes)
+  spec first = number * section_size
   for story in 0..section.size() {
-    for tag in section.row(story) {
-      edit end = ends[tag & low_bits]
-      entries.items[end] = (tag >> shift) * section_size + u32(story)
-      end += 1
+    invariant entries.sizes() == sizes and entries.given.size == sizes.size
+    invariant every shelf, given in entries.given {
+      given.size == section.items[..section.items_before(story)].count(
+        other => shelf_of(other, shift) == shelf
+      )
+    }
+
+    invariant every tag: u32 {
+      listed(entries.given, tag, shift, first) == having(by_story, tag, first, first + story)
+    }
+
+    row = section.row(story)
+    prove row == by_story.others(first + story)
+    for at, tag in row {
+      invariant entries.sizes() == sizes and entries.given.size == sizes.size
+      invariant every shelf, given in entries.given {
+        given.size == section.items[..section.items_before(story) + at].count(
+          other => shelf_of(other, shift) == shelf
+        )
+      }
+
+      invariant every other: u32 {
+        listed(entries.given, other, shift, first)
+          == having(by_story, other, first, first + story)
+            + if row[..at].has(other) { [first + story] } else { [] }
+      }
+
+      proof place_of_tag(tag, shift)
+      entry = (tag >> shift) * section_size + u32(story)
+      proof one_more_entry(entries.given, tag, shift, first, entry)
+      prove section.items[..section.items_before(story) + at + 1]
+        == section.items[..section.items_before(story) + at] + [tag]
+      entries.add(tag & low_bits, entry)
     }
   }
 
-  entries
+  entries.into_rows()
 }
 
 data Filled { shelf: Shelf, sizes: List<u32> }
@@ -63,39 +130,112 @@ fn fill_shelf(
   shift: Int,
   tag_count: Size,
 ) -> Filled {
-  var sizes = List.filled((tag_count - number).ceil_div(1 << shift), u32(0))
-  for section in sections {
-    for entry in section.row(number) { sizes[entry / section_size] += 1 }
-  }
+  require 0 <= shift < 32, 0 <= number < 1 << shift, tag_count <= u32.max_value()
+  proved require sections.size == by_story.sections.size
+  proved require every at, section in sections { has_entries(section, by_story, at, shift) }
 
-  var lists = Rows.of_sizes(sizes.size, list => sizes[list])
-  var ends = List.filled_by(sizes.size, list => lists.start_of(list))
-  for at, section in sections {
-    first = u32(at * section_size)
-    for entry in section.row(number) {
-      edit end = ends[entry / section_size]
-      lists.items[end] = first + entry % section_size
-      end += 1
+  claim result.shelf.is_intact(padding) and result.has_lists(by_story, number, shift, tag_count)
+
+  count = (tag_count - number).ceil_div(1 << shift)
+  lists = by_list(sections, number, count)
+  bit_of = bits_on_shelf(by_story.common, number, shift, count)
+  var shelf = Shelf.new(), sizes = List.filled(count, u32(0))
+  for list in 0..count {
+    invariant shelf.is_intact(0) and shelf.lists().size == list
+    invariant every tag in 0..tag_count {
+      if shelf_of(tag, shift) == number and list_of(tag, shift) < list {
+        shelf.lists()[list_of(tag, shift)] == by_story.tagged(u32(tag))
+          and sizes[list_of(tag, shift)] == by_story.tagged(u32(tag)).size
+      }
     }
-  }
 
-  // The common tags aren't in the rows, so their lists come from their bitmaps.
-  var bit_of = List<u8?>.filled(sizes.size, none)
-  for bit, tag in by_story.common {
-    if tag % (1 << shift) == number { bit_of[tag >> shift] = u8(bit) }
-  }
+    spec own = u32(list * (1 << shift) + number)
+    proof tag_of_place(list, number, shift, tag_count)
+    proof filtered_range(0, by_story.masks.size, story => by_story.has_tag(story, own))
 
-  var shelf = Shelf.new()
-  for list, edit size in sizes {
+    // The common tags aren't in the rows, so their lists come from their bitmaps.
     if bit_of[list] is some(bit) {
       stories = by_story.stories_with(bit)
-      size = u32(stories.size)
+      prove by_story.common[bit] == own and by_story.common.find(own) == Int(bit)
+      proof same_if_rising(stories, by_story.tagged(own))
+      sizes[list] = u32(stories.size)
       shelf.add(stories)
     } else {
-      shelf.add(lists.row(list))
+      stories = lists.row(list)
+      prove not by_story.common.has(own)
+      proof gathers_all(sections, by_story, own, shift)
+      sizes[list] = u32(stories.size)
+      shelf.add(stories)
     }
   }
 
   shelf.finish()
+  prove every tag in 0..tag_count {
+    shelf_of(tag, shift) != number or list_of(tag, shift) < count
+  } by {
+    list_is_on_shelf(u32(tag), shift, tag_count)
+  }
+
   Filled { shelf, sizes }
+}
+
+// Returns a row of stories for each of a shelf's lists.
+fn by_list(sections: [Rows], shelf: Int, count: Size) -> Rows {
+  claim every list in 0..count {
+    result.at(list) == gathered(sections, shelf, list, sections.size)
+  }
+
+  var sizes = List.filled(count, Size(0))
+  for at, section in sections {
+    invariant every list, size in sizes { size == gathered(sections, shelf, list, at).size }
+
+    entries = section.row(shelf)
+    for done, entry in entries {
+      invariant every list, size in sizes {
+        size
+          == gathered(sections, shelf, list, at).size
+            + picks(entries[..done], list, at * section_size).size
+      }
+
+      proof one_more_pick(entries[..done], entry, at * section_size)
+      sizes[entry / section_size] += 1
+    }
+  }
+
+  var lists = Filler.new(sizes)
+  for at, section in sections {
+    invariant lists.sizes() == sizes and lists.given.size == count
+    invariant every list, given in lists.given { given == gathered(sections, shelf, list, at) }
+
+    first = u32(at * section_size)
+    entries = section.row(shelf)
+    for done, entry in entries {
+      invariant lists.sizes() == sizes and lists.given.size == count
+      invariant every list, given in lists.given {
+        given == gathered(sections, shelf, list, at) + picks(entries[..done], list, first)
+      }
+
+      proof one_more_pick(entries[..done], entry, first)
+      lists.add(entry / section_size, first + entry % section_size)
+    }
+  }
+
+  lists.into_rows()
+}
+
+// Returns the bit of each of a shelf's lists that's a common tag's.
+fn bits_on_shelf(common: [u32], shelf: Int, shift: Int, count: Size) -> List<u8?> {
+  require 0 <= shift < 32
+
+  claim result.size == count and are_bits_on_shelf(result, common, shelf, shift)
+
+  var bit_of = List<u8?>.filled(count, none)
+  for bit, tag in common {
+    invariant bit_of.size == count and are_bits_on_shelf(bit_of, common[..bit], shelf, shift)
+
+    proof place_of_tag(tag, shift)
+    if tag % (1 << shift) == shelf { bit_of[tag >> shift] = u8(bit) }
+  }
+
+  bit_of
 }

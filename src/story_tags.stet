@@ -45,6 +45,15 @@ pub spec fn StoryTags.has_common(self, story: Int, bit: Int) -> Bool {
 // A story's other tags.
 pub spec fn StoryTags.others(self, story: Int) -> [u32] { row_in(@sections, story) }
 
+// Whether a story has a tag, before `apply_ranks`.
+pub spec fn StoryTags.has_tag(self, story: Int, tag: u32) -> Bool {
+  if @common.find(tag) is some(bit) { @has_common(story, bit) } else { @others(story).has(tag) }
+}
+
+pub spec fn StoryTags.tagged(self, tag: u32) -> [Int] {
+  range_list(0, @masks.size).filter(story => @has_tag(story, tag))
+}
+
 pub spec fn row_in(sections: [Rows], story: Int) -> [u32] {
   if 0 <= story < sections.size * section_size {
     sections[story / section_size].at(story % section_size)
