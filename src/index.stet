@@ -4,7 +4,9 @@
 // follow, from the most used to the least. The rows of `by_story` hold ranks too.
 
 import ./hierarchy { Hierarchy }
-import ./rows { Rows }
+import ./ranking
+import ./rows { Rows, is_relabeled }
+import ./sequences { are_inverses, is_distinct }
 import ./shelving
 import ./story_tags { StoryTags }
 import ./tag_lists { TagList, TagLists }
@@ -18,6 +20,40 @@ pub type Index {
   pub readonly tag_of: List<u32>,
   pub readonly uses: List<u32>,
 }
+  claim @story_count == @by_story.masks.size == @by_story.frequent.size
+  claim @by_story.common.size <= @uses.size <= u32.max_value()
+    and @uses.size == @tag_of.size
+    and are_inverses(@rank_of, @tag_of)
+  claim every story in 0..@story_count {
+    is_row(@by_story.others(story), @by_story.common.size, @uses.size)
+  }
+  claim every rank, tag in @tag_of {
+    @lists.stories_of(tag) == ranked(@by_story, rank)
+      and @uses[rank] == ranked(@by_story, rank).size
+  }
+  claim every later in @by_story.common.size..@uses.size {
+    every earlier in @by_story.common.size..later { @uses[earlier] >= @uses[later] }
+  }
+
+// Whether a story has the tag with this rank.
+pub spec fn Index.has(self, story: Int, rank: Int) -> Bool { has_rank(@by_story, story, rank) }
+
+pub spec fn has_rank(by_story: StoryTags, story: Int, rank: Int) -> Bool {
+  if rank < by_story.common.size {
+    by_story.has_common(story, rank)
+  } else {
+    by_story.others(story).any(other => other == rank)
+  }
+}
+
+// The stories that have the tag with this rank.
+pub spec fn ranked(by_story: StoryTags, rank: Int) -> [Int] {
+  range_list(0, by_story.masks.size).filter(story => has_rank(by_story, story, rank))
+}
+
+pub spec fn is_row(ranks: [u32], common_count: Int, tag_count: Int) -> Bool {
+  is_distinct(ranks) and every rank in ranks { common_count <= rank < tag_count }
+}
 
 // Story n has the tags `written.row(positions[n])`, and all those above them.
 pub fn Index.new(
@@ -26,33 +62,91 @@ pub fn Index.new(
   hierarchy: Hierarchy,
   tag_count: Size,
 ) -> Index {
+  claim result.story_count == positions.size and result.rank_of.size == tag_count
+  claim every story, position in positions {
+    every tag, rank in result.rank_of {
+      result.has(story, rank) == hierarchy.gives((old written).at(position), u32(tag))
+    }
+  }
+
   var by_story = StoryTags.new(written, positions, hierarchy, tag_count)
   (lists, sizes) = shelving.shelve(by_story, tag_count)
-  rank_of = ranks(sizes, by_story.common)
-  var tag_of = List.filled(tag_count, u32(0)), uses = List.filled(tag_count, u32(0))
-  for tag, rank in rank_of { (tag_of[rank], uses[rank]) = (u32(tag), sizes[tag]) }
+  (rank_of, tag_of) = ranking.rank(sizes, by_story.common)
+  spec by_tag = by_story
+  prove every story, position in positions {
+    every tag: u32 {
+      by_tag.has_tag(story, tag) == hierarchy.gives((old written).at(position), tag)
+    }
+  }
+
   by_story.apply_ranks(rank_of)
+  proof ranks_stand_for_tags(by_tag, by_story, rank_of, tag_of)
+  uses = tag_of.map(tag => sizes[tag])
   Index { story_count: positions.size, by_story, lists, rank_of, tag_of, uses }
 }
 
-// This is a counting sort, in which each common tag has a bucket of its own.
-fn ranks(sizes: [u32], common: [u32]) -> List<u32> {
-  largest = Int(sizes.max() else 0)
-  var buckets = sizes.map(size => u32(common.size + largest - size))
-  for bit, tag in common { buckets[tag] = u32(bit) }
+proof fn ranks_stand_for_tags(
+  by_tag: StoryTags,
+  by_rank: StoryTags,
+  rank_of: [u32],
+  tag_of: [u32],
+) {
+  spec common = by_tag.common
+  spec story_count = by_tag.masks.size
 
-  var next = List.filled(common.size + largest + 1, u32(0)), total = u32(0)
-  for bucket in buckets { next[bucket] += 1 }
-  for edit count in next { (count, total) = (total, total + count) }
-  for edit bucket in buckets {
-    rank = next[bucket]
-    next[bucket] += 1
-    bucket = rank
+  require by_rank.common == common, by_rank.masks == by_tag.masks
+  require are_inverses(rank_of, tag_of), common.size <= tag_of.size, tag_of[..common.size] == common
+  require every story in 0..story_count {
+    is_relabeled(by_rank.others(story), by_tag.others(story), rank_of)
+      and is_distinct(by_tag.others(story))
+      and every tag in by_tag.others(story) { not common.has(tag) }
   }
 
-  buckets
+  claim every story in 0..story_count {
+    is_row(by_rank.others(story), common.size, tag_of.size)
+  } by {
+    relabeled_row(by_rank.others(story), by_tag.others(story), rank_of, tag_of, common)
+  }
+
+  claim every story in 0..story_count {
+    every rank, tag in tag_of { has_rank(by_rank, story, rank) == by_tag.has_tag(story, tag) }
+  } by {
+    relabeled_row(by_rank.others(story), by_tag.others(story), rank_of, tag_of, common)
+    if rank < common.size {
+      prove common[rank] == tag and common.find(tag) == rank
+    } else {
+      prove not common.has(tag)
+    }
+  }
+
+  claim every rank, tag in tag_of { ranked(by_rank, rank) == by_tag.tagged(tag) } by {
+    filter_same(
+      range_list(0, story_count),
+      story => has_rank(by_rank, story, rank),
+      story => by_tag.has_tag(story, tag),
+    )
+  }
+}
+
+proof fn relabeled_row(ranks: [u32], tags: [u32], rank_of: [u32], tag_of: [u32], common: [u32]) {
+  require are_inverses(rank_of, tag_of), common.size <= tag_of.size, tag_of[..common.size] == common
+  require is_relabeled(ranks, tags, rank_of),
+    is_distinct(tags),
+    every tag in tags { not common.has(tag) }
+
+  claim is_row(ranks, common.size, tag_of.size)
+  claim every rank, tag in tag_of { ranks.any(other => other == rank) == tags.has(tag) }
+
+  prove every at, rank in ranks { rank < tag_of.size and tag_of[rank] == tags[at] }
+  prove every rank in ranks { rank >= common.size } by {
+    if rank < common.size { prove common[rank] == tag_of[rank] }
+  }
 }
 
 pub inline fn Index.common_count(self) -> Size { @by_story.common.size }
 
-pub inline fn Index.list(self, rank: u32) -> TagList { @lists.list(@tag_of[rank]) }
+pub inline fn Index.list(self, rank: u32) -> TagList {
+  claim result.contents.stories == ranked(@by_story, rank)
+
+  @lists.list(@tag_of[rank])
+}

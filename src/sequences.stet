@@ -35,3 +35,24 @@ pub proof fn same_if_rising(ours: [Int], theirs: [Int]) {
 
   same_members_sorted(ours, theirs, (one, other) => one < other)
 }
+
+// Whether each list undoes the other, so that both have each number below their size just once.
+pub spec fn are_inverses(ours: [Int], theirs: [Int]) -> Bool {
+  ours.size == theirs.size
+    and (every at, number in ours { 0 <= number < theirs.size and theirs[number] == at })
+    and every at, number in theirs { 0 <= number < ours.size and ours[number] == at }
+}
+
+pub proof fn has_every_number(numbers: [Int]) {
+  require is_distinct(numbers), every number in numbers { 0 <= number < numbers.size }
+
+  claim every number in 0..numbers.size { numbers.has(number) } by {
+    prove range_list(0, numbers.size)[number] == number
+  }
+
+  prove every number in numbers { range_list(0, numbers.size).has(number) } by {
+    prove range_list(0, numbers.size)[number] == number
+  }
+
+  pigeonhole(numbers, number => number, range_list(0, numbers.size))
+}

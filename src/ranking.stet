@@ -1,0 +1,181 @@
+// Ranks the tags. A common tag's rank is its bit in the masks, and the other tags follow, from the
+// most used to the least.
+
+import ./sequences { are_inverses, has_every_number, is_distinct }
+
+// Returns each tag's rank, and each rank's tag. `sizes` says how many stories have each tag.
+pub fn rank(sizes: [u32], common: [u32]) -> (List<u32>, List<u32>) {
+  require sizes.size <= u32.max_value()
+  proved require is_distinct(common)
+
+  spec rank_of = result.0
+  spec tag_of = result.1
+  claim rank_of.size == sizes.size and are_inverses(rank_of, tag_of)
+  claim common.size <= tag_of.size and tag_of[..common.size] == common
+  claim every later in common.size..tag_of.size {
+    every earlier in common.size..later { sizes[tag_of[earlier]] >= sizes[tag_of[later]] }
+  }
+
+  // Each common tag has a bucket of its own.
+  largest = Int(sizes.max() else 0)
+  var buckets = sizes.map(size => u32(common.size + largest - size))
+  for bit, tag in common {
+    invariant buckets.size == sizes.size
+    invariant every done, other in common[..bit] { other < sizes.size and buckets[other] == done }
+    invariant every other, bucket in buckets {
+      bucket == common.size + largest - sizes[other] or bucket < bit and common[bucket] == other
+    }
+
+    buckets[tag] = u32(bit)
+  }
+
+  ranks = sorted_places(buckets, common.size + largest + 1)
+  proof places_follow_buckets(buckets)
+  proof own_buckets_come_first(buckets, common, common.size)
+  prove every bit, tag in common { ranks[tag] == bit } by {
+    own_buckets_come_first(buckets, common, bit)
+    only_one(buckets, tag)
+  }
+
+  prove is_distinct(ranks)
+  tags = inverse(ranks)
+  prove common.size <= tags.size by {
+    if common.size > 0 { prove ranks[common[common.size - 1]] == common.size - 1 }
+  }
+
+  prove every at in common.size..tags.size {
+    buckets[tags[at]] == common.size + largest - sizes[tags[at]]
+  }
+
+  (ranks, tags)
+}
+
+fn inverse(numbers: [u32]) -> List<u32> {
+  proved require is_distinct(numbers), every number in numbers { number < numbers.size }
+
+  claim are_inverses(numbers, result)
+
+  var places = List.filled(numbers.size, u32(0))
+  for at, number in numbers {
+    invariant every done in 0..at { places[numbers[done]] == done }
+
+    places[number] = u32(at)
+  }
+
+  proof has_every_number(numbers)
+  prove every number, at in places { at < numbers.size and numbers[at] == number } by {
+    prove numbers.has(u32(number))
+  }
+
+  places
+}
+
+// Where an item would go in a stable sort.
+spec fn place_of(buckets: [u32], at: Int) -> Int {
+  require 0 <= at < buckets.size
+
+  buckets.count(other => other < buckets[at]) + buckets[..at].count(other => other == buckets[at])
+}
+
+// This is a counting sort.
+fn sorted_places(buckets: [u32], bucket_count: Size) -> List<u32> {
+  claim result.size == buckets.size and every at, place in result { place == place_of(buckets, at) }
+
+  var next = List.filled(bucket_count, u32(0)), total = u32(0)
+  for at, bucket in buckets {
+    invariant every one, count in next { count == buckets[..at].count(other => other == one) }
+
+    next[bucket] += 1
+  }
+
+  for bucket in 0..bucket_count {
+    invariant total == buckets.count(other => other < bucket)
+    invariant every one, count in next {
+      count
+        == if one < bucket {
+          buckets.count(other => other < one)
+        } else {
+          buckets.count(other => other == one)
+        }
+    }
+
+    proof one_more_bucket(buckets, bucket)
+    (next[bucket], total) = (total, total + next[bucket])
+  }
+
+  var places = List.filled(buckets.size, u32(0))
+  for at, bucket in buckets {
+    invariant every done in 0..at { places[done] == place_of(buckets, done) }
+    invariant every one, place in next {
+      place == buckets.count(other => other < one) + buckets[..at].count(other => other == one)
+    }
+
+    places[at] = next[bucket]
+    next[bucket] += 1
+  }
+
+  places
+}
+
+proof fn one_more_bucket(buckets: [u32], bucket: Int) {
+  claim buckets.count(other => other < bucket + 1)
+    == buckets.count(other => other < bucket) + buckets.count(other => other == bucket)
+}
+
+proof fn place_is_in_bucket(buckets: [u32], at: Int, end: Int) {
+  require 0 <= at < end <= buckets.size
+
+  claim buckets[..at].count(other => other == buckets[at])
+    < buckets[..end].count(other => other == buckets[at])
+
+  prove buckets[..end] == buckets[..at] + [buckets[at]] + buckets[at + 1..end]
+}
+
+proof fn places_follow_buckets(buckets: [u32]) {
+  claim every at in 0..buckets.size { place_of(buckets, at) < buckets.size } by {
+    place_is_in_bucket(buckets, at, buckets.size)
+    one_more_bucket(buckets, buckets[at])
+  }
+
+  claim every one in 0..buckets.size {
+    every other in 0..buckets.size {
+      if buckets[one] < buckets[other] or buckets[one] == buckets[other] and one < other {
+        place_of(buckets, one) < place_of(buckets, other)
+      }
+    }
+  } by {
+    if buckets[one] == buckets[other] {
+      place_is_in_bucket(buckets, one, other)
+    } else {
+      place_is_in_bucket(buckets, one, buckets.size)
+      one_more_bucket(buckets, buckets[one])
+      prove buckets.count(bucket => bucket < buckets[one] + 1)
+        <= buckets.count(bucket => bucket < buckets[other])
+    }
+  }
+}
+
+proof fn only_one(buckets: [u32], at: Int) {
+  require 0 <= at < buckets.size,
+    every other, bucket in buckets { other == at or bucket != buckets[at] }
+
+  claim buckets[..at].count(other => other == buckets[at]) == 0
+  claim buckets.count(other => other == buckets[at]) == 1
+
+  prove buckets == buckets[..at] + [buckets[at]] + buckets[at + 1..]
+}
+
+proof fn own_buckets_come_first(buckets: [u32], common: [u32], count: Int) {
+  require 0 <= count <= common.size,
+    every bit, tag in common { tag < buckets.size and buckets[tag] == bit }
+  require every tag, bucket in buckets { bucket >= common.size or common[bucket] == tag }
+  decreases count
+
+  claim buckets.count(other => other < count) == count
+
+  if count > 0 {
+    own_buckets_come_first(buckets, common, count - 1)
+    one_more_bucket(buckets, count - 1)
+    only_one(buckets, common[count - 1])
+  }
+}
