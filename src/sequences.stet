@@ -56,3 +56,25 @@ pub proof fn has_every_number(numbers: [Int]) {
 
   pigeonhole(numbers, number => number, range_list(0, numbers.size))
 }
+
+// Two lists with the same members and no repeats have as many of any kind.
+pub proof fn same_counts(ours: [Int], theirs: [Int], test: fn(Int) -> Bool) {
+  require is_distinct(ours), is_distinct(theirs)
+  require every number in ours { theirs.has(number) }, every number in theirs { ours.has(number) }
+
+  claim ours.size == theirs.size and ours.count(test) == theirs.count(test)
+
+  prove every number in ours + theirs { ours.count_of(number) == theirs.count_of(number) } by {
+    counted_once(ours, number)
+    counted_once(theirs, number)
+  }
+
+  prove is_permutation(ours, theirs)
+}
+
+pub proof fn counted_once(numbers: [Int], number: Int) {
+  require is_distinct(numbers)
+
+  claim numbers.count_of(number) == Int(numbers.has(number))
+  claim numbers.count(other => other == number) == Int(numbers.has(number))
+}

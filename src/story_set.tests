@@ -1,4 +1,4 @@
-fn stories_in(pieces: [Piece]) -> List<u32> {
+fn visited_in(pieces: [Piece]) -> List<u32> {
   var stories = List<u32>()
   for piece in pieces { piece.each_batch(any_size, batch => stories.extend(batch)) }
   stories.sorted()
@@ -21,11 +21,11 @@ test "evening out keeps each story, in the piece whose range has it" (sizes: Lis
   }
 
   even = evened_out([whole], whole.count())
-  expect stories_in(even) == stories_in([whole])
+  expect visited_in(even) == visited_in([whole])
   expect even[0].start == 0 and even[even.size - 1].end == sizes.size
   for at, piece in even {
     expect at == 0 or piece.start == even[at - 1].end
-    expect stories_in([piece]).all(story => piece.start <= story / tiles.tile_size < piece.end)
+    expect visited_in([piece]).all(story => piece.start <= story / tiles.tile_size < piece.end)
     expect piece.count() <= whole.count() / max_pieces + 128
   }
 }
