@@ -6,7 +6,7 @@
 import ./hierarchy { Hierarchy }
 import ./ranking
 import ./rows { Rows, is_relabeled }
-import ./sequences { are_inverses, is_distinct }
+import ./sequences { are_inverses, filtered_range, is_distinct }
 import ./shelving
 import ./story_tags { StoryTags }
 import ./tag_lists { TagList, TagLists }
@@ -146,7 +146,10 @@ proof fn relabeled_row(ranks: [u32], tags: [u32], rank_of: [u32], tag_of: [u32],
 pub inline fn Index.common_count(self) -> Size { @by_story.common.size }
 
 pub inline fn Index.list(self, rank: u32) -> TagList {
-  claim result.contents.stories == ranked(@by_story, rank)
+  claim every story: u32 {
+    result.contents.stories.has(story) == (story < @story_count and @has(story, rank))
+  }
 
+  proof filtered_range(0, @story_count, story => has_rank(@by_story, story, rank))
   @lists.list(@tag_of[rank])
 }

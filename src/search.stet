@@ -1,11 +1,15 @@
 // Finds the stories that have some tags and lack others.
 
+part proofs/search
+
 import parallel
 import ./index { Index }
 import ./interpolative
-import ./story_set { Crowd, Piece, StorySet, max_pieces }
-import ./tag_masks { Mask, empty_mask, mask_words }
-import ./tiles { tile_size, tile_words }
+import ./sequences { filtered_rising, is_rising }
+import ./story_set { Crowd, Piece, StorySet, are_in_order, max_pieces, spans }
+import ./tag_lists { TagList }
+import ./tag_masks { Mask, empty_mask, marks, mask_words, max_common }
+import ./tiles { Tile, holds, size_of, tile_size, tile_words }
 
 // With fewer stories than this in a tile, it's quicker to look at each one's tags.
 const least_crowd = 40
@@ -16,12 +20,42 @@ const least_piece_tiles = 16
 // ones' bits.
 pub data Choice { common: List<u32>, others: List<u32>, mask: Mask }
 
+const no_tags = Choice { common: [], others: [], mask: empty_mask }
+
+pub spec fn Choice.is_valid(self, common_count: Int) -> Bool {
+  is_rising(@others)
+    and (every rank in @others { rank >= common_count })
+    and is_rising(@common)
+    and (every rank in @common { rank < common_count })
+    and is_mask_of(@mask, @common)
+}
+
+spec fn is_mask_of(mask: Mask, bits: [u32]) -> Bool {
+  (every bit in bits { marks(mask, bit) })
+    and every bit in 0..64 * mask_words { marks(mask, bit) == bits.has(u32(bit)) }
+}
+
+pub spec fn Choice.names(self, rank: u32) -> Bool { @common.has(rank) or @others.has(rank) }
+
 pub fn Choice.new(take ranks: List<u32>, common_count: Size) -> Choice {
+  proved require common_count <= max_common
+
+  claim result.is_valid(common_count)
+  claim every rank: u32 { result.names(rank) == (old ranks).has(rank) }
+
   ranks.sort()
   ranks.dedup()
+  spec all = ranks
+  prove is_rising(all) and every rank: u32 { all.has(rank) == (old ranks).has(rank) }
   others = ranks.split_off(ranks.partition_point(rank => rank < common_count))
+  prove all == ranks + others
   var mask = empty_mask
-  for bit in ranks { tag_masks.add(edit mask, bit) }
+  for at, bit in ranks {
+    invariant is_mask_of(mask, ranks[..at])
+
+    tag_masks.add(edit mask, bit)
+  }
+
   Choice { common: ranks, others, mask }
 }
 
@@ -31,121 +65,458 @@ pub fn Choice.has_common(self, bit: u32) -> Bool { tag_masks.has(@mask, bit) }
 
 pub data Filter { included: Choice, excluded: Choice }
 
+pub spec fn Filter.is_valid(self, index: Index) -> Bool {
+  @included.is_valid(index.by_story.common.size) and @excluded.is_valid(index.by_story.common.size)
+}
+
+pub spec fn Filter.matches(self, index: Index, story: Int) -> Bool {
+  0 <= story < index.story_count
+    and has_all(index, story, @included.common)
+    and has_all(index, story, @included.others)
+    and has_none(index, story, @excluded.common)
+    and has_none(index, story, @excluded.others)
+}
+
+pub spec fn has_all(index: Index, story: Int, ranks: [u32]) -> Bool {
+  every rank in ranks { index.has(story, rank) }
+}
+
+pub spec fn has_none(index: Index, story: Int, ranks: [u32]) -> Bool {
+  every rank in ranks { not index.has(story, rank) }
+}
+
+// Whether a set has just the stories that match, in pieces that cover the archive.
+pub spec fn Filter.finds(self, index: Index, stories: StorySet) -> Bool {
+  @is_valid(index)
+    and spans(stories.pieces, 0, index.by_story.tile_count)
+    and every story: u32 { stories.has(story) == @matches(index, story) }
+}
+
 pub fn matching(index: Index, filter: Filter) -> StorySet {
-  if filter.included.others.last() is some(rarest) {
-    // The rarest tag goes first, so that most blocks of the longer lists are skipped.
-    wider = filter.included.others[..filter.included.others.size - 1]
-    var loose = index.list(rarest).stories()
-    for rank in reverse wider { index.list(rank).keep_listed(edit loose) }
-    screen(index, filter.included.mask, filter.excluded, edit loose)
-    return StorySet.of([Piece { start: 0, end: index.by_story.tile_count, loose }])
-  }
+  proved require filter.is_valid(index)
+
+  claim filter.finds(index, result)
 
   tile_count = index.by_story.tile_count
-  pieces = (tile_count / least_piece_tiles).clamp(1, max_pieces)
-  StorySet.of(parallel.filled_by(pieces, piece => {
-    search_tiles(index, filter, piece * tile_count / pieces, (piece + 1) * tile_count / pieces)
-  }))
+  if not filter.included.others.is_empty() {
+    var loose = having_all(index, filter.included.others)
+    screen(index, filter.included, filter.excluded, edit loose)
+    piece = Piece { start: 0, end: tile_count, loose }
+    prove every story in piece.loose { story < index.story_count } by {
+      prove piece.loose.has(story)
+    }
+
+    prove every story: u32 { piece.has(story) == filter.matches(index, story) } by {
+      prove piece.has(story) == piece.loose.has(story)
+    }
+
+    return StorySet.of([piece])
+  }
+
+  count = (tile_count / least_piece_tiles).clamp(1, max_pieces)
+  pieces = parallel.filled_by(count, piece => {
+    search_tiles(index, filter, piece * tile_count / count, (piece + 1) * tile_count / count)
+  })
+
+  prove story_set.are_pieces(pieces) and spans(pieces, 0, tile_count)
+  prove every story: u32 {
+    story_set.is_in(pieces, story) == filter.matches(index, story)
+  } by {
+    story_set.pieces_cover(pieces, story / tile_size)
+  }
+
+  StorySet.of(pieces)
+}
+
+// Reads the lists of these tags, of which the last is the rarest. That goes first, so that most
+// blocks of the longer lists are skipped.
+fn having_all(index: Index, ranks: [u32]) -> List<u32> {
+  require ranks.size > 0
+
+  claim is_rising(result)
+  claim every story: u32 {
+    result.has(story) == (story < index.story_count and has_all(index, story, ranks))
+  }
+
+  var stories = index.list(ranks[ranks.size - 1]).stories()
+  for at in reverse 0..ranks.size - 1 {
+    invariant is_rising(stories)
+    invariant every story: u32 {
+      stories.has(story)
+        == (story < index.story_count
+          and every later in at..ranks.size { index.has(story, ranks[later]) })
+    }
+
+    list = index.list(ranks[at])
+    proof filtered_rising(stories, story => list.contents.stories.has(u32.wrap(story)))
+    list.keep_listed(edit stories)
+  }
+
+  stories
 }
 
 // Searches the tiles in `start..end`, for a filter that includes only common tags.
 simd fn search_tiles(index: Index, filter: Filter, start: Size, end: Size) -> Piece {
-  var crowds = List<Crowd>(), loose = List<u32>(), buffer = tiles.no_members
-  crowds.reserve(end - start)
-  for at in start..end {
-    var bits = tiles.full(at, index.story_count)
-    for bit in filter.included.common {
-      bitmap = index.by_story.bitmap(bit)
-      bitmap.prefetch(at + 2)
-      tiles.keep_only(edit bits, bitmap[at])
-    }
+  proved require filter.is_valid(index),
+    filter.included.others == [],
+    start <= end <= index.by_story.tile_count
 
-    count = tiles.count(bits)
-    if count >= least_crowd {
-      crowds.push(Crowd { index: at, count, bits })
-    } else if count > 0 {
-      size = tiles.members(bits, at, edit buffer)
-      loose.extend(buffer[..size])
-    }
+  claim result.is_valid() and result.start == start and result.end == end
+  claim every story: u32 {
+    result.has(story) == (start <= story / tile_size < end and filter.matches(index, story))
   }
 
-  screen(index, empty_mask, filter.excluded, edit loose)
-  if filter.excluded.size() > 0 {
-    for bit in filter.excluded.common {
-      bitmap = index.by_story.bitmap(bit)
-      for edit crowd in crowds {
-        bitmap.prefetch(crowd.index + 2)
-        tiles.remove_all(edit crowd.bits, bitmap[crowd.index])
-      }
-    }
+  var piece = having_common(index, filter.included.common, start, end)
+  if filter.excluded.size() == 0 { return piece }
 
-    remove_listed(index, filter.excluded.others, edit crowds)
-    for edit crowd in crowds { crowd.count = tiles.count(crowd.bits) }
-  }
-
-  Piece { start, end, crowds, loose }
+  spec before = piece
+  screen(index, no_tags, filter.excluded, edit piece.loose)
+  remove_common(index, filter.excluded.common, edit piece.crowds)
+  remove_listed(index, filter.excluded.others, edit piece.crowds)
+  recount(edit piece.crowds)
+  prove is_narrowed(
+    piece.crowds,
+    before.crowds,
+    story => has_none(index, story, filter.excluded.common)
+      and has_none(index, story, filter.excluded.others),
+  )
+  proof narrowed_piece(
+    piece,
+    before,
+    story => has_none(index, story, filter.excluded.common)
+      and has_none(index, story, filter.excluded.others),
+  )
+  piece
 }
 
-// Removes these tags' stories from the crowds. It skips each block whose range has no crowd.
+// Finds the stories in the tiles `start..end` that have all of these common tags.
+inline fn having_common(index: Index, bits: [u32], start: Size, end: Size) -> Piece {
+  proved require start <= end <= index.by_story.tile_count,
+    every bit in bits { bit < index.by_story.common.size }
+
+  claim result.is_valid() and result.start == start and result.end == end
+  claim every story: u32 {
+    result.has(story)
+      == (start <= story / tile_size < end
+        and story < index.story_count
+        and has_all(index, story, bits))
+  }
+
+  var piece = Piece { start, end: start }, buffer = tiles.no_members
+  piece.crowds.reserve(end - start)
+  for at in start..end {
+    invariant piece.is_valid() and piece.start == start and piece.end == at
+    invariant every story: u32 {
+      piece.has(story)
+        == (start <= story / tile_size < at
+          and story < index.story_count
+          and has_all(index, story, bits))
+    }
+
+    var tile = tiles.full(at, index.story_count)
+    for done, bit in bits {
+      invariant every story: u32 {
+        if story / tile_size == at {
+          holds(tile, story) == (story < index.story_count and has_all(index, story, bits[..done]))
+        }
+      }
+
+      bitmap = index.by_story.bitmap(bit)
+      bitmap.prefetch(at + 2)
+      tiles.keep_only(edit tile, bitmap[at])
+    }
+
+    add_tile(edit piece, tile, edit buffer)
+  }
+
+  piece
+}
+
+// Adds the tile that follows a piece.
+inline fn add_tile(edit piece: Piece, bits: Tile, edit buffer: tiles.Members) {
+  proved require piece.is_valid(), piece.end < story_set.max_tiles
+
+  claim piece.is_valid() and piece.start == old piece.start and piece.end == old piece.end + 1
+  claim every story: u32 {
+    piece.has(story)
+      == ((old piece).has(story) or story / tile_size == old piece.end and holds(bits, story))
+  }
+
+  proof tiles.stories_are_held(bits, piece.end)
+  proof tiles.size_is_count(bits, piece.end)
+  count = tiles.count(bits)
+  if count >= least_crowd {
+    piece.crowds.push(Crowd { index: piece.end, count, bits })
+  } else if count > 0 {
+    size = tiles.members(bits, piece.end, edit buffer)
+    piece.loose.extend(buffer[..size])
+  }
+
+  piece.end += 1
+}
+
+// Removes these common tags' stories from the crowds.
+inline fn remove_common(index: Index, bits: [u32], edit crowds: [Crowd]) {
+  proved require every bit in bits { bit < index.by_story.common.size }
+
+  claim is_narrowed(crowds, old crowds, story => has_none(index, story, bits))
+
+  for done, bit in bits {
+    invariant is_narrowed(crowds, old crowds, story => has_none(index, story, bits[..done]))
+
+    bitmap = index.by_story.bitmap(bit)
+    spec before = crowds
+    for at, edit crowd in crowds {
+      invariant is_narrowed(crowds[..at], before[..at], story => not index.has(story, bit))
+      invariant every later in at..crowds.size { identical(crowds[later], before[later]) }
+
+      bitmap.prefetch(crowd.index + 2)
+      tiles.remove_all(edit crowd.bits, bitmap[crowd.index])
+    }
+
+    prove is_narrowed(crowds, before, story => not index.has(story, bit))
+  }
+}
+
+inline fn recount(edit crowds: [Crowd]) {
+  claim every at, crowd in crowds {
+    crowd.index == (old crowds)[at].index
+      and identical(crowd.bits, (old crowds)[at].bits)
+      and crowd.count == size_of(crowd.bits)
+  }
+
+  for edit crowd in crowds { crowd.count = tiles.count(crowd.bits) }
+}
+
+// Removes these tags' stories from the crowds.
 simd fn remove_listed(index: Index, ranks: [u32], edit crowds: [Crowd]) {
-  start = crowds.first()?.index else return
-  end = crowds[crowds.size - 1].index + 1
-  if ranks.is_empty() { return }
+  proved require are_in_order(crowds, 0, story_set.max_tiles),
+    every rank in ranks { rank >= index.by_story.common.size }
 
-  // `before[n]` is how many crowds come before tile `start + n`.
-  var before = List.filled(end - start + 1, 0)
-  for crowd in crowds { before[crowd.index - start + 1] = 1 }
-  for at in 1..before.size { before[at] += before[at - 1] }
+  claim is_narrowed(crowds, old crowds, story => has_none(index, story, ranks))
 
+  if crowds.is_empty() or ranks.is_empty() { return }
+
+  places = Places.of(crowds)
   var buffer = interpolative.empty_buffer()
   lists = ranks.map(rank => index.list(rank))
   for list in lists { list.prefetch() }
-  for list in lists {
-    for number in 0..list.block_count() {
-      block = list.block(number)
-      first = (Int(block.first / tile_size) - start).clamp(0, end - start)
-      last = (Int(block.last / tile_size) + 1 - start).clamp(0, end - start)
-      if before[first] == before[last] { continue }
-      list.each_story(block, edit buffer, story => {
-        at = Int(story / tile_size) - start
-        if 0 <= at < end - start and before[at] < before[at + 1] {
-          crowds[before[at]].bits[story / 64 % tile_words] &= ~(u64(1) << (story % 64))
-        }
-      })
+  for done, list in lists {
+    invariant is_narrowed(crowds, old crowds, story => has_none(index, story, ranks[..done]))
+
+    prove every story: u32 {
+      list.contents.stories.has(story) == index.has(story, ranks[done])
     }
+
+    remove_list(list, places, edit buffer, edit crowds)
+  }
+}
+
+// `before[n]` is how many crowds come before tile `start + n`. The last tile is past all of them.
+data Places { start: Size, before: List<Size> }
+
+inline fn Places.of(crowds: [Crowd]) -> Places {
+  proved require crowds.size > 0, are_in_order(crowds, 0, story_set.max_tiles)
+
+  claim result.are_of(crowds)
+
+  start = crowds[0].index
+  var before = List.filled(crowds[crowds.size - 1].index + 2 - start, Size(0))
+  for tile in 1..before.size {
+    invariant before[0] == 0
+    invariant every done in 0..tile { is_place(before[done], crowds, start + done) }
+
+    next = before[tile - 1]
+    before[tile] = next + Int(crowds[next].index < start + tile)
+  }
+
+  Places { start, before }
+}
+
+// Returns how many of the crowds come before a tile.
+inline fn Places.before_tile(self, tile: Int) -> Size {
+  @before[(tile - @start).clamp(0, @before.size - 1)]
+}
+
+// Removes a list's stories from the crowds. It skips each block whose range has no crowd.
+inline fn remove_list(
+  list: TagList,
+  places: Places,
+  edit buffer: interpolative.Buffer,
+  edit crowds: [Crowd],
+) {
+  proved require places.are_of(crowds), are_in_order(crowds, 0, story_set.max_tiles)
+
+  spec listed = list.contents.stories
+  claim is_narrowed(crowds, old crowds, story => not listed.has(story))
+
+  for number in 0..list.block_count() {
+    spec cut = list.contents.cuts[number]
+
+    invariant is_narrowed(crowds, old crowds, story => not listed[..cut].has(story))
+
+    block = list.block(number)
+    spec before = crowds
+    prove listed[..list.contents.cuts[number + 1]]
+      == listed[..list.contents.cuts[number]] + block.stories
+    first = places.before_tile(block.first / tile_size)
+    end = places.before_tile(Int(block.last / tile_size) + 1)
+    prove is_place(first, old crowds, block.first / tile_size)
+      and is_place(end, old crowds, block.last / tile_size + 1)
+    if first == end {
+      prove every crowd in old crowds {
+        every story in block.stories { story / tile_size != crowd.index }
+      }
+
+      continue
+    }
+
+    spec var done = 0
+    list.each_story(block, edit buffer, story => {
+      invariant 0 <= done <= block.size
+        and is_narrowed(crowds, before, other => not block.stories[..done].has(other))
+
+      prove story == block.stories[done]
+      prove block.stories[..done + 1] == block.stories[..done] + [story]
+      remove_story(story, places, edit crowds)
+      spec done += 1
+    })
+
+    prove done == block.size
+    prove is_narrowed(crowds, before, other => not block.stories.has(other))
+    prove every story: u32 {
+      listed[..list.contents.cuts[number + 1]].has(story)
+        == (listed[..list.contents.cuts[number]].has(story) or block.stories.has(story))
+    }
+  }
+}
+
+inline fn remove_story(story: u32, places: Places, edit crowds: [Crowd]) {
+  proved require places.are_of(crowds), are_in_order(crowds, 0, story_set.max_tiles)
+
+  claim is_narrowed(crowds, old crowds, other => other != story)
+
+  at = Int(story / tile_size) - places.start
+  if 0 <= at < places.before.size - 1 and places.before[at] < places.before[at + 1] {
+    tiles.remove(edit crowds[places.before[at]].bits, story)
   }
 }
 
 // Keeps the stories that have all of the `wanted` common tags and no excluded tag.
-simd fn screen(index: Index, wanted: Mask, excluded: Choice, edit stories: List<u32>) {
-  if wanted != empty_mask or not excluded.common.is_empty() {
-    var kept = 0
-    index.by_story.each_mask(copy stories, (story, mask) => {
-      var faults = u64(0)
-      for at in 0..mask_words {
-        faults |= (wanted[at] & ~mask[at]) | (excluded.mask[at] & mask[at])
-      }
+simd fn screen(index: Index, wanted: Choice, excluded: Choice, edit stories: List<u32>) {
+  proved require wanted.is_valid(index.by_story.common.size),
+    excluded.is_valid(index.by_story.common.size)
+  proved require is_rising(stories)
 
-      stories[kept] = story
-      kept += Int(faults == 0)
-    })
-
-    stories.truncate(kept)
+  claim is_rising(stories)
+  claim every story: u32 {
+    stories.has(story)
+      == ((old stories).has(story)
+        and has_all(index, story, wanted.common)
+        and has_none(index, story, excluded.common)
+        and has_none(index, story, excluded.others))
   }
 
-  if excluded.others.is_empty() or stories.is_empty() { return }
+  if not wanted.common.is_empty() or not excluded.common.is_empty() {
+    proof filtered_rising(
+      stories,
+      story => has_all(index, story, wanted.common) and has_none(index, story, excluded.common),
+    )
+    screen_masks(index, wanted, excluded, edit stories)
+  }
+
+  if not excluded.others.is_empty() and not stories.is_empty() {
+    proof filtered_rising(stories, story => has_none(index, story, excluded.others))
+    screen_rows(index, excluded.others, edit stories)
+  }
+}
+
+inline fn screen_masks(index: Index, wanted: Choice, excluded: Choice, edit stories: List<u32>) {
+  proved require wanted.is_valid(index.by_story.common.size),
+    excluded.is_valid(index.by_story.common.size)
+
+  claim stories == (old stories).filter(
+    story => has_all(index, story, wanted.common) and has_none(index, story, excluded.common)
+  )
+
+  var kept = 0
+  spec var done = 0
+  index.by_story.each_mask(copy stories, (story, mask) => {
+    invariant 0 <= kept <= done <= stories.size == (old stories).size
+    invariant stories[..kept] == (old stories)[..done].filter(
+      other => has_all(index, other, wanted.common) and has_none(index, other, excluded.common)
+    )
+
+    is_kept = passes(mask, wanted.mask, excluded.mask)
+    prove story == (old stories)[done]
+    prove is_kept
+      == (has_all(index, story, wanted.common) and has_none(index, story, excluded.common))
+    stories[kept] = story
+    kept += Int(is_kept)
+    spec done += 1
+  })
+
+  stories.truncate(kept)
+}
+
+inline fn passes(mask: Mask, wanted: Mask, excluded: Mask) -> Bool {
+  claim result == every bit in 0..64 * mask_words {
+    if marks(mask, bit) { not marks(excluded, bit) } else { not marks(wanted, bit) }
+  }
+
+  var faults = u64(0)
+  for at in 0..mask_words {
+    invariant (faults == 0) == every bit in 0..64 * at {
+      if marks(mask, bit) { not marks(excluded, bit) } else { not marks(wanted, bit) }
+    }
+
+    fault = (wanted[at] & ~mask[at]) | (excluded[at] & mask[at])
+    prove every bit in 64 * at..64 * at + 64 {
+      has_bit(fault, bit % 64)
+        == if marks(mask, bit) { marks(excluded, bit) } else { marks(wanted, bit) }
+    }
+
+    prove fault == 0
+      or has_bit(fault, (64 * at + fault.trailing_zeros()) % 64) and fault.trailing_zeros() < 64
+    prove (faults | fault == 0) == (faults == 0 and fault == 0)
+    faults |= fault
+  }
+
+  faults == 0
+}
+
+inline fn screen_rows(index: Index, excluded: [u32], edit stories: List<u32>) {
+  proved require is_rising(excluded), every rank in excluded { rank >= index.by_story.common.size }
+
+  claim stories == (old stories).filter(story => has_none(index, story, excluded))
 
   // A rank can only be excluded if its low bits are those of one that is.
   var is_suspect = [false; 1 << 12], kept = 0
-  for rank in excluded.others { is_suspect[rank % (1 << 12)] = true }
+  for at, rank in excluded {
+    invariant every earlier in excluded[..at] { is_suspect[earlier % (1 << 12)] }
+
+    is_suspect[rank % (1 << 12)] = true
+  }
+
+  spec var done = 0
   index.by_story.each_row(copy stories, (story, ranks) => {
+    invariant 0 <= kept <= done <= stories.size == (old stories).size
+    invariant stories[..kept]
+      == (old stories)[..done].filter(other => has_none(index, other, excluded))
+
+    is_kept = not ranks.any(rank => is_suspect[rank % (1 << 12)] and has(excluded, rank))
+    prove story == (old stories)[done]
+    prove is_kept == has_none(index, story, excluded)
     stories[kept] = story
-    kept += Int(not ranks.any(rank => is_suspect[rank % (1 << 12)] and has(excluded.others, rank)))
+    kept += Int(is_kept)
+    spec done += 1
   })
 
   stories.truncate(kept)
 }
 
 fn has(sorted: [u32], rank: u32) -> Bool {
+  claim if is_rising(sorted) { result == sorted.has(rank) }
+
   sorted.get(sorted.partition_point(other => other < rank)) == rank
 }

@@ -27,6 +27,15 @@ pub proof fn filtered_range(start: Int, end: Int, test: fn(Int) -> Bool) {
   prove every number in start..end { range_list(start, end)[number - start] == number }
 }
 
+pub proof fn filtered_rising(numbers: [Int], test: fn(Int) -> Bool) {
+  require is_rising(numbers)
+
+  claim is_rising(numbers.filter(test))
+  claim every number: u32 {
+    numbers.filter(test).has(number) == (numbers.has(number) and test(number))
+  }
+}
+
 pub proof fn same_if_rising(ours: [Int], theirs: [Int]) {
   require is_rising(ours), is_rising(theirs)
   require every number in ours { theirs.has(number) }, every number in theirs { ours.has(number) }

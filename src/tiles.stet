@@ -78,6 +78,16 @@ pub inline fn flip(edit tile: Tile, other: Tile) {
   for at in 0..tile_words { tile[at] ^= other[at] }
 }
 
+pub inline fn remove(edit tile: Tile, story: u32) {
+  claim every other: u32 {
+    if other / tile_size == story / tile_size {
+      holds(tile, other) == (holds(old tile, other) and other != story)
+    }
+  }
+
+  tile[story / 64 % tile_words] &= ~(u64(1) << (story % 64))
+}
+
 // `members` writes up to eight numbers past its answer.
 pub type Members = [u32; tile_size + 8]
 

@@ -84,6 +84,17 @@ pub proof fn pieces_rise(pieces: [Piece]) {
   }
 }
 
+pub proof fn pieces_cover(pieces: [Piece], tile: Int) {
+  require are_pieces(pieces), pieces.size > 0
+  decreases pieces.size
+
+  claim if pieces[0].start <= tile < pieces[pieces.size - 1].end {
+    any piece in pieces { piece.start <= tile < piece.end }
+  }
+
+  if pieces.size > 1 { pieces_cover(pieces[..pieces.size - 1], tile) }
+}
+
 pub proof fn pieces_list_once(pieces: [Piece]) {
   require are_pieces(pieces)
   decreases pieces.size
