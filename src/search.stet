@@ -8,7 +8,7 @@ import ./interpolative
 import ./sequences { filtered_rising, is_rising }
 import ./story_set { Crowd, Piece, StorySet, are_in_order, max_pieces, spans }
 import ./tag_lists { TagList }
-import ./tag_masks { Mask, empty_mask, marks, mask_words, max_common }
+import ./tag_masks { Mask, empty_mask, marks, mask_bits, mask_words, max_common }
 import ./tiles { Tile, holds, size_of, tile_size, tile_words }
 
 // With fewer stories than this in a tile, it's quicker to look at each one's tags.
@@ -32,7 +32,7 @@ pub spec fn Choice.is_valid(self, common_count: Int) -> Bool {
 
 spec fn is_mask_of(mask: Mask, bits: [u32]) -> Bool {
   (every bit in bits { marks(mask, bit) })
-    and every bit in 0..64 * mask_words { marks(mask, bit) == bits.has(u32(bit)) }
+    and every bit in 0..mask_bits { marks(mask, bit) == bits.has(u32(bit)) }
 }
 
 pub spec fn Choice.names(self, rank: u32) -> Bool { @common.has(rank) or @others.has(rank) }
@@ -460,7 +460,7 @@ inline fn screen_masks(index: Index, wanted: Choice, excluded: Choice, edit stor
 }
 
 inline fn passes(mask: Mask, wanted: Mask, excluded: Mask) -> Bool {
-  claim result == every bit in 0..64 * mask_words {
+  claim result == every bit in 0..mask_bits {
     if marks(mask, bit) { not marks(excluded, bit) } else { not marks(wanted, bit) }
   }
 
