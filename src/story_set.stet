@@ -60,6 +60,14 @@ pub spec fn small_crowds(crowds: [Crowd], below: Int) -> [Int] {
   })
 }
 
+pub spec fn large_crowds(crowds: [Crowd], least: Int) -> [Int] {
+  crowds.flat_map(crowd => if crowd.count < least {
+    []
+  } else {
+    stories_of(crowd.bits, crowd.index)
+  })
+}
+
 pub type StorySet { pub readonly pieces: List<Piece>, pub readonly count: Size }
   claim are_pieces(@pieces)
   claim @count == stories_in(@pieces).size
@@ -243,5 +251,14 @@ pub const any_size = tile_size + 1
 
 // How many stories are in the crowds of at least `least`.
 pub fn StorySet.count_in_crowds(self, least: Size) -> Size {
+  claim result == @pieces.sum(piece => large_crowds(piece.crowds, least).size)
+
+  prove every piece in @pieces {
+    piece.crowds.sum(crowd => if crowd.count < least { 0 } else { crowd.count })
+      == large_crowds(piece.crowds, least).size
+  } by {
+    large_crowds_add_up(piece.crowds, least)
+  }
+
   @pieces.sum(piece => piece.crowds.sum(crowd => if crowd.count < least { 0 } else { crowd.count }))
 }

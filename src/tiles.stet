@@ -24,6 +24,13 @@ pub spec fn stories_of(tile: Tile, index: Int) -> [Int] {
 
 pub spec fn size_of(tile: Tile) -> Int { tile.sum(word => word.count_ones()) }
 
+// How many bits two tiles share, in their first few words.
+pub spec fn size_of_both(tile: Tile, other: Tile, words: Int) -> Int {
+  require 0 <= words <= tile_words
+
+  range_list(0, words).sum(at => (tile[at] & other[at]).count_ones())
+}
+
 // Returns a tile with all of an archive's stories that it has room for.
 pub inline fn full(index: Int, story_count: Size) -> Tile {
   claim every story: u32 {
@@ -49,8 +56,15 @@ pub inline fn count(tile: Tile) -> Size {
 }
 
 pub inline fn count_both(tile: Tile, other: Tile) -> Size {
+  claim result == size_of_both(tile, other, tile_words)
+
   var total = u64(0)
-  for at in 0..tile_words { total += u64((tile[at] & other[at]).count_ones()) }
+  for at in 0..tile_words {
+    invariant total == size_of_both(tile, other, at)
+
+    total += u64((tile[at] & other[at]).count_ones())
+  }
+
   Size(total)
 }
 

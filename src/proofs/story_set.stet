@@ -27,6 +27,33 @@ proof fn crowds_add_up(crowds: [Crowd]) {
   }
 }
 
+proof fn large_crowds_add_up(crowds: [Crowd], least: Int) {
+  require every crowd in crowds { crowd.count == size_of(crowd.bits) }
+  decreases crowds.size
+
+  claim large_crowds(crowds, least).size
+    == crowds.sum(crowd => if crowd.count < least { 0 } else { crowd.count })
+
+  if crowds.size > 0 {
+    large_crowds_add_up(crowds[..crowds.size - 1], least)
+    fits_a_tile(crowds[crowds.size - 1])
+  }
+}
+
+// Each crowd is either small or large.
+pub proof fn crowds_divide(crowds: [Crowd], least: Int, test: fn(Int) -> Bool) {
+  require every crowd in crowds { crowd.count == size_of(crowd.bits) }
+  decreases crowds.size
+
+  claim small_crowds(crowds, any_size).count(test)
+    == small_crowds(crowds, least).count(test) + large_crowds(crowds, least).count(test)
+
+  if crowds.size > 0 {
+    crowds_divide(crowds[..crowds.size - 1], least, test)
+    fits_a_tile(crowds[crowds.size - 1])
+  }
+}
+
 proof fn sizes_add_up(pieces: [Piece], counts: [Int]) {
   require counts.size == pieces.size,
     every at, piece in pieces { counts[at] == piece.stories().size }

@@ -154,6 +154,39 @@ pub proof fn size_is_count(tile: Tile, index: Int) {
   first_size(tile, index, tile_words)
 }
 
+proof fn first_shared(tile: Tile, other: Tile, index: Int, words: Int) {
+  require index >= 0, 0 <= words <= tile_words
+  decreases words
+
+  claim first_stories(tile, index, words).count(story => holds(other, story))
+    == size_of_both(tile, other, words)
+
+  if words > 0 {
+    spec at = words - 1
+    spec first = index * tile_size + 64 * at
+    first_shared(tile, other, index, at)
+    one_more_word(tile, index, at)
+    word_size(tile[at] & other[at], first)
+    prove every story in first..first + 64 {
+      has_bit(tile[at] & other[at], story - first)
+        == (has_bit(tile[at], story - first) and holds(other, story))
+    }
+
+    prove word_stories(tile[at], first).count(story => holds(other, story))
+      == word_stories(tile[at] & other[at], first).size
+  }
+}
+
+// Counting the bits that two tiles share counts the stories that they share.
+pub proof fn shared_is_count(tile: Tile, other: Tile, index: Int) {
+  require index >= 0
+
+  claim stories_of(tile, index).count(story => holds(other, story))
+    == size_of_both(tile, other, tile_words)
+
+  first_shared(tile, other, index, tile_words)
+}
+
 // A tile's stories are those in its range whose bits are set, in rising order.
 pub proof fn stories_are_held(tile: Tile, index: Int) {
   require index >= 0
