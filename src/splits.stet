@@ -4,11 +4,13 @@
 // archive needn't be counted. So the common tags go first, and for a large set they're all it
 // takes.
 
-import ./counting
+import ./counting { having, having_packed, is_of }
 import ./index { Index }
 import ./search { Filter }
+import ./sequences { is_distinct, is_rising }
 import ./story_set { StorySet }
 import ./vocabulary { Vocabulary }
+import ./tag_masks
 
 // The bar usually ends up near this share of the set.
 const usual_share = 5
@@ -29,100 +31,317 @@ const favorite_count = 64
 // Breaks ties between splits. `favorites` has the ranks of the whole archive's best.
 pub data Judge { index: read Index, names: read Vocabulary, favorites: [u32] }
 
+// The size of a set, and how many of its stories really have the tag of each rank.
+pub spec data Truth { total: Int, counts: List<Int> }
+
+pub spec fn Truth.of(index: Index, stories: StorySet) -> Truth {
+  Truth {
+    total: stories.count,
+    counts: range_list(0, index.uses.size).map(rank => having(index, stories.stories(), rank)),
+  }
+}
+
+spec fn Truth.of_all(index: Index) -> Truth {
+  Truth { total: index.story_count, counts: index.uses }
+}
+
+// Whether some of the stories have a tag, and some lack it.
+pub spec fn Truth.divides(self, rank: Int) -> Bool {
+  0 <= rank < @counts.size and 0 < @counts[rank] < @total
+}
+
+// Whether each split is a true one, and is for another tag.
+pub spec fn Truth.allows(self, splits: [Split]) -> Bool {
+  splits.all_distinct(split => split.rank) and every split in splits {
+    @divides(split.rank)
+      and split.having == @counts[split.rank]
+      and split.having + split.lacking == @total
+  }
+}
+
+// Whether there are as many splits as were asked for, or else all that there could be.
+pub spec fn Truth.is_exhausted_by(self, splits: [Split], limit: Int) -> Bool {
+  splits.size == limit
+    or every rank in 0..@counts.size { not @divides(rank) or has_split(splits, rank) }
+}
+
+pub spec fn has_split(splits: [Split], rank: Int) -> Bool {
+  any split in splits { split.rank == rank }
+}
+
+pub spec fn are_favorites(ranks: [u32], index: Index) -> Bool {
+  truth = Truth.of_all(index)
+  is_distinct(ranks)
+    and (every rank in ranks { truth.divides(rank) })
+    and (ranks.size == favorite_count
+      or every rank in 0..index.uses.size { not truth.divides(rank) or ranks.has(u32(rank)) })
+}
+
 pub fn find_favorites(index: Index, names: Vocabulary) -> List<u32> {
+  claim are_favorites(result, index)
+
   judge = Judge { index, names, favorites: [] }
-  var best = Best { judge, total: index.story_count, limit: favorite_count }
-  best.offer_by_uses()
+  var best = Best {
+    judge,
+    total: index.story_count,
+    limit: favorite_count,
+    truth: proof_only(Truth.of_all(index)),
+  }
+
+  best.offer_by_uses(index)
   best.splits.unordered().map(split => split.rank)
 }
 
 // Returns up to `limit` splits, best first. A tag that all or none of the stories have isn't one.
-// The stories have to be those that match the filter.
 pub fn most_even(judge: Judge, filter: Filter, stories: StorySet, limit: Size) -> List<Split> {
-  claim result.size <= limit
-  claim every split in result { split.having > 0 and split.lacking > 0 }
-  claim every split in result { split.having + split.lacking == stories.count }
+  proved require stories.count == 0 or filter.finds(judge.index, stories)
+  proved require are_favorites(judge.favorites, judge.index)
+
+  spec truth = Truth.of(judge.index, stories)
+  claim result.size <= limit and truth.allows(result) and truth.is_exhausted_by(result, limit)
 
   if limit == 0 or stories.count < 2 { return [] }
 
   index = judge.index
-  var best = Best { judge, total: stories.count, limit }
+  var best = Best { judge, total: stories.count, limit, truth: proof_only(truth) }
   if stories.count < index.story_count {
     best.offer_common(index, filter, stories)
-    for (rank, having) in counting.others(index, stories, best.bar) { best.offer(rank, having) }
-  } else if limit <= favorite_count {
-    for rank in judge.favorites { best.offer(rank, index.uses[rank]) }
+    best.offer_others(index, stories)
   } else {
-    best.offer_by_uses()
+    proof whole_archive(index, stories)
+    if limit <= favorite_count {
+      best.offer_favorites(index, judge.favorites)
+    } else {
+      best.offer_by_uses(index)
+    }
   }
 
   best.into_list()
 }
 
+proof fn whole_archive(index: Index, stories: StorySet) {
+  require is_of(index, stories), stories.count >= index.story_count
+
+  claim Truth.of(index, stories) == Truth.of_all(index)
+
+  story_set.counts_are_true(stories, index.story_count, _ => true)
+  prove every rank, uses in index.uses { having(index, stories.stories(), rank) == uses } by {
+    counting.at_most_its_uses(index, stories, rank)
+  }
+
+  prove Truth.of(index, stories).counts == index.uses
+}
+
+fn Best.offer_favorites(edit self, index: Index, favorites: [u32]) {
+  proved require @truth == Truth.of_all(index), @splits.size == 0
+  proved require are_favorites(favorites, index), @limit <= favorite_count
+
+  claim @follows(old self) and @is_settled_below(index.uses.size)
+
+  for at, rank in favorites {
+    invariant @follows(old self) and @splits.size == min(@limit, at)
+    invariant every later in at..favorites.size { not @has(favorites[later]) }
+    invariant every done in 0..at { @is_settled(favorites[done]) }
+
+    @offer(rank, index.uses[rank])
+  }
+}
+
 // Offers the splits of the whole archive, which need no counting.
-fn Best.offer_by_uses(edit self) {
-  index = @judge.index
+fn Best.offer_by_uses(edit self, index: Index) {
+  proved require @truth == Truth.of_all(index), @splits.size == 0
+
+  claim @follows(old self) and @is_settled_below(index.uses.size)
+
   for rank, uses in index.uses {
+    invariant @follows(old self) and @is_settled_below(rank) and @has_only_below(rank)
+
     if rank >= index.common_count() and uses < @bar { break }
     @offer(u32(rank), uses)
   }
 }
 
 fn Best.offer_common(edit self, index: Index, filter: Filter, stories: StorySet) {
+  spec common_count = index.by_story.common.size
+  proved require @truth == Truth.of(index, stories), @splits.size == 0, filter.finds(index, stories)
+
+  claim @follows(old self) and @is_settled_below(common_count) and @has_only_below(common_count)
+
   // A tag that the filter names is on all of the stories or on none.
   var pending = List.filled_by(index.common_count(), bit => u32(bit))
+  proof sequences.filtered_rising(
+    pending,
+    bit => not tag_masks.marks(filter.included.mask, bit)
+      and not tag_masks.marks(filter.excluded.mask, bit),
+  )
+  prove every bit in 0..common_count { pending[bit] == bit }
   pending.retain(bit => not filter.included.has_common(bit) and not filter.excluded.has_common(bit))
+  prove every bit in 0..common_count { pending.has(u32(bit)) or not @truth.divides(bit) } by {
+    named_tags_dont_divide(index, filter, stories, u32(bit))
+  }
 
   // A crowd that's packed enough is counted against each tag's bitmap, and the rest by their masks.
   likely = pending.count(bit => index.uses[bit] >= stories.count / usual_share)
   packed = masks_per_tile * max(likely, bitmaps_per_round)
   in_masks = counting.by_masks(index, stories, packed)
   in_crowds = stories.count_in_crowds(packed)
+  prove every bit in 0..common_count {
+    @truth.counts[bit] == in_masks[bit] + having_packed(index, stories.pieces, packed, bit)
+      and @truth.counts[bit] <= min(index.uses[bit], in_masks[bit] + in_crowds)
+  } by {
+    counting.sparse_and_packed(index, stories.pieces, packed, bit)
+    counting.at_most_its_uses(index, stories, bit)
+  }
+
   while not pending.is_empty() {
+    invariant @follows(old self) and @awaits(pending, common_count)
+
     size = if in_crowds == 0 { pending.size } else { min(bitmaps_per_round, pending.size) }
     bits = pending[..size]
     in_bitmaps = counting.by_bitmaps(index, stories, packed, bits)
-    for at, bit in bits { @offer(bit, in_masks[bit] + in_bitmaps[at]) }
+    for at, bit in bits {
+      invariant @follows(old self) and @awaits(pending[at..], common_count)
+
+      prove pending[at..] == [bit] + pending[at + 1..]
+      @offer(bit, in_masks[bit] + in_bitmaps[at])
+    }
+
     pending.remove_range(0, size)
+    proof sequences.filtered_rising(
+      pending,
+      bit => min(index.uses.get(bit) else 0, (in_masks.get(bit) else 0) + in_crowds) >= @bar,
+    )
     pending.retain(bit => min(index.uses[bit], in_masks[bit] + in_crowds) >= @bar)
   }
 }
 
-// The best splits so far. A split can only join them if its smaller side is at least `bar`.
-type Best { judge: Judge, total: Size, limit: Size, splits: Heap<Split> = Heap(), bar: Size = 1 }
-  claim @bar >= 1 and @splits.size <= @limit
-  claim every split in @splits.unordered() { split.divides(@total) }
+proof fn named_tags_dont_divide(index: Index, filter: Filter, stories: StorySet, bit: u32) {
+  require filter.finds(index, stories)
 
-inline fn Best.offer(edit self, rank: u32, having: Size) {
-  if min(having, @total - having) >= @bar {
-    @admit(Split { rank, having, lacking: @total - having })
+  claim if filter.included.common.has(bit) {
+    having(index, stories.stories(), bit) == stories.count
+  }
+
+  claim if filter.excluded.common.has(bit) { having(index, stories.stories(), bit) == 0 }
+
+  story_set.pieces_list_once(stories.pieces)
+  prove every story in stories.stories() { filter.matches(index, story) } by {
+    prove stories.has(u32(story))
+  }
+}
+
+fn Best.offer_others(edit self, index: Index, stories: StorySet) {
+  spec common_count = index.by_story.common.size
+  proved require @truth == Truth.of(index, stories), is_of(index, stories)
+  proved require @is_settled_below(common_count), @has_only_below(common_count)
+
+  claim @follows(old self) and @is_settled_below(index.uses.size)
+
+  found = counting.others(index, stories, @bar)
+  for at, (rank, count) in found {
+    invariant @follows(old self) and every later in at..found.size { not @has(found[later].0) }
+    invariant every done in 0..at { @is_settled(found[done].0) }
+
+    @offer(rank, count)
+  }
+
+  prove every rank in 0..index.uses.size {
+    (old self).is_settled(rank) or any pair in found { pair.0 == rank }
+  }
+}
+
+// The best splits so far. A split can only join them if its smaller side is at least `bar`.
+type Best {
+  judge: Judge,
+  total: Size,
+  limit: Size,
+  truth: ProofOnly<Truth>,
+  splits: Heap<Split> = Heap(),
+  bar: Size = 1,
+}
+  claim @bar >= 1 and @splits.size <= @limit and (@bar == 1 or @splits.size == @limit)
+  claim @total == @truth.total and @truth.allows(@splits.unordered())
+
+spec fn Best.has(self, rank: Int) -> Bool { has_split(@splits.unordered(), rank) }
+
+// Whether the list could be no longer for offering this tag.
+spec fn Best.is_settled(self, rank: Int) -> Bool {
+  @splits.size == @limit or not @truth.divides(rank) or @has(rank)
+}
+
+spec fn Best.is_settled_below(self, end: Int) -> Bool {
+  every rank in 0..end { @is_settled(rank) }
+}
+
+spec fn Best.has_only_below(self, end: Int) -> Bool {
+  every split in @splits.unordered() { split.rank < end }
+}
+
+// Whether these are just the tags below `end` that have yet to be offered.
+spec fn Best.awaits(self, pending: [u32], end: Int) -> Bool {
+  is_rising(pending)
+    and @has_only_below(end)
+    and (every rank in pending { rank < end and not @has(rank) })
+    and every rank in 0..end { @is_settled(rank) or pending.any(other => other == rank) }
+}
+
+// Whether this is for the same set as an earlier state, and has unsettled nothing since.
+spec fn Best.follows(self, before: Best) -> Bool {
+  @truth == before.truth
+    and @limit == before.limit
+    and every rank in 0..@truth.counts.size { @is_settled(rank) or not before.is_settled(rank) }
+}
+
+inline fn Best.offer(edit self, rank: u32, count: Size) {
+  proved require rank < @truth.counts.size, count == @truth.counts[rank], not @has(rank)
+
+  claim @follows(old self) and @is_settled(rank)
+  claim every split in @splits.unordered() { split.rank == rank or (old self).has(split.rank) }
+  claim @splits.size == min(@limit, old @splits.size + Int(@truth.divides(rank)))
+
+  if min(count, @total - count) >= @bar {
+    @admit(Split { rank, having: count, lacking: @total - count })
   }
 }
 
 fn Best.admit(edit self, split: Split) {
-  proved require split.divides(@total)
+  proved require @truth.allows([split]), not @has(split.rank)
+
+  claim @truth == old @truth
+    and @limit == old @limit
+    and @splits.size == min(@limit, old @splits.size + 1)
+  claim every other in @splits.unordered() {
+    other.rank == split.rank or (old self).has(other.rank)
+  }
+
+  claim @splits.size == @limit
+    or @has(split.rank) and every other in (old self).splits.unordered() { @has(other.rank) }
 
   judge = @judge
+  spec before = @splits.unordered()
   if @splits.size < @limit {
     @splits.push(split, (a, b) => judge.is_worse(a, b))
+    proof permutation_distinct(@splits.unordered(), before + [split], other => other.rank)
+    proof permutation_has_same_items(@splits.unordered(), before + [split])
   } else if @splits.peek() is some(worst) and judge.is_worse(worst, split) {
     _ = @splits.replace_first(split, (a, b) => judge.is_worse(a, b))
+    proof permutation_distinct(
+      @splits.unordered(),
+      before.with_item_at(0, split),
+      other => other.rank,
+    )
   }
 
   if @splits.size == @limit and @splits.peek() is some(worst) { @bar = worst.smaller_side() }
 }
 
 fn Best.into_list(take self) -> List<Split> {
-  claim result.size <= old @limit
-  claim every split in result { split.divides(old @total) }
+  claim result.size == old @splits.size and (old @truth).allows(result)
+  claim every split in (old self).splits.unordered() { has_split(result, split.rank) }
 
   var splits = (take @splits).into_list()
   splits.sort_with((a, b) => @judge.is_worse(b, a))
   splits
-}
-
-spec fn Split.divides(self, total: Size) -> Bool {
-  @having > 0 and @lacking > 0 and @having + @lacking == total
 }
 
 fn Split.smaller_side(self) -> Size { min(@having, @lacking) }
