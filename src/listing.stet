@@ -4,14 +4,18 @@
 // then read in order. Marking is the slow part, so the most common tags also have bitmaps by
 // position. Those give a rough answer to a broad query, and only its mistakes are marked.
 
+part proofs/listing
+
 import parallel
 import sorted/numbers
+import ./counting { is_of }
 import ./ids { Ids }
 import ./index { Index }
-import ./search { Filter }
-import ./story_set { Piece, StorySet, any_size }
-import ./story_tags
-import ./tiles { Tile, empty_tile, tile_size, tile_words }
+import ./search { Filter, has_all, has_none }
+import ./sequences { are_inverses, counted_once, is_distinct, is_rising }
+import ./story_set { Piece, StorySet, any_size, stories_in }
+import ./story_tags { is_in_bitmap }
+import ./tiles { Tile, empty_tile, holds, stories_of, tile_size }
 
 // These are the tags in the first word of a mask.
 const max_bitmaps = 64
@@ -27,26 +31,75 @@ const prefetch_distance = 32
 const max_parts = 4
 const least_part_tiles = 16
 
-// `positions` says where each story number belongs. `bitmaps` has each tag's tiles in turn.
-pub type Listing { ids: Ids, positions: List<u32>, tile_count: Size, bitmaps: List<Tile> }
+// `positions` says where each story number belongs, and `stories` which number is at each position.
+// `bitmaps` has each tag's tiles in turn.
+pub type Listing {
+  pub readonly ids: Ids,
+  pub readonly positions: List<u32>,
+  pub readonly stories: ProofOnly<List<Int>>,
+  tile_count: Size,
+  bitmaps: List<Tile>,
+}
+  claim are_inverses(@positions, @stories) and @positions.size <= u32.max_value()
+  claim @tile_count == @positions.size.ceil_div(tile_size)
+
+// The number of the story at a position, or -1 past the end.
+pub spec fn Listing.story_at(self, position: Int) -> Int { @stories.get(position) else -1 }
+
+// The positions of a set's stories, in rising order.
+pub spec fn Listing.positions_of(self, set: StorySet) -> [Int] {
+  @positions_between(set, 0, @positions.size)
+}
+
+spec fn Listing.positions_between(self, set: StorySet, start: Int, end: Int) -> [Int] {
+  range_list(start, end).filter(position => set.has(@story_at(position)))
+}
+
+pub spec fn Listing.is_for(self, index: Index) -> Bool {
+  @positions.size == index.story_count
+    and every bit in 0..min(index.by_story.common.size, max_bitmaps) {
+      every position in 0..@tile_count * tile_size {
+        is_in_bitmap(@bitmaps, @tile_count, bit, position) == index.has(@story_at(position), bit)
+      }
+    }
+}
 
 pub fn Listing.new(take ids: Ids, take positions: List<u32>, index: Index) -> Listing {
+  proved require positions.size == index.story_count,
+    is_distinct(positions),
+    every position in positions { position < positions.size }
+
+  claim result.is_for(index) and result.positions == old positions and result.ids == old ids
+
+  spec stories = inverse_of(positions)
   var words = List.filled(positions.size, u64(0))
   for story, mask in index.by_story.masks {
+    invariant every done in 0..story { words[positions[done]] == index.by_story.masks[done][0] }
+
     if positions.get(story + prefetch_distance) is some(later) { words.prefetch(later) }
     words[positions[story]] = mask[0]
   }
 
+  prove every position, word in words { word == index.by_story.masks[stories[position]][0] }
   tile_count = index.by_story.tile_count
   count = min(index.common_count(), max_bitmaps)
   var bitmaps = List.filled(count * tile_count, empty_tile)
   story_tags.fill_bitmaps(edit bitmaps, count, words.size, position => words[position])
-  Listing { ids, positions, tile_count, bitmaps }
+  Listing { ids, positions, stories: proof_only(stories), tile_count, bitmaps }
 }
 
-// The stories have to be those that match the filter.
 pub fn Listing.ids_of(self, index: Index, filter: Filter, stories: StorySet) -> List<Int> {
-  if stories.count == @positions.size { return @ids.first(stories.count) }
+  proved require @is_for(index),
+    is_of(index, stories),
+    stories.count == 0 or filter.finds(index, stories)
+
+  claim result == @positions_of(stories).map(position => @ids.at(position))
+
+  proof counts_by_position(self, stories, _ => true)
+  if stories.count == @positions.size {
+    prove @positions_of(stories) == range_list(0, stories.count)
+    return @ids.first(stories.count)
+  }
 
   var ids = List.filled(stories.count, 0)
   if stories.count <= sorted_per_tile * @tile_count {
@@ -54,29 +107,106 @@ pub fn Listing.ids_of(self, index: Index, filter: Filter, stories: StorySet) -> 
     return ids
   }
 
-  rough = rough_filter(index, filter, stories.count)
-  is_exact = rough is some(known) and known.excluded.size == filter.excluded.size()
-  marks = if is_exact { [] } else { stories.map_pieces(piece => @marks_of(index, rough, piece)) }
+  parts = @parts_of(index, filter, stories)
+  var bounds: List<Int> = [0]
+  for at, part in parts {
+    invariant bounds.size == at + 1
+      and every done, bound in bounds { bound == positions_in(parts[..done]).size }
 
-  part_count = (@tile_count / least_part_tiles).clamp(1, max_parts)
-  parts = parallel.filled_by(part_count, part => {
-    @combined(rough, marks, part * @tile_count / part_count, (part + 1) * @tile_count / part_count)
+    bounds.push(bounds[at] + part.count)
+  }
+
+  // The result doesn't rest on the test below.
+  prove bounds[parts.size] == stories.count
+  if bounds[parts.size] != stories.count { panic("the stories aren't those that match the filter") }
+  parallel.parts(edit ids, bounds, (at, edit out) => {
+    invariant ids[..bounds[at]] == positions_in(parts[..at]).map(position => @ids.at(position))
+
+    @write(parts[at], edit out)
   })
 
-  var bounds: List<Int> = [0]
-  for at, part in parts { bounds.push(bounds[at] + part.count) }
-  if bounds[part_count] != stories.count { panic("the stories aren't those that match the filter") }
-  parallel.parts(edit ids, bounds, (at, edit out) => @write(parts[at], edit out))
   ids
 }
 
 fn Listing.sorted_positions(self, stories: StorySet) -> List<u32> {
+  proved require every story: u32 { story < @positions.size or not stories.has(story) }
+
+  claim result == @positions_of(stories)
+
   var positions = List<u32>()
   positions.reserve(stories.count)
-  for piece in stories.pieces { piece.each_batch(any_size, batch => positions.extend(batch)) }
-  for edit story in positions { story = @positions[story] }
+  for at, piece in stories.pieces {
+    invariant positions == stories_in(stories.pieces[..at])
+
+    append_stories(piece, edit positions)
+  }
+
+  for at, edit story in positions {
+    invariant positions.size == stories.stories().size
+    invariant every other, number in stories.stories() {
+      positions[other] == if other < at { @positions.get(number) else 0 } else { number }
+    }
+
+    story = @positions[story]
+  }
+
+  spec unsorted = positions
   numbers.sort_u32s(edit positions)
+  proof permutation_distinct(positions, unsorted, position => position)
+  proof sorts_positions(self, stories, unsorted, positions)
   positions
+}
+
+inline fn append_stories(piece: Piece, edit stories: List<u32>) {
+  claim stories == old stories + piece.stories()
+
+  spec var seen = List<Int>()
+  piece.each_batch(any_size, batch => {
+    invariant stories == old stories + seen
+
+    stories.extend(batch)
+    spec seen = seen + batch
+  })
+
+  prove seen == piece.stories()
+}
+
+// Returns a bitmap of the stories' positions, in a part for each thread.
+fn Listing.parts_of(self, index: Index, filter: Filter, stories: StorySet) -> List<Part> {
+  proved require @is_for(index), filter.finds(index, stories)
+
+  claim positions_in(result) == @positions_of(stories)
+    and every part in result { part.count == part.positions().size }
+
+  rough = rough_filter(index, filter, stories.count)
+  is_exact = rough is some(known) and known.excluded.size == filter.excluded.size()
+  marks = if is_exact { [] } else { stories.map_pieces(piece => @marks_of(index, rough, piece)) }
+  prove every position: u32 {
+    (accepts(rough, index, @story_at(position)) != is_odd(marks, position))
+      == stories.has(@story_at(position))
+  } by {
+    if not is_exact {
+      marks_correct(self, index, rough, stories, marks, position)
+    } else {
+      exact_is_right(self, index, filter, rough, stories, position)
+    }
+  }
+
+  count = (@tile_count / least_part_tiles).clamp(1, max_parts)
+  ours: ProofOnly<Index> = proof_only(index)
+  parts = parallel.filled_by(count, part => {
+    @combined(ours, rough, marks, part * @tile_count / count, (part + 1) * @tile_count / count)
+  })
+
+  prove every at, part in parts {
+    part.start == at * @tile_count / count
+      and part.start + part.found.size == (at + 1) * @tile_count / count
+  }
+
+  prove every part in parts { part.shows(position => stories.has(@story_at(position))) }
+  proof parts_join(self, stories, parts)
+  proof nothing_past_the_end(self, stories)
+  parts
 }
 
 // All of a filter's included tags and some of its excluded ones. Each has a bitmap by position.
@@ -84,6 +214,10 @@ data Rough { included: List<u32>, excluded: List<u32> }
 
 // Returns a rough filter, if that seems quicker than marking all `count` of the results.
 fn rough_filter(index: Index, filter: Filter, count: Size) -> Rough? {
+  proved require filter.is_valid(index)
+
+  claim has_bitmaps(result, index) and is_exact_if_whole(result, filter)
+
   included = filter.included.common
   if not filter.included.others.is_empty() or included.any(bit => bit >= max_bitmaps) {
     return none
@@ -92,7 +226,11 @@ fn rough_filter(index: Index, filter: Filter, count: Size) -> Rough? {
   bitmap_cost = marks_per_tile * index.by_story.tile_count
   share = F64(count) / F64(index.story_count)
   var excluded = List<u32>(), cost = F64(bitmap_cost * included.size)
-  for rank in filter.excluded.common + filter.excluded.others {
+  all = filter.excluded.common + filter.excluded.others
+  for at, rank in all {
+    invariant excluded.size <= at and (excluded.size < at or excluded == all[..at])
+    invariant every bit in excluded { bit < min(index.by_story.common.size, max_bitmaps) }
+
     mistakes = share * F64(index.uses[rank])
     is_used = rank < min(index.common_count(), max_bitmaps) and mistakes > F64(bitmap_cost)
     if is_used { excluded.push(rank) }
@@ -110,75 +248,238 @@ inline fn Rough.matches(
   end: Size,
   bitmaps: [Tile],
 ) -> List<Tile> {
-  tile_count = story_count.ceil_div(tile_size)
-  var found = List.filled_by(end - start, at => tiles.full(start + at, story_count))
-  for bit in @included {
-    bitmap = bitmaps.chunk(bit, tile_count)[start..end]
-    for at, edit tile in found { tiles.keep_only(edit tile, bitmap[at]) }
+  spec tiles_each = story_count.ceil_div(tile_size)
+  claim result.size == end - start
+  claim every story: u32 {
+    is_marked(result, start, story)
+      == (start <= story / tile_size < end
+        and story < story_count
+        and is_in_all(bitmaps, tiles_each, @included, story)
+        and is_in_none(bitmaps, tiles_each, @excluded, story))
   }
 
-  for bit in @excluded {
-    bitmap = bitmaps.chunk(bit, tile_count)[start..end]
-    for at, edit tile in found { tiles.remove_all(edit tile, bitmap[at]) }
+  tile_count = story_count.ceil_div(tile_size)
+  var found = List.filled_by(end - start, at => tiles.full(start + at, story_count))
+  for done, bit in @included {
+    invariant found.size == end - start and every story: u32 {
+      is_marked(found, start, story)
+        == (start <= story / tile_size < end
+          and story < story_count
+          and is_in_all(bitmaps, tile_count, @included[..done], story))
+    }
+
+    keep_only(edit found, bitmap_part(bitmaps, tile_count, bit, start, end))
+  }
+
+  for done, bit in @excluded {
+    invariant found.size == end - start and every story: u32 {
+      is_marked(found, start, story)
+        == (start <= story / tile_size < end
+          and story < story_count
+          and is_in_all(bitmaps, tile_count, @included, story)
+          and is_in_none(bitmaps, tile_count, @excluded[..done], story))
+    }
+
+    remove_all(edit found, bitmap_part(bitmaps, tile_count, bit, start, end))
   }
 
   found
 }
 
+inline fn bitmap_part(
+  bitmaps: [Tile],
+  tile_count: Size,
+  bit: u32,
+  start: Size,
+  end: Size,
+) -> [Tile] {
+  claim result.size == end - start
+  claim every story: u32 {
+    is_marked(result, start, story)
+      == (start <= story / tile_size < end and is_in_bitmap(bitmaps, tile_count, bit, story))
+  }
+
+  bitmaps.chunk(bit, tile_count)[start..end]
+}
+
+inline fn keep_only(edit found: [Tile], bitmap: [Tile]) {
+  claim every at, tile in found {
+    at < bitmap.size and every story: u32 {
+      holds(tile, story) == (holds((old found)[at], story) and holds(bitmap[at], story))
+    }
+  }
+
+  for at, edit tile in found { tiles.keep_only(edit tile, bitmap[at]) }
+}
+
+inline fn remove_all(edit found: [Tile], bitmap: [Tile]) {
+  claim every at, tile in found {
+    at < bitmap.size and every story: u32 {
+      holds(tile, story) == (holds((old found)[at], story) and not holds(bitmap[at], story))
+    }
+  }
+
+  for at, edit tile in found { tiles.remove_all(edit tile, bitmap[at]) }
+}
+
 // Returns a bitmap by position of the stories that are in the piece or match the rough filter in
 // its range, but not both.
 simd fn Listing.marks_of(self, index: Index, rough: Rough?, piece: Piece) -> List<Tile> {
+  proved require @is_for(index), has_bitmaps(rough, index), piece.is_valid()
+
+  claim @are_marks_of(result, index, rough, piece)
+
   var marks = List.filled(@tile_count, empty_tile)
   known = rough else {
-    piece.each_batch(any_size, stories => @flip(stories, edit marks))
+    spec var seen = List<Int>()
+    piece.each_batch(any_size, stories => {
+      invariant every position: u32 { is_marked(marks, 0, position) == @flips(seen, position) }
+
+      @flip(stories, edit marks)
+      spec seen = seen + stories
+    })
+
+    prove seen == piece.stories()
+    proof story_set.piece_lists_once(piece)
+    proof flips_once(self, seen)
     return marks
   }
 
-  var mistakes = known.matches(index.story_count, piece.start, piece.end, index.by_story.bitmaps)
-  for crowd in piece.crowds {
-    tiles.flip(edit mistakes[crowd.index - piece.start], crowd.bits)
-  }
-
+  mistakes = mistakes_in(index, known, piece)
   var buffer = tiles.no_members
   for at, tile in mistakes {
+    invariant every position: u32 {
+      is_marked(marks, 0, position) == is_marked(mistakes[..at], piece.start, @story_at(position))
+    }
+
     size = tiles.members(tile, piece.start + at, edit buffer)
+    proof tiles.stories_are_held(tile, piece.start + at)
+    proof flips_once(self, buffer[..size])
     @flip(buffer[..size], edit marks)
   }
 
+  proof flips_once(self, piece.loose)
   @flip(piece.loose, edit marks)
   marks
 }
 
+// Returns the piece's tiles, with the stories that are in its crowds or match the rough filter, but
+// not both.
+inline fn mistakes_in(index: Index, rough: Rough, piece: Piece) -> List<Tile> {
+  proved require has_bitmaps(rough, index), piece.is_valid()
+
+  claim every story: u32 {
+    is_marked(result, piece.start, story)
+      == ((piece.start <= story / tile_size < piece.end and accepts(rough, index, story))
+        != piece.crowds.any(crowd => crowd.has(story)))
+  }
+
+  var mistakes = rough.matches(index.story_count, piece.start, piece.end, index.by_story.bitmaps)
+  spec accepted = mistakes
+  proof story_tags.bitmaps_agree(index.by_story)
+  prove every story: u32 {
+    is_marked(accepted, piece.start, story)
+      == (piece.start <= story / tile_size < piece.end and accepts(rough, index, story))
+  }
+
+  for at, crowd in piece.crowds {
+    invariant mistakes.size == accepted.size and every story: u32 {
+      is_marked(mistakes, piece.start, story)
+        == (is_marked(accepted, piece.start, story)
+          != piece.crowds[..at].any(other => other.has(story)))
+    }
+
+    tiles.flip(edit mistakes[crowd.index - piece.start], crowd.bits)
+  }
+
+  mistakes
+}
+
 inline fn Listing.flip(self, stories: [u32], edit marks: [Tile]) {
-  for story in stories {
+  claim every position: u32 {
+    is_marked(marks, 0, position)
+      == (is_marked(old marks, 0, position) != @flips(stories, position))
+  }
+
+  for at, story in stories {
+    invariant every position: u32 {
+      is_marked(marks, 0, position)
+        == (is_marked(old marks, 0, position) != @flips(stories[..at], position))
+    }
+
     position = @positions[story]
-    marks[position / tile_size][position / 64 % tile_words] ^= u64(1) << (position % 64)
+    prove every other: u32 { (@story_at(other) == story) == (other == position) }
+    tiles.flip_one(edit marks[position / tile_size], position)
   }
 }
 
 // Tiles by position, from the one with the index `start`. They have `count` stories.
 data Part { start: Size, found: List<Tile>, count: Size }
 
-simd fn Listing.combined(self, rough: Rough?, marks: [List<Tile>], start: Size, end: Size) -> Part {
+simd fn Listing.combined(
+  self,
+  index: ProofOnly<Index>,
+  rough: Rough?,
+  marks: [List<Tile>],
+  start: Size,
+  end: Size,
+) -> Part {
+  proved require @is_for(index), has_bitmaps(rough, index), start <= end <= @tile_count
+
+  claim result.start == start
+    and result.found.size == end - start
+    and result.count == result.positions().size
+  claim result.shows(
+    position => accepts(rough, index, @story_at(position)) != is_odd(marks, position)
+  )
+
   var found = if rough is some(known) {
     known.matches(@positions.size, start, end, @bitmaps)
   } else {
     List.filled(end - start, empty_tile)
   }
 
-  for bitmap in marks {
-    for at, edit tile in found { tiles.flip(edit tile, bitmap[start + at]) }
+  for done, bitmap in marks {
+    invariant found.size == end - start and every position: u32 {
+      if start <= position / tile_size < end {
+        is_marked(found, start, position)
+          == (accepts(rough, index, @story_at(position)) != is_odd(marks[..done], position))
+      }
+    }
+
+    flip_all(edit found, start, bitmap)
   }
 
   count = found.sum(tile => tiles.count(tile))
+  proof members_add_up(found, start)
   Part { start, found, count }
 }
 
+inline fn flip_all(edit found: [Tile], start: Size, bitmap: [Tile]) {
+  claim every position: u32 {
+    if start <= position / tile_size < start + found.size {
+      is_marked(found, start, position)
+        == (is_marked(old found, start, position) != is_marked(bitmap, 0, position))
+    }
+  }
+
+  for at, edit tile in found { tiles.flip(edit tile, bitmap[start + at]) }
+}
+
 simd fn Listing.write(self, part: Part, edit out: [Int]) {
+  claim part.positions().size <= out.size
+    and out[..part.positions().size] == part.positions().map(position => @ids.at(position))
+
   var buffer = tiles.no_members, done = 0
   for at, tile in part.found {
+    invariant 0 <= done <= out.size
+      and out[..done] == members_of(part.found[..at], part.start).map(position => @ids.at(position))
+
     size = tiles.members(tile, part.start + at, edit buffer)
+    spec before = out[..done]
     @ids.copy_to(buffer[..size], edit out[done..done + size])
+    prove out[..done + size]
+      == before + stories_of(tile, part.start + at).map(position => @ids.at(position))
     done += size
   }
 }

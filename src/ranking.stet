@@ -50,6 +50,7 @@ pub fn rank(sizes: [u32], common: [u32]) -> (List<u32>, List<u32>) {
   (ranks, tags)
 }
 
+// Returns where each number is.
 fn inverse(numbers: [u32]) -> List<u32> {
   proved require is_distinct(numbers), every number in numbers { number < numbers.size }
 

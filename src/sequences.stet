@@ -87,3 +87,16 @@ pub proof fn counted_once(numbers: [Int], number: Int) {
   claim numbers.count_of(number) == Int(numbers.has(number))
   claim numbers.count(other => other == number) == Int(numbers.has(number))
 }
+
+// Counting by position or by number comes to the same.
+pub proof fn counts_in_any_order(numbers: [Int], places: [Int], test: fn(Int) -> Bool) {
+  require are_inverses(numbers, places)
+
+  spec all = range_list(0, numbers.size)
+  claim all.count(at => test(numbers.get(at) else 0)) == all.count(test)
+
+  prove every number in numbers { all.has(number) } by { prove all[number] == number }
+  prove every number in all { numbers.has(number) } by { prove numbers[places[number]] == number }
+  same_counts(numbers, all, test)
+  prove all.map(at => numbers.get(at) else 0) == numbers
+}

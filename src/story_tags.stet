@@ -264,6 +264,17 @@ inline fn store_column(edit bitmaps: [Tile], tile_count: Size, column: Int, word
   }
 }
 
+pub proof fn bitmaps_agree(by_story: StoryTags) {
+  claim every bit in 0..by_story.common.size {
+    every story in 0..by_story.tile_count * tile_size {
+      is_in_bitmap(by_story.bitmaps, by_story.tile_count, bit, story)
+        == by_story.has_common(story, bit)
+    }
+  }
+
+  unfold are_bitmaps_of(by_story.bitmaps, by_story.masks, by_story.common.size)
+}
+
 pub inline fn StoryTags.bitmap(self, bit: Int) -> [Tile] {
   proved require 0 <= bit < @common.size
 
@@ -272,7 +283,7 @@ pub inline fn StoryTags.bitmap(self, bit: Int) -> [Tile] {
     holds(result[story / tile_size], story) == @has_common(story, bit)
   }
 
-  proof unfold are_bitmaps_of(@bitmaps, @masks, @common.size)
+  proof bitmaps_agree(self)
   bitmap = @bitmaps.chunk(bit, @tile_count)
   prove every story in 0..@tile_count * tile_size {
     holds(bitmap[story / tile_size], story) == is_in_bitmap(@bitmaps, @tile_count, bit, story)

@@ -102,6 +102,16 @@ pub inline fn remove(edit tile: Tile, story: u32) {
   tile[story / 64 % tile_words] &= ~(u64(1) << (story % 64))
 }
 
+pub inline fn flip_one(edit tile: Tile, story: u32) {
+  claim every other: u32 {
+    if other / tile_size == story / tile_size {
+      holds(tile, other) == (holds(old tile, other) != (other == story))
+    }
+  }
+
+  tile[story / 64 % tile_words] ^= u64(1) << (story % 64)
+}
+
 // `members` writes up to eight numbers past its answer.
 pub type Members = [u32; tile_size + 8]
 
