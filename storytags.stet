@@ -6,7 +6,10 @@
 
 pub module
 
+part proofs/storytags
+
 import parallel
+import ./src/counting
 import ./src/hierarchy { Hierarchy }
 import ./src/ids { Ids }
 import ./src/index { Index }
@@ -14,7 +17,9 @@ import ./src/listing { Listing }
 import ./src/renumber
 import ./src/rows { Rows }
 import ./src/search { Choice, Filter }
-import ./src/splits { Judge }
+import ./src/selection { Selection, Source, choices_divide }
+import ./src/sequences { is_distinct }
+import ./src/splits { Judge, are_favorites }
 import ./src/story_set { StorySet }
 import ./src/vocabulary { Vocabulary, blank }
 
@@ -42,7 +47,24 @@ DuplicateId is Shown {
 // larger and slower. The results are the same.
 pub type Numbering = similar_together | as_given
 
-pub type Archive { vocabulary: Vocabulary, index: Index, listing: Listing, favorites: List<u32> }
+pub type Archive {
+  vocabulary: Vocabulary,
+  index: Index,
+  listing: Listing,
+  favorites: List<u32>,
+  source: ProofOnly<Source>,
+}
+  claim @listing.is_for(@index) and are_favorites(@favorites, @index)
+  claim @source.ids.size == @index.story_count and @source.tag_count == @index.rank_of.size
+  claim is_distinct(@source.ids)
+    and every position, id in @source.ids { @listing.ids.at(position) == id }
+
+  // Whatever number a story was given, it has just the tags that it should.
+  claim every position in 0..@index.story_count {
+    every tag, rank in @index.rank_of {
+      @index.has(@listing.story_at(position), rank) == @source.has(position, u32(tag))
+    }
+  }
 
 pub fn Archive.build(
   stories: [Story],
@@ -51,6 +73,15 @@ pub fn Archive.build(
 ) -> Archive fails DuplicateId {
   require stories.size <= u32.max_value()
 
+  claim succeeds == is_distinct(stories.map(story => story.id))
+  claim if succeeds { result.source.ids == stories.map(story => story.id) }
+  claim if succeeds {
+    identical(
+      (result.vocabulary, result.source.hierarchy, result.source.written),
+      resolve_tags(stories, rules),
+    )
+  }
+
   packed_ids = ids_of(stories)
   (vocabulary, hierarchy, written) = resolve_tags(stories, rules)
   positions = match numbering {
@@ -58,13 +89,28 @@ pub fn Archive.build(
     :as_given => List.filled_by(stories.size, i => u32(i))
   }
 
-  index = Index.new(written, positions, hierarchy, vocabulary.size())
+  proof permutation_distinct(
+    positions,
+    List.filled_by(stories.size, i => u32(i)),
+    position => position,
+  )
+  prove positions.size == stories.size
+    and is_distinct(positions)
+    and every position in positions { position < stories.size }
+  tag_count = vocabulary.size()
+  spec source = Source { ids: stories.map(story => story.id), written, hierarchy, tag_count }
+  index = Index.new(written, positions, hierarchy, tag_count)
   listing = Listing.new(packed_ids, positions, index)
   favorites = splits.find_favorites(index, vocabulary)
-  Archive { vocabulary, index, listing, favorites }
+  Archive { vocabulary, index, listing, favorites, source: proof_only(source) }
 }
 
 fn ids_of(stories: [Story]) -> Ids fails DuplicateId {
+  claim succeeds == is_distinct(stories.map(story => story.id))
+  claim if succeeds {
+    every position, story in stories { result.at(position) == story.id }
+  }
+
   given = parallel.map(stories, story => story.id)
   if ids.first_repeat(given) is some(id) { fail DuplicateId { id } }
   Ids.of(given)
@@ -72,7 +118,9 @@ fn ids_of(stories: [Story]) -> Ids fails DuplicateId {
 
 // Numbers the tags, and returns a row for each story with its tags as written.
 fn resolve_tags(stories: [Story], rules: TagRules) -> (Vocabulary, Hierarchy, Rows) {
-  var vocabulary = Vocabulary.new(rules.synonyms), hierarchy = Hierarchy.new()
+  claim result.2.size() == stories.size
+
+  var vocabulary = Vocabulary.new(rules.synonyms)
   links = vocabulary.add_all(
     rules.hierarchy,
     _ => 2,
@@ -81,10 +129,8 @@ fn resolve_tags(stories: [Story], rules: TagRules) -> (Vocabulary, Hierarchy, Ro
     },
   )
 
-  for at in 0..links.size() { hierarchy.link(links.row(at)[0], links.row(at)[1]) }
-
   written = vocabulary.add_all(stories, story => story.tags.size, (story, at) => story.tags[at])
-  (vocabulary, hierarchy, written)
+  (vocabulary, Hierarchy.of(links), written)
 }
 
 // Returns the name that a tag is shown by, or none if no story or rule mentions it. Use it to warn
@@ -111,32 +157,65 @@ pub type Results {
   archive: read Archive,
   filter: Filter,
   stories: StorySet,
+  selection: ProofOnly<Selection>,
   pub readonly count: Size,
 }
-  claim @count == @stories.count
+  claim @archive.selects(@selection, @stories)
+    and (@count == 0 or @filter.finds(@archive.index, @stories))
+
+  // The count is how many stories are in the set, and how many match the query.
+  claim @count == @stories.count == @stories.stories().size == @selection.count()
 
 pub fn Archive.search(self, query: Query) -> Results {
   from self
 
-  included = @ranks_of(query.include)
-  is_possible = included.size == query.include.size
+  claim identical(result.archive, self)
+  claim result.selection.included == @vocabulary.find_each(query.include)
+  claim result.selection.excluded == @vocabulary.find_each(query.exclude)
+
+  included = @vocabulary.find_each(query.include)
+  excluded = @vocabulary.find_each(query.exclude)
+  (included_ranks, excluded_ranks) = (@ranks_of(included), @ranks_of(excluded))
+  spec ranks = (included_ranks, excluded_ranks)
   filter = Filter {
-    included: Choice.new(included, @index.common_count()),
-    excluded: Choice.new(@ranks_of(query.exclude), @index.common_count()),
+    included: Choice.new(included_ranks, @index.common_count()),
+    excluded: Choice.new(excluded_ranks, @index.common_count()),
   }
 
-  stories = if is_possible { search.matching(@index, filter) } else { StorySet.of([]) }
-  Results { archive: self, filter, count: stories.count, stories }
+  stories = if included.has(blank) { StorySet.of([]) } else { search.matching(@index, filter) }
+  spec selection = Selection { source: @source, included, excluded }
+  prove every position in 0..@index.story_count {
+    stories.has(@listing.story_at(position)) == selection.matches(position)
+  } by {
+    filter_agrees(self, selection, filter, ranks.0, ranks.1, position)
+  }
+
+  proof positions_agree(self, selection, stories)
+  Results { archive: self, filter, count: stories.count, stories, selection: proof_only(selection) }
 }
 
-// Leaves out the names that are no tag's.
-fn Archive.ranks_of(self, names: [Text]) -> List<u32> {
-  @vocabulary.find_each(names)
-    .filter_map(tag => if tag == blank { none } else { @index.rank_of[tag] })
+// Leaves out `blank`, which is no tag.
+fn Archive.ranks_of(self, tags: [u32]) -> List<u32> {
+  claim are_ranks_of(result, tags, @index)
+
+  var ranks = List<u32>()
+  ranks.reserve(tags.size)
+  for at, tag in tags {
+    invariant are_ranks_of(ranks, tags[..at], @index)
+
+    if tag != blank { ranks.push(@index.rank_of[tag]) }
+  }
+
+  ranks
 }
 
 // Returns the stories' ids, in the order that the stories were given to `build`.
-pub fn Results.ids(self) -> List<Int> { @archive.listing.ids_of(@archive.index, @filter, @stories) }
+pub fn Results.ids(self) -> List<Int> {
+  claim result == @selection.ids() and result.size == @count
+
+  proof positions_agree(@archive, @selection, @stories)
+  @archive.listing.ids_of(@archive.index, @filter, @stories)
+}
 
 // A tag, and how many stories would be left if the query also included it, or also excluded it.
 pub data Suggestion { tag: Text, if_included: Size, if_excluded: Size }
@@ -153,11 +232,80 @@ pub fn Results.suggest(self, limit: Size = 10) -> List<Suggestion> {
 
   claim every suggestion in result { suggestion.if_included + suggestion.if_excluded == @count }
 
+  claim every suggestion in result {
+    any tag: u32 {
+      tag < @selection.source.tag_count
+        and @selection.is_changed_by(tag)
+        and suggestion.tag == @archive.vocabulary.name_of(tag)
+        and suggestion.if_included == @selection.including(tag).count()
+        and suggestion.if_excluded == @selection.excluding(tag).count()
+    }
+  }
+
+  // A list that's shorter than was asked for has every tag that could be suggested.
+  claim every tag: u32 {
+    if result.size < limit and tag < @selection.source.tag_count and @selection.is_changed_by(tag) {
+      any suggestion in result { suggestion.tag == @archive.vocabulary.name_of(tag) }
+    }
+  }
+
+  @best_choices(limit).map(choice => Suggestion {
+    tag: @archive.vocabulary.name_of(choice.tag),
+    if_included: choice.if_included,
+    if_excluded: choice.if_excluded,
+  })
+}
+
+// A suggestion, before its tag is named.
+data Option { tag: u32, if_included: Size, if_excluded: Size }
+
+fn Results.best_choices(self, limit: Size) -> List<Option> {
+  claim result.size <= limit and result.all_distinct(option => option.tag)
+  claim every option in result {
+    option.tag < @selection.source.tag_count
+      and @selection.is_changed_by(option.tag)
+      and option.if_included == @selection.including(option.tag).count()
+      and option.if_excluded == @selection.excluding(option.tag).count()
+      and option.if_included + option.if_excluded == @count
+  }
+
+  claim every tag: u32 {
+    if result.size < limit and tag < @selection.source.tag_count and @selection.is_changed_by(tag) {
+      any option in result { option.tag == tag }
+    }
+  }
+
   index = @archive.index
   judge = Judge { index, names: @archive.vocabulary, favorites: @archive.favorites }
-  splits.most_even(judge, @filter, @stories, limit).map(split => Suggestion {
-    tag: @archive.vocabulary.name_of(index.tag_of[split.rank]),
+  best = splits.most_even(judge, @filter, @stories, limit)
+  options = best.map(split => Option {
+    tag: index.tag_of[split.rank],
     if_included: split.having,
     if_excluded: split.lacking,
   })
+
+  prove every at, option in options {
+    option.tag < index.rank_of.size
+      and index.rank_of[option.tag] == best[at].rank
+      and @selection.is_changed_by(option.tag)
+      and option.if_included == @selection.including(option.tag).count()
+      and option.if_excluded == @selection.excluding(option.tag).count()
+  } by {
+    counts_agree(@archive, @selection, @stories, option.tag, best[at].rank)
+  }
+
+  prove every tag: u32 {
+    if options.size < limit
+        and tag < @selection.source.tag_count
+        and @selection.is_changed_by(tag) {
+      any option in options { option.tag == tag }
+    }
+  } by {
+    counts_agree(@archive, @selection, @stories, tag, index.rank_of[tag])
+    if best.find_where(split => split.rank == index.rank_of[tag]) is some(at) {
+      prove options[at].tag == tag
+    }
+  }
+
+  options
 }

@@ -2,6 +2,7 @@
 
 part proofs/hierarchy
 
+import ./rows { Rows }
 import ./sequences { is_distinct }
 import ./vocabulary { blank }
 
@@ -54,6 +55,34 @@ pub fn Hierarchy.new() -> Hierarchy {
   }
 
   Hierarchy { above: [Above {}], rests: [[]] }
+}
+
+// Each row has a tag, and then one that it's directly beneath.
+pub fn Hierarchy.of(links: Rows) -> Hierarchy {
+  claim every tag: u32 {
+    every broader: u32 {
+      result.has_link(tag, broader) == is_listed(links, links.size(), tag, broader)
+    }
+  }
+
+  var hierarchy = Hierarchy.new()
+  for at in 0..links.size() {
+    invariant every tag: u32 {
+      every broader: u32 {
+        hierarchy.has_link(tag, broader) == is_listed(links, at, tag, broader)
+      }
+    }
+
+    hierarchy.link(links.row(at)[0], links.row(at)[1])
+  }
+
+  hierarchy
+}
+
+spec fn is_listed(links: Rows, count: Int, tag: u32, broader: u32) -> Bool {
+  tag != blank and broader != blank and any at in 0..count {
+    links.at(at).get(0) == tag and links.at(at).get(1) == broader
+  }
 }
 
 pub fn Hierarchy.link(edit self, tag: u32, broader: u32) {

@@ -66,19 +66,17 @@ pub proof fn has_every_number(numbers: [Int]) {
   pigeonhole(numbers, number => number, range_list(0, numbers.size))
 }
 
-// Two lists with the same members and no repeats have as many of any kind.
-pub proof fn same_counts(ours: [Int], theirs: [Int], test: fn(Int) -> Bool) {
+// Two lists with the same members and no repeats differ only in their order.
+pub proof fn same_members(ours: [Int], theirs: [Int]) {
   require is_distinct(ours), is_distinct(theirs)
   require every number in ours { theirs.has(number) }, every number in theirs { ours.has(number) }
 
-  claim ours.size == theirs.size and ours.count(test) == theirs.count(test)
+  claim is_permutation(ours, theirs)
 
   prove every number in ours + theirs { ours.count_of(number) == theirs.count_of(number) } by {
     counted_once(ours, number)
     counted_once(theirs, number)
   }
-
-  prove is_permutation(ours, theirs)
 }
 
 pub proof fn counted_once(numbers: [Int], number: Int) {
@@ -86,17 +84,4 @@ pub proof fn counted_once(numbers: [Int], number: Int) {
 
   claim numbers.count_of(number) == Int(numbers.has(number))
   claim numbers.count(other => other == number) == Int(numbers.has(number))
-}
-
-// Counting by position or by number comes to the same.
-pub proof fn counts_in_any_order(numbers: [Int], places: [Int], test: fn(Int) -> Bool) {
-  require are_inverses(numbers, places)
-
-  spec all = range_list(0, numbers.size)
-  claim all.count(at => test(numbers.get(at) else 0)) == all.count(test)
-
-  prove every number in numbers { all.has(number) } by { prove all[number] == number }
-  prove every number in all { numbers.has(number) } by { prove numbers[places[number]] == number }
-  same_counts(numbers, all, test)
-  prove all.map(at => numbers.get(at) else 0) == numbers
 }

@@ -4,7 +4,7 @@
 part proofs/story_set
 
 import parallel
-import ./sequences { is_distinct, is_rising, same_counts }
+import ./sequences { is_distinct, is_rising, same_members }
 import ./tiles { Tile, holds, size_of, stories_of, tile_size }
 
 // A smaller set isn't worth sharing among threads.

@@ -23,24 +23,27 @@ pub proof fn counts_by_position(listing: Listing, set: StorySet, test: fn(Int) -
   claim listing.positions_of(set).count(position => test(listing.story_at(position)))
     == set.stories().count(test)
 
-  spec all = range_list(0, listing.positions.size)
-  story_set.counts_are_true(set, listing.positions.size, test)
-  sequences.counts_in_any_order(listing.stories, listing.positions, story => set.has(story))
-  sequences.counts_in_any_order(
-    listing.stories,
-    listing.positions,
-    story => set.has(story) and test(story),
+  spec positions = listing.positions_of(set)
+  spec stories = positions.map(position => listing.story_at(position))
+  sequences.filtered_range(
+    0,
+    listing.positions.size,
+    position => set.has(listing.story_at(position)),
   )
-  count_same(
-    all,
-    at => set.has(listing.stories.get(at) else 0),
-    at => set.has(listing.story_at(at)),
-  )
-  count_same(
-    all,
-    at => set.has(listing.stories.get(at) else 0) and test(listing.stories.get(at) else 0),
-    at => set.has(listing.story_at(at)) and test(listing.story_at(at)),
-  )
+  story_set.pieces_list_once(set.pieces)
+  prove every at, story in stories {
+    0 <= story < listing.positions.size and listing.positions[story] == positions[at]
+  }
+
+  prove is_distinct(stories)
+  prove every story in stories { set.stories().has(story) } by { prove set.has(u32(story)) }
+  prove every story in set.stories() { stories.has(story) } by {
+    prove set.has(u32(story)) and listing.story_at(listing.positions[story]) == story
+    prove positions.has(listing.positions[story])
+  }
+
+  sequences.same_members(stories, set.stories())
+  prove stories.count(test) == set.stories().count(test)
 }
 
 proof fn sorts_positions(listing: Listing, set: StorySet, unsorted: [u32], sorted: [u32]) {

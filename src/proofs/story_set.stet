@@ -151,7 +151,7 @@ proof fn same_size(ours: [Piece], theirs: [Piece]) {
 
   pieces_list_once(ours)
   pieces_list_once(theirs)
-  same_counts(stories_in(ours), stories_in(theirs), _ => true)
+  same_members(stories_in(ours), stories_in(theirs))
 }
 
 // A set's count is how many stories it has, and counting through its list counts each of them once.
@@ -164,5 +164,5 @@ pub proof fn counts_are_true(set: StorySet, end: Int, test: fn(Int) -> Bool) {
 
   pieces_list_once(set.pieces)
   sequences.filtered_range(0, end, story => set.has(story))
-  same_counts(set.stories(), range_list(0, end).filter(story => set.has(story)), test)
+  same_members(set.stories(), range_list(0, end).filter(story => set.has(story)))
 }

@@ -1,0 +1,96 @@
+// Why an answer that's right by story numbers and ranks is right by positions and tags.
+
+part of storytags
+
+// Whether each rank is that of one of the tags, and each tag but `blank` has its rank there.
+spec fn are_ranks_of(ranks: [u32], tags: [u32], index: Index) -> Bool {
+  (every tag in tags {
+    tag == blank or tag < index.rank_of.size and ranks.has(index.rank_of[tag])
+  })
+    and every rank in ranks {
+      any tag in tags {
+        tag != blank and tag < index.rank_of.size and index.rank_of[tag] == rank
+      }
+    }
+}
+
+proof fn filter_agrees(
+  archive: Archive,
+  selection: Selection,
+  filter: Filter,
+  included: [u32],
+  excluded: [u32],
+  position: Int,
+) {
+  require identical(selection.source, archive.source), 0 <= position < archive.index.story_count
+  require are_ranks_of(included, selection.included, archive.index),
+    are_ranks_of(excluded, selection.excluded, archive.index)
+  require every rank: u32 {
+    filter.included.names(rank) == included.has(rank)
+      and filter.excluded.names(rank) == excluded.has(rank)
+  }
+
+  spec index = archive.index
+  spec story = archive.listing.story_at(position)
+  claim selection.matches(position)
+    == (not selection.included.has(blank) and filter.matches(index, story))
+
+  prove not archive.source.has(position, blank)
+  prove search.has_all(index, story, included)
+    == (every tag in selection.included { tag == blank or archive.source.has(position, tag) })
+  prove search.has_none(index, story, excluded)
+    == (every tag in selection.excluded { not archive.source.has(position, tag) })
+  prove search.has_all(index, story, included)
+    == (search.has_all(index, story, filter.included.common)
+      and search.has_all(index, story, filter.included.others))
+  prove search.has_none(index, story, excluded)
+    == (search.has_none(index, story, filter.excluded.common)
+      and search.has_none(index, story, filter.excluded.others))
+}
+
+// Whether a set has just the stories that a query selects.
+spec fn Archive.selects(self, selection: Selection, stories: StorySet) -> Bool {
+  identical(selection.source, @source)
+    and counting.is_of(@index, stories)
+    and every position in 0..@index.story_count {
+      stories.has(@listing.story_at(position)) == selection.matches(position)
+    }
+}
+
+proof fn positions_agree(archive: Archive, selection: Selection, stories: StorySet) {
+  require archive.selects(selection, stories)
+
+  claim archive.listing.positions_of(stories) == selection.positions()
+    and stories.count == selection.count()
+
+  filter_same(
+    range_list(0, archive.index.story_count),
+    position => stories.has(archive.listing.story_at(position)),
+    position => selection.matches(position),
+  )
+  listing.counts_by_position(archive.listing, stories, _ => true)
+}
+
+proof fn counts_agree(
+  archive: Archive,
+  selection: Selection,
+  stories: StorySet,
+  tag: u32,
+  rank: u32,
+) {
+  require archive.selects(selection, stories), archive.index.rank_of.get(tag) == rank
+
+  spec truth = splits.Truth.of(archive.index, stories)
+  claim selection.including(tag).count() == truth.counts[rank]
+  claim selection.excluding(tag).count() == stories.count - truth.counts[rank]
+  claim selection.is_changed_by(tag) == truth.divides(rank)
+
+  positions_agree(archive, selection, stories)
+  choices_divide(selection, tag)
+  listing.counts_by_position(archive.listing, stories, story => archive.index.has(story, rank))
+  count_same(
+    selection.positions(),
+    position => archive.index.has(archive.listing.story_at(position), rank),
+    position => selection.source.has(position, tag),
+  )
+}
