@@ -11,6 +11,7 @@ import parallel
 import unicode
 import ./rows { Rows }
 import ./spellings { Record, Spellings, hash_of, shard_count, shard_of }
+import ./synonyms
 
 // The number of a blank name, which is no tag.
 pub const blank: u32 = 0
@@ -31,51 +32,16 @@ pub type Vocabulary { tables: List<Spellings>, names: List<Names> }
 
 // Each group holds names for one tag, and groups that share a name are merged. A tag is shown by
 // the earliest of its names.
-pub fn Vocabulary.new(synonyms: [List<Text>]) -> Vocabulary {
+pub fn Vocabulary.new(synonym_groups: [List<Text>]) -> Vocabulary {
   var vocabulary = Vocabulary { tables: List.filled(shard_count, Spellings.new()), names: [] }
   for edit table in vocabulary.tables {
     vocabulary.names.push(Names { keys: [table.insert("", hash_of(""), blank)] })
   }
 
-  groups = vocabulary.add_all(synonyms, group => group.size, (group, at) => group[at])
-  earliest = earliest_synonyms(groups, vocabulary.size())
+  groups = vocabulary.add_all(synonym_groups, group => group.size, (group, at) => group[at])
+  earliest = synonyms.earliest(groups, vocabulary.size())
   for edit table in vocabulary.tables { table.relabel(earliest) }
   vocabulary
-}
-
-// Returns, for each tag, the one that the groups mention first among those that they join it to.
-fn earliest_synonyms(groups: Rows, tag_count: Size) -> List<u32> {
-  var first_mention = List.filled(tag_count, 0)
-  for at, tag in reverse groups.items { first_mention[tag] = at }
-
-  // A union-find forest, in which each root is the earliest name in its tree.
-  var links = List.filled_by(tag_count, tag => u32(tag))
-  for group in 0..groups.size() {
-    tags = groups.row(group)
-    first = tags.first_where(tag => tag != blank) else continue
-    for tag in tags {
-      if tag == blank { continue }
-      ours = find_root(edit links, tag)
-      theirs = find_root(edit links, first)
-      if first_mention[ours] < first_mention[theirs] {
-        links[theirs] = ours
-      } else {
-        links[ours] = theirs
-      }
-    }
-  }
-
-  List.filled_by(tag_count, tag => find_root(edit links, u32(tag)))
-}
-
-fn find_root(edit links: [u32], start: u32) -> u32 {
-  var at = start
-  while links[at] != at {
-    links[at] = links[links[at]]
-    at = links[at]
-  }
-
-  at
 }
 
 // Returns a row for each item, with the tags of its names. New names get new tags.
