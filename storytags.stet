@@ -6,7 +6,7 @@
 
 pub module
 
-part proofs/storytags
+part proofs/promises, proofs/storytags
 
 import parallel
 import ./src/counting
@@ -75,6 +75,7 @@ pub fn Archive.build(
 
   claim succeeds == is_distinct(stories.map(story => story.id))
   claim if succeeds { result.source.ids == stories.map(story => story.id) }
+  claim if succeeds { result.source.tag_count == result.vocabulary.size() }
   claim if succeeds {
     identical(
       (result.vocabulary, result.source.hierarchy, result.source.written),

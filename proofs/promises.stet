@@ -1,0 +1,55 @@
+// What must never happen to a reader, in terms of what the public calls return.
+
+part of storytags
+
+// A story never shows up if it's tagged with something that's excluded, or that's beneath that.
+pub proof fn exclusion_hides(results: Results, position: Size, own: u32, unwanted: u32) {
+  spec source = results.selection.source
+
+  require position < source.ids.size, source.written.at(position).has(own)
+  require unwanted != blank,
+    results.selection.excluded.has(unwanted),
+    source.hierarchy.leads_to(own, unwanted)
+
+  claim if results.ids() returns shown { not shown.has(source.ids[position]) }
+
+  shown_if_it_matches(results.selection, position)
+}
+
+// A story never goes missing if it matches, and never shows up twice.
+pub proof fn match_shows_once(results: Results, position: Size) {
+  require position < results.selection.source.ids.size, results.selection.matches(position)
+
+  claim if results.ids() returns shown {
+    shown.count(id => id == results.selection.source.ids[position]) == 1
+  }
+
+  shown_if_it_matches(results.selection, position)
+  sequences.counted_once(results.selection.ids(), results.selection.source.ids[position])
+}
+
+proof fn shown_if_it_matches(selection: Selection, position: Size) {
+  require is_distinct(selection.source.ids), position < selection.source.ids.size
+
+  claim is_distinct(selection.ids())
+  claim selection.ids().has(selection.source.ids[position]) == selection.matches(position)
+
+  sequences.filtered_range(0, selection.source.ids.size, at => selection.matches(at))
+  prove every at, shown in selection.positions() {
+    selection.ids()[at] == selection.source.ids[shown]
+  }
+}
+
+// Renumbering never changes which stories a query finds, their order or their count.
+pub proof fn numberings_agree(stories: [Story], rules: TagRules, query: Query) {
+  require stories.size <= u32.max_value()
+
+  claim if Archive.build(stories, rules, :similar_together) returns renumbered
+      and Archive.build(stories, rules, :as_given) returns as_given
+      and renumbered.search(query) returns ours
+      and as_given.search(query) returns theirs
+      and ours.ids() returns our_ids
+      and theirs.ids() returns their_ids {
+    our_ids == their_ids and ours.count == theirs.count
+  }
+}
