@@ -19,7 +19,7 @@ import ./src/rows { Rows }
 import ./src/search { Choice, Filter }
 import ./src/selection { Selection, Source, choices_divide }
 import ./src/sequences { is_distinct }
-import ./src/splits { Judge, are_favorites }
+import ./src/splits { Judge, Split, are_favorites }
 import ./src/story_set { StorySet }
 import ./src/vocabulary { Vocabulary, blank }
 
@@ -74,6 +74,8 @@ pub fn Archive.build(
   require stories.size <= u32.max_value()
 
   claim succeeds == is_distinct(stories.map(story => story.id))
+
+  // What the answers are measured against doesn't depend on the numbering.
   claim if succeeds { result.source.ids == stories.map(story => story.id) }
   claim if succeeds { result.source.tag_count == result.vocabulary.size() }
   claim if succeeds {
@@ -90,14 +92,7 @@ pub fn Archive.build(
     :as_given => List.filled_by(stories.size, i => u32(i))
   }
 
-  proof permutation_distinct(
-    positions,
-    List.filled_by(stories.size, i => u32(i)),
-    position => position,
-  )
-  prove positions.size == stories.size
-    and is_distinct(positions)
-    and every position in positions { position < stories.size }
+  proof order_has_each_once(positions, stories.size)
   tag_count = vocabulary.size()
   spec source = Source { ids: stories.map(story => story.id), written, hierarchy, tag_count }
   index = Index.new(written, positions, hierarchy, tag_count)
@@ -233,6 +228,7 @@ pub fn Results.suggest(self, limit: Size = 10) -> List<Suggestion> {
 
   claim every suggestion in result { suggestion.if_included + suggestion.if_excluded == @count }
 
+  // The counts are just what choosing the tag would leave.
   claim every suggestion in result {
     any tag: u32 {
       tag < @selection.source.tag_count
@@ -250,63 +246,13 @@ pub fn Results.suggest(self, limit: Size = 10) -> List<Suggestion> {
     }
   }
 
-  @best_choices(limit).map(choice => Suggestion {
-    tag: @archive.vocabulary.name_of(choice.tag),
-    if_included: choice.if_included,
-    if_excluded: choice.if_excluded,
-  })
-}
-
-// A suggestion, before its tag is named.
-data Option { tag: u32, if_included: Size, if_excluded: Size }
-
-fn Results.best_choices(self, limit: Size) -> List<Option> {
-  claim result.size <= limit and result.all_distinct(option => option.tag)
-  claim every option in result {
-    option.tag < @selection.source.tag_count
-      and @selection.is_changed_by(option.tag)
-      and option.if_included == @selection.including(option.tag).count()
-      and option.if_excluded == @selection.excluding(option.tag).count()
-      and option.if_included + option.if_excluded == @count
-  }
-
-  claim every tag: u32 {
-    if result.size < limit and tag < @selection.source.tag_count and @selection.is_changed_by(tag) {
-      any option in result { option.tag == tag }
-    }
-  }
-
   index = @archive.index
   judge = Judge { index, names: @archive.vocabulary, favorites: @archive.favorites }
   best = splits.most_even(judge, @filter, @stories, limit)
-  options = best.map(split => Option {
-    tag: index.tag_of[split.rank],
+  proof splits_agree(@archive, @selection, @stories, best, limit)
+  best.map(split => Suggestion {
+    tag: @archive.vocabulary.name_of(index.tag_of[split.rank]),
     if_included: split.having,
     if_excluded: split.lacking,
   })
-
-  prove every at, option in options {
-    option.tag < index.rank_of.size
-      and index.rank_of[option.tag] == best[at].rank
-      and @selection.is_changed_by(option.tag)
-      and option.if_included == @selection.including(option.tag).count()
-      and option.if_excluded == @selection.excluding(option.tag).count()
-  } by {
-    counts_agree(@archive, @selection, @stories, option.tag, best[at].rank)
-  }
-
-  prove every tag: u32 {
-    if options.size < limit
-        and tag < @selection.source.tag_count
-        and @selection.is_changed_by(tag) {
-      any option in options { option.tag == tag }
-    }
-  } by {
-    counts_agree(@archive, @selection, @stories, tag, index.rank_of[tag])
-    if best.find_where(split => split.rank == index.rank_of[tag]) is some(at) {
-      prove options[at].tag == tag
-    }
-  }
-
-  options
 }

@@ -2,6 +2,15 @@
 
 part of storytags
 
+proof fn order_has_each_once(positions: [u32], count: Size) {
+  require count <= u32.max_value(), is_permutation(positions, List.filled_by(count, i => u32(i)))
+
+  claim positions.size == count and is_distinct(positions)
+  claim every position in positions { position < count }
+
+  permutation_distinct(positions, List.filled_by(count, i => u32(i)), position => position)
+}
+
 // Whether each rank is that of one of the tags, and each tag but `blank` has its rank there.
 spec fn are_ranks_of(ranks: [u32], tags: [u32], index: Index) -> Bool {
   (every tag in tags {
@@ -93,4 +102,37 @@ proof fn counts_agree(
     position => archive.index.has(archive.listing.story_at(position), rank),
     position => selection.source.has(position, tag),
   )
+}
+
+proof fn splits_agree(
+  archive: Archive,
+  selection: Selection,
+  stories: StorySet,
+  best: [Split],
+  limit: Size,
+) {
+  spec index = archive.index
+  spec truth = splits.Truth.of(index, stories)
+
+  require archive.selects(selection, stories),
+    truth.allows(best),
+    truth.is_exhausted_by(best, limit)
+
+  claim every split in best {
+    split.rank < index.tag_of.size
+      and index.tag_of[split.rank] < selection.source.tag_count
+      and selection.is_changed_by(index.tag_of[split.rank])
+      and split.having == selection.including(index.tag_of[split.rank]).count()
+      and split.lacking == selection.excluding(index.tag_of[split.rank]).count()
+  } by {
+    counts_agree(archive, selection, stories, index.tag_of[split.rank], split.rank)
+  }
+
+  claim every tag: u32 {
+    if best.size < limit and tag < selection.source.tag_count and selection.is_changed_by(tag) {
+      any split in best { index.tag_of.get(split.rank) == tag }
+    }
+  } by {
+    counts_agree(archive, selection, stories, tag, index.rank_of[tag])
+  }
 }

@@ -4,6 +4,8 @@
 // archive needn't be counted. So the common tags go first, and for a large set they're all it
 // takes.
 
+part proofs/splits
+
 import ./counting { having, having_packed, is_of }
 import ./index { Index }
 import ./search { Filter }
@@ -119,19 +121,6 @@ pub fn most_even(judge: Judge, filter: Filter, stories: StorySet, limit: Size) -
   best.into_list()
 }
 
-proof fn whole_archive(index: Index, stories: StorySet) {
-  require is_of(index, stories), stories.count >= index.story_count
-
-  claim Truth.of(index, stories) == Truth.of_all(index)
-
-  story_set.counts_are_true(stories, index.story_count, _ => true)
-  prove every rank, uses in index.uses { having(index, stories.stories(), rank) == uses } by {
-    counting.at_most_its_uses(index, stories, rank)
-  }
-
-  prove Truth.of(index, stories).counts == index.uses
-}
-
 fn Best.offer_favorites(edit self, index: Index, favorites: [u32]) {
   proved require @truth == Truth.of_all(index), @splits.size == 0
   proved require are_favorites(favorites, index), @limit <= favorite_count
@@ -215,21 +204,6 @@ fn Best.offer_common(edit self, index: Index, filter: Filter, stories: StorySet)
   }
 }
 
-proof fn named_tags_dont_divide(index: Index, filter: Filter, stories: StorySet, bit: u32) {
-  require filter.finds(index, stories)
-
-  claim if filter.included.common.has(bit) {
-    having(index, stories.stories(), bit) == stories.count
-  }
-
-  claim if filter.excluded.common.has(bit) { having(index, stories.stories(), bit) == 0 }
-
-  story_set.pieces_list_once(stories.pieces)
-  prove every story in stories.stories() { filter.matches(index, story) } by {
-    prove stories.has(u32(story))
-  }
-}
-
 fn Best.offer_others(edit self, index: Index, stories: StorySet) {
   spec common_count = index.by_story.common.size
   proved require @truth == Truth.of(index, stories), is_of(index, stories)
@@ -261,36 +235,6 @@ type Best {
 }
   claim @bar >= 1 and @splits.size <= @limit and (@bar == 1 or @splits.size == @limit)
   claim @total == @truth.total and @truth.allows(@splits.unordered())
-
-spec fn Best.has(self, rank: Int) -> Bool { has_split(@splits.unordered(), rank) }
-
-// Whether the list could be no longer for offering this tag.
-spec fn Best.is_settled(self, rank: Int) -> Bool {
-  @splits.size == @limit or not @truth.divides(rank) or @has(rank)
-}
-
-spec fn Best.is_settled_below(self, end: Int) -> Bool {
-  every rank in 0..end { @is_settled(rank) }
-}
-
-spec fn Best.has_only_below(self, end: Int) -> Bool {
-  every split in @splits.unordered() { split.rank < end }
-}
-
-// Whether these are just the tags below `end` that have yet to be offered.
-spec fn Best.awaits(self, pending: [u32], end: Int) -> Bool {
-  is_rising(pending)
-    and @has_only_below(end)
-    and (every rank in pending { rank < end and not @has(rank) })
-    and every rank in 0..end { @is_settled(rank) or pending.any(other => other == rank) }
-}
-
-// Whether this is for the same set as an earlier state, and has unsettled nothing since.
-spec fn Best.follows(self, before: Best) -> Bool {
-  @truth == before.truth
-    and @limit == before.limit
-    and every rank in 0..@truth.counts.size { @is_settled(rank) or not before.is_settled(rank) }
-}
 
 inline fn Best.offer(edit self, rank: u32, count: Size) {
   proved require rank < @truth.counts.size, count == @truth.counts[rank], not @has(rank)

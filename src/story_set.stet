@@ -104,7 +104,7 @@ pub fn StorySet.of(take pieces: List<Piece>) -> StorySet {
     spans(result.pieces, given[0].start, given[given.size - 1].end)
   }
 
-  counts = pieces.map(piece => piece.count())
+  counts = counts_of(pieces)
   count = counts.sum()
   proof sizes_add_up(pieces, counts)
   is_lopsided = count >= parallel_size and counts.any(ours => 2 * ours * max_pieces > 3 * count)
@@ -113,6 +113,15 @@ pub fn StorySet.of(take pieces: List<Piece>) -> StorySet {
   even = evened_out(pieces, count)
   proof same_size(even, pieces)
   StorySet { pieces: even, count }
+}
+
+fn counts_of(pieces: [Piece]) -> List<Size> {
+  proved require every piece in pieces { piece.is_valid() }
+
+  claim result.size == pieces.size
+    and every at, piece in pieces { result[at] == piece.stories().size }
+
+  pieces.map(piece => piece.count())
 }
 
 fn Piece.count(self) -> Size {

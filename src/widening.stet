@@ -3,6 +3,8 @@
 // Walking the hierarchy for each story is slow, so what each tag adds is worked out once. Only a
 // story with unusually many tags, or with a tag that's beneath unusually many, takes the walk.
 
+part proofs/widening
+
 import masks
 import parallel
 import ./hierarchy { Hierarchy, Widener, leads_nowhere, nothing_leads_to_blank }
@@ -60,26 +62,6 @@ spec fn has_given(
   (every bit, tag in common { marks(mask, bit) == hierarchy.gives(written, tag) })
     and every tag: u32 {
       others.has(tag) == (hierarchy.gives(written, tag) and not common.has(tag))
-    }
-}
-
-spec fn Addition.is_for(self, tag: u32, hierarchy: Hierarchy, common: [u32]) -> Bool {
-  @size == too_many
-    or @size <= max_others
-      and (every bit, other in common {
-        @bits.has(u8.wrap(bit)) == (other != blank and hierarchy.leads_to(tag, other))
-      })
-      and every other: u32 {
-        (@adds_itself and other == tag or @others[..@size].has(other))
-          == (other != blank and hierarchy.leads_to(tag, other) and not common.has(other))
-      }
-}
-
-spec fn are_bits_of(bit_of: [u8], common: [u32]) -> Bool {
-  common.size <= max_common
-    and (every bit, tag in common { tag < bit_of.size and bit_of[tag] == bit })
-    and every tag, bit in bit_of {
-      bit == max_common or bit < common.size and common[bit] == tag
     }
 }
 
@@ -291,13 +273,6 @@ inline fn Widening.gather(self, batch: Rows, story: Int, edit candidates: [u32])
   (mask, size)
 }
 
-proof fn one_more_tag(hierarchy: Hierarchy, written: [u32], tag: u32) {
-  claim every other: u32 {
-    hierarchy.gives(written + [tag], other)
-      == (hierarchy.gives(written, other) or other != blank and hierarchy.leads_to(tag, other))
-  }
-}
-
 inline fn add_bits(edit mask: Mask, bits: [u8; max_bits]) {
   claim every bit in 0..max_common {
     marks(mask, bit) == (marks(old mask, bit) or bits.has(u8(bit)))
@@ -316,17 +291,6 @@ inline fn add_bits(edit mask: Mask, bits: [u8; max_bits]) {
       prove mask[other / 64] == before[other / 64] | mask_of_bit[bit][other / 64]
       mask_has_its_bit(bit, other)
     }
-  }
-}
-
-proof fn mask_has_its_bit(bit: u8, other: Int) {
-  require 0 <= other < max_common
-
-  claim marks(mask_of_bit[bit], other) == (other == bit)
-
-  prove mask_of_bit[bit][other / 64]
-      == if bit < max_common and bit / 64 == other / 64 { u64(1) << (bit % 64) } else { 0 } by {
-    cases other / 64
   }
 }
 
@@ -354,14 +318,6 @@ inline fn without_repeats(candidates: [u32], size: Size, edit kept: [u32]) -> Si
   }
 
   count
-}
-
-proof fn lowest_bit_is(word: u32, bit: Int) {
-  require 0 <= bit < 32
-
-  claim (word.trailing_zeros() == bit)
-    == (has_bit(word, bit)
-      and every lower in 0..32 { lower >= bit or not has_bit(word, lower) }) by bits
 }
 
 // Returns a story's mask, and its other tags.
