@@ -19,10 +19,16 @@ pub spec fn holds(tile: Tile, story: Int) -> Bool {
 
 // The stories in the tile with this index, in rising order.
 pub spec fn stories_of(tile: Tile, index: Int) -> [Int] {
+  opaque
+
   range_list(index * tile_size, index * tile_size + tile_size).filter(story => holds(tile, story))
 }
 
-pub spec fn size_of(tile: Tile) -> Int { tile.sum(word => word.count_ones()) }
+pub spec fn size_of(tile: Tile) -> Int {
+  opaque
+
+  tile.sum(word => word.count_ones())
+}
 
 // How many bits two tiles share, in their first few words.
 pub spec fn size_of_both(tile: Tile, other: Tile, words: Int) -> Int {
