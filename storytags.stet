@@ -92,7 +92,6 @@ pub fn Archive.build(
     :as_given => List.filled_by(stories.size, i => u32(i))
   }
 
-  proof order_has_each_once(positions, stories.size)
   tag_count = vocabulary.size()
   spec source = Source { ids: stories.map(story => story.id), written, hierarchy, tag_count }
   index = Index.new(written, positions, hierarchy, tag_count)
@@ -196,9 +195,7 @@ fn Archive.ranks_of(self, tags: [u32]) -> List<u32> {
 
   var ranks = List<u32>()
   ranks.reserve(tags.size)
-  for at, tag in tags {
-    invariant are_ranks_of(ranks, tags[..at], @index)
-
+  for tag in tags {
     if tag != blank { ranks.push(@index.rank_of[tag]) }
   }
 
@@ -209,7 +206,6 @@ fn Archive.ranks_of(self, tags: [u32]) -> List<u32> {
 pub fn Results.ids(self) -> List<Int> {
   claim result == @selection.ids() and result.size == @count
 
-  proof positions_agree(@archive, @selection, @stories)
   @archive.listing.ids_of(@archive.index, @filter, @stories)
 }
 

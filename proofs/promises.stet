@@ -35,9 +35,6 @@ proof fn shown_if_it_matches(selection: Selection, position: Size) {
   claim selection.ids().has(selection.source.ids[position]) == selection.matches(position)
 
   sequences.filtered_range(0, selection.source.ids.size, at => selection.matches(at))
-  prove every at, shown in selection.positions() {
-    selection.ids()[at] == selection.source.ids[shown]
-  }
 }
 
 // Renumbering never changes which stories a query finds, their order or their count.

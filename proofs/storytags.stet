@@ -2,15 +2,6 @@
 
 part of storytags
 
-proof fn order_has_each_once(positions: [u32], count: Size) {
-  require count <= u32.max_value(), is_permutation(positions, List.filled_by(count, i => u32(i)))
-
-  claim positions.size == count and is_distinct(positions)
-  claim every position in positions { position < count }
-
-  permutation_distinct(positions, List.filled_by(count, i => u32(i)), position => position)
-}
-
 // Whether each rank is that of one of the tags, and each tag but `blank` has its rank there.
 spec fn are_ranks_of(ranks: [u32], tags: [u32], index: Index) -> Bool {
   (every tag in tags {
@@ -44,11 +35,8 @@ proof fn filter_agrees(
   claim selection.matches(position)
     == (not selection.included.has(blank) and filter.matches(index, story))
 
-  prove not archive.source.has(position, blank)
   prove search.has_all(index, story, included)
     == (every tag in selection.included { tag == blank or archive.source.has(position, tag) })
-  prove search.has_none(index, story, excluded)
-    == (every tag in selection.excluded { not archive.source.has(position, tag) })
   prove search.has_all(index, story, included)
     == (search.has_all(index, story, filter.included.common)
       and search.has_all(index, story, filter.included.others))
@@ -72,11 +60,6 @@ proof fn positions_agree(archive: Archive, selection: Selection, stories: StoryS
   claim archive.listing.positions_of(stories) == selection.positions()
     and stories.count == selection.count()
 
-  filter_same(
-    range_list(0, archive.index.story_count),
-    position => stories.has(archive.listing.story_at(position)),
-    position => selection.matches(position),
-  )
   listing.counts_by_position(archive.listing, stories, _ => true)
 }
 

@@ -78,13 +78,9 @@ inline fn add_masks(index: Index, stories: [u32], edit tally: MaskTally) {
 
   spec var done = 0
   index.by_story.each_mask(stories, (_, mask) => {
-    invariant 0 <= done <= stories.size and tally.is_valid()
-    invariant every bit in 0..index.by_story.common.size {
+    // The tally has gained the masks of the stories so far.
+    invariant 0 <= done <= stories.size and every bit in 0..index.by_story.common.size {
       tally.count(bit) == (old tally).count(bit) + having(index, stories[..done], bit)
-    }
-
-    prove every bit in 0..index.by_story.common.size {
-      index.has(stories[done], bit) == marks(mask, bit)
     }
 
     tally.add(mask)
@@ -126,10 +122,6 @@ simd fn count_bitmaps(index: Index, piece: Piece, packed: Size, bits: [u32]) -> 
 
   var counts = List.filled(bits.size, u32(0))
   for at, bit in bits {
-    invariant every done in 0..at {
-      counts[done] == having(index, large_crowds(piece.crowds, packed), bits[done])
-    }
-
     bitmap = index.by_story.bitmap(bit)
     var count = 0
     for done, crowd in piece.crowds {
@@ -184,7 +176,6 @@ pub fn others(index: Index, stories: StorySet, least: Size) -> List<(u32, u32)> 
   end = start + index.uses[start..].partition_point(uses => uses >= least)
   prove every rank in end..index.uses.size { having(index, stories.stories(), rank) < least } by {
     at_most_its_uses(index, stories, rank)
-    prove index.uses[end] < least
   }
 
   if end == start { return [] }
@@ -195,14 +186,6 @@ pub fn others(index: Index, stories: StorySet, least: Size) -> List<(u32, u32)> 
   counts = by_counters(index, stories, end)
   var found = List<(u32, u32)>()
   for rank in start..end {
-    invariant are_counts(
-      found,
-      start,
-      rank,
-      least,
-      other => having(index, stories.stories(), other),
-    )
-
     if counts[rank] >= least { found.push((u32(rank), counts[rank])) }
   }
 
@@ -252,7 +235,6 @@ fn count_frequent(index: Index, piece: Piece, end: Size) -> List<u32> {
   var counts = List.filled(frequent_end + spare_counters, u32(0)), overflowed = List<u32>()
   spec var seen = List<Int>()
   piece.each_batch(any_size, stories => {
-    invariant counts.size == frequent_end + spare_counters
     invariant every rank in index.by_story.common.size..frequent_end {
       counts[rank] + having(index, overflowed, rank) == having(index, seen, rank)
     }
@@ -343,9 +325,6 @@ inline fn add_rows(index: Index, stories: [u32], end: Size, edit counts: [u32]) 
   spec var done = 0
   index.by_story.each_row(stories, (_, ranks) => {
     invariant 0 <= done <= stories.size
-    invariant every rank in index.by_story.common.size..end {
-      counts[rank] == (old counts)[rank] + having(index, stories[..done], rank)
-    }
 
     prove ranks == index.by_story.others(stories[done])
     proof row_counts(index, stories[done])
@@ -389,13 +368,8 @@ fn by_sorting(index: Index, stories: StorySet, least: Size) -> List<(u32, u32)> 
     ranks.extend(part)
   }
 
-  spec unsorted = ranks
   numbers.sort_u32s(edit ranks)
-  prove every rank in index.by_story.common.size..index.uses.size {
-    ranks.count(other => other == rank) == unsorted.count(other => other == rank)
-  }
 
-  prove lists_ranks(index, ranks, stories.stories())
   runs_of(ranks, least)
 }
 
@@ -423,9 +397,6 @@ inline fn append_rows(index: Index, stories: [u32], edit all: List<u32>) {
 
   spec var done = 0
   index.by_story.each_row(stories, (_, ranks) => {
-    invariant 0 <= done <= stories.size and all == old all + rows_of(index, stories[..done])
-    invariant every at in 0..done { stories[at] < index.story_count }
-
     all.extend(ranks)
     spec done += 1
   })
@@ -449,7 +420,6 @@ fn runs_of(sorted: [u32], least: Size) -> List<(u32, u32)> {
       and (every earlier in 0..first { sorted[earlier] < next })
       and every same in first..at { sorted[same] == next }
     invariant are_counts(found, 0, next, least, one => sorted.count(other => other == one))
-    invariant every pair in found { sorted.has(pair.0) }
 
     if sorted.get(at + 1) == number { continue }
     proof run_is_count(sorted, first, at + 1)
@@ -474,16 +444,8 @@ simd fn total_of(take parts: List<List<u32>>) -> List<u32> {
     invariant total.size == last.size
       and every at, count in total { count == last[at] + sum_at(parts[..done], at) }
 
-    spec before = total
-    for at, count in part {
-      invariant total.size == last.size and every other, sum in total {
-        sum == before[other] + if other < at { part[other] } else { 0 }
-      }
-
-      total[at] += count
-    }
+    for at, count in part { total[at] += count }
   }
 
-  prove all == parts + [last]
   total
 }

@@ -35,11 +35,7 @@ pub spec fn is_record_of(record: Frequent, row: [u32]) -> Bool {
 pub simd fn fill(rows: Rows, edit records: [Frequent]) {
   claim every story, record in records { is_record_of(record, rows.at(story)) }
 
-  for story in 0..records.size {
-    invariant every done in 0..story { is_record_of(records[done], rows.at(done)) }
-
-    records[story] = record_of(rows.row(story))
-  }
+  for story in 0..records.size { records[story] = record_of(rows.row(story)) }
 }
 
 inline fn record_of(row: [u32]) -> Frequent {

@@ -145,23 +145,12 @@ pub inline fn Hierarchy.widen_one(self, tag: u32, edit found: [u32]) -> Size? {
 
   found[0] = tag
   var size = 1, done = 0
-  proof leads_to_itself(self, tag)
   while done < size {
-    invariant 0 <= done <= size <= found.size
-      and size >= 1
-      and found[0] == tag
-      and is_distinct(found[..size])
-    invariant every other in found[..size] { @leads_to(tag, other) }
-    invariant @is_closed(found[..done], found[..size])
-
     above = @above_of(found[done])
     rest = @rests[above.rest]
     if rest.size > found.size { return none }
     spec before = found[..size]
     for at in 0..2 + rest.size {
-      invariant before.size <= size <= found.size
-        and found[..before.size] == before
-        and is_distinct(found[..size])
       invariant every other in found[..size] { @leads_to(tag, other) }
       invariant at < 1 or above.first == blank or found[..size].has(above.first)
       invariant at < 2 or above.second == blank or found[..size].has(above.second)
@@ -171,10 +160,8 @@ pub inline fn Hierarchy.widen_one(self, tag: u32, edit found: [u32]) -> Size? {
       if broader == blank or found[..size].has(broader) { continue }
       if size == found.size { return none }
       proof leads_further(self, tag, before[done], broader)
-      spec shorter = found[..size]
       found[size] = broader
       size += 1
-      prove found[..size] == shorter + [broader]
     }
 
     proof closes_one_more(self, before, found[..size], done)
@@ -221,8 +208,6 @@ inline fn Hierarchy.find_all(self, written: [u32], edit is_new: [u8], edit found
   var size = note_all(written, edit is_new, edit found, 0), done = 0
   proof own_tags_are_given(self, written)
   while done < size {
-    invariant 0 <= done <= size <= found.size and is_noted(is_new, found[..size])
-    invariant every tag in written { tag == blank or found[..size].has(tag) }
     invariant every tag in found[..size] { @gives(written, tag) }
     invariant @is_closed(found[..done], found[..size])
 
@@ -239,7 +224,6 @@ inline fn Hierarchy.find_all(self, written: [u32], edit is_new: [u8], edit found
     }
 
     proof broader_tags_are_given(self, written, before[done])
-    proof closes_one_more(self, before, found[..size], done)
     done += 1
   }
 

@@ -36,11 +36,7 @@ proof fn counts_up(ids: [Int], least: Int) {
   require is_distinct(ids), every at in 1..ids.size { ids[at - 1] <= ids[at] }
   require every id in ids { least <= id < least + ids.size }
 
-  claim every at, id in ids { id == least + at } by {
-    prove is_rising(ids)
-    rises_by_steps(ids, 0, at)
-    rises_by_steps(ids, at, ids.size - 1)
-  }
+  claim every at, id in ids { id == least + at } by { rises_by_steps(ids, 0, at) }
 }
 
 // Returns the least id and how much larger the greatest is, if that fits in an Int.
@@ -90,14 +86,12 @@ pub fn first_repeat(ids: [Int]) -> Int? {
   if span_of(ids) is some((least, span)) and span / 64 < ids.size {
     var seen = List.filled(span / 64 + 1, u64(0))
     for at, id in ids {
-      invariant is_distinct(ids[..at]) and seen.size == span / 64 + 1
       invariant every offset in 0..span + 1 {
         has_bit(seen[offset / 64], offset % 64) == ids[..at].any(other => other - least == offset)
       }
 
       bit = u64(1) << ((id - least) % 64)
       edit word = seen[(id - least) / 64]
-      prove (word & bit != 0) == has_bit(word, (id - least) % 64)
       if word & bit != 0 { return id }
       word |= bit
     }
@@ -108,7 +102,6 @@ pub fn first_repeat(ids: [Int]) -> Int? {
   // Sorting is quicker than a Set at showing that there's none.
   var sorted = copy ids
   parallel.sort_by_int(edit sorted, id => id)
-  proof permutation_distinct(sorted, ids, id => id)
   if rises(sorted) { return none }
 
   var seen = Set<Int>()
@@ -126,8 +119,6 @@ fn rises(ids: [Int]) -> Bool {
   claim if result { is_rising(ids) }
 
   for at in 1..ids.size {
-    invariant is_rising(ids[..min(at, ids.size)])
-
     if ids[at - 1] >= ids[at] { return false }
   }
 

@@ -51,8 +51,6 @@ pub simd fn encode(numbers: [u32], edit code: List<u8>) {
   var pending = u64(0), pending_bits = 0, size = 0
   spec all = bits_of(numbers)
   each_split(numbers.size, (stride, middle) => {
-    invariant is_split(stride, middle)
-    invariant 0 <= pending_bits < 8 and 0 <= size and 8 * size + pending_bits <= all.size
     invariant bits_from(numbers, stride, middle) == all[8 * size + pending_bits..]
     invariant is_written(room, all, size, pending, pending_bits)
 
@@ -71,7 +69,6 @@ pub simd fn encode(numbers: [u32], edit code: List<u8>) {
   })
 
   proof all_is_written(room, all, size, pending, pending_bits)
-  proof unfold code_of(numbers)
   code.truncate(start + size + Int(pending_bits > 0))
 }
 

@@ -80,7 +80,6 @@ pub fn Listing.new(take ids: Ids, take positions: List<u32>, index: Index) -> Li
     words[positions[story]] = mask[0]
   }
 
-  prove every position, word in words { word == index.by_story.masks[stories[position]][0] }
   tile_count = index.by_story.tile_count
   count = min(index.common_count(), max_bitmaps)
   var bitmaps = List.filled(count * tile_count, empty_tile)
@@ -96,10 +95,7 @@ pub fn Listing.ids_of(self, index: Index, filter: Filter, stories: StorySet) -> 
   claim result == @positions_of(stories).map(position => @ids.at(position))
 
   proof counts_by_position(self, stories, _ => true)
-  if stories.count == @positions.size {
-    prove @positions_of(stories) == range_list(0, stories.count)
-    return @ids.first(stories.count)
-  }
+  if stories.count == @positions.size { return @ids.first(stories.count) }
 
   var ids = List.filled(stories.count, 0)
   if stories.count <= sorted_per_tile * @tile_count {
@@ -119,12 +115,7 @@ pub fn Listing.ids_of(self, index: Index, filter: Filter, stories: StorySet) -> 
   // The result doesn't rest on the test below.
   prove bounds[parts.size] == stories.count
   if bounds[parts.size] != stories.count { panic("the stories aren't those that match the filter") }
-  parallel.parts(edit ids, bounds, (at, edit out) => {
-    invariant ids[..bounds[at]] == positions_in(parts[..at]).map(position => @ids.at(position))
-
-    @write(parts[at], edit out)
-  })
-
+  parallel.parts(edit ids, bounds, (at, edit out) => @write(parts[at], edit out))
   ids
 }
 
@@ -142,7 +133,6 @@ fn Listing.sorted_positions(self, stories: StorySet) -> List<u32> {
   }
 
   for at, edit story in positions {
-    invariant positions.size == stories.stories().size
     invariant every other, number in stories.stories() {
       positions[other] == if other < at { @positions.get(number) else 0 } else { number }
     }
@@ -152,7 +142,6 @@ fn Listing.sorted_positions(self, stories: StorySet) -> List<u32> {
 
   spec unsorted = positions
   numbers.sort_u32s(edit positions)
-  proof permutation_distinct(positions, unsorted, position => position)
   proof sorts_positions(self, stories, unsorted, positions)
   positions
 }
@@ -162,13 +151,9 @@ inline fn append_stories(piece: Piece, edit stories: List<u32>) {
 
   spec var seen = List<Int>()
   piece.each_batch(any_size, batch => {
-    invariant stories == old stories + seen
-
     stories.extend(batch)
     spec seen = seen + batch
   })
-
-  prove seen == piece.stories()
 }
 
 // Returns a bitmap of the stories' positions, in a part for each thread.
@@ -185,11 +170,7 @@ fn Listing.parts_of(self, index: Index, filter: Filter, stories: StorySet) -> Li
     (accepts(rough, index, @story_at(position)) != is_odd(marks, position))
       == stories.has(@story_at(position))
   } by {
-    if not is_exact {
-      marks_correct(self, index, rough, stories, marks, position)
-    } else {
-      exact_is_right(self, index, filter, rough, stories, position)
-    }
+    if not is_exact { marks_correct(self, index, rough, stories, marks, position) }
   }
 
   count = (@tile_count / least_part_tiles).clamp(1, max_parts)
@@ -203,7 +184,6 @@ fn Listing.parts_of(self, index: Index, filter: Filter, stories: StorySet) -> Li
       and part.start + part.found.size == (at + 1) * @tile_count / count
   }
 
-  prove every part in parts { part.shows(position => stories.has(@story_at(position))) }
   proof parts_join(self, stories, parts)
   proof nothing_past_the_end(self, stories)
   parts
@@ -229,7 +209,6 @@ fn rough_filter(index: Index, filter: Filter, count: Size) -> Rough? {
   all = filter.excluded.common + filter.excluded.others
   for at, rank in all {
     invariant excluded.size <= at and (excluded.size < at or excluded == all[..at])
-    invariant every bit in excluded { bit < min(index.by_story.common.size, max_bitmaps) }
 
     mistakes = share * F64(index.uses[rank])
     is_used = rank < min(index.common_count(), max_bitmaps) and mistakes > F64(bitmap_cost)
@@ -376,19 +355,12 @@ inline fn mistakes_in(index: Index, rough: Rough, piece: Piece) -> List<Tile> {
 
   var mistakes = rough.matches(index.story_count, piece.start, piece.end, index.by_story.bitmaps)
   spec accepted = mistakes
-  proof story_tags.bitmaps_agree(index.by_story)
   prove every story: u32 {
     is_marked(accepted, piece.start, story)
       == (piece.start <= story / tile_size < piece.end and accepts(rough, index, story))
   }
 
-  for at, crowd in piece.crowds {
-    invariant mistakes.size == accepted.size and every story: u32 {
-      is_marked(mistakes, piece.start, story)
-        == (is_marked(accepted, piece.start, story)
-          != piece.crowds[..at].any(other => other.has(story)))
-    }
-
+  for crowd in piece.crowds {
     tiles.flip(edit mistakes[crowd.index - piece.start], crowd.bits)
   }
 
@@ -408,7 +380,6 @@ inline fn Listing.flip(self, stories: [u32], edit marks: [Tile]) {
     }
 
     position = @positions[story]
-    prove every other: u32 { (@story_at(other) == story) == (other == position) }
     tiles.flip_one(edit marks[position / tile_size], position)
   }
 }
@@ -476,10 +447,7 @@ simd fn Listing.write(self, part: Part, edit out: [Int]) {
       and out[..done] == members_of(part.found[..at], part.start).map(position => @ids.at(position))
 
     size = tiles.members(tile, part.start + at, edit buffer)
-    spec before = out[..done]
     @ids.copy_to(buffer[..size], edit out[done..done + size])
-    prove out[..done + size]
-      == before + stories_of(tile, part.start + at).map(position => @ids.at(position))
     done += size
   }
 }

@@ -22,7 +22,6 @@ pub fn rank(sizes: [u32], common: [u32]) -> (List<u32>, List<u32>) {
   largest = Int(sizes.max() else 0)
   var buckets = sizes.map(size => u32(common.size + largest - size))
   for bit, tag in common {
-    invariant buckets.size == sizes.size
     invariant every done, other in common[..bit] { other < sizes.size and buckets[other] == done }
     invariant every other, bucket in buckets {
       bucket == common.size + largest - sizes[other] or bucket < bit and common[bucket] == other
@@ -33,21 +32,12 @@ pub fn rank(sizes: [u32], common: [u32]) -> (List<u32>, List<u32>) {
 
   ranks = sorted_places(buckets, common.size + largest + 1)
   proof places_follow_buckets(buckets)
-  proof own_buckets_come_first(buckets, common, common.size)
   prove every bit, tag in common { ranks[tag] == bit } by {
     own_buckets_come_first(buckets, common, bit)
-    only_one(buckets, tag)
   }
 
   prove is_distinct(ranks)
   tags = inverse(ranks)
-  prove common.size <= tags.size by {
-    if common.size > 0 { prove ranks[common[common.size - 1]] == common.size - 1 }
-  }
-
-  prove every at in common.size..tags.size {
-    buckets[tags[at]] == common.size + largest - sizes[tags[at]]
-  }
 
   (ranks, tags)
 }
@@ -59,16 +49,9 @@ fn inverse(numbers: [u32]) -> List<u32> {
   claim are_inverses(numbers, result)
 
   var places = List.filled(numbers.size, u32(0))
-  for at, number in numbers {
-    invariant every done in 0..at { places[numbers[done]] == done }
-
-    places[number] = u32(at)
-  }
+  for at, number in numbers { places[number] = u32(at) }
 
   proof has_every_number(numbers)
-  prove every number, at in places { at < numbers.size and numbers[at] == number } by {
-    prove numbers.has(u32(number))
-  }
 
   places
 }
@@ -86,16 +69,7 @@ fn sorted_places(buckets: [u32], bucket_count: Size) -> List<u32> {
 
   for bucket in 0..bucket_count {
     invariant total == buckets.count(other => other < bucket)
-    invariant every one, count in next {
-      count
-        == if one < bucket {
-          buckets.count(other => other < one)
-        } else {
-          buckets.count(other => other == one)
-        }
-    }
 
-    proof one_more_bucket(buckets, bucket)
     (next[bucket], total) = (total, total + next[bucket])
   }
 

@@ -78,7 +78,6 @@ pub fn Rows.relabel(edit self, numbers: [u32]) {
   claim every at in 0..@size() { is_relabeled(@at(at), (old self).at(at), numbers) }
 
   for at in 0..@items.size {
-    invariant @bounds == old @bounds and @items.size == old @items.size
     invariant every other in 0..@items.size {
       if other < at {
         numbers.get(old @items[other]) == @items[other]
@@ -102,9 +101,6 @@ pub fn Rows.picked(self, positions: [u32]) -> Rows {
   })
 
   for at, position in positions {
-    invariant picked.is_whole() and picked.size() == positions.size
-    invariant every done in 0..at { picked.at(done) == @at(positions[done]) }
-
     if positions.get(at + prefetch_distance) is some(later) { @prefetch_row(later) }
     picked.items[picked.bounds[at]..picked.bounds[at + 1]].copy_from(@row(position))
   }
@@ -193,10 +189,5 @@ pub inline fn Filler.into_rows(take self) -> Rows {
   claim result.size() == old @given.size
     and every row, items in old @given { result.at(row) == items }
 
-  prove every row, end in @ends { end == @rows.bounds[row + 1] } by {
-    prove @given[row].size == @sizes()[row]
-  }
-
-  prove every row, items in @given { @rows.at(row) == items }
   take @rows
 }

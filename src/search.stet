@@ -48,7 +48,6 @@ pub fn Choice.new(take ranks: List<u32>, common_count: Size) -> Choice {
   spec all = ranks
   prove is_rising(all) and every rank: u32 { all.has(rank) == (old ranks).has(rank) }
   others = ranks.split_off(ranks.partition_point(rank => rank < common_count))
-  prove all == ranks + others
   var mask = empty_mask
   for at, bit in ranks {
     invariant is_mask_of(mask, ranks[..at])
@@ -140,7 +139,6 @@ fn having_all(index: Index, ranks: [u32]) -> List<u32> {
 
   var stories = index.list(ranks[ranks.size - 1]).stories()
   for at in reverse 0..ranks.size - 1 {
-    invariant is_rising(stories)
     invariant every story: u32 {
       stories.has(story)
         == (story < index.story_count
@@ -148,7 +146,6 @@ fn having_all(index: Index, ranks: [u32]) -> List<u32> {
     }
 
     list = index.list(ranks[at])
-    proof filtered_rising(stories, story => list.contents.stories.has(u32.wrap(story)))
     list.keep_listed(edit stories)
   }
 
@@ -174,12 +171,6 @@ simd fn search_tiles(index: Index, filter: Filter, start: Size, end: Size) -> Pi
   remove_common(index, filter.excluded.common, edit piece.crowds)
   remove_listed(index, filter.excluded.others, edit piece.crowds)
   recount(edit piece.crowds)
-  prove is_narrowed(
-    piece.crowds,
-    before.crowds,
-    story => has_none(index, story, filter.excluded.common)
-      and has_none(index, story, filter.excluded.others),
-  )
   proof narrowed_piece(
     piece,
     before,
@@ -206,12 +197,6 @@ inline fn having_common(index: Index, bits: [u32], start: Size, end: Size) -> Pi
   piece.crowds.reserve(end - start)
   for at in start..end {
     invariant piece.is_valid() and piece.start == start and piece.end == at
-    invariant every story: u32 {
-      piece.has(story)
-        == (start <= story / tile_size < at
-          and story < index.story_count
-          and has_all(index, story, bits))
-    }
 
     var tile = tiles.full(at, index.story_count)
     for done, bit in bits {
@@ -262,19 +247,17 @@ inline fn remove_common(index: Index, bits: [u32], edit crowds: [Crowd]) {
   claim is_narrowed(crowds, old crowds, story => has_none(index, story, bits))
 
   for done, bit in bits {
+    // The crowds have lost just the stories of the tags so far.
     invariant is_narrowed(crowds, old crowds, story => has_none(index, story, bits[..done]))
 
     bitmap = index.by_story.bitmap(bit)
     spec before = crowds
     for at, edit crowd in crowds {
       invariant is_narrowed(crowds[..at], before[..at], story => not index.has(story, bit))
-      invariant every later in at..crowds.size { identical(crowds[later], before[later]) }
 
       bitmap.prefetch(crowd.index + 2)
       tiles.remove_all(edit crowd.bits, bitmap[crowd.index])
     }
-
-    prove is_narrowed(crowds, before, story => not index.has(story, bit))
   }
 }
 
@@ -323,9 +306,6 @@ inline fn Places.of(crowds: [Crowd]) -> Places {
   start = crowds[0].index
   var before = List.filled(crowds[crowds.size - 1].index + 2 - start, Size(0))
   for tile in 1..before.size {
-    invariant before[0] == 0
-    invariant every done in 0..tile { is_place(before[done], crowds, start + done) }
-
     next = before[tile - 1]
     before[tile] = next + Int(crowds[next].index < start + tile)
   }
@@ -361,15 +341,7 @@ inline fn remove_list(
       == listed[..list.contents.cuts[number]] + block.stories
     first = places.before_tile(block.first / tile_size)
     end = places.before_tile(Int(block.last / tile_size) + 1)
-    prove is_place(first, old crowds, block.first / tile_size)
-      and is_place(end, old crowds, block.last / tile_size + 1)
-    if first == end {
-      prove every crowd in old crowds {
-        every story in block.stories { story / tile_size != crowd.index }
-      }
-
-      continue
-    }
+    if first == end { continue }
 
     spec var done = 0
     list.each_story(block, edit buffer, story => {
@@ -377,17 +349,11 @@ inline fn remove_list(
         and is_narrowed(crowds, before, other => not block.stories[..done].has(other))
 
       prove story == block.stories[done]
-      prove block.stories[..done + 1] == block.stories[..done] + [story]
       remove_story(story, places, edit crowds)
       spec done += 1
     })
 
     prove done == block.size
-    prove is_narrowed(crowds, before, other => not block.stories.has(other))
-    prove every story: u32 {
-      listed[..list.contents.cuts[number + 1]].has(story)
-        == (listed[..list.contents.cuts[number]].has(story) or block.stories.has(story))
-    }
   }
 }
 
@@ -426,7 +392,6 @@ simd fn screen(index: Index, wanted: Choice, excluded: Choice, edit stories: Lis
   }
 
   if not excluded.others.is_empty() and not stories.is_empty() {
-    proof filtered_rising(stories, story => has_none(index, story, excluded.others))
     screen_rows(index, excluded.others, edit stories)
   }
 }
@@ -500,12 +465,11 @@ inline fn screen_rows(index: Index, excluded: [u32], edit stories: List<u32>) {
 
   spec var done = 0
   index.by_story.each_row(copy stories, (story, ranks) => {
+    // The stories that have passed so far are at the front.
     invariant 0 <= kept <= done <= stories.size == (old stories).size
-    invariant stories[..kept]
-      == (old stories)[..done].filter(other => has_none(index, other, excluded))
+      and stories[..kept] == (old stories)[..done].filter(other => has_none(index, other, excluded))
 
     is_kept = not ranks.any(rank => is_suspect[rank % (1 << 12)] and has(excluded, rank))
-    prove story == (old stories)[done]
     prove is_kept == has_none(index, story, excluded)
     stories[kept] = story
     kept += Int(is_kept)

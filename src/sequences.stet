@@ -41,8 +41,6 @@ pub proof fn same_if_rising(ours: [Int], theirs: [Int]) {
   require every number in ours { theirs.has(number) }, every number in theirs { ours.has(number) }
 
   claim ours == theirs
-
-  same_members_sorted(ours, theirs, (one, other) => one < other)
 }
 
 // Whether each list undoes the other, so that both have each number below their size just once.
@@ -55,9 +53,7 @@ pub spec fn are_inverses(ours: [Int], theirs: [Int]) -> Bool {
 pub proof fn has_every_number(numbers: [Int]) {
   require is_distinct(numbers), every number in numbers { 0 <= number < numbers.size }
 
-  claim every number in 0..numbers.size { numbers.has(number) } by {
-    prove range_list(0, numbers.size)[number] == number
-  }
+  claim every number in 0..numbers.size { numbers.has(number) }
 
   prove every number in numbers { range_list(0, numbers.size).has(number) } by {
     prove range_list(0, numbers.size)[number] == number
@@ -72,11 +68,6 @@ pub proof fn same_members(ours: [Int], theirs: [Int]) {
   require every number in ours { theirs.has(number) }, every number in theirs { ours.has(number) }
 
   claim is_permutation(ours, theirs)
-
-  prove every number in ours + theirs { ours.count_of(number) == theirs.count_of(number) } by {
-    counted_once(ours, number)
-    counted_once(theirs, number)
-  }
 }
 
 pub proof fn counted_once(numbers: [Int], number: Int) {

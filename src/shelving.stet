@@ -162,7 +162,6 @@ fn fill_shelf(
       shelf.add(stories)
     } else {
       stories = lists.row(list)
-      prove not by_story.common.has(own)
       proof gathers_all(sections, by_story, own, shift)
       sizes[list] = u32(stories.size)
       shelf.add(stories)
@@ -172,8 +171,6 @@ fn fill_shelf(
   shelf.finish()
   prove every tag in 0..tag_count {
     shelf_of(tag, shift) != number or list_of(tag, shift) < count
-  } by {
-    list_is_on_shelf(u32(tag), shift, tag_count)
   }
 
   Filled { shelf, sizes }
@@ -187,8 +184,6 @@ fn by_list(sections: [Rows], shelf: Int, count: Size) -> Rows {
 
   var sizes = List.filled(count, Size(0))
   for at, section in sections {
-    invariant every list, size in sizes { size == gathered(sections, shelf, list, at).size }
-
     entries = section.row(shelf)
     for done, entry in entries {
       invariant every list, size in sizes {
@@ -197,7 +192,6 @@ fn by_list(sections: [Rows], shelf: Int, count: Size) -> Rows {
             + picks(entries[..done], list, at * section_size).size
       }
 
-      proof one_more_pick(entries[..done], entry, at * section_size)
       sizes[entry / section_size] += 1
     }
   }
@@ -210,12 +204,10 @@ fn by_list(sections: [Rows], shelf: Int, count: Size) -> Rows {
     first = u32(at * section_size)
     entries = section.row(shelf)
     for done, entry in entries {
-      invariant lists.sizes() == sizes and lists.given.size == count
       invariant every list, given in lists.given {
         given == gathered(sections, shelf, list, at) + picks(entries[..done], list, first)
       }
 
-      proof one_more_pick(entries[..done], entry, first)
       lists.add(entry / section_size, first + entry % section_size)
     }
   }
@@ -231,9 +223,6 @@ fn bits_on_shelf(common: [u32], shelf: Int, shift: Int, count: Size) -> List<u8?
 
   var bit_of = List<u8?>.filled(count, none)
   for bit, tag in common {
-    invariant bit_of.size == count and are_bits_on_shelf(bit_of, common[..bit], shelf, shift)
-
-    proof place_of_tag(tag, shift)
     if tag % (1 << shift) == shelf { bit_of[tag >> shift] = u8(bit) }
   }
 

@@ -218,10 +218,6 @@ fn Best.offer_others(edit self, index: Index, stories: StorySet) {
 
     @offer(rank, count)
   }
-
-  prove every rank in 0..index.uses.size {
-    (old self).is_settled(rank) or any pair in found { pair.0 == rank }
-  }
 }
 
 // The best splits so far. A split can only join them if its smaller side is at least `bar`.

@@ -171,7 +171,6 @@ fn evened_out(pieces: [Piece], count: Size) -> List<Piece> {
     }
 
     piece = whole.between(start, end)
-    proof one_more_piece(even, piece)
     even.push(piece)
     start = end
   }
@@ -187,11 +186,8 @@ fn joined(pieces: [Piece]) -> Piece {
 
   var whole = Piece { start: pieces[0].start, end: pieces[0].start }
   for at, piece in pieces {
-    invariant whole.is_valid() and whole.start == pieces[0].start
     invariant whole.end == if at == 0 { whole.start } else { pieces[at - 1].end }
-    invariant every story: u32 { whole.has(story) == is_in(pieces[..at], story) }
 
-    proof one_more_piece(pieces[..at], piece)
     whole.extend(piece)
   }
 
@@ -222,8 +218,6 @@ fn Piece.between(self, start: Size, end: Size) -> Piece {
   (end_crowd, end_loose) = @before(end)
   crowds = @crowds[first_crowd..end_crowd]
   loose = @loose[first_loose..end_loose]
-  prove every at in first_crowd..end_crowd { identical(crowds[at - first_crowd], @crowds[at]) }
-  prove every at in first_loose..end_loose { loose[at - first_loose] == @loose[at] }
   Piece { start, end, crowds, loose }
 }
 

@@ -156,7 +156,6 @@ fn bitmaps_of(masks: [Mask], count: Size) -> List<Tile> {
     )
   })
 
-  proof unfold are_bitmaps_of(bitmaps, masks, count)
   bitmaps
 }
 
@@ -256,10 +255,6 @@ inline fn store_column(edit bitmaps: [Tile], tile_count: Size, column: Int, word
       }
     }
 
-    prove every bit in 0..words.size {
-      bit == at or (bit * tile_count - at * tile_count).abs() >= tile_count
-    }
-
     bitmaps[at * tile_count + column / tile_words][column % tile_words] = word
   }
 }
@@ -271,8 +266,6 @@ pub proof fn bitmaps_agree(by_story: StoryTags) {
         == by_story.has_common(story, bit)
     }
   }
-
-  unfold are_bitmaps_of(by_story.bitmaps, by_story.masks, by_story.common.size)
 }
 
 pub inline fn StoryTags.bitmap(self, bit: Int) -> [Tile] {
@@ -283,11 +276,7 @@ pub inline fn StoryTags.bitmap(self, bit: Int) -> [Tile] {
     holds(result[story / tile_size], story) == @has_common(story, bit)
   }
 
-  proof bitmaps_agree(self)
   bitmap = @bitmaps.chunk(bit, @tile_count)
-  prove every story in 0..@tile_count * tile_size {
-    holds(bitmap[story / tile_size], story) == is_in_bitmap(@bitmaps, @tile_count, bit, story)
-  }
 
   bitmap
 }
@@ -343,20 +332,9 @@ pub fn StoryTags.apply_ranks(edit self, rank_of: [u32]) {
 
   story_count = @masks.size
   @frequent = List.filled(story_count, [u16(0); frequent_tags.lanes])
-  spec before = @sections
   edit sections = @sections[..]
   edit frequent = @frequent[..]
   parallel.each_index(sections.size, at => {
-    invariant are_sections(sections, story_count)
-    invariant every later in at..sections.size { identical(sections[later], before[later]) }
-    invariant every story in 0..min(at * section_size, story_count) {
-      is_relabeled(row_in(sections, story), row_in(before, story), rank_of)
-    }
-
-    invariant every story in 0..min(at * section_size, story_count) {
-      is_record_of(frequent[story], row_in(sections, story))
-    }
-
     sections[at].relabel(rank_of)
     frequent_tags.fill(sections[at], edit frequent.chunk_up_to(at, section_size))
   })

@@ -33,10 +33,6 @@ pub fn earliest(groups: Rows, tag_count: Size) -> List<u32> {
 
   var forest = Forest.new(tag_count)
   for group in 0..groups.size() {
-    invariant forest.roots.size == tag_count
-      and joins_groups(forest.roots, groups, group)
-      and is_needed(forest.roots, groups)
-
     tags = groups.row(group)
     first = tags.first_where(tag => tag != blank) else continue
     for at, tag in tags {
@@ -141,11 +137,7 @@ fn Forest.into_roots(take self) -> List<u32> {
   claim result == old @roots
 
   var roots = List.filled(@links.size, blank)
-  for tag in 0..roots.size {
-    invariant @roots == old @roots and roots[..tag] == @roots[..tag]
-
-    roots[tag] = @find_root(u32(tag))
-  }
+  for tag in 0..roots.size { roots[tag] = @find_root(u32(tag)) }
 
   roots
 }

@@ -54,11 +54,9 @@ pub fn Shelf.finish(edit self) {
 
   claim @is_intact(padding) and @lists() == (old self).lists()
 
-  spec before = @bytes
   @bytes.grow_by(padding, 0)
   @bytes.shrink_to_fit()
   @starts.shrink_to_fit()
-  proof all_stay_stored(before, @bytes, before.size, @starts, @contents)
 }
 
 pub inline fn Shelf.add(edit self, stories: [u32]) {
@@ -82,12 +80,9 @@ inline fn Shelf.add_short(edit self, stories: [u32]) -> ProofOnly<List<Int>> {
   claim @extends(old self)
   claim is_stored(@bytes, @bytes.size, old @bytes.size, Contents { stories, cuts: result })
 
-  spec start = @bytes.size
   @bytes.push(u8(stories.size))
   if stories.size > 0 { @bytes.put_le32(stories[0]) }
   if stories.size > 1 { @bytes.put_le32(stories[stories.size - 1]) }
-  prove stories.size == 0 or number_at(@bytes, start + 1) == stories[0]
-  prove stories.size <= 1 or number_at(@bytes, start + 5) == stories[stories.size - 1]
   proof if stories.size == 2 { interpolative.pair_has_no_code(stories) }
   if stories.size > 2 { @add_code(stories) }
   proof_only(if stories.size == 0 { [0] } else { [0, stories.size] })
@@ -124,7 +119,6 @@ fn Shelf.add_long(edit self, stories: [u32]) -> ProofOnly<List<Int>> {
     spec before = @bytes
     header = headers + at * block_bytes
     store_header(edit @bytes, header, block, u32(@bytes.size - code))
-    spec between = @bytes
     @add_code(block)
     prove every done in 0..at {
       has_block(
@@ -136,9 +130,6 @@ fn Shelf.add_long(edit self, stories: [u32]) -> ProofOnly<List<Int>> {
     } by {
       block_stays(before, @bytes, headers + done * block_bytes, code, list.block(done))
     }
-
-    proof header_stays(between, @bytes, header, code)
-    prove has_block(@bytes, @bytes.size, long_header(@bytes, header, code), list.block(at))
   }
 
   proof_only(cuts)
@@ -182,11 +173,6 @@ fn cuts_of(stories: [u32]) -> List<Int> {
 
   var cuts: List<Int> = [0], done = 0
   while done < stories.size {
-    invariant done <= stories.size and are_cuts(cuts, done)
-    invariant every at in 1..cuts.size {
-      cuts[at] - cuts[at - 1] <= max_block_size or is_run(stories[cuts[at - 1]..cuts[at]])
-    }
-
     done += next_block_size(stories[done..])
     cuts.push(done)
   }
@@ -269,7 +255,6 @@ pub inline fn TagList.block(self, number: Int) -> Block {
   stories: ProofOnly<List<u32>> = proof_only(@contents.block(number))
   size = @bytes[@start]
   at = @start + 1
-  prove has_block(@bytes, @bytes.size - padding, header_of(@bytes, @start, number), stories)
   if size != long_list {
     last = @bytes.load_le32(if size == 1 { at } else { at + 4 })
     return Block { first: @bytes.load_le32(at), last, size, code: at + 8, stories }
@@ -349,7 +334,6 @@ pub fn TagList.keep_listed(self, edit stories: List<u32>) {
     block = @block(number)
     while next < stories.size and stories[next] < block.first {
       invariant is_sifted(all, listed, stories, kept, next)
-      invariant next == all.size or number == 0 or all[next] > listed[@contents.cuts[number] - 1]
 
       prove not listed.has(all[next])
       next += 1
@@ -360,9 +344,6 @@ pub fn TagList.keep_listed(self, edit stories: List<u32>) {
     is_run = block.is_run()
     if not is_run { @decode(block, edit buffer) }
     while next < stories.size and stories[next] <= block.last {
-      invariant is_sifted(all, listed, stories, kept, next)
-      invariant next == all.size or all[next] >= block.first
-
       story = stories[next]
       proof listed_in_block(@contents, number, story)
       proof if is_run {
@@ -377,8 +358,6 @@ pub fn TagList.keep_listed(self, edit stories: List<u32>) {
   }
 
   prove every story in all[next..] { not listed.has(story) }
-  proof filter_none(all[next..], story => listed.has(story))
-  proof filter_join(all[..next], all[next..], story => listed.has(story))
   stories.truncate(kept)
 }
 
@@ -391,7 +370,6 @@ inline fn has(buffer: Buffer, size: Size, story: u32) -> Bool {
   var at = 0
   for level in reverse 0..7 {
     invariant 0 <= at < size and (at == 0 or buffer[at] <= story)
-    invariant every later in at + (1 << level)..size { buffer[later] > story }
 
     probe = min(at + (1 << level), size - 1)
     at = if buffer[probe] <= story { probe } else { at }

@@ -121,8 +121,6 @@ inline fn add_eight(
         + 2 * bit_of(old twos, bit)
         + 4 * bit_of(old fours, bit)
         + masks.count(mask => marks(mask, 64 * at + bit))
-  } by {
-    count_eight(masks, at, bit)
   }
 
   first_twos = add_bits(edit ones, masks[0][at], masks[1][at])
@@ -185,12 +183,6 @@ fn MaskTally.move_eights(edit self) {
   }
 
   for bit, edit count in @counts {
-    invariant every other in 0..mask_bits {
-      @counts[other]
-        == old @counts[other] + if other < bit { 8 * eights_of(@eights, other) } else { 0 }
-    }
-
-    prove bit & 56 == 8 * (bit % 64 / 8)
     count += 8 * u32((@eights[bit % 8][bit / 64] >> (bit & 56)) & 0xff)
   }
 
@@ -211,13 +203,7 @@ pub inline fn MaskTally.into_counts(take self) -> List<u32> {
   }
 
   @move_eights()
-  spec before = @counts
   for at, edit count in @counts {
-    invariant every other in 0..mask_bits {
-      @counts[other]
-        == before[other] + if other < at { low_count(@ones, @twos, @fours, other) } else { 0 }
-    }
-
     bit = u32(at)
     count += u32(has(@ones, bit)) + 2 * u32(has(@twos, bit)) + 4 * u32(has(@fours, bit))
   }

@@ -65,11 +65,7 @@ pub inline fn count_both(tile: Tile, other: Tile) -> Size {
   claim result == size_of_both(tile, other, tile_words)
 
   var total = u64(0)
-  for at in 0..tile_words {
-    invariant total == size_of_both(tile, other, at)
-
-    total += u64((tile[at] & other[at]).count_ones())
-  }
+  for at in 0..tile_words { total += u64((tile[at] & other[at]).count_ones()) }
 
   Size(total)
 }
@@ -153,24 +149,18 @@ inline fn few_members(tile: Tile, index: Int, edit buffer: Members) -> Size {
   var in_use = masks.bitmask_x64(at => tile[at] != 0), size = 0
   spec var done = 0
   while in_use != 0 {
-    invariant 0 <= done <= tile_words
     invariant every word in 0..64 { has_bit(in_use, word) == (word >= done and tile[word] != 0) }
     invariant 0 <= size <= buffer.size and buffer[..size] == first_stories(tile, index, done)
 
     at = in_use.trailing_zeros()
-    prove has_bit(in_use, at) and every word in 0..at { not has_bit(in_use, word) }
     proof empty_words(tile, index, done, at)
     proof one_more_word(tile, index, at)
-    prove every word in 0..64 {
-      has_bit(in_use & (in_use - 1), word) == (has_bit(in_use, word) and word != at)
-    }
 
     spec done = at + 1
     size = add_word<3>(tile[at], u32(index * tile_size + 64 * at), size, edit buffer)
     in_use &= in_use - 1
   }
 
-  prove every word in done..64 { tile[word] == 0 } by { prove not has_bit(in_use, word) }
   proof empty_words(tile, index, done, tile_words)
   size
 }
@@ -200,7 +190,6 @@ inline fn members_by_byte(tile: Tile, index: Int, edit buffer: Members) -> Size 
     first = u32(index * tile_size + 64 * at)
     proof one_more_word(tile, index, at)
     proof word_size(word, first)
-    spec before = buffer[..size]
     edit out = buffer[size..size + 72]
     for byte in 0..8 {
       spec done = lowest_stories(word, first, 8 * byte)
@@ -224,8 +213,6 @@ inline fn members_by_byte(tile: Tile, index: Int, edit buffer: Members) -> Size 
     }
 
     prove out[..word.count_ones()] == word_stories(word, first)
-    prove buffer[..size] == before
-    prove buffer[size..size + word.count_ones()] == word_stories(word, first)
     size += word.count_ones()
   }
 
@@ -260,8 +247,6 @@ inline fn add_word<step>(word: u64, first: u32, size: Size, edit buffer: Members
   proof no_stories(first)
   var rest = word, next = size
   loop {
-    invariant size <= next <= size + stories.size and next <= buffer.size
-    invariant word_stories(rest, first) == stories[next - size..]
     invariant buffer[..next] == (old buffer)[..size] + stories[..next - size]
 
     edit out = buffer[next..next + step]
@@ -294,7 +279,6 @@ pub inline fn transpose(edit words: [u64; 64]) {
   }
 
   first: ProofOnly<[u64; 64]> = proof_only(words)
-  proof ends_of_transposing(words, first)
   swap_blocks<32>(edit words, 0x0000_0000_ffff_ffff, first)
   swap_blocks<16>(edit words, 0x0000_ffff_0000_ffff, first)
   swap_blocks<8>(edit words, 0x00ff_00ff_00ff_00ff, first)
@@ -310,14 +294,6 @@ inline fn swap_blocks<width>(edit words: [u64; 64], low_halves: u64, first: Proo
   claim is_transposed(words, first, width)
 
   for block in 0..32 / width {
-    invariant every at in 0..64 {
-      if at < 2 * width * block {
-        is_swapped(words[at], old words, at, width)
-      } else {
-        words[at] == (old words)[at]
-      }
-    }
-
     for lane in 0..width {
       invariant every at in 0..64 {
         if at < 2 * width * block or at < 2 * width * (block + 1) and at % width < lane {

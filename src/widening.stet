@@ -86,11 +86,7 @@ pub fn Widening.new(hierarchy: Hierarchy, common: [u32], tag_count: Size) -> Wid
   claim identical(result.hierarchy, hierarchy) and result.common == common
 
   var bit_of = List.filled(tag_count, u8(max_common))
-  for bit, tag in common {
-    invariant are_bits_of(bit_of, common[..bit])
-
-    bit_of[tag] = u8(bit)
-  }
+  for bit, tag in common { bit_of[tag] = u8(bit) }
 
   end = max(hierarchy.end(), Int(common.max() else blank) + 1)
   known: ProofOnly<List<u32>> = proof_only(common)
@@ -100,7 +96,6 @@ pub fn Widening.new(hierarchy: Hierarchy, common: [u32], tag_count: Size) -> Wid
 
   prove every tag: u32 { tag < end or Addition {}.is_for(tag, hierarchy, common) } by {
     leads_nowhere(hierarchy, tag)
-    prove not common.has(tag)
   }
 
   Widening { hierarchy, common: known, bit_of, additions }
@@ -122,14 +117,6 @@ fn addition_of(
   var addition = Addition { adds_itself: tag != blank and bit_of[tag] == max_common }, bit_count = 0
   rest = found[Int(addition.adds_itself or tag == blank)..count]
   proof nothing_leads_to_blank(hierarchy, tag)
-  prove found[..count] == if addition.adds_itself or tag == blank { [tag] + rest } else { rest }
-  prove every other: u32 {
-    (addition.adds_itself and other == tag or rest.has(other))
-      == (other != blank and hierarchy.leads_to(tag, other))
-  } by {
-    if tag == blank { leads_nowhere(hierarchy, tag) }
-    prove found[..count].has(other) == hierarchy.leads_to(tag, other)
-  }
 
   for at, other in rest {
     invariant addition.size <= max_others and 0 <= bit_count <= max_bits
@@ -142,15 +129,12 @@ fn addition_of(
       addition.others[..addition.size].has(one) == (rest[..at].has(one) and not common.has(one))
     }
 
-    spec before = addition
     if bit_of[other] != max_common and bit_count < max_bits {
       addition.bits[bit_count] = bit_of[other]
       bit_count += 1
-      prove addition.bits[..bit_count] == before.bits[..bit_count - 1] + [bit_of[other]]
     } else if bit_of[other] == max_common and addition.size < max_others {
       addition.others[addition.size] = other
       addition.size += 1
-      prove addition.others[..addition.size] == before.others[..before.size] + [other]
     } else {
       return Addition { size: too_many }
     }
@@ -175,15 +159,14 @@ pub simd fn Widening.widen_all(
   var candidates = [blank; max_candidates + max_others + 1], kept = [blank; max_candidates + 1]
   var start = 0
   while start < positions.size {
-    invariant rows.is_whole() and rows.size() == start <= positions.size
-    invariant @has_widened(written, positions, story_masks, rows)
+    // The stories of the earlier batches have their masks and rows.
+    invariant rows.size() == start and @has_widened(written, positions, story_masks, rows)
 
     batch = written.picked(positions[start..min(start + stories_per_batch, positions.size)])
     for story in 0..batch.size() {
       invariant rows.is_whole() and rows.size() == start + story
       invariant @has_widened(written, positions, story_masks, rows)
 
-      prove batch.at(story) == written.at(positions[start + story])
       (mask, size) = @gather(batch, story, edit candidates)
       if size > max_candidates {
         (walked, others) = @walk(batch.row(story), edit scratch)
@@ -194,14 +177,6 @@ pub simd fn Widening.widen_all(
         count = without_repeats(candidates, size, edit kept)
         rows.add(kept[..count])
       }
-
-      prove is_widened(
-        @hierarchy,
-        @common,
-        batch.at(story),
-        story_masks[start + story],
-        rows.at(start + story),
-      )
     }
 
     start += batch.size()
@@ -262,8 +237,6 @@ inline fn Widening.gather(self, batch: Rows, story: Int, edit candidates: [u32])
     if size > max_candidates { break }
     prove candidates[..size]
       == before + (if addition.adds_itself { [tag] } else { [] }) + addition.others[..addition.size]
-    prove batch.items[first..at + 1] == batch.items[first..at] + [tag]
-    proof one_more_tag(@hierarchy, batch.items[first..at], tag)
     prove every bit, other in @common {
       marks(mask, bit)
         == (marks(mask_before, bit) or other != blank and @hierarchy.leads_to(tag, other))
@@ -278,17 +251,12 @@ inline fn add_bits(edit mask: Mask, bits: [u8; max_bits]) {
     marks(mask, bit) == (marks(old mask, bit) or bits.has(u8(bit)))
   }
 
-  for at, bit in bits {
-    invariant every other in 0..max_common {
-      marks(mask, other) == (marks(old mask, other) or bits[..at].has(u8(other)))
-    }
-
+  for bit in bits {
     spec before = mask
     for word in 0..mask_words { mask[word] |= mask_of_bit[bit][word] }
     prove every other in 0..max_common {
       marks(mask, other) == (marks(before, other) or other == bit)
     } by {
-      prove mask[other / 64] == before[other / 64] | mask_of_bit[bit][other / 64]
       mask_has_its_bit(bit, other)
     }
   }
@@ -304,17 +272,11 @@ inline fn without_repeats(candidates: [u32], size: Size, edit kept: [u32]) -> Si
   var lanes = [blank; max_candidates], count = 0
   for lane in 0..max_candidates { lanes[lane] = candidates[lane] }
   for at in 0..size {
-    invariant 0 <= count <= at and is_distinct(kept[..count])
-    invariant every tag: u32 { kept[..count].has(tag) == candidates[..at].has(tag) }
-
     tag = candidates[at]
-    spec before = kept[..count]
     kept[count] = tag
     same = masks.bitmask_x32(lane => lanes[lane] == tag)
-    proof lowest_bit_is(same, at)
     prove (same.trailing_zeros() == at) == not candidates[..at].has(tag)
     count += Int(same.trailing_zeros() == at)
-    prove kept[..count] == if candidates[..at].has(tag) { before } else { before + [tag] }
   }
 
   count

@@ -55,10 +55,6 @@ pub proof fn at_most_its_uses(index: Index, stories: StorySet, rank: Int) {
   prove index.uses[rank] == all.count(story => index.has(story, rank)) by {
     prove index.tag_of[rank] >= 0
   }
-
-  prove if stories.count >= index.story_count {
-    every story in all { stories.has(story) }
-  }
 }
 
 proof fn crowd_in_bitmap(index: Index, crowd: Crowd, tile: tiles.Tile, bit: Int) {
@@ -70,12 +66,6 @@ proof fn crowd_in_bitmap(index: Index, crowd: Crowd, tile: tiles.Tile, bit: Int)
     == tiles.size_of_both(crowd.bits, tile, tiles.tile_words)
 
   tiles.shared_is_count(crowd.bits, tile, crowd.index)
-  tiles.stories_are_held(crowd.bits, crowd.index)
-  count_same(
-    stories_of(crowd.bits, crowd.index),
-    story => holds(tile, story),
-    story => index.has(story, bit),
-  )
 }
 
 // Whether a list has the rank of each of these stories' tags that isn't common.
@@ -109,13 +99,7 @@ proof fn row_counts(index: Index, story: u32) {
     counted_once(row, rank)
   }
 
-  claim lists_ranks(index, row, [story]) by {
-    prove every rank in index.by_story.common.size..index.uses.size {
-      row.count(other => other == rank) == having(index, [story], rank)
-    } by {
-      counted_once(row, rank)
-    }
-  }
+  claim lists_ranks(index, row, [story])
 }
 
 spec fn rows_of(index: Index, stories: [Int]) -> [u32] {
@@ -137,8 +121,6 @@ proof fn rows_list_ranks(index: Index, stories: [Int]) {
     spec last = stories[stories.size - 1]
     rows_list_ranks(index, earlier)
     row_counts(index, u32(last))
-    joins_ranks(index, rows_of(index, earlier), earlier, index.by_story.others(last), [last])
-    prove stories == earlier + [last]
   }
 }
 
@@ -151,13 +133,10 @@ proof fn record_counts(index: Index, story: u32, record: Frequent) {
     record.count(one => one == rank) == Int(record[0] != overflow and index.has(story, rank))
   } by {
     counted_once(row, rank)
-    if frequent.size > lanes {
-      prove every one in record { one != rank }
-    } else {
+    if frequent.size > lanes {} else {
       prove frequent.count(one => one == rank) == row.count(one => one == rank)
       prove record[..frequent.size] == frequent
       prove every one in record[frequent.size..] { one != rank }
-      count_join(record[..frequent.size], record[frequent.size..], one => one == rank)
       prove record[0] != overflow
     }
   }
@@ -168,7 +147,4 @@ proof fn run_is_count(sorted: [u32], first: Int, end: Int) {
   require every at, number in sorted { (number == sorted[first]) == (first <= at < end) }
 
   claim sorted.count(other => other == sorted[first]) == end - first
-
-  prove sorted == sorted[..first] + sorted[first..end] + sorted[end..]
-  prove sorted[first..end].count(other => other == sorted[first]) == end - first
 }

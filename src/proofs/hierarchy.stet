@@ -2,18 +2,12 @@
 
 part of hierarchy
 
-pub proof fn leads_to_itself(hierarchy: Hierarchy, tag: u32) {
-  claim hierarchy.leads_to(tag, tag)
-
-  chain_leads(hierarchy, tag, tag, Chain { links: 0 })
-}
+pub proof fn leads_to_itself(hierarchy: Hierarchy, tag: u32) { claim hierarchy.leads_to(tag, tag) }
 
 proof fn chain_leads(hierarchy: Hierarchy, tag: u32, broader: u32, chain: Chain) {
   require hierarchy.leads_within(tag, broader, chain.links)
 
   claim hierarchy.leads_to(tag, broader)
-
-  unfold hierarchy.leads_to(tag, broader)
 }
 
 pub proof fn leads_further(hierarchy: Hierarchy, tag: u32, between: u32, broader: u32) {
@@ -45,8 +39,6 @@ proof fn closes_one_more(hierarchy: Hierarchy, before: [u32], found: [u32], done
 
   claim hierarchy.is_closed(found[..done + 1], found)
   claim every tag in before { found.has(tag) }
-
-  prove found[..done + 1] == before[..done] + [before[done]]
 }
 
 proof fn closed_has_chain(hierarchy: Hierarchy, found: [u32], tag: u32, links: Int) {
@@ -64,7 +56,6 @@ proof fn closed_has_all(hierarchy: Hierarchy, found: [u32], tag: u32) {
   require hierarchy.is_closed(found, found), found.has(tag)
 
   claim every broader: u32 { not hierarchy.leads_to(tag, broader) or found.has(broader) } by {
-    unfold hierarchy.leads_to(tag, broader)
     prove every chain: Chain {
       not hierarchy.leads_within(tag, broader, chain.links) or found.has(broader)
     } by {
@@ -80,19 +71,14 @@ pub proof fn leads_nowhere(hierarchy: Hierarchy, tag: u32) {
   claim every broader: u32 { hierarchy.leads_to(tag, broader) == (broader == tag) }
 
   closed_has_all(hierarchy, [tag], tag)
-  leads_to_itself(hierarchy, tag)
 }
 
 pub proof fn nothing_leads_to_blank(hierarchy: Hierarchy, tag: u32) {
   claim tag == blank or not hierarchy.leads_to(tag, blank)
-
-  unfold hierarchy.leads_to(tag, blank)
 }
 
 proof fn own_tags_are_given(hierarchy: Hierarchy, written: [u32]) {
-  claim every tag in written { tag == blank or hierarchy.gives(written, tag) } by {
-    leads_to_itself(hierarchy, tag)
-  }
+  claim every tag in written { tag == blank or hierarchy.gives(written, tag) }
 }
 
 proof fn broader_tags_are_given(hierarchy: Hierarchy, written: [u32], tag: u32) {

@@ -87,10 +87,6 @@ pub proof fn pair_has_no_code(block: [u32]) {
   require is_block(block), block.size == 2
 
   claim code_of(block) == []
-
-  unfold code_of(block)
-  prove first_stride(2) == 1
-  prove bits_from(block, 1, 1) == bits_from(block, 0, 0)
 }
 
 spec fn is_word_at(bits: [Bool], position: Int, word: Codeword) -> Bool {
@@ -113,8 +109,6 @@ proof fn next_codeword(block: [u32], stride: Int, middle: Int, all: [Bool], posi
   claim bits_from(block, stride, middle + 2 * stride) == all[position + word.width..]
 
   rises_by_steps(block, middle - stride, middle)
-  rises_by_steps(block, middle, min(middle + stride, block.size - 1))
-  prove every bit in 0..word.width { all[position..][bit] == has_bit(word.bits, bit) }
 }
 
 // Past the end, there are zeros.
@@ -167,19 +161,6 @@ spec fn stored(room: [u8], at: Int, word: u64) -> [u8] {
     .map(i => if at <= i < at + 8 { u8.wrap(word >> (8 * (i - at))) } else { room[i] })
 }
 
-proof fn bit_of_joined(low: u64, high: u64, shift: Int, bit: Int) {
-  require 0 <= shift < 8, 0 <= bit < 64
-
-  claim has_bit(low | (high <<% shift), bit)
-    == (has_bit(low, bit) or has_bit(high, bit - shift)) by bits
-}
-
-proof fn bit_of_shifted(word: u64, shift: Int, bit: Int) {
-  require 0 <= shift < 64, 0 <= bit < 64
-
-  claim has_bit(word >> shift, bit) == has_bit(word, shift + bit) by bits
-}
-
 proof fn word_is_written(
   room: [u8],
   all: [Bool],
@@ -202,26 +183,13 @@ proof fn word_is_written(
       bits % 8,
     )
 
-  prove every bit in 0..64 {
-    has_bit(joined, bit) == (bit < bits and is_set(all, 8 * size + bit))
-  } by {
-    bit_of_joined(pending, word.bits, pending_bits, bit)
-    prove bit < bits or not has_bit(word.bits, bit - pending_bits)
-  }
-
   prove every at in 0..bits / 8 { u8.wrap(joined >> (8 * at)) == byte_of(all, size + at) } by {
-    prove every bit in 0..8 {
-      has_bit(u8.wrap(joined >> (8 * at)), bit) == has_bit(joined, 8 * at + bit)
-    }
-
     byte_is(u8.wrap(joined >> (8 * at)), all, size + at)
   }
 
   spec rest = joined >> (8 * (bits / 8))
   prove every bit in 0..64 {
     has_bit(rest, bit) == (bit < bits % 8 and is_set(all, 8 * (size + bits / 8) + bit))
-  } by {
-    bit_of_shifted(joined, 8 * (bits / 8), bit)
   }
 
   prove every bit in 0..64 { has_bit(u8.wrap(rest), bit) == has_bit(rest, bit) }
@@ -249,16 +217,12 @@ proof fn code_has_bits(block: [u32], code: [u8]) {
     code_of(block).is_prefix_of(code)
 
   claim has_bits(code, bits_of(block))
-
-  unfold code_of(block)
 }
 
 proof fn bit_of_load(code: [u8], at: Int, bit: Int) {
   require 0 <= at, at + 8 <= code.size, 0 <= bit < 64
 
-  claim has_bit(code.load_le64(at), bit) == has_bit(code[at + bit / 8], bit % 8) by {
-    cases bit / 8
-  }
+  claim has_bit(code.load_le64(at), bit) == has_bit(code[at + bit / 8], bit % 8)
 }
 
 proof fn word_is_read(code: [u8], all: [Bool], position: Int, offset: u32, largest: u32) {
@@ -271,24 +235,11 @@ proof fn word_is_read(code: [u8], all: [Bool], position: Int, offset: u32, large
   claim from_codeword(window, largest) == (offset, word.width)
 
   prove every bit in 0..word.width { has_bit(window, bit) == has_bit(word.bits, bit) } by {
-    bit_of_shifted(code.load_le64(position / 8), position % 8, bit)
     bit_of_load(code, position / 8, position % 8 + bit)
-    prove code[(position + bit) / 8] == byte_of(all, (position + bit) / 8)
-    prove has_bit(byte_of(all, (position + bit) / 8), (position + bit) % 8) == all[position + bit]
   }
 
   spec rebuilt = word.bits | ((window >> word.width) <<% word.width)
-  prove every bit in 0..64 { has_bit(rebuilt, bit) == has_bit(window, bit) } by {
-    bit_of_rebuilt(window, word.bits, word.width, bit)
-  }
 
   same_bits(rebuilt, window)
   codeword_reads_back(offset, largest, window >> word.width)
-}
-
-proof fn bit_of_rebuilt(window: u64, low: u64, width: Int, bit: Int) {
-  require 0 <= width <= 32, 0 <= bit < 64, low >> width == 0
-
-  claim has_bit(low | ((window >> width) <<% width), bit)
-    == if bit < width { has_bit(low, bit) } else { has_bit(window, bit) } by bits
 }

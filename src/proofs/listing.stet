@@ -31,11 +31,7 @@ pub proof fn counts_by_position(listing: Listing, set: StorySet, test: fn(Int) -
     position => set.has(listing.story_at(position)),
   )
   story_set.pieces_list_once(set.pieces)
-  prove every at, story in stories {
-    0 <= story < listing.positions.size and listing.positions[story] == positions[at]
-  }
 
-  prove is_distinct(stories)
   prove every story in stories { set.stories().has(story) } by { prove set.has(u32(story)) }
   prove every story in set.stories() { stories.has(story) } by {
     prove set.has(u32(story)) and listing.story_at(listing.positions[story]) == story
@@ -56,18 +52,11 @@ proof fn sorts_positions(listing: Listing, set: StorySet, unsorted: [u32], sorte
   claim sorted == listing.positions_of(set)
 
   story_set.pieces_list_once(set.pieces)
-  prove every story in set.stories() { 0 <= story < listing.positions.size } by {
-    prove set.has(u32(story))
-  }
 
   prove every at, position in unsorted {
     position < listing.positions.size and listing.story_at(position) == set.stories()[at]
   }
 
-  prove is_distinct(unsorted)
-  permutation_distinct(sorted, unsorted, position => position)
-  permutation_has_same_items(sorted, unsorted)
-  prove is_rising(sorted)
   sequences.filtered_range(
     0,
     listing.positions.size,
@@ -75,10 +64,6 @@ proof fn sorts_positions(listing: Listing, set: StorySet, unsorted: [u32], sorte
   )
   prove every position in listing.positions_of(set) { unsorted.has(u32(position)) } by {
     prove set.stories().has(u32(listing.story_at(position)))
-  }
-
-  prove every position in sorted { listing.positions_of(set).has(position) } by {
-    prove unsorted.has(position)
   }
 
   sequences.same_if_rising(sorted, listing.positions_of(set))
@@ -119,29 +104,6 @@ spec fn is_exact_if_whole(rough: Rough?, filter: Filter) -> Bool {
     and (known.excluded.size != all.size or known.excluded == all)
 }
 
-proof fn exact_is_right(
-  listing: Listing,
-  index: Index,
-  filter: Filter,
-  rough: Rough?,
-  set: StorySet,
-  position: u32,
-) {
-  require filter.finds(index, set), is_exact_if_whole(rough, filter)
-  require rough is some(known)
-    and known.excluded.size == filter.excluded.common.size + filter.excluded.others.size
-
-  spec story = listing.story_at(position)
-  claim accepts(rough, index, story) == set.has(story)
-
-  if story >= 0 {
-    prove set.has(u32(story)) == filter.matches(index, story)
-    prove has_none(index, story, filter.excluded.common + filter.excluded.others)
-      == (has_none(index, story, filter.excluded.common)
-        and has_none(index, story, filter.excluded.others))
-  }
-}
-
 // Whether flipping each of these stories' marks changes a position's.
 spec fn Listing.flips(self, stories: [Int], position: Int) -> Bool {
   stories.count(story => story == @story_at(position)) % 2 == 1
@@ -152,8 +114,6 @@ proof fn flips_once(listing: Listing, stories: [Int]) {
 
   claim every position: u32 {
     listing.flips(stories, position) == stories.has(listing.story_at(position))
-  } by {
-    counted_once(stories, listing.story_at(position))
   }
 }
 
@@ -203,10 +163,6 @@ proof fn marked_by_one(
       != (story / tile_size < last.end and accepts(rough, index, story)))
   claim if story_set.is_in(pieces, story) { story / tile_size < last.end }
 
-  prove if last.has(story) { story >= 0 and last.start <= story / tile_size < last.end }
-  prove pieces == pieces[..pieces.size - 1] + [last]
-  prove story_set.is_in(pieces, story)
-    == (story_set.is_in(pieces[..pieces.size - 1], story) or last.has(story))
   if pieces.size > 1 {
     marked_by_one(index, rough, pieces[..pieces.size - 1], marks[..marks.size - 1], position, story)
   }

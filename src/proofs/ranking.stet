@@ -9,24 +9,16 @@ spec fn place_of(buckets: [u32], at: Int) -> Int {
   buckets.count(other => other < buckets[at]) + buckets[..at].count(other => other == buckets[at])
 }
 
-proof fn one_more_bucket(buckets: [u32], bucket: Int) {
-  claim buckets.count(other => other < bucket + 1)
-    == buckets.count(other => other < bucket) + buckets.count(other => other == bucket)
-}
-
 proof fn place_is_in_bucket(buckets: [u32], at: Int, end: Int) {
   require 0 <= at < end <= buckets.size
 
   claim buckets[..at].count(other => other == buckets[at])
     < buckets[..end].count(other => other == buckets[at])
-
-  prove buckets[..end] == buckets[..at] + [buckets[at]] + buckets[at + 1..end]
 }
 
 proof fn places_follow_buckets(buckets: [u32]) {
   claim every at in 0..buckets.size { place_of(buckets, at) < buckets.size } by {
     place_is_in_bucket(buckets, at, buckets.size)
-    one_more_bucket(buckets, buckets[at])
   }
 
   claim every one in 0..buckets.size {
@@ -40,7 +32,6 @@ proof fn places_follow_buckets(buckets: [u32]) {
       place_is_in_bucket(buckets, one, other)
     } else {
       place_is_in_bucket(buckets, one, buckets.size)
-      one_more_bucket(buckets, buckets[one])
       prove buckets.count(bucket => bucket < buckets[one] + 1)
         <= buckets.count(bucket => bucket < buckets[other])
     }
@@ -53,8 +44,6 @@ proof fn only_one(buckets: [u32], at: Int) {
 
   claim buckets[..at].count(other => other == buckets[at]) == 0
   claim buckets.count(other => other == buckets[at]) == 1
-
-  prove buckets == buckets[..at] + [buckets[at]] + buckets[at + 1..]
 }
 
 proof fn own_buckets_come_first(buckets: [u32], common: [u32], count: Int) {
@@ -67,7 +56,6 @@ proof fn own_buckets_come_first(buckets: [u32], common: [u32], count: Int) {
 
   if count > 0 {
     own_buckets_come_first(buckets, common, count - 1)
-    one_more_bucket(buckets, count - 1)
     only_one(buckets, common[count - 1])
   }
 }

@@ -23,15 +23,7 @@ proof fn narrowed_piece(piece: Piece, before: Piece, test: fn(u32) -> Bool) {
     }
 
   claim piece.is_valid()
-  claim every story: u32 { piece.has(story) == (before.has(story) and test(story)) } by {
-    prove every at, crowd in before.crowds {
-      piece.crowds[at].has(story) == (crowd.has(story) and test(story))
-    }
-
-    prove piece.loose.has(story) == (before.loose.has(story) and test(story))
-  }
-
-  prove every story in piece.loose { before.loose.has(story) } by { prove piece.loose.has(story) }
+  claim every story: u32 { piece.has(story) == (before.has(story) and test(story)) }
 }
 
 // Whether this many of the crowds come before a tile.

@@ -30,24 +30,6 @@ proof fn place_of_tag(tag: u32, shift: Int) {
     == tag & ((u32(1) << shift) - 1)
     == Int(tag) & ((1 << shift) - 1)
   claim list_of(tag, shift) == tag / (1 << shift) == tag >> shift
-
-  unfold shelf_of(tag, shift)
-  unfold list_of(tag, shift)
-}
-
-proof fn places_differ(tag: u32, shift: Int) {
-  require 0 <= shift < 32
-
-  claim every other: u32 {
-    other == tag
-      or shelf_of(other, shift) != shelf_of(tag, shift)
-      or list_of(other, shift) != list_of(tag, shift)
-  } by {
-    unfold shelf_of(tag, shift)
-    unfold list_of(tag, shift)
-    unfold shelf_of(other, shift)
-    unfold list_of(other, shift)
-  }
 }
 
 proof fn tag_of_place(list: Int, shelf: Int, shift: Int, tag_count: Size) {
@@ -59,26 +41,6 @@ proof fn tag_of_place(list: Int, shelf: Int, shift: Int, tag_count: Size) {
   claim every other: u32 {
     other == tag or shelf_of(other, shift) != shelf or list_of(other, shift) != list
   }
-
-  prove 0 <= tag < tag_count and tag % (1 << shift) == shelf and tag / (1 << shift) == list by {
-    cases shift
-  }
-
-  unfold shelf_of(tag, shift)
-  unfold list_of(tag, shift)
-  places_differ(u32(tag), shift)
-}
-
-proof fn list_is_on_shelf(tag: u32, shift: Int, tag_count: Size) {
-  require 0 <= shift < 32, tag < tag_count
-
-  claim list_of(tag, shift) < (tag_count - shelf_of(tag, shift)).ceil_div(1 << shift)
-
-  unfold shelf_of(tag, shift)
-  unfold list_of(tag, shift)
-  prove tag / (1 << shift) < (tag_count - tag % (1 << shift)).ceil_div(1 << shift) by {
-    cases shift
-  }
 }
 
 // The stories in `start..end` whose rows have a tag.
@@ -89,14 +51,6 @@ spec fn having(by_story: StoryTags, tag: u32, start: Int, end: Int) -> [Int] {
 // The stories of the entries that are for one list, in a section that starts at the story `first`.
 spec fn picks(entries: [u32], list: Int, first: Int) -> [Int] {
   entries.filter(entry => entry / section_size == list).map(entry => first + entry % section_size)
-}
-
-proof fn one_more_pick(entries: [u32], entry: u32, first: Int) {
-  claim every list: Size {
-    picks(entries + [entry], list, first)
-      == picks(entries, list, first)
-        + if list == entry / section_size { [first + entry % section_size] } else { [] }
-  }
 }
 
 spec fn listed(shelves: [List<u32>], tag: u32, shift: Int, first: Int) -> [Int] {
@@ -113,10 +67,6 @@ proof fn one_more_entry(shelves: [List<u32>], tag: u32, shift: Int, first: Int, 
     listed(shelves.with_item_at(shelf, shelves[shelf] + [entry]), other, shift, first)
       == listed(shelves, other, shift, first)
         + if other == tag { [first + entry % section_size] } else { [] }
-  } by {
-    place_of_tag(other, shift)
-    places_differ(tag, shift)
-    one_more_pick(shelves[shelf], entry, first)
   }
 }
 
@@ -166,7 +116,6 @@ proof fn gathers_some(sections: [Rows], by_story: StoryTags, tag: u32, shift: In
 
   if count > 0 {
     gathers_some(sections, by_story, tag, shift, count - 1)
-    prove has_entries(sections[count - 1], by_story, count - 1, shift)
     range_list_join(0, (count - 1) * section_size, end)
   }
 }

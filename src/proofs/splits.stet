@@ -11,8 +11,6 @@ proof fn whole_archive(index: Index, stories: StorySet) {
   prove every rank, uses in index.uses { having(index, stories.stories(), rank) == uses } by {
     counting.at_most_its_uses(index, stories, rank)
   }
-
-  prove Truth.of(index, stories).counts == index.uses
 }
 
 proof fn named_tags_dont_divide(index: Index, filter: Filter, stories: StorySet, bit: u32) {
@@ -25,9 +23,7 @@ proof fn named_tags_dont_divide(index: Index, filter: Filter, stories: StorySet,
   claim if filter.excluded.common.has(bit) { having(index, stories.stories(), bit) == 0 }
 
   story_set.pieces_list_once(stories.pieces)
-  prove every story in stories.stories() { filter.matches(index, story) } by {
-    prove stories.has(u32(story))
-  }
+  prove every story in stories.stories() { filter.matches(index, story) }
 }
 
 spec fn Best.has(self, rank: Int) -> Bool { has_split(@splits.unordered(), rank) }

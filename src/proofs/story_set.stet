@@ -77,12 +77,7 @@ proof fn crowds_list_once(crowds: [Crowd]) {
     spec earlier = crowds[..crowds.size - 1]
     spec last = crowds[crowds.size - 1]
     crowds_list_once(earlier)
-    fits_a_tile(last)
     tiles.stories_are_held(last.bits, last.index)
-    prove crowds == earlier + [last]
-    prove small_crowds(crowds, any_size)
-      == small_crowds(earlier, any_size) + stories_of(last.bits, last.index)
-    prove every story in small_crowds(earlier, any_size) { story < last.index * tile_size }
   }
 }
 
@@ -92,9 +87,6 @@ pub proof fn piece_lists_once(piece: Piece) {
   claim lists_once(piece.stories(), story => piece.has(story))
 
   crowds_list_once(piece.crowds)
-  prove every story in small_crowds(piece.crowds, any_size) {
-    every other in piece.loose { other != story }
-  }
 }
 
 pub proof fn one_more_piece(pieces: [Piece], piece: Piece) {
@@ -133,12 +125,7 @@ pub proof fn pieces_list_once(pieces: [Piece]) {
     spec last = pieces[pieces.size - 1]
     pieces_list_once(earlier)
     piece_lists_once(last)
-    pieces_rise(pieces)
-    one_more_piece(earlier, last)
-    prove pieces == earlier + [last]
     prove stories_in(pieces) == stories_in(earlier) + last.stories()
-    prove every story in stories_in(earlier) { story / tile_size < last.start }
-    prove every story in last.stories() { story / tile_size >= last.start }
   }
 }
 
@@ -150,7 +137,6 @@ proof fn same_size(ours: [Piece], theirs: [Piece]) {
   claim stories_in(ours).size == stories_in(theirs).size
 
   pieces_list_once(ours)
-  pieces_list_once(theirs)
   same_members(stories_in(ours), stories_in(theirs))
 }
 

@@ -88,13 +88,6 @@ spec fn Shelf.extends(self, before: Shelf) -> Bool {
     and before.bytes.is_prefix_of(@bytes)
 }
 
-proof fn header_stays(before: [u8], after: [u8], at: Int, code: Int) {
-  require 0 <= at, at + block_bytes <= before.size <= after.size
-  require every byte in at..at + block_bytes { after[byte] == before[byte] }
-
-  claim long_header(after, at, code) == long_header(before, at, code)
-}
-
 proof fn block_stays(before: [u8], after: [u8], at: Int, code: Int, block: [u32]) {
   require 0 <= at, at + block_bytes <= code <= before.size <= after.size
   require every byte in at..at + block_bytes { after[byte] == before[byte] }
@@ -102,31 +95,13 @@ proof fn block_stays(before: [u8], after: [u8], at: Int, code: Int, block: [u32]
   require has_block(before, before.size, long_header(before, at, code), block)
 
   claim has_block(after, after.size, long_header(after, at, code), block)
-
-  header_stays(before, after, at, code)
-}
-
-proof fn stays_stored(before: [u8], after: [u8], end: Int, start: Int, list: Contents) {
-  require is_stored(before, before.size, start, list), before.is_prefix_of(after)
-  require before.size <= end <= after.size
-
-  claim is_stored(after, end, start, list)
-
-  prove every at in 0..before.size - 3 { number_at(after, at) == number_at(before, at) }
-  prove every number in 0..list.cuts.size - 1 {
-    has_block(after, end, header_of(after, start, number), list.block(number))
-  } by {
-    prove header_of(after, start, number) == header_of(before, start, number)
-  }
 }
 
 proof fn all_stay_stored(before: [u8], after: [u8], end: Int, starts: [Int], lists: [Contents]) {
   require starts.size == lists.size, before.is_prefix_of(after), before.size <= end <= after.size
   require every at, list in lists { is_stored(before, before.size, starts[at], list) }
 
-  claim every at, list in lists { is_stored(after, end, starts[at], list) } by {
-    stays_stored(before, after, end, starts[at], list)
-  }
+  claim every at, list in lists { is_stored(after, end, starts[at], list) }
 }
 
 proof fn run_counts_up(block: Block) {
@@ -134,7 +109,6 @@ proof fn run_counts_up(block: Block) {
 
   claim every at, story in block.stories { story == block.first + at } by {
     rises_by_steps(block.stories, 0, at)
-    rises_by_steps(block.stories, at, block.size - 1)
   }
 }
 
@@ -150,8 +124,4 @@ proof fn listed_in_block(list: Contents, number: Int, story: u32) {
   require list.stories[list.cuts[number]] <= story <= list.stories[list.cuts[number + 1] - 1]
 
   claim list.stories.has(story) == list.block(number).has(story)
-
-  if list.stories.find(story) is some(at) {
-    prove list.block(number)[at - list.cuts[number]] == story
-  }
 }

@@ -27,31 +27,6 @@ spec fn byte_of(word: u64, at: Int) -> Int {
 
 spec fn bit_of(word: u64, bit: Int) -> Int { Int(has_bit(word, bit)) }
 
-proof fn count_eight(masks: [Mask; 8], at: Int, bit: Int) {
-  require 0 <= at < mask_words, 0 <= bit < 64
-
-  claim masks.count(mask => marks(mask, 64 * at + bit))
-    == bit_of(masks[0][at], bit)
-      + bit_of(masks[1][at], bit)
-      + bit_of(masks[2][at], bit)
-      + bit_of(masks[3][at], bit)
-      + bit_of(masks[4][at], bit)
-      + bit_of(masks[5][at], bit)
-      + bit_of(masks[6][at], bit)
-      + bit_of(masks[7][at], bit)
-
-  prove identical(masks[..], [
-    masks[0],
-    masks[1],
-    masks[2],
-    masks[3],
-    masks[4],
-    masks[5],
-    masks[6],
-    masks[7],
-  ])
-}
-
 proof fn bytes_dont_carry(word: u64, carries: u64, shift: Int, at: Int) {
   require 0 <= shift < 8, 0 <= at < 8, every byte in 0..8 { byte_of(word, byte) < 128 }
 

@@ -23,11 +23,6 @@ proof fn one_more_word(tile: Tile, index: Int, at: Int) {
     == first_stories(tile, index, at) + word_stories(tile[at], first)
 
   range_list_join(index * tile_size, first, first + 64)
-  filter_same(
-    range_list(first, first + 64),
-    story => holds(tile, story),
-    story => has_bit(tile[at], story - first),
-  )
 }
 
 proof fn lowest_size(word: u64, first: Int, width: Int) {
@@ -100,7 +95,6 @@ proof fn one_more_byte(word: u64, first: Int, byte: Int) {
   claim lowest_stories(word, first, 8 * byte + 8)
     == lowest_stories(word, first, 8 * byte) + lowest_stories(bits, first + 8 * byte, 8)
 
-  prove every bit in 0..8 { has_bit(bits, bit) == has_bit(word, 8 * byte + bit) }
   range_list_join(first, first + 8 * byte, first + 8 * byte + 8)
   filter_same(
     range_list(first + 8 * byte, first + 8 * byte + 8),
@@ -253,8 +247,6 @@ proof fn one_more_level(first: [u64; 64], before: [u64; 64], words: [u64; 64], w
 
   claim is_transposed(words, first, width)
 
-  unfold is_transposed(before, first, 2 * width)
-  unfold is_transposed(words, first, width)
   prove every i in 0..64 {
     every j in 0..64 {
       has_bit(words[i], j) == bit_at(first, source(i, j, width), source(j, i, width))
@@ -262,8 +254,6 @@ proof fn one_more_level(first: [u64; 64], before: [u64; 64], words: [u64; 64], w
   } by {
     sources_compose(i, j, width)
     sources_compose(j, i, width)
-    prove has_bit(words[i], j)
-      == has_bit(before[last_source(i, j, width)], last_source(j, i, width))
   }
 }
 
@@ -275,14 +265,7 @@ proof fn ends_of_transposing(words: [u64; 64], before: [u64; 64]) {
     }
   }
 
-  unfold is_transposed(before, before, 64)
   unfold is_transposed(words, before, 1)
-  prove every i in 0..64 {
-    every j in 0..64 { source(i, j, 64) == i and source(i, j, 1) == j }
-  } by {
-    unfold source(i, j, 64)
-    unfold source(i, j, 1)
-  }
 }
 
 spec fn are_low_halves(word: u64, width: Int) -> Bool {

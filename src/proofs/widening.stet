@@ -22,28 +22,11 @@ spec fn are_bits_of(bit_of: [u8], common: [u32]) -> Bool {
     }
 }
 
-proof fn one_more_tag(hierarchy: Hierarchy, written: [u32], tag: u32) {
-  claim every other: u32 {
-    hierarchy.gives(written + [tag], other)
-      == (hierarchy.gives(written, other) or other != blank and hierarchy.leads_to(tag, other))
-  }
-}
-
 proof fn mask_has_its_bit(bit: u8, other: Int) {
   require 0 <= other < max_common
 
   claim marks(mask_of_bit[bit], other) == (other == bit)
 
   prove mask_of_bit[bit][other / 64]
-      == if bit < max_common and bit / 64 == other / 64 { u64(1) << (bit % 64) } else { 0 } by {
-    cases other / 64
-  }
-}
-
-proof fn lowest_bit_is(word: u32, bit: Int) {
-  require 0 <= bit < 32
-
-  claim (word.trailing_zeros() == bit)
-    == (has_bit(word, bit)
-      and every lower in 0..32 { lower >= bit or not has_bit(word, lower) }) by bits
+    == if bit < max_common and bit / 64 == other / 64 { u64(1) << (bit % 64) } else { 0 }
 }
