@@ -56,3 +56,7 @@ test "a block is read if any tile in its range has a story that's still in the r
   expect count_matching(index, [crowded], [long]) == tile_size - 32
   expect count_matching(index, [rare, long], []) == 8
 }
+
+test "a story in a tile that has no crowd isn't taken out of the next crowd" {
+  expect count_matching(index_with([2, 3, 6]), [crowded], [long]) == 3 * tile_size - 32
+}

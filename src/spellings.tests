@@ -55,3 +55,20 @@ test "spellings that collide are crowded out, and are still found" {
   expect tags[..1000] == List.filled_by(1000, number => u32(number + 1))
   expect missed == [1000]
 }
+
+test "a spelling is found behind another with the same hash, before any is crowded out" {
+  count = each(2, max_probes)
+  var table = Spellings.new(), tags = List.filled(count, u32(0))
+  names = List.filled_by(count, number => colliding(number))
+  for number, name in names { _ = table.insert(name, hash_of(name), u32(number + 1)) }
+  expect table.crowded_out.is_empty()
+  expect find_all(List.filled(shard_count, table), names.map(name => name[..]), edit tags) == []
+  expect tags == List.filled_by(count, number => u32(number + 1))
+}
+
+test "a spelling isn't the same as one that it starts" {
+  spelling = "x".repeat(each(0, 1, 7, 8, 9, 32))
+  longer = spelling + each("x", "\u{0}")
+  expect not is_same(spelling, longer) and not is_same(longer, spelling)
+  expect is_before(spelling, longer) and not is_before(longer, spelling)
+}

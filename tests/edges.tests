@@ -1,7 +1,7 @@
 // Archives that are shaped to sit where one fast path gives way to another. Random ones seldom do.
 
 import random
-import storytags { Archive, Numbering, Query, Story, TagRules }
+import storytags { Archive, Link, Numbering, Query, Story, TagRules }
 import ./plain { PlainArchive }
 
 fn untagged(count: Size) -> List<Story> { List.filled_by(count, id => Story { id, tags: [] }) }
@@ -86,5 +86,32 @@ test "an exclusion doesn't take another rare tag's stories with it" {
   for id in 0..30 {
     expect archive.search(Query { exclude: ["t{id}"] }).ids()
       == stories.map(story => story.id).filter(other => other != id)
+  }
+}
+
+// What a tag adds to a story is stored if it's beneath a few tags, and otherwise found by a walk.
+test "a tag is excluded by each of the tags above it, however many those are" {
+  hierarchy = List.filled_by(each(1..18), at => Link { tag: "low", broader: "high {at}" })
+  stories = List.filled_by(each(2, 400), id => Story {
+    id,
+    tags: [if id % 2 == 0 { "low" } else { "other" }],
+  })
+
+  archive = Archive.build(stories, TagRules { hierarchy })
+  for link in hierarchy {
+    expect archive.search(Query { exclude: [link.broader] }).ids()
+      == stories.map(story => story.id).filter(id => id % 2 == 1)
+  }
+}
+
+// The hash can't tell @ from `. A query looks up a few names one by one, and more in a batch.
+test "names with the same hash stay apart, and their synonyms are still excluded" {
+  names = List.filled_by(each(2, 60), at => at.to_radix(2, 12).replace("0", "@").replace("1", "`"))
+  stories = List.filled_by(names.size, id => Story { id, tags: [names[id]] })
+  archive =
+    Archive.build(stories, TagRules { synonyms: names.map(name => [name, "Also {name}"].list()) })
+  for count in 0..=names.size {
+    exclude = names[..count].map(name => "also {name}")
+    expect archive.search(Query { exclude }).ids() == stories[count..].map(story => story.id)
   }
 }
