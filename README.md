@@ -75,14 +75,26 @@ bench/main.stet times single queries under both numberings. On its million stori
 Suggestions are slowest for a large result in which nearly all the tags are rare and tied, since their names then have to be compared. That takes about 30 ms for half a million stories.
 
 ## What's proved
-- The two counts beside a suggested tag are each at least 1 and less than `results.count`, and they add up to it. There are never more suggestions than were asked for. That these counts, and `results.count`, are the true ones is only tested.
-- The order that renumbering chooses has each story exactly once. Applying that order, and undoing it for results, is only tested.
-- One number's codeword reads back as that number, whatever bits follow it. Whole blocks and lists are only tested.
+The proofs start once each name has been turned into a tag's number, and they end where a suggested tag is turned back into a name. They hold for any archive and query, under either numbering. src/selection.stet says what a query means, storytags.stet has the claims on each call, and proofs/promises.stet has what must never happen.
+
+- A story never shows up if it has an excluded tag, or one that's beneath that by any number of links.
+- `results.ids()` has just the stories with every included tag and no excluded one, once each, in the order that they were given. `results.count` is how many those are.
+- The two counts beside a suggested tag are just what including and excluding it would leave. Each is at least 1 and less than `results.count`, so a tag that would change nothing is never suggested.
+- There are never more suggestions than were asked for. If there are fewer, every tag that divides the results is among them.
+- Renumbering changes neither the ids, their order nor the count, and a suggested tag's counts don't depend on it.
+- Each block and each tag's list reads back as it was stored, and skipping blocks loses no story.
+- A build is refused just when two stories share an id.
+- Merging the groups of synonyms gives each group's tags one number, and joins nothing that the groups don't. Making each of their names lead to that number is only tested.
+
+All of this is about calls that return. That none panics is only tested, and indexes and arithmetic that the compiler couldn't prove safe are checked at run time.
 
 ## What's only tested
-- Searches find just the right stories, exclusions cover synonyms and everything beneath, counts are exact, a tag that would change nothing isn't suggested, and renumbering alters no result. These are compared with a plain model (tests/model.tests), under both numberings, on generated archives of up to 2,500 stories.
-- The same, along with Unicode names and the order of suggestions, are compared with a plain archive (tests/plain.stet). test/pages.stet does that on a million stories, and test/odd_pages.stet on an unusual archive, where it also serves several readers at once.
-- Choosing each suggestion leaves as many stories as it said. test/large.stet checks that, and compares searches with a plain scan, on a million stories.
-- An included tag's blocks are skipped, runs take no code, and similar stories end up together.
+- **Names.** Which spellings are one tag, that the names in each story, rule and query are turned into the right tags, and which name a tag is shown by. So a synonym's exclusion rests on tests of the lookup, as well as on the proofs.
+- **The order of suggestions,** and which are chosen when more tags divide the results than were asked for. So it's only tested that renumbering changes neither.
+- **What makes it quick and small.** Blocks are skipped for included and excluded tags alike (src/search.tests), runs take no code, and similar stories end up together. `list_size` is only tested too.
 
-Indexes and arithmetic that the compiler couldn't prove safe are checked at run time.
+The tests check whole answers, so they also cover the proved parts:
+- tests/against_model.tests compares them with a plain model, under both numberings, on generated archives of up to 2,500 stories.
+- tests/against_plain.tests compares them with a plain archive that knows Unicode names (tests/plain.stet). test/pages.stet does that on a million stories, and test/odd_pages.stet on an unusual archive, where it also serves several readers at once.
+- tests/edges.tests has archives that sit where one fast path gives way to another.
+- test/large.stet chooses each suggestion, and checks that it leaves as many stories as it said, on a million stories.
