@@ -75,6 +75,16 @@ test "an exclusion reaches the bottom of a deep hierarchy" {
   expect archive.search(Query { exclude: ["t0"] }).ids() == [2]
 }
 
+// An export may give a link once for each story that uses it, or for each of a tag's synonyms. If
+// each story followed every copy, this would run out of time.
+test "a link that's given many times doesn't slow a build down" {
+  names = List.filled_by(each(1, 1000), at => "AU {at}")
+  stories = List.filled_by(200_000, id => Story { id, tags: [names[id % names.size]] })
+  hierarchy = stories.map(story => Link { tag: story.tags[0], broader: "Setting" })
+  archive = Archive.build(stories, TagRules { synonyms: [names], hierarchy })
+  expect archive.search(Query { include: ["Setting"] }).count == stories.size
+}
+
 test "an empty archive finds nothing" {
   archive = Archive.build([])
   expect archive.search(each(Query {}, Query { include: ["a"], exclude: ["b"] })).count == 0
