@@ -19,6 +19,16 @@ pub type Hierarchy { above: List<Above>, rests: List<List<u32>> }
       and every other in 0..tag { above.rest == 0 or above.rest != @above[other].rest }
   }
 
+  // Each link is stored once. A walk reads all that are stored, and each story may take one.
+  claim every above in @above { has_no_repeats(above, @rests[above.rest]) }
+
+spec fn has_no_repeats(above: Above, rest: [u32]) -> Bool {
+  (above.first == blank or above.first != above.second)
+    and is_distinct(rest)
+    and not rest.has(above.first)
+    and not rest.has(above.second)
+}
+
 // Whether `tag` is directly beneath `broader`.
 pub spec fn Hierarchy.has_link(self, tag: u32, broader: u32) -> Bool {
   above = @above[min(Int(tag), @above.size - 1)]
