@@ -10,8 +10,9 @@ import ./vocabulary { blank }
 // `rest` is where any more are in the hierarchy's `rests`, or 0.
 data Above { first: u32 = blank, second: u32 = blank, rest: u32 = 0 }
 
-// The last item of `above` is empty, and stands for all the tags from there on.
-pub type Hierarchy { above: List<Above>, rests: List<List<u32>> }
+// The last item of `above` is empty, and stands for all the tags from there on. `in_rests` has
+// the links that are in `rests`, so that a repeat is found without searching them.
+pub type Hierarchy { above: List<Above>, rests: List<List<u32>>, in_rests: Set<(Int, u32)> }
   claim @above.size > 0 and @above[@above.size - 1] == Above {} and @above[blank] == Above {}
   claim @rests.size > 0 and @rests[0] == []
   claim every tag, above in @above {
@@ -21,6 +22,12 @@ pub type Hierarchy { above: List<Above>, rests: List<List<u32>> }
 
   // Each link is stored once. A walk reads all that are stored, and each story may take one.
   claim every above in @above { has_no_repeats(above, @rests[above.rest]) }
+  claim every tag, above in @above {
+    every broader in @rests[above.rest] { @in_rests.has((tag, broader)) }
+  }
+  claim every (tag, broader) in @in_rests {
+    0 <= tag < @above.size and @rests[@above[tag].rest].has(broader)
+  }
 
 spec fn has_no_repeats(above: Above, rest: [u32]) -> Bool {
   (above.first == blank or above.first != above.second)
@@ -64,7 +71,7 @@ pub fn Hierarchy.new() -> Hierarchy {
     every broader: u32 { not result.has_link(tag, broader) }
   }
 
-  Hierarchy { above: [Above {}], rests: [[]] }
+  Hierarchy { above: [Above {}], rests: [[]], in_rests: Set() }
 }
 
 // Each row has a tag, and then one that it's directly beneath.
@@ -108,15 +115,21 @@ pub fn Hierarchy.link(edit self, tag: u32, broader: u32) {
 
   @above.grow_to(Int(tag) + 2, Above {})
   edit above = @above[tag]
+  pair = (Int(tag), broader)
+  if broader == above.first or broader == above.second or @in_rests.has(pair) { return }
+
   if above.first == blank {
     above.first = broader
   } else if above.second == blank {
     above.second = broader
-  } else if above.rest == 0 {
-    above.rest = u32(@rests.size)
-    @rests.push([broader])
   } else {
+    if above.rest == 0 {
+      above.rest = u32(@rests.size)
+      @rests.push([])
+    }
+
     @rests[above.rest].push(broader)
+    @in_rests.add(pair)
   }
 }
 
