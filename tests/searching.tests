@@ -127,3 +127,8 @@ test "renumbering turns interleaved fandoms into runs, which take no code" {
   expect Archive.build(stories, numbering: :as_given).list_size().code_bytes > 2000
   expect Archive.build(stories).list_size().code_bytes == 0
 }
+
+test "fandoms still turn into runs if every story also has a language" {
+  stories = List.filled_by(4000, id => Story { id, tags: ["English", "fandom {id % 200}"] })
+  expect Archive.build(stories).list_size().code_bytes == 0
+}
