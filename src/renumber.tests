@@ -1,4 +1,5 @@
 import random
+import ./vocabulary { blank }
 
 fn rows_of(stories: [List<u32>]) -> Rows {
   var rows = Rows.new()
@@ -48,4 +49,42 @@ test "stories whose tags say nothing about each other go by their most used tag"
   stories = List.filled_by(1000, story => [u32(100 + story), u32(1 + story % 50)].list())
   order = similar_together(rows_of(stories), 1100, Hierarchy.new())
   expect order.chunks_by(story => story % 50).size == 50
+}
+
+// Draws a few sets of tags, and gives each to two stories or more. A story may have its tags in any
+// order, with repeats and blanks, and with a tag that no other story has.
+fn expect_alike_together(set_count: Size, shared_count: Size, has_own: Bool, edit rng: random.Rng) {
+  on_all = List.filled_by(rng.below(3), _ => u32(1 + rng.below(shared_count)))
+  sets = List.filled_by(set_count, _ => {
+    tags = on_all + List.filled_by(rng.below(5), _ => u32(1 + rng.below(shared_count)))
+    Set.of(tags).keys().sorted()
+  })
+
+  var stories = sets.flat_map(tags => List.filled(2 + rng.below(4), tags)), rows = Rows.new()
+  rng.shuffle(edit stories)
+  for story, tags in stories {
+    var written = tags + tags.first_items(rng.below(3))
+    if rng.chance(0.3) { written.push(blank) }
+    if has_own { written.push(u32(1 + shared_count + story)) }
+    rng.shuffle(edit written)
+    rows.add(written)
+  }
+
+  order = similar_together(rows, 1 + shared_count + stories.size, Hierarchy.new())
+  expect order.map(story => stories[story]).chunks_by(tags => tags).size == Set.of(sets).size
+}
+
+test "stories that share all of their tags, or all but one of their own, end up together" (
+  seed: u32,
+  set_count: u8,
+  shared_count: u8,
+  has_own: Bool,
+) {
+  var rng = random.new(seed)
+  expect_alike_together(set_count, 1 + Int(shared_count), has_own, edit rng)
+}
+
+test "stories with the same tags end up together, even if the sample missed those tags" {
+  var rng = random.new(1)
+  expect_alike_together(30_000, each(12, 100_000), false, edit rng)
 }
