@@ -1,7 +1,8 @@
 // Orders stories so that those with similar tags sit together.
 //
 // Each story goes with the topic of one of its tags, and stories of one topic are sorted by their
-// other tags. That takes one pass over the stories and one sort.
+// other tags. One pass gives each story a key to sort by, and only stories whose keys are equal
+// have all of their tags compared. So stories with the same tags end up side by side.
 //
 // Nothing here can change a query's answer, as long as the order has each story exactly once.
 
@@ -9,11 +10,12 @@ import parallel
 import ./hierarchy { Hierarchy }
 import ./rows { Rows }
 import ./topics { Topics }
+import ./vocabulary { blank }
 
 const stories_per_pass = 1 << 13
 const prefetch_distance = 32
 
-data Keyed { key: u32, position: u32 }
+data Keyed { key: Int, position: u32 }
 
 // Returns the positions of the rows, in their new order. A row has a story's tags as written.
 pub fn similar_together(stories: Rows, tag_count: Size, hierarchy: Hierarchy) -> List<u32> {
@@ -23,30 +25,61 @@ pub fn similar_together(stories: Rows, tag_count: Size, hierarchy: Hierarchy) ->
   claim is_permutation(result, List.filled_by(stories.size(), i => u32(i)))
 
   found = topics.find(stories, tag_count, hierarchy)
-  var keys = List.filled(stories.size(), u32(0))
+  var keys = List.filled(stories.size(), 0)
   keys.parallel_chunks(
     stories_per_pass,
     (start, edit chunk) => fill_keys(stories, found, start, edit chunk),
   )
-  sorted_positions(keys)
+  var order = sorted_positions(keys)
+  bounds = tie_bounds(order.map(position => keys[position]))
+  parallel.parts(edit order, bounds, (_, edit tied) => break_tie(stories, found, edit tied))
+  order
 }
 
-fn sorted_positions(keys: [u32]) -> List<u32> {
+fn sorted_positions(keys: [Int]) -> List<u32> {
   require keys.size <= u32.max_value()
 
   claim is_permutation(result, List.filled_by(keys.size, i => u32(i)))
 
   var keyed = List.filled_by(keys.size, at => Keyed { key: keys[at], position: u32(at) })
   spec unsorted = keyed
-  parallel.sort_by_int(edit keyed, story => Int(story.key))
+  parallel.sort_by_int(edit keyed, story => story.key)
   prove unsorted.map(story => story.position) == List.filled_by(keys.size, i => u32(i))
   keyed.map(story => story.position)
 }
 
-// A story's key is its group, and then a bit for each of the most used tags that are in no topic.
-simd fn fill_keys(stories: Rows, found: Topics, start: Size, edit keys: [u32]) {
+// Returns where each run of equal keys starts, and then where the last one ends.
+fn tie_bounds(keys: [Int]) -> List<Int> {
+  var bounds: List<Int> = [0]
+  for at in 1..=keys.size {
+    if keys.get(at) != keys[at - 1] { bounds.push(at) }
+  }
+
+  bounds
+}
+
+// Sorts stories whose keys are equal by all of their tags. Two are side by side in either order.
+fn break_tie(stories: Rows, found: Topics, edit tied: [u32]) {
+  if tied.size > 2 {
+    tied.sort_by(position => by_priority(stories.row(position), found))
+  }
+}
+
+// Returns a story's tags once each, by priority and then by number.
+fn by_priority(written: [u32], found: Topics) -> List<(u16, u32)> {
+  var tags = written.map(tag => (found.placings[tag].priority, tag))
+  tags.retain(((_, tag)) => tag != blank)
+  tags.sort()
+  tags.dedup()
+  tags
+}
+
+// A story's key is its group, then a bit for each of the 16 most used tags that are in no topic,
+// and then the priority of its next such tag. That last part leaves few ties, which are slow to
+// break.
+simd fn fill_keys(stories: Rows, found: Topics, start: Size, edit keys: [Int]) {
   for at, edit key in keys {
-    var best = u32.max_value(), loners = u32(0)
+    var best = u32.max_value(), loners = u32(0), next = u16.max_value()
     for item in stories.start_of(start + at)..stories.start_of(start + at + 1) {
       if stories.items.get(item + prefetch_distance) is some(later) {
         found.placings.prefetch(later)
@@ -55,8 +88,10 @@ simd fn fill_keys(stories: Rows, found: Topics, start: Size, edit keys: [u32]) {
       placing = found.placings[stories.items[item]]
       best = min(best, (u32(placing.priority) << 16) | placing.group)
       loners |= u32(1 << 16) >> (Int(placing.priority) + 1 - found.first_loner).clamp(0, 17)
+      is_later = placing.priority >= found.first_loner + 16
+      next = min(next, if is_later { placing.priority } else { u16.max_value() })
     }
 
-    key = (u32(u16.wrap(best)) << 16) | ~u16.wrap(loners)
+    key = (Int(u16.wrap(best)) << 32) | (Int(~u16.wrap(loners)) << 16) | next
   }
 }

@@ -51,6 +51,12 @@ test "stories whose tags say nothing about each other go by their most used tag"
   expect order.chunks_by(story => story % 50).size == 50
 }
 
+test "a tag that's on every story doesn't let rare tags scatter the fandoms" {
+  stories = List.filled_by(4000, story => [u32(1), u32(2 + story % 50), u32(60 + story / 2)].list())
+  order = similar_together(rows_of(stories), 2060, Hierarchy.new())
+  expect order.chunks_by(story => story % 50).size == 50
+}
+
 // Draws a few sets of tags, and gives each to two stories or more. A story may have its tags in any
 // order, with repeats and blanks, and with a tag that no other story has.
 fn expect_alike_together(set_count: Size, shared_count: Size, has_own: Bool, edit rng: random.Rng) {

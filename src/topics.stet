@@ -8,6 +8,7 @@
 
 import ./hierarchy { Hierarchy }
 import ./rows { Rows }
+import ./vocabulary { blank }
 
 const sample_size = 1 << 16
 
@@ -75,7 +76,7 @@ fn Sample.new(stories: Rows, tag_count: Size) -> Sample {
   counts = rows.tally(tag_count)
   var tags = List<u32>()
   for tag, count in counts {
-    if count > 1 { tags.push(u32(tag)) }
+    if count > 1 and tag != blank { tags.push(u32(tag)) }
   }
 
   tags.sort_by_int(tag => -Int(counts[tag]))
