@@ -59,6 +59,9 @@ pub type Archive {
   claim is_distinct(@source.ids)
     and every position, id in @source.ids { @listing.ids.at(position) == id }
 
+  // The hierarchy has every link that was given, and no other.
+  claim @source.hierarchy.has_just(@source.links)
+
   // Whatever number a story was given, it has just the tags that it should.
   claim every position in 0..@index.story_count {
     every tag, rank in @index.rank_of {
@@ -80,20 +83,21 @@ pub fn Archive.build(
   claim if succeeds { result.source.tag_count == result.vocabulary.size() }
   claim if succeeds {
     identical(
-      (result.vocabulary, result.source.hierarchy, result.source.written),
+      (result.vocabulary, result.source.links, result.source.written),
       resolve_tags(stories, rules),
     )
   }
 
   packed_ids = ids_of(stories)
-  (vocabulary, hierarchy, written) = resolve_tags(stories, rules)
+  (vocabulary, links, written) = resolve_tags(stories, rules)
+  hierarchy = Hierarchy.of(links)
   positions = match numbering {
     :similar_together => renumber.similar_together(written, vocabulary.size(), hierarchy)
     :as_given => List.filled_by(stories.size, i => u32(i))
   }
 
   tag_count = vocabulary.size()
-  spec source = Source { ids: stories.map(story => story.id), written, hierarchy, tag_count }
+  spec source = Source { ids: stories.map(story => story.id), written, links, hierarchy, tag_count }
   index = Index.new(written, positions, hierarchy, tag_count)
   listing = Listing.new(packed_ids, positions, index)
   favorites = splits.find_favorites(index, vocabulary)
@@ -111,8 +115,9 @@ fn ids_of(stories: [Story]) -> Ids fails DuplicateId {
   Ids.of(given)
 }
 
-// Numbers the tags, and returns a row for each story with its tags as written.
-fn resolve_tags(stories: [Story], rules: TagRules) -> (Vocabulary, Hierarchy, Rows) {
+// Numbers the tags. It returns a row for each link, with its tag and then the broader one, and a
+// row for each story, with its tags as written.
+fn resolve_tags(stories: [Story], rules: TagRules) -> (Vocabulary, Rows, Rows) {
   claim result.2.size() == stories.size
 
   var vocabulary = Vocabulary.new(rules.synonyms)
@@ -125,7 +130,7 @@ fn resolve_tags(stories: [Story], rules: TagRules) -> (Vocabulary, Hierarchy, Ro
   )
 
   written = vocabulary.add_all(stories, story => story.tags.size, (story, at) => story.tags[at])
-  (vocabulary, Hierarchy.of(links), written)
+  (vocabulary, links, written)
 }
 
 // Returns the name that a tag is shown by, or none if no story or rule mentions it. Use it to warn

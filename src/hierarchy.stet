@@ -76,11 +76,7 @@ pub fn Hierarchy.new() -> Hierarchy {
 
 // Each row has a tag, and then one that it's directly beneath.
 pub fn Hierarchy.of(links: Rows) -> Hierarchy {
-  claim every tag: u32 {
-    every broader: u32 {
-      result.has_link(tag, broader) == is_listed(links, links.size(), tag, broader)
-    }
-  }
+  claim result.has_just(links)
 
   var hierarchy = Hierarchy.new()
   for at in 0..links.size() {
@@ -94,6 +90,15 @@ pub fn Hierarchy.of(links: Rows) -> Hierarchy {
   }
 
   hierarchy
+}
+
+// Whether it has the link in each row, unless that has a blank, and no other links.
+pub spec fn Hierarchy.has_just(self, links: Rows) -> Bool {
+  every tag: u32 {
+    every broader: u32 {
+      @has_link(tag, broader) == is_listed(links, links.size(), tag, broader)
+    }
+  }
 }
 
 spec fn is_listed(links: Rows, count: Int, tag: u32, broader: u32) -> Bool {

@@ -6,8 +6,15 @@
 import ./hierarchy { Hierarchy }
 import ./rows { Rows }
 
-// What an archive was built from. `written` has a row for each story, with its tags as written.
-pub spec data Source { ids: List<Int>, written: Rows, hierarchy: Hierarchy, tag_count: Int }
+// What an archive was built from. `written` has a row for each story, with its tags as written,
+// and `links` has one for each link that was given.
+pub spec data Source {
+  ids: List<Int>,
+  written: Rows,
+  links: Rows,
+  hierarchy: Hierarchy,
+  tag_count: Int,
+}
 
 // A story has a tag if it's tagged with that or with anything beneath it. No story has `blank`.
 pub spec fn Source.has(self, position: Int, tag: u32) -> Bool {
