@@ -5,6 +5,9 @@
 - **Is "choosing" a suggestion including it or excluding it?** Here it's either, and a suggestion has both counts. So a tag that's on every result isn't suggested, nor is one that's on none: one choice would change nothing, and the other would leave nothing.
 - **Which tags are "useful"?** Here, those that divide the results most evenly.
 - **Should a query that names an unknown tag be refused?** Here it isn't, since a reader's block list may name tags that nobody has used yet. The price is that a misspelled exclusion hides nothing, unless the caller looks the name up first.
+- **Should names that only look alike be one tag?** Here they aren't, so excluding one leaves the other's stories. That goes for curly and straight apostrophes, a doubled or no-break space between words, full-width letters and invisible characters. It also goes for Turkish's two kinds of i, as in "İpek" and "ipek". Synonyms can join them.
+- **Should two tags that divide the results in the same way both be suggested?** Here they are, since a reader may know only one of them. The price is that a fandom and the tags above it can crowd out other suggestions.
+- **Are two stories "similar" if their tags are only beneath the same broader one?** Here that only counts for tags that lead a topic, as a fandom leads its characters. Other broader tags' lists may be larger than they could be.
 
 ## Rules that must always hold
 1. When I exclude a tag, I never see a story that has it, one of its synonyms or anything beneath it.
@@ -15,12 +18,14 @@
 6. A tag's list reads back exactly as it was stored.
 
 ## Other rules
-- Names that differ only in case, in spaces at either end or in how an accent was typed are one tag. Accents themselves count.
+- Names that differ only in case, in spaces at either end or in how an accent was typed are one tag, apart from the Turkish i. Accents themselves count.
 - A blank name is no tag. Stories, synonyms and the hierarchy are read as if it weren't there.
 - Groups of synonyms that share a name are merged.
 - A tag is shown by the first name that it was given: in the synonyms, or else the hierarchy, or else the stories.
 - A tag may be beneath several others. Tags that form a loop are all beneath each other, so they match the same stories.
+- Giving a link more than once changes no result, and only costs the time to read it.
+- Renumbering puts stories that are written with the same tags side by side.
 - If a story matches both an included and an excluded tag, it's left out.
 - Results come in the order that the stories were given.
 - Two stories with the same id are refused.
-- Among tags that divide the results equally well, the one that the whole archive uses more is suggested first, and then they go by name. Two tags that divide them in the same way may both be suggested.
+- Among tags that divide the results equally well, the one that the whole archive uses more is suggested first, and then they go by name.

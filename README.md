@@ -48,8 +48,8 @@ To try the demo:
 
 ## How it works
 1. Names are looked up in a packed hash table. Only those that aren't plain ASCII are folded by Unicode's rules (src/vocabulary.stet).
-2. A sample shows which tags go together, such as a fandom and its characters. Stories are sorted by those topics, which puts similar ones together (src/topics.stet, src/renumber.stet).
-3. Each story gets the tags above its own, so a query reads one list for a tag. A build's time and memory therefore grow with the hierarchy's depth (src/widening.stet).
+2. A sample shows which tags go together, such as a fandom and its characters. Stories are sorted by those topics and then by their other tags, which puts similar ones together (src/topics.stet, src/renumber.stet).
+3. Each story gets the tags above its own, so a query reads one list for a tag. A build's time and memory therefore grow with the number of tags above each story's own, and all the tags in a loop count (src/widening.stet).
 4. Each tag's list is cut into blocks of 128 in binary interpolative code (src/interpolative.stet, src/tag_lists.stet). A run of consecutive stories, however long, is one header.
 5. Two indexes are kept beside the lists. Up to 255 of the most common tags have bitmaps, which queries read in place of their lists, and each story's tags are stored by story (src/story_tags.stet).
 6. A search decodes the other tags' lists, and skips each block whose range has nothing that's still in the running. Where few stories are left, it checks their own tags for exclusions instead (src/search.stet).
@@ -59,7 +59,7 @@ To try the demo:
     stet build bench/browse.stet -o tmp/browse
     tmp/browse 1000000 2000
 
-That builds a made-up archive with about 12 tags to a story, and serves 2,000 readers' pages from it. They narrow from the whole archive or a large fandom, with block lists of up to fifty tags. These times are from a four-core Xeon, and vary by about a tenth from run to run. Large builds and large pages use several cores.
+That builds a made-up archive with about 12 tags to a story, and serves 2,000 readers' pages from it. They narrow from the whole archive or a large fandom, with block lists of up to fifty tags. These times are from a four-core Xeon, and vary by about a tenth from run to run. Add about 15% to the builds, which were timed without the last step of the renumbering. Large builds and large pages use several cores.
 
 | | 10,000 stories | A million | A million, on one core |
 |-|-|-|-|
@@ -70,7 +70,7 @@ That builds a made-up archive with about 12 tags to a story, and serves 2,000 re
 
 With a million stories, the build adds 290 MB to the 750 MB of the benchmark's input. The coded lists take 24 MB with their headers, the names about 45 MB, and the bitmaps and the index by story about 130 MB.
 
-bench/main.stet times single queries under both numberings. On its million stories, renumbering cuts the code from 9.1 to 6.5 bits for each entry.
+bench/main.stet times single queries under both numberings. On its million stories, renumbering cuts the code from 9.1 to 6.4 bits for each entry.
 
 Suggestions are slowest for a large result in which nearly all the tags are rare and tied, since their names then have to be compared. That takes about 30 ms for half a million stories.
 
@@ -83,15 +83,16 @@ The proofs start once each name has been turned into a tag's number, and they en
 - There are never more suggestions than were asked for. If there are fewer, every tag that divides the results is among them.
 - Renumbering changes neither the ids, their order nor the count, and a suggested tag's counts don't depend on it.
 - Each block and each tag's list reads back as it was stored, and skipping blocks loses no story.
+- Every link in the hierarchy counts, and is stored once however often it's given.
 - A build is refused just when two stories share an id.
 - Merging the groups of synonyms gives each group's tags one number, and joins nothing that the groups don't. Making each of their names lead to that number is only tested.
 
 All of this is about calls that return. That none panics is only tested, and indexes and arithmetic that the compiler couldn't prove safe are checked at run time.
 
 ## What's only tested
-- **Names.** Which spellings are one tag, that the names in each story, rule and query are turned into the right tags, and which name a tag is shown by. So a synonym's exclusion rests on tests of the lookup, as well as on the proofs.
+- **Names.** Which spellings are one tag, that the names in each story, rule and query are turned into the right tags, that a link's two names aren't swapped, and which name a tag is shown by. So a synonym's exclusion rests on tests of the lookup, as well as on the proofs.
 - **The order of suggestions,** and which are chosen when more tags divide the results than were asked for. So it's only tested that renumbering changes neither.
-- **What makes it quick and small.** Blocks are skipped for included and excluded tags alike (src/search.tests), runs take no code, and similar stories end up together. `list_size` is only tested too.
+- **What makes it quick and small.** Blocks are skipped for included and excluded tags alike (src/search.tests), runs take no code, and similar stories end up together (src/renumber.tests). `list_size` is only tested too.
 
 The tests check whole answers, so they also cover the proved parts:
 - tests/against_model.tests compares them with a plain model, under both numberings, on generated archives of up to 2,500 stories.
