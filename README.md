@@ -96,6 +96,6 @@ All of this is about calls that return. That none panics is only tested, and ind
 
 The tests check whole answers, so they also cover the proved parts:
 - tests/against_model.tests compares them with a plain model, under both numberings, on generated archives of up to 2,500 stories.
-- tests/against_plain.tests compares them with a plain archive that knows Unicode names (tests/plain.stet). test/pages.stet does that on a million stories, and test/odd_pages.stet on an unusual archive, where it also serves several readers at once.
+- tests/against_plain.tests compares them with a plain archive that knows Unicode names (tests/plain.stet). test/odd_pages.stet does that on a large and unusual archive, where it also serves several readers at once. slow/pages.stet does it on a million stories, and is run by hand: `stet run slow/pages.stet`.
 - tests/edges.tests has archives that sit where one fast path gives way to another.
 - test/large.stet chooses each suggestion, and checks that it leaves as many stories as it said, on a million stories.
