@@ -35,8 +35,10 @@ fn main() {
   Console.print("the pages agree")
 }
 
+const spellings: List<Text> = ["Тег ", "тег ", "Тег\u{a0}", "те\u{ad}г  "]
+
 fn any_tag(edit rng: random.Rng) -> Text {
-  "{if rng.chance(0.5) { "Тег" } else { "тег" }} {rng.below(2 << rng.below(14))}"
+  "{spellings[rng.below(spellings.size)]}{rng.below(2 << rng.below(14))}"
 }
 
 fn page_of(archive: Archive, query: Query) -> (List<Int>, List<Suggestion>) {

@@ -45,6 +45,16 @@ const pieces: List<Text> = [
   "[",
   "\{",
   "_",
+  "\u{ff2b}",
+  "\u{301}",
+  "\u{ad}",
+  "\u{200b}",
+  "'",
+  "\u{2019}",
+  "-",
+  "\u{2014}",
+  "...",
+  "\u{2026}",
   "1234567",
   "A name of just 24 bytes.",
 ]

@@ -1,4 +1,6 @@
+import random
 import storytags { Archive, Link, Numbering, Query, Story, Suggestion, TagRules }
+import ./plain { invisible, stand_ins }
 
 // Each story has one of the names, and their ids count from 1.
 fn shelf(names: [Text], numbering: Numbering, rules: TagRules = TagRules {}) -> Archive {
@@ -84,4 +86,109 @@ test "a long block list may have spellings that no story has used" {
   archive = shelf(["\"Plot...\"", "\u{2764}\u{fe0f}", "Fluff"], each(Numbering.all))
   unknown = List.filled_by(40, at => "unknown {at}")
   expect excluding(archive, unknown + ["\u{201c}Plot\u{2026}\u{201d}", "\u{2764}"]) == [3]
+}
+
+// These are all different tags, though some come close.
+const tidy_names: List<Text> = [
+  "Don't Eat",
+  "Dont Eat",
+  "Don\"t Eat",
+  "Don't Eat...",
+  "Don't Eat..",
+  "Self-Harm",
+  "Self--Harm",
+  "Self - Harm",
+  "Self Harm",
+  "SelfHarm",
+  "AU",
+  "A U",
+  "Cafe AU",
+  "Cafe\u{301} AU",
+  "Major Character Death (but they all get better)",
+  "",
+]
+
+const spaces = "    \t\n\u{b}\u{c}\r\u{85}\u{a0}\u{1680}\u{2003}\u{2028}\u{202f}\u{3000}"
+
+fn any_of(edit rng: random.Rng, characters: Str) -> Text {
+  "{characters.char_list()[rng.below(characters.char_count())]}"
+}
+
+fn any_gap(edit rng: random.Rng) -> Text {
+  List.filled_by(rng.below(3), _ => any_of(edit rng, spaces + invisible)).join("")
+}
+
+// Returns a name as a phone or a paste might leave it. Most of its characters stay as they are, so
+// that one disguise doesn't hide a fault with another.
+fn disguised(edit rng: random.Rng, name: Str) -> Text {
+  var typed = if rng.chance(0.2) { any_gap(edit rng) } else { "" }, rest = name
+  while rest.chars.first() is some(next) {
+    var original = "{next}", replacement = "{next}"
+    if next == ' ' and rng.chance(0.5) {
+      replacement = any_gap(edit rng) + any_of(edit rng, spaces)
+    } else if stand_ins.first_where(((ascii, _)) => rest.starts_with(ascii))
+          is some((ascii, others))
+        and rng.chance(if next is 'a'..='z' { 0.03 } else { 0.3 }) {
+      (original, replacement) = (ascii, any_of(edit rng, others))
+    }
+
+    typed.add(replacement)
+    if rng.chance(0.03) { typed.add(any_of(edit rng, invisible)) }
+    rest = rest[original.size..]
+  }
+
+  if rng.chance(0.2) { typed + any_gap(edit rng) } else { typed }
+}
+
+fn all_disguised(edit rng: random.Rng, names: [Text]) -> List<Text> {
+  names.map(name => disguised(edit rng, name))
+}
+
+fn any_names(edit rng: random.Rng, count: Size) -> List<Text> { rng.sample(tidy_names, count) }
+
+// This has no model. It only disguises names, and never reads one.
+test "no answer depends on how the authors, the rules or the reader typed a name" (seed: u32) {
+  var rng = random.new(seed)
+  stories = List.filled_by(30, id => Story { id, tags: any_names(edit rng, 2) })
+  synonyms = List.filled_by(rng.below(3), _ => any_names(edit rng, 2))
+  links = List.filled_by(rng.below(5), _ => any_names(edit rng, 2))
+  tidy = Archive.build(stories, TagRules {
+    synonyms,
+    hierarchy: links.map(ends => Link { tag: ends[0], broader: ends[1] }),
+  })
+
+  typed = Archive.build(
+    stories.map(story => Story { id: story.id, tags: all_disguised(edit rng, story.tags) }),
+    TagRules {
+      synonyms: synonyms.map(group => all_disguised(edit rng, group)),
+      hierarchy: links.map(ends => {
+        Link { tag: disguised(edit rng, ends[0]), broader: disguised(edit rng, ends[1]) }
+      }),
+    },
+    each(Numbering.all),
+  )
+
+  for count in [1, 1, 1, 2, 5] {
+    names = any_names(edit rng, count)
+    expect excluding(typed, all_disguised(edit rng, names)) == excluding(tidy, names)
+    expect including(typed, all_disguised(edit rng, names)) == including(tidy, names)
+  }
+
+  suggestions = typed.search(Query {}).suggest(tidy_names.size)
+  for one in suggestions {
+    expect including(typed, [one.tag]).size == one.if_included
+    expect excluding(typed, [one.tag]).size == one.if_excluded
+  }
+
+  expect suggestions.map(one => Suggestion { ..one, tag: tidy.tag_name(one.tag) else "unknown" })
+    == tidy.search(Query {}).suggest(tidy_names.size)
+}
+
+test "no disguise makes one tag of two" (seed: u32) {
+  var rng = random.new(seed)
+  names = tidy_names.filter(name => not name.is_empty())
+  archive = shelf(all_disguised(edit rng, names), each(Numbering.all))
+  for at, name in names {
+    expect including(archive, [disguised(edit rng, name)]) == [at + 1]
+  }
 }

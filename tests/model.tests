@@ -1,6 +1,6 @@
 // A slow, plain archive, written from SPEC.md and NOTES.md. It takes only data types from the
 // package. It works down from a query's tags, whereas the package works up from a story's, and it
-// only knows ASCII names.
+// only knows names of ASCII letters and digits.
 
 import storytags { Query, Story, Suggestion, TagRules }
 

@@ -5,6 +5,35 @@
 import storytags { Archive, Query, Story, Suggestion, TagRules }
 import unicode
 
+// NOTES.md's list of the characters that count for nothing, and of those that count as others.
+pub const invisible: Text = "\u{ad}\u{200b}\u{200c}\u{200d}\u{200e}\u{200f}"
+  + "\u{202a}\u{202b}\u{202c}\u{202d}\u{202e}\u{2060}\u{2066}\u{2067}\u{2068}\u{2069}"
+  + "\u{fe0e}\u{fe0f}\u{feff}"
+
+pub const stand_ins: List<(Text, Text)> = [
+  ("'", "\u{2018}\u{2019}"),
+  ("\"", "\u{201c}\u{201d}"),
+  ("-", "\u{2010}\u{2011}\u{2012}\u{2013}\u{2014}\u{2015}"),
+  ("...", "\u{2026}"),
+] + List.filled_by(94, at => (spelled(0x21 + at), spelled(0xff01 + at)))
+
+fn spelled(code: Int) -> Text { "{Char.of(u32(code)) else panic("it's a character")}" }
+
+const counts_as: Map<Char, Text> = Map.of_pairs(
+  stand_ins.flat_map(((ascii, others)) => others.char_list().map(other => (other, ascii)))
+    + invisible.char_list().map(one => (one, ""))
+)
+
+// Two names are one tag if they have the same key.
+pub fn key_of(name: Str) -> Text {
+  var replaced = ""
+  for one in name.chars {
+    if counts_as.get(one) is some(text) { replaced.add(text) } else { replaced.push_char(one) }
+  }
+
+  unicode.name_key(unicode.words(replaced).join(" "))
+}
+
 data Tag { shown_as: Text, key: Text, broader: List<Int> = [], uses: Int = 0 }
 
 data Tagged { id: Int, tags: List<Int> }
@@ -41,7 +70,7 @@ fn PlainArchive.add_synonyms(edit self, synonyms: [List<Text>]) {
     for group in synonyms {
       earliest = group.filter_map(name => @add(name)).min() else continue
       for name in group {
-        edit tag = @tag_by_key.get(unicode.name_key(name)) else continue
+        edit tag = @tag_by_key.get(key_of(name)) else continue
         has_changed = has_changed or tag != earliest
         tag = earliest
       }
@@ -50,7 +79,7 @@ fn PlainArchive.add_synonyms(edit self, synonyms: [List<Text>]) {
 }
 
 fn PlainArchive.add(edit self, name: Str) -> Int? {
-  key = unicode.name_key(name)
+  key = key_of(name)
   if key.is_empty() { return none }
   if not @tag_by_key.has(key) {
     @tag_by_key[key] = @tags.size
@@ -60,7 +89,7 @@ fn PlainArchive.add(edit self, name: Str) -> Int? {
   @find(name)
 }
 
-fn PlainArchive.find(self, name: Str) -> Int? { @tag_by_key.get(unicode.name_key(name)) }
+fn PlainArchive.find(self, name: Str) -> Int? { @tag_by_key.get(key_of(name)) }
 
 pub fn PlainArchive.tag_name(self, name: Str) -> Str? { @tags[try @find(name)].shown_as }
 
