@@ -5,27 +5,32 @@
 - **Is "choosing" a suggestion including it or excluding it?** Here it's either, and a suggestion has both counts. So a tag that's on every result isn't suggested, nor is one that's on none: one choice would change nothing, and the other would leave nothing.
 - **Which tags are "useful"?** Here, those that divide the results most evenly.
 - **Should a query that names an unknown tag be refused?** Here it isn't, since a reader's block list may name tags that nobody has used yet. The price is that a misspelled exclusion hides nothing, unless the caller looks the name up first.
-- **Should names that only look alike be one tag?** Here they aren't, so excluding one leaves the other's stories. That goes for curly and straight apostrophes, a doubled or no-break space between words, full-width letters and invisible characters. It also goes for Turkish's two kinds of i, as in "İpek" and "ipek". Synonyms can join them.
 - **Should two tags that divide the results in the same way both be suggested?** Here they are, since a reader may know only one of them. The price is that a fandom and the tags above it can crowd out other suggestions.
 - **Are two stories "similar" if their tags are only beneath the same broader one?** Here that only counts for tags that lead a topic, as a fandom leads its characters. Other broader tags' lists may be larger than they could be.
 
 ## Rules that must always hold
-1. When I exclude a tag, I never see a story that has it, one of its synonyms or anything beneath it.
+1. When I exclude a tag, I never see a story that has it, one of its synonyms or anything beneath it, whichever of the spellings below the author, the rules or I used.
 2. I see every story that has all the tags I included and none that I excluded, once each, and no others.
-3. The count beside a suggested tag is exactly what choosing it leaves.
+3. The count beside a suggested tag is exactly what choosing it leaves, when its name is given back just as it's shown.
 4. A tag that would change nothing is never suggested.
 5. Renumbering never alters a result: not the stories, their order, the counts or the suggestions.
 6. A tag's list reads back exactly as it was stored.
+7. Names that the list below doesn't join are never merged, unless synonyms join them.
 
 ## Other rules
-- Names that differ only in case, in spaces at either end or in how an accent was typed are one tag, apart from the Turkish i. Accents themselves count.
-- A blank name is no tag. Stories, synonyms and the hierarchy are read as if it weren't there.
+- Two names are one tag if they read the same. That holds wherever a name is given: in stories, synonyms, links, queries and `tag_name`. This is the whole list of how a name is read:
+  - These invisible characters count for nothing: U+00AD, U+200B to U+200F, U+202A to U+202E, U+2060, U+2066 to U+2069, U+FE0E, U+FE0F and U+FEFF.
+  - Once those are gone, any run of white space (Unicode's White_Space) counts as one plain space.
+  - U+2018 and U+2019 count as a straight apostrophe, U+201C and U+201D as a straight double quote, each of U+2010 to U+2015 as one hyphen, and U+2026 as three full stops.
+  - The full-width forms, U+FF01 to U+FF5E, count as their ASCII characters.
+  - After that, case, spaces at either end and how an accent was typed don't count. Accents themselves do, and Turkish's two kinds of i stay apart, as in "İpek" and "ipek".
+- A name that has only white space and those invisible characters is blank, and is no tag. Stories, synonyms and the hierarchy are read as if it weren't there.
 - Groups of synonyms that share a name are merged.
-- A tag is shown by the first name that it was given: in the synonyms, or else the hierarchy, or else the stories.
+- A tag is shown by the first name that it was given: in the synonyms, or else the hierarchy, or else the stories. It's shown just as it was written, less the white space at its ends.
 - A tag may be beneath several others. Tags that form a loop are all beneath each other, so they match the same stories.
 - Giving a link more than once changes no result, and only costs the time to read it.
 - Renumbering puts stories that are written with the same tags side by side.
 - If a story matches both an included and an excluded tag, it's left out.
 - Results come in the order that the stories were given.
 - Two stories with the same id are refused.
-- Among tags that divide the results equally well, the one that the whole archive uses more is suggested first, and then they go by name.
+- Among tags that divide the results equally well, the one that the whole archive uses more is suggested first, and then they go by name as it's read above, so a curly apostrophe sorts as a straight one does.

@@ -39,6 +39,8 @@ fn main() {
 | `archive.tag_name(name)` | The name that a tag is shown by, or none if it's unknown. |
 | `archive.list_size()` | The room that the coded lists take. |
 
+Names that differ only in case, curly quotes, dashes, extra or unusual spaces, invisible characters or full-width letters are one tag. NOTES.md has the exact list.
+
 An archive lives in memory and never changes, so build a new one when the stories or rules do. Stories and tags are numbered in 32 bits. NOTES.md has the finer rules.
 
 To try the demo:
@@ -47,7 +49,7 @@ To try the demo:
     tmp/demo AU -Death
 
 ## How it works
-1. Names are looked up in a packed hash table. Only those that aren't plain ASCII are folded by Unicode's rules (src/vocabulary.stet).
+1. Names are looked up in a packed hash table. Only those that aren't ASCII, or that have odd spaces, have their look-alikes replaced and are folded by Unicode's rules (src/vocabulary.stet, src/look_alikes.stet).
 2. A sample shows which tags go together, such as a fandom and its characters. Stories are sorted by those topics and then by their other tags, which puts similar ones together (src/topics.stet, src/renumber.stet).
 3. Each story gets the tags above its own, so a query reads one list for a tag. A build's time and memory therefore grow with the number of tags above each story's own, and all the tags in a loop count (src/widening.stet).
 4. Each tag's list is cut into blocks of 128 in binary interpolative code (src/interpolative.stet, src/tag_lists.stet). A run of consecutive stories, however long, is one header.
@@ -90,12 +92,13 @@ The proofs start once each name has been turned into a tag's number, and they en
 All of this is about calls that return. That none panics is only tested, and indexes and arithmetic that the compiler couldn't prove safe are checked at run time.
 
 ## What's only tested
-- **Names.** Which spellings are one tag, that the names in each story, rule and query are turned into the right tags, that a link's two names aren't swapped, and which name a tag is shown by. So a synonym's exclusion rests on tests of the lookup, as well as on the proofs.
+- **Names.** Which spellings are one tag, that the names in each story, rule and query are turned into the right tags, that a link's two names aren't swapped, and which name a tag is shown by. So the exclusion of a synonym, or of a name that was typed differently, rests on tests of the lookup, as well as on the proofs.
 - **The order of suggestions,** and which are chosen when more tags divide the results than were asked for. So it's only tested that renumbering changes neither.
 - **What makes it quick and small.** Blocks are skipped for included and excluded tags alike (src/search.tests), runs take no code, and similar stories end up together (src/renumber.tests). `list_size` is only tested too.
 
 The tests check whole answers, so they also cover the proved parts:
 - tests/against_model.tests compares them with a plain model, under both numberings, on generated archives of up to 2,500 stories.
 - tests/against_plain.tests compares them with a plain archive that knows Unicode names (tests/plain.stet). test/odd_pages.stet does that on a large and unusual archive, where it also serves several readers at once. slow/pages.stet does it on a million stories, and is run by hand: `stet run slow/pages.stet`.
+- tests/look_alikes.tests disguises the names in drawn archives and queries, and checks that no answer changes. test/characters.stet compares names with the plain archive's for every Unicode character.
 - tests/edges.tests has archives that sit where one fast path gives way to another.
 - test/large.stet chooses each suggestion, and checks that it leaves as many stories as it said, on a million stories.

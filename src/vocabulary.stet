@@ -1,14 +1,15 @@
 // Gives each tag a number, which all of its spellings and synonyms share.
 //
-// Two names are the same if they have the same `unicode.name_key`. That's slow, so it's only worked
-// out for a name that isn't plain ASCII, and the name is then kept beside its key for the next
-// time.
+// Two names are the same if they have the same `look_alikes.key_of`. That's slow, so it's only
+// worked out for a name that isn't tidy ASCII, and the name is then kept beside its key for the
+// next time.
 //
 // Names are divided among shards by their hashes, so that several threads can add them at once.
 // Tag t belongs to shard t % shard_count. A few numbers are no tag's.
 
 import parallel
 import unicode
+import ./look_alikes
 import ./rows { Rows }
 import ./spellings { Record, Spellings, hash_of, shard_count, shard_of }
 import ./synonyms
@@ -86,8 +87,8 @@ data Miss { position: Size, end: Size, hash: u64, is_plain: Bool }
 
 // Returns a name's key, unless the two only differ in the case of ASCII letters.
 fn key_unless_plain(name: Str) -> Text? {
-  if name.is_ascii() and unicode.trim(name).size == name.size { return none }
-  key = unicode.name_key(name)
+  if look_alikes.is_tidy_ascii(name) { return none }
+  key = look_alikes.key_of(name)
   if key.equals_no_case_ascii(name) { none } else { key }
 }
 

@@ -56,11 +56,11 @@ test "a tag is found by the name that it's shown with" (names: List<Text>) {
 
 test "names are the same, and are ordered, just as their keys are" (one: Text, other: Text) {
   var vocabulary = Vocabulary.new([])
-  respelled = each(other, unicode.upper(one), unicode.name_key(one), " {one}", "{one}{other}")
+  respelled = each(other, unicode.upper(one), look_alikes.key_of(one), " {one}", "{one}{other}")
   (ours, theirs) = (vocabulary.add_one(one), vocabulary.add_one(respelled))
-  expect (ours == theirs) == (unicode.name_key(one) == unicode.name_key(respelled))
+  expect (ours == theirs) == (look_alikes.key_of(one) == look_alikes.key_of(respelled))
   expect vocabulary.is_before(ours else blank, theirs else blank)
-    == (unicode.name_key(one) < unicode.name_key(respelled))
+    == (look_alikes.key_of(one) < look_alikes.key_of(respelled))
 }
 
 test "a name that comes up in many rounds keeps its first spelling" {

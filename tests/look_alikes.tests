@@ -82,6 +82,12 @@ test "a curly apostrophe sorts as a straight one does" {
   ]
 }
 
+test "a tag is shown just as it was first written, less the white space at its ends" {
+  written = each("Slow  Burn", "Slow\tBurn", "\u{feff} Slow Burn\u{200b}", "\u{ff33}low Burn")
+  archive = shelf(["\u{a0}{written} ", "slow burn"], each(Numbering.all))
+  expect archive.tag_name("SLOW BURN") == written
+}
+
 test "a long block list may have spellings that no story has used" {
   archive = shelf(["\"Plot...\"", "\u{2764}\u{fe0f}", "Fluff"], each(Numbering.all))
   unknown = List.filled_by(40, at => "unknown {at}")

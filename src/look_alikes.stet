@@ -1,0 +1,60 @@
+// Says which names are one tag, however a phone or a paste has changed them. NOTES.md has the list.
+
+import unicode
+
+// Two names are one tag if they have the same key, and tags are ordered by their keys. Accents are
+// composed last, since an invisible character may have come between one and its letter.
+pub fn key_of(name: Str) -> Text {
+  if reads_as_written(name) { unicode.name_key(name) } else { unicode.name_key(as_read(name)) }
+}
+
+fn as_read(name: Str) -> Text {
+  var text = ""
+  text.reserve(name.size)
+  for character in name.chars {
+    match reading_of(character) {
+      :itself => text.push_char(character)
+      :nothing => {}
+      :space => if not text.ends_with(" ") { text.push(' ') }
+      :other(other) => text.push_char(other)
+      :ellipsis => text.add("...")
+    }
+  }
+
+  text
+}
+
+type Reading = itself | nothing | space | other(Char) | ellipsis
+
+inline fn reading_of(character: Char) -> Reading {
+  match character {
+    '\u{ad}' | '\u{200b}'..='\u{200f}' | '\u{202a}'..='\u{202e}' | '\u{2060}' => :nothing
+    '\u{2066}'..='\u{2069}' | '\u{fe0e}' | '\u{fe0f}' | '\u{feff}' => :nothing
+    '\u{2018}' | '\u{2019}' => :other('\'')
+    '\u{201c}' | '\u{201d}' => :other('"')
+    '\u{2010}'..='\u{2015}' => :other('-')
+    '\u{2026}' => :ellipsis
+    '\u{ff01}'..='\u{ff5e}' => :other(Char(u8(Int(character) - 0xff01) + '!'))
+    else => if character.is_space() { :space } else { :itself }
+  }
+}
+
+// Most names do, and needn't be copied.
+fn reads_as_written(name: Str) -> Bool {
+  for character in name.chars {
+    if character != ' ' and reading_of(character) is not :itself { return false }
+  }
+
+  not name.contains("  ")
+}
+
+const other_spaces = ascii_set("\t\n\u{b}\u{c}\r")
+
+// Whether a name is ASCII, and its only white space is single spaces between words. Such a name is
+// its own key, but for its case.
+pub fn is_tidy_ascii(name: Str) -> Bool {
+  name.is_ascii()
+    and unicode.trim(name).size == name.size
+    and name.bytes.find_in(other_spaces) is none
+    and not name.contains("  ")
+}
