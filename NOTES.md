@@ -1,12 +1,7 @@
 # Notes
 
 ## Open questions about the spec
-- **Does including a tag also include what's beneath it?** SPEC.md says so only of excluding. Here it does, so that including and excluding a tag always divide the results between them.
-- **Is "choosing" a suggestion including it or excluding it?** Here it's either, and a suggestion has both counts. So a tag that's on every result isn't suggested, nor is one that's on none: one choice would change nothing, and the other would leave nothing.
-- **Which tags are "useful"?** Here, those that divide the results most evenly.
-- **Should a query that names an unknown tag be refused?** Here it isn't, since a reader's block list may name tags that nobody has used yet. The price is that a misspelled exclusion hides nothing, unless the caller looks the name up first.
-- **Should two tags that divide the results in the same way both be suggested?** Here they are, since a reader may know only one of them. The price is that a fandom and the tags above it can crowd out other suggestions.
-- **Are two stories "similar" if their tags are only beneath the same broader one?** Here that only counts for tags that lead a topic, as a fandom leads its characters. Other broader tags' lists may be larger than they could be.
+None.
 
 ## Rules that must always hold
 1. When I exclude a tag, I never see a story that has it, one of its synonyms or anything beneath it, whichever of the spellings below the author, the rules or I used.
@@ -27,10 +22,16 @@
 - A name that has only white space and those invisible characters is blank, and is no tag. Stories, synonyms and the hierarchy are read as if it weren't there.
 - Groups of synonyms that share a name are merged.
 - A tag is shown by the first name that it was given: in the synonyms, or else the hierarchy, or else the stories. It's shown just as it was written, less the white space at its ends.
+- Including a tag also includes what's beneath it, so including and excluding a tag always divide the results between them.
+- A query that names an unknown tag isn't refused, and that tag is on no story. So a misspelled exclusion hides nothing, unless the caller looks the name up first.
+- There's no limit on the tags above a story's own. README.md says what they cost.
 - A tag may be beneath several others. Tags that form a loop are all beneath each other, so they match the same stories.
 - Giving a link more than once changes no result, and only costs the time to read it.
-- Renumbering puts stories that are written with the same tags side by side.
+- Renumbering puts stories that are written with the same tags side by side. Of the broader tags, it need only heed those that lead a topic, as a fandom leads its characters.
+- Queries may read bitmaps for the common tags, and an index by story, so long as every tag's list is still coded and the other tags' blocks are skipped.
 - If a story matches both an included and an excluded tag, it's left out.
 - Results come in the order that the stories were given.
 - Two stories with the same id are refused.
+- A suggestion has two counts, for including it and for excluding it. So a tag that's on every result isn't suggested, nor is one that's on none.
+- The tag that divides the results most evenly is suggested first. Two tags that divide them in the same way may both be suggested.
 - Among tags that divide the results equally well, the one that the whole archive uses more is suggested first, and then they go by name as it's read above, so a curly apostrophe sorts as a straight one does.
