@@ -4,19 +4,21 @@
 None.
 
 ## Rules that must always hold
-1. When I exclude a tag, I never see a story that has it, one of its synonyms or anything beneath it, whichever of the spellings below the author, the rules or I used.
-2. I see every story that has all the tags I included and none that I excluded, once each, and no others.
+1. When I exclude a tag, I never see a story that has it, one of its synonyms or anything beneath it, whichever of the spellings below the author, the rules or I used. No group or offer brings such a story back.
+2. I see every story that has all the tags I included, at least one from each of my groups that has any names, and none that I excluded, once each, and no others.
 3. The count beside a suggested tag is exactly what choosing it leaves, when its name is given back just as it's shown.
 4. A tag that would change nothing is never suggested.
-5. Renumbering never alters a result: not the stories, their order, the counts or the suggestions.
+5. Renumbering never alters a result: not the stories, their order, the counts, the suggestions or the offers.
 6. A tag's list reads back exactly as it was stored.
 7. Names that the list below doesn't join are never merged, unless synonyms join them.
+8. The number beside an offer is exactly how many stories I get when I add its name, as shown, to that group.
+9. A tag that would add nothing is never offered.
 
 ## Other rules
-- Two names are one tag if they read the same. That holds wherever a name is given: in stories, synonyms, links, queries and `tag_name`. This is the whole list of how a name is read:
+- Two names are one tag if they read the same. That holds wherever a name is given: in stories, synonyms, links, queries and their groups, the tops of branches, and `tag_name`. This is the whole list of how a name is read:
   - These invisible characters count for nothing: U+00AD, U+200B to U+200F, U+202A to U+202E, U+2060, U+2066 to U+2069, U+FE0E, U+FE0F and U+FEFF.
   - Once those are gone, any run of white space (Unicode's White_Space) counts as one plain space.
-  - U+2018 and U+2019 count as a straight apostrophe, U+201C and U+201D as a straight double quote, each of U+2010 to U+2015 as one hyphen, and U+2026 as three full stops.
+  - U+2018 and U+2019 count as a straight apostrophe, U+201C and U+201D as a straight double quote, each of U+2010 to U+2015 as one hyphen, and U+2026 as three full stops. So two dashes are two hyphens.
   - The full-width forms, U+FF01 to U+FF5E, count as their ASCII characters.
   - After that, case, spaces at either end and how an accent was typed don't count. Accents themselves do, and Turkish's two kinds of i stay apart, as in "İpek" and "ipek".
 - A name that has only white space and those invisible characters is blank, and is no tag. Stories, synonyms and the hierarchy are read as if it weren't there.
@@ -35,3 +37,12 @@ None.
 - A suggestion has two counts, for including it and for excluding it. So a tag that's on every result isn't suggested, nor is one that's on none.
 - The tag that divides the results most evenly is suggested first. Two tags that divide them in the same way may both be suggested.
 - Among tags that divide the results equally well, the one that the whole archive uses more is suggested first, and then they go by name as it's read above, so a curly apostrophe sorts as a straight one does.
+- A name in a group covers its synonyms and everything beneath it. Repeats and overlaps change nothing.
+- A group with no names asks for nothing, but one with only blank or unknown names matches nothing.
+- A group's own tag may be suggested, if it divides the results.
+- A tag's branch is every tag beneath it, by any number of links. The tag itself isn't in it, even where a loop leads back. A blank or unknown name has an empty branch.
+- A branch's suggestions are the full list of suggestions, in its order, less the tags outside the branch, and only then cut to the limit.
+- An offer is a tag in a branch, with the number of results that there would be if it were added to one group and the rest of the query stayed as it is. It's made only if that's more than there are now, even where there are none now.
+- The offer with the largest number comes first, and ties go as for suggestions. If there are fewer offers than the limit, none is missing.
+- A group's position counts from 0, and groups with no names are counted too. A position where the query has no group gives no offers. Nor does a group with no names, since its first tag could only take stories away.
+- On a million stories, a search with a few groups of twenty names, a branch's ten suggestions, and ten offers each take under a tenth of a second, even where the branch has fifty thousand tags.
