@@ -31,10 +31,10 @@ pub data Link { tag: Text, broader: Text }
 // Each group of synonyms holds names for one tag, which is shown by the first of them.
 pub data TagRules { synonyms: List<List<Text>> = [], hierarchy: List<Link> = [] }
 
-// A story matches if it has every included tag and no excluded one. It has a tag if it's tagged
-// with that, a synonym or anything beneath either. No story has a tag that the archive doesn't
-// know.
-pub data Query { include: List<Text> = [], exclude: List<Text> = [] }
+// A story matches if it has every included tag, at least one from each group, and no excluded one.
+// It has a tag if it's tagged with that, a synonym or anything beneath either. No story has a tag
+// that the archive doesn't know. A group with no names asks for nothing.
+pub data Query { include: List<Text> = [], exclude: List<Text> = [], groups: List<List<Text>> = [] }
 
 // If two stories shared an id, one could put that id in the results while the other was excluded.
 pub data DuplicateId { id: Int }
@@ -172,22 +172,24 @@ pub fn Archive.search(self, query: Query) -> Results {
   claim identical(result.archive, self)
   claim result.selection.included == @vocabulary.find_each(query.include)
   claim result.selection.excluded == @vocabulary.find_each(query.exclude)
+  claim result.selection.groups.size == query.groups.size and every at, names in query.groups {
+    result.selection.groups[at] == @vocabulary.find_each(names)
+  }
 
   included = @vocabulary.find_each(query.include)
   excluded = @vocabulary.find_each(query.exclude)
-  (included_ranks, excluded_ranks) = (@ranks_of(included), @ranks_of(excluded))
-  spec ranks = (included_ranks, excluded_ranks)
-  filter = Filter {
-    included: Choice.new(included_ranks, @index.common_count()),
-    excluded: Choice.new(excluded_ranks, @index.common_count()),
+  groups = query.groups.map(names => @vocabulary.find_each(names))
+  var filter = Filter { included: @choice_of(included), excluded: @choice_of(excluded) }
+  for group in groups {
+    if not group.is_empty() { filter.groups.push(@choice_of(group)) }
   }
 
   stories = if included.has(blank) { StorySet.of([]) } else { search.matching(@index, filter) }
-  spec selection = Selection { source: @source, included, excluded }
+  spec selection = Selection { source: @source, included, excluded, groups }
   prove every position in 0..@index.story_count {
     stories.has(@listing.story_at(position)) == selection.matches(position)
   } by {
-    filter_agrees(self, selection, filter, ranks.0, ranks.1, position)
+    filter_agrees(self, selection, filter, position)
   }
 
   proof positions_agree(self, selection, stories)
@@ -195,8 +197,8 @@ pub fn Archive.search(self, query: Query) -> Results {
 }
 
 // Leaves out `blank`, which is no tag.
-fn Archive.ranks_of(self, tags: [u32]) -> List<u32> {
-  claim are_ranks_of(result, tags, @index)
+fn Archive.choice_of(self, tags: [u32]) -> Choice {
+  claim result.is_valid(@index.by_story.common.size) and is_choice_of(result, tags, @index)
 
   var ranks = List<u32>()
   ranks.reserve(tags.size)
@@ -204,7 +206,7 @@ fn Archive.ranks_of(self, tags: [u32]) -> List<u32> {
     if tag != blank { ranks.push(@index.rank_of[tag]) }
   }
 
-  ranks
+  Choice.new(ranks, @index.common_count())
 }
 
 // Returns the stories' ids, in the order that the stories were given to `build`.

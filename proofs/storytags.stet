@@ -2,47 +2,32 @@
 
 part of storytags
 
-// Whether each rank is that of one of the tags, and each tag but `blank` has its rank there.
-spec fn are_ranks_of(ranks: [u32], tags: [u32], index: Index) -> Bool {
+// Whether each of a choice's ranks is that of one of the tags, and each tag but `blank` has its
+// rank there.
+spec fn is_choice_of(choice: Choice, tags: [u32], index: Index) -> Bool {
   (every tag in tags {
-    tag == blank or tag < index.rank_of.size and ranks.has(index.rank_of[tag])
+    tag == blank or tag < index.rank_of.size and choice.names(index.rank_of[tag])
   })
-    and every rank in ranks {
-      any tag in tags {
+    and every rank: u32 {
+      not choice.names(rank) or any tag in tags {
         tag != blank and tag < index.rank_of.size and index.rank_of[tag] == rank
       }
     }
 }
 
-proof fn filter_agrees(
-  archive: Archive,
-  selection: Selection,
-  filter: Filter,
-  included: [u32],
-  excluded: [u32],
-  position: Int,
-) {
-  require identical(selection.source, archive.source), 0 <= position < archive.index.story_count
-  require are_ranks_of(included, selection.included, archive.index),
-    are_ranks_of(excluded, selection.excluded, archive.index)
-  require every rank: u32 {
-    filter.included.names(rank) == included.has(rank)
-      and filter.excluded.names(rank) == excluded.has(rank)
-  }
-
+proof fn filter_agrees(archive: Archive, selection: Selection, filter: Filter, position: Int) {
   spec index = archive.index
+  spec groups = selection.groups.filter(group => group.size > 0)
+
+  require identical(selection.source, archive.source), 0 <= position < index.story_count
+  require is_choice_of(filter.included, selection.included, index),
+    is_choice_of(filter.excluded, selection.excluded, index)
+  require filter.groups.size == groups.size,
+    every at, group in groups { is_choice_of(filter.groups[at], group, index) }
+
   spec story = archive.listing.story_at(position)
   claim selection.matches(position)
     == (not selection.included.has(blank) and filter.matches(index, story))
-
-  prove search.has_all(index, story, included)
-    == (every tag in selection.included { tag == blank or archive.source.has(position, tag) })
-  prove search.has_all(index, story, included)
-    == (search.has_all(index, story, filter.included.common)
-      and search.has_all(index, story, filter.included.others))
-  prove search.has_none(index, story, excluded)
-    == (search.has_none(index, story, filter.excluded.common)
-      and search.has_none(index, story, filter.excluded.others))
 }
 
 // Whether a set has just the stories that a query selects.

@@ -198,6 +198,9 @@ fn rough_filter(index: Index, filter: Filter, count: Size) -> Rough? {
 
   claim has_bitmaps(result, index) and is_exact_if_whole(result, filter)
 
+  // A rough filter knows nothing of groups, so it could have any number of mistakes.
+  if not filter.groups.is_empty() { return none }
+
   included = filter.included.common
   if not filter.included.others.is_empty() or included.any(bit => bit >= max_bitmaps) {
     return none

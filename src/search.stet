@@ -16,8 +16,8 @@ const least_crowd = 40
 
 const least_piece_tiles = 16
 
-// One half of a query. `common` and `others` are ranks, in rising order, and `mask` has the common
-// ones' bits.
+// A query's included tags, its excluded ones, or one of its groups. `common` and `others` are
+// ranks, in rising order, and `mask` has the common ones' bits.
 pub data Choice { common: List<u32>, others: List<u32>, mask: Mask }
 
 const no_tags = Choice { common: [], others: [], mask: empty_mask }
@@ -62,10 +62,13 @@ pub fn Choice.size(self) -> Size { @common.size + @others.size }
 
 pub fn Choice.has_common(self, bit: u32) -> Bool { tag_masks.has(@mask, bit) }
 
-pub data Filter { included: Choice, excluded: Choice }
+// A story needs a tag from each of the groups, so here a group with no tags matches nothing.
+pub data Filter { included: Choice, excluded: Choice, groups: List<Choice> = [] }
 
 pub spec fn Filter.is_valid(self, index: Index) -> Bool {
-  @included.is_valid(index.by_story.common.size) and @excluded.is_valid(index.by_story.common.size)
+  @included.is_valid(index.by_story.common.size)
+    and @excluded.is_valid(index.by_story.common.size)
+    and every group in @groups { group.is_valid(index.by_story.common.size) }
 }
 
 pub spec fn Filter.matches(self, index: Index, story: Int) -> Bool {
@@ -74,6 +77,16 @@ pub spec fn Filter.matches(self, index: Index, story: Int) -> Bool {
     and has_all(index, story, @included.others)
     and has_none(index, story, @excluded.common)
     and has_none(index, story, @excluded.others)
+    and meets_all(index, story, @groups)
+}
+
+pub spec fn meets_all(index: Index, story: Int, groups: [Choice]) -> Bool {
+  every group in groups { meets(index, story, group) }
+}
+
+// Whether a story has at least one of a group's tags.
+pub spec fn meets(index: Index, story: Int, group: Choice) -> Bool {
+  not (has_none(index, story, group.common) and has_none(index, story, group.others))
 }
 
 pub spec fn has_all(index: Index, story: Int, ranks: [u32]) -> Bool {
@@ -100,6 +113,7 @@ pub fn matching(index: Index, filter: Filter) -> StorySet {
   if not filter.included.others.is_empty() {
     var loose = having_all(index, filter.included.others)
     screen(index, filter.included, filter.excluded, edit loose)
+    for group in filter.groups { screen_group(index, group, edit loose) }
     piece = Piece { start: 0, end: tile_count, loose }
     prove every story in piece.loose { story < index.story_count } by {
       prove piece.loose.has(story)
@@ -164,6 +178,7 @@ simd fn search_tiles(index: Index, filter: Filter, start: Size, end: Size) -> Pi
   }
 
   var piece = having_common(index, filter.included.common, start, end)
+  for group in filter.groups { keep_group(index, group, edit piece) }
   if filter.excluded.size() == 0 { return piece }
 
   spec before = piece
@@ -238,6 +253,41 @@ inline fn add_tile(edit piece: Piece, bits: Tile, edit buffer: tiles.Members) {
   }
 
   piece.end += 1
+}
+
+// Keeps the stories that have one of a group's tags, by taking away those that would be left if the
+// group were excluded.
+simd fn keep_group(index: Index, group: Choice, edit piece: Piece) {
+  proved require group.is_valid(index.by_story.common.size), piece.is_valid()
+
+  claim piece.is_valid() and piece.start == old piece.start and piece.end == old piece.end
+  claim every story: u32 {
+    piece.has(story) == ((old piece).has(story) and meets(index, story, group))
+  }
+
+  screen_group(index, group, edit piece.loose)
+  var lacking = copy piece.crowds
+  remove_common(index, group.common, edit lacking)
+  remove_listed(index, group.others, edit lacking)
+  for at, edit crowd in piece.crowds { tiles.remove_all(edit crowd.bits, lacking[at].bits) }
+  recount(edit piece.crowds)
+
+  // Later lists can then skip the blocks in these tiles.
+  piece.crowds.retain(crowd => crowd.count > 0)
+}
+
+// Like `keep_group`, for a list of stories.
+fn screen_group(index: Index, group: Choice, edit stories: List<u32>) {
+  proved require group.is_valid(index.by_story.common.size), is_rising(stories)
+
+  claim is_rising(stories)
+  claim every story: u32 {
+    stories.has(story) == ((old stories).has(story) and meets(index, story, group))
+  }
+
+  var lacking = copy stories
+  screen(index, no_tags, group, edit lacking)
+  stories.retain(story => not has(lacking, story))
 }
 
 // Removes these common tags' stories from the crowds.

@@ -28,10 +28,20 @@ fn index_with(wanted_tiles: [Int]) -> Index {
   index
 }
 
-fn count_matching(index: Index, included: [u32], excluded: [u32]) -> Size {
+fn choice_of(index: Index, tags: [u32]) -> Choice {
+  Choice.new(tags.map(tag => index.rank_of[tag]), index.common_count())
+}
+
+fn count_matching(
+  index: Index,
+  included: [u32],
+  excluded: [u32],
+  groups: List<List<u32>> = [],
+) -> Size {
   filter = Filter {
-    included: Choice.new(included.map(tag => index.rank_of[tag]), index.common_count()),
-    excluded: Choice.new(excluded.map(tag => index.rank_of[tag]), index.common_count()),
+    included: choice_of(index, included),
+    excluded: choice_of(index, excluded),
+    groups: groups.map(group => choice_of(index, group)),
   }
 
   matching(index, filter).count
@@ -49,6 +59,15 @@ test "a block is skipped unless its range has a story that's still in the runnin
   cut_at_block(edit index, long, 0)
   expect count_matching(index, [crowded], [long]) == 3 * tile_size
   expect count_matching(index, [rare, long], []) == 0
+}
+
+test "a group's blocks are skipped too, and a group lets later blocks be skipped" {
+  var index = index_with([1, 2, 6])
+  cut_at_block(edit index, long, 1)
+  expect count_matching(index, [crowded], [], [[long]]) == 128
+  expect count_matching(index, [rare], [], [[long]]) == 8
+  expect count_matching(index, [], [], [[crowded], [long]]) == 128
+  expect count_matching(index, [], [long], [[crowded]]) == 3 * tile_size - 128
 }
 
 test "a block is read if any tile in its range has a story that's still in the running" {

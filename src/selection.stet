@@ -21,12 +21,23 @@ pub spec fn Source.has(self, position: Int, tag: u32) -> Bool {
   @hierarchy.gives(@written.at(position), tag)
 }
 
+// A group with no names asks for nothing.
+pub spec fn Source.meets(self, position: Int, group: [u32]) -> Bool {
+  group.size == 0 or any tag in group { @has(position, tag) }
+}
+
 // A query on an archive. A name that's no tag's is `blank` here.
-pub spec data Selection { source: Source, included: List<u32>, excluded: List<u32> }
+pub spec data Selection {
+  source: Source,
+  included: List<u32>,
+  excluded: List<u32>,
+  groups: List<List<u32>>,
+}
 
 pub spec fn Selection.matches(self, position: Int) -> Bool {
   (every tag in @included { @source.has(position, tag) })
-    and every tag in @excluded { not @source.has(position, tag) }
+    and (every tag in @excluded { not @source.has(position, tag) })
+    and every group in @groups { @source.meets(position, group) }
 }
 
 pub spec fn Selection.positions(self) -> [Int] {

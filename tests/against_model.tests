@@ -60,6 +60,10 @@ fn any_query(edit rng: random.Rng) -> Query {
   }
 }
 
+fn any_groups(edit rng: random.Rng) -> List<List<Text>> {
+  List.filled_by(1 + rng.below(3), _ => List.filled_by(rng.below(6), _ => any_tag(edit rng)))
+}
+
 // The model has no numbering, so this also shows that renumbering alters nothing.
 fn expect_agreement(world: World, queries: [Query]) {
   model = Model.new(world.stories, world.rules)
@@ -90,6 +94,24 @@ test "large archives agree with the model" {
   var rng = random.new(story_count)
   world = large_world(edit rng, story_count)
   expect_agreement(world, [Query {}] + List.filled_by(40, _ => any_query(edit rng)))
+}
+
+test "groups in small archives agree with the model" (small: SmallWorld, groups: List<List<Name>>) {
+  ticked = groups.first_items(3).map(group => all_spelled(group.first_items(3)))
+  choices: List<List<Text>> = [[], ["a"], ["b"]]
+  queries = choices.flat_map(include => {
+    choices.map(exclude => Query { include, exclude, groups: ticked })
+  })
+
+  expect_agreement(small.world(), queries)
+}
+
+test "groups in large archives agree with the model" {
+  story_count = each(64, 129, 700, 2500)
+  var rng = random.new(story_count)
+  world = large_world(edit rng, story_count)
+  queries = List.filled_by(20, _ => Query { ..any_query(edit rng), groups: any_groups(edit rng) })
+  expect_agreement(world, queries)
 }
 
 // This doesn't use the model. It does what a reader would, and counts the stories that come back.

@@ -21,6 +21,19 @@ test "readers' pages agree with the plain archive's" {
   }
 }
 
+test "pages of tick boxes agree with the plain archive's" {
+  set_time_limit(120s)
+  world = fan_archive.make(each(300, 9000))
+  plain = PlainArchive.new(world.input.stories, world.input.rules)
+  archives = both_numberings(world.input.stories, world.input.rules)
+  var rng = random.new(1)
+  for blocked in [0, 5, 50] {
+    for query in readers.ticking(world, blocked, edit rng) {
+      expect plain.compare(archives, query) succeeds
+    }
+  }
+}
+
 // Several of these are the same name, though only some of them are ASCII.
 const pieces: List<Text> = [
   "",
@@ -81,6 +94,7 @@ test "odd names agree with the plain archive's" (seed: u32, size: u8) {
   archives = both_numberings(stories, rules)
   plain.compare(archives, Query {})
   plain.compare(archives, Query { exclude: any_names(edit rng, 8) })
+  plain.compare(archives, Query { groups: [any_names(edit rng, 8), any_names(edit rng, 3)] })
   for name in any_names(edit rng, 10) {
     expect archives[0].tag_name(name) == plain.tag_name(name)
     plain.compare(archives, Query { include: [name] })

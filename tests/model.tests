@@ -58,6 +58,7 @@ fn Model.matches(self, query: Query) -> List<Int> {
   List.filled_by(@ids.size, story => story).filter(story => {
     query.include.all(name => @has(story, name))
       and not query.exclude.any(name => @has(story, name))
+      and query.groups.all(group => group.is_empty() or group.any(name => @has(story, name)))
   })
 }
 

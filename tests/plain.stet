@@ -96,9 +96,12 @@ pub fn PlainArchive.tag_name(self, name: Str) -> Str? { @tags[try @find(name)].s
 fn PlainArchive.page(self, query: Query) -> (List<Int>, List<Suggestion>) {
   included = query.include.map(name => @find(name) else -1)
   excluded = Set.of(query.exclude.filter_map(name => @find(name)))
+  groups = query.groups.map(group => group.map(name => @find(name) else -1))
   var ids = List<Int>(), counts = List.filled(@tags.size, 0)
   for story in @stories {
-    if included.all(tag => story.tags.has(tag)) and not story.tags.any(tag => excluded.has(tag)) {
+    if included.all(tag => story.tags.has(tag))
+        and not story.tags.any(tag => excluded.has(tag))
+        and groups.all(group => group.is_empty() or group.any(tag => story.tags.has(tag))) {
       ids.push(story.id)
       for tag in story.tags { counts[tag] += 1 }
     }

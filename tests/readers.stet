@@ -17,3 +17,17 @@ pub fn narrowing(world: FanArchive, blocked: Size, edit rng: random.Rng) -> List
   if rng.chance(0.5) { rng.shuffle(edit tags) }
   List.filled_by(4, count => Query { include: tags.first_items(count), exclude })
 }
+
+// Returns the same reader's pages, with boxes ticked for some fandoms, and then for some tropes
+// too.
+pub fn ticking(world: FanArchive, blocked: Size, edit rng: random.Rng) -> List<Query> {
+  narrowing(world, blocked, edit rng).flat_map(query => {
+    fandoms = any_of(world.fandoms, edit rng)
+    tropes = any_of(world.tropes, edit rng)
+    [Query { ..query, groups: [fandoms] }, Query { ..query, groups: [tropes, fandoms] }].list()
+  })
+}
+
+fn any_of(names: [Text], edit rng: random.Rng) -> List<Text> {
+  List.filled_by(1 + rng.below(20), _ => copy names[popular(edit rng, names.size)])
+}

@@ -101,6 +101,7 @@ spec fn is_exact_if_whole(rough: Rough?, filter: Filter) -> Bool {
   all = filter.excluded.common + filter.excluded.others
   known.included == filter.included.common
     and filter.included.others == []
+    and filter.groups.size == 0
     and (known.excluded.size != all.size or known.excluded == all)
 }
 
