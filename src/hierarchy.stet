@@ -50,6 +50,11 @@ pub spec fn Hierarchy.leads_to(self, tag: u32, broader: u32) -> Bool {
   any chain: Chain { @leads_within(tag, broader, chain.links) }
 }
 
+// Whether `tag` is in the branch of `top`.
+pub spec fn Hierarchy.is_beneath(self, tag: u32, top: u32) -> Bool {
+  tag != top and @leads_to(tag, top)
+}
+
 spec data Chain { links: Int }
 
 spec fn Hierarchy.leads_within(self, tag: u32, broader: u32, links: Int) -> Bool {
@@ -136,6 +141,23 @@ pub fn Hierarchy.link(edit self, tag: u32, broader: u32) {
     @rests[above.rest].push(broader)
     @in_rests.add(pair)
   }
+}
+
+// Returns each link once, as a tag and then one that it's directly beneath.
+pub fn Hierarchy.links(self) -> List<(u32, u32)> {
+  claim every tag: u32 {
+    every broader: u32 { result.has((tag, broader)) == @has_link(tag, broader) }
+  }
+
+  var links = List<(u32, u32)>()
+  for at in 0..@end() {
+    (tag, above) = (u32(at), @above[at])
+    if above.first != blank { links.push((tag, above.first)) }
+    if above.second != blank { links.push((tag, above.second)) }
+    for broader in @rests[above.rest] { links.push((tag, broader)) }
+  }
+
+  links
 }
 
 inline fn Hierarchy.above_of(self, tag: u32) -> Above { @above[min(Int(tag), @above.size - 1)] }
