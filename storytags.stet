@@ -9,6 +9,7 @@ pub module
 part proofs/promises, proofs/storytags
 
 import parallel
+import ./src/branches { Branches }
 import ./src/counting
 import ./src/hierarchy { Hierarchy }
 import ./src/ids { Ids }
@@ -51,6 +52,7 @@ pub type Archive {
   vocabulary: Vocabulary,
   index: Index,
   listing: Listing,
+  branches: Branches,
   favorites: List<u32>,
   source: ProofOnly<Source>,
 }
@@ -61,6 +63,7 @@ pub type Archive {
 
   // The hierarchy has every link that was given, and no other.
   claim @source.hierarchy.has_just(@source.links)
+    and identical(@branches.hierarchy, @source.hierarchy)
 
   // Whatever number a story was given, it has just the tags that it should.
   claim every position in 0..@index.story_count {
@@ -101,7 +104,8 @@ pub fn Archive.build(
   index = Index.new(written, positions, hierarchy, tag_count)
   listing = Listing.new(packed_ids, positions, index)
   favorites = splits.find_favorites(index, vocabulary)
-  Archive { vocabulary, index, listing, favorites, source: proof_only(source) }
+  branches = Branches.of(hierarchy)
+  Archive { vocabulary, index, listing, branches, favorites, source: proof_only(source) }
 }
 
 fn ids_of(stories: [Story]) -> Ids fails DuplicateId {
@@ -249,13 +253,32 @@ pub fn Results.suggest(self, limit: Size = 10) -> List<Suggestion> {
     }
   }
 
-  index = @archive.index
-  judge = Judge { index, names: @archive.vocabulary, favorites: @archive.favorites }
-  best = splits.most_even(judge, @filter, @stories, limit)
+  best = splits.most_even(@archive.judge(), @filter, @stories, limit)
   proof splits_agree(@archive, @selection, @stories, best, limit)
-  best.map(split => Suggestion {
-    tag: @archive.vocabulary.name_of(index.tag_of[split.rank]),
+  best.map(split => @archive.suggestion_for(split))
+}
+
+// Like `suggest`, for only the tags that are beneath the one that `branch` names. A blank or
+// unknown name has none beneath it.
+pub fn Results.suggest_from(self, branch: Str, limit: Size = 10) -> List<Suggestion> {
+  best = splits.best_within(@archive.judge(), @archive.branch_of(branch), @stories, limit)
+  best.map(split => @archive.suggestion_for(split))
+}
+
+fn Archive.branch_of(self, name: Str) -> Choice {
+  @choice_of(@branches.beneath(@vocabulary.find(name) else blank, @index.rank_of.size))
+}
+
+fn Archive.judge(self) -> Judge {
+  from self
+
+  Judge { index: @index, names: @vocabulary, favorites: @favorites }
+}
+
+fn Archive.suggestion_for(self, split: Split) -> Suggestion {
+  Suggestion {
+    tag: @vocabulary.name_of(@index.tag_of[split.rank]),
     if_included: split.having,
     if_excluded: split.lacking,
-  })
+  }
 }

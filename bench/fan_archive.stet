@@ -113,3 +113,18 @@ fn any_name(edit rng: random.Rng, word_count: Size) -> Text {
     })
     .join(" ")
 }
+
+// The tags that `with_headings` adds.
+pub const headings: List<Text> = ["Rating", "Fandom", "Pairing", "Trope", "Anything"]
+
+// Returns the rules, with a heading above each kind of tag, and one above all the other headings.
+pub fn FanArchive.with_headings(self) -> TagRules {
+  pairings = @input.rules.hierarchy.map(link => link.tag).filter(tag => tag.contains("/"))
+  var rules = copy @input.rules
+  for at, tags in [ratings, @fandoms, pairings, @tropes] {
+    for tag in tags { rules.hierarchy.push(Link { tag, broader: headings[at] }) }
+    rules.hierarchy.push(Link { tag: headings[at], broader: "Anything" })
+  }
+
+  rules
+}

@@ -198,7 +198,7 @@ pub spec fn is_of(index: Index, stories: StorySet) -> Bool {
 }
 
 // Counts the ranks below `end`, other than the common ones.
-fn by_counters(index: Index, stories: StorySet, end: Size) -> List<u32> {
+pub fn by_counters(index: Index, stories: StorySet, end: Size) -> List<u32> {
   claim result.size == end
   claim every rank in index.by_story.common.size..end {
     result[rank] == having(index, stories.stories(), rank)

@@ -16,8 +16,8 @@ const least_crowd = 40
 
 const least_piece_tiles = 16
 
-// A query's included tags, its excluded ones, or one of its groups. `common` and `others` are
-// ranks, in rising order, and `mask` has the common ones' bits.
+// A query's included tags, its excluded ones, one of its groups, or a branch. `common` and `others`
+// are ranks, in rising order, and `mask` has the common ones' bits.
 pub data Choice { common: List<u32>, others: List<u32>, mask: Mask }
 
 const no_tags = Choice { common: [], others: [], mask: empty_mask }
@@ -36,6 +36,10 @@ spec fn is_mask_of(mask: Mask, bits: [u32]) -> Bool {
 }
 
 pub spec fn Choice.names(self, rank: u32) -> Bool { @common.has(rank) or @others.has(rank) }
+
+pub spec fn Choice.lists(self, rank: Int) -> Bool {
+  0 <= rank <= u32.max_value() and @names(u32(rank))
+}
 
 pub fn Choice.new(take ranks: List<u32>, common_count: Size) -> Choice {
   proved require common_count <= max_common

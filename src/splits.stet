@@ -7,8 +7,9 @@
 part proofs/splits
 
 import ./counting { having, having_packed, is_of }
+import ./frequent_tags { frequent_end }
 import ./index { Index }
-import ./search { Filter }
+import ./search { Choice, Filter }
 import ./sequences { is_distinct, is_rising }
 import ./story_set { StorySet }
 import ./vocabulary { Vocabulary }
@@ -45,6 +46,15 @@ pub spec fn Truth.of(index: Index, stories: StorySet) -> Truth {
 
 spec fn Truth.of_all(index: Index) -> Truth {
   Truth { total: index.story_count, counts: index.uses }
+}
+
+// Tags outside a branch are treated as if none of the stories had them.
+pub spec fn Truth.within(self, branch: Choice) -> Truth {
+  Truth {
+    ..self,
+    counts: range_list(0, @counts.size)
+      .map(rank => if branch.lists(rank) { @counts.get(rank) else 0 } else { 0 }),
+  }
 }
 
 // Whether some of the stories have a tag, and some lack it.
@@ -107,7 +117,7 @@ pub fn most_even(judge: Judge, filter: Filter, stories: StorySet, limit: Size) -
   index = judge.index
   var best = Best { judge, total: stories.count, limit, truth: proof_only(truth) }
   if stories.count < index.story_count {
-    best.offer_common(index, filter, stories)
+    best.offer_common(index, stories, unnamed_common(index, filter, stories))
     best.offer_others(index, stories)
   } else {
     proof whole_archive(index, stories)
@@ -118,6 +128,26 @@ pub fn most_even(judge: Judge, filter: Filter, stories: StorySet, limit: Size) -
     }
   }
 
+  best.into_list()
+}
+
+// Like `most_even`, for only the tags in a branch.
+pub fn best_within(judge: Judge, branch: Choice, stories: StorySet, limit: Size) -> List<Split> {
+  proved require is_of(judge.index, stories), branch.is_valid(judge.index.by_story.common.size)
+
+  spec truth = Truth.of(judge.index, stories).within(branch)
+  claim result.size <= limit and truth.allows(result) and truth.is_exhausted_by(result, limit)
+
+  if limit == 0 or stories.count == 0 { return [] }
+
+  index = judge.index
+  var best = Best { judge, total: stories.count, limit, truth: proof_only(truth) }
+  if not branch.common.is_empty() { best.offer_common(index, stories, branch.common) }
+
+  // The frequent tags are much quicker to count, and often raise the bar above all the rest.
+  frequent = branch.others.partition_point(rank => rank < frequent_end)
+  best.offer_listed(index, stories, branch.others[..frequent])
+  best.offer_listed(index, stories, branch.others[frequent..])
   best.into_list()
 }
 
@@ -150,13 +180,19 @@ fn Best.offer_by_uses(edit self, index: Index) {
   }
 }
 
-fn Best.offer_common(edit self, index: Index, filter: Filter, stories: StorySet) {
+// Leaves out the common tags that the filter includes or excludes, since each of those is on all of
+// the stories or on none.
+fn unnamed_common(index: Index, filter: Filter, stories: StorySet) -> List<u32> {
+  proved require filter.finds(index, stories)
+
   spec common_count = index.by_story.common.size
-  proved require @truth == Truth.of(index, stories), @splits.size == 0, filter.finds(index, stories)
+  claim is_rising(result) and every bit in result { bit < common_count }
+  claim every bit in 0..common_count {
+    result.has(u32(bit)) or not Truth.of(index, stories).divides(bit)
+  } by {
+    named_tags_dont_divide(index, filter, stories, u32(bit))
+  }
 
-  claim @follows(old self) and @is_settled_below(common_count) and @has_only_below(common_count)
-
-  // A tag that the filter names is on all of the stories or on none.
   var pending = List.filled_by(index.common_count(), bit => u32(bit))
   proof sequences.filtered_rising(
     pending,
@@ -165,9 +201,15 @@ fn Best.offer_common(edit self, index: Index, filter: Filter, stories: StorySet)
   )
   prove every bit in 0..common_count { pending[bit] == bit }
   pending.retain(bit => not filter.included.has_common(bit) and not filter.excluded.has_common(bit))
-  prove every bit in 0..common_count { pending.has(u32(bit)) or not @truth.divides(bit) } by {
-    named_tags_dont_divide(index, filter, stories, u32(bit))
-  }
+  pending
+}
+
+fn Best.offer_common(edit self, index: Index, stories: StorySet, take pending: List<u32>) {
+  spec common_count = index.by_story.common.size
+  proved require is_of(index, stories), @awaits(pending, common_count)
+  proved require @truth.has_counts_of(index, stories, pending)
+
+  claim @follows(old self) and @is_settled_below(common_count) and @has_only_below(common_count)
 
   // A crowd that's packed enough is counted against each tag's bitmap, and the rest by their masks.
   likely = pending.count(bit => index.uses[bit] >= stories.count / usual_share)
@@ -218,6 +260,22 @@ fn Best.offer_others(edit self, index: Index, stories: StorySet) {
 
     @offer(rank, count)
   }
+}
+
+// Offers these tags, which aren't common. It only counts those that are used enough to reach the
+// bar.
+fn Best.offer_listed(edit self, index: Index, stories: StorySet, ranks: [u32]) {
+  proved require is_of(index, stories), @truth.has_counts_of(index, stories, ranks)
+  proved require is_rising(ranks),
+    every rank in ranks { rank >= index.by_story.common.size and not @has(rank) }
+
+  claim @follows(old self) and every rank in ranks { @is_settled(rank) }
+  claim every split in @splits.unordered() { ranks.has(split.rank) or (old self).has(split.rank) }
+
+  hopeful = ranks[..ranks.partition_point(rank => index.uses[rank] >= @bar)]
+  last = hopeful.last() else return
+  counts = counting.by_counters(index, stories, Int(last) + 1)
+  for rank in hopeful { @offer(rank, counts[rank]) }
 }
 
 // The best splits so far. A split can only join them if its smaller side is at least `bar`.

@@ -65,7 +65,7 @@ fn any_groups(edit rng: random.Rng) -> List<List<Text>> {
 }
 
 // The model has no numbering, so this also shows that renumbering alters nothing.
-fn expect_agreement(world: World, queries: [Query]) {
+fn expect_agreement(world: World, queries: [Query], branches: [Text] = []) {
   model = Model.new(world.stories, world.rules)
   archives = Numbering.all.map(numbering => Archive.build(world.stories, world.rules, numbering))
   for query in queries {
@@ -77,6 +77,13 @@ fn expect_agreement(world: World, queries: [Query]) {
       expect results.count == ids.size
       for limit in [0, 1, 3, 10, 1000] {
         expect results.suggest(limit) == suggestions.first_items(limit)
+      }
+
+      for branch in branches {
+        within = suggestions.filter(one => model.is_beneath(one.tag, branch))
+        for limit in [0, 1, 3, 1000] {
+          expect results.suggest_from(branch, limit) == within.first_items(limit)
+        }
       }
     }
   }
@@ -96,22 +103,26 @@ test "large archives agree with the model" {
   expect_agreement(world, [Query {}] + List.filled_by(40, _ => any_query(edit rng)))
 }
 
-test "groups in small archives agree with the model" (small: SmallWorld, groups: List<List<Name>>) {
+test "tick boxes in small archives agree with the model" (
+  small: SmallWorld,
+  groups: List<List<Name>>,
+) {
   ticked = groups.first_items(3).map(group => all_spelled(group.first_items(3)))
   choices: List<List<Text>> = [[], ["a"], ["b"]]
   queries = choices.flat_map(include => {
     choices.map(exclude => Query { include, exclude, groups: ticked })
   })
 
-  expect_agreement(small.world(), queries)
+  expect_agreement(small.world(), [Query {}] + queries, all_spelled(Name.all))
 }
 
-test "groups in large archives agree with the model" {
+test "tick boxes in large archives agree with the model" {
   story_count = each(64, 129, 700, 2500)
   var rng = random.new(story_count)
   world = large_world(edit rng, story_count)
   queries = List.filled_by(20, _ => Query { ..any_query(edit rng), groups: any_groups(edit rng) })
-  expect_agreement(world, queries)
+  branches = world.rules.hierarchy.first_items(4).map(link => link.broader)
+  expect_agreement(world, [Query {}] + queries, branches)
 }
 
 // This doesn't use the model. It does what a reader would, and counts the stories that come back.

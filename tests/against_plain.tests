@@ -24,12 +24,14 @@ test "readers' pages agree with the plain archive's" {
 test "pages of tick boxes agree with the plain archive's" {
   set_time_limit(120s)
   world = fan_archive.make(each(300, 9000))
-  plain = PlainArchive.new(world.input.stories, world.input.rules)
-  archives = both_numberings(world.input.stories, world.input.rules)
+  rules = world.with_headings()
+  plain = PlainArchive.new(world.input.stories, rules)
+  archives = both_numberings(world.input.stories, rules)
   var rng = random.new(1)
+  plain.compare(archives, Query {}, fan_archive.headings)
   for blocked in [0, 5, 50] {
     for query in readers.ticking(world, blocked, edit rng) {
-      expect plain.compare(archives, query) succeeds
+      expect plain.compare(archives, query, fan_archive.headings) succeeds
     }
   }
 }
@@ -94,7 +96,8 @@ test "odd names agree with the plain archive's" (seed: u32, size: u8) {
   archives = both_numberings(stories, rules)
   plain.compare(archives, Query {})
   plain.compare(archives, Query { exclude: any_names(edit rng, 8) })
-  plain.compare(archives, Query { groups: [any_names(edit rng, 8), any_names(edit rng, 3)] })
+  groups = [any_names(edit rng, 8), any_names(edit rng, 3)].list()
+  plain.compare(archives, Query { groups }, any_names(edit rng, 3))
   for name in any_names(edit rng, 10) {
     expect archives[0].tag_name(name) == plain.tag_name(name)
     plain.compare(archives, Query { include: [name] })

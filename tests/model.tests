@@ -7,7 +7,7 @@ import storytags { Query, Story, Suggestion, TagRules }
 // `tags` has an entry for each name, in lower case.
 pub type Model { ids: List<Int>, tags: Map<Text, Tag> }
 
-data Tag { shown_as: Text, is_on: List<Bool> }
+data Tag { shown_as: Text, is_on: List<Bool>, branch: Set<Text> }
 
 pub fn Model.new(stories: [Story], rules: TagRules) -> Model {
   mentions = rules.synonyms.flatten()
@@ -23,7 +23,8 @@ pub fn Model.new(stories: [Story], rules: TagRules) -> Model {
     first = spellings.keys().filter(other => synonyms.has(other))[0]
     covered = covered_by(name, rules)
     is_on = written.map(names => names.any(other => covered.has(other)))
-    tags[name] = Tag { shown_as: spellings.get(first) else panic("it's a key"), is_on }
+    branch = covered.difference(synonyms)
+    tags[name] = Tag { shown_as: spellings.get(first) else panic("it's a key"), is_on, branch }
   }
 
   Model { ids: stories.map(story => story.id), tags }
@@ -81,4 +82,8 @@ pub fn Model.suggest(self, query: Query) -> List<Suggestion> {
     overall = @matches(Query { include: [one.tag] }).size
     ((one.if_included - one.if_excluded).abs(), -overall, one.tag.lower_ascii())
   })
+}
+
+pub fn Model.is_beneath(self, name: Str, top: Str) -> Bool {
+  @tags.get(top.lower_ascii()) is some(tag) and tag.branch.has(name.lower_ascii())
 }

@@ -50,16 +50,22 @@ pub fn PlainArchive.new(stories: [Story], rules: TagRules) -> PlainArchive {
   }
 
   for story in stories {
-    var pending = story.tags.filter_map(name => plain.add(name)), tags = Set<Int>()
-    while pending.pop() is some(tag) {
-      if tags.add(tag) { pending.extend(plain.tags[tag].broader) }
-    }
-
+    written = story.tags.filter_map(name => plain.add(name))
+    tags = plain.with_all_above(written)
     for tag in tags { plain.tags[tag].uses += 1 }
     plain.stories.push(Tagged { id: story.id, tags: tags.keys() })
   }
 
   plain
+}
+
+fn PlainArchive.with_all_above(self, take pending: List<Int>) -> Set<Int> {
+  var tags = Set<Int>()
+  while pending.pop() is some(tag) {
+    if tags.add(tag) { pending.extend(@tags[tag].broader) }
+  }
+
+  tags
 }
 
 // Gives all of a group's names the earliest tag that any of them has, until nothing changes.
@@ -119,10 +125,16 @@ fn PlainArchive.page(self, query: Query) -> (List<Int>, List<Suggestion>) {
   (ids, suggestions)
 }
 
+fn PlainArchive.is_beneath(self, name: Str, branch: Str) -> Bool {
+  (some(tag), some(top)) = (@find(name), @find(branch)) else return false
+  tag != top and @with_all_above([tag]).has(top)
+}
+
 pub data Disagreement { about: Text, query: Query }
 
 // Fails unless each of the archives gives this one's answers.
-pub fn PlainArchive.compare(self, archives: [Archive], query: Query) fails Disagreement {
+pub fn PlainArchive.compare(self, archives: [Archive], query: Query, branches: [Text] = [])
+    fails Disagreement {
   (ids, suggestions) = @page(query)
   for archive in archives {
     results = archive.search(query)
@@ -131,6 +143,18 @@ pub fn PlainArchive.compare(self, archives: [Archive], query: Query) fails Disag
     for limit in [1, 10, 64, 65, 300, 10_000_000] {
       if results.suggest(limit) != suggestions.first_items(limit) {
         fail Disagreement { about: "{limit} suggestions", query }
+      }
+    }
+  }
+
+  for branch in branches {
+    within = suggestions.filter(one => @is_beneath(one.tag, branch))
+    for archive in archives {
+      results = archive.search(query)
+      for limit in [1, 10, 10_000_000] {
+        if results.suggest_from(branch, limit) != within.first_items(limit) {
+          fail Disagreement { about: "{limit} suggestions from {branch}", query }
+        }
       }
     }
   }

@@ -72,3 +72,33 @@ test "a group's own tag is suggested if it divides the results" {
   expect written(results.suggest(4)) == ["Fluff 3/3", "Kirk/Spock 3/3", "Who 3/3", "Trek 4/2"]
   expect not results.suggest(1000).any(one => one.tag == "SF")
 }
+
+test "a branch's suggestions are picked out before they're cut to the limit" {
+  archive = shelf(each(Numbering.all))
+  all = archive.search(Query {})
+  expect written(all.suggest_from("Rating"))
+    == ["Adult 3/5", "Teen 3/5", "General 2/6", "Mature 2/6", "Explicit 1/7"]
+  expect written(all.suggest_from("pairing", 2)) == ["Kirk/Spock 3/5", "Doctor/Rose 1/7"]
+  expect written(archive.search(Query { include: ["Trek"] }).suggest_from("Pairing"))
+    == ["Kirk/Spock 3/1", "Kirk/McCoy 1/3"]
+}
+
+test "a tag with nothing beneath it, or a blank or unknown name, has an empty branch" {
+  archive = shelf(each(Numbering.all))
+  expect archive.search(Query {}).suggest_from(each("Fluff", "Nope", "", " ")).is_empty()
+}
+
+fn looped(numbering: Numbering) -> Archive {
+  rules = TagRules {
+    synonyms: [["A", "Alpha"]],
+    hierarchy: beneath("A", ["B"]) + beneath("B", ["A", "C"]),
+  }
+
+  Archive.build(stories_with([["A"], ["B"], ["C"], ["D"]]), rules, numbering)
+}
+
+test "a tag isn't in its own branch, even where a loop leads back" {
+  archive = looped(each(Numbering.all))
+  top = each("A", "alpha", "\u{ff21}\u{200b}")
+  expect written(archive.search(Query {}).suggest_from(top)) == ["B 3/1", "C 1/3"]
+}

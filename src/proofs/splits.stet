@@ -26,6 +26,13 @@ proof fn named_tags_dont_divide(index: Index, filter: Filter, stories: StorySet,
   prove every story in stories.stories() { filter.matches(index, story) }
 }
 
+// Whether these tags' counts are those of the set.
+spec fn Truth.has_counts_of(self, index: Index, stories: StorySet, ranks: [u32]) -> Bool {
+  @counts.size == index.uses.size and every rank in ranks {
+    rank < @counts.size and @counts[rank] == having(index, stories.stories(), rank)
+  }
+}
+
 spec fn Best.has(self, rank: Int) -> Bool { has_split(@splits.unordered(), rank) }
 
 // Whether the list could be no longer for offering this tag.
