@@ -159,11 +159,13 @@ pub fn Archive.list_size(self) -> ListSize {
 // The stories that match a query.
 pub type Results {
   archive: read Archive,
+  tags: QueryTags,
   filter: Filter,
   stories: StorySet,
   selection: ProofOnly<Selection>,
   pub readonly count: Size,
 }
+  claim identical(@selection, @archive.selection_of(@tags))
   claim @archive.selects(@selection, @stories)
     and (@count == 0 or @filter.finds(@archive.index, @stories))
 
@@ -180,16 +182,28 @@ pub fn Archive.search(self, query: Query) -> Results {
     result.selection.groups[at] == @vocabulary.find_each(names)
   }
 
-  included = @vocabulary.find_each(query.include)
-  excluded = @vocabulary.find_each(query.exclude)
-  groups = query.groups.map(names => @vocabulary.find_each(names))
-  var filter = Filter { included: @choice_of(included), excluded: @choice_of(excluded) }
-  for group in groups {
+  @select(QueryTags {
+    included: @vocabulary.find_each(query.include),
+    excluded: @vocabulary.find_each(query.exclude),
+    groups: query.groups.map(names => @vocabulary.find_each(names)),
+  })
+}
+
+// A query whose names have been looked up. A name that's no tag's is `blank` here.
+data QueryTags { included: List<u32>, excluded: List<u32>, groups: List<List<u32>> }
+
+fn Archive.select(self, take tags: QueryTags) -> Results {
+  from self
+
+  claim identical(result.archive, self) and result.tags == old tags
+
+  var filter = Filter { included: @choice_of(tags.included), excluded: @choice_of(tags.excluded) }
+  for group in tags.groups {
     if not group.is_empty() { filter.groups.push(@choice_of(group)) }
   }
 
-  stories = if included.has(blank) { StorySet.of([]) } else { search.matching(@index, filter) }
-  spec selection = Selection { source: @source, included, excluded, groups }
+  stories = if tags.included.has(blank) { StorySet.of([]) } else { search.matching(@index, filter) }
+  spec selection = @selection_of(tags)
   prove every position in 0..@index.story_count {
     stories.has(@listing.story_at(position)) == selection.matches(position)
   } by {
@@ -197,7 +211,14 @@ pub fn Archive.search(self, query: Query) -> Results {
   }
 
   proof positions_agree(self, selection, stories)
-  Results { archive: self, filter, count: stories.count, stories, selection: proof_only(selection) }
+  Results {
+    archive: self,
+    tags,
+    filter,
+    count: stories.count,
+    stories,
+    selection: proof_only(selection),
+  }
 }
 
 // Leaves out `blank`, which is no tag.
@@ -261,8 +282,31 @@ pub fn Results.suggest(self, limit: Size = 10) -> List<Suggestion> {
 // Like `suggest`, for only the tags that are beneath the one that `branch` names. A blank or
 // unknown name has none beneath it.
 pub fn Results.suggest_from(self, branch: Str, limit: Size = 10) -> List<Suggestion> {
-  best = splits.best_within(@archive.judge(), @archive.branch_of(branch), @stories, limit)
+  best = splits.best_within(@archive.judge(), :narrow, @archive.branch_of(branch), @stories, limit)
   best.map(split => @archive.suggestion_for(split))
+}
+
+// A tag, and how many results there would be if it were added to a group.
+pub data Offer { tag: Text, if_added: Size }
+
+// Returns up to `limit` tags that would give more results if they were added to `groups[group]` of
+// the query, from those beneath the tag that `branch` names. Those that would give the most come
+// first, and ties go as for suggestions. If the query has no such group, there are none.
+pub fn Results.offers(self, group: Int, branch: Str, limit: Size = 10) -> List<Offer> {
+  // A group with no names lets every story through, so its first tag could only take some away.
+  if not (@tags.groups.get(group) is some(ticked) and not ticked.is_empty()) { return [] }
+
+  // A tag would add those of these stories that have it.
+  missed = @archive.select(@tags.missed_by(group))
+  best =
+    splits.best_within(@archive.judge(), :widen, @archive.branch_of(branch), missed.stories, limit)
+  best.map(split => Offer { tag: @archive.name_of(split), if_added: @count + split.having })
+}
+
+// Returns a query for the stories that have none of a group's tags, but match all the rest.
+fn QueryTags.missed_by(take self, group: Int) -> QueryTags {
+  @excluded.append(@groups[group].take())
+  self
 }
 
 fn Archive.branch_of(self, name: Str) -> Choice {
@@ -276,9 +320,7 @@ fn Archive.judge(self) -> Judge {
 }
 
 fn Archive.suggestion_for(self, split: Split) -> Suggestion {
-  Suggestion {
-    tag: @vocabulary.name_of(@index.tag_of[split.rank]),
-    if_included: split.having,
-    if_excluded: split.lacking,
-  }
+  Suggestion { tag: @name_of(split), if_included: split.having, if_excluded: split.lacking }
 }
+
+fn Archive.name_of(self, split: Split) -> Text { @vocabulary.name_of(@index.tag_of[split.rank]) }

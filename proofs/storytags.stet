@@ -2,6 +2,15 @@
 
 part of storytags
 
+spec fn Archive.selection_of(self, tags: QueryTags) -> Selection {
+  Selection {
+    source: @source,
+    included: tags.included,
+    excluded: tags.excluded,
+    groups: tags.groups,
+  }
+}
+
 // Whether each of a choice's ranks is that of one of the tags, and each tag but `blank` has its
 // rank there.
 spec fn is_choice_of(choice: Choice, tags: [u32], index: Index) -> Bool {
@@ -60,7 +69,7 @@ proof fn counts_agree(
   spec truth = splits.Truth.of(archive.index, stories)
   claim selection.including(tag).count() == truth.counts[rank]
   claim selection.excluding(tag).count() == stories.count - truth.counts[rank]
-  claim selection.is_changed_by(tag) == truth.divides(rank)
+  claim selection.is_changed_by(tag) == truth.is_useful(rank)
 
   positions_agree(archive, selection, stories)
   choices_divide(selection, tag)

@@ -1,4 +1,4 @@
-// Finds the tags that divide a set of stories most evenly.
+// Finds the tags that divide a set of stories most evenly, or that the most of them have.
 //
 // The best splits so far set a bar, and a tag that's on fewer stories than that in the whole
 // archive needn't be counted. So the common tags go first, and for a large set they're all it
@@ -27,6 +27,18 @@ const bitmaps_per_round = 16
 // How many of the stories have a tag, and how many lack it.
 pub data Split { rank: u32, having: Size, lacking: Size }
 
+// To narrow results, a tag should divide them evenly. To widen them, it should be on many of the
+// stories that they lack.
+pub type Aim = narrow | widen
+
+// A tag is of no use unless this is above 0.
+inline fn Aim.score(self, having: Size, lacking: Size) -> Size {
+  match self {
+    :narrow => min(having, lacking)
+    :widen => having
+  }
+}
+
 // How many of the whole archive's best splits are found as it's built. Otherwise an archive whose
 // tags are nearly all tied would compare all of their names for its front page.
 const favorite_count = 64
@@ -35,7 +47,7 @@ const favorite_count = 64
 pub data Judge { index: read Index, names: read Vocabulary, favorites: [u32] }
 
 // The size of a set, and how many of its stories really have the tag of each rank.
-pub spec data Truth { total: Int, counts: List<Int> }
+pub spec data Truth { total: Int, counts: List<Int>, aim: Aim = :narrow }
 
 pub spec fn Truth.of(index: Index, stories: StorySet) -> Truth {
   Truth {
@@ -49,23 +61,24 @@ spec fn Truth.of_all(index: Index) -> Truth {
 }
 
 // Tags outside a branch are treated as if none of the stories had them.
-pub spec fn Truth.within(self, branch: Choice) -> Truth {
+pub spec fn Truth.within(self, branch: Choice, aim: Aim) -> Truth {
   Truth {
-    ..self,
+    total: @total,
+    aim,
     counts: range_list(0, @counts.size)
       .map(rank => if branch.lists(rank) { @counts.get(rank) else 0 } else { 0 }),
   }
 }
 
-// Whether some of the stories have a tag, and some lack it.
-pub spec fn Truth.divides(self, rank: Int) -> Bool {
-  0 <= rank < @counts.size and 0 < @counts[rank] < @total
+// Whether some of the stories have a tag and, if it's to narrow them, some lack it.
+pub spec fn Truth.is_useful(self, rank: Int) -> Bool {
+  0 <= rank < @counts.size and 0 < @counts[rank] and (@counts[rank] < @total or @aim == :widen)
 }
 
 // Whether each split is a true one, and is for another tag.
 pub spec fn Truth.allows(self, splits: [Split]) -> Bool {
   splits.all_distinct(split => split.rank) and every split in splits {
-    @divides(split.rank)
+    @is_useful(split.rank)
       and split.having == @counts[split.rank]
       and split.having + split.lacking == @total
   }
@@ -74,7 +87,7 @@ pub spec fn Truth.allows(self, splits: [Split]) -> Bool {
 // Whether there are as many splits as were asked for, or else all that there could be.
 pub spec fn Truth.is_exhausted_by(self, splits: [Split], limit: Int) -> Bool {
   splits.size == limit
-    or every rank in 0..@counts.size { not @divides(rank) or has_split(splits, rank) }
+    or every rank in 0..@counts.size { not @is_useful(rank) or has_split(splits, rank) }
 }
 
 pub spec fn has_split(splits: [Split], rank: Int) -> Bool {
@@ -84,9 +97,9 @@ pub spec fn has_split(splits: [Split], rank: Int) -> Bool {
 pub spec fn are_favorites(ranks: [u32], index: Index) -> Bool {
   truth = Truth.of_all(index)
   is_distinct(ranks)
-    and (every rank in ranks { truth.divides(rank) })
+    and (every rank in ranks { truth.is_useful(rank) })
     and (ranks.size == favorite_count
-      or every rank in 0..index.uses.size { not truth.divides(rank) or ranks.has(u32(rank)) })
+      or every rank in 0..index.uses.size { not truth.is_useful(rank) or ranks.has(u32(rank)) })
 }
 
 pub fn find_favorites(index: Index, names: Vocabulary) -> List<u32> {
@@ -131,17 +144,23 @@ pub fn most_even(judge: Judge, filter: Filter, stories: StorySet, limit: Size) -
   best.into_list()
 }
 
-// Like `most_even`, for only the tags in a branch.
-pub fn best_within(judge: Judge, branch: Choice, stories: StorySet, limit: Size) -> List<Split> {
+// Like `most_even`, for either aim and for only the tags in a branch.
+pub fn best_within(
+  judge: Judge,
+  aim: Aim,
+  branch: Choice,
+  stories: StorySet,
+  limit: Size,
+) -> List<Split> {
   proved require is_of(judge.index, stories), branch.is_valid(judge.index.by_story.common.size)
 
-  spec truth = Truth.of(judge.index, stories).within(branch)
+  spec truth = Truth.of(judge.index, stories).within(branch, aim)
   claim result.size <= limit and truth.allows(result) and truth.is_exhausted_by(result, limit)
 
   if limit == 0 or stories.count == 0 { return [] }
 
   index = judge.index
-  var best = Best { judge, total: stories.count, limit, truth: proof_only(truth) }
+  var best = Best { judge, aim, total: stories.count, limit, truth: proof_only(truth) }
   if not branch.common.is_empty() { best.offer_common(index, stories, branch.common) }
 
   // The frequent tags are much quicker to count, and often raise the bar above all the rest.
@@ -188,7 +207,7 @@ fn unnamed_common(index: Index, filter: Filter, stories: StorySet) -> List<u32> 
   spec common_count = index.by_story.common.size
   claim is_rising(result) and every bit in result { bit < common_count }
   claim every bit in 0..common_count {
-    result.has(u32(bit)) or not Truth.of(index, stories).divides(bit)
+    result.has(u32(bit)) or not Truth.of(index, stories).is_useful(bit)
   } by {
     named_tags_dont_divide(index, filter, stories, u32(bit))
   }
@@ -278,9 +297,10 @@ fn Best.offer_listed(edit self, index: Index, stories: StorySet, ranks: [u32]) {
   for rank in hopeful { @offer(rank, counts[rank]) }
 }
 
-// The best splits so far. A split can only join them if its smaller side is at least `bar`.
+// The best splits so far. A split can only join them if its score is at least `bar`.
 type Best {
   judge: Judge,
+  aim: Aim = :narrow,
   total: Size,
   limit: Size,
   truth: ProofOnly<Truth>,
@@ -288,16 +308,16 @@ type Best {
   bar: Size = 1,
 }
   claim @bar >= 1 and @splits.size <= @limit and (@bar == 1 or @splits.size == @limit)
-  claim @total == @truth.total and @truth.allows(@splits.unordered())
+  claim @total == @truth.total and @aim == @truth.aim and @truth.allows(@splits.unordered())
 
 inline fn Best.offer(edit self, rank: u32, count: Size) {
   proved require rank < @truth.counts.size, count == @truth.counts[rank], not @has(rank)
 
   claim @follows(old self) and @is_settled(rank)
   claim every split in @splits.unordered() { split.rank == rank or (old self).has(split.rank) }
-  claim @splits.size == min(@limit, old @splits.size + Int(@truth.divides(rank)))
+  claim @splits.size == min(@limit, old @splits.size + Int(@truth.is_useful(rank)))
 
-  if min(count, @total - count) >= @bar {
+  if @aim.score(count, @total - count) >= @bar {
     @admit(Split { rank, having: count, lacking: @total - count })
   }
 }
@@ -315,14 +335,14 @@ fn Best.admit(edit self, split: Split) {
   claim @splits.size == @limit
     or @has(split.rank) and every other in (old self).splits.unordered() { @has(other.rank) }
 
-  judge = @judge
+  (judge, aim) = (@judge, @aim)
   spec before = @splits.unordered()
   if @splits.size < @limit {
-    @splits.push(split, (a, b) => judge.is_worse(a, b))
+    @splits.push(split, (a, b) => judge.is_worse(aim, a, b))
     proof permutation_distinct(@splits.unordered(), before + [split], other => other.rank)
     proof permutation_has_same_items(@splits.unordered(), before + [split])
-  } else if @splits.peek() is some(worst) and judge.is_worse(worst, split) {
-    _ = @splits.replace_first(split, (a, b) => judge.is_worse(a, b))
+  } else if @splits.peek() is some(worst) and judge.is_worse(aim, worst, split) {
+    _ = @splits.replace_first(split, (a, b) => judge.is_worse(aim, a, b))
     proof permutation_distinct(
       @splits.unordered(),
       before.with_item_at(0, split),
@@ -330,7 +350,7 @@ fn Best.admit(edit self, split: Split) {
     )
   }
 
-  if @splits.size == @limit and @splits.peek() is some(worst) { @bar = worst.smaller_side() }
+  if @splits.size == @limit and @splits.peek() is some(worst) { @bar = worst.score(aim) }
 }
 
 fn Best.into_list(take self) -> List<Split> {
@@ -338,15 +358,15 @@ fn Best.into_list(take self) -> List<Split> {
   claim every split in (old self).splits.unordered() { has_split(result, split.rank) }
 
   var splits = (take @splits).into_list()
-  splits.sort_with((a, b) => @judge.is_worse(b, a))
+  splits.sort_with((a, b) => @judge.is_worse(@aim, b, a))
   splits
 }
 
-fn Split.smaller_side(self) -> Size { min(@having, @lacking) }
+fn Split.score(self, aim: Aim) -> Size { aim.score(@having, @lacking) }
 
 // Ties go to the tag that the whole archive uses more, and then by name.
-fn Judge.is_worse(self, a: Split, b: Split) -> Bool {
-  if a.smaller_side() != b.smaller_side() { return a.smaller_side() < b.smaller_side() }
+fn Judge.is_worse(self, aim: Aim, a: Split, b: Split) -> Bool {
+  if a.score(aim) != b.score(aim) { return a.score(aim) < b.score(aim) }
   if @index.uses[a.rank] != @index.uses[b.rank] { return @index.uses[a.rank] < @index.uses[b.rank] }
   @names.is_before(@index.tag_of[b.rank], @index.tag_of[a.rank])
 }

@@ -71,6 +71,7 @@ fn expect_agreement(world: World, queries: [Query], branches: [Text] = []) {
   for query in queries {
     ids = model.search(query)
     suggestions = model.suggest(query)
+    offers = List.filled_by(query.groups.size + 1, group => model.offers(query, group))
     for archive in archives {
       results = archive.search(query)
       expect results.ids() == ids
@@ -83,6 +84,10 @@ fn expect_agreement(world: World, queries: [Query], branches: [Text] = []) {
         within = suggestions.filter(one => model.is_beneath(one.tag, branch))
         for limit in [0, 1, 3, 1000] {
           expect results.suggest_from(branch, limit) == within.first_items(limit)
+          for group, all in offers {
+            expect results.offers(group, branch, limit)
+              == all.filter(one => model.is_beneath(one.tag, branch)).first_items(limit)
+          }
         }
       }
     }
@@ -147,4 +152,36 @@ test "choosing a suggestion leaves just as many stories as it said, and fewer th
   }
 
   expect query.include.size + query.exclude.size >= 5
+}
+
+// This doesn't use the model either.
+test "taking an offer gives just as many stories as it said, and none that was excluded" {
+  var rng = random.new(each(0..5)), taken = 0
+  var world = large_world(edit rng, 3000)
+  for tag in 0..large_tag_count {
+    world.rules.hierarchy.push(Link { tag: "t{tag}", broader: "top" })
+  }
+
+  archive = Archive.build(world.stories, world.rules, each(Numbering.all))
+  for _ in 0..10 {
+    var query = Query { ..any_query(edit rng), groups: any_groups(edit rng) }
+    hidden = Set.of(query.exclude.flat_map(name => archive.search(Query { include: [name] }).ids()))
+    for group in 0..query.groups.size {
+      before = archive.search(query).ids()
+      var choices = List<Query>()
+      for offer in archive.search(query).offers(group, "top", large_tag_count) {
+        var wider = copy query
+        wider.groups[group].push(offer.tag)
+        after = Set.of(archive.search(wider).ids())
+        expect after.size == offer.if_added and after.size > before.size
+        expect before.all(id => after.has(id)) and not after.has_any(hidden)
+        choices.push(wider)
+      }
+
+      query = rng.choice(choices) else continue
+      taken += 1
+    }
+  }
+
+  expect taken >= 3
 }

@@ -2,7 +2,7 @@
 // package. It works down from a query's tags, whereas the package works up from a story's, and it
 // only knows names of ASCII letters and digits.
 
-import storytags { Query, Story, Suggestion, TagRules }
+import storytags { Offer, Query, Story, Suggestion, TagRules }
 
 // `tags` has an entry for each name, in lower case.
 pub type Model { ids: List<Int>, tags: Map<Text, Tag> }
@@ -86,4 +86,24 @@ pub fn Model.suggest(self, query: Query) -> List<Suggestion> {
 
 pub fn Model.is_beneath(self, name: Str, top: Str) -> Bool {
   @tags.get(top.lower_ascii()) is some(tag) and tag.branch.has(name.lower_ascii())
+}
+
+// Tries adding every tag to a group, and returns all the tags that give more stories.
+pub fn Model.offers(self, query: Query, group: Int) -> List<Offer> {
+  if group < 0 or group >= query.groups.size { return [] }
+
+  now = @matches(query).size
+  var offers = List<Offer>()
+  for name, tag in @tags {
+    if name != tag.shown_as.lower_ascii() { continue }
+    var wider = copy query
+    wider.groups[group].push(name)
+    if_added = @matches(wider).size
+    if if_added > now { offers.push(Offer { tag: tag.shown_as, if_added }) }
+  }
+
+  offers.sorted_by(one => {
+    overall = @matches(Query { include: [one.tag] }).size
+    (-one.if_added, -overall, one.tag.lower_ascii())
+  })
 }

@@ -2,7 +2,7 @@
 // code with the package. Unlike the model, it knows Unicode names, and it's quick enough for
 // archives that are large enough to take the package's fast paths.
 
-import storytags { Archive, Query, Story, Suggestion, TagRules }
+import storytags { Archive, Offer, Query, Story, Suggestion, TagRules }
 import unicode
 
 // NOTES.md's list of the characters that count for nothing, and of those that count as others.
@@ -99,20 +99,33 @@ fn PlainArchive.find(self, name: Str) -> Int? { @tag_by_key.get(key_of(name)) }
 
 pub fn PlainArchive.tag_name(self, name: Str) -> Str? { @tags[try @find(name)].shown_as }
 
-fn PlainArchive.page(self, query: Query) -> (List<Int>, List<Suggestion>) {
+// Returns the positions of the stories that match.
+fn PlainArchive.matches(self, query: Query) -> List<Int> {
   included = query.include.map(name => @find(name) else -1)
   excluded = Set.of(query.exclude.filter_map(name => @find(name)))
   groups = query.groups.map(group => group.map(name => @find(name) else -1))
-  var ids = List<Int>(), counts = List.filled(@tags.size, 0)
-  for story in @stories {
-    if included.all(tag => story.tags.has(tag))
-        and not story.tags.any(tag => excluded.has(tag))
-        and groups.all(group => group.is_empty() or group.any(tag => story.tags.has(tag))) {
-      ids.push(story.id)
-      for tag in story.tags { counts[tag] += 1 }
-    }
+  List.filled_by(@stories.size, at => at).filter(at => {
+    tags = @stories[at].tags
+    included.all(tag => tags.has(tag))
+      and not tags.any(tag => excluded.has(tag))
+      and groups.all(group => group.is_empty() or group.any(tag => tags.has(tag)))
+  })
+}
+
+// Returns how many of the stories at these positions have each tag.
+fn PlainArchive.tally(self, positions: [Int]) -> List<Int> {
+  var counts = List.filled(@tags.size, 0)
+  for at in positions {
+    for tag in @stories[at].tags { counts[tag] += 1 }
   }
 
+  counts
+}
+
+fn PlainArchive.page(self, query: Query) -> (List<Int>, List<Suggestion>) {
+  positions = @matches(query)
+  ids = positions.map(at => @stories[at].id)
+  counts = @tally(positions)
   useful = List.filled_by(@tags.size, tag => tag).filter(tag => 0 < counts[tag] < ids.size)
   suggestions = useful
     .sorted_by(tag => ((2 * counts[tag] - ids.size).abs(), -@tags[tag].uses, @tags[tag].key[..]))
@@ -123,6 +136,20 @@ fn PlainArchive.page(self, query: Query) -> (List<Int>, List<Suggestion>) {
     })
 
   (ids, suggestions)
+}
+
+// Returns the offers for a group from among all the tags. Each would add those of its stories that
+// match the query without the group, but not with it.
+fn PlainArchive.offers(self, query: Query, group: Int) -> List<Offer> {
+  var rest = copy query
+  rest.groups.remove(group)
+  now = @matches(query)
+  (before, after) = (@tally(now), @tally(@matches(rest)))
+  List
+    .filled_by(@tags.size, tag => tag)
+    .filter(tag => after[tag] > before[tag])
+    .sorted_by(tag => (before[tag] - after[tag], -@tags[tag].uses, @tags[tag].key[..]))
+    .map(tag => Offer { tag: @tags[tag].shown_as, if_added: now.size + after[tag] - before[tag] })
 }
 
 fn PlainArchive.is_beneath(self, name: Str, branch: Str) -> Bool {
@@ -147,13 +174,23 @@ pub fn PlainArchive.compare(self, archives: [Archive], query: Query, branches: [
     }
   }
 
+  if branches.is_empty() { return }
+
+  offers = List.filled_by(query.groups.size, group => @offers(query, group))
   for branch in branches {
     within = suggestions.filter(one => @is_beneath(one.tag, branch))
+    offered = offers.map(all => all.filter(one => @is_beneath(one.tag, branch)))
     for archive in archives {
       results = archive.search(query)
       for limit in [1, 10, 10_000_000] {
         if results.suggest_from(branch, limit) != within.first_items(limit) {
           fail Disagreement { about: "{limit} suggestions from {branch}", query }
+        }
+
+        for group, all in offered {
+          if results.offers(group, branch, limit) != all.first_items(limit) {
+            fail Disagreement { about: "{limit} offers from {branch} for group {group}", query }
+          }
         }
       }
     }

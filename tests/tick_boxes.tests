@@ -102,3 +102,70 @@ test "a tag isn't in its own branch, even where a loop leads back" {
   top = each("A", "alpha", "\u{ff21}\u{200b}")
   expect written(archive.search(Query {}).suggest_from(top)) == ["B 3/1", "C 1/3"]
 }
+
+fn offered(
+  archive: Archive,
+  query: Query,
+  group: Int,
+  branch: Str,
+  limit: Size = 10,
+) -> List<Text> {
+  archive.search(query).offers(group, branch, limit).map(one => "{one.tag} {one.if_added}")
+}
+
+test "an offer counts the stories that there would be, less those that are excluded" {
+  archive = shelf(each(Numbering.all))
+  (exclude, count, offers): (List<Text>, Int, List<Text>) = each(
+    ([], 4, ["SF 6", "Who 6", "Potter 6"]),
+    (["Death"], 3, ["SF 5", "Who 5", "Potter 4"]),
+    (["Who"], 3, ["Potter 5"]),
+  )
+
+  query = Query { groups: [["Trek"]], exclude }
+  expect archive.search(query).count == count
+  expect offered(archive, query, 0, "Fandom") == offers
+}
+
+test "each group has offers even when there are no results" {
+  archive = shelf(each(Numbering.all))
+  query = Query { groups: [["Potter"], ["General"]] }
+  expect archive.search(query).count == 0
+  expect offered(archive, query, 0, "Fandom") == ["SF 2", "Trek 1", "Who 1"]
+  expect offered(archive, query, 1, "Rating") == ["Adult 1", "Teen 1", "Mature 1"]
+  expect offered(archive, query, 1, "Rating", 1) == ["Adult 1"]
+}
+
+test "a position where the query has no group has no offers" {
+  query = Query { groups: [["Potter"], ["General"]] }
+  position = each(2, -1, Int.max_value(), Int.min_value())
+  expect offered(shelf(each(Numbering.all)), query, position, "Rating").is_empty()
+}
+
+test "a group with no names has no offers, but it has a position" {
+  archive = shelf(each(Numbering.all))
+  query = Query { groups: [[], ["Adult"]] }
+  expect offered(archive, query, 0, "Rating").is_empty()
+  expect offered(archive, query, 1, "Rating") == ["Teen 6", "General 5"]
+}
+
+test "an offer can make up for an unknown name in its group, but not for an included one" {
+  archive = shelf(each(Numbering.all))
+  expect offered(archive, Query { groups: [["Nope"]] }, 0, "Rating")
+    == ["Adult 3", "Teen 3", "General 2", "Mature 2", "Explicit 1"]
+  expect offered(archive, Query { groups: [["Teen"]], include: ["Nope"] }, 0, "Rating").is_empty()
+}
+
+test "the top of a branch isn't offered, even where a loop leads back" {
+  expect offered(looped(each(Numbering.all)), Query { groups: [["D"]] }, 0, "A") == ["B 4", "C 2"]
+}
+
+// Such a tag is never suggested, since it's on every story that's counted.
+test "a tag that's included, or that every story has, can still be offered" {
+  copies = each(1, 200)
+  stories = stories_with(List.filled_by(2 * copies, at => ["All", "Half {at % 2}"]))
+  rules = TagRules { hierarchy: beneath("Top", ["All", "Half 0", "Half 1"]) }
+  archive = Archive.build(stories, rules, each(Numbering.all))
+  expect offered(archive, Query { groups: [["Nope"]] }, 0, "Top", 1) == ["All {2 * copies}"]
+  expect offered(archive, Query { groups: [["Nope"]], include: ["Half 1"] }, 0, "Top")
+    == ["All {copies}", "Half 1 {copies}"]
+}

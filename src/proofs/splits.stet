@@ -37,7 +37,7 @@ spec fn Best.has(self, rank: Int) -> Bool { has_split(@splits.unordered(), rank)
 
 // Whether the list could be no longer for offering this tag.
 spec fn Best.is_settled(self, rank: Int) -> Bool {
-  @splits.size == @limit or not @truth.divides(rank) or @has(rank)
+  @splits.size == @limit or not @truth.is_useful(rank) or @has(rank)
 }
 
 spec fn Best.is_settled_below(self, end: Int) -> Bool {
