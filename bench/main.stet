@@ -2,8 +2,7 @@
 
 import storytags { Archive, Numbering, Query }
 import ./made_up
-
-const rounds = 9
+import ./timing { best_micros }
 
 fn main() -> u8 {
   story_count = Size.of(Env.args().first()?.to_int() else -1) else {
@@ -47,17 +46,4 @@ fn report(archive: Archive) {
     cells = [results.count, searching, listing, suggesting].map(n => "{n}".pad_start(10))
     Console.print("{cells.join(" ")}   {title}")
   }
-}
-
-// The answers are compared so that the compiler can't drop the work.
-fn best_micros(work: fn() -> Int) -> Int {
-  answer = work()
-  var best = Int.max_value()
-  for _ in 0..rounds {
-    start = Clock.monotonic()
-    if work() != answer { panic("the same query gave two answers") }
-    best = min(best, (Clock.monotonic() - start).micros())
-  }
-
-  best
 }
