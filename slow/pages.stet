@@ -16,5 +16,14 @@ fn main() {
     for query in readers.narrowing(world, blocked, edit rng) { plain.compare(archives, query) }
   }
 
+  rules = world.with_headings()
+  headed_plain = PlainArchive.new(input.stories, rules)
+  headed = Numbering.all.map(numbering => Archive.build(input.stories, rules, numbering))
+  for blocked in [0, 50] {
+    for query in readers.ticking(world, blocked, edit rng) {
+      headed_plain.compare(headed, query, fan_archive.headings)
+    }
+  }
+
   Console.print("the pages agree")
 }

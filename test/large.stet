@@ -1,6 +1,6 @@
 // Checks archives that are too large for the model: a realistic one, and some lopsided ones.
 
-import storytags { Archive, Query, Story, TagRules }
+import storytags { Archive, Link, Query, Story, TagRules }
 import ../bench/made_up
 
 const story_count = 1_000_000
@@ -21,6 +21,8 @@ fn main() {
   } else {
     ["t{id}"]
   })
+
+  check_tick_boxes()
 }
 
 fn check_shape(tags_of: fn(Int) -> List<Text>) {
@@ -50,4 +52,51 @@ fn check(stories: [Story], rules: TagRules, wanted: Str, unwanted: Str) {
   }
 
   Console.print("{results.count} stories and {suggestions.size} suggestions agree")
+}
+
+// Each story has three of a branch's fifty thousand tags, and those are all used equally. So none
+// is common, and each has to be counted.
+fn check_tick_boxes() {
+  names = List.filled_by(50_000, at => "pairing {at}")
+  stories = List.filled_by(story_count, id => Story {
+    id,
+    tags: ["rating {id % 7}"]
+      + List.filled_by(3, at => copy names[(id * 7 + at * 1001) % names.size]),
+  })
+
+  rules = TagRules { hierarchy: names.map(tag => Link { tag, broader: "Pairing" }) }
+  (archive, as_given) = (Archive.build(stories, rules), Archive.build(stories, rules, :as_given))
+  ratings: List<Text> = ["rating 0", "rating 1", "rating 2"]
+  for ticked in [names[..20], names[..30_000]] {
+    query = Query { groups: [ticked, ratings], exclude: [names[1001]] }
+    wanted = Set.of(ticked)
+    scanned = stories.filter(story => {
+      story.tags.any(tag => wanted.has(tag))
+        and ratings.has(story.tags[0])
+        and not story.tags.has(names[1001])
+    })
+
+    (results, others) = (archive.search(query), as_given.search(query))
+    if results.ids() != scanned.map(story => story.id) {
+      fail Mismatch { what: "the groups' stories" }
+    }
+
+    (suggestions, offers) = (results.suggest_from("Pairing"), results.offers(0, "Pairing"))
+    if suggestions.size != 10 or offers.size != 10 { fail Mismatch { what: "the lists' sizes" } }
+    if suggestions != others.suggest_from("Pairing") or offers != others.offers(0, "Pairing") {
+      fail Mismatch { what: "the two numberings' tick boxes" }
+    }
+
+    for one in suggestions {
+      including = archive.search(Query { ..query, include: [one.tag] })
+      if including.count != one.if_included { fail Mismatch { what: "the count beside {one.tag}" } }
+    }
+
+    for one in offers {
+      wider = archive.search(Query { ..query, groups: [ticked + [one.tag], ratings] })
+      if wider.count != one.if_added { fail Mismatch { what: "the offer of {one.tag}" } }
+    }
+
+    Console.print("{results.count} stories, and a branch's suggestions and offers, agree")
+  }
 }

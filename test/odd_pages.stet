@@ -4,7 +4,7 @@
 
 import parallel
 import random
-import storytags { Archive, Link, Numbering, Query, Story, Suggestion, TagRules }
+import storytags { Archive, Link, Numbering, Offer, Query, Story, Suggestion, TagRules }
 import ../tests/plain { PlainArchive }
 
 fn main() {
@@ -21,14 +21,25 @@ fn main() {
     exclude: List.filled_by(at % 4 * (at % 5), _ => any_tag(edit rng)),
   })
 
-  rules = TagRules { hierarchy }
+  ticked = queries.first_items(12).map(query => Query {
+    ..query,
+    groups: List.filled_by(2, _ => List.filled_by(1 + rng.below(20), _ => any_tag(edit rng))),
+  })
+
+  // The heading has both frequent tags and rare ones beneath it.
+  headed = List.filled_by(4000, at => Link { tag: "Тег {4 * at + 3}", broader: "Heading" })
+  rules = TagRules { hierarchy: hierarchy + headed }
   plain = PlainArchive.new(stories, rules)
   archives = Numbering.all.map(numbering => Archive.build(stories, rules, numbering))
   for query in queries { plain.compare(archives, query) }
+  for query in ticked {
+    plain.compare(archives, query, ["heading", any_tag(edit rng)])
+  }
 
   // A caller may serve several readers from one archive at once.
-  pages = parallel.map(queries, query => page_of(archives[0], query))
-  if pages != queries.map(query => page_of(archives[0], query)) {
+  readers = queries + ticked
+  pages = parallel.map(readers, query => page_of(archives[0], query))
+  if pages != readers.map(query => page_of(archives[0], query)) {
     panic("readers disturbed each other")
   }
 
@@ -41,7 +52,7 @@ fn any_tag(edit rng: random.Rng) -> Text {
   "{spellings[rng.below(spellings.size)]}{rng.below(2 << rng.below(14))}"
 }
 
-fn page_of(archive: Archive, query: Query) -> (List<Int>, List<Suggestion>) {
+fn page_of(archive: Archive, query: Query) -> (List<Int>, List<Suggestion>, List<Offer>) {
   results = archive.search(query)
-  (results.ids(), results.suggest())
+  (results.ids(), results.suggest() + results.suggest_from("Heading"), results.offers(0, "Heading"))
 }

@@ -55,6 +55,23 @@ test "tags are counted when there are just as many as can be frequent, or one mo
   expect_plain_answers(stories, [Query { exclude: ["first"] }])
 }
 
+// A branch's frequent tags are counted before its others, which here can only just reach the bar.
+test "a branch's tags are counted on both sides of the last frequent one" {
+  set_time_limit(120s)
+  tag_count = each(4094, 4095, 4096, 4097, 4200)
+  var stories = untagged(2100), rules = TagRules {}
+  for tag in reverse 0..tag_count {
+    stories[tag / 2].tags.push("t{tag}")
+    rules.hierarchy.push(Link { tag: "t{tag}", broader: "top" })
+  }
+
+  plain = PlainArchive.new(stories, rules)
+  archives = Numbering.all.map(numbering => Archive.build(stories, rules, numbering))
+  for query in [Query { exclude: ["t9"] }, Query { groups: [["t9"]] }] {
+    expect plain.compare(archives, query, ["top"]) succeeds
+  }
+}
+
 // These sizes are where a set is sorted or marked, where a tile is listed or kept as a crowd, where
 // a crowd is counted by masks or by bitmaps, and where the work is shared among threads.
 test "results of each size at which the method changes" {

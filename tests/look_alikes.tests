@@ -1,5 +1,5 @@
 import random
-import storytags { Archive, Link, Numbering, Query, Story, Suggestion, TagRules }
+import storytags { Archive, Link, Numbering, Offer, Query, Story, Suggestion, TagRules }
 import ./plain { invisible, stand_ins }
 
 // Each story has one of the names, and their ids count from 1.
@@ -178,6 +178,21 @@ test "no answer depends on how the authors, the rules or the reader typed a name
     names = any_names(edit rng, count)
     expect excluding(typed, all_disguised(edit rng, names)) == excluding(tidy, names)
     expect including(typed, all_disguised(edit rng, names)) == including(tidy, names)
+  }
+
+  for top in links.map(ends => copy ends[1]) {
+    group = any_names(edit rng, 2)
+    typed_group = all_disguised(edit rng, group)
+    ours = typed.search(Query { groups: [typed_group] })
+    theirs = tidy.search(Query { groups: [group] })
+    expect ours.ids() == theirs.ids()
+
+    offers = ours.offers(0, disguised(edit rng, top))
+    expect offers.map(one => Offer { ..one, tag: tidy.tag_name(one.tag) else "unknown" })
+      == theirs.offers(0, top)
+    for one in offers {
+      expect typed.search(Query { groups: [typed_group + [one.tag]] }).count == one.if_added
+    }
   }
 
   suggestions = typed.search(Query {}).suggest(tidy_names.size)
