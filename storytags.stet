@@ -18,9 +18,9 @@ import ./src/listing { Listing }
 import ./src/renumber
 import ./src/rows { Rows }
 import ./src/search { Choice, Filter }
-import ./src/selection { Selection, Source, choices_divide }
+import ./src/selection { Selection, Source, choices_divide, widening_adds }
 import ./src/sequences { is_distinct }
-import ./src/splits { Judge, Split, are_favorites }
+import ./src/splits { Aim, Judge, Split, are_favorites }
 import ./src/story_set { StorySet }
 import ./src/vocabulary { Vocabulary, blank }
 
@@ -282,7 +282,35 @@ pub fn Results.suggest(self, limit: Size = 10) -> List<Suggestion> {
 // Like `suggest`, for only the tags that are beneath the one that `branch` names. A blank or
 // unknown name has none beneath it.
 pub fn Results.suggest_from(self, branch: Str, limit: Size = 10) -> List<Suggestion> {
-  best = splits.best_within(@archive.judge(), :narrow, @archive.branch_of(branch), @stories, limit)
+  spec top = @archive.vocabulary.find(branch) else blank
+
+  claim result.size <= limit
+  claim every suggestion in result {
+    0 < suggestion.if_included < @count and 0 < suggestion.if_excluded < @count
+  }
+
+  // Each tag is in the branch, and the counts are just what choosing it would leave.
+  claim every suggestion in result {
+    any tag: u32 {
+      @selection.source.is_in_branch(tag, top)
+        and suggestion.tag == @archive.vocabulary.name_of(tag)
+        and suggestion.if_included == @selection.including(tag).count()
+        and suggestion.if_excluded == @selection.excluding(tag).count()
+    }
+  }
+
+  // A list that's shorter than was asked for has every tag in the branch that could be suggested.
+  claim every tag: u32 {
+    if result.size < limit
+        and @selection.source.is_in_branch(tag, top)
+        and @selection.is_changed_by(tag) {
+      any suggestion in result { suggestion.tag == @archive.vocabulary.name_of(tag) }
+    }
+  }
+
+  within = @archive.branch_of(branch)
+  best = splits.best_within(@archive.judge(), :narrow, within, @stories, limit)
+  proof branch_splits_agree(@archive, @selection, @stories, :narrow, top, within, best, limit)
   best.map(split => @archive.suggestion_for(split))
 }
 
@@ -293,13 +321,44 @@ pub data Offer { tag: Text, if_added: Size }
 // the query, from those beneath the tag that `branch` names. Those that would give the most come
 // first, and ties go as for suggestions. If the query has no such group, there are none.
 pub fn Results.offers(self, group: Int, branch: Str, limit: Size = 10) -> List<Offer> {
+  spec top = @archive.vocabulary.find(branch) else blank
+
+  claim result.size <= limit and (result.size == 0 or 0 <= group < @selection.groups.size)
+  claim every offer in result { offer.if_added > @count }
+
+  // Each tag is in the branch, and its number is just what adding it to the group would give.
+  claim every offer in result {
+    any tag: u32 {
+      @selection.source.is_in_branch(tag, top)
+        and offer.tag == @archive.vocabulary.name_of(tag)
+        and offer.if_added == @selection.widening(group, tag).count()
+    }
+  }
+
+  // A list that's shorter than was asked for has every tag in the branch that would add a story.
+  claim every tag: u32 {
+    if result.size < limit
+        and @selection.source.is_in_branch(tag, top)
+        and @selection.widening(group, tag).count() > @count {
+      any offer in result { offer.tag == @archive.vocabulary.name_of(tag) }
+    }
+  }
+
+  prove every tag: u32 { @selection.gains_what_it_missed(group, tag) } by {
+    widening_adds(@selection, group, tag)
+  }
+
   // A group with no names lets every story through, so its first tag could only take some away.
   if not (@tags.groups.get(group) is some(ticked) and not ticked.is_empty()) { return [] }
 
   // A tag would add those of these stories that have it.
   missed = @archive.select(@tags.missed_by(group))
-  best =
-    splits.best_within(@archive.judge(), :widen, @archive.branch_of(branch), missed.stories, limit)
+  prove identical(missed.selection, @selection.missed_by(group))
+  within = @archive.branch_of(branch)
+  best = splits.best_within(@archive.judge(), :widen, within, missed.stories, limit)
+  proof branch_splits_agree(
+    @archive, missed.selection, missed.stories, :widen, top, within, best, limit,
+  )
   best.map(split => Offer { tag: @archive.name_of(split), if_added: @count + split.having })
 }
 
@@ -310,7 +369,14 @@ fn QueryTags.missed_by(take self, group: Int) -> QueryTags {
 }
 
 fn Archive.branch_of(self, name: Str) -> Choice {
-  @choice_of(@branches.beneath(@vocabulary.find(name) else blank, @index.rank_of.size))
+  claim result.is_valid(@index.by_story.common.size)
+    and @is_branch(result, @vocabulary.find(name) else blank)
+
+  top = @vocabulary.find(name) else blank
+  tags = @branches.beneath(top, @index.rank_of.size)
+  branch = @choice_of(tags)
+  proof branch_agrees(self, branch, tags, top)
+  branch
 }
 
 fn Archive.judge(self) -> Judge {

@@ -16,6 +16,25 @@ pub proof fn exclusion_hides(results: Results, position: Size, own: u32, unwante
   shown_if_it_matches(results.selection, position)
 }
 
+// The number beside an offer never counts an excluded story.
+pub proof fn offers_leave_out_exclusions(results: Results, group: Int, branch: Str, limit: Size) {
+  spec allowed = Selection { ..results.selection, included: [], groups: [] }
+
+  claim if results.offers(group, branch, limit) returns offers {
+    every offer in offers { offer.if_added <= allowed.count() }
+  }
+
+  prove every tag: u32 {
+    results.selection.widening(group, tag).count() <= allowed.count()
+  } by {
+    sequences.count_grows(
+      range_list(0, allowed.source.ids.size),
+      at => results.selection.widening(group, tag).matches(at),
+      at => allowed.matches(at),
+    )
+  }
+}
+
 // A story never goes missing if it matches, and never shows up twice.
 pub proof fn match_shows_once(results: Results, position: Size) {
   require position < results.selection.source.ids.size, results.selection.matches(position)

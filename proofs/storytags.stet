@@ -37,6 +37,40 @@ proof fn filter_agrees(archive: Archive, selection: Selection, filter: Filter, p
   spec story = archive.listing.story_at(position)
   claim selection.matches(position)
     == (not selection.included.has(blank) and filter.matches(index, story))
+
+  choice_agrees(archive, filter.included, selection.included, position)
+  choice_agrees(archive, filter.excluded, selection.excluded, position)
+  prove every at, group in groups {
+    search.meets(index, story, filter.groups[at]) == selection.source.meets(position, group)
+  } by {
+    choice_agrees(archive, filter.groups[at], group, position)
+  }
+
+  prove search.meets_all(index, story, filter.groups)
+    == every group in groups { selection.source.meets(position, group) }
+}
+
+proof fn choice_agrees(archive: Archive, choice: Choice, tags: [u32], position: Int) {
+  spec index = archive.index
+
+  require 0 <= position < index.story_count, is_choice_of(choice, tags, index)
+
+  spec story = archive.listing.story_at(position)
+  claim (search.has_all(index, story, choice.common)
+      and search.has_all(index, story, choice.others))
+    == every tag in tags { tag == blank or archive.source.has(position, tag) }
+  claim search.meets(index, story, choice) == any tag in tags { archive.source.has(position, tag) }
+}
+
+proof fn branch_agrees(archive: Archive, branch: Choice, tags: [u32], top: u32) {
+  require is_choice_of(branch, tags, archive.index)
+  require every tag: u32 {
+    tags.has(tag) == archive.source.hierarchy.is_beneath(tag, top)
+  }
+
+  claim archive.is_branch(branch, top)
+
+  hierarchy.leads_nowhere(archive.source.hierarchy, blank)
 }
 
 // Whether a set has just the stories that a query selects.
@@ -107,6 +141,49 @@ proof fn splits_agree(
 
   claim every tag: u32 {
     if best.size < limit and tag < selection.source.tag_count and selection.is_changed_by(tag) {
+      any split in best { index.tag_of.get(split.rank) == tag }
+    }
+  } by {
+    counts_agree(archive, selection, stories, tag, index.rank_of[tag])
+  }
+}
+
+// Whether a choice has the ranks of just the tags in the branch of `top`.
+spec fn Archive.is_branch(self, branch: Choice, top: u32) -> Bool {
+  (every rank: u32 { rank < @index.tag_of.size or not branch.names(rank) })
+    and every rank, tag in @index.tag_of { branch.lists(rank) == @source.is_in_branch(tag, top) }
+}
+
+proof fn branch_splits_agree(
+  archive: Archive,
+  selection: Selection,
+  stories: StorySet,
+  aim: Aim,
+  top: u32,
+  branch: Choice,
+  best: [Split],
+  limit: Size,
+) {
+  spec index = archive.index
+  spec truth = splits.Truth.of(index, stories).within(branch, aim)
+
+  require archive.selects(selection, stories), archive.is_branch(branch, top)
+  require truth.allows(best), truth.is_exhausted_by(best, limit)
+
+  claim every split in best {
+    split.rank < index.tag_of.size
+      and selection.source.is_in_branch(index.tag_of[split.rank], top)
+      and split.having == selection.including(index.tag_of[split.rank]).count()
+      and split.lacking == selection.excluding(index.tag_of[split.rank]).count()
+  } by {
+    counts_agree(archive, selection, stories, index.tag_of[split.rank], split.rank)
+  }
+
+  claim every tag: u32 {
+    if best.size < limit
+        and selection.source.is_in_branch(tag, top)
+        and (selection.is_changed_by(tag)
+          or aim == :widen and selection.including(tag).count() > 0) {
       any split in best { index.tag_of.get(split.rank) == tag }
     }
   } by {

@@ -14,7 +14,7 @@ data Above { first: u32 = blank, second: u32 = blank, rest: u32 = 0 }
 // the links that are in `rests`, so that a repeat is found without searching them.
 pub type Hierarchy { above: List<Above>, rests: List<List<u32>>, in_rests: Set<(Int, u32)> }
   claim @above.size > 0 and @above[@above.size - 1] == Above {} and @above[blank] == Above {}
-  claim @rests.size > 0 and @rests[0] == []
+  claim @rests.size > 0 and @rests[0] == [] and every rest in @rests { not rest.has(blank) }
   claim every tag, above in @above {
     above.rest < @rests.size
       and every other in 0..tag { above.rest == 0 or above.rest != @above[other].rest }
@@ -151,10 +151,27 @@ pub fn Hierarchy.links(self) -> List<(u32, u32)> {
 
   var links = List<(u32, u32)>()
   for at in 0..@end() {
+    invariant every tag: u32 {
+      every broader: u32 {
+        links.has((tag, broader)) == (tag < at and @has_link(tag, broader))
+      }
+    }
+
     (tag, above) = (u32(at), @above[at])
     if above.first != blank { links.push((tag, above.first)) }
     if above.second != blank { links.push((tag, above.second)) }
-    for broader in @rests[above.rest] { links.push((tag, broader)) }
+    spec before = links
+    for done, broader in @rests[above.rest] {
+      invariant every lower: u32 {
+        every upper: u32 {
+          links.has((lower, upper))
+            == (before.has((lower, upper))
+              or lower == tag and @rests[above.rest][..done].has(upper))
+        }
+      }
+
+      links.push((tag, broader))
+    }
   }
 
   links

@@ -182,7 +182,16 @@ simd fn search_tiles(index: Index, filter: Filter, start: Size, end: Size) -> Pi
   }
 
   var piece = having_common(index, filter.included.common, start, end)
-  for group in filter.groups { keep_group(index, group, edit piece) }
+  spec included = piece
+  for done, group in filter.groups {
+    invariant piece.is_valid() and piece.start == start and piece.end == end
+    invariant every story: u32 {
+      piece.has(story) == (included.has(story) and meets_all(index, story, filter.groups[..done]))
+    }
+
+    keep_group(index, group, edit piece)
+  }
+
   if filter.excluded.size() == 0 { return piece }
 
   spec before = piece
@@ -275,8 +284,24 @@ simd fn keep_group(index: Index, group: Choice, edit piece: Piece) {
   remove_listed(index, group.others, edit lacking)
   for at, edit crowd in piece.crowds { tiles.remove_all(edit crowd.bits, lacking[at].bits) }
   recount(edit piece.crowds)
+  proof narrowed_piece(piece, old piece, story => meets(index, story, group))
+  drop_empty_crowds(edit piece)
+}
 
-  // Later lists can then skip the blocks in these tiles.
+// This lets later lists skip the blocks in those tiles.
+fn drop_empty_crowds(edit piece: Piece) {
+  proved require piece.is_valid()
+
+  claim piece.is_valid() and piece.start == old piece.start and piece.end == old piece.end
+  claim every story: u32 { piece.has(story) == (old piece).has(story) }
+
+  prove every crowd in piece.crowds {
+    crowd.count > 0 or every story: u32 { not crowd.has(story) }
+  } by {
+    tiles.stories_are_held(crowd.bits, crowd.index)
+    tiles.size_is_count(crowd.bits, crowd.index)
+  }
+
   piece.crowds.retain(crowd => crowd.count > 0)
 }
 

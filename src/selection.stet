@@ -5,6 +5,7 @@
 
 import ./hierarchy { Hierarchy }
 import ./rows { Rows }
+import ./sequences { count_grows, counts_add }
 
 // What an archive was built from. `written` has a row for each story, with its tags as written,
 // and `links` has one for each link that was given.
@@ -19,6 +20,10 @@ pub spec data Source {
 // A story has a tag if it's tagged with that or with anything beneath it. No story has `blank`.
 pub spec fn Source.has(self, position: Int, tag: u32) -> Bool {
   @hierarchy.gives(@written.at(position), tag)
+}
+
+pub spec fn Source.is_in_branch(self, tag: u32, top: u32) -> Bool {
+  tag < @tag_count and @hierarchy.is_beneath(tag, top)
 }
 
 // A group with no names asks for nothing.
@@ -63,6 +68,18 @@ pub spec fn Selection.is_changed_by(self, tag: u32) -> Bool {
   @including(tag).count() < @count() and @excluding(tag).count() < @count()
 }
 
+// The query with one more tag in one of its groups.
+pub spec fn Selection.widening(self, group: Int, tag: u32) -> Selection {
+  ticked = @groups.get(group) else return self
+  Selection { ..self, groups: @groups.with_item_at(group, ticked + [tag]) }
+}
+
+// The stories that have none of a group's tags, but match all the rest of the query.
+pub spec fn Selection.missed_by(self, group: Int) -> Selection {
+  ticked = @groups.get(group) else return self
+  Selection { ..self, excluded: @excluded + ticked, groups: @groups.with_item_at(group, []) }
+}
+
 // Including a tag leaves the stories that have it, and excluding it leaves the rest.
 pub proof fn choices_divide(selection: Selection, tag: u32) {
   spec having = selection.positions().count(position => selection.source.has(position, tag))
@@ -80,4 +97,58 @@ pub proof fn choices_divide(selection: Selection, tag: u32) {
     at => selection.excluding(tag).matches(at),
     at => selection.matches(at) and not selection.source.has(at, tag),
   )
+}
+
+// A group that has names gains the stories that it missed and that have the new tag. One that has
+// none gains nothing.
+pub spec fn Selection.gains_what_it_missed(self, group: Int, tag: u32) -> Bool {
+  if @groups.get(group) is some(ticked) and ticked.size > 0 {
+    @widening(group, tag).count() == @count() + @missed_by(group).including(tag).count()
+  } else {
+    @widening(group, tag).count() <= @count()
+  }
+}
+
+pub proof fn widening_adds(selection: Selection, group: Int, tag: u32) {
+  claim selection.gains_what_it_missed(group, tag)
+
+  spec all = range_list(0, selection.source.ids.size)
+  spec wider = selection.widening(group, tag)
+  spec gained = selection.missed_by(group).including(tag)
+  if selection.groups.get(group) is some(ticked) {
+    prove every at in all {
+      if ticked.size > 0 {
+        Int(wider.matches(at)) == Int(selection.matches(at)) + Int(gained.matches(at))
+      } else {
+        selection.matches(at) or not wider.matches(at)
+      }
+    } by {
+      widened_match(selection, group, tag, at)
+    }
+
+    if ticked.size > 0 {
+      counts_add(
+        all,
+        at => wider.matches(at),
+        at => selection.matches(at),
+        at => gained.matches(at),
+      )
+    } else {
+      count_grows(all, at => wider.matches(at), at => selection.matches(at))
+    }
+  }
+}
+
+proof fn widened_match(selection: Selection, group: Int, tag: u32, position: Int) {
+  require 0 <= group < selection.groups.size
+
+  spec ticked = selection.groups[group]
+  spec source = selection.source
+  spec rest = Selection { ..selection, groups: selection.groups.with_item_at(group, []) }
+  spec is_ticked = any one in ticked { source.has(position, one) }
+  claim selection.matches(position) == (rest.matches(position) and (ticked.size == 0 or is_ticked))
+  claim selection.widening(group, tag).matches(position)
+    == (rest.matches(position) and (is_ticked or source.has(position, tag)))
+  claim selection.missed_by(group).including(tag).matches(position)
+    == (rest.matches(position) and not is_ticked and source.has(position, tag))
 }

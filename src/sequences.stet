@@ -76,3 +76,20 @@ pub proof fn counted_once(numbers: [Int], number: Int) {
   claim numbers.count_of(number) == Int(numbers.has(number))
   claim numbers.count(other => other == number) == Int(numbers.has(number))
 }
+
+pub proof fn count_grows(numbers: [Int], strict: fn(Int) -> Bool, loose: fn(Int) -> Bool) {
+  require every number in numbers { loose(number) or not strict(number) }
+
+  claim numbers.filter(strict).size <= numbers.filter(loose).size
+}
+
+pub proof fn counts_add(
+  numbers: [Int],
+  either: fn(Int) -> Bool,
+  one: fn(Int) -> Bool,
+  other: fn(Int) -> Bool,
+) {
+  require every number in numbers { Int(either(number)) == Int(one(number)) + Int(other(number)) }
+
+  claim numbers.filter(either).size == numbers.filter(one).size + numbers.filter(other).size
+}

@@ -153,6 +153,7 @@ pub fn best_within(
   limit: Size,
 ) -> List<Split> {
   proved require is_of(judge.index, stories), branch.is_valid(judge.index.by_story.common.size)
+  proved require every rank in branch.others { rank < judge.index.uses.size }
 
   spec truth = Truth.of(judge.index, stories).within(branch, aim)
   claim result.size <= limit and truth.allows(result) and truth.is_exhausted_by(result, limit)
@@ -235,7 +236,7 @@ fn Best.offer_common(edit self, index: Index, stories: StorySet, take pending: L
   packed = masks_per_tile * max(likely, bitmaps_per_round)
   in_masks = counting.by_masks(index, stories, packed)
   in_crowds = stories.count_in_crowds(packed)
-  prove every bit in 0..common_count {
+  prove every bit in pending {
     @truth.counts[bit] == in_masks[bit] + having_packed(index, stories.pieces, packed, bit)
       and @truth.counts[bit] <= min(index.uses[bit], in_masks[bit] + in_crowds)
   } by {
@@ -245,6 +246,7 @@ fn Best.offer_common(edit self, index: Index, stories: StorySet, take pending: L
 
   while not pending.is_empty() {
     invariant @follows(old self) and @awaits(pending, common_count)
+    invariant every bit in pending { (old pending).has(bit) }
 
     size = if in_crowds == 0 { pending.size } else { min(bitmaps_per_round, pending.size) }
     bits = pending[..size]
@@ -292,6 +294,10 @@ fn Best.offer_listed(edit self, index: Index, stories: StorySet, ranks: [u32]) {
   claim every split in @splits.unordered() { ranks.has(split.rank) or (old self).has(split.rank) }
 
   hopeful = ranks[..ranks.partition_point(rank => index.uses[rank] >= @bar)]
+  prove every rank in ranks[hopeful.size..] { @is_settled(rank) } by {
+    counting.at_most_its_uses(index, stories, rank)
+  }
+
   last = hopeful.last() else return
   counts = counting.by_counters(index, stories, Int(last) + 1)
   for rank in hopeful { @offer(rank, counts[rank]) }

@@ -68,7 +68,7 @@ fn check_tick_boxes() {
   (archive, as_given) = (Archive.build(stories, rules), Archive.build(stories, rules, :as_given))
   ratings: List<Text> = ["rating 0", "rating 1", "rating 2"]
   for ticked in [names[..20], names[..30_000]] {
-    query = Query { groups: [ticked, ratings], exclude: [names[1001]] }
+    query = Query { groups: [ticked, copy ratings], exclude: [names[1001]] }
     wanted = Set.of(ticked)
     scanned = stories.filter(story => {
       story.tags.any(tag => wanted.has(tag))
@@ -88,13 +88,16 @@ fn check_tick_boxes() {
     }
 
     for one in suggestions {
-      including = archive.search(Query { ..query, include: [one.tag] })
+      including = archive.search(Query { ..copy query, include: [one.tag] })
       if including.count != one.if_included { fail Mismatch { what: "the count beside {one.tag}" } }
     }
 
     for one in offers {
-      wider = archive.search(Query { ..query, groups: [ticked + [one.tag], ratings] })
-      if wider.count != one.if_added { fail Mismatch { what: "the offer of {one.tag}" } }
+      var wider = copy query
+      wider.groups[0].push(one.tag)
+      if archive.search(wider).count != one.if_added {
+        fail Mismatch { what: "the offer of {one.tag}" }
+      }
     }
 
     Console.print("{results.count} stories, and a branch's suggestions and offers, agree")

@@ -23,6 +23,77 @@ pub proof fn leads_further(hierarchy: Hierarchy, tag: u32, between: u32, broader
   }
 }
 
+proof fn chain_starts_lower(
+  hierarchy: Hierarchy,
+  tag: u32,
+  between: u32,
+  broader: u32,
+  links: Int,
+) {
+  require hierarchy.has_link(tag, between), hierarchy.leads_within(between, broader, links)
+  decreases links
+
+  claim hierarchy.leads_to(tag, broader)
+
+  if between == broader {
+    leads_to_itself(hierarchy, tag)
+    leads_further(hierarchy, tag, tag, broader)
+  } else {
+    prove every last: u32 {
+      if hierarchy.leads_within(between, last, links - 1) and hierarchy.has_link(last, broader) {
+        hierarchy.leads_to(tag, broader)
+      }
+    } by {
+      chain_starts_lower(hierarchy, tag, between, last, links - 1)
+      leads_further(hierarchy, tag, last, broader)
+    }
+  }
+}
+
+pub proof fn leads_from_lower(hierarchy: Hierarchy, tag: u32, between: u32, broader: u32) {
+  require hierarchy.has_link(tag, between), hierarchy.leads_to(between, broader)
+
+  claim hierarchy.leads_to(tag, broader)
+
+  unfold hierarchy.leads_to(between, broader)
+  prove every chain: Chain {
+    if hierarchy.leads_within(between, broader, chain.links) { hierarchy.leads_to(tag, broader) }
+  } by {
+    chain_starts_lower(hierarchy, tag, between, broader, chain.links)
+  }
+}
+
+// Whether all the links to some tags come from tags that have been found.
+pub spec fn Hierarchy.is_closed_below(self, tags: [u32], found: [u32]) -> Bool {
+  every broader in tags {
+    every tag: u32 { not @has_link(tag, broader) or found.has(tag) }
+  }
+}
+
+proof fn closed_below_has_chain(hierarchy: Hierarchy, found: [u32], tag: u32, links: Int) {
+  require hierarchy.is_closed_below(found, found), not found.has(tag)
+  decreases links
+
+  claim every broader: u32 {
+    not hierarchy.leads_within(tag, broader, links) or not found.has(broader)
+  }
+
+  if links > 0 { closed_below_has_chain(hierarchy, found, tag, links - 1) }
+}
+
+pub proof fn closed_below_has_all(hierarchy: Hierarchy, found: [u32], top: u32) {
+  require hierarchy.is_closed_below(found, found), found.has(top)
+
+  claim every tag: u32 {
+    if not found.has(tag) { not hierarchy.leads_to(tag, top) }
+  } by {
+    unfold hierarchy.leads_to(tag, top)
+    prove every chain: Chain { not hierarchy.leads_within(tag, top, chain.links) } by {
+      closed_below_has_chain(hierarchy, found, tag, chain.links)
+    }
+  }
+}
+
 // Whether all the links from some tags lead to tags that have been found.
 spec fn Hierarchy.is_closed(self, tags: [u32], found: [u32]) -> Bool {
   every tag in tags {
