@@ -1,7 +1,12 @@
-// Browses a small shelf of stories. Each argument is a tag to include, or to exclude if it starts
-// with a minus sign, as in `demo AU -Death`.
+// Browses a small shelf of stories. Each argument is one of these:
+//
+//   AU                  includes a tag
+//   -Death              excludes a tag
+//   any:Fluff,Angst     adds a group, which asks for any of its tags
+//   from:AU             lists the suggestions from a tag's branch
+//   widen:1:AU          lists the offers for the first group, from a tag's branch
 
-import storytags { Archive, Link, Query, Story, TagRules }
+import storytags { Archive, Link, Query, Story, Suggestion, TagRules }
 
 const shelf: List<(Text, List<Text>)> = [
   ("Two Sugars", ["Fluff", "Coffee Shop AU", "Slow Burn"]),
@@ -38,27 +43,83 @@ UnknownTag is Shown {
   fn text(self) -> Text { "there's no tag called {@name}" }
 }
 
-fn browse(choices: [Text]) -> List<Text> {
-  archive = build_archive()
-  var query = Query {}
+data BadWiden { choice: Text }
+
+BadWiden is Shown {
+  fn text(self) -> Text {
+    "{@choice} needs a group's number, from 1, and a tag, as in widen:1:AU"
+  }
+}
+
+// `widenings` has the number of a group, from 1, and a branch.
+data Request {
+  query: Query = Query {},
+  branches: List<Text> = [],
+  widenings: List<(Int, Text)> = [],
+}
+
+// A misspelled exclusion would hide nothing, so each name is looked up first.
+fn look_up(archive: Archive, name: Str) -> Text {
+  archive.tag_name(name) else fail UnknownTag { name }
+}
+
+fn read_request(archive: Archive, choices: [Text]) -> Request {
+  var request = Request {}
   for choice in choices {
-    // A misspelled exclusion would hide nothing, so each name is looked up first.
-    name = choice.trim_prefix("-")
-    tag = archive.tag_name(name) else fail UnknownTag { name }
-    if choice.starts_with("-") { query.exclude.push(tag) } else { query.include.push(tag) }
+    match choice.cut(':') {
+      ("any", some(names)) => {
+        ticked = names.split(',').filter(name => not name.is_empty())
+        request.query.groups.push(ticked.map(name => look_up(archive, name)))
+      }
+      ("from", some(name)) => request.branches.push(look_up(archive, name))
+      ("widen", some(rest)) => {
+        (digits, some(name)) = rest.cut(':') else fail BadWiden { choice }
+        number = digits.to_int() else fail BadWiden { choice }
+        if number < 1 { fail BadWiden { choice } }
+        request.widenings.push((number, look_up(archive, name)))
+      }
+      else => {
+        tag = look_up(archive, choice.trim_prefix("-"))
+        if choice.starts_with("-") {
+          request.query.exclude.push(tag)
+        } else {
+          request.query.include.push(tag)
+        }
+      }
+    }
   }
 
-  results = archive.search(query)
+  request
+}
+
+fn browse(choices: [Text]) -> List<Text> {
+  archive = build_archive()
+  request = read_request(archive, choices)
+  results = archive.search(request.query)
   var lines: List<Text> = [results.count.with_noun("story", "stories")]
   for id in results.ids() { lines.push("  {shelf[id].0}") }
 
   suggestions = results.suggest(3)
   if not suggestions.is_empty() { lines.push("Narrow by") }
-  for one in suggestions {
-    lines.push("  {one.tag}: {one.if_included} with, {one.if_excluded} without")
+  for one in suggestions { lines.push(line_for(one)) }
+
+  for branch in request.branches {
+    lines.push("Narrow within {branch}")
+    for one in results.suggest_from(branch) { lines.push(line_for(one)) }
+  }
+
+  for (number, branch) in request.widenings {
+    lines.push("Widen group {number} within {branch}")
+    for one in results.offers(number - 1, branch) {
+      lines.push("  {one.tag}: {one.if_added} if added")
+    }
   }
 
   lines
+}
+
+fn line_for(one: Suggestion) -> Text {
+  "  {one.tag}: {one.if_included} with, {one.if_excluded} without"
 }
 
 fn main() {

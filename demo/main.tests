@@ -12,6 +12,30 @@ test "the demo includes, excludes and suggests" {
   ]
 }
 
+test "the demo has groups, suggests from a branch and offers to widen a group" {
+  expect browse(["any:Space AU,H/C", "-Death", "from:AU", "widen:1:AU"]) == [
+    "4 stories",
+    "  Low Orbit",
+    "  The Long Way Home",
+    "  Crew Manifest",
+    "  Mended",
+    "Narrow by",
+    "  Found Family: 2 with, 2 without",
+    "  Slow Burn: 2 with, 2 without",
+    "  Hurt/Comfort: 2 with, 2 without",
+    "Narrow within Alternate Universe",
+    "  Space AU: 2 with, 2 without",
+    "Widen group 1 within Alternate Universe",
+    "  Coffee Shop AU: 5 if added",
+  ]
+}
+
 test "the demo refuses a misspelled tag" {
-  expect browse(["-Deth"]) fails UnknownTag { name: "Deth" }
+  expect browse([each("-Deth", "any:AU,Deth", "from:Deth", "widen:1:Deth")]) fails UnknownTag {
+    name: "Deth",
+  }
+}
+
+test "the demo says how to ask for offers" {
+  expect browse([each("widen:AU", "widen:one:AU", "widen:0:AU")]) fails BadWiden { .. }
 }
