@@ -1,5 +1,5 @@
 # storytags
-A Stet package that filters a fiction archive by its tags. It honors synonyms and broader tags, and suggests tags to narrow by, with the number of stories that each choice would leave. It uses no files, network or clock.
+A Stet package that filters a fiction archive by its tags. It honors synonyms and broader tags, and suggests tags to narrow by, with the number of stories that each choice would leave. It can also fill in a page of tick boxes. It uses no files, network or clock.
 
 Add it to a project with `stet add PATH/TO/THIS/FOLDER circle/storytags`.
 
@@ -33,20 +33,80 @@ fn main() {
 | Call | What it does |
 |-|-|
 | `Archive.build(stories, rules)` | Renumbers the stories and codes the lists. It fails if two stories share an id. Add `numbering: :as_given` to skip the renumbering. |
-| `archive.search(query)` | Finds the stories that have every included tag and no excluded one. A tag covers its synonyms and everything beneath it. |
+| `archive.search(query)` | Finds the stories that have every included tag, at least one from each group, and no excluded one. A tag covers its synonyms and everything beneath it. |
 | `results.count`, `results.ids()` | How many matched, and their ids in the order that the stories were given. |
 | `results.suggest(limit = 10)` | The tags that divide the results most evenly, each with what including or excluding it would leave. |
+| `results.suggest_from(branch, limit = 10)` | The same, for only the tags beneath the one that `branch` names. |
+| `results.offers(group, branch, limit = 10)` | The tags beneath `branch` that would give the most results if they were added to `query.groups[group]`, each with how many there would then be. |
 | `archive.tag_name(name)` | The name that a tag is shown by, or none if it's unknown. |
 | `archive.list_size()` | The room that the coded lists take. |
 
 Names that differ only in case, curly quotes, dashes, extra or unusual spaces, invisible characters or full-width letters are one tag. NOTES.md has the exact list.
 
+**A shown name may hold direction overrides** (U+202A to U+202E, and the isolates U+2066 to U+2069), since a tag is shown just as it was first written. One of those can reverse the text that follows it, including the count beside the tag. So isolate each name that you print, as HTML's `<bdi>` does, and give it back to a query unchanged.
+
 An archive lives in memory and never changes, so build a new one when the stories or rules do. Stories and tags are numbered in 32 bits. NOTES.md has the finer rules.
 
-To try the demo:
+## A page of tick boxes
+Give each heading a group, with the names that are ticked under it. A group with no names asks for nothing. Under a heading with no ticks, a box narrows the results, so list the branch's suggestions. Under one with ticks, another box widens them, so list the offers.
 
+```stet
+import circle/storytags { Archive, Link, Query, Story, TagRules }
+
+fn main() {
+  stories = [
+    Story { id: 1, tags: ["General", "Trek", "Kirk/Spock"] },
+    Story { id: 2, tags: ["Teen", "Trek", "Kirk/Spock"] },
+    Story { id: 3, tags: ["General", "Who", "Doctor/Rose"] },
+    Story { id: 4, tags: ["General", "Potter"] },
+    Story { id: 5, tags: ["Teen", "Who", "MCD"] },
+  ]
+
+  archive = Archive.build(stories, TagRules {
+    hierarchy: ["General", "Teen"].map(tag => Link { tag, broader: "Rating" })
+      + ["Trek", "Who", "Potter"].map(tag => Link { tag, broader: "Fandom" })
+      + ["Kirk/Spock", "Doctor/Rose"].map(tag => Link { tag, broader: "Pairing" }),
+  })
+
+  query = Query { groups: [["Trek", "Who"], ["General"], []], exclude: ["MCD"] }
+  results = archive.search(query)
+  Console.print("Stories {results.ids()}")
+  for group, heading in ["Fandom", "Rating", "Pairing"] {
+    Console.print(heading)
+    for name in query.groups[group] { Console.print("  [x] {name}") }
+    if query.groups[group].is_empty() {
+      for one in results.suggest_from(heading) {
+        Console.print("  [ ] {one.tag} ({one.if_included})")
+      }
+    } else {
+      for one in results.offers(group, heading) {
+        Console.print("  [ ] {one.tag} ({one.if_added})")
+      }
+    }
+  }
+}
+```
+
+The number beside each box is how many stories ticking it would give:
+
+    Stories [1, 3]
+    Fandom
+      [x] Trek
+      [x] Who
+      [ ] Potter (3)
+    Rating
+      [x] General
+      [ ] Teen (3)
+    Pairing
+      [ ] Kirk/Spock (1)
+      [ ] Doctor/Rose (1)
+
+## The demo
     stet build demo/main.stet -o tmp/demo
     tmp/demo AU -Death
+    tmp/demo "any:Space AU,H/C" -Death from:AU widen:1:AU
+
+`any:` adds a group, `from:` lists a branch's suggestions, and `widen:1:` lists the first group's offers from a branch.
 
 ## How it works
 1. Names are looked up in a packed hash table. Only those that aren't ASCII, or that have odd spaces, have their look-alikes replaced and are folded by Unicode's rules (src/vocabulary.stet, src/look_alikes.stet).
@@ -56,6 +116,8 @@ To try the demo:
 5. Two indexes are kept beside the lists. Up to 255 of the most common tags have bitmaps, which queries read in place of their lists, and each story's tags are stored by story (src/story_tags.stet).
 6. A search decodes the other tags' lists, and skips each block whose range has nothing that's still in the running. Where few stories are left, it checks their own tags for exclusions instead (src/search.stet).
 7. Suggestions count the common tags first. Another tag is only considered if it's used enough to be among the best (src/splits.stet).
+8. A group keeps the stories that excluding it would remove, so it reads the lists as an exclusion does, and skips the same blocks (src/search.stet).
+9. A branch is found by following the links down from its top (src/branches.stet). Offers search for the stories that only the group keeps out, and count the branch's tags among those.
 
 ## Speed
     stet build bench/browse.stet -o tmp/browse
@@ -76,14 +138,19 @@ bench/main.stet times single queries under both numberings. On its million stori
 
 Suggestions are slowest for a large result in which nearly all the tags are rare and tied, since their names then have to be compared. That takes about 30 ms for half a million stories.
 
-## What's proved
-The proofs start once each name has been turned into a tag's number, and they end where a suggested tag is turned back into a name. They hold for any archive and query, under either numbering. src/selection.stet says what a query means, storytags.stet has the claims on each call, and proofs/promises.stet has what must never happen.
+bench/tick_boxes.stet times tick boxes on the same archive, with headings added. On a million stories, a search with three groups of twenty names takes under 1 ms. Ten suggestions or offers take up to 7 ms from a branch of over fifty thousand tags, or 12 ms on one core. The slowest such branch that was tried, with 40 equally used tags on each story, took 25 ms.
 
-- A story never shows up if it has an excluded tag, or one that's beneath that by any number of links.
-- `results.ids()` has just the stories with every included tag and no excluded one, once each, in the order that they were given. `results.count` is how many those are.
+## What's proved
+The proofs start once each name has been turned into a tag's number, and they end where a suggested or offered tag is turned back into a name. They hold for any archive and query, with or without groups, under either numbering. src/selection.stet says what a query means, storytags.stet has the claims on each call, and proofs/promises.stet has what must never happen.
+
+- A story never shows up if it has an excluded tag, or one that's beneath that by any number of links. No group brings it back, and the number beside an offer never counts it.
+- `results.ids()` has just the stories with every included tag, at least one from each group that has names, and no excluded one, once each, in the order that they were given. `results.count` is how many those are.
 - The two counts beside a suggested tag are just what including and excluding it would leave. Each is at least 1 and less than `results.count`, so a tag that would change nothing is never suggested.
 - There are never more suggestions than were asked for. If there are fewer, every tag that divides the results is among them.
-- Renumbering changes neither the ids, their order nor the count, and a suggested tag's counts don't depend on it.
+- The last two points hold for a branch's suggestions too, among the tags that are beneath its top by any number of links. No other tag is suggested, nor is the top itself.
+- The number beside an offer is just how many results there would be with its tag added to the group, and is more than `results.count`. The tag is in the branch, and a position with no group has no offers.
+- There are never more offers than were asked for. If there are fewer, every tag in the branch that would add a story is among them.
+- Renumbering changes neither the ids, their order nor the count, and a suggested or offered tag's counts don't depend on it.
 - Each block and each tag's list reads back as it was stored, and skipping blocks loses no story.
 - Every link in the hierarchy counts, and is stored once however often it's given.
 - A build is refused just when two stories share an id.
@@ -92,13 +159,14 @@ The proofs start once each name has been turned into a tag's number, and they en
 All of this is about calls that return. That none panics is only tested, and indexes and arithmetic that the compiler couldn't prove safe are checked at run time.
 
 ## What's only tested
-- **Names.** Which spellings are one tag, that the names in each story, rule and query are turned into the right tags, that a link's two names aren't swapped, and which name a tag is shown by. So the exclusion of a synonym, or of a name that was typed differently, rests on tests of the lookup, as well as on the proofs.
-- **The order of suggestions,** and which are chosen when more tags divide the results than were asked for. So it's only tested that renumbering changes neither.
-- **What makes it quick and small.** Blocks are skipped for included and excluded tags alike (src/search.tests), runs take no code, and similar stories end up together (src/renumber.tests). `list_size` is only tested too.
+- **Names.** Which spellings are one tag, that the names in each story, rule and query, and a branch's name, are turned into the right tags, that a link's two names aren't swapped, and which name a tag is shown by. So the exclusion of a synonym, or of a name that was typed differently, rests on tests of the lookup, as well as on the proofs. So does getting the promised number when a shown name is given back.
+- **The order of suggestions and offers,** that no tag is listed twice, and which are chosen when more tags qualify than were asked for. So it's only tested that renumbering changes none of that.
+- **What makes it quick and small.** Blocks are skipped for included tags, excluded ones and groups alike (src/search.tests), runs take no code, and similar stories end up together (src/renumber.tests). `list_size` is only tested too.
 
 The tests check whole answers, so they also cover the proved parts:
 - tests/against_model.tests compares them with a plain model, under both numberings, on generated archives of up to 2,500 stories.
 - tests/against_plain.tests compares them with a plain archive that knows Unicode names (tests/plain.stet). test/odd_pages.stet does that on a large and unusual archive, where it also serves several readers at once. slow/pages.stet does it on a million stories, and is run by hand: `stet run slow/pages.stet`.
 - tests/look_alikes.tests disguises the names in drawn archives and queries, and checks that no answer changes. test/characters.stet compares names with the plain archive's for every Unicode character.
+- tests/tick_boxes.tests has worked examples of groups, branches and offers.
 - tests/edges.tests has archives that sit where one fast path gives way to another.
-- test/large.stet chooses each suggestion, and checks that it leaves as many stories as it said, on a million stories.
+- test/large.stet chooses each suggestion, and checks that it leaves as many stories as it said, on a million stories. It does the same for a large branch's suggestions and offers.
