@@ -45,9 +45,6 @@ proof fn filter_agrees(archive: Archive, selection: Selection, filter: Filter, p
   } by {
     choice_agrees(archive, filter.groups[at], group, position)
   }
-
-  prove search.meets_all(index, story, filter.groups)
-    == every group in groups { selection.source.meets(position, group) }
 }
 
 proof fn choice_agrees(archive: Archive, choice: Choice, tags: [u32], position: Int) {

@@ -50,13 +50,14 @@ pub fn Branches.beneath(self, top: u32, tag_count: Size) -> List<u32> {
   proof leads_to_itself(@hierarchy, top)
   while done < found.size {
     invariant 0 <= done <= found.size and is_walk_from(@hierarchy, top, found, is_found)
+
+    // Whatever is directly beneath a tag that's done has been found, so in the end none is missing.
     invariant @hierarchy.is_closed_below(found[..done], found)
 
     spec before = found
     row = @directly_beneath(found[done])
     for at, tag in row {
       invariant is_walk_from(@hierarchy, top, found, is_found)
-      invariant before.size <= found.size and found[..before.size] == before
       invariant every lower in row[..at] { found.has(lower) }
 
       proof leads_from_lower(@hierarchy, tag, before[done], top)

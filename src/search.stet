@@ -123,9 +123,7 @@ pub fn matching(index: Index, filter: Filter) -> StorySet {
       prove piece.loose.has(story)
     }
 
-    prove every story: u32 { piece.has(story) == filter.matches(index, story) } by {
-      prove piece.has(story) == piece.loose.has(story)
-    }
+    prove every story: u32 { piece.has(story) == filter.matches(index, story) }
 
     return StorySet.of([piece])
   }
@@ -135,7 +133,6 @@ pub fn matching(index: Index, filter: Filter) -> StorySet {
     search_tiles(index, filter, piece * tile_count / count, (piece + 1) * tile_count / count)
   })
 
-  prove story_set.are_pieces(pieces) and spans(pieces, 0, tile_count)
   prove every story: u32 {
     story_set.is_in(pieces, story) == filter.matches(index, story)
   } by {
@@ -184,7 +181,6 @@ simd fn search_tiles(index: Index, filter: Filter, start: Size, end: Size) -> Pi
   var piece = having_common(index, filter.included.common, start, end)
   spec included = piece
   for done, group in filter.groups {
-    invariant piece.is_valid() and piece.start == start and piece.end == end
     invariant every story: u32 {
       piece.has(story) == (included.has(story) and meets_all(index, story, filter.groups[..done]))
     }

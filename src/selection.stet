@@ -116,16 +116,6 @@ pub proof fn widening_adds(selection: Selection, group: Int, tag: u32) {
   spec wider = selection.widening(group, tag)
   spec gained = selection.missed_by(group).including(tag)
   if selection.groups.get(group) is some(ticked) {
-    prove every at in all {
-      if ticked.size > 0 {
-        Int(wider.matches(at)) == Int(selection.matches(at)) + Int(gained.matches(at))
-      } else {
-        selection.matches(at) or not wider.matches(at)
-      }
-    } by {
-      widened_match(selection, group, tag, at)
-    }
-
     if ticked.size > 0 {
       counts_add(
         all,
@@ -137,18 +127,4 @@ pub proof fn widening_adds(selection: Selection, group: Int, tag: u32) {
       count_grows(all, at => wider.matches(at), at => selection.matches(at))
     }
   }
-}
-
-proof fn widened_match(selection: Selection, group: Int, tag: u32, position: Int) {
-  require 0 <= group < selection.groups.size
-
-  spec ticked = selection.groups[group]
-  spec source = selection.source
-  spec rest = Selection { ..selection, groups: selection.groups.with_item_at(group, []) }
-  spec is_ticked = any one in ticked { source.has(position, one) }
-  claim selection.matches(position) == (rest.matches(position) and (ticked.size == 0 or is_ticked))
-  claim selection.widening(group, tag).matches(position)
-    == (rest.matches(position) and (is_ticked or source.has(position, tag)))
-  claim selection.missed_by(group).including(tag).matches(position)
-    == (rest.matches(position) and not is_ticked and source.has(position, tag))
 }

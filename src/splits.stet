@@ -13,7 +13,6 @@ import ./search { Choice, Filter }
 import ./sequences { is_distinct, is_rising }
 import ./story_set { StorySet }
 import ./vocabulary { Vocabulary }
-import ./tag_masks
 
 // The bar usually ends up near this share of the set.
 const usual_share = 5
@@ -214,12 +213,6 @@ fn unnamed_common(index: Index, filter: Filter, stories: StorySet) -> List<u32> 
   }
 
   var pending = List.filled_by(index.common_count(), bit => u32(bit))
-  proof sequences.filtered_rising(
-    pending,
-    bit => not tag_masks.marks(filter.included.mask, bit)
-      and not tag_masks.marks(filter.excluded.mask, bit),
-  )
-  prove every bit in 0..common_count { pending[bit] == bit }
   pending.retain(bit => not filter.included.has_common(bit) and not filter.excluded.has_common(bit))
   pending
 }

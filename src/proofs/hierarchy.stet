@@ -36,7 +36,6 @@ proof fn chain_starts_lower(
   claim hierarchy.leads_to(tag, broader)
 
   if between == broader {
-    leads_to_itself(hierarchy, tag)
     leads_further(hierarchy, tag, tag, broader)
   } else {
     prove every last: u32 {
@@ -45,7 +44,6 @@ proof fn chain_starts_lower(
       }
     } by {
       chain_starts_lower(hierarchy, tag, between, last, links - 1)
-      leads_further(hierarchy, tag, last, broader)
     }
   }
 }
@@ -55,7 +53,6 @@ pub proof fn leads_from_lower(hierarchy: Hierarchy, tag: u32, between: u32, broa
 
   claim hierarchy.leads_to(tag, broader)
 
-  unfold hierarchy.leads_to(between, broader)
   prove every chain: Chain {
     if hierarchy.leads_within(between, broader, chain.links) { hierarchy.leads_to(tag, broader) }
   } by {
@@ -87,7 +84,6 @@ pub proof fn closed_below_has_all(hierarchy: Hierarchy, found: [u32], top: u32) 
   claim every tag: u32 {
     if not found.has(tag) { not hierarchy.leads_to(tag, top) }
   } by {
-    unfold hierarchy.leads_to(tag, top)
     prove every chain: Chain { not hierarchy.leads_within(tag, top, chain.links) } by {
       closed_below_has_chain(hierarchy, found, tag, chain.links)
     }
