@@ -1,18 +1,19 @@
 # Notes
 
 ## Open questions about the spec
-None.
+- **Should a story that fails only an exclusion be a near miss?** The ticket for near misses makes each tag in the query a choice, which would list such a story beside the very tag that the reader blocked. Rule 1 forbids that, the ticket doesn't lift it, and none of its cases has such a story. So rule 1 is kept, and an excluded story is never a near miss. Listing them would mean changing rule 1.
 
 ## Rules that must always hold
-1. When I exclude a tag, I never see a story that has it, one of its synonyms or anything beneath it, whichever of the spellings below the author, the rules or I used. No group or offer brings such a story back.
-2. I see every story that has all the tags I included, at least one from each of my groups that has any names, and none that I excluded, once each, and no others.
+1. When I exclude a tag, I never see a story that has it, one of its synonyms or anything beneath it, whichever of the spellings below the author, the rules or I used. No group, offer or near miss brings such a story back.
+2. In the results, I see every story that has all the tags I included, at least one from each of my groups that has any names, and none that I excluded, once each, and no others.
 3. The count beside a suggested tag is exactly what choosing it leaves, when its name is given back just as it's shown.
 4. A tag that would change nothing is never suggested.
-5. Renumbering never alters a result: not the stories, their order, the counts, the suggestions or the offers.
+5. Renumbering never alters a result: not the stories, their order, the counts, the suggestions, the offers or the near misses.
 6. A tag's list reads back exactly as it was stored.
 7. Names that the list below doesn't join are never merged, unless synonyms join them.
 8. The number beside an offer is exactly how many stories I get when I add its name, as shown, to that group.
 9. A tag that would add nothing is never offered.
+10. A near miss fails exactly one of my choices, and that's the one shown beside it.
 
 ## Other rules
 - Two names are one tag if they read the same. That holds wherever a name is given: in stories, synonyms, links, queries and their groups, the tops of branches, and `tag_name`. This is the whole list of how a name is read:
@@ -46,3 +47,10 @@ None.
 - The offer with the largest number comes first, and ties go as for suggestions. If there are fewer offers than the limit, none is missing.
 - A group's position counts from 0, and groups with no names are counted too. A position where the query has no group gives no offers. Nor does a group with no names, since its first tag could only take stories away.
 - On a million stories, a search with a few groups of twenty names, a branch's ten suggestions, and ten offers each take under a tenth of a second, even where the branch has fifty thousand tags.
+- A near miss is a story that has no excluded tag, and fails just one of the included tags and groups. A whole group is one choice, and a group with no names is none.
+- A tag that's included twice, by any spelling or synonym, is one choice. Each blank or unknown name that's included is a choice of its own, even if it's repeated.
+- Choices that overlap are still separate: a tag and a broader one, two tags in a loop, two equal groups, or a tag and a group that has it.
+- If a tag is both included and excluded, a story that lacks it fails that one choice, and a story that has it is excluded.
+- The choice beside a near miss is spelled just as the query has it, white space and all: the first name that the tag was included by, or all of the group's names in order.
+- Near misses come in the order that the stories were given, and are then cut to the limit. They can be asked for however many results there are.
+- On a million stories, ten near misses take under a tenth of a second, for a query as large as a full page of tick boxes.
