@@ -1,6 +1,6 @@
 // Finds the stories that have some tags and lack others.
 
-part proofs/search
+part near_search, proofs/search
 
 import parallel
 import ./index { Index }
@@ -188,20 +188,25 @@ simd fn search_tiles(index: Index, filter: Filter, start: Size, end: Size) -> Pi
     keep_group(index, group, edit piece)
   }
 
-  if filter.excluded.size() == 0 { return piece }
-
-  spec before = piece
-  screen(index, no_tags, filter.excluded, edit piece.loose)
-  remove_common(index, filter.excluded.common, edit piece.crowds)
-  remove_listed(index, filter.excluded.others, edit piece.crowds)
-  recount(edit piece.crowds)
-  proof narrowed_piece(
-    piece,
-    before,
-    story => has_none(index, story, filter.excluded.common)
-      and has_none(index, story, filter.excluded.others),
-  )
+  remove_excluded(index, filter.excluded, edit piece)
   piece
+}
+
+inline fn remove_excluded(index: Index, excluded: Choice, edit piece: Piece) {
+  proved require excluded.is_valid(index.by_story.common.size), piece.is_valid()
+
+  claim piece.is_valid() and piece.start == old piece.start and piece.end == old piece.end
+  claim every story: u32 {
+    piece.has(story) == ((old piece).has(story) and not meets(index, story, excluded))
+  }
+
+  if excluded.size() == 0 { return }
+
+  screen(index, no_tags, excluded, edit piece.loose)
+  remove_common(index, excluded.common, edit piece.crowds)
+  remove_listed(index, excluded.others, edit piece.crowds)
+  recount(edit piece.crowds)
+  proof narrowed_piece(piece, old piece, story => not meets(index, story, excluded))
 }
 
 // Finds the stories in the tiles `start..end` that have all of these common tags.

@@ -79,3 +79,35 @@ test "a block is read if any tile in its range has a story that's still in the r
 test "a story in a tile that has no crowd isn't taken out of the next crowd" {
   expect count_matching(index_with([2, 3, 6]), [crowded], [long]) == 3 * tile_size - 32
 }
+
+fn count_near(index: Index, choices: [List<u32>], excluded: List<u32> = []) -> Size {
+  nearly_matching(
+    index,
+    choices.map(tags => choice_of(index, tags)),
+    choice_of(index, excluded),
+  ).count
+}
+
+test "a near miss fails one choice, and not none, two or three" {
+  index = index_with([1, 2, 6])
+  expect count_near(index, []) == 0
+  expect count_near(index, [[crowded]]) == story_count - 3 * tile_size
+  expect count_near(index, [[crowded], [crowded], [crowded]]) == 0
+  expect count_near(index, [[crowded], [rare]]) == 3 * tile_size - 24
+  expect count_near(index, [[crowded], [rare], [long]]) == 16 + 120
+  expect count_near(index, [[], [rare, long]]) == 16 + 128 + 96
+}
+
+test "an excluded story isn't a near miss" {
+  index = index_with([1, 2, 6])
+  expect count_near(index, [[crowded], [rare]], [long]) == 3 * tile_size - 24 - 120
+  expect count_near(index, [[crowded], [rare], [long]], [rare]) == 120
+  expect count_near(index, [], [each(crowded, rare)]) == 0
+}
+
+test "near misses skip a block if each story in its range has failed twice" {
+  var index = index_with([1, 2, 6])
+  cut_at_block(edit index, long, 1)
+  expect count_near(index, [[crowded], [rare], [long]]) == 16 + 120
+  expect count_near(index, [[crowded], [rare]], [long]) == 3 * tile_size - 24 - 120
+}
