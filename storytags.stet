@@ -156,9 +156,13 @@ pub fn Archive.list_size(self) -> ListSize {
   }
 }
 
-// The stories that match a query.
+// One of a query's included tags or one of its groups, spelled as the query has it.
+pub type Requirement = tag(Text) | group(List<Text>)
+
+// The stories that match a query. `requirements` has its included names, and then its groups.
 pub type Results {
   archive: read Archive,
+  requirements: List<Requirement>,
   tags: QueryTags,
   filter: Filter,
   stories: StorySet,
@@ -182,20 +186,37 @@ pub fn Archive.search(self, query: Query) -> Results {
     result.selection.groups[at] == @vocabulary.find_each(names)
   }
 
-  @select(QueryTags {
+  tags = QueryTags {
     included: @vocabulary.find_each(query.include),
     excluded: @vocabulary.find_each(query.exclude),
     groups: query.groups.map(names => @vocabulary.find_each(names)),
-  })
+  }
+
+  (filter, stories) = @select(tags)
+  Results {
+    archive: self,
+    requirements: requirements_of(query),
+    selection: proof_only(@selection_of(tags)),
+    tags,
+    filter,
+    count: stories.count,
+    stories,
+  }
+}
+
+fn requirements_of(query: Query) -> List<Requirement> {
+  query.include.map(name => Requirement.tag(name))
+    + query.groups.map(names => Requirement.group(names))
 }
 
 // A query whose names have been looked up. A name that's no tag's is `blank` here.
 data QueryTags { included: List<u32>, excluded: List<u32>, groups: List<List<u32>> }
 
-fn Archive.select(self, take tags: QueryTags) -> Results {
-  from self
+fn Archive.select(self, tags: QueryTags) -> (Filter, StorySet) {
+  spec selection = @selection_of(tags)
 
-  claim identical(result.archive, self) and result.tags == old tags
+  claim @selects(selection, result.1) and (result.1.count == 0 or result.0.finds(@index, result.1))
+  claim result.1.count == selection.count()
 
   var filter = Filter { included: @choice_of(tags.included), excluded: @choice_of(tags.excluded) }
   for group in tags.groups {
@@ -203,7 +224,6 @@ fn Archive.select(self, take tags: QueryTags) -> Results {
   }
 
   stories = if tags.included.has(blank) { StorySet.of([]) } else { search.matching(@index, filter) }
-  spec selection = @selection_of(tags)
   prove every position in 0..@index.story_count {
     stories.has(@listing.story_at(position)) == selection.matches(position)
   } by {
@@ -211,14 +231,7 @@ fn Archive.select(self, take tags: QueryTags) -> Results {
   }
 
   proof positions_agree(self, selection, stories)
-  Results {
-    archive: self,
-    tags,
-    filter,
-    count: stories.count,
-    stories,
-    selection: proof_only(selection),
-  }
+  (filter, stories)
 }
 
 // Leaves out `blank`, which is no tag.
@@ -352,12 +365,20 @@ pub fn Results.offers(self, group: Int, branch: Str, limit: Size = 10) -> List<O
   if not (@tags.groups.get(group) is some(ticked) and not ticked.is_empty()) { return [] }
 
   // A tag would add those of these stories that have it.
-  missed = @archive.select(@tags.missed_by(group))
-  prove identical(missed.selection, @selection.missed_by(group))
+  tags = @tags.missed_by(group)
+  (_, missed) = @archive.select(tags)
+  prove identical(@archive.selection_of(tags), @selection.missed_by(group))
   within = @archive.branch_of(branch)
-  best = splits.best_within(@archive.judge(), :widen, within, missed.stories, limit)
+  best = splits.best_within(@archive.judge(), :widen, within, missed, limit)
   proof branch_splits_agree(
-    @archive, missed.selection, missed.stories, :widen, top, within, best, limit,
+    @archive,
+    @selection.missed_by(group),
+    missed,
+    :widen,
+    top,
+    within,
+    best,
+    limit,
   )
   best.map(split => Offer { tag: @archive.name_of(split), if_added: @count + split.having })
 }
@@ -366,6 +387,42 @@ pub fn Results.offers(self, group: Int, branch: Str, limit: Size = 10) -> List<O
 fn QueryTags.missed_by(take self, group: Int) -> QueryTags {
   @excluded.append(@groups[group].take())
   self
+}
+
+// A story that the query turned away for just one reason, and that reason.
+pub data NearMiss { id: Int, failed: Requirement }
+
+// Returns up to `limit` stories that fail just one of the query's included tags and groups, in the
+// order that the stories were given. A story with an excluded tag is never among them.
+pub fn Results.near_misses(self, limit: Size = 10) -> List<NearMiss> {
+  index = @archive.index
+  places = @tags.choice_places()
+  choices = places.map(place => @archive.choice_of(@tags.required_at(place)))
+  stories = search.nearly_matching(index, choices, @archive.choice_of(@tags.excluded))
+  @archive.listing.first_of(stories, limit).map(story => {
+    failed = search.first_failed(index, choices, story) else panic("a near miss fails a choice")
+    NearMiss { id: @archive.listing.id_of(story), failed: @requirements[places[failed]] }
+  })
+}
+
+// Returns the places of the reader's choices, among the included tags and then the groups. A tag
+// that was already included isn't another choice, nor is a group with no names.
+fn QueryTags.choice_places(self) -> List<Int> {
+  var places = List<Int>(), seen = Set<u32>()
+  for at, tag in @included {
+    if tag == blank or seen.add(tag) { places.push(at) }
+  }
+
+  for at, group in @groups {
+    if not group.is_empty() { places.push(@included.size + at) }
+  }
+
+  places
+}
+
+// Returns the tags that would each meet the requirement at a place.
+fn QueryTags.required_at(self, place: Int) -> [u32] {
+  if place < @included.size { @included[place..place + 1] } else { @groups[place - @included.size] }
 }
 
 fn Archive.branch_of(self, name: Str) -> Choice {

@@ -119,6 +119,22 @@ pub fn Listing.ids_of(self, index: Index, filter: Filter, stories: StorySet) -> 
   ids
 }
 
+// Returns the numbers of up to `limit` of the stories, in the order that they were given.
+pub fn Listing.first_of(self, stories: StorySet, limit: Size) -> List<u32> {
+  var first = List<u32>()
+  first.reserve(stories.count)
+  for piece in stories.pieces { append_stories(piece, edit first) }
+  first.sort_by_int(story => @positions[story])
+  first.truncate(limit)
+  first
+}
+
+pub fn Listing.id_of(self, story: u32) -> Int {
+  var id = [0]
+  @ids.copy_to([@positions[story]], edit id)
+  id[0]
+}
+
 fn Listing.sorted_positions(self, stories: StorySet) -> List<u32> {
   proved require every story: u32 { story < @positions.size or not stories.has(story) }
 

@@ -56,3 +56,12 @@ inline fn add_failures(failed: Tile, edit running: Tile, edit missed: Tile) {
   tiles.remove_all(edit running, again)
   tiles.flip(edit missed, failed)
 }
+
+// Returns the first of the choices that a story fails.
+pub fn first_failed(index: Index, choices: [Choice], story: u32) -> Int? {
+  mask = index.by_story.masks[story]
+  ranks = index.by_story.row(story)
+  choices.find_where(choice => {
+    passes(mask, empty_mask, choice.mask) and not ranks.any(rank => has(choice.others, rank))
+  })
+}

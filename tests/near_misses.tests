@@ -1,0 +1,135 @@
+import storytags { Archive, Link, Numbering, Query, Story, TagRules }
+
+const shelved: List<List<Text>> = [
+  ["General", "Trek", "Kirk/Spock", "Fluff"],
+  ["Teen", "Trek", "Kirk/Spock", "MCD"],
+  ["Teen", "Who", "Fluff"],
+  ["Mature", "Trek", "Who", "Kirk/McCoy"],
+  ["General", "Who", "Doctor/Rose", "Fluff"],
+  ["Mature", "Potter", "MCD"],
+  ["Teen", "Potter", "Fluff"],
+  ["Explicit", "Trek", "Kirk/Spock"],
+]
+
+// The ids count from 1.
+fn shelf(numbering: Numbering, more_links: List<Link> = []) -> Archive {
+  stories = List.filled_by(shelved.size, at => Story { id: at + 1, tags: shelved[at] })
+  rules = TagRules {
+    synonyms: [["Major Character Death", "MCD"], ["Teen", "T"]],
+    hierarchy: more_links + [
+      Link { tag: "Trek", broader: "SF" },
+      Link { tag: "Who", broader: "SF" },
+      Link { tag: "MCD", broader: "Death" },
+    ],
+  }
+
+  Archive.build(stories, rules, numbering)
+}
+
+fn found(archive: Archive, query: Query) -> List<Int> { archive.search(query).ids() }
+
+// A group is written in parentheses.
+fn near(archive: Archive, query: Query, limit: Size = 10) -> List<Text> {
+  archive.search(query).near_misses(limit).map(miss => match miss.failed {
+    :tag(name) => "{miss.id} {name}"
+    :group(names) => "{miss.id} ({names.join(",")})"
+  })
+}
+
+test "an empty page has near misses, in the stories' order and cut to the limit" {
+  archive = shelf(each(Numbering.all))
+  query = Query { include: ["Potter", "General"] }
+  expect found(archive, query) == []
+  expect near(archive, query) == ["1 Potter", "5 Potter", "6 General", "7 General"]
+  expect near(archive, query, 3) == ["1 Potter", "5 Potter", "6 General"]
+  expect near(archive, query, 0) == []
+}
+
+test "a page with results has near misses too" {
+  archive = shelf(each(Numbering.all))
+  query = Query { include: ["Trek", "Fluff"], groups: [["General", "Teen"]] }
+  expect found(archive, query) == [1]
+  expect near(archive, query) == ["2 Fluff", "3 Trek", "5 Trek", "7 Trek"]
+}
+
+test "a whole group is one choice, and an empty one is none" {
+  archive = shelf(each(Numbering.all))
+  query = Query { groups: [["Trek", "Who"], [], ["Mature"]] }
+  expect found(archive, query) == [4]
+  expect near(archive, query)
+    == ["1 (Mature)", "2 (Mature)", "3 (Mature)", "5 (Mature)", "6 (Trek,Who)", "8 (Mature)"]
+}
+
+test "a tag that's named twice is one choice, but two equal groups are two" {
+  archive = shelf(each(Numbering.all))
+  twice = Query { include: ["t", "Teen", "Who"] }
+  expect found(archive, twice) == [3]
+  expect near(archive, twice) == ["2 Who", "4 t", "5 t", "7 Who"]
+
+  grouped = Query { include: ["Who"], groups: [["Teen"], ["Teen"]] }
+  expect found(archive, grouped) == [3]
+  expect near(archive, grouped) == ["2 Who", "7 Who"]
+  expect near(archive, Query { include: ["Who", "Teen"], groups: [["Teen"]] }) == ["2 Who", "7 Who"]
+}
+
+test "a tag and a broader one are two choices" {
+  archive = shelf(each(Numbering.all))
+  query = Query { include: ["Trek", "SF", "Fluff"] }
+  expect found(archive, query) == [1]
+  expect near(archive, query) == ["2 Fluff", "3 Trek", "4 Fluff", "5 Trek", "8 Fluff"]
+}
+
+test "two tags in a loop are two choices" {
+  archive = shelf(each(Numbering.all), [Link { tag: "SF", broader: "Trek" }])
+  expect near(archive, Query { include: ["Trek"] }) == ["6 Trek", "7 Trek"]
+  expect near(archive, Query { include: ["Trek", "SF"] }) == []
+}
+
+test "each blank or unknown name is a choice of its own, unless it's in a group" {
+  archive = shelf(each(Numbering.all))
+  expect found(archive, Query { include: ["Potter", "Flufff"] }) == []
+  expect near(archive, Query { include: ["Potter", "Flufff"] }) == ["6 Flufff", "7 Flufff"]
+  expect near(archive, Query { include: ["Potter", "Flufff", each("Nope", "Flufff", "")] }) == []
+  expect near(archive, Query { include: ["Potter", ""] }) == ["6 ", "7 "]
+  expect near(archive, Query { include: ["Potter"], groups: [["Nope", " "]] })
+    == ["6 (Nope, )", "7 (Nope, )"]
+}
+
+test "a story that fails a choice and has an excluded tag isn't a near miss" {
+  archive = shelf(each(Numbering.all))
+  query = Query { include: ["Potter", "Explicit"], exclude: ["Death"] }
+  expect found(archive, query) == []
+  expect near(archive, query) == ["7 Explicit", "8 Potter"]
+}
+
+// Rule 1 in NOTES.md. Story 6 has everything that was asked for.
+test "a story that fails only an exclusion isn't shown either" {
+  archive = shelf(each(Numbering.all))
+  exclude: List<Text> = [each("Death", "MCD", "major  character death")]
+  expect near(archive, Query { include: ["Potter", "Mature"], exclude }) == ["4 Potter", "7 Mature"]
+  expect near(archive, Query { exclude }) == []
+}
+
+test "a tag that's both included and excluded is failed by the stories that lack it" {
+  archive = shelf(each(Numbering.all))
+  expect near(archive, Query { include: ["Who", "t"], exclude: ["Teen"] }) == ["4 t", "5 t"]
+}
+
+test "a query with no choices has no near misses" {
+  expect near(shelf(each(Numbering.all)), each(Query {}, Query { groups: [[]] })) == []
+}
+
+test "a choice is shown just as the query spelled it" {
+  archive = shelf(each(Numbering.all))
+  expect near(archive, Query { include: [" \u{ff53}f ", "SF"] })
+    == ["6  \u{ff53}f ", "7  \u{ff53}f "]
+  expect near(archive, Query { groups: [["who", "TREK", "who"]] }, 1) == ["6 (who,TREK,who)"]
+}
+
+test "there are ten near misses unless a limit is given" {
+  stories = List.filled_by(each(0, 9, 11), at => Story { id: -at, tags: ["t{at % 2}"] })
+  results =
+    Archive.build(stories, TagRules {}, each(Numbering.all)).search(Query { include: ["x"] })
+  expect results.near_misses().map(miss => miss.id) == stories.first_items(10).map(one => one.id)
+  expect results.near_misses(1 << 56).size == stories.size
+}
