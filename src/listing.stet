@@ -121,11 +121,20 @@ pub fn Listing.ids_of(self, index: Index, filter: Filter, stories: StorySet) -> 
 
 // Returns the numbers of up to `limit` of the stories, in the order that they were given.
 pub fn Listing.first_of(self, stories: StorySet, limit: Size) -> List<u32> {
-  var first = List<u32>()
-  first.reserve(stories.count)
-  for piece in stories.pieces { append_stories(piece, edit first) }
-  first.sort_by_int(story => @positions[story])
-  first.truncate(limit)
+  // Sorting just the positions is several times quicker than sorting the stories by them.
+  var positions = @sorted_positions(stories)
+  positions.truncate(limit)
+  last = positions.last() else return []
+
+  var all = List<u32>(), first = List.filled(positions.size, u32(0))
+  for piece in stories.pieces { append_stories(piece, edit all) }
+  for story in all {
+    position = @positions[story]
+    if position <= last {
+      first[positions.partition_point(other => other < position)] = story
+    }
+  }
+
   first
 }
 
