@@ -1,6 +1,6 @@
 // Checks archives that are too large for the model: a realistic one, and some lopsided ones.
 
-import storytags { Archive, Link, Query, Story, TagRules }
+import storytags { Archive, Link, NearMiss, Query, Story, TagRules }
 import ../bench/made_up
 
 const story_count = 1_000_000
@@ -37,6 +37,11 @@ fn check(stories: [Story], rules: TagRules, wanted: Str, unwanted: Str) {
   results = archive.search(query)
   scanned = stories.filter(story => story.tags.has(wanted) and not story.tags.has(unwanted))
   if results.ids() != scanned.map(story => story.id) { fail Mismatch { what: "the stories" } }
+
+  misses = stories
+    .filter(story => not story.tags.has(wanted) and not story.tags.has(unwanted))
+    .map(story => NearMiss { id: story.id, failed: :tag(wanted) })
+  if results.near_misses(story_count) != misses { fail Mismatch { what: "the near misses" } }
 
   suggestions = results.suggest(50)
   if suggestions != Archive.build(stories, rules, :as_given).search(query).suggest(50) {
@@ -79,6 +84,19 @@ fn check_tick_boxes() {
     (results, others) = (archive.search(query), as_given.search(query))
     if results.ids() != scanned.map(story => story.id) {
       fail Mismatch { what: "the groups' stories" }
+    }
+
+    var misses = List<NearMiss>()
+    for story in stories {
+      if misses.size == 10 { break }
+      is_ticked = story.tags.any(tag => wanted.has(tag))
+      if is_ticked != ratings.has(story.tags[0]) and not story.tags.has(names[1001]) {
+        misses.push(NearMiss { id: story.id, failed: :group(query.groups[Int(is_ticked)]) })
+      }
+    }
+
+    if results.near_misses() != misses or others.near_misses() != misses {
+      fail Mismatch { what: "the groups' near misses" }
     }
 
     (suggestions, offers) = (results.suggest_from("Pairing"), results.offers(0, "Pairing"))

@@ -4,7 +4,7 @@
 
 import parallel
 import random
-import storytags { Archive, Link, Numbering, Offer, Query, Story, Suggestion, TagRules }
+import storytags { Archive, Link, NearMiss, Numbering, Offer, Query, Story, Suggestion, TagRules }
 import ../tests/plain { PlainArchive }
 
 fn main() {
@@ -52,7 +52,19 @@ fn any_tag(edit rng: random.Rng) -> Text {
   "{spellings[rng.below(spellings.size)]}{rng.below(2 << rng.below(14))}"
 }
 
-fn page_of(archive: Archive, query: Query) -> (List<Int>, List<Suggestion>, List<Offer>) {
+data Page {
+  ids: List<Int>,
+  suggestions: List<Suggestion>,
+  offers: List<Offer>,
+  near_misses: List<NearMiss>,
+}
+
+fn page_of(archive: Archive, query: Query) -> Page {
   results = archive.search(query)
-  (results.ids(), results.suggest() + results.suggest_from("Heading"), results.offers(0, "Heading"))
+  Page {
+    ids: results.ids(),
+    suggestions: results.suggest() + results.suggest_from("Heading"),
+    offers: results.offers(0, "Heading"),
+    near_misses: results.near_misses(),
+  }
 }

@@ -1,5 +1,5 @@
 import random
-import storytags { Archive, Link, Numbering, Query, Story, TagRules }
+import storytags { Archive, Link, Numbering, Query, Requirement, Story, TagRules }
 import ./model { Model }
 
 // With so few names, generated rules often overlap, loop and contradict each other.
@@ -72,12 +72,14 @@ fn expect_agreement(world: World, queries: [Query], branches: [Text] = []) {
     ids = model.search(query)
     suggestions = model.suggest(query)
     offers = List.filled_by(query.groups.size + 1, group => model.offers(query, group))
+    misses = model.near_misses(query)
     for archive in archives {
       results = archive.search(query)
       expect results.ids() == ids
       expect results.count == ids.size
       for limit in [0, 1, 3, 10, 1000] {
         expect results.suggest(limit) == suggestions.first_items(limit)
+        expect results.near_misses(limit) == misses.first_items(limit)
       }
 
       for branch in branches {
@@ -128,6 +130,19 @@ test "tick boxes in large archives agree with the model" {
   queries = List.filled_by(20, _ => Query { ..any_query(edit rng), groups: any_groups(edit rng) })
   branches = world.rules.hierarchy.first_items(4).map(link => link.broader)
   expect_agreement(world, [Query {}] + queries, branches)
+}
+
+test "near misses in small archives agree with the model" (
+  small: SmallWorld,
+  include: List<Name>,
+  groups: List<List<Name>>,
+) {
+  ticked = groups.first_items(3).map(group => all_spelled(group.first_items(3)))
+  queries = List.filled_by(5, count => all_spelled(include.first_items(count))).flat_map(names => {
+    [Query { include: names, groups: ticked }, Query { include: names, exclude: ["b"] }].list()
+  })
+
+  expect_agreement(small.world(), queries)
 }
 
 // This doesn't use the model. It does what a reader would, and counts the stories that come back.
@@ -184,4 +199,51 @@ test "taking an offer gives just as many stories as it said, and none that was e
   }
 
   expect taken >= 3
+}
+
+// Nor does this.
+test "giving up the choice beside a near miss finds the story, and giving up another doesn't" {
+  var rng = random.new(each(0..5)), tried = 0
+  world = large_world(edit rng, 3000)
+  archive = Archive.build(world.stories, world.rules, each(Numbering.all))
+  for _ in 0..10 {
+    query = Query { ..any_query(edit rng), groups: any_groups(edit rng) }
+    results = archive.search(query)
+    (shown, misses) = (Set.of(results.ids()), results.near_misses(3000))
+    var gained = List<(Int, Requirement)>()
+    for (choice, rest) in ways_to_give_up(archive, query) {
+      for id in archive.search(rest).ids() {
+        if not shown.has(id) { gained.push((id, choice)) }
+      }
+    }
+
+    expect misses.sorted_by(miss => miss.id).map(miss => (miss.id, miss.failed))
+      == gained.sorted_by(((id, _)) => id)
+    tried += misses.size
+  }
+
+  expect tried >= 100
+}
+
+// Returns each included tag and group, with what's left of the query without it.
+fn ways_to_give_up(archive: Archive, query: Query) -> List<(Requirement, Query)> {
+  var ways = List<(Requirement, Query)>()
+  for at, name in query.include {
+    var rest = copy query
+    rest.include.remove(at)
+    if archive.tag_name(name) is some(tag) {
+      rest.include =
+        query.include[..at] + query.include[at..].filter(other => archive.tag_name(other) != tag)
+    }
+
+    ways.push((:tag(name), rest))
+  }
+
+  for at, names in query.groups {
+    var rest = copy query
+    rest.groups.remove(at)
+    ways.push((:group(names), rest))
+  }
+
+  ways
 }

@@ -98,6 +98,7 @@ test "odd names agree with the plain archive's" (seed: u32, size: u8) {
   plain.compare(archives, Query { exclude: any_names(edit rng, 8) })
   groups = [any_names(edit rng, 8), any_names(edit rng, 3)].list()
   plain.compare(archives, Query { groups }, any_names(edit rng, 3))
+  plain.compare(archives, Query { include: any_names(edit rng, 2), groups: groups[..1] })
   for name in any_names(edit rng, 10) {
     expect archives[0].tag_name(name) == plain.tag_name(name)
     plain.compare(archives, Query { include: [name] })

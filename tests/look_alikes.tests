@@ -180,6 +180,13 @@ test "no answer depends on how the authors, the rules or the reader typed a name
     expect including(typed, all_disguised(edit rng, names)) == including(tidy, names)
   }
 
+  for count in [1, 2, 3] {
+    names = any_names(edit rng, count)
+    include = all_disguised(edit rng, names + names)
+    expect typed.search(Query { include }).near_misses(30).map(miss => miss.id)
+      == tidy.search(Query { include: names + names }).near_misses(30).map(miss => miss.id)
+  }
+
   for top in links.map(ends => copy ends[1]) {
     group = any_names(edit rng, 2)
     typed_group = all_disguised(edit rng, group)

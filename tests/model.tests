@@ -2,7 +2,7 @@
 // package. It works down from a query's tags, whereas the package works up from a story's, and it
 // only knows names of ASCII letters and digits.
 
-import storytags { Offer, Query, Story, Suggestion, TagRules }
+import storytags { NearMiss, Offer, Query, Requirement, Story, Suggestion, TagRules }
 
 // `tags` has an entry for each name, in lower case.
 pub type Model { ids: List<Int>, tags: Map<Text, Tag> }
@@ -106,4 +106,33 @@ pub fn Model.offers(self, query: Query, group: Int) -> List<Offer> {
     overall = @matches(Query { include: [one.tag] }).size
     (-one.if_added, -overall, one.tag.lower_ascii())
   })
+}
+
+// Tries every choice on every story that isn't excluded, and returns all that fail just one.
+pub fn Model.near_misses(self, query: Query) -> List<NearMiss> {
+  var choices = List<Requirement>()
+  for at, name in query.include {
+    if not query.include[..at].any(earlier => @are_one_tag(earlier, name)) {
+      choices.push(:tag(name))
+    }
+  }
+
+  for group in query.groups {
+    if not group.is_empty() { choices.push(:group(group)) }
+  }
+
+  @matches(Query { exclude: query.exclude }).filter_map(story => {
+    failed = choices.filter(choice => match choice {
+      :tag(name) => not @has(story, name)
+      :group(names) => not names.any(name => @has(story, name))
+    })
+
+    if failed.size == 1 { NearMiss { id: @ids[story], failed: failed[0] } } else { none }
+  })
+}
+
+fn Model.are_one_tag(self, name: Str, other: Str) -> Bool {
+  @tags.get(name.lower_ascii()) is some(ours)
+    and @tags.get(other.lower_ascii()) is some(theirs)
+    and ours.shown_as == theirs.shown_as
 }

@@ -2,7 +2,7 @@
 // code with the package. Unlike the model, it knows Unicode names, and it's quick enough for
 // archives that are large enough to take the package's fast paths.
 
-import storytags { Archive, Offer, Query, Story, Suggestion, TagRules }
+import storytags { Archive, NearMiss, Offer, Query, Requirement, Story, Suggestion, TagRules }
 import unicode
 
 // NOTES.md's list of the characters that count for nothing, and of those that count as others.
@@ -152,6 +152,34 @@ fn PlainArchive.offers(self, query: Query, group: Int) -> List<Offer> {
     .map(tag => Offer { tag: @tags[tag].shown_as, if_added: now.size + after[tag] - before[tag] })
 }
 
+// Returns all the stories that have no excluded tag, and fail just one choice.
+fn PlainArchive.near_misses(self, query: Query) -> List<NearMiss> {
+  var choices = List<(Requirement, List<Int>)>()
+  for name in query.include {
+    tags = [name].filter_map(one => @find(one))
+    if tags.is_empty() or not choices.any(((_, earlier)) => earlier == tags) {
+      choices.push((:tag(name), tags))
+    }
+  }
+
+  for group in query.groups {
+    if not group.is_empty() {
+      choices.push((:group(group), group.filter_map(name => @find(name))))
+    }
+  }
+
+  var misses = List<NearMiss>()
+  for at in @matches(Query { exclude: query.exclude }) {
+    story = @stories[at]
+    are_met = choices.map(((_, tags)) => tags.any(tag => story.tags.has(tag)))
+    if are_met.count(is_met => not is_met) == 1 and are_met.find(false) is some(failed) {
+      misses.push(NearMiss { id: story.id, failed: choices[failed].0 })
+    }
+  }
+
+  misses
+}
+
 fn PlainArchive.is_beneath(self, name: Str, branch: Str) -> Bool {
   (some(tag), some(top)) = (@find(name), @find(branch)) else return false
   tag != top and @with_all_above([tag]).has(top)
@@ -163,6 +191,7 @@ pub data Disagreement { about: Text, query: Query }
 pub fn PlainArchive.compare(self, archives: [Archive], query: Query, branches: [Text] = [])
     fails Disagreement {
   (ids, suggestions) = @page(query)
+  misses = @near_misses(query)
   for archive in archives {
     results = archive.search(query)
     if results.count != ids.size { fail Disagreement { about: "the count", query } }
@@ -170,6 +199,12 @@ pub fn PlainArchive.compare(self, archives: [Archive], query: Query, branches: [
     for limit in [1, 10, 64, 65, 300, 10_000_000] {
       if results.suggest(limit) != suggestions.first_items(limit) {
         fail Disagreement { about: "{limit} suggestions", query }
+      }
+    }
+
+    for limit in [10, 10_000_000] {
+      if results.near_misses(limit) != misses.first_items(limit) {
+        fail Disagreement { about: "{limit} near misses", query }
       }
     }
   }
