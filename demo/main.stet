@@ -5,6 +5,7 @@
 //   any:Fluff,Angst     adds a group, which asks for any of its tags
 //   from:AU             lists the suggestions from a tag's branch
 //   widen:1:AU          lists the offers for the first group, from a tag's branch
+//   near:10             lists up to that many near misses
 
 import storytags { Archive, Link, Query, Story, Suggestion, TagRules }
 
@@ -51,16 +52,31 @@ BadWiden is Shown {
   }
 }
 
+data BadNear { choice: Text }
+
+BadNear is Shown {
+  fn text(self) -> Text {
+    "{@choice} needs the most near misses to list, as in near:10"
+  }
+}
+
 // `widenings` has the number of a group, from 1, and a branch.
 data Request {
   query: Query = Query {},
   branches: List<Text> = [],
   widenings: List<(Int, Text)> = [],
+  near_limit: Size? = none,
 }
 
 // A misspelled exclusion would hide nothing, so each name is looked up first.
 fn look_up(archive: Archive, name: Str) -> Text {
   archive.tag_name(name) else fail UnknownTag { name }
+}
+
+// A near miss shows a choice as the query has it, so the query keeps the reader's spelling.
+fn as_typed(archive: Archive, name: Str) -> Text {
+  _ = look_up(archive, name)
+  name
 }
 
 fn read_request(archive: Archive, choices: [Text]) -> Request {
@@ -69,7 +85,7 @@ fn read_request(archive: Archive, choices: [Text]) -> Request {
     match choice.cut(':') {
       ("any", some(names)) => {
         ticked = names.split(',').filter(name => not name.is_empty())
-        request.query.groups.push(ticked.map(name => look_up(archive, name)))
+        request.query.groups.push(ticked.map(name => as_typed(archive, name)))
       }
       ("from", some(name)) => request.branches.push(look_up(archive, name))
       ("widen", some(rest)) => {
@@ -78,8 +94,12 @@ fn read_request(archive: Archive, choices: [Text]) -> Request {
         if number < 1 { fail BadWiden { choice } }
         request.widenings.push((number, look_up(archive, name)))
       }
+      ("near", some(digits)) => {
+        limit = Size.of(digits.to_int() else -1) else fail BadNear { choice }
+        request.near_limit = limit
+      }
       else => {
-        tag = look_up(archive, choice.trim_prefix("-"))
+        tag = as_typed(archive, choice.trim_prefix("-"))
         if choice.starts_with("-") {
           request.query.exclude.push(tag)
         } else {
@@ -98,6 +118,18 @@ fn browse(choices: [Text]) -> List<Text> {
   results = archive.search(request.query)
   var lines: List<Text> = [results.count.with_noun("story", "stories")]
   for id in results.ids() { lines.push("  {shelf[id].0}") }
+
+  if request.near_limit is some(limit) {
+    lines.push("Almost what you asked for")
+    for miss in results.near_misses(limit) {
+      lacking = match miss.failed {
+        :tag(name) => "{name}"
+        :group(names) => "any of {names.join(", ")}"
+      }
+
+      lines.push("  {shelf[miss.id].0}, without {lacking}")
+    }
+  }
 
   suggestions = results.suggest(3)
   if not suggestions.is_empty() { lines.push("Narrow by") }

@@ -39,3 +39,22 @@ test "the demo refuses a misspelled tag" {
 test "the demo says how to ask for offers" {
   expect browse([each("widen:AU", "widen:one:AU", "widen:0:AU")]) fails BadWiden { .. }
 }
+
+test "the demo lists near misses as they were typed, and none that's excluded" {
+  choices: List<Text> = ["angst", "any:coffee shop au,H/C", "-Death"]
+  page: List<Text> = [
+    "0 stories",
+    "Almost what you asked for",
+    "  Two Sugars, without angst",
+    "  Low Orbit, without any of coffee shop au, H/C",
+    "  The Long Way Home, without angst",
+    "  Mended, without angst",
+  ]
+
+  expect browse(choices + ["near:10"]) == page
+  expect browse(choices + ["near:1"]) == page[..3]
+}
+
+test "the demo says how to ask for near misses" {
+  expect browse([each("near:", "near:ten", "near:-1")]) fails BadNear { .. }
+}
