@@ -186,6 +186,8 @@ pub fn Archive.search(self, query: Query) -> Results {
     result.selection.groups[at] == @vocabulary.find_each(names)
   }
 
+  claim result.requirements == requirements_of(query)
+
   tags = QueryTags {
     included: @vocabulary.find_each(query.include),
     excluded: @vocabulary.find_each(query.exclude),
@@ -205,6 +207,12 @@ pub fn Archive.search(self, query: Query) -> Results {
 }
 
 fn requirements_of(query: Query) -> List<Requirement> {
+  claim result.size == query.include.size + query.groups.size
+  claim every at, name in query.include { result[at] is :tag(shown) and shown == name }
+  claim every at, names in query.groups {
+    result[query.include.size + at] is :group(shown) and shown == names
+  }
+
   query.include.map(name => Requirement.tag(name))
     + query.groups.map(names => Requirement.group(names))
 }
@@ -395,10 +403,23 @@ pub data NearMiss { id: Int, failed: Requirement }
 // Returns up to `limit` stories that fail just one of the query's included tags and groups, in the
 // order that the stories were given. A story with an excluded tag is never among them.
 pub fn Results.near_misses(self, limit: Size = 10) -> List<NearMiss> {
+  spec near = @selection.near_misses()
+
+  // They're the first near misses, and none is left out unless the limit is reached.
+  claim result.size == min(limit, near.size)
+  claim every at, miss in result { @selection.source.ids.get(near[at]) == miss.id }
+
+  // Beside each is the only choice that it fails.
+  claim every at, miss in result {
+    @selection.failed_by(near[at]) is [place] and @requirements.get(place) == miss.failed
+  }
+
   index = @archive.index
-  places = @tags.choice_places()
+  places = @tags.choice_places(@selection)
   choices = places.map(place => @archive.choice_of(@tags.required_at(place)))
-  stories = search.nearly_matching(index, choices, @archive.choice_of(@tags.excluded))
+  excluded = @archive.choice_of(@tags.excluded)
+  stories = search.nearly_matching(index, choices, excluded)
+  proof near_misses_agree(@archive, @selection, choices, excluded, stories)
   @archive.listing.first_of(stories, limit).map(story => {
     failed = search.first_failed(index, choices, story) else panic("a near miss fails a choice")
     NearMiss { id: @archive.listing.id_of(story), failed: @requirements[places[failed]] }
@@ -407,13 +428,25 @@ pub fn Results.near_misses(self, limit: Size = 10) -> List<NearMiss> {
 
 // Returns the places of the reader's choices, among the included tags and then the groups. A tag
 // that was already included isn't another choice, nor is a group with no names.
-fn QueryTags.choice_places(self) -> List<Int> {
+fn QueryTags.choice_places(self, selection: ProofOnly<Selection>) -> List<Int> {
+  proved require selection.included == @included, selection.groups == @groups
+
+  claim result == selection.choices()
+
   var places = List<Int>(), seen = Set<u32>()
   for at, tag in @included {
+    invariant places == range_list(0, at).filter(place => selection.is_choice(place))
+    invariant every other: u32 {
+      seen.has(other) == (other != blank and @included[..at].has(other))
+    }
+
     if tag == blank or seen.add(tag) { places.push(at) }
   }
 
   for at, group in @groups {
+    invariant places
+      == range_list(0, @included.size + at).filter(place => selection.is_choice(place))
+
     if not group.is_empty() { places.push(@included.size + at) }
   }
 

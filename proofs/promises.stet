@@ -35,6 +35,47 @@ pub proof fn offers_leave_out_exclusions(results: Results, group: Int, branch: S
   }
 }
 
+// A story with an excluded tag, or one beneath that, is never a near miss.
+pub proof fn near_misses_leave_out_exclusions(
+  results: Results,
+  limit: Size,
+  position: Size,
+  own: u32,
+  unwanted: u32,
+) {
+  spec source = results.selection.source
+
+  require position < source.ids.size, source.written.at(position).has(own)
+  require unwanted != blank,
+    results.selection.excluded.has(unwanted),
+    source.hierarchy.leads_to(own, unwanted)
+
+  claim if results.near_misses(limit) returns misses {
+    every miss in misses { miss.id != source.ids[position] }
+  }
+}
+
+// A story that's in the results is never listed as a near miss too.
+pub proof fn near_misses_are_not_results(results: Results, limit: Size, position: Size) {
+  require position < results.selection.source.ids.size, results.selection.matches(position)
+
+  claim if results.near_misses(limit) returns misses {
+    every miss in misses { miss.id != results.selection.source.ids[position] }
+  }
+
+  spec selection = results.selection
+  prove every place in selection.choices() {
+    selection.source.meets(position, selection.required_at(place))
+  }
+
+  filter_none(
+    selection.choices(),
+    place => not selection.source.meets(position, selection.required_at(place)),
+  )
+  prove not selection.is_near_miss(position)
+  sequences.filtered_range(0, selection.source.ids.size, at => selection.is_near_miss(at))
+}
+
 // A story never goes missing if it matches, and never shows up twice.
 pub proof fn match_shows_once(results: Results, position: Size) {
   require position < results.selection.source.ids.size, results.selection.matches(position)
@@ -67,5 +108,24 @@ pub proof fn numberings_agree(stories: [Story], rules: TagRules, query: Query) {
       and ours.ids() returns our_ids
       and theirs.ids() returns their_ids {
     our_ids == their_ids and ours.count == theirs.count
+  }
+}
+
+// Renumbering never changes the near misses, their order or the choices beside them.
+pub proof fn near_misses_ignore_numbering(
+  stories: [Story],
+  rules: TagRules,
+  query: Query,
+  limit: Size,
+) {
+  require stories.size <= u32.max_value()
+
+  claim if Archive.build(stories, rules, :similar_together) returns renumbered
+      and Archive.build(stories, rules, :as_given) returns as_given
+      and renumbered.search(query) returns ours
+      and as_given.search(query) returns theirs
+      and ours.near_misses(limit) returns our_misses
+      and theirs.near_misses(limit) returns their_misses {
+    our_misses == their_misses
   }
 }

@@ -187,3 +187,73 @@ proof fn branch_splits_agree(
     counts_agree(archive, selection, stories, tag, index.rank_of[tag])
   }
 }
+
+// Whether each of the search's choices has the tags of one of the reader's, in order.
+spec fn Archive.are_choices_of(self, choices: [Choice], selection: Selection) -> Bool {
+  choices.size == selection.choices().size and every at, place in selection.choices() {
+    is_choice_of(choices[at], selection.required_at(place), @index)
+  }
+}
+
+proof fn failures_agree(archive: Archive, selection: Selection, choices: [Choice], position: Int) {
+  spec index = archive.index
+  spec places = selection.choices()
+
+  require identical(selection.source, archive.source), 0 <= position < index.story_count
+  require archive.are_choices_of(choices, selection)
+
+  spec story = archive.listing.story_at(position)
+  claim search.failures(index, story, choices) == selection.failed_by(position).size
+  claim every at, place in places {
+    search.meets(index, story, choices[at]) or selection.failed_by(position).has(place)
+  }
+
+  prove every at, place in places {
+    search.meets(index, story, choices[at])
+      == selection.source.meets(position, selection.required_at(place))
+  } by {
+    prove selection.is_choice(place)
+    choice_agrees(archive, choices[at], selection.required_at(place), position)
+  }
+
+  sequences.counts_pair_up(
+    choices,
+    choice => not search.meets(index, story, choice),
+    places,
+    place => not selection.source.meets(position, selection.required_at(place)),
+  )
+}
+
+proof fn near_misses_agree(
+  archive: Archive,
+  selection: Selection,
+  choices: [Choice],
+  excluded: Choice,
+  stories: StorySet,
+) {
+  spec index = archive.index
+  spec listing = archive.listing
+
+  require identical(selection.source, archive.source), archive.are_choices_of(choices, selection)
+  require is_choice_of(excluded, selection.excluded, index)
+  require every story: u32 {
+    stories.has(story) == search.is_near(index, story, choices, excluded)
+  }
+
+  claim listing.positions_of(stories) == selection.near_misses()
+  claim every position in selection.near_misses() {
+    0 <= position < index.story_count and every at, place in selection.choices() {
+      search.meets(index, listing.story_at(position), choices[at])
+        or selection.failed_by(position) == [place]
+    }
+  } by {
+    failures_agree(archive, selection, choices, position)
+  }
+
+  prove every position in 0..index.story_count {
+    stories.has(listing.story_at(position)) == selection.is_near_miss(position)
+  } by {
+    failures_agree(archive, selection, choices, position)
+    choice_agrees(archive, excluded, selection.excluded, position)
+  }
+}

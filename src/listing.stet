@@ -15,7 +15,7 @@ import ./search { Filter, has_all, has_none }
 import ./sequences { are_inverses, counted_once, is_distinct, is_rising }
 import ./story_set { Piece, StorySet, any_size, stories_in }
 import ./story_tags { is_in_bitmap }
-import ./tiles { Tile, empty_tile, holds, stories_of, tile_size }
+import ./tiles { Tile, empty_tile, holds, is_marked, stories_of, tile_size }
 
 // These are the tags in the first word of a mask.
 const max_bitmaps = 64
@@ -121,15 +121,35 @@ pub fn Listing.ids_of(self, index: Index, filter: Filter, stories: StorySet) -> 
 
 // Returns the numbers of up to `limit` of the stories, in the order that they were given.
 pub fn Listing.first_of(self, stories: StorySet, limit: Size) -> List<u32> {
+  proved require every story: u32 { story < @positions.size or not stories.has(story) }
+
+  spec given = @positions_of(stories)
+  claim result.size == min(limit, given.size)
+    and every at, story in result { story == @story_at(given[at]) }
+
   // Sorting just the positions is several times quicker than sorting the stories by them.
   var positions = @sorted_positions(stories)
   positions.truncate(limit)
   last = positions.last() else return []
 
   var all = List<u32>(), first = List.filled(positions.size, u32(0))
-  for piece in stories.pieces { append_stories(piece, edit all) }
-  for story in all {
+  for at, piece in stories.pieces {
+    invariant all == stories_in(stories.pieces[..at])
+
+    append_stories(piece, edit all)
+  }
+
+  proof sequences.filtered_range(0, @positions.size, position => stories.has(@story_at(position)))
+  proof story_set.pieces_list_once(stories.pieces)
+  for done, story in all {
+    invariant first.size == positions.size and every at, position in positions {
+      first[at] == @story_at(position) or not all[..done].any(seen => seen == @story_at(position))
+    }
+
     position = @positions[story]
+    prove stories.has(story) and @story_at(position) == story
+    prove given.has(position)
+    prove position > last or positions.has(position)
     if position <= last {
       first[positions.partition_point(other => other < position)] = story
     }
@@ -139,6 +159,8 @@ pub fn Listing.first_of(self, stories: StorySet, limit: Size) -> List<u32> {
 }
 
 pub fn Listing.id_of(self, story: u32) -> Int {
+  claim story < @positions.size and result == @ids.at(@positions[story])
+
   var id = [0]
   @ids.copy_to([@positions[story]], edit id)
   id[0]

@@ -9,7 +9,7 @@ import ./sequences { filtered_rising, is_rising }
 import ./story_set { Crowd, Piece, StorySet, are_in_order, max_pieces, spans }
 import ./tag_lists { TagList }
 import ./tag_masks { Mask, empty_mask, marks, mask_bits, mask_words, max_common }
-import ./tiles { Tile, holds, size_of, tile_size, tile_words }
+import ./tiles { Tile, holds, is_marked, size_of, tile_size, tile_words }
 
 // With fewer stories than this in a tile, it's quicker to look at each one's tags.
 const least_crowd = 40
@@ -294,6 +294,7 @@ fn drop_empty_crowds(edit piece: Piece) {
   proved require piece.is_valid()
 
   claim piece.is_valid() and piece.start == old piece.start and piece.end == old piece.end
+  claim piece.loose == old piece.loose
   claim every story: u32 { piece.has(story) == (old piece).has(story) }
 
   prove every crowd in piece.crowds {

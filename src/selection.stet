@@ -6,6 +6,7 @@
 import ./hierarchy { Hierarchy }
 import ./rows { Rows }
 import ./sequences { count_grows, counts_add }
+import ./vocabulary { blank }
 
 // What an archive was built from. `written` has a row for each story, with its tags as written,
 // and `links` has one for each link that was given.
@@ -78,6 +79,43 @@ pub spec fn Selection.widening(self, group: Int, tag: u32) -> Selection {
 pub spec fn Selection.missed_by(self, group: Int) -> Selection {
   ticked = @groups.get(group) else return self
   Selection { ..self, excluded: @excluded + ticked, groups: @groups.with_item_at(group, []) }
+}
+
+// A query's requirements are its included tags and then its groups, and each goes by its place
+// there. These are the tags that would each meet one.
+pub spec fn Selection.required_at(self, place: Int) -> [u32] {
+  if @included.get(place) is some(tag) {
+    [tag]
+  } else {
+    @groups.get(place - @included.size) else []
+  }
+}
+
+// A tag that was already included isn't another choice, nor is a group with no names. Each blank or
+// unknown name is one.
+pub spec fn Selection.is_choice(self, place: Int) -> Bool {
+  if @included.get(place) is some(tag) {
+    tag == blank or not @included[..place].has(tag)
+  } else {
+    @required_at(place).size > 0
+  }
+}
+
+pub spec fn Selection.choices(self) -> [Int] {
+  range_list(0, @included.size + @groups.size).filter(place => @is_choice(place))
+}
+
+// The places of the choices that a story fails.
+pub spec fn Selection.failed_by(self, position: Int) -> [Int] {
+  @choices().filter(place => not @source.meets(position, @required_at(place)))
+}
+
+pub spec fn Selection.is_near_miss(self, position: Int) -> Bool {
+  @failed_by(position).size == 1 and every tag in @excluded { not @source.has(position, tag) }
+}
+
+pub spec fn Selection.near_misses(self) -> [Int] {
+  range_list(0, @source.ids.size).filter(position => @is_near_miss(position))
 }
 
 // Including a tag leaves the stories that have it, and excluding it leaves the rest.

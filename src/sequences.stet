@@ -93,3 +93,21 @@ pub proof fn counts_add(
 
   claim numbers.filter(either).size == numbers.filter(one).size + numbers.filter(other).size
 }
+
+// Two lists have the same count if their items pass or fail in pairs.
+pub proof fn counts_pair_up<T: Exact>(
+  items: [T],
+  item_test: fn(T) -> Bool,
+  numbers: [Int],
+  test: fn(Int) -> Bool,
+) {
+  require items.size == numbers.size,
+    every at, item in items { item_test(item) == test(numbers[at]) }
+  decreases items.size
+
+  claim items.count(item_test) == numbers.filter(test).size
+
+  if items.size > 0 {
+    counts_pair_up(items[..items.size - 1], item_test, numbers[..numbers.size - 1], test)
+  }
+}

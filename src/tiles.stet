@@ -17,6 +17,11 @@ pub spec fn holds(tile: Tile, story: Int) -> Bool {
   story >= 0 and has_bit(tile[story / 64 % tile_words], story % 64)
 }
 
+// Whether a bit is set, in a list of tiles that starts with the one whose index is `start`.
+pub spec fn is_marked(found: [Tile], start: Int, bit: Int) -> Bool {
+  0 <= bit / tile_size - start < found.size and holds(found[bit / tile_size - start], bit)
+}
+
 // The stories in the tile with this index, in rising order.
 pub spec fn stories_of(tile: Tile, index: Int) -> [Int] {
   opaque

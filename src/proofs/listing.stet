@@ -69,11 +69,6 @@ proof fn sorts_positions(listing: Listing, set: StorySet, unsorted: [u32], sorte
   sequences.same_if_rising(sorted, listing.positions_of(set))
 }
 
-// Whether a bit is set, in a list of tiles that starts with the one whose index is `start`.
-spec fn is_marked(found: [Tile], start: Int, bit: Int) -> Bool {
-  0 <= bit / tile_size - start < found.size and holds(found[bit / tile_size - start], bit)
-}
-
 spec fn is_in_all(bitmaps: [Tile], tile_count: Int, bits: [u32], story: Int) -> Bool {
   every bit in bits { is_in_bitmap(bitmaps, tile_count, bit, story) }
 }
