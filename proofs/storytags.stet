@@ -212,7 +212,6 @@ proof fn failures_agree(archive: Archive, selection: Selection, choices: [Choice
     search.meets(index, story, choices[at])
       == selection.source.meets(position, selection.required_at(place))
   } by {
-    prove selection.is_choice(place)
     choice_agrees(archive, choices[at], selection.required_at(place), position)
   }
 

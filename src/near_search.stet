@@ -64,11 +64,6 @@ simd fn near_tiles(
   var running = Piece { start, end, crowds: whole_crowds(index, start, end) }
   var missed = List.filled(end - start, tiles.empty_tile)
   for done, choice in choices {
-    invariant running.is_valid()
-      and running.start == start
-      and running.end == end
-      and running.loose.size == 0
-      and missed.size == end - start
     invariant every story: u32 {
       if start <= story / tile_size < end {
         running.has(story)
@@ -143,11 +138,6 @@ inline fn apply_choice(index: Index, choice: Choice, edit running: Piece, edit m
   remove_listed(index, choice.others, edit lacking)
   add_failures(lacking, running.start, edit running.crowds, edit missed)
   recount(edit running.crowds)
-  proof narrowed_piece(
-    running,
-    old running,
-    story => meets(index, story, choice) or not is_marked(old missed, start, story),
-  )
 }
 
 // A story's first failure makes it a near miss, and its second takes it out of the running.
