@@ -1,5 +1,5 @@
 # storytags
-A Stet package that filters a fiction archive by its tags. It honors synonyms and broader tags, and suggests tags to narrow by, with the number of stories that each choice would leave. It can also fill in a page of tick boxes. It uses no files, network or clock.
+A Stet package that filters a fiction archive by its tags. It honors synonyms and broader tags, and suggests tags to narrow by, with the number of stories that each choice would leave. It can also fill in a page of tick boxes, and list the stories that a search nearly found. It uses no files, network or clock.
 
 Add it to a project with `stet add PATH/TO/THIS/FOLDER circle/storytags`.
 
@@ -38,6 +38,7 @@ fn main() {
 | `results.suggest(limit = 10)` | The tags that divide the results most evenly, each with what including or excluding it would leave. |
 | `results.suggest_from(branch, limit = 10)` | The same, for only the tags beneath the one that `branch` names. |
 | `results.offers(group, branch, limit = 10)` | The tags beneath `branch` that would give the most results if they were added to `query.groups[group]`, each with how many there would then be. |
+| `results.near_misses(limit = 10)` | The stories that fail just one included tag or group, each with the one that it fails. An excluded story is never among them. |
 | `archive.tag_name(name)` | The name that a tag is shown by, or none if it's unknown. |
 | `archive.list_size()` | The room that the coded lists take. |
 
@@ -101,12 +102,43 @@ The number beside each box is how many stories ticking it would give:
       [ ] Kirk/Spock (1)
       [ ] Doctor/Rose (1)
 
+## Near misses
+When a search finds too little, list what the reader would get by giving up one choice. Each included tag is a choice, and so is each whole group. Near misses come in the order that the stories were given, and each choice is spelled as the query has it.
+
+```stet
+import circle/storytags { Archive, Query, Story, TagRules }
+
+fn main() {
+  stories = [
+    Story { id: 1, tags: ["General", "Trek", "Fluff"] },
+    Story { id: 2, tags: ["Mature", "Potter"] },
+    Story { id: 3, tags: ["Teen", "Potter", "MCD"] },
+    Story { id: 4, tags: ["Mature", "Trek"] },
+  ]
+
+  archive = Archive.build(stories, TagRules {})
+  query = Query { include: ["potter"], groups: [["General", "Teen"]], exclude: ["MCD"] }
+  for miss in archive.search(query).near_misses() {
+    match miss.failed {
+      :tag(name) => Console.print("{miss.id} lacks {name}")
+      :group(names) => Console.print("{miss.id} has none of {names.join(", ")}")
+    }
+  }
+}
+```
+
+Story 4 fails both choices. Story 3 fails neither, but **a story with an excluded tag is never a near miss,** since the reader asked not to see it. That leaves:
+
+    1 lacks potter
+    2 has none of General, Teen
+
 ## The demo
     stet build demo/main.stet -o tmp/demo
     tmp/demo AU -Death
     tmp/demo "any:Space AU,H/C" -Death from:AU widen:1:AU
+    tmp/demo Angst "any:Coffee Shop AU,H/C" -Death near:10
 
-`any:` adds a group, `from:` lists a branch's suggestions, and `widen:1:` lists the first group's offers from a branch.
+`any:` adds a group, `from:` lists a branch's suggestions, `widen:1:` lists the first group's offers from a branch, and `near:10` lists up to ten near misses.
 
 ## How it works
 1. Names are looked up in a packed hash table. Only those that aren't ASCII, or that have odd spaces, have their look-alikes replaced and are folded by Unicode's rules (src/vocabulary.stet, src/look_alikes.stet).
@@ -118,6 +150,7 @@ The number beside each box is how many stories ticking it would give:
 7. Suggestions count the common tags first. Another tag is only considered if it's used enough to be among the best (src/splits.stet).
 8. A group keeps the stories that excluding it would remove, so it reads the lists as an exclusion does, and skips the same blocks (src/search.stet).
 9. A branch is found by following the links down from its top (src/branches.stet). Offers search for the stories that only the group keeps out, and count the branch's tags among those.
+10. Near misses read each choice's lists once, and keep a bitmap of the stories that have failed one choice. A story drops out at its second failure, and blocks are skipped where none is left. Only the stories that are listed have their own tags read, to see which choice they failed (src/near_search.stet).
 
 ## Speed
     stet build bench/browse.stet -o tmp/browse
@@ -140,17 +173,21 @@ Suggestions are slowest for a large result in which nearly all the tags are rare
 
 bench/tick_boxes.stet times tick boxes on the same archive, with headings added. On a million stories, a search with three groups of twenty names takes under 1 ms. Ten suggestions or offers take up to 7 ms from a branch of over fifty thousand tags, or 12 ms on one core. The slowest such branch that was tried, with 40 equally used tags on each story, took 25 ms.
 
+bench/near_misses.stet times ten near misses. On the same million stories, they take about 5 ms for five groups with 83 names and fifty exclusions, and up to 16 ms when every story is a near miss. With 40 of 400 equally used tags on each story, three groups of twenty take about 12 ms. Twenty such groups take about as long as their search does, which is 45 ms, or 0.13 s on one core.
+
 ## What's proved
 The proofs start once each name has been turned into a tag's number, and they end where a suggested or offered tag is turned back into a name. They hold for any archive and query, with or without groups, under either numbering. src/selection.stet says what a query means, storytags.stet has the claims on each call, and proofs/promises.stet has what must never happen.
 
-- A story never shows up if it has an excluded tag, or one that's beneath that by any number of links. No group brings it back, and the number beside an offer never counts it.
+- A story never shows up if it has an excluded tag, or one that's beneath that by any number of links. No group brings it back, it's never a near miss, and the number beside an offer never counts it.
 - `results.ids()` has just the stories with every included tag, at least one from each group that has names, and no excluded one, once each, in the order that they were given. `results.count` is how many those are.
 - The two counts beside a suggested tag are just what including and excluding it would leave. Each is at least 1 and less than `results.count`, so a tag that would change nothing is never suggested.
 - There are never more suggestions than were asked for. If there are fewer, every tag that divides the results is among them.
 - The last two points hold for a branch's suggestions too, among the tags that are beneath its top by any number of links. No other tag is suggested, nor is the top itself.
 - The number beside an offer is just how many results there would be with its tag added to the group, and is more than `results.count`. The tag is in the branch, and a position with no group has no offers.
 - There are never more offers than were asked for. If there are fewer, every tag in the branch that would add a story is among them.
-- Renumbering changes neither the ids, their order nor the count, and a suggested or offered tag's counts don't depend on it.
+- The near misses are just the stories that have no excluded tag and fail exactly one choice, in the order that they were given, up to the limit. None of them is in the results.
+- Beside each near miss is the one choice that it fails, as the query spelled it: the first name that its tag was included by, or the whole group.
+- Renumbering changes neither the ids, their order, the count nor the near misses, and a suggested or offered tag's counts don't depend on it.
 - Each block and each tag's list reads back as it was stored, and skipping blocks loses no story.
 - Every link in the hierarchy counts, and is stored once however often it's given.
 - A build is refused just when two stories share an id.
@@ -159,14 +196,14 @@ The proofs start once each name has been turned into a tag's number, and they en
 All of this is about calls that return. That none panics is only tested, and indexes and arithmetic that the compiler couldn't prove safe are checked at run time.
 
 ## What's only tested
-- **Names.** Which spellings are one tag, that the names in each story, rule and query, and a branch's name, are turned into the right tags, that a link's two names aren't swapped, and which name a tag is shown by. So the exclusion of a synonym, or of a name that was typed differently, rests on tests of the lookup, as well as on the proofs. So does getting the promised number when a shown name is given back.
+- **Names.** Which spellings are one tag, that the names in each story, rule and query, and a branch's name, are turned into the right tags, that a link's two names aren't swapped, and which name a tag is shown by. So the exclusion of a synonym, or of a name that was typed differently, rests on tests of the lookup, as well as on the proofs. So does getting the promised number when a shown name is given back, and counting two names for one tag as one choice.
 - **The order of suggestions and offers,** that no tag is listed twice, and which are chosen when more tags qualify than were asked for. So it's only tested that renumbering changes none of that.
-- **What makes it quick and small.** Blocks are skipped for included tags, excluded ones and groups alike (src/search.tests), runs take no code, and similar stories end up together (src/renumber.tests). `list_size` is only tested too.
+- **What makes it quick and small.** Blocks are skipped for included tags, excluded ones, groups and near misses alike (src/search.tests), runs take no code, and similar stories end up together (src/renumber.tests). `list_size` is only tested too.
 
 The tests check whole answers, so they also cover the proved parts:
 - tests/against_model.tests compares them with a plain model, under both numberings, on generated archives of up to 2,500 stories.
 - tests/against_plain.tests compares them with a plain archive that knows Unicode names (tests/plain.stet). test/odd_pages.stet does that on a large and unusual archive, where it also serves several readers at once. slow/pages.stet does it on a million stories, and is run by hand: `stet run slow/pages.stet`.
 - tests/look_alikes.tests disguises the names in drawn archives and queries, and checks that no answer changes. test/characters.stet compares names with the plain archive's for every Unicode character.
-- tests/tick_boxes.tests has worked examples of groups, branches and offers.
+- tests/tick_boxes.tests has worked examples of groups, branches and offers, and tests/near_misses.tests has those of near misses.
 - tests/edges.tests has archives that sit where one fast path gives way to another.
-- test/large.stet chooses each suggestion, and checks that it leaves as many stories as it said, on a million stories. It does the same for a large branch's suggestions and offers.
+- test/large.stet chooses each suggestion, and checks that it leaves as many stories as it said, on a million stories. It does the same for a large branch's suggestions and offers, and compares near misses with a plain scan.
