@@ -176,24 +176,26 @@ bench/tick_boxes.stet times tick boxes on the same archive, with headings added.
 bench/near_misses.stet times ten near misses. On the same million stories, they take about 5 ms for five groups with 83 names and fifty exclusions, and up to 16 ms when every story is a near miss. With 40 of 400 equally used tags on each story, three groups of twenty take about 12 ms. Twenty such groups take about as long as their search does, which is 45 ms, or 0.13 s on one core.
 
 ## What's proved
-The proofs start once each name has been turned into a tag's number, and they end where a suggested or offered tag is turned back into a name. They hold for any archive and query, with or without groups, under either numbering. src/selection.stet says what a query means, storytags.stet has the claims on each call, and proofs/promises.stet has what must never happen.
+These hold for any archive and query, under either numbering. They're about tags, and not their names: finding the tag that a name stands for, and the name to show for a tag, is only tested. **A name that the archive doesn't know is on no story, so a misspelled exclusion hides nothing.** Check what a reader types with `tag_name`.
 
 - A story never shows up if it has an excluded tag, or one that's beneath that by any number of links. No group brings it back, it's never a near miss, and the number beside an offer never counts it.
 - `results.ids()` has just the stories with every included tag, at least one from each group that has names, and no excluded one, once each, in the order that they were given. `results.count` is how many those are.
 - The two counts beside a suggested tag are just what including and excluding it would leave. Each is at least 1 and less than `results.count`, so a tag that would change nothing is never suggested.
 - There are never more suggestions than were asked for. If there are fewer, every tag that divides the results is among them.
-- The last two points hold for a branch's suggestions too, among the tags that are beneath its top by any number of links. No other tag is suggested, nor is the top itself.
-- The number beside an offer is just how many results there would be with its tag added to the group, and is more than `results.count`. The tag is in the branch, and a position with no group has no offers.
+- The last two points hold for `suggest_from` too, within its branch. A tag's branch is every other tag that's beneath it, by any number of links, and nothing outside that is suggested.
+- The number beside an offer is just how many results there would be with its tag added to the group, and is more than `results.count`. The tag is in the branch. A group that the query doesn't have gets no offers.
 - There are never more offers than were asked for. If there are fewer, every tag in the branch that would add a story is among them.
-- The near misses are just the stories that have no excluded tag and fail exactly one choice, in the order that they were given, up to the limit. None of them is in the results.
+- The near misses are just the stories that have no excluded tag and fail exactly one included tag or group, in the order that they were given, up to the limit. None of them is in the results.
 - Beside each near miss is the one choice that it fails, as the query spelled it: the first name that its tag was included by, or the whole group.
 - Renumbering changes neither the ids, their order, the count nor the near misses, and a suggested or offered tag's counts don't depend on it.
 - Each block and each tag's list reads back as it was stored, and skipping blocks loses no story.
 - Every link in the hierarchy counts, and is stored once however often it's given.
 - A build is refused just when two stories share an id.
-- Merging the groups of synonyms gives each group's tags one number, and joins nothing that the groups don't. Making each of their names lead to that number is only tested.
+- The step that merges synonyms joins the tags that are listed together, directly or through a shared synonym, and no others. That each of their names then finds the merged tag is only tested.
 
 All of this is about calls that return. That none panics is only tested, and indexes and arithmetic that the compiler couldn't prove safe are checked at run time.
+
+src/selection.stet says what a query means, storytags.stet has the claims on each call, and proofs/promises.stet has what must never happen.
 
 ## What's only tested
 - **Names.** Which spellings are one tag, that the names in each story, rule and query, and a branch's name, are turned into the right tags, that a link's two names aren't swapped, and which name a tag is shown by. So the exclusion of a synonym, or of a name that was typed differently, rests on tests of the lookup, as well as on the proofs. So does getting the promised number when a shown name is given back, and counting two names for one tag as one choice.
