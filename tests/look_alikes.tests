@@ -1,5 +1,5 @@
 import random
-import storytags { Archive, Link, Numbering, Offer, Query, Story, Suggestion, TagRules }
+import storytags { Archive, Link, NearMiss, Numbering, Offer, Query, Story, Suggestion, TagRules }
 import ./plain { invisible, stand_ins }
 
 // Each story has one of the names, and their ids count from 1.
@@ -51,6 +51,54 @@ test "invisible characters count for nothing, and may leave a name blank" {
   expect archive.search(Query {}).suggest()
     == [Suggestion { tag: "Gore", if_included: 3, if_excluded: 1 }]
   expect archive.tag_name("\u{200b}") is none
+}
+
+test "a blocked tag doesn't get through on a character that nobody can see" {
+  names: List<Text> = [
+    "MCD",
+    "MCD\u{61c}",
+    "MCD\u{2063}",
+    "MCD\u{3164}",
+    "M\u{34f}CD",
+    "MCD\u{fe00}",
+    "MCD\u{e0100}",
+    "Fluff",
+  ]
+
+  archive = shelf(names, each(Numbering.all))
+  expect excluding(archive, ["MCD"]) == [8]
+  expect including(archive, ["mcd\u{180e}"]) == [1, 2, 3, 4, 5, 6, 7]
+  expect archive.search(Query {}).suggest() == [
+    Suggestion { tag: "MCD", if_included: 7, if_excluded: 1 },
+    Suggestion { tag: "Fluff", if_included: 1, if_excluded: 7 },
+  ]
+}
+
+test "invisible characters in the rules don't make a blocked story a near miss" {
+  stories = [
+    Story { id: 1, tags: ["Potter", "Major Character Death"] },
+    Story { id: 2, tags: ["Potter"] },
+    Story { id: 3, tags: ["General", "\u{3164}"] },
+  ]
+
+  rules = TagRules {
+    synonyms: [["Major Character Death", "MCD\u{61c}"]],
+    hierarchy: [Link { tag: "MCD\u{fe00}", broader: "Death\u{2063}" }],
+  }
+
+  archive = Archive.build(stories, rules, each(Numbering.all))
+  results = archive.search(Query { include: ["Potter", "General"], exclude: ["Death"] })
+  expect results.ids() == []
+  expect results.near_misses()
+    == [NearMiss { id: 2, failed: :tag("General") }, NearMiss { id: 3, failed: :tag("Potter") }]
+  expect archive.tag_name("\u{3164}") is none
+}
+
+test "two flags, Turkish's two kinds of i and an unlisted apostrophe stay apart" {
+  england = "\u{1f3f4}\u{e0067}\u{e0062}\u{e0065}\u{e006e}\u{e0067}\u{e007f}"
+  scotland = "\u{1f3f4}\u{e0067}\u{e0062}\u{e0073}\u{e0063}\u{e0074}\u{e007f}"
+  names: List<Text> = [england, scotland, "intihar", "İntihar", "Don't", "Don\u{2bc}t"]
+  expect excluding(shelf(names, each(Numbering.all)), [england, "intihar", "Don't"]) == [2, 4, 6]
 }
 
 test "a dash is a hyphen, and is still shown as a dash" {
