@@ -74,6 +74,21 @@ test "a blocked tag doesn't get through on a character that nobody can see" {
   ]
 }
 
+test "no invisible character gets a story past an exclusion, whoever typed it" {
+  hidden = invisible.join("").char_list()
+  (death, mcd) = (hidden.map(one => "De{one}ath"), hidden.map(one => "MCD{one}"))
+  archive = shelf(mcd + ["Fluff"], each(Numbering.all), TagRules {
+    hierarchy: List.filled_by(hidden.size, at => Link {
+      tag: "{hidden[at]}MCD",
+      broader: death[at],
+    }),
+  })
+
+  for name in mcd + death + ["MCD", "Death"] {
+    expect excluding(archive, [name]) == [hidden.size + 1]
+  }
+}
+
 test "invisible characters in the rules don't make a blocked story a near miss" {
   stories = [
     Story { id: 1, tags: ["Potter", "Major Character Death"] },
@@ -168,8 +183,17 @@ fn any_of(edit rng: random.Rng, characters: Str) -> Text {
   "{characters.char_list()[rng.below(characters.char_count())]}"
 }
 
+// The run is drawn first, or nearly every character would come from the longest.
+fn any_invisible(edit rng: random.Rng) -> Text {
+  any_of(edit rng, invisible[rng.below(invisible.size)])
+}
+
 fn any_gap(edit rng: random.Rng) -> Text {
-  List.filled_by(rng.below(3), _ => any_of(edit rng, spaces + invisible)).join("")
+  gap = List.filled_by(rng.below(3), _ => {
+    if rng.chance(0.5) { any_of(edit rng, spaces) } else { any_invisible(edit rng) }
+  })
+
+  gap.join("")
 }
 
 // Returns a name as a phone or a paste might leave it. Most of its characters stay as they are, so
@@ -187,7 +211,7 @@ fn disguised(edit rng: random.Rng, name: Str) -> Text {
     }
 
     typed.add(replacement)
-    if rng.chance(0.03) { typed.add(any_of(edit rng, invisible)) }
+    if rng.chance(0.03) { typed.add(any_invisible(edit rng)) }
     rest = rest[original.size..]
   }
 

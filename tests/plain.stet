@@ -6,9 +6,26 @@ import storytags { Archive, NearMiss, Offer, Query, Requirement, Story, Suggesti
 import unicode
 
 // NOTES.md's list of the characters that count for nothing, and of those that count as others.
-pub const invisible: Text = "\u{ad}\u{200b}\u{200c}\u{200d}\u{200e}\u{200f}"
-  + "\u{202a}\u{202b}\u{202c}\u{202d}\u{202e}\u{2060}\u{2066}\u{2067}\u{2068}\u{2069}"
-  + "\u{fe0e}\u{fe0f}\u{feff}"
+pub const invisible: List<Text> = [
+  run(0xad, 0xad),
+  run(0x34f, 0x34f),
+  run(0x61c, 0x61c),
+  run(0x115f, 0x1160),
+  run(0x17b4, 0x17b5),
+  run(0x180b, 0x180f),
+  run(0x200b, 0x200f),
+  run(0x202a, 0x202e),
+  run(0x2060, 0x206f),
+  run(0x3164, 0x3164),
+  run(0xfe00, 0xfe0f),
+  run(0xfeff, 0xfeff),
+  run(0xffa0, 0xffa0),
+  run(0xfff0, 0xfff8),
+  run(0x1bca0, 0x1bca3),
+  run(0x1d173, 0x1d17a),
+  run(0xe0000, 0xe001f),
+  run(0xe0080, 0xe0fff),
+]
 
 pub const stand_ins: List<(Text, Text)> = [
   ("'", "\u{2018}\u{2019}"),
@@ -19,9 +36,13 @@ pub const stand_ins: List<(Text, Text)> = [
 
 fn spelled(code: Int) -> Text { "{Char.of(u32(code)) else panic("it's a character")}" }
 
+fn run(first: Int, last: Int) -> Text {
+  List.filled_by(last - first + 1, at => spelled(first + at)).join("")
+}
+
 const counts_as: Map<Char, Text> = Map.of_pairs(
   stand_ins.flat_map(((ascii, others)) => others.char_list().map(other => (other, ascii)))
-    + invisible.char_list().map(one => (one, ""))
+    + invisible.join("").char_list().map(one => (one, ""))
 )
 
 // Two names are one tag if they have the same key.
