@@ -17,7 +17,7 @@
 
 ## Other rules
 - Two names are one tag if they read the same. That holds wherever a name is given: in stories, synonyms, links, queries and their groups, the tops of branches, and `tag_name`. This is the whole list of how a name is read:
-  - These invisible characters count for nothing: U+00AD, U+200B to U+200F, U+202A to U+202E, U+2060, U+2066 to U+2069, U+FE0E, U+FE0F and U+FEFF.
+  - Unicode's default ignorable characters count for nothing, except those that tell flags apart (U+E0020 to U+E007F). So these are the invisible characters: U+00AD, U+034F, U+061C, U+115F, U+1160, U+17B4, U+17B5, U+180B to U+180F, U+200B to U+200F, U+202A to U+202E, U+2060 to U+206F, U+3164, U+FE00 to U+FE0F, U+FEFF, U+FFA0, U+FFF0 to U+FFF8, U+1BCA0 to U+1BCA3, U+1D173 to U+1D17A, U+E0000 to U+E001F and U+E0080 to U+E0FFF.
   - Once those are gone, any run of white space (Unicode's White_Space) counts as one plain space.
   - U+2018 and U+2019 count as a straight apostrophe, U+201C and U+201D as a straight double quote, each of U+2010 to U+2015 as one hyphen, and U+2026 as three full stops. So two dashes are two hyphens.
   - The full-width forms, U+FF01 to U+FF5E, count as their ASCII characters.

@@ -44,6 +44,11 @@ fn main() {
 
 Names that differ only in case, curly quotes, dashes, extra or unusual spaces, invisible characters or full-width letters are one tag. NOTES.md has the exact list.
 
+**Some names that look alike still need a synonym,** or excluding one leaves the stories that have the other. That goes for names that differ by:
+- the invisible characters that tell flags apart, U+E0020 to U+E007F, even where there's no flag
+- Turkish's two kinds of i, as in "intihar" and "İntihar"
+- a look-alike that isn't in the list, such as U+02BC for an apostrophe
+
 **A shown name may hold direction overrides** (U+202A to U+202E, and the isolates U+2066 to U+2069), since a tag is shown just as it was first written. One of those can reverse the text that follows it, including the count beside the tag. So isolate each name that you print, as HTML's `<bdi>` does, and give it back to a query unchanged.
 
 An archive lives in memory and never changes, so build a new one when the stories or rules do. Stories and tags are numbered in 32 bits. NOTES.md has the finer rules.

@@ -28,13 +28,13 @@ type Reading = itself | nothing | space | other(Char) | ellipsis
 
 inline fn reading_of(character: Char) -> Reading {
   match character {
-    '\u{ad}' | '\u{200b}'..='\u{200f}' | '\u{202a}'..='\u{202e}' | '\u{2060}' => :nothing
-    '\u{2066}'..='\u{2069}' | '\u{fe0e}' | '\u{fe0f}' | '\u{feff}' => :nothing
+    '\u{e0020}'..='\u{e007f}' => :itself  // These are invisible, but they tell flags apart.
     '\u{2018}' | '\u{2019}' => :other('\'')
     '\u{201c}' | '\u{201d}' => :other('"')
     '\u{2010}'..='\u{2015}' => :other('-')
     '\u{2026}' => :ellipsis
     '\u{ff01}'..='\u{ff5e}' => :other(Char(u8(Int(character) - 0xff01) + '!'))
+    _ if unicode.is_default_ignorable(character) => :nothing
     else => if character.is_space() { :space } else { :itself }
   }
 }
