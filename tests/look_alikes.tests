@@ -151,6 +151,32 @@ test "a tag is shown just as it was first written, less the white space at its e
   expect archive.tag_name("SLOW BURN") == written
 }
 
+test "one author's line breaks aren't shown to everyone" {
+  first = each("Slow\r\n\nBurn", "Slow\r\r\rBurn")
+  archive = shelf([first, "Slow Burn", "Fluff"], each(Numbering.all))
+  expect archive.search(Query {}).suggest() == [
+    Suggestion { tag: "Slow Burn", if_included: 2, if_excluded: 1 },
+    Suggestion { tag: "Fluff", if_included: 1, if_excluded: 2 },
+  ]
+
+  results = archive.search(Query { include: ["slow  burn"] })
+  expect results.ids() == [1, 2]
+  expect results.near_misses() == [NearMiss { id: 3, failed: :tag("slow  burn") }]
+}
+
+test "a direction override isn't shown, but an emoji's joiner and a curly quote are" {
+  names: List<Text> = [
+    "\u{202e} Dark\u{a0}\u{2066} Fic\u{2069}",
+    "\u{2764}\u{fe0f}\u{200d}\u{1f525}",
+    "Don\u{2019}t",
+  ]
+
+  archive = shelf(names, each(Numbering.all))
+  expect archive.tag_name("dark fic") == "Dark Fic"
+  expect archive.tag_name("\u{2764}\u{1f525}") == names[1]
+  expect archive.tag_name("don't") == names[2]
+}
+
 test "a long block list may have spellings that no story has used" {
   archive = shelf(["\"Plot...\"", "\u{2764}\u{fe0f}", "Fluff"], each(Numbering.all))
   unknown = List.filled_by(40, at => "unknown {at}")
