@@ -64,6 +64,9 @@ const pieces: List<Text> = [
   "\u{301}",
   "\u{ad}",
   "\u{200b}",
+  "\u{61c}",
+  "\u{202e}",
+  "\r\n",
   "'",
   "\u{2019}",
   "-",

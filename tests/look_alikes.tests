@@ -1,6 +1,6 @@
 import random
 import storytags { Archive, Link, NearMiss, Numbering, Offer, Query, Story, Suggestion, TagRules }
-import ./plain { invisible, stand_ins }
+import ./plain { direction_overrides, invisible, stand_ins }
 
 // Each story has one of the names, and their ids count from 1.
 fn shelf(names: [Text], numbering: Numbering, rules: TagRules = TagRules {}) -> Archive {
@@ -250,6 +250,10 @@ fn all_disguised(edit rng: random.Rng, names: [Text]) -> List<Text> {
 
 fn any_names(edit rng: random.Rng, count: Size) -> List<Text> { rng.sample(tidy_names, count) }
 
+fn any_disguised(edit rng: random.Rng, count: Size) -> List<Text> {
+  all_disguised(edit rng, any_names(edit rng, count))
+}
+
 // This has no model. It only disguises names, and never reads one.
 test "no answer depends on how the authors, the rules or the reader typed a name" (seed: u32) {
   var rng = random.new(seed)
@@ -316,5 +320,38 @@ test "no disguise makes one tag of two" (seed: u32) {
   archive = shelf(all_disguised(edit rng, names), each(Numbering.all))
   for at, name in names {
     expect including(archive, [disguised(edit rng, name)]) == [at + 1]
+  }
+}
+
+const line_breaks = "\n\u{b}\u{c}\r\u{85}\u{2028}\u{2029}"
+
+fn is_fit_to_print(name: Str) -> Bool {
+  not name.chars.any(one => (line_breaks + direction_overrides).contains("{one}"))
+}
+
+// A tag's first name may come from the synonyms, the links or the stories.
+test "every name that's shown is fit to print, and leaves the count beside it" (seed: u32) {
+  var rng = random.new(seed)
+  stories = List.filled_by(30, id => Story { id, tags: any_disguised(edit rng, 2) })
+  rules = TagRules {
+    synonyms: List.filled_by(2, _ => any_disguised(edit rng, 2)),
+    hierarchy: any_disguised(edit rng, 6).map(tag => Link { tag, broader: "Top\n\u{2067}" }),
+  }
+
+  archive = Archive.build(stories, rules, each(Numbering.all))
+  for name in tidy_names + ["Top"] {
+    if archive.tag_name(name) is some(shown) { expect is_fit_to_print(shown) }
+  }
+
+  everything = archive.search(Query {})
+  for one in everything.suggest(20) + everything.suggest_from("Top") {
+    expect is_fit_to_print(one.tag)
+    expect including(archive, [one.tag]).size == one.if_included
+    expect excluding(archive, [one.tag]).size == one.if_excluded
+  }
+
+  for one in archive.search(Query { groups: [["AU"]] }).offers(0, "Top") {
+    expect is_fit_to_print(one.tag)
+    expect archive.search(Query { groups: [["AU", one.tag]] }).count == one.if_added
   }
 }

@@ -55,6 +55,13 @@ pub fn key_of(name: Str) -> Text {
   unicode.name_key(unicode.words(replaced).join(" "))
 }
 
+pub const direction_overrides: Text = run(0x202a, 0x202e) + run(0x2066, 0x2069)
+
+fn as_shown(name: Str) -> Text {
+  kept = name.chars.filter(one => not direction_overrides.contains("{one}"))
+  unicode.words(kept.map(one => "{one}").join("")).join(" ")
+}
+
 data Tag { shown_as: Text, key: Text, broader: List<Int> = [], uses: Int = 0 }
 
 data Tagged { id: Int, tags: List<Int> }
@@ -110,7 +117,7 @@ fn PlainArchive.add(edit self, name: Str) -> Int? {
   if key.is_empty() { return none }
   if not @tag_by_key.has(key) {
     @tag_by_key[key] = @tags.size
-    @tags.push(Tag { shown_as: unicode.trim(name), key })
+    @tags.push(Tag { shown_as: as_shown(name), key })
   }
 
   @find(name)
