@@ -14,6 +14,7 @@
 8. The number beside an offer is exactly how many stories I get when I add its name, as shown, to that group.
 9. A tag that would add nothing is never offered.
 10. A near miss fails exactly one of my choices, and that's the one shown beside it.
+11. The name that a tag is shown by has no line break or direction override.
 
 ## Other rules
 - Two names are one tag if they read the same. That holds wherever a name is given: in stories, synonyms, links, queries and their groups, the tops of branches, and `tag_name`. This is the whole list of how a name is read:
@@ -24,7 +25,7 @@
   - After that, case, spaces at either end and how an accent was typed don't count. Accents themselves do, and Turkish's two kinds of i stay apart, as in "İpek" and "ipek".
 - A name that has only white space and those invisible characters is blank, and is no tag. Stories, synonyms and the hierarchy are read as if it weren't there.
 - Groups of synonyms that share a name are merged.
-- A tag is shown by the first name that it was given: in the synonyms, or else the hierarchy, or else the stories. It's shown just as it was written, less the white space at its ends.
+- A tag is shown by the first name that it was given: in the synonyms, or else the hierarchy, or else the stories. The direction overrides, U+202A to U+202E and U+2066 to U+2069, are left out of it. Then each run of white space is shown as one plain space, with none at the ends. Everything else stays as it was written.
 - Including a tag also includes what's beneath it, so including and excluding a tag always divide the results between them.
 - A query that names an unknown tag isn't refused, and that tag is on no story. So a misspelled exclusion hides nothing, unless the caller looks the name up first.
 - There's no limit on the tags above a story's own. README.md says what they cost.

@@ -49,7 +49,7 @@ Names that differ only in case, curly quotes, dashes, extra or unusual spaces, i
 - Turkish's two kinds of i, as in "intihar" and "İntihar"
 - a look-alike that isn't in the list, such as U+02BC for an apostrophe
 
-**A shown name may hold direction overrides** (U+202A to U+202E, and the isolates U+2066 to U+2069), since a tag is shown just as it was first written. One of those can reverse the text that follows it, including the count beside the tag. So isolate each name that you print, as HTML's `<bdi>` does, and give it back to a query unchanged.
+A tag is shown by its first name, with single spaces between its words, and with no line break or direction override. Everything else stays as its author wrote it, including right-to-left letters, direction marks and control characters, so escape it as you would any member's text. The choice beside a near miss isn't tidied, since it's the reader's own spelling.
 
 An archive lives in memory and never changes, so build a new one when the stories or rules do. Stories and tags are numbered in 32 bits. NOTES.md has the finer rules.
 

@@ -1,4 +1,5 @@
-// Says which names are one tag, however a phone or a paste has changed them. NOTES.md has the list.
+// Says which names are one tag, however a phone or a paste has changed them, and how a name is
+// shown. NOTES.md has the list.
 
 import unicode
 
@@ -46,6 +47,24 @@ fn reads_as_written(name: Str) -> Bool {
   }
 
   not name.contains("  ")
+}
+
+// Returns a name without what would disturb the text around it: direction overrides are left out,
+// and white space is only single spaces between words. That doesn't change its key.
+pub fn as_shown(name: Str) -> Text {
+  var text = ""
+  text.reserve(name.size)
+  for character in name.chars {
+    if character is '\u{202a}'..='\u{202e}' | '\u{2066}'..='\u{2069}' { continue }
+    if not character.is_space() {
+      text.push_char(character)
+    } else if not text.is_empty() and not text.ends_with(" ") {
+      text.push(' ')
+    }
+  }
+
+  if text.ends_with(" ") { text.truncate(text.size - 1) }
+  text
 }
 
 const other_spaces = ascii_set("\t\n\u{b}\u{c}\r")

@@ -8,7 +8,6 @@
 // Tag t belongs to shard t % shard_count. A few numbers are no tag's.
 
 import parallel
-import unicode
 import ./look_alikes
 import ./rows { Rows }
 import ./spellings { Record, Spellings, hash_of, shard_count, shard_of }
@@ -24,8 +23,8 @@ const max_passes = 96
 const prefetch_distance = 12
 
 // `keys` has the record of each tag's first name, which is its key but for the case of ASCII
-// letters. If a name differs from its key by more, the record has the key, and the name is in
-// `shown_as`.
+// letters. If a name differs from its key by more, the record has the key, and `shown_as` has
+// the name as it's shown.
 type Names { keys: List<Record>, shown_as: Map<Record, Text> = Map() }
 
 // Both lists have an item for each shard.
@@ -175,7 +174,7 @@ simd fn Names.add_all(
         record = table.insert(key, miss.hash, added.tags[at])
         @keys.push(record)
         if not miss.is_plain {
-          @shown_as[record] = unicode.trim(missed.respelled[added.respelled.size])
+          @shown_as[record] = look_alikes.as_shown(missed.respelled[added.respelled.size])
         }
       }
 

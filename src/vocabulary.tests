@@ -1,3 +1,5 @@
+import unicode
+
 fn Vocabulary.shown(self, name: Str) -> Str? { @name_of(try @find(name)) }
 
 // Counts the numbers whose names lead back to them.

@@ -145,10 +145,16 @@ test "a curly apostrophe sorts as a straight one does" {
   ]
 }
 
-test "a tag is shown just as it was first written, less the white space at its ends" {
-  written = each("Slow  Burn", "Slow\tBurn", "\u{feff} Slow Burn\u{200b}", "\u{ff33}low Burn")
+test "a tag is shown as it was first written, with single spaces and none at its ends" {
+  (written, shown) = each(
+    ("Slow  Burn", "Slow Burn"),
+    ("Slow\tBurn", "Slow Burn"),
+    ("\u{feff} Slow Burn\u{200b}", "\u{feff} Slow Burn\u{200b}"),
+    ("\u{ff33}low Burn", "\u{ff33}low Burn"),
+  )
+
   archive = shelf(["\u{a0}{written} ", "slow burn"], each(Numbering.all))
-  expect archive.tag_name("SLOW BURN") == written
+  expect archive.tag_name("SLOW BURN") == shown
 }
 
 test "one author's line breaks aren't shown to everyone" {
