@@ -95,6 +95,36 @@ test "each blank or unknown name is a choice of its own, unless it's in a group"
     == ["6 (Nope, )", "7 (Nope, )"]
 }
 
+fn small_shelf(numbering: Numbering) -> Archive {
+  stories = [
+    Story { id: 1, tags: ["Potter", "Fluff"] },
+    Story { id: 2, tags: ["Potter"] },
+    Story { id: 3, tags: ["Trek"] },
+    Story { id: 4, tags: ["Potter", "MCD"] },
+  ]
+
+  Archive.build(stories, TagRules {}, numbering)
+}
+
+test "a repeated typo is one choice, shown by its first spelling" {
+  archive = small_shelf(each(Numbering.all))
+  query = Query { include: ["Potter", "Flufff", each("Flufff", " FLUFFF")] }
+  expect near(archive, query) == ["1 Flufff", "2 Flufff", "4 Flufff"]
+}
+
+test "all blank names are one choice" {
+  archive = small_shelf(each(Numbering.all))
+  query = Query { include: ["Potter", "", each(" ", "\u{3164}")] }
+  expect near(archive, query) == ["1 ", "2 ", "4 "]
+}
+
+test "unknown names that read differently are separate choices, and so are groups of them" {
+  archive = small_shelf(each(Numbering.all))
+  expect near(archive, Query { include: ["Potter", each("Flufff", ""), "Nope"] }) == []
+  expect near(archive, Query { include: ["Potter", "Nope"], groups: [["Nope"]] }) == []
+  expect near(archive, Query { include: ["Potter"], groups: [["Nope"], ["Nope"]] }) == []
+}
+
 test "a story that fails a choice and has an excluded tag isn't a near miss" {
   archive = shelf(each(Numbering.all))
   query = Query { include: ["Potter", "Explicit"], exclude: ["Death"] }
