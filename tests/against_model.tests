@@ -229,14 +229,9 @@ test "giving up the choice beside a near miss finds the story, and giving up ano
 fn ways_to_give_up(archive: Archive, query: Query) -> List<(Requirement, Query)> {
   var ways = List<(Requirement, Query)>()
   for at, name in query.include {
-    var rest = copy query
-    rest.include.remove(at)
-    if archive.tag_name(name) is some(tag) {
-      rest.include =
-        query.include[..at] + query.include[at..].filter(other => archive.tag_name(other) != tag)
-    }
-
-    ways.push((:tag(name), rest))
+    tag = archive.tag_name(name) else name
+    later = query.include[at..].filter(other => (archive.tag_name(other) else other) != tag)
+    ways.push((:tag(name), Query { ..query, include: query.include[..at] + later }))
   }
 
   for at, names in query.groups {

@@ -103,6 +103,7 @@ test "odd names agree with the plain archive's" (seed: u32, size: u8) {
   plain.compare(archives, Query { groups }, any_names(edit rng, 3))
   plain.compare(archives, Query { include: any_names(edit rng, 2), groups: groups[..1] })
   for name in any_names(edit rng, 10) {
+    plain.compare(archives, Query { include: [name, any_name(edit rng), " {name}"] })
     expect archives[0].tag_name(name) == plain.tag_name(name)
     plain.compare(archives, Query { include: [name] })
     plain.compare(archives, Query { exclude: [name] })

@@ -320,6 +320,22 @@ test "no answer depends on how the authors, the rules or the reader typed a name
     == tidy.search(Query {}).suggest(tidy_names.size)
 }
 
+// The stories use only half of the names, so the reader's may be known, unknown or blank.
+test "including a name again, however it's typed, changes no near miss" (seed: u32) {
+  var rng = random.new(seed)
+  known = any_names(edit rng, tidy_names.size / 2)
+  stories = List.filled_by(30, id => Story { id, tags: rng.sample(known, 4) })
+  archive = Archive.build(stories, TagRules {}, each(Numbering.all))
+  for count in [1, 1, 2, 2, 3] {
+    names = any_names(edit rng, count)
+    once = all_disguised(edit rng, names)
+    var again = all_disguised(edit rng, names + names)
+    rng.shuffle(edit again)
+    expect archive.search(Query { include: once + again }).near_misses(30)
+      == archive.search(Query { include: once }).near_misses(30)
+  }
+}
+
 test "no disguise makes one tag of two" (seed: u32) {
   var rng = random.new(seed)
   names = tidy_names.filter(name => not name.is_empty())

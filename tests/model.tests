@@ -112,7 +112,7 @@ pub fn Model.offers(self, query: Query, group: Int) -> List<Offer> {
 pub fn Model.near_misses(self, query: Query) -> List<NearMiss> {
   var choices = List<Requirement>()
   for at, name in query.include {
-    if not query.include[..at].any(earlier => @are_one_tag(earlier, name)) {
+    if not query.include[..at].any(earlier => @are_one_choice(earlier, name)) {
       choices.push(:tag(name))
     }
   }
@@ -131,7 +131,9 @@ pub fn Model.near_misses(self, query: Query) -> List<NearMiss> {
   })
 }
 
-fn Model.are_one_tag(self, name: Str, other: Str) -> Bool {
+fn Model.are_one_choice(self, name: Str, other: Str) -> Bool {
+  if name.lower_ascii() == other.lower_ascii() { return true }
+
   @tags.get(name.lower_ascii()) is some(ours)
     and @tags.get(other.lower_ascii()) is some(theirs)
     and ours.shown_as == theirs.shown_as

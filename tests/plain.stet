@@ -183,7 +183,8 @@ fn PlainArchive.offers(self, query: Query, group: Int) -> List<Offer> {
 // Returns all the stories that have no excluded tag, and fail just one choice.
 fn PlainArchive.near_misses(self, query: Query) -> List<NearMiss> {
   var choices = List<(Requirement, List<Int>)>()
-  for name in query.include {
+  for at, name in query.include {
+    if query.include[..at].any(earlier => key_of(earlier) == key_of(name)) { continue }
     tags = [name].filter_map(one => @find(one))
     if tags.is_empty() or not choices.any(((_, earlier)) => earlier == tags) {
       choices.push((:tag(name), tags))
