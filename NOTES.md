@@ -49,9 +49,9 @@
 - A group's position counts from 0, and groups with no names are counted too. A position where the query has no group gives no offers. Nor does a group with no names, since its first tag could only take stories away.
 - On a million stories, a search with a few groups of twenty names, a branch's ten suggestions, and ten offers each take under a tenth of a second, even where the branch has fifty thousand tags.
 - A near miss is a story that has no excluded tag, and fails just one of the included tags and groups. A whole group is one choice, and a group with no names is none.
-- A tag that's included twice, by any spelling or synonym, is one choice. Each blank or unknown name that's included is a choice of its own, even if it's repeated.
+- A tag that's included twice, by any spelling or synonym, is one choice. So are included names that read the same, though the archive doesn't know them, and so are all blank names. Unknown names that read differently are separate choices.
 - Choices that overlap are still separate: a tag and a broader one, two tags in a loop, two equal groups, or a tag and a group that has it.
 - If a tag is both included and excluded, a story that lacks it fails that one choice, and a story that has it is excluded.
-- The choice beside a near miss is spelled just as the query has it, white space and all: the first name that the tag was included by, or all of the group's names in order.
+- The choice beside a near miss is spelled just as the query has it, white space and all: the first name that it was included by, or all of the group's names in order.
 - Near misses come in the order that the stories were given, and are then cut to the limit. They can be asked for however many results there are.
 - On a million stories, ten near misses take under a tenth of a second, for a query as large as a full page of tick boxes.

@@ -108,7 +108,7 @@ The number beside each box is how many stories ticking it would give:
       [ ] Doctor/Rose (1)
 
 ## Near misses
-When a search finds too little, list what the reader would get by giving up one choice. Each included tag is a choice, and so is each whole group. Near misses come in the order that the stories were given, and each choice is spelled as the query has it.
+When a search finds too little, list what the reader would get by giving up one choice. Each included tag is a choice, and so is each whole group. A name that's included twice is one choice, even if the archive doesn't know it. Near misses come in the order that the stories were given, and each choice is spelled as the query has it.
 
 ```stet
 import circle/storytags { Archive, Query, Story, TagRules }

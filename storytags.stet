@@ -15,6 +15,7 @@ import ./src/hierarchy { Hierarchy }
 import ./src/ids { Ids }
 import ./src/index { Index }
 import ./src/listing { Listing }
+import ./src/look_alikes
 import ./src/renumber
 import ./src/rows { Rows }
 import ./src/search { Choice, Filter }
@@ -170,6 +171,7 @@ pub type Results {
   pub readonly count: Size,
 }
   claim identical(@selection, @archive.selection_of(@tags))
+  claim @tags.are_spelled_as(@requirements)
   claim @archive.selects(@selection, @stories)
     and (@count == 0 or @filter.finds(@archive.index, @stories))
 
@@ -187,9 +189,11 @@ pub fn Archive.search(self, query: Query) -> Results {
   }
 
   claim result.requirements == requirements_of(query)
+    and result.selection.included_as == query.include
 
   tags = QueryTags {
     included: @vocabulary.find_each(query.include),
+    included_as: proof_only(query.include),
     excluded: @vocabulary.find_each(query.exclude),
     groups: query.groups.map(names => @vocabulary.find_each(names)),
   }
@@ -218,7 +222,12 @@ fn requirements_of(query: Query) -> List<Requirement> {
 }
 
 // A query whose names have been looked up. A name that's no tag's is `blank` here.
-data QueryTags { included: List<u32>, excluded: List<u32>, groups: List<List<u32>> }
+data QueryTags {
+  included: List<u32>,
+  included_as: ProofOnly<List<Text>>,
+  excluded: List<u32>,
+  groups: List<List<u32>>,
+}
 
 fn Archive.select(self, tags: QueryTags) -> (Filter, StorySet) {
   spec selection = @selection_of(tags)
@@ -415,7 +424,7 @@ pub fn Results.near_misses(self, limit: Size = 10) -> List<NearMiss> {
   }
 
   index = @archive.index
-  places = @tags.choice_places(@selection)
+  places = @choice_places()
   choices = places.map(place => @archive.choice_of(@tags.required_at(place)))
   excluded = @archive.choice_of(@tags.excluded)
   stories = search.nearly_matching(index, choices, excluded)
@@ -427,27 +436,27 @@ pub fn Results.near_misses(self, limit: Size = 10) -> List<NearMiss> {
 }
 
 // Returns the places of the reader's choices, among the included tags and then the groups. A tag
-// that was already included isn't another choice, nor is a group with no names.
-fn QueryTags.choice_places(self, selection: ProofOnly<Selection>) -> List<Int> {
-  proved require selection.included == @included, selection.groups == @groups
+// that was already included isn't another choice, nor is a group with no names. A name that's no
+// tag's goes by how it reads.
+fn Results.choice_places(self) -> List<Int> {
+  claim result == @selection.choices()
 
-  claim result == selection.choices()
-
-  var places = List<Int>(), seen = Set<u32>()
-  for at, tag in @included {
-    invariant places == range_list(0, at).filter(place => selection.is_choice(place))
-    invariant every other: u32 {
-      seen.has(other) == (other != blank and @included[..at].has(other))
+  var places = List<Int>(), tags = Set<u32>(), keys = Set<Text>()
+  for place, requirement in @requirements {
+    invariant places == range_list(0, place).filter(earlier => @selection.is_choice(earlier))
+    invariant every tag: u32 {
+      tags.has(tag) == (tag != blank and @tags.included.first_items(place).has(tag))
     }
 
-    if tag == blank or seen.add(tag) { places.push(at) }
-  }
+    invariant every key: Text { keys.has(key) == @selection.has_unknown_before(place, key) }
 
-  for at, group in @groups {
-    invariant places
-      == range_list(0, @included.size + at).filter(place => selection.is_choice(place))
+    is_choice = match requirement {
+      :tag(name) if @tags.included[place] == blank => keys.add(look_alikes.key_of(name))
+      :tag(_) => tags.add(@tags.included[place])
+      :group(names) => not names.is_empty()
+    }
 
-    if not group.is_empty() { places.push(@included.size + at) }
+    if is_choice { places.push(place) }
   }
 
   places

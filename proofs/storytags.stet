@@ -6,9 +6,24 @@ spec fn Archive.selection_of(self, tags: QueryTags) -> Selection {
   Selection {
     source: @source,
     included: tags.included,
+    included_as: tags.included_as,
     excluded: tags.excluded,
     groups: tags.groups,
   }
+}
+
+// Whether the requirements have the included tags' names, and then a name for each tag of each
+// group.
+spec fn QueryTags.are_spelled_as(self, requirements: [Requirement]) -> Bool {
+  @included_as.size == @included.size
+    and requirements.size == @included.size + @groups.size
+    and every place, requirement in requirements {
+      match requirement {
+        :tag(name) => place < @included.size and name == @included_as[place]
+        :group(names) =>
+          place >= @included.size and names.size == @groups[place - @included.size].size
+      }
+    }
 }
 
 // Whether each of a choice's ranks is that of one of the tags, and each tag but `blank` has its

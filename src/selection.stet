@@ -4,6 +4,7 @@
 // none of this depends on how the archive numbers its stories.
 
 import ./hierarchy { Hierarchy }
+import ./look_alikes
 import ./rows { Rows }
 import ./sequences { count_grows, counts_add }
 import ./vocabulary { blank }
@@ -32,10 +33,12 @@ pub spec fn Source.meets(self, position: Int, group: [u32]) -> Bool {
   group.size == 0 or any tag in group { @has(position, tag) }
 }
 
-// A query on an archive. A name that's no tag's is `blank` here.
+// A query on an archive. A name that's no tag's is `blank` here, so `included_as` has the included
+// names, to tell those apart.
 pub spec data Selection {
   source: Source,
   included: List<u32>,
+  included_as: List<Text>,
   excluded: List<u32>,
   groups: List<List<u32>>,
 }
@@ -91,11 +94,22 @@ pub spec fn Selection.required_at(self, place: Int) -> [u32] {
   }
 }
 
-// A tag that was already included isn't another choice, nor is a group with no names. Each blank or
-// unknown name is one.
+// Whether a blank or unknown name with this key was included before a place.
+pub spec fn Selection.has_unknown_before(self, place: Int, key: Text) -> Bool {
+  any earlier, name in @included_as {
+    earlier < place and @included.get(earlier) == blank and look_alikes.key_of(name) == key
+  }
+}
+
+// A tag that was already included isn't another choice, nor is a blank or unknown name that reads
+// as an earlier one does, nor a group with no names.
 pub spec fn Selection.is_choice(self, place: Int) -> Bool {
   if @included.get(place) is some(tag) {
-    tag == blank or not @included[..place].has(tag)
+    if tag == blank and @included_as.get(place) is some(name) {
+      not @has_unknown_before(place, look_alikes.key_of(name))
+    } else {
+      not @included[..place].has(tag)
+    }
   } else {
     @required_at(place).size > 0
   }

@@ -85,11 +85,13 @@ test "two tags in a loop are two choices" {
   expect near(archive, Query { include: ["Trek", "SF"] }) == []
 }
 
-test "each blank or unknown name is a choice of its own, unless it's in a group" {
+test "a blank or unknown name is a choice, unless it's a repeat or in a group" {
   archive = shelf(each(Numbering.all))
   expect found(archive, Query { include: ["Potter", "Flufff"] }) == []
   expect near(archive, Query { include: ["Potter", "Flufff"] }) == ["6 Flufff", "7 Flufff"]
-  expect near(archive, Query { include: ["Potter", "Flufff", each("Nope", "Flufff", "")] }) == []
+  expect near(archive, Query { include: ["Potter", "Flufff", each("Nope", "")] }) == []
+  expect near(archive, Query { include: ["Potter", "Flufff", "Flufff"] })
+    == ["6 Flufff", "7 Flufff"]
   expect near(archive, Query { include: ["Potter", ""] }) == ["6 ", "7 "]
   expect near(archive, Query { include: ["Potter"], groups: [["Nope", " "]] })
     == ["6 (Nope, )", "7 (Nope, )"]
