@@ -1,0 +1,37 @@
+// Checks that the near misses among a million stories are counted within a tenth of a second. That
+// leaves no time to copy a choice for each of them.
+
+import storytags { Archive, Link, Numbering, Query, Story, TagRules }
+import ../bench/timing { best_micros }
+
+const story_count = 1_000_000
+const time_limit = 100ms
+
+data WrongCount { about: Text, count: Size }
+
+data TooSlow { about: Text, micros: Int }
+
+fn main() {
+  stories = List.filled_by(story_count, at => Story { id: at + 1, tags: ["Fluff"] })
+  fandoms = List.filled_by(100, at => "Fandom {at + 1}")
+  rules = TagRules { hierarchy: fandoms.map(tag => Link { tag, broader: "Fandom" }) }
+  for numbering in Numbering.all {
+    archive = Archive.build(stories, rules, numbering)
+    check("a hundred fandoms", archive, Query { groups: [copy fandoms] }, story_count)
+    check("an exclusion", archive, Query { groups: [copy fandoms], exclude: ["Fluff"] }, 0)
+  }
+
+  Console.print("the near misses were counted in time")
+}
+
+// No story may match the query.
+fn check(about: Str, archive: Archive, query: Query, expected: Size) {
+  results = archive.search(query)
+  if results.count != 0 { fail WrongCount { about, count: results.count } }
+
+  count = results.near_misses(story_count).size
+  if count != expected { fail WrongCount { about, count } }
+
+  micros = best_micros(() => results.near_misses(story_count).size)
+  if micros >= time_limit.micros() { fail TooSlow { about, micros } }
+}
