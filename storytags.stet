@@ -435,6 +435,13 @@ pub fn Results.near_misses(self, limit: Size = 10) -> List<NearMiss> {
   })
 }
 
+// Returns how many near misses there are.
+pub fn Results.near_miss_count(self) -> Size {
+  claim result == @selection.near_misses().size
+
+  @near_misses(@archive.index.story_count).size
+}
+
 // Returns the places of the reader's choices, among the included tags and then the groups. A tag
 // that was already included isn't another choice, nor is a group with no names. A name that's no
 // tag's goes by how it reads.

@@ -76,6 +76,15 @@ pub proof fn near_misses_are_not_results(results: Results, limit: Size, position
   sequences.filtered_range(0, selection.source.ids.size, at => selection.is_near_miss(at))
 }
 
+// The number of near misses never differs from how many a full list has.
+pub proof fn near_miss_count_matches_list(results: Results, limit: Size) {
+  require limit >= results.selection.source.ids.size
+
+  claim if results.near_miss_count() returns count and results.near_misses(limit) returns misses {
+    count == misses.size
+  }
+}
+
 // A story never goes missing if it matches, and never shows up twice.
 pub proof fn match_shows_once(results: Results, position: Size) {
   require position < results.selection.source.ids.size, results.selection.matches(position)
@@ -111,7 +120,7 @@ pub proof fn numberings_agree(stories: [Story], rules: TagRules, query: Query) {
   }
 }
 
-// Renumbering never changes the near misses, their order or the choices beside them.
+// Renumbering never changes the near misses, their number, their order or the choices beside them.
 pub proof fn near_misses_ignore_numbering(
   stories: [Story],
   rules: TagRules,
@@ -127,5 +136,14 @@ pub proof fn near_misses_ignore_numbering(
       and ours.near_misses(limit) returns our_misses
       and theirs.near_misses(limit) returns their_misses {
     our_misses == their_misses
+  }
+
+  claim if Archive.build(stories, rules, :similar_together) returns renumbered
+      and Archive.build(stories, rules, :as_given) returns as_given
+      and renumbered.search(query) returns ours
+      and as_given.search(query) returns theirs
+      and ours.near_miss_count() returns our_count
+      and theirs.near_miss_count() returns their_count {
+    our_count == their_count
   }
 }

@@ -42,6 +42,7 @@ fn check(stories: [Story], rules: TagRules, wanted: Str, unwanted: Str) {
     .filter(story => not story.tags.has(wanted) and not story.tags.has(unwanted))
     .map(story => NearMiss { id: story.id, failed: :tag(wanted) })
   if results.near_misses(story_count) != misses { fail Mismatch { what: "the near misses" } }
+  if results.near_miss_count() != misses.size { fail Mismatch { what: "the near misses' number" } }
 
   suggestions = results.suggest(50)
   if suggestions != Archive.build(stories, rules, :as_given).search(query).suggest(50) {

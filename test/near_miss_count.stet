@@ -19,6 +19,10 @@ fn main() {
     archive = Archive.build(stories, rules, numbering)
     check("a hundred fandoms", archive, Query { groups: [copy fandoms] }, story_count)
     check("an exclusion", archive, Query { groups: [copy fandoms], exclude: ["Fluff"] }, 0)
+    check("a long name", archive, Query { include: ["x".repeat(2000)] }, story_count)
+    check("a repeated typo", archive, Query { include: List.filled(1000, "Flufff") }, story_count)
+    groups = List.filled(20, copy fandoms + ["Fluff"]) + [copy fandoms]
+    check("many groups", archive, Query { groups }, story_count)
   }
 
   Console.print("the near misses were counted in time")
@@ -29,9 +33,9 @@ fn check(about: Str, archive: Archive, query: Query, expected: Size) {
   results = archive.search(query)
   if results.count != 0 { fail WrongCount { about, count: results.count } }
 
-  count = results.near_misses(story_count).size
+  count = results.near_miss_count()
   if count != expected { fail WrongCount { about, count } }
 
-  micros = best_micros(() => results.near_misses(story_count).size)
+  micros = best_micros(() => results.near_miss_count())
   if micros >= time_limit.micros() { fail TooSlow { about, micros } }
 }

@@ -57,6 +57,7 @@ data Page {
   suggestions: List<Suggestion>,
   offers: List<Offer>,
   near_misses: List<NearMiss>,
+  near_miss_count: Size,
 }
 
 fn page_of(archive: Archive, query: Query) -> Page {
@@ -66,5 +67,6 @@ fn page_of(archive: Archive, query: Query) -> Page {
     suggestions: results.suggest() + results.suggest_from("Heading"),
     offers: results.offers(0, "Heading"),
     near_misses: results.near_misses(),
+    near_miss_count: results.near_miss_count(),
   }
 }

@@ -77,6 +77,7 @@ fn expect_agreement(world: World, queries: [Query], branches: [Text] = []) {
       results = archive.search(query)
       expect results.ids() == ids
       expect results.count == ids.size
+      expect results.near_miss_count() == misses.size
       for limit in [0, 1, 3, 10, 1000] {
         expect results.suggest(limit) == suggestions.first_items(limit)
         expect results.near_misses(limit) == misses.first_items(limit)

@@ -106,6 +106,7 @@ test "invisible characters in the rules don't make a blocked story a near miss" 
   expect results.ids() == []
   expect results.near_misses()
     == [NearMiss { id: 2, failed: :tag("General") }, NearMiss { id: 3, failed: :tag("Potter") }]
+  expect results.near_miss_count() == 2
   expect archive.tag_name("\u{3164}") is none
 }
 

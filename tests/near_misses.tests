@@ -112,6 +112,7 @@ test "a repeated typo is one choice, shown by its first spelling" {
   archive = small_shelf(each(Numbering.all))
   query = Query { include: ["Potter", "Flufff", each("Flufff", " FLUFFF")] }
   expect near(archive, query) == ["1 Flufff", "2 Flufff", "4 Flufff"]
+  expect archive.search(query).near_miss_count() == 3
 }
 
 test "all blank names are one choice" {
@@ -125,6 +126,18 @@ test "unknown names that read differently are separate choices, and so are group
   expect near(archive, Query { include: ["Potter", each("Flufff", ""), "Nope"] }) == []
   expect near(archive, Query { include: ["Potter", "Nope"], groups: [["Nope"]] }) == []
   expect near(archive, Query { include: ["Potter"], groups: [["Nope"], ["Nope"]] }) == []
+}
+
+test "the near misses can be counted, and an excluded story isn't" {
+  archive = small_shelf(each(Numbering.all))
+  grouped = archive.search(Query { include: ["Potter"], groups: [["Fluff", "Trek"]] })
+  expect grouped.ids() == [1] and grouped.near_miss_count() == 3
+
+  both = Query { include: ["Potter", "Fluff"] }
+  expect found(archive, both) == [1]
+  expect archive.search(both).near_miss_count() == 2
+  expect archive.search(Query { ..both, exclude: ["MCD"] }).near_miss_count() == 1
+  expect archive.search(Query {}).near_miss_count() == 0
 }
 
 test "a story that fails a choice and has an excluded tag isn't a near miss" {

@@ -231,6 +231,10 @@ pub fn PlainArchive.compare(self, archives: [Archive], query: Query, branches: [
       }
     }
 
+    if results.near_miss_count() != misses.size {
+      fail Disagreement { about: "the number of near misses", query }
+    }
+
     for limit in [10, 10_000_000] {
       if results.near_misses(limit) != misses.first_items(limit) {
         fail Disagreement { about: "{limit} near misses", query }
