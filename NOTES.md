@@ -1,7 +1,7 @@
 # Notes
 
 ## Open questions about the spec
-- **Should a story that fails only an exclusion be a near miss?** The ticket for near misses makes each tag in the query a choice, which would list such a story beside the very tag that the reader blocked. Rule 1 forbids that, the ticket doesn't lift it, and none of its cases has such a story. So rule 1 is kept, and an excluded story is never a near miss. Listing them would mean changing rule 1.
+None.
 
 ## Rules that must always hold
 1. When I exclude a tag, I never see a story that has it, one of its synonyms or anything beneath it, whichever of the spellings below the author, the rules or I used. No group, offer or near miss brings such a story back.
@@ -15,6 +15,7 @@
 9. A tag that would add nothing is never offered.
 10. A near miss fails exactly one of my choices, and that's the one shown beside it.
 11. The name that a tag is shown by has no line break or direction override.
+12. The number of near misses is exactly how many the full list has, under either numbering.
 
 ## Other rules
 - Two names are one tag if they read the same. That holds wherever a name is given: in stories, synonyms, links, queries and their groups, the tops of branches, and `tag_name`. This is the whole list of how a name is read:
@@ -54,4 +55,4 @@
 - If a tag is both included and excluded, a story that lacks it fails that one choice, and a story that has it is excluded.
 - The choice beside a near miss is spelled just as the query has it, white space and all: the first name that it was included by, or all of the group's names in order.
 - Near misses come in the order that the stories were given, and are then cut to the limit. They can be asked for however many results there are.
-- On a million stories, ten near misses take under a tenth of a second, for a query as large as a full page of tick boxes.
+- On a million stories, ten near misses take under a tenth of a second, for a query as large as a full page of tick boxes. So does counting them all, in about the same memory.

@@ -425,21 +425,31 @@ pub fn Results.near_misses(self, limit: Size = 10) -> List<NearMiss> {
 
   index = @archive.index
   places = @choice_places()
-  choices = places.map(place => @archive.choice_of(@tags.required_at(place)))
-  excluded = @archive.choice_of(@tags.excluded)
-  stories = search.nearly_matching(index, choices, excluded)
-  proof near_misses_agree(@archive, @selection, choices, excluded, stories)
+  (choices, stories) = @search_near(places)
   @archive.listing.first_of(stories, limit).map(story => {
     failed = search.first_failed(index, choices, story) else panic("a near miss fails a choice")
     NearMiss { id: @archive.listing.id_of(story), failed: @requirements[places[failed]] }
   })
 }
 
-// Returns how many near misses there are.
+// Returns how many near misses there are, without the cost of listing them.
 pub fn Results.near_miss_count(self) -> Size {
   claim result == @selection.near_misses().size
 
-  @near_misses(@archive.index.story_count).size
+  (_, stories) = @search_near(@choice_places())
+  proof listing.counts_by_position(@archive.listing, stories, _ => true)
+  stories.count
+}
+
+// Returns the choices at these places, and the stories that are near misses.
+inline fn Results.search_near(self, places: [Int]) -> (List<Choice>, StorySet) {
+  proved require places == @selection.choices()
+
+  choices = places.map(place => @archive.choice_of(@tags.required_at(place)))
+  excluded = @archive.choice_of(@tags.excluded)
+  stories = search.nearly_matching(@archive.index, choices, excluded)
+  proof near_misses_agree(@archive, @selection, choices, excluded, stories)
+  (choices, stories)
 }
 
 // Returns the places of the reader's choices, among the included tags and then the groups. A tag

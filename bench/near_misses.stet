@@ -1,5 +1,5 @@
-// Times ten near misses, on the tick boxes' archive and on a dense one. Its one argument is the
-// number of stories.
+// Times ten near misses and their count, on the tick boxes' archive and on a dense one. Its one
+// argument is the number of stories.
 
 import random
 import storytags { Archive, Numbering, Query, Story, TagRules }
@@ -54,12 +54,14 @@ fn in_twenties(names: [Text]) -> List<List<Text>> { names.chunks(20).map(group =
 fn report(title: Str, stories: [Story], rules: TagRules, queries: [(Text, Query)]) {
   for numbering in Numbering.all {
     archive = Archive.build(stories, rules, numbering)
-    Console.print("{title}, {numbering.name}: microseconds for the search, and for ten near misses")
+    Console.print("{title}, {numbering.name}: microseconds to search, list ten and count them")
     for (name, query) in queries {
       results = archive.search(query)
       searching = best_micros(() => archive.search(query).count)
       listing = best_micros(() => results.near_misses().size)
-      Console.print("{"{searching}".pad_start(12)} {"{listing}".pad_start(12)}   {name}")
+      counting = best_micros(() => results.near_miss_count())
+      columns = [searching, listing, counting].map(micros => "{micros}".pad_start(12))
+      Console.print("{columns.join(" ")}   {name}")
     }
   }
 }
