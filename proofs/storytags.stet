@@ -12,8 +12,7 @@ spec fn Archive.selection_of(self, tags: QueryTags) -> Selection {
   }
 }
 
-// Whether the requirements have the included tags' names, and then a name for each tag of each
-// group.
+// Whether the requirements have the included tags' names, and then groups of the same sizes.
 spec fn QueryTags.are_spelled_as(self, requirements: [Requirement]) -> Bool {
   @included_as.size == @included.size
     and requirements.size == @included.size + @groups.size

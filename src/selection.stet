@@ -94,10 +94,19 @@ pub spec fn Selection.required_at(self, place: Int) -> [u32] {
   }
 }
 
+// A name's key, wherever the code can work one out. A proof's text may be too long for that.
+spec fn key_of(name: Text) -> Text {
+  if name.size <= Size.max_items() and look_alikes.key_of(name) returns _ {
+    look_alikes.key_of(name)
+  } else {
+    name
+  }
+}
+
 // Whether a blank or unknown name with this key was included before a place.
 pub spec fn Selection.has_unknown_before(self, place: Int, key: Text) -> Bool {
   any earlier, name in @included_as {
-    earlier < place and @included.get(earlier) == blank and look_alikes.key_of(name) == key
+    earlier < place and @included.get(earlier) == blank and key_of(name) == key
   }
 }
 
@@ -106,7 +115,7 @@ pub spec fn Selection.has_unknown_before(self, place: Int, key: Text) -> Bool {
 pub spec fn Selection.is_choice(self, place: Int) -> Bool {
   if @included.get(place) is some(tag) {
     if tag == blank and @included_as.get(place) is some(name) {
-      not @has_unknown_before(place, look_alikes.key_of(name))
+      not @has_unknown_before(place, key_of(name))
     } else {
       not @included[..place].has(tag)
     }

@@ -193,6 +193,8 @@ pub fn Vocabulary.find(self, name: Str) -> u32? {
 
 // Like `find` for each name, with `blank` for none. It's quicker for a long list.
 pub fn Vocabulary.find_each(self, names: [Text]) -> List<u32> {
+  claim result.size == names.size
+
   if names.size < 4 { return names.map(name => @find(name) else blank) }
 
   var tags = List.filled(names.size, blank)
