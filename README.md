@@ -39,6 +39,7 @@ fn main() {
 | `results.suggest_from(branch, limit = 10)` | The same, for only the tags beneath the one that `branch` names. |
 | `results.offers(group, branch, limit = 10)` | The tags beneath `branch` that would give the most results if they were added to `query.groups[group]`, each with how many there would then be. |
 | `results.near_misses(limit = 10)` | The stories that fail just one included tag or group, each with the one that it fails. An excluded story is never among them. |
+| `results.near_miss_count()` | How many near misses there are, without listing them. |
 | `archive.tag_name(name)` | The name that a tag is shown by, or none if it's unknown. |
 | `archive.list_size()` | The room that the coded lists take. |
 
@@ -123,7 +124,9 @@ fn main() {
 
   archive = Archive.build(stories, TagRules {})
   query = Query { include: ["potter"], groups: [["General", "Teen"]], exclude: ["MCD"] }
-  for miss in archive.search(query).near_misses() {
+  results = archive.search(query)
+  Console.print("{results.near_miss_count()} stories nearly matched")
+  for miss in results.near_misses() {
     match miss.failed {
       :tag(name) => Console.print("{miss.id} lacks {name}")
       :group(names) => Console.print("{miss.id} has none of {names.join(", ")}")
@@ -134,8 +137,11 @@ fn main() {
 
 Story 4 fails both choices. Story 3 fails neither, but **a story with an excluded tag is never a near miss,** since the reader asked not to see it. That leaves:
 
+    2 stories nearly matched
     1 lacks potter
     2 has none of General, Teen
+
+**A long list is costly, so list only what you'll show,** and get the total from `near_miss_count()`. Each near miss in a list has its own copy of the choice that it failed. For a million stories that all fail a group of a hundred names, the full list takes several seconds and 4 to 6 GB. Counting them takes about 1 ms, and no more memory than listing ten, which is under 0.2 GB with the archive.
 
 ## The demo
     stet build demo/main.stet -o tmp/demo
@@ -155,7 +161,7 @@ Story 4 fails both choices. Story 3 fails neither, but **a story with an exclude
 7. Suggestions count the common tags first. Another tag is only considered if it's used enough to be among the best (src/splits.stet).
 8. A group keeps the stories that excluding it would remove, so it reads the lists as an exclusion does, and skips the same blocks (src/search.stet).
 9. A branch is found by following the links down from its top (src/branches.stet). Offers search for the stories that only the group keeps out, and count the branch's tags among those.
-10. Near misses read each choice's lists once, and keep a bitmap of the stories that have failed one choice. A story drops out at its second failure, and blocks are skipped where none is left. Only the stories that are listed have their own tags read, to see which choice they failed (src/near_search.stet).
+10. Near misses read each choice's lists once, and keep a bitmap of the stories that have failed one choice. A story drops out at its second failure, and blocks are skipped where none is left. Only the stories that are listed have their own tags read, to see which choice they failed, and counting skips that step (src/near_search.stet).
 
 ## Speed
     stet build bench/browse.stet -o tmp/browse
@@ -178,7 +184,7 @@ Suggestions are slowest for a large result in which nearly all the tags are rare
 
 bench/tick_boxes.stet times tick boxes on the same archive, with headings added. On a million stories, a search with three groups of twenty names takes under 1 ms. Ten suggestions or offers take up to 7 ms from a branch of over fifty thousand tags, or 12 ms on one core. The slowest such branch that was tried, with 40 equally used tags on each story, took 25 ms.
 
-bench/near_misses.stet times ten near misses. On the same million stories, they take about 5 ms for five groups with 83 names and fifty exclusions, and up to 16 ms when every story is a near miss. With 40 of 400 equally used tags on each story, three groups of twenty take about 12 ms. Twenty such groups take about as long as their search does, which is 45 ms, or 0.13 s on one core.
+bench/near_misses.stet times ten near misses. On the same million stories, they take about 5 ms for five groups with 83 names and fifty exclusions, and up to 16 ms when every story is a near miss. With 40 of 400 equally used tags on each story, three groups of twenty take about 12 ms. Twenty such groups take about as long as their search does, which is 45 ms, or 0.13 s on one core. Counting the near misses is the same search without the listing, so it takes no longer than ten do.
 
 ## What's proved
 These hold for any archive and query, under either numbering. They're about tags, and not their names: finding the tag that a name stands for, and the name to show for a tag, is only tested. **A name that the archive doesn't know is on no story, so a misspelled exclusion hides nothing.** Check what a reader types with `tag_name`.
@@ -191,8 +197,9 @@ These hold for any archive and query, under either numbering. They're about tags
 - The number beside an offer is just how many results there would be with its tag added to the group, and is more than `results.count`. The tag is in the branch. A group that the query doesn't have gets no offers.
 - There are never more offers than were asked for. If there are fewer, every tag in the branch that would add a story is among them.
 - The near misses are just the stories that have no excluded tag and fail exactly one included tag or group, in the order that they were given, up to the limit. None of them is in the results.
-- Beside each near miss is the one choice that it fails, as the query spelled it: the first name that its tag was included by, or the whole group.
-- Renumbering changes neither the ids, their order, the count nor the near misses, and a suggested or offered tag's counts don't depend on it.
+- Beside each near miss is the one choice that it fails, as the query spelled it: the first name that it was included by, or the whole group. Including a tag again isn't another choice, nor is including an unknown name that reads as an earlier one does. Which names read the same is only tested.
+- `near_miss_count()` is just how many near misses the full list has.
+- Renumbering changes neither the ids, their order, the count, the near misses nor their number, and a suggested or offered tag's counts don't depend on it.
 - Each block and each tag's list reads back as it was stored, and skipping blocks loses no story.
 - Every link in the hierarchy counts, and is stored once however often it's given.
 - A build is refused just when two stories share an id.
@@ -203,14 +210,15 @@ All of this is about calls that return. That none panics is only tested, and ind
 src/selection.stet says what a query means, storytags.stet has the claims on each call, and proofs/promises.stet has what must never happen.
 
 ## What's only tested
-- **Names.** Which spellings are one tag, that the names in each story, rule and query, and a branch's name, are turned into the right tags, that a link's two names aren't swapped, and which name a tag is shown by. So the exclusion of a synonym, or of a name that was typed differently, rests on tests of the lookup, as well as on the proofs. So does getting the promised number when a shown name is given back, and counting two names for one tag as one choice.
+- **Names.** Which spellings are one tag, that the names in each story, rule and query, and a branch's name, are turned into the right tags, that a link's two names aren't swapped, and which name a tag is shown by, with no line break or direction override. So the exclusion of a synonym, or of a name that was typed differently, rests on tests of the lookup, as well as on the proofs. So does getting the promised number when a shown name is given back, and counting two names for one tag as one choice.
 - **The order of suggestions and offers,** that no tag is listed twice, and which are chosen when more tags qualify than were asked for. So it's only tested that renumbering changes none of that.
 - **What makes it quick and small.** Blocks are skipped for included tags, excluded ones, groups and near misses alike (src/search.tests), runs take no code, and similar stories end up together (src/renumber.tests). `list_size` is only tested too.
 
 The tests check whole answers, so they also cover the proved parts:
 - tests/against_model.tests compares them with a plain model, under both numberings, on generated archives of up to 2,500 stories.
 - tests/against_plain.tests compares them with a plain archive that knows Unicode names (tests/plain.stet). test/odd_pages.stet does that on a large and unusual archive, where it also serves several readers at once. slow/pages.stet does it on a million stories, and is run by hand: `stet run slow/pages.stet`.
-- tests/look_alikes.tests disguises the names in drawn archives and queries, and checks that no answer changes. test/characters.stet compares names with the plain archive's for every Unicode character.
+- tests/look_alikes.tests disguises the names in drawn archives and queries, and checks that no answer changes, that shown names are fit to print, and that repeating a name changes no near miss. It tries every invisible character against an exclusion too. test/characters.stet compares names with the plain archive's for every Unicode character.
 - tests/tick_boxes.tests has worked examples of groups, branches and offers, and tests/near_misses.tests has those of near misses.
 - tests/edges.tests has archives that sit where one fast path gives way to another.
 - test/large.stet chooses each suggestion, and checks that it leaves as many stories as it said, on a million stories. It does the same for a large branch's suggestions and offers, and compares near misses with a plain scan.
+- test/near_miss_count.stet checks that a million near misses are counted within a tenth of a second, for large choices of several shapes. The memory for that was measured by hand.
