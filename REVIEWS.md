@@ -1,4 +1,5 @@
 # Reviews
+Each review describes the package as it was then. The owner has since decided all of the points below, and NOTES.md has the rules as they are now.
 
 ## 2027-01-07, after near misses
 **No bug was found.**
