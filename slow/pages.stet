@@ -1,8 +1,9 @@
 // Compares readers' pages with the plain archive's, at the benchmark's size and on real threads.
 
 import random
-import storytags { Archive, Numbering }
+import storytags
 import ../bench/fan_archive
+import ../tests/fixtures { both_numberings }
 import ../tests/plain { PlainArchive }
 import ../tests/readers
 
@@ -10,7 +11,7 @@ fn main() {
   world = fan_archive.make(1_000_000)
   input = world.input
   plain = PlainArchive.new(input.stories, input.rules)
-  archives = Numbering.all.map(numbering => Archive.build(input.stories, input.rules, numbering))
+  archives = both_numberings(input.stories, input.rules)
   var rng = random.new(1)
   for blocked in [0, 0, 5, 5, 50, 50] {
     for query in readers.narrowing(world, blocked, edit rng) { plain.compare(archives, query) }
@@ -18,7 +19,7 @@ fn main() {
 
   rules = world.with_headings()
   headed_plain = PlainArchive.new(input.stories, rules)
-  headed = Numbering.all.map(numbering => Archive.build(input.stories, rules, numbering))
+  headed = both_numberings(input.stories, rules)
   for blocked in [0, 50] {
     for query in readers.ticking(world, blocked, edit rng) {
       headed_plain.compare(headed, query, fan_archive.headings)

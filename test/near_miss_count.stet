@@ -1,8 +1,9 @@
 // Checks that the near misses among a million stories are counted within a tenth of a second. That
 // leaves no time to copy a choice for each of them.
 
-import storytags { Archive, Link, Numbering, Query, Story, TagRules }
+import storytags { Archive, Query, TagRules }
 import ../bench/timing { best_micros }
+import ../tests/fixtures { beneath, both_numberings, stories_with }
 
 const story_count = 1_000_000
 const time_limit = 100ms
@@ -12,11 +13,10 @@ data WrongCount { about: Text, count: Size }
 data TooSlow { about: Text, micros: Int }
 
 fn main() {
-  stories = List.filled_by(story_count, at => Story { id: at + 1, tags: ["Fluff"] })
+  stories = stories_with(List.filled_by(story_count, _ => ["Fluff"]))
   fandoms = List.filled_by(100, at => "Fandom {at + 1}")
-  rules = TagRules { hierarchy: fandoms.map(tag => Link { tag, broader: "Fandom" }) }
-  for numbering in Numbering.all {
-    archive = Archive.build(stories, rules, numbering)
+  rules = TagRules { hierarchy: beneath("Fandom", fandoms) }
+  for archive in both_numberings(stories, rules) {
     check("a hundred fandoms", archive, Query { groups: [copy fandoms] }, story_count)
     check("an exclusion", archive, Query { groups: [copy fandoms], exclude: ["Fluff"] }, 0)
     check("a long name", archive, Query { include: ["x".repeat(2000)] }, story_count)

@@ -4,7 +4,8 @@
 
 import parallel
 import random
-import storytags { Archive, Link, NearMiss, Numbering, Offer, Query, Story, Suggestion, TagRules }
+import storytags { Archive, Link, NearMiss, Offer, Query, Story, Suggestion, TagRules }
+import ../tests/fixtures { both_numberings }
 import ../tests/plain { PlainArchive }
 
 fn main() {
@@ -30,7 +31,7 @@ fn main() {
   headed = List.filled_by(4000, at => Link { tag: "Тег {4 * at + 3}", broader: "Heading" })
   rules = TagRules { hierarchy: hierarchy + headed }
   plain = PlainArchive.new(stories, rules)
-  archives = Numbering.all.map(numbering => Archive.build(stories, rules, numbering))
+  archives = both_numberings(stories, rules)
   for query in queries { plain.compare(archives, query) }
   for query in ticked {
     plain.compare(archives, query, ["heading", any_tag(edit rng)])

@@ -1,6 +1,7 @@
 import random
 import storytags { Archive, Link, Numbering, Query, Requirement, Story, TagRules }
 import ./model { Model }
+import ./fixtures { both_numberings }
 
 // With so few names, generated rules often overlap, loop and contradict each other.
 type Name = a | b | c | d | e | f | g | capital_a
@@ -67,7 +68,7 @@ fn any_groups(edit rng: random.Rng) -> List<List<Text>> {
 // The model has no numbering, so this also shows that renumbering alters nothing.
 fn expect_agreement(world: World, queries: [Query], branches: [Text] = []) {
   model = Model.new(world.stories, world.rules)
-  archives = Numbering.all.map(numbering => Archive.build(world.stories, world.rules, numbering))
+  archives = both_numberings(world.stories, world.rules)
   for query in queries {
     ids = model.search(query)
     suggestions = model.suggest(query)

@@ -1,12 +1,9 @@
 import random
-import storytags { Archive, Link, Numbering, Query, Story, TagRules }
+import storytags { Link, Query, Story, TagRules }
 import ../bench/fan_archive
+import ./fixtures { both_numberings }
 import ./plain { PlainArchive }
 import ./readers
-
-fn both_numberings(stories: [Story], rules: TagRules) -> List<Archive> {
-  Numbering.all.map(numbering => Archive.build(stories, rules, numbering))
-}
 
 test "readers' pages agree with the plain archive's" {
   set_time_limit(120s)
@@ -114,5 +111,5 @@ test "ids of any size and order come back as they were given" (ids: List<Int>, i
   distinct = if is_sorted { Set.of(ids).keys().sorted() } else { Set.of(ids).keys() }
   stories = distinct.map(id => Story { id, tags: ["t{id % 2}"] })
   plain = PlainArchive.new(stories, TagRules {})
-  plain.compare(both_numberings(stories, TagRules {}), each(Query {}, Query { include: ["t0"] }))
+  plain.compare(both_numberings(stories), each(Query {}, Query { include: ["t0"] }))
 }

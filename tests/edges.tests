@@ -1,7 +1,8 @@
 // Archives that are shaped to sit where one fast path gives way to another. Random ones seldom do.
 
 import random
-import storytags { Archive, Link, Numbering, Query, Story, TagRules }
+import storytags { Archive, Link, Query, Story, TagRules }
+import ./fixtures { both_numberings }
 import ./plain { PlainArchive }
 
 fn untagged(count: Size) -> List<Story> { List.filled_by(count, id => Story { id, tags: [] }) }
@@ -15,7 +16,7 @@ fn scatter(edit stories: [Story], tag: Str, count: Size, edit rng: random.Rng) {
 
 fn expect_plain_answers(stories: [Story], queries: [Query]) {
   plain = PlainArchive.new(stories, TagRules {})
-  archives = Numbering.all.map(numbering => Archive.build(stories, TagRules {}, numbering))
+  archives = both_numberings(stories)
   for query in queries { expect plain.compare(archives, query) succeeds }
 }
 
@@ -66,7 +67,7 @@ test "a branch's tags are counted on both sides of the last frequent one" {
   }
 
   plain = PlainArchive.new(stories, rules)
-  archives = Numbering.all.map(numbering => Archive.build(stories, rules, numbering))
+  archives = both_numberings(stories, rules)
   for query in [Query { exclude: ["t9"] }, Query { groups: [["t9"]] }] {
     expect plain.compare(archives, query, ["top"]) succeeds
   }

@@ -1,23 +1,10 @@
 import random
 import storytags { Archive, Link, NearMiss, Numbering, Offer, Query, Story, Suggestion, TagRules }
+import ./fixtures { excluding, including, one_tag_each, stories_with }
 import ./plain { direction_overrides, invisible, stand_ins }
 
-// Each story has one of the names, and their ids count from 1.
-fn shelf(names: [Text], numbering: Numbering, rules: TagRules = TagRules {}) -> Archive {
-  stories = List.filled_by(names.size, at => Story { id: at + 1, tags: [names[at]] })
-  Archive.build(stories, rules, numbering)
-}
-
-fn including(archive: Archive, names: [Text]) -> List<Int> {
-  archive.search(Query { include: names }).ids()
-}
-
-fn excluding(archive: Archive, names: [Text]) -> List<Int> {
-  archive.search(Query { exclude: names }).ids()
-}
-
 test "a curly apostrophe is a straight one" {
-  archive = shelf(["Don't Eat", "Don\u{2019}t Eat", "Fluff"], each(Numbering.all))
+  archive = one_tag_each(["Don't Eat", "Don\u{2019}t Eat", "Fluff"], each(Numbering.all))
   expect excluding(archive, [each("Don't Eat", "DON\u{2019}T EAT")]) == [3]
   expect archive.search(Query {}).suggest() == [
     Suggestion { tag: "Don't Eat", if_included: 2, if_excluded: 1 },
@@ -34,7 +21,7 @@ test "a run of white space is one space, in stories, synonyms and links" {
     "Fluff",
   ]
 
-  archive = shelf(names, each(Numbering.all), TagRules {
+  archive = one_tag_each(names, each(Numbering.all), TagRules {
     synonyms: [["MCD", "Major Character  Death"]],
     hierarchy: [Link { tag: "Major\u{3000}Character Death", broader: "Death" }],
   })
@@ -46,7 +33,7 @@ test "a run of white space is one space, in stories, synonyms and links" {
 
 test "invisible characters count for nothing, and may leave a name blank" {
   names: List<Text> = ["Gore", "Go\u{ad}re", "\u{feff} gore\u{200b}", "\u{200b} \u{2060}"]
-  archive = shelf(names, each(Numbering.all))
+  archive = one_tag_each(names, each(Numbering.all))
   expect including(archive, ["GORE"]) == [1, 2, 3]
   expect archive.search(Query {}).suggest()
     == [Suggestion { tag: "Gore", if_included: 3, if_excluded: 1 }]
@@ -65,7 +52,7 @@ test "a blocked tag doesn't get through on a character that nobody can see" {
     "Fluff",
   ]
 
-  archive = shelf(names, each(Numbering.all))
+  archive = one_tag_each(names, each(Numbering.all))
   expect excluding(archive, ["MCD"]) == [8]
   expect including(archive, ["mcd\u{180e}"]) == [1, 2, 3, 4, 5, 6, 7]
   expect archive.search(Query {}).suggest() == [
@@ -77,7 +64,7 @@ test "a blocked tag doesn't get through on a character that nobody can see" {
 test "no invisible character gets a story past an exclusion, whoever typed it" {
   hidden = invisible.join("").char_list()
   (death, mcd) = (hidden.map(one => "De{one}ath"), hidden.map(one => "MCD{one}"))
-  archive = shelf(mcd + ["Fluff"], each(Numbering.all), TagRules {
+  archive = one_tag_each(mcd + ["Fluff"], each(Numbering.all), TagRules {
     hierarchy: List.filled_by(hidden.size, at => Link {
       tag: "{hidden[at]}MCD",
       broader: death[at],
@@ -90,12 +77,7 @@ test "no invisible character gets a story past an exclusion, whoever typed it" {
 }
 
 test "invisible characters in the rules don't make a blocked story a near miss" {
-  stories = [
-    Story { id: 1, tags: ["Potter", "Major Character Death"] },
-    Story { id: 2, tags: ["Potter"] },
-    Story { id: 3, tags: ["General", "\u{3164}"] },
-  ]
-
+  stories = stories_with([["Potter", "Major Character Death"], ["Potter"], ["General", "\u{3164}"]])
   rules = TagRules {
     synonyms: [["Major Character Death", "MCD\u{61c}"]],
     hierarchy: [Link { tag: "MCD\u{fe00}", broader: "Death\u{2063}" }],
@@ -114,19 +96,22 @@ test "two flags, Turkish's two kinds of i and an unlisted apostrophe stay apart"
   england = "\u{1f3f4}\u{e0067}\u{e0062}\u{e0065}\u{e006e}\u{e0067}\u{e007f}"
   scotland = "\u{1f3f4}\u{e0067}\u{e0062}\u{e0073}\u{e0063}\u{e0074}\u{e007f}"
   names: List<Text> = [england, scotland, "intihar", "İntihar", "Don't", "Don\u{2bc}t"]
-  expect excluding(shelf(names, each(Numbering.all)), [england, "intihar", "Don't"]) == [2, 4, 6]
+  expect excluding(one_tag_each(names, each(Numbering.all)), [england, "intihar", "Don't"])
+    == [2, 4, 6]
 }
 
 test "a dash is a hyphen, and is still shown as a dash" {
-  archive = shelf(["Self\u{2013}Harm", "self-harm", "Self Harm"], each(Numbering.all))
+  archive = one_tag_each(["Self\u{2013}Harm", "self-harm", "Self Harm"], each(Numbering.all))
   expect excluding(archive, ["SELF\u{2011}HARM"]) == [3]
   expect archive.tag_name("self-harm") == "Self\u{2013}Harm"
 }
 
 test "full-width letters are ASCII ones, and can join two groups of synonyms" {
-  archive = shelf(["Alt Verse", "Alternate Universe", "Fluff"], each(Numbering.all), TagRules {
-    synonyms: [["AU", "Alternate Universe"], ["\u{ff21}\u{ff35}", "Alt Verse"]],
-  })
+  archive = one_tag_each(
+    ["Alt Verse", "Alternate Universe", "Fluff"],
+    each(Numbering.all),
+    TagRules { synonyms: [["AU", "Alternate Universe"], ["\u{ff21}\u{ff35}", "Alt Verse"]] },
+  )
 
   expect excluding(archive, ["Alternate Universe"]) == [3]
   expect archive.tag_name("alt verse") == "AU"
@@ -134,16 +119,17 @@ test "full-width letters are ASCII ones, and can join two groups of synonyms" {
 
 test "names that differ in other ways stay apart" {
   names: List<Text> = ["A/B", "A / B", "ipek", "İpek", "x2", "x²", "cafe", "café"]
-  archive = shelf(names, each(Numbering.all))
+  archive = one_tag_each(names, each(Numbering.all))
   expect excluding(archive, ["A/B", "ipek", "x2", "cafe"]) == [2, 4, 6, 8]
   expect including(archive, ["cafe\u{200b}\u{301}"]) == [8]
 }
 
 test "a curly apostrophe sorts as a straight one does" {
-  expect shelf(["Donut", "Don\u{2019}t"], each(Numbering.all)).search(Query {}).suggest() == [
-    Suggestion { tag: "Don\u{2019}t", if_included: 1, if_excluded: 1 },
-    Suggestion { tag: "Donut", if_included: 1, if_excluded: 1 },
-  ]
+  expect one_tag_each(["Donut", "Don\u{2019}t"], each(Numbering.all)).search(Query {}).suggest()
+    == [
+      Suggestion { tag: "Don\u{2019}t", if_included: 1, if_excluded: 1 },
+      Suggestion { tag: "Donut", if_included: 1, if_excluded: 1 },
+    ]
 }
 
 test "a tag is shown as it was first written, with single spaces and none at its ends" {
@@ -154,13 +140,13 @@ test "a tag is shown as it was first written, with single spaces and none at its
     ("\u{ff33}low Burn", "\u{ff33}low Burn"),
   )
 
-  archive = shelf(["\u{a0}{written} ", "slow burn"], each(Numbering.all))
+  archive = one_tag_each(["\u{a0}{written} ", "slow burn"], each(Numbering.all))
   expect archive.tag_name("SLOW BURN") == shown
 }
 
 test "one author's line breaks aren't shown to everyone" {
   first = each("Slow\r\n\nBurn", "Slow\r\r\rBurn")
-  archive = shelf([first, "Slow Burn", "Fluff"], each(Numbering.all))
+  archive = one_tag_each([first, "Slow Burn", "Fluff"], each(Numbering.all))
   expect archive.search(Query {}).suggest() == [
     Suggestion { tag: "Slow Burn", if_included: 2, if_excluded: 1 },
     Suggestion { tag: "Fluff", if_included: 1, if_excluded: 2 },
@@ -178,14 +164,14 @@ test "a direction override isn't shown, but an emoji's joiner and a curly quote 
     "Don\u{2019}t",
   ]
 
-  archive = shelf(names, each(Numbering.all))
+  archive = one_tag_each(names, each(Numbering.all))
   expect archive.tag_name("dark fic") == "Dark Fic"
   expect archive.tag_name("\u{2764}\u{1f525}") == names[1]
   expect archive.tag_name("don't") == names[2]
 }
 
 test "a long block list may have spellings that no story has used" {
-  archive = shelf(["\"Plot...\"", "\u{2764}\u{fe0f}", "Fluff"], each(Numbering.all))
+  archive = one_tag_each(["\"Plot...\"", "\u{2764}\u{fe0f}", "Fluff"], each(Numbering.all))
   unknown = List.filled_by(40, at => "unknown {at}")
   expect excluding(archive, unknown + ["\u{201c}Plot\u{2026}\u{201d}", "\u{2764}"]) == [3]
 }
@@ -340,7 +326,7 @@ test "including a name again, however it's typed, changes no near miss" (seed: u
 test "no disguise makes one tag of two" (seed: u32) {
   var rng = random.new(seed)
   names = tidy_names.filter(name => not name.is_empty())
-  archive = shelf(all_disguised(edit rng, names), each(Numbering.all))
+  archive = one_tag_each(all_disguised(edit rng, names), each(Numbering.all))
   for at, name in names {
     expect including(archive, [disguised(edit rng, name)]) == [at + 1]
   }

@@ -1,32 +1,14 @@
 import storytags { Archive, Link, Numbering, Query, Story, TagRules }
+import ./fixtures { beneath, eight_stories, found, stories_with }
 
-const shelved: List<List<Text>> = [
-  ["General", "Trek", "Kirk/Spock", "Fluff"],
-  ["Teen", "Trek", "Kirk/Spock", "MCD"],
-  ["Teen", "Who", "Fluff"],
-  ["Mature", "Trek", "Who", "Kirk/McCoy"],
-  ["General", "Who", "Doctor/Rose", "Fluff"],
-  ["Mature", "Potter", "MCD"],
-  ["Teen", "Potter", "Fluff"],
-  ["Explicit", "Trek", "Kirk/Spock"],
-]
-
-// The ids count from 1.
 fn shelf(numbering: Numbering, more_links: List<Link> = []) -> Archive {
-  stories = List.filled_by(shelved.size, at => Story { id: at + 1, tags: shelved[at] })
   rules = TagRules {
     synonyms: [["Major Character Death", "MCD"], ["Teen", "T"]],
-    hierarchy: more_links + [
-      Link { tag: "Trek", broader: "SF" },
-      Link { tag: "Who", broader: "SF" },
-      Link { tag: "MCD", broader: "Death" },
-    ],
+    hierarchy: more_links + beneath("SF", ["Trek", "Who"]) + beneath("Death", ["MCD"]),
   }
 
-  Archive.build(stories, rules, numbering)
+  Archive.build(eight_stories(), rules, numbering)
 }
-
-fn found(archive: Archive, query: Query) -> List<Int> { archive.search(query).ids() }
 
 // A group is written in parentheses.
 fn near(archive: Archive, query: Query, limit: Size = 10) -> List<Text> {
@@ -98,13 +80,7 @@ test "a blank or unknown name is a choice, unless it's a repeat or in a group" {
 }
 
 fn small_shelf(numbering: Numbering) -> Archive {
-  stories = [
-    Story { id: 1, tags: ["Potter", "Fluff"] },
-    Story { id: 2, tags: ["Potter"] },
-    Story { id: 3, tags: ["Trek"] },
-    Story { id: 4, tags: ["Potter", "MCD"] },
-  ]
-
+  stories = stories_with([["Potter", "Fluff"], ["Potter"], ["Trek"], ["Potter", "MCD"]])
   Archive.build(stories, TagRules {}, numbering)
 }
 

@@ -1,22 +1,5 @@
-import storytags { Archive, Link, Numbering, Query, Story, Suggestion, TagRules }
-
-const shelved: List<List<Text>> = [
-  ["General", "Trek", "Kirk/Spock", "Fluff"],
-  ["Teen", "Trek", "Kirk/Spock", "MCD"],
-  ["Teen", "Who", "Fluff"],
-  ["Mature", "Trek", "Who", "Kirk/McCoy"],
-  ["General", "Who", "Doctor/Rose", "Fluff"],
-  ["Mature", "Potter", "MCD"],
-  ["Teen", "Potter", "Fluff"],
-  ["Explicit", "Trek", "Kirk/Spock"],
-]
-
-fn beneath(broader: Str, tags: [Text]) -> List<Link> { tags.map(tag => Link { tag, broader }) }
-
-// The ids count from 1.
-fn stories_with(tags: [List<Text>]) -> List<Story> {
-  List.filled_by(tags.size, at => Story { id: at + 1, tags: tags[at] })
-}
+import storytags { Archive, Numbering, Query, Suggestion, TagRules }
+import ./fixtures { beneath, eight_stories, found, one_tag_each, stories_with }
 
 fn shelf(numbering: Numbering) -> Archive {
   rules = TagRules {
@@ -29,10 +12,8 @@ fn shelf(numbering: Numbering) -> Archive {
       + beneath("Death", ["MCD"]),
   }
 
-  Archive.build(stories_with(shelved), rules, numbering)
+  Archive.build(eight_stories(), rules, numbering)
 }
-
-fn found(archive: Archive, query: Query) -> List<Int> { archive.search(query).ids() }
 
 fn written(suggestions: [Suggestion]) -> List<Text> {
   suggestions.map(one => "{one.tag} {one.if_included}/{one.if_excluded}")
@@ -94,7 +75,7 @@ fn looped(numbering: Numbering) -> Archive {
     hierarchy: beneath("A", ["B"]) + beneath("B", ["A", "C"]),
   }
 
-  Archive.build(stories_with([["A"], ["B"], ["C"], ["D"]]), rules, numbering)
+  one_tag_each(["A", "B", "C", "D"], numbering, rules)
 }
 
 test "a tag isn't in its own branch, even where a loop leads back" {
