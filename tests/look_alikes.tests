@@ -170,6 +170,17 @@ test "a direction override isn't shown, but an emoji's joiner and a curly quote 
   expect archive.tag_name("don't") == names[2]
 }
 
+test "a direction mark and a control character are shown, and a choice is never tidied" {
+  names: List<Text> = ["Dark\u{200f} \u{1b}Fic", "Dark Fic"]
+  archive = one_tag_each(names, each(Numbering.all))
+  expect archive.tag_name("dark \u{1b}fic") == names[0]
+
+  typed = "dark\r\u{202e}fic"
+  results = archive.search(Query { include: [typed] })
+  expect results.ids() == [2]
+  expect results.near_misses() == [NearMiss { id: 1, failed: :tag(typed) }]
+}
+
 test "a long block list may have spellings that no story has used" {
   archive = one_tag_each(["\"Plot...\"", "\u{2764}\u{fe0f}", "Fluff"], each(Numbering.all))
   unknown = List.filled_by(40, at => "unknown {at}")

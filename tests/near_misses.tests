@@ -1,5 +1,5 @@
 import storytags { Archive, Link, Numbering, Query, Story, TagRules }
-import ./fixtures { beneath, eight_stories, found, stories_with }
+import ./fixtures { beneath, eight_stories, found, one_tag_each, stories_with }
 
 fn shelf(numbering: Numbering, more_links: List<Link> = []) -> Archive {
   rules = TagRules {
@@ -52,6 +52,15 @@ test "a tag that's named twice is one choice, but two equal groups are two" {
   expect found(archive, grouped) == [3]
   expect near(archive, grouped) == ["2 Who", "7 Who"]
   expect near(archive, Query { include: ["Who", "Teen"], groups: [["Teen"]] }) == ["2 Who", "7 Who"]
+}
+
+test "two names that share a synonym are one choice" {
+  rules = TagRules { synonyms: [["Star Wars", "SW"], ["Snow White", "SW"]] }
+  archive = one_tag_each(["Star Wars", "Snow White", "Trek"], each(Numbering.all), rules)
+  query = Query { include: ["Snow White", "Star Wars"] }
+  expect found(archive, query) == [1, 2]
+  expect near(archive, query) == ["3 Snow White"]
+  expect archive.search(query).near_miss_count() == 1
 }
 
 test "a tag and a broader one are two choices" {

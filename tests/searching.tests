@@ -1,4 +1,5 @@
-import storytags { Archive, DuplicateId, Link, Query, Story, Suggestion, TagRules }
+import storytags { Archive, DuplicateId, Link, Numbering, Query, Story, Suggestion, TagRules }
+import ./fixtures { beneath, excluding, found, including, one_tag_each }
 
 fn shelf() -> Archive {
   stories = [
@@ -25,40 +26,67 @@ fn shelf() -> Archive {
   })
 }
 
-fn found(query: Query) -> List<Int> { shelf().search(query).ids() }
-
 test "an empty query finds every story, in the order given" {
-  expect found(Query {}) == [70, 20, 50, -3, 10]
+  expect found(shelf(), Query {}) == [70, 20, 50, -3, 10]
 }
 
 test "a story needs every included tag" {
-  expect found(Query { include: ["AU"] }) == [70, 50, 10]
-  expect found(Query { include: ["AU", "fluff", "Alternate Universe"] }) == [70, 50]
+  expect found(shelf(), Query { include: ["AU"] }) == [70, 50, 10]
+  expect found(shelf(), Query { include: ["AU", "fluff", "Alternate Universe"] }) == [70, 50]
 }
 
 test "excluding a tag excludes its synonyms and everything beneath it" {
-  expect found(Query { exclude: [each("AU", "Alternate Universe", "Café AU")] }) == [20, -3]
-  expect found(Query { exclude: ["Death"] }) == [70, -3, 10]
-  expect found(Query { exclude: ["Death", "Angst"] }) == [70, -3]
+  expect found(shelf(), Query { exclude: [each("AU", "Alternate Universe", "Café AU")] })
+    == [20, -3]
+  expect found(shelf(), Query { exclude: ["Death"] }) == [70, -3, 10]
+  expect found(shelf(), Query { exclude: ["Death", "Angst"] }) == [70, -3]
 }
 
 test "excluding a tag leaves what's above and beside it" {
-  expect found(Query { include: ["AU"], exclude: ["Ghost Barista", "Space AU"] }) == [70, 10]
+  expect found(shelf(), Query { include: ["AU"], exclude: ["Ghost Barista", "Space AU"] })
+    == [70, 10]
 }
 
 test "an exclusion wins over an inclusion" {
-  expect found(Query { include: ["Ghost Barista"], exclude: [each("Ghost Barista", "AU")] }) == []
+  expect found(shelf(), Query {
+    include: ["Ghost Barista"],
+    exclude: [each("Ghost Barista", "AU")],
+  }) == []
 }
 
 test "an unknown or blank tag is on no story" {
   name = each("Flufff", "")
-  expect found(Query { include: ["Fluff", name] }) == []
-  expect found(Query { exclude: [name] }) == found(Query {})
+  expect found(shelf(), Query { include: ["Fluff", name] }) == []
+  expect found(shelf(), Query { exclude: [name] }) == found(shelf(), Query {})
   expect shelf().tag_name(name) is none
 }
 
 test "a tag's name is found from a synonym" {
   expect shelf().tag_name("mcd") == "Major Character Death"
+}
+
+test "a tag's name comes from the synonyms, or else the hierarchy, before any story" {
+  rules = TagRules { synonyms: [["TROPE"]], hierarchy: beneath("Trope", ["Slow Burn", "Space AU"]) }
+  archive = one_tag_each(["slow burn", "Fluff"], each(Numbering.all), rules)
+  expect archive.tag_name("SLOW BURN") == "Slow Burn"
+  expect archive.tag_name("trope") == "TROPE"
+  expect archive.tag_name("space au") == "Space AU"
+  expect including(archive, ["Space AU"]) == []
+}
+
+test "a link with a blank name, or between two synonyms, changes nothing" {
+  archive = one_tag_each(["Gore", "Death", "AU"], each(Numbering.all), TagRules {
+    synonyms: [["Alternate Universe", "AU"]],
+    hierarchy: [
+      Link { tag: "Gore", broader: "" },
+      Link { tag: " ", broader: "Death" },
+      Link { tag: "AU", broader: "Alternate Universe" },
+    ],
+  })
+
+  expect excluding(archive, ["Death"]) == [1, 3]
+  expect excluding(archive, ["AU"]) == [1, 2]
+  expect archive.search(Query {}).suggest_from(each("Death", "AU")).is_empty()
 }
 
 test "tags in a loop are all beneath each other" {
@@ -93,6 +121,12 @@ test "an empty archive finds nothing" {
 test "two stories can't share an id" {
   stories = [Story { id: 4, tags: ["a"] }, Story { id: 5, tags: [] }, Story { id: 4, tags: [] }]
   expect Archive.build(stories) fails DuplicateId { id: 4 }
+}
+
+test "a refusal names the first id that repeats an earlier one" {
+  stories = [5, 7, 7, 5].map(id => Story { id, tags: [] })
+  expect Archive.build(stories, TagRules {}, each(Numbering.all)) fails DuplicateId { id: 7 }
+  expect "{DuplicateId { id: 7 }}" == "two stories have the id 7"
 }
 
 fn suggested(query: Query) -> List<Text> { shelf().search(query).suggest().map(one => one.tag) }

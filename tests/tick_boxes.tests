@@ -1,4 +1,4 @@
-import storytags { Archive, Numbering, Query, Suggestion, TagRules }
+import storytags { Archive, Numbering, Offer, Query, Suggestion, TagRules }
 import ./fixtures { beneath, eight_stories, found, one_tag_each, stories_with }
 
 fn shelf(numbering: Numbering) -> Archive {
@@ -149,4 +149,14 @@ test "a tag that's included, or that every story has, can still be offered" {
   expect offered(archive, Query { groups: [["Nope"]] }, 0, "Top", 1) == ["All {2 * copies}"]
   expect offered(archive, Query { groups: [["Nope"]], include: ["Half 1"] }, 0, "Top")
     == ["All {copies}", "Half 1 {copies}"]
+}
+
+test "there are ten suggestions or offers unless a limit is given" {
+  names = List.filled_by(12, at => "t{at + 1}")
+  archive = one_tag_each(names, each(Numbering.all), TagRules { hierarchy: beneath("Top", names) })
+  suggestions = [1, 10, 11, 12, 2, 3, 4, 5, 6, 7].map(number => "t{number} 1/11")
+  expect written(archive.search(Query {}).suggest()) == suggestions
+  expect written(archive.search(Query {}).suggest_from("Top")) == suggestions
+  expect archive.search(Query { groups: [["t1"]] }).offers(0, "Top")
+    == [10, 11, 12, 2, 3, 4, 5, 6, 7, 8].map(number => Offer { tag: "t{number}", if_added: 2 })
 }
