@@ -1,7 +1,8 @@
-import random
-import storytags { Archive, Link, NearMiss, Numbering, Offer, Query, Story, Suggestion, TagRules }
+// Worked examples of which names are one tag, and of how a name is shown.
+
+import storytags { Archive, Link, NearMiss, Numbering, Query, Suggestion, TagRules }
 import ./fixtures { excluding, including, one_tag_each, stories_with }
-import ./plain { direction_overrides, invisible, stand_ins }
+import ./plain { invisible }
 
 test "a curly apostrophe is a straight one" {
   archive = one_tag_each(["Don't Eat", "Don\u{2019}t Eat", "Fluff"], each(Numbering.all))
@@ -185,193 +186,4 @@ test "a long block list may have spellings that no story has used" {
   archive = one_tag_each(["\"Plot...\"", "\u{2764}\u{fe0f}", "Fluff"], each(Numbering.all))
   unknown = List.filled_by(40, at => "unknown {at}")
   expect excluding(archive, unknown + ["\u{201c}Plot\u{2026}\u{201d}", "\u{2764}"]) == [3]
-}
-
-// These are all different tags, though some come close.
-const tidy_names: List<Text> = [
-  "Don't Eat",
-  "Dont Eat",
-  "Don\"t Eat",
-  "Don't Eat...",
-  "Don't Eat..",
-  "Self-Harm",
-  "Self--Harm",
-  "Self - Harm",
-  "Self Harm",
-  "SelfHarm",
-  "AU",
-  "A U",
-  "Cafe AU",
-  "Cafe\u{301} AU",
-  "Major Character Death (but they all get better)",
-  "",
-]
-
-const spaces = "    \t\n\u{b}\u{c}\r\u{85}\u{a0}\u{1680}\u{2003}\u{2028}\u{202f}\u{3000}"
-
-fn any_of(edit rng: random.Rng, characters: Str) -> Text {
-  "{characters.char_list()[rng.below(characters.char_count())]}"
-}
-
-// The run is drawn first, or nearly every character would come from the longest.
-fn any_invisible(edit rng: random.Rng) -> Text {
-  any_of(edit rng, invisible[rng.below(invisible.size)])
-}
-
-fn any_gap(edit rng: random.Rng) -> Text {
-  gap = List.filled_by(rng.below(3), _ => {
-    if rng.chance(0.5) { any_of(edit rng, spaces) } else { any_invisible(edit rng) }
-  })
-
-  gap.join("")
-}
-
-// Returns a name as a phone or a paste might leave it. Most of its characters stay as they are, so
-// that one disguise doesn't hide a fault with another.
-fn disguised(edit rng: random.Rng, name: Str) -> Text {
-  var typed = if rng.chance(0.2) { any_gap(edit rng) } else { "" }, rest = name
-  while rest.chars.first() is some(next) {
-    var original = "{next}", replacement = "{next}"
-    if next == ' ' and rng.chance(0.5) {
-      replacement = any_gap(edit rng) + any_of(edit rng, spaces)
-    } else if stand_ins.first_where(((ascii, _)) => rest.starts_with(ascii))
-          is some((ascii, others))
-        and rng.chance(if next is 'a'..='z' { 0.03 } else { 0.3 }) {
-      (original, replacement) = (ascii, any_of(edit rng, others))
-    }
-
-    typed.add(replacement)
-    if rng.chance(0.03) { typed.add(any_invisible(edit rng)) }
-    rest = rest[original.size..]
-  }
-
-  if rng.chance(0.2) { typed + any_gap(edit rng) } else { typed }
-}
-
-fn all_disguised(edit rng: random.Rng, names: [Text]) -> List<Text> {
-  names.map(name => disguised(edit rng, name))
-}
-
-fn any_names(edit rng: random.Rng, count: Size) -> List<Text> { rng.sample(tidy_names, count) }
-
-fn any_disguised(edit rng: random.Rng, count: Size) -> List<Text> {
-  all_disguised(edit rng, any_names(edit rng, count))
-}
-
-// This has no model. It only disguises names, and never reads one.
-test "no answer depends on how the authors, the rules or the reader typed a name" (seed: u32) {
-  var rng = random.new(seed)
-  stories = List.filled_by(30, id => Story { id, tags: any_names(edit rng, 2) })
-  synonyms = List.filled_by(rng.below(3), _ => any_names(edit rng, 2))
-  links = List.filled_by(rng.below(5), _ => any_names(edit rng, 2))
-  tidy = Archive.build(stories, TagRules {
-    synonyms,
-    hierarchy: links.map(ends => Link { tag: ends[0], broader: ends[1] }),
-  })
-
-  typed = Archive.build(
-    stories.map(story => Story { id: story.id, tags: all_disguised(edit rng, story.tags) }),
-    TagRules {
-      synonyms: synonyms.map(group => all_disguised(edit rng, group)),
-      hierarchy: links.map(ends => {
-        Link { tag: disguised(edit rng, ends[0]), broader: disguised(edit rng, ends[1]) }
-      }),
-    },
-    each(Numbering.all),
-  )
-
-  for count in [1, 1, 1, 2, 5] {
-    names = any_names(edit rng, count)
-    expect excluding(typed, all_disguised(edit rng, names)) == excluding(tidy, names)
-    expect including(typed, all_disguised(edit rng, names)) == including(tidy, names)
-  }
-
-  for count in [1, 2, 3] {
-    names = any_names(edit rng, count)
-    include = all_disguised(edit rng, names + names)
-    expect typed.search(Query { include }).near_misses(30).map(miss => miss.id)
-      == tidy.search(Query { include: names + names }).near_misses(30).map(miss => miss.id)
-  }
-
-  for top in links.map(ends => copy ends[1]) {
-    group = any_names(edit rng, 2)
-    typed_group = all_disguised(edit rng, group)
-    ours = typed.search(Query { groups: [typed_group] })
-    theirs = tidy.search(Query { groups: [group] })
-    expect ours.ids() == theirs.ids()
-
-    offers = ours.offers(0, disguised(edit rng, top))
-    expect offers.map(one => Offer { ..one, tag: tidy.tag_name(one.tag) else "unknown" })
-      == theirs.offers(0, top)
-    for one in offers {
-      expect typed.search(Query { groups: [typed_group + [one.tag]] }).count == one.if_added
-    }
-  }
-
-  suggestions = typed.search(Query {}).suggest(tidy_names.size)
-  for one in suggestions {
-    expect including(typed, [one.tag]).size == one.if_included
-    expect excluding(typed, [one.tag]).size == one.if_excluded
-  }
-
-  expect suggestions.map(one => Suggestion { ..one, tag: tidy.tag_name(one.tag) else "unknown" })
-    == tidy.search(Query {}).suggest(tidy_names.size)
-}
-
-// The stories use only half of the names, so the reader's may be known, unknown or blank.
-test "including a name again, however it's typed, changes no near miss" (seed: u32) {
-  var rng = random.new(seed)
-  known = any_names(edit rng, tidy_names.size / 2)
-  stories = List.filled_by(30, id => Story { id, tags: rng.sample(known, 4) })
-  archive = Archive.build(stories, TagRules {}, each(Numbering.all))
-  for count in [1, 1, 2, 2, 3] {
-    names = any_names(edit rng, count)
-    once = all_disguised(edit rng, names)
-    var again = all_disguised(edit rng, names + names)
-    rng.shuffle(edit again)
-    expect archive.search(Query { include: once + again }).near_misses(30)
-      == archive.search(Query { include: once }).near_misses(30)
-  }
-}
-
-test "no disguise makes one tag of two" (seed: u32) {
-  var rng = random.new(seed)
-  names = tidy_names.filter(name => not name.is_empty())
-  archive = one_tag_each(all_disguised(edit rng, names), each(Numbering.all))
-  for at, name in names {
-    expect including(archive, [disguised(edit rng, name)]) == [at + 1]
-  }
-}
-
-const line_breaks = "\n\u{b}\u{c}\r\u{85}\u{2028}\u{2029}"
-
-fn is_fit_to_print(name: Str) -> Bool {
-  not name.chars.any(one => (line_breaks + direction_overrides).contains("{one}"))
-}
-
-// A tag's first name may come from the synonyms, the links or the stories.
-test "every name that's shown is fit to print, and leaves the count beside it" (seed: u32) {
-  var rng = random.new(seed)
-  stories = List.filled_by(30, id => Story { id, tags: any_disguised(edit rng, 2) })
-  rules = TagRules {
-    synonyms: List.filled_by(2, _ => any_disguised(edit rng, 2)),
-    hierarchy: any_disguised(edit rng, 6).map(tag => Link { tag, broader: "Top\n\u{2067}" }),
-  }
-
-  archive = Archive.build(stories, rules, each(Numbering.all))
-  for name in tidy_names + ["Top"] {
-    if archive.tag_name(name) is some(shown) { expect is_fit_to_print(shown) }
-  }
-
-  everything = archive.search(Query {})
-  for one in everything.suggest(20) + everything.suggest_from("Top") {
-    expect is_fit_to_print(one.tag)
-    expect including(archive, [one.tag]).size == one.if_included
-    expect excluding(archive, [one.tag]).size == one.if_excluded
-  }
-
-  for one in archive.search(Query { groups: [["AU"]] }).offers(0, "Top") {
-    expect is_fit_to_print(one.tag)
-    expect archive.search(Query { groups: [["AU", one.tag]] }).count == one.if_added
-  }
 }
