@@ -2,7 +2,9 @@
 // code with the package. Unlike the model, it knows Unicode names, and it's quick enough for
 // archives that are large enough to take the package's fast paths.
 
-import storytags { Archive, NearMiss, Offer, Query, Requirement, Story, Suggestion, TagRules }
+import storytags {
+  Archive, NearMiss, Offer, Query, Requirement, Results, Story, Suggestion, TagRules,
+}
 import unicode
 
 // NOTES.md's list of the characters that count for nothing, and of those that count as others.
@@ -150,20 +152,18 @@ fn PlainArchive.tally(self, positions: [Int]) -> List<Int> {
   counts
 }
 
-fn PlainArchive.page(self, query: Query) -> (List<Int>, List<Suggestion>) {
-  positions = @matches(query)
-  ids = positions.map(at => @stories[at].id)
-  counts = @tally(positions)
-  useful = List.filled_by(@tags.size, tag => tag).filter(tag => 0 < counts[tag] < ids.size)
-  suggestions = useful
-    .sorted_by(tag => ((2 * counts[tag] - ids.size).abs(), -@tags[tag].uses, @tags[tag].key[..]))
+// Returns all the tags that divide the stories at these positions.
+fn PlainArchive.suggestions(self, positions: [Int]) -> List<Suggestion> {
+  (counts, total) = (@tally(positions), positions.size)
+  List
+    .filled_by(@tags.size, tag => tag)
+    .filter(tag => 0 < counts[tag] < total)
+    .sorted_by(tag => ((2 * counts[tag] - total).abs(), -@tags[tag].uses, @tags[tag].key[..]))
     .map(tag => Suggestion {
       tag: @tags[tag].shown_as,
       if_included: counts[tag],
-      if_excluded: ids.size - counts[tag],
+      if_excluded: total - counts[tag],
     })
-
-  (ids, suggestions)
 }
 
 // Returns the offers for a group from among all the tags. Each would add those of its stories that
@@ -219,48 +219,74 @@ pub data Disagreement { about: Text, query: Query }
 // Fails unless each of the archives gives this one's answers.
 pub fn PlainArchive.compare(self, archives: [Archive], query: Query, branches: [Text] = [])
     fails Disagreement {
-  (ids, suggestions) = @page(query)
-  misses = @near_misses(query)
-  for archive in archives {
-    results = archive.search(query)
-    if results.count != ids.size { fail Disagreement { about: "the count", query } }
-    if results.ids() != ids { fail Disagreement { about: "the ids", query } }
-    for limit in [1, 10, 64, 65, 300, 10_000_000] {
-      if results.suggest(limit) != suggestions.first_items(limit) {
-        fail Disagreement { about: "{limit} suggestions", query }
-      }
-    }
-
-    if results.near_miss_count() != misses.size {
-      fail Disagreement { about: "the number of near misses", query }
-    }
-
-    for limit in [10, 10_000_000] {
-      if results.near_misses(limit) != misses.first_items(limit) {
-        fail Disagreement { about: "{limit} near misses", query }
-      }
-    }
-  }
-
+  all_results = archives.map(archive => archive.search(query))
+  positions = @matches(query)
+  suggestions = @suggestions(positions)
+  compare_ids(all_results, query, positions.map(at => @stories[at].id))
+  compare_suggestions(all_results, query, suggestions)
+  compare_near_misses(all_results, query, @near_misses(query))
   if branches.is_empty() { return }
 
   offers = List.filled_by(query.groups.size, group => @offers(query, group))
   for branch in branches {
     within = suggestions.filter(one => @is_beneath(one.tag, branch))
-    offered = offers.map(all => all.filter(one => @is_beneath(one.tag, branch)))
-    for archive in archives {
-      results = archive.search(query)
-      for limit in [1, 10, 10_000_000] {
-        if results.suggest_from(branch, limit) != within.first_items(limit) {
-          fail Disagreement { about: "{limit} suggestions from {branch}", query }
-        }
+    compare_suggestions_from(all_results, query, branch, within)
+    for group, all in offers {
+      offered = all.filter(one => @is_beneath(one.tag, branch))
+      compare_offers(all_results, query, group, branch, offered)
+    }
+  }
+}
 
-        for group, all in offered {
-          if results.offers(group, branch, limit) != all.first_items(limit) {
-            fail Disagreement { about: "{limit} offers from {branch} for group {group}", query }
-          }
-        }
-      }
+// No list is this long.
+const no_limit = 10_000_000
+
+fn compare_ids(all_results: [Results], query: Query, ids: [Int]) {
+  for results in all_results {
+    if results.count != ids.size { fail Disagreement { about: "the count", query } }
+    if results.ids() != ids { fail Disagreement { about: "the ids", query } }
+  }
+}
+
+fn compare_suggestions(all_results: [Results], query: Query, suggestions: [Suggestion]) {
+  for limit in [1, 10, 64, 65, 300, no_limit] {
+    if all_results.any(results => results.suggest(limit) != suggestions.first_items(limit)) {
+      fail Disagreement { about: "{limit} suggestions", query }
+    }
+  }
+}
+
+fn compare_near_misses(all_results: [Results], query: Query, misses: [NearMiss]) {
+  if all_results.any(results => results.near_miss_count() != misses.size) {
+    fail Disagreement { about: "the number of near misses", query }
+  }
+
+  for limit in [10, no_limit] {
+    if all_results.any(results => results.near_misses(limit) != misses.first_items(limit)) {
+      fail Disagreement { about: "{limit} near misses", query }
+    }
+  }
+}
+
+fn compare_suggestions_from(
+  all_results: [Results],
+  query: Query,
+  branch: Str,
+  suggestions: [Suggestion],
+) {
+  for limit in [1, 10, no_limit] {
+    expected = suggestions.first_items(limit)
+    if all_results.any(results => results.suggest_from(branch, limit) != expected) {
+      fail Disagreement { about: "{limit} suggestions from {branch}", query }
+    }
+  }
+}
+
+fn compare_offers(all_results: [Results], query: Query, group: Int, branch: Str, offers: [Offer]) {
+  for limit in [1, 10, no_limit] {
+    expected = offers.first_items(limit)
+    if all_results.any(results => results.offers(group, branch, limit) != expected) {
+      fail Disagreement { about: "{limit} offers from {branch} for group {group}", query }
     }
   }
 }
