@@ -5,7 +5,7 @@
 import random
 import storytags { Archive, Query, Suggestion }
 import ./fan_archive { FanArchive }
-import ./made_up { popular }
+import ./popularity { popular }
 
 const max_included = 3
 const block_list_sizes = [0, 5, 50]
@@ -31,7 +31,7 @@ fn main() -> u8 {
 
   world = fan_archive.make(story_count)
   start = Clock.monotonic()
-  archive = Archive.build(world.input.stories, world.input.rules)
+  archive = Archive.build(world.stories, world.rules)
   building = Clock.monotonic() - start
 
   var rng = random.new(2), totals = Totals {}

@@ -1,9 +1,9 @@
-// Makes up the archive that the browsing benchmark uses. It has about 12 tags to a story as
-// written, with names of a realistic length, and a hierarchy that's up to four deep.
+// Makes up an archive that's as costly to read as a real one. It has about 12 tags to a story as
+// written, with random names of a realistic length, and a hierarchy that's up to four deep.
 
 import random
 import storytags { Link, Story, TagRules }
-import ./made_up { MadeUp, popular }
+import ./popularity { popular }
 
 const ratings: List<Text> = ["General Audiences", "Teen And Up Audiences", "Mature", "Explicit"]
 const media = 10
@@ -12,7 +12,8 @@ const pairings_per_fandom = 30
 
 // `fandoms` and `tropes` are in order of popularity.
 pub type FanArchive {
-  pub input: MadeUp,
+  pub stories: List<Story>,
+  pub rules: TagRules,
   pub fandoms: List<Text>,
   pub tropes: List<Text>,
   positions: List<u32>,
@@ -21,9 +22,7 @@ pub type FanArchive {
 // Ids are shuffled, and have gaps.
 const id_step = 3
 
-pub fn FanArchive.story_with(self, id: Int) -> read Story {
-  @input.stories[@positions[id / id_step]]
-}
+pub fn FanArchive.story_with(self, id: Int) -> read Story { @stories[@positions[id / id_step]] }
 
 data Fandom { name: Text, characters: List<Text>, pairings: List<Text> }
 
@@ -50,8 +49,7 @@ pub fn make(story_count: Size) -> FanArchive {
   stories = ids.map(id => Story { id, tags: any_tags(edit rng, fandoms, tropes) })
   var positions = List.filled(story_count, u32(0))
   for at, id in ids { positions[id / id_step] = u32(at) }
-  input = MadeUp { stories, rules }
-  FanArchive { input, fandoms: fandoms.map(one => one.name), tropes, positions }
+  FanArchive { stories, rules, fandoms: fandoms.map(one => one.name), tropes, positions }
 }
 
 fn make_fandoms(edit rng: random.Rng, count: Size, edit rules: TagRules) -> List<Fandom> {
@@ -119,8 +117,8 @@ pub const headings: List<Text> = ["Rating", "Fandom", "Pairing", "Trope", "Anyth
 
 // Returns the rules, with a heading above each kind of tag, and one above all the other headings.
 pub fn FanArchive.with_headings(self) -> TagRules {
-  pairings = @input.rules.hierarchy.map(link => link.tag).filter(tag => tag.contains("/"))
-  var rules = copy @input.rules
+  pairings = @rules.hierarchy.map(link => link.tag).filter(tag => tag.contains("/"))
+  var rules = copy @rules
   for at, tags in [ratings, @fandoms, pairings, @tropes] {
     for tag in tags { rules.hierarchy.push(Link { tag, broader: headings[at] }) }
     rules.hierarchy.push(Link { tag: headings[at], broader: "Anything" })

@@ -16,7 +16,7 @@ fn main() -> u8 {
   }
 
   world = fan_archive.make(story_count)
-  report("fan archive", world.input.stories, world.with_headings(), fan_queries(world))
+  report("fan archive", world.stories, world.with_headings(), fan_queries(world))
 
   var rng = random.new(1)
   dense = List.filled_by(story_count, id => Story { id, tags: rng.sample(dense_tags, 40) })

@@ -15,7 +15,7 @@ fn main() -> u8 {
   rules = world.with_headings()
   header = row(["stories", "search"] + headings, "query")
   for numbering in Numbering.all {
-    archive = Archive.build(world.input.stories, rules, numbering)
+    archive = Archive.build(world.stories, rules, numbering)
     Console.print("{numbering.name}: microseconds for the search, and then to suggest/offer")
     Console.print(header)
     for (title, query) in queries(world) { report(archive, title, query) }

@@ -9,17 +9,16 @@ import ../tests/readers
 
 fn main() {
   world = fan_archive.make(1_000_000)
-  input = world.input
-  plain = PlainArchive.new(input.stories, input.rules)
-  archives = both_numberings(input.stories, input.rules)
+  plain = PlainArchive.new(world.stories, world.rules)
+  archives = both_numberings(world.stories, world.rules)
   var rng = random.new(1)
   for blocked in [0, 0, 5, 5, 50, 50] {
     for query in readers.narrowing(world, blocked, edit rng) { plain.compare(archives, query) }
   }
 
   rules = world.with_headings()
-  headed_plain = PlainArchive.new(input.stories, rules)
-  headed = both_numberings(input.stories, rules)
+  headed_plain = PlainArchive.new(world.stories, rules)
+  headed = both_numberings(world.stories, rules)
   for blocked in [0, 50] {
     for query in readers.ticking(world, blocked, edit rng) {
       headed_plain.compare(headed, query, fan_archive.headings)

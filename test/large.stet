@@ -1,7 +1,7 @@
 // Checks archives that are too large for the model: a realistic one, and some lopsided ones.
 
 import storytags { Archive, NearMiss, Query, Story, TagRules }
-import ../bench/made_up
+import ../bench/simple_archive
 import ../tests/fixtures { beneath, both_numberings }
 
 const story_count = 1_000_000
@@ -9,7 +9,7 @@ const story_count = 1_000_000
 data Mismatch { what: Text }
 
 fn main() {
-  input = made_up.archive(story_count)
+  input = simple_archive.make(story_count)
   check(input.stories, input.rules, "rating 1", "rating 2")
   check(input.stories, input.rules, "character 0.0", "trope 1")
 

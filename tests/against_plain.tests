@@ -8,8 +8,8 @@ import ./readers
 test "readers' pages agree with the plain archive's" {
   set_time_limit(120s)
   world = fan_archive.make(each(300, 9000))
-  plain = PlainArchive.new(world.input.stories, world.input.rules)
-  archives = both_numberings(world.input.stories, world.input.rules)
+  plain = PlainArchive.new(world.stories, world.rules)
+  archives = both_numberings(world.stories, world.rules)
   var rng = random.new(1)
   for blocked in [0, 0, 0, 1, 5, 5, 50, 50] {
     for query in readers.narrowing(world, blocked, edit rng) {
@@ -22,8 +22,8 @@ test "pages of tick boxes agree with the plain archive's" {
   set_time_limit(120s)
   world = fan_archive.make(each(300, 9000))
   rules = world.with_headings()
-  plain = PlainArchive.new(world.input.stories, rules)
-  archives = both_numberings(world.input.stories, rules)
+  plain = PlainArchive.new(world.stories, rules)
+  archives = both_numberings(world.stories, rules)
   var rng = random.new(1)
   plain.compare(archives, Query {}, fan_archive.headings)
   for blocked in [0, 5, 50] {

@@ -3,7 +3,7 @@
 import random
 import storytags { Query }
 import ../bench/fan_archive { FanArchive }
-import ../bench/made_up { popular }
+import ../bench/popularity { popular }
 
 // Returns the pages of a reader who has a block list of this size, and narrows down to one story's
 // tags, starting from the whole archive.
@@ -13,7 +13,7 @@ pub fn narrowing(world: FanArchive, blocked: Size, edit rng: random.Rng) -> List
     copy names[popular(edit rng, names.size)]
   })
 
-  var tags = copy world.input.stories[rng.below(world.input.stories.size)].tags
+  var tags = copy world.stories[rng.below(world.stories.size)].tags
   if rng.chance(0.5) { rng.shuffle(edit tags) }
   List.filled_by(4, count => Query { include: tags.first_items(count), exclude })
 }

@@ -1,7 +1,8 @@
-// Times the package on a made-up archive. Its one argument is the number of stories.
+// Shows what renumbering costs and saves. Under each numbering, it times the build, measures the
+// coded lists and times single queries. Its one argument is the number of stories.
 
 import storytags { Archive, Numbering, Query }
-import ./made_up
+import ./simple_archive
 import ./timing { best_micros }
 
 fn main() -> u8 {
@@ -10,7 +11,7 @@ fn main() -> u8 {
     return 2
   }
 
-  input = made_up.archive(story_count)
+  input = simple_archive.make(story_count)
   for numbering in Numbering.all {
     start = Clock.monotonic()
     archive = Archive.build(input.stories, input.rules, numbering)

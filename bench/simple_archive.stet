@@ -1,16 +1,18 @@
-// Makes up an archive that's shaped like a real one. A few fandoms and tropes are very popular,
-// most are rare, characters belong to fandoms, and stories arrive in no particular order.
+// Makes up an archive whose tags have predictable names, such as "fandom 0" for the most popular
+// fandom, so that queries can be written by hand. Characters belong to fandoms, the hierarchy is
+// one link deep, and stories arrive in no particular order.
 
 import random
 import storytags { Link, Story, TagRules }
+import ./popularity { popular }
 
 const media = 8
 const characters_per_fandom = 30
 const themes = 40
 
-pub data MadeUp { stories: List<Story>, rules: TagRules }
+pub data SimpleArchive { stories: List<Story>, rules: TagRules }
 
-pub fn archive(story_count: Size) -> MadeUp {
+pub fn make(story_count: Size) -> SimpleArchive {
   var rng = random.new(1)
   fandoms = story_count / 500 + 5
   tropes = story_count / 20 + 50
@@ -42,10 +44,5 @@ pub fn archive(story_count: Size) -> MadeUp {
     rules.hierarchy.push(Link { tag: "trope {trope}", broader: "theme {trope / 2 % themes}" })
   }
 
-  MadeUp { stories, rules }
-}
-
-// Returns a number below `count`, with a chance that falls off roughly as Zipf's law says.
-pub fn popular(edit rng: random.Rng, count: Size) -> Int {
-  (F64(count + 1).pow(rng.float()) - 1.0).to_int_clamped(0, count - 1)
+  SimpleArchive { stories, rules }
 }
