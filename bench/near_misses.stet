@@ -3,6 +3,7 @@
 
 import random
 import storytags { Archive, Numbering, Query, Story, TagRules }
+import ./command_line { print_row, read_story_count }
 import ./fan_archive { FanArchive }
 import ./timing { best_micros }
 
@@ -10,11 +11,7 @@ import ./timing { best_micros }
 const dense_tags: List<Text> = List.filled_by(400, at => "tag {at}")
 
 fn main() -> u8 {
-  story_count = Size.of(Env.args().first()?.to_int() else -1) else {
-    Log.line("usage: near_misses STORY_COUNT")
-    return 2
-  }
-
+  story_count = read_story_count("near_misses") else return 2
   world = fan_archive.make(story_count)
   report("fan archive", world.stories, world.with_headings(), fan_queries(world))
 
@@ -60,8 +57,7 @@ fn report(title: Str, stories: [Story], rules: TagRules, queries: [(Text, Query)
       searching = best_micros(() => archive.search(query).count)
       listing = best_micros(() => results.near_misses().size)
       counting = best_micros(() => results.near_miss_count())
-      columns = [searching, listing, counting].map(micros => "{micros}".pad_start(12))
-      Console.print("{columns.join(" ")}   {name}")
+      print_row([searching, listing, counting], name)
     }
   }
 }

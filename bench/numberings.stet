@@ -2,15 +2,12 @@
 // coded lists and times single queries. Its one argument is the number of stories.
 
 import storytags { Archive, Numbering, Query }
+import ./command_line { print_row, read_story_count }
 import ./simple_archive
 import ./timing { best_micros }
 
 fn main() -> u8 {
-  story_count = Size.of(Env.args().first()?.to_int() else -1) else {
-    Log.line("usage: bench STORY_COUNT")
-    return 2
-  }
-
+  story_count = read_story_count("numberings") else return 2
   input = simple_archive.make(story_count)
   for numbering in Numbering.all {
     start = Clock.monotonic()
@@ -27,7 +24,7 @@ fn report(archive: Archive) {
   Console.print(
     "{size.entries} entries in {size.code_bytes} bytes of code and {size.header_bytes} of headers"
   )
-  Console.print("   stories  search us     ids us  suggest us  query")
+  print_row(["stories", "search us", "ids us", "suggest us"], "query")
   block_list = List.filled_by(50, i => "trope {i * 7 + 3}")
   queries = [
     ("everything", Query {}),
@@ -44,7 +41,6 @@ fn report(archive: Archive) {
     searching = best_micros(() => archive.search(query).count)
     listing = best_micros(() => results.ids().size)
     suggesting = best_micros(() => results.suggest().size)
-    cells = [results.count, searching, listing, suggesting].map(n => "{n}".pad_start(10))
-    Console.print("{cells.join(" ")}   {title}")
+    print_row([results.count, searching, listing, suggesting], title)
   }
 }

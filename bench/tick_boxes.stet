@@ -2,22 +2,19 @@
 // number of stories. With a million, "Pairing" and "Trope" each have over fifty thousand tags.
 
 import storytags { Archive, Numbering, Query }
+import ./command_line { print_row, read_story_count }
 import ./fan_archive { FanArchive, headings }
 import ./timing { best_micros }
 
 fn main() -> u8 {
-  story_count = Size.of(Env.args().first()?.to_int() else -1) else {
-    Log.line("usage: tick_boxes STORY_COUNT")
-    return 2
-  }
-
+  story_count = read_story_count("tick_boxes") else return 2
   world = fan_archive.make(story_count)
   rules = world.with_headings()
-  header = row(["stories", "search"] + headings, "query")
+  header = ["stories", "search"] + headings
   for numbering in Numbering.all {
     archive = Archive.build(world.stories, rules, numbering)
     Console.print("{numbering.name}: microseconds for the search, and then to suggest/offer")
-    Console.print(header)
+    print_row(header, "query")
     for (title, query) in queries(world) { report(archive, title, query) }
   }
 
@@ -51,9 +48,5 @@ fn report(archive: Archive, title: Str, query: Query) {
   })
 
   searching = best_micros(() => archive.search(query).count)
-  Console.print(row(["{results.count}", "{searching}"] + times, title))
-}
-
-fn row(cells: [Text], title: Str) -> Text {
-  "{cells.map(cell => cell.pad_start(12)).join(" ")}   {title}"
+  print_row(["{results.count}", "{searching}"] + times, title)
 }
