@@ -11,7 +11,7 @@ test "a branch has just the other tags that lead up to its top, once each" (link
   for top in 0..u32(tag_count) {
     var leading_up = List<u32>()
     for tag in 0..u32(tag_count) {
-      size = hierarchy.widen_one(tag, edit found) else panic("there's room for every tag")
+      size = hierarchy.broaden_one(tag, edit found) else panic("there's room for every tag")
       if tag != top and found[..size].has(top) { leading_up.push(tag) }
     }
 

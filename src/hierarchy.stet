@@ -201,7 +201,7 @@ pub fn Hierarchy.end(self) -> Size {
 
 // Starts `found` with a tag and all the tags above it, once each, and returns how many those are.
 // It gives up if there's no room for them, so it's quick however large the hierarchy is.
-pub inline fn Hierarchy.widen_one(self, tag: u32, edit found: [u32]) -> Size? {
+pub inline fn Hierarchy.broaden_one(self, tag: u32, edit found: [u32]) -> Size? {
   claim found.size == (old found).size
   claim if result is some(size) {
     1 <= size <= found.size
@@ -239,20 +239,21 @@ pub inline fn Hierarchy.widen_one(self, tag: u32, edit found: [u32]) -> Size? {
   size
 }
 
-// Scratch space for `widen`. `is_new` is 1 for each tag that isn't in `found`, other than `blank`.
-pub type Widener { is_new: List<u8>, pub readonly found: List<u32> }
+// Scratch space for `broaden`. `is_new` is 1 for each tag that isn't in `found`, other than
+// `blank`.
+pub type Broadener { is_new: List<u8>, pub readonly found: List<u32> }
   claim every tag, is_new in @is_new { is_new == Int(tag != blank) }
 
-pub fn Widener.new(tag_count: Size) -> Widener {
+pub fn Broadener.new(tag_count: Size) -> Broadener {
   var is_new = List.filled(tag_count, u8(1))
   is_new[blank] = 0
-  Widener { is_new, found: List.filled(tag_count, blank) }
+  Broadener { is_new, found: List.filled(tag_count, blank) }
 }
 
 // Starts `scratch.found` with a story's tags and all the tags above them, once each, and returns
 // how many those are. Storing these means that a query reads one list for a tag, however much is
 // beneath it.
-pub inline fn Hierarchy.widen(self, written: [u32], edit scratch: Widener) -> Size {
+pub inline fn Hierarchy.broaden(self, written: [u32], edit scratch: Broadener) -> Size {
   claim result <= scratch.found.size and is_distinct(scratch.found[..result])
   claim every tag: u32 { scratch.found[..result].has(tag) == @gives(written, tag) }
 

@@ -4,13 +4,13 @@
 // a bitmap of the archive. A story's other tags are in a row.
 
 import parallel
+import ./broadening { Broadening, is_broadened }
 import ./frequent_tags { Frequent, is_record_of }
-import ./hierarchy { Hierarchy, Widener }
+import ./hierarchy { Hierarchy, Broadener }
 import ./rows { Rows, is_relabeled }
 import ./sequences { is_distinct, is_rising }
 import ./tag_masks { Mask, empty_mask, marks, max_common }
 import ./tiles { Tile, empty_tile, holds, tile_size, tile_words }
-import ./widening { Widening, is_widened }
 
 // A common tag seems, from a sample, to be on this many stories and on one in `least_share`.
 const least_common = 128
@@ -97,7 +97,7 @@ pub fn StoryTags.new(
 
   claim result.masks.size == positions.size
   claim every story, position in positions {
-    is_widened(
+    is_broadened(
       hierarchy,
       result.common,
       (old written).at(position),
@@ -107,13 +107,13 @@ pub fn StoryTags.new(
   }
 
   common = common_tags(written, hierarchy, tag_count)
-  widening = Widening.new(hierarchy, common, tag_count)
+  broadening = Broadening.new(hierarchy, common, tag_count)
   var masks = List.filled(positions.size, empty_mask)
   var sections = List.filled(positions.size.ceil_div(section_size), Rows.new())
   parallel.each_index(sections.size, at => {
     invariant are_sections(sections[..at], min(at * section_size, positions.size))
     invariant every story in 0..min(at * section_size, positions.size) {
-      is_widened(
+      is_broadened(
         hierarchy,
         common,
         written.at(positions[story]),
@@ -123,7 +123,8 @@ pub fn StoryTags.new(
     }
 
     stories = positions.chunk_up_to(at, section_size)
-    sections[at] = widening.widen_all(written, stories, edit masks.chunk_up_to(at, section_size))
+    sections[at] =
+      broadening.broaden_all(written, stories, edit masks.chunk_up_to(at, section_size))
   })
 
   _ = take written  // Freeing it now lowers the build's peak.
@@ -166,9 +167,9 @@ fn common_tags(written: Rows, hierarchy: Hierarchy, tag_count: Size) -> List<u32
   if written.size() < least_common { return [] }
 
   sample = written.sample(min(written.size() / 4, sample_size))
-  var counts = List.filled(tag_count, u16(0)), scratch = Widener.new(tag_count)
+  var counts = List.filled(tag_count, u16(0)), scratch = Broadener.new(tag_count)
   for story in 0..sample.size() {
-    size = hierarchy.widen(sample.row(story), edit scratch)
+    size = hierarchy.broaden(sample.row(story), edit scratch)
     for tag in scratch.found[..size] { counts[tag] += 1 }
   }
 

@@ -3,7 +3,7 @@ import random
 // Tags 1 to 3 are above 4, which is above every tenth tag.
 const tag_count = 1000
 
-fn widened(tags: [u32]) -> List<u32> {
+fn broadened(tags: [u32]) -> List<u32> {
   var all = Set.of(tags.filter(tag => tag != 0))
   if all.any(tag => tag % 10 == 0) { all.add(4) }
   if all.has(4) { all.extend([1, 2, 3]) }
@@ -34,6 +34,6 @@ test "masks, bitmaps and rows hold each story's tags and those above them" {
 
   for story, common in from_bitmaps {
     expect tags.masks[story].sum(word => word.count_ones()) == common.size
-    expect (common + tags.row(u32(story))).sorted() == widened(written.row(positions[story]))
+    expect (common + tags.row(u32(story))).sorted() == broadened(written.row(positions[story]))
   }
 }

@@ -176,7 +176,7 @@ proof fn closed_has_all_given(hierarchy: Hierarchy, written: [u32], found: [u32]
   }
 }
 
-// What a Widener's `is_new` holds during a walk.
+// What a Broadener's `is_new` holds during a walk.
 spec fn is_noted(is_new: [u8], found: [u32]) -> Bool {
   is_distinct(found) and not found.has(blank) and every tag, flag in is_new {
     flag == Int(tag != blank and not found.any(other => other == tag))

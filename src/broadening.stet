@@ -3,11 +3,11 @@
 // Walking the hierarchy for each story is slow, so what each tag adds is worked out once. Only a
 // story with unusually many tags, or with a tag that's beneath unusually many, takes the walk.
 
-part proofs/widening
+part proofs/broadening
 
 import masks
 import parallel
-import ./hierarchy { Hierarchy, Widener, leads_nowhere, nothing_leads_to_blank }
+import ./hierarchy { Hierarchy, Broadener, leads_nowhere, nothing_leads_to_blank }
 import ./rows { Rows }
 import ./sequences { is_distinct }
 import ./tag_masks { Mask, empty_mask, marks, mask_words, max_common }
@@ -42,7 +42,7 @@ const mask_of_bit: List<Mask> = List.filled_by(max_common + 1, bit => {
 })
 
 // Whether a mask and a row have just the tags that a story is given by those written on it.
-pub spec fn is_widened(
+pub spec fn is_broadened(
   hierarchy: Hierarchy,
   common: [u32],
   written: [u32],
@@ -67,7 +67,7 @@ spec fn has_given(
 
 // `bit_of` is `max_common` for a tag that isn't common. The last addition stands for all the tags
 // from there on.
-pub type Widening {
+pub type Broadening {
   pub readonly hierarchy: read Hierarchy,
   pub readonly common: ProofOnly<List<u32>>,
   bit_of: List<u8>,
@@ -78,7 +78,7 @@ pub type Widening {
     @additions[min(Int(tag), @additions.size - 1)].is_for(tag, @hierarchy, @common)
   }
 
-pub fn Widening.new(hierarchy: Hierarchy, common: [u32], tag_count: Size) -> Widening {
+pub fn Broadening.new(hierarchy: Hierarchy, common: [u32], tag_count: Size) -> Broadening {
   from hierarchy
 
   proved require is_distinct(common), common.size <= max_common
@@ -98,7 +98,7 @@ pub fn Widening.new(hierarchy: Hierarchy, common: [u32], tag_count: Size) -> Wid
     leads_nowhere(hierarchy, tag)
   }
 
-  Widening { hierarchy, common: known, bit_of, additions }
+  Broadening { hierarchy, common: known, bit_of, additions }
 }
 
 fn addition_of(
@@ -112,7 +112,7 @@ fn addition_of(
   claim result.is_for(tag, hierarchy, common)
 
   var found = [blank; max_others + max_bits]
-  count = hierarchy.widen_one(tag, edit found) else return Addition { size: too_many }
+  count = hierarchy.broaden_one(tag, edit found) else return Addition { size: too_many }
 
   var addition = Addition { adds_itself: tag != blank and bit_of[tag] == max_common }, bit_count = 0
   rest = found[Int(addition.adds_itself or tag == blank)..count]
@@ -144,7 +144,7 @@ fn addition_of(
 }
 
 // Sets the masks of the stories at these positions, and returns the rows of their other tags.
-pub simd fn Widening.widen_all(
+pub simd fn Broadening.broaden_all(
   self,
   written: Rows,
   positions: [u32],
@@ -153,19 +153,19 @@ pub simd fn Widening.widen_all(
   require story_masks.size == positions.size
 
   claim result.is_whole() and result.size() == positions.size
-  claim @has_widened(written, positions, story_masks, result)
+  claim @has_broadened(written, positions, story_masks, result)
 
-  var rows = Rows.new(), scratch: Widener? = none
+  var rows = Rows.new(), scratch: Broadener? = none
   var candidates = [blank; max_candidates + max_others + 1], kept = [blank; max_candidates + 1]
   var start = 0
   while start < positions.size {
     // The stories of the earlier batches have their masks and rows.
-    invariant rows.size() == start and @has_widened(written, positions, story_masks, rows)
+    invariant rows.size() == start and @has_broadened(written, positions, story_masks, rows)
 
     batch = written.picked(positions[start..min(start + stories_per_batch, positions.size)])
     for story in 0..batch.size() {
       invariant rows.is_whole() and rows.size() == start + story
-      invariant @has_widened(written, positions, story_masks, rows)
+      invariant @has_broadened(written, positions, story_masks, rows)
 
       (mask, size) = @gather(batch, story, edit candidates)
       if size > max_candidates {
@@ -186,7 +186,7 @@ pub simd fn Widening.widen_all(
   rows
 }
 
-pub spec fn Widening.has_widened(
+pub spec fn Broadening.has_broadened(
   self,
   written: Rows,
   positions: [u32],
@@ -196,7 +196,7 @@ pub spec fn Widening.has_widened(
   rows.is_whole()
     and rows.size() <= positions.size == story_masks.size
     and every story in 0..rows.size() {
-      is_widened(
+      is_broadened(
         @hierarchy,
         @common,
         written.at(positions[story]),
@@ -208,7 +208,7 @@ pub spec fn Widening.has_widened(
 
 // Returns a story's mask, and how many of the candidates are its other tags, some perhaps repeated.
 // If that's more than `max_candidates`, it has given up.
-inline fn Widening.gather(self, batch: Rows, story: Int, edit candidates: [u32]) -> (Mask, Size) {
+inline fn Broadening.gather(self, batch: Rows, story: Int, edit candidates: [u32]) -> (Mask, Size) {
   proved require batch.is_whole(), 0 <= story < batch.size()
 
   claim result.1 > max_candidates
@@ -283,13 +283,13 @@ inline fn without_repeats(candidates: [u32], size: Size, edit kept: [u32]) -> Si
 }
 
 // Returns a story's mask, and its other tags.
-fn Widening.walk(self, written: [u32], edit scratch: Widener?) -> (Mask, List<u32>) {
-  claim is_widened(@hierarchy, @common, written, result.0, result.1)
+fn Broadening.walk(self, written: [u32], edit scratch: Broadener?) -> (Mask, List<u32>) {
+  claim is_broadened(@hierarchy, @common, written, result.0, result.1)
 
-  var widener = scratch.take() else Widener.new(@bit_of.size)
+  var broadener = scratch.take() else Broadener.new(@bit_of.size)
   var mask = empty_mask, others = List<u32>()
-  size = @hierarchy.widen(written, edit widener)
-  found = widener.found[..size]
+  size = @hierarchy.broaden(written, edit broadener)
+  found = broadener.found[..size]
   others.reserve(size)
   for at, tag in found {
     invariant is_distinct(others)
@@ -305,6 +305,6 @@ fn Widening.walk(self, written: [u32], edit scratch: Widener?) -> (Mask, List<u3
     }
   }
 
-  scratch = widener
+  scratch = broadener
   (mask, others)
 }

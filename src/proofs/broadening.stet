@@ -1,6 +1,6 @@
 // What an addition stands for, and lemmas about masks and lanes.
 
-part of widening
+part of broadening
 
 spec fn Addition.is_for(self, tag: u32, hierarchy: Hierarchy, common: [u32]) -> Bool {
   @size == too_many

@@ -3,7 +3,7 @@ import random
 const tag_count = 80
 
 // Some tags are beneath none, some beneath a few, and some beneath too many for an addition.
-test "widening agrees with walking the hierarchy" (seed: u32, link_count: u8, common_count: u8) {
+test "broadening agrees with walking the hierarchy" (seed: u32, link_count: u8, common_count: u8) {
   var rng = random.new(seed), hierarchy = Hierarchy.new(), written = Rows.new()
   for _ in 0..link_count / 2 {
     hierarchy.link(u32(rng.below(60)), u32(rng.below(1 + rng.below(tag_count))))
@@ -14,13 +14,13 @@ test "widening agrees with walking the hierarchy" (seed: u32, link_count: u8, co
   }
 
   common = Set.of(List.filled_by(common_count / 4, _ => u32(1 + rng.below(70)))).keys()
-  widening = Widening.new(hierarchy, common, tag_count)
-  var story_masks = List.filled(written.size(), empty_mask), scratch = Widener.new(tag_count)
+  broadening = Broadening.new(hierarchy, common, tag_count)
+  var story_masks = List.filled(written.size(), empty_mask), scratch = Broadener.new(tag_count)
   rows =
-    widening.widen_all(written, List.filled_by(written.size(), at => u32(at)), edit story_masks)
+    broadening.broaden_all(written, List.filled_by(written.size(), at => u32(at)), edit story_masks)
   for story, mask in story_masks {
     var expected_mask = empty_mask, others = List<u32>()
-    size = hierarchy.widen(written.row(story), edit scratch)
+    size = hierarchy.broaden(written.row(story), edit scratch)
     for tag in scratch.found[..size] {
       if common.find(tag) is some(bit) {
         tag_masks.add(edit expected_mask, u32(bit))
