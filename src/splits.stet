@@ -112,7 +112,7 @@ pub fn find_favorites(index: Index, names: Vocabulary) -> List<u32> {
     truth: proof_only(Truth.of_all(index)),
   }
 
-  best.offer_by_uses(index)
+  best.consider_by_uses(index)
   best.splits.unordered().map(split => split.rank)
 }
 
@@ -129,14 +129,14 @@ pub fn most_even(judge: Judge, filter: Filter, stories: StorySet, limit: Size) -
   index = judge.index
   var best = Best { judge, total: stories.count, limit, truth: proof_only(truth) }
   if stories.count < index.story_count {
-    best.offer_common(index, stories, unnamed_common(index, filter, stories))
-    best.offer_others(index, stories)
+    best.consider_common(index, stories, unnamed_common(index, filter, stories))
+    best.consider_others(index, stories)
   } else {
     proof whole_archive(index, stories)
     if limit <= favorite_count {
-      best.offer_favorites(index, judge.favorites)
+      best.consider_favorites(index, judge.favorites)
     } else {
-      best.offer_by_uses(index)
+      best.consider_by_uses(index)
     }
   }
 
@@ -161,16 +161,16 @@ pub fn best_within(
 
   index = judge.index
   var best = Best { judge, aim, total: stories.count, limit, truth: proof_only(truth) }
-  if not branch.common.is_empty() { best.offer_common(index, stories, branch.common) }
+  if not branch.common.is_empty() { best.consider_common(index, stories, branch.common) }
 
   // The frequent tags are much quicker to count, and often raise the bar above all the rest.
   frequent = branch.others.partition_point(rank => rank < frequent_end)
-  best.offer_listed(index, stories, branch.others[..frequent])
-  best.offer_listed(index, stories, branch.others[frequent..])
+  best.consider_listed(index, stories, branch.others[..frequent])
+  best.consider_listed(index, stories, branch.others[frequent..])
   best.into_list()
 }
 
-fn Best.offer_favorites(edit self, index: Index, favorites: [u32]) {
+fn Best.consider_favorites(edit self, index: Index, favorites: [u32]) {
   proved require @truth == Truth.of_all(index), @splits.size == 0
   proved require are_favorites(favorites, index), @limit <= favorite_count
 
@@ -181,12 +181,12 @@ fn Best.offer_favorites(edit self, index: Index, favorites: [u32]) {
     invariant every later in at..favorites.size { not @has(favorites[later]) }
     invariant every done in 0..at { @is_settled(favorites[done]) }
 
-    @offer(rank, index.uses[rank])
+    @consider(rank, index.uses[rank])
   }
 }
 
-// Offers the splits of the whole archive, which need no counting.
-fn Best.offer_by_uses(edit self, index: Index) {
+// Considers the splits of the whole archive, which need no counting.
+fn Best.consider_by_uses(edit self, index: Index) {
   proved require @truth == Truth.of_all(index), @splits.size == 0
 
   claim @follows(old self) and @is_settled_below(index.uses.size)
@@ -195,7 +195,7 @@ fn Best.offer_by_uses(edit self, index: Index) {
     invariant @follows(old self) and @is_settled_below(rank) and @has_only_below(rank)
 
     if rank >= index.common_count() and uses < @bar { break }
-    @offer(u32(rank), uses)
+    @consider(u32(rank), uses)
   }
 }
 
@@ -217,7 +217,7 @@ fn unnamed_common(index: Index, filter: Filter, stories: StorySet) -> List<u32> 
   pending
 }
 
-fn Best.offer_common(edit self, index: Index, stories: StorySet, take pending: List<u32>) {
+fn Best.consider_common(edit self, index: Index, stories: StorySet, take pending: List<u32>) {
   spec common_count = index.by_story.common.size
   proved require is_of(index, stories), @awaits(pending, common_count)
   proved require @truth.has_counts_of(index, stories, pending)
@@ -248,7 +248,7 @@ fn Best.offer_common(edit self, index: Index, stories: StorySet, take pending: L
       invariant @follows(old self) and @awaits(pending[at..], common_count)
 
       prove pending[at..] == [bit] + pending[at + 1..]
-      @offer(bit, in_masks[bit] + in_bitmaps[at])
+      @consider(bit, in_masks[bit] + in_bitmaps[at])
     }
 
     pending.remove_range(0, size)
@@ -260,7 +260,7 @@ fn Best.offer_common(edit self, index: Index, stories: StorySet, take pending: L
   }
 }
 
-fn Best.offer_others(edit self, index: Index, stories: StorySet) {
+fn Best.consider_others(edit self, index: Index, stories: StorySet) {
   spec common_count = index.by_story.common.size
   proved require @truth == Truth.of(index, stories), is_of(index, stories)
   proved require @is_settled_below(common_count), @has_only_below(common_count)
@@ -272,13 +272,13 @@ fn Best.offer_others(edit self, index: Index, stories: StorySet) {
     invariant @follows(old self) and every later in at..found.size { not @has(found[later].0) }
     invariant every done in 0..at { @is_settled(found[done].0) }
 
-    @offer(rank, count)
+    @consider(rank, count)
   }
 }
 
-// Offers these tags, which aren't common. It only counts those that are used enough to reach the
+// Considers these tags, which aren't common. It only counts those that are used enough to reach the
 // bar.
-fn Best.offer_listed(edit self, index: Index, stories: StorySet, ranks: [u32]) {
+fn Best.consider_listed(edit self, index: Index, stories: StorySet, ranks: [u32]) {
   proved require is_of(index, stories), @truth.has_counts_of(index, stories, ranks)
   proved require is_rising(ranks),
     every rank in ranks { rank >= index.by_story.common.size and not @has(rank) }
@@ -293,7 +293,7 @@ fn Best.offer_listed(edit self, index: Index, stories: StorySet, ranks: [u32]) {
 
   last = hopeful.last() else return
   counts = counting.by_counters(index, stories, Int(last) + 1)
-  for rank in hopeful { @offer(rank, counts[rank]) }
+  for rank in hopeful { @consider(rank, counts[rank]) }
 }
 
 // The best splits so far. A split can only join them if its score is at least `bar`.
@@ -309,7 +309,7 @@ type Best {
   claim @bar >= 1 and @splits.size <= @limit and (@bar == 1 or @splits.size == @limit)
   claim @total == @truth.total and @aim == @truth.aim and @truth.allows(@splits.unordered())
 
-inline fn Best.offer(edit self, rank: u32, count: Size) {
+inline fn Best.consider(edit self, rank: u32, count: Size) {
   proved require rank < @truth.counts.size, count == @truth.counts[rank], not @has(rank)
 
   claim @follows(old self) and @is_settled(rank)

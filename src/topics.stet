@@ -92,7 +92,7 @@ fn Sample.new(stories: Rows, tag_count: Size) -> Sample {
 fn Sample.leaders(self) -> List<u32> {
   var examples = List.filled(@tags.size, Examples {})
   for story in 0..@rows.size() {
-    for rank in @rows.row(story) { examples[rank].offer(u16(story)) }
+    for rank in @rows.row(story) { examples[rank].add(u16(story)) }
   }
 
   rarities = @counts.map(count => F32(@rows.size()).log2() - F32(count).log2())
@@ -110,7 +110,7 @@ fn Sample.leaders(self) -> List<u32> {
 data Examples { stories: [u16; max_examples] = [0; max_examples], size: u16 = 0 }
 
 // A story that has a tag twice is only one example of it.
-inline fn Examples.offer(edit self, story: u16) {
+inline fn Examples.add(edit self, story: u16) {
   if @size < max_examples and (@size == 0 or @stories[@size - 1] != story) {
     @stories[@size] = story
     @size += 1

@@ -35,7 +35,7 @@ spec fn Truth.has_counts_of(self, index: Index, stories: StorySet, ranks: [u32])
 
 spec fn Best.has(self, rank: Int) -> Bool { has_split(@splits.unordered(), rank) }
 
-// Whether the list could be no longer for offering this tag.
+// Whether the list could be no longer for considering this tag.
 spec fn Best.is_settled(self, rank: Int) -> Bool {
   @splits.size == @limit or not @truth.is_useful(rank) or @has(rank)
 }
@@ -48,7 +48,7 @@ spec fn Best.has_only_below(self, end: Int) -> Bool {
   every split in @splits.unordered() { split.rank < end }
 }
 
-// Whether these are just the tags below `end` that have yet to be offered.
+// Whether these are just the tags below `end` that have yet to be considered.
 spec fn Best.awaits(self, pending: [u32], end: Int) -> Bool {
   is_rising(pending)
     and @has_only_below(end)
