@@ -16,10 +16,11 @@ import ./src/ids { Ids }
 import ./src/index { Index }
 import ./src/listing { Listing }
 import ./src/look_alikes
+import ./src/rank_set { RankSet }
 import ./src/renumber
 import ./src/rows { Rows }
-import ./src/search { Choice, Filter }
-import ./src/selection { Selection, Source, choices_divide, widening_adds }
+import ./src/search { Filter }
+import ./src/selection { Selection, Source, tag_divides, widening_adds }
 import ./src/sequences { is_distinct }
 import ./src/splits { Aim, Judge, Split, are_favorites }
 import ./src/story_set { StorySet }
@@ -235,9 +236,9 @@ fn Archive.select(self, tags: QueryTags) -> (Filter, StorySet) {
   claim @selects(selection, result.1) and (result.1.count == 0 or result.0.finds(@index, result.1))
   claim result.1.count == selection.count()
 
-  var filter = Filter { included: @choice_of(tags.included), excluded: @choice_of(tags.excluded) }
+  var filter = Filter { included: @ranks_of(tags.included), excluded: @ranks_of(tags.excluded) }
   for group in tags.groups {
-    if not group.is_empty() { filter.groups.push(@choice_of(group)) }
+    if not group.is_empty() { filter.groups.push(@ranks_of(group)) }
   }
 
   stories = if tags.included.has(blank) { StorySet.of([]) } else { search.matching(@index, filter) }
@@ -252,8 +253,8 @@ fn Archive.select(self, tags: QueryTags) -> (Filter, StorySet) {
 }
 
 // Leaves out `blank`, which is no tag.
-fn Archive.choice_of(self, tags: [u32]) -> Choice {
-  claim result.is_valid(@index.by_story.common.size) and is_choice_of(result, tags, @index)
+fn Archive.ranks_of(self, tags: [u32]) -> RankSet {
+  claim result.is_valid(@index.by_story.common.size) and are_ranks_of(result, tags, @index)
 
   var ranks = List<u32>()
   ranks.reserve(tags.size)
@@ -261,7 +262,7 @@ fn Archive.choice_of(self, tags: [u32]) -> Choice {
     if tag != blank { ranks.push(@index.rank_of[tag]) }
   }
 
-  Choice.new(ranks, @index.common_count())
+  RankSet.new(ranks, @index.common_count())
 }
 
 // Returns the stories' ids, in the order that the stories were given to `build`.
@@ -279,7 +280,7 @@ pub data Suggestion { tag: Text, if_included: Size, if_excluded: Size }
 pub fn Results.suggest(self, limit: Size = 10) -> List<Suggestion> {
   claim result.size <= limit
 
-  // Either choice leaves some of the results and takes some away.
+  // Including or excluding a tag leaves some of the results and takes some away.
   claim every suggestion in result {
     0 < suggestion.if_included < @count and 0 < suggestion.if_excluded < @count
   }
@@ -442,11 +443,11 @@ pub fn Results.near_miss_count(self) -> Size {
 }
 
 // Returns the choices at these places, and the stories that are near misses.
-inline fn Results.search_near(self, places: [Int]) -> (List<Choice>, StorySet) {
+inline fn Results.search_near(self, places: [Int]) -> (List<RankSet>, StorySet) {
   proved require places == @selection.choices()
 
-  choices = places.map(place => @archive.choice_of(@tags.required_at(place)))
-  excluded = @archive.choice_of(@tags.excluded)
+  choices = places.map(place => @archive.ranks_of(@tags.required_at(place)))
+  excluded = @archive.ranks_of(@tags.excluded)
   stories = search.nearly_matching(@archive.index, choices, excluded)
   proof near_misses_agree(@archive, @selection, choices, excluded, stories)
   (choices, stories)
@@ -484,13 +485,13 @@ fn QueryTags.required_at(self, place: Int) -> [u32] {
   if place < @included.size { @included[place..place + 1] } else { @groups[place - @included.size] }
 }
 
-fn Archive.branch_of(self, name: Str) -> Choice {
+fn Archive.branch_of(self, name: Str) -> RankSet {
   claim result.is_valid(@index.by_story.common.size)
     and @is_branch(result, @vocabulary.find(name) else blank)
 
   top = @vocabulary.find(name) else blank
   tags = @branches.beneath(top, @index.rank_of.size)
-  branch = @choice_of(tags)
+  branch = @ranks_of(tags)
   proof branch_agrees(self, branch, tags, top)
   branch
 }

@@ -44,19 +44,19 @@ UnknownTag is Shown {
   fn text(self) -> Text { "there's no tag called {@name}" }
 }
 
-data BadWiden { choice: Text }
+data BadWiden { argument: Text }
 
 BadWiden is Shown {
   fn text(self) -> Text {
-    "{@choice} needs a group's number, from 1, and a tag, as in widen:1:AU"
+    "{@argument} needs a group's number, from 1, and a tag, as in widen:1:AU"
   }
 }
 
-data BadNear { choice: Text }
+data BadNear { argument: Text }
 
 BadNear is Shown {
   fn text(self) -> Text {
-    "{@choice} needs the most near misses to list, as in near:10"
+    "{@argument} needs the most near misses to list, as in near:10"
   }
 }
 
@@ -79,28 +79,28 @@ fn as_typed(archive: Archive, name: Str) -> Text {
   name
 }
 
-fn read_request(archive: Archive, choices: [Text]) -> Request {
+fn read_request(archive: Archive, arguments: [Text]) -> Request {
   var request = Request {}
-  for choice in choices {
-    match choice.cut(':') {
+  for argument in arguments {
+    match argument.cut(':') {
       ("any", some(names)) => {
         ticked = names.split(',').filter(name => not name.is_empty())
         request.query.groups.push(ticked.map(name => as_typed(archive, name)))
       }
       ("from", some(name)) => request.branches.push(look_up(archive, name))
       ("widen", some(rest)) => {
-        (digits, some(name)) = rest.cut(':') else fail BadWiden { choice }
-        number = digits.to_int() else fail BadWiden { choice }
-        if number < 1 { fail BadWiden { choice } }
+        (digits, some(name)) = rest.cut(':') else fail BadWiden { argument }
+        number = digits.to_int() else fail BadWiden { argument }
+        if number < 1 { fail BadWiden { argument } }
         request.widenings.push((number, look_up(archive, name)))
       }
       ("near", some(digits)) => {
-        limit = Size.of(digits.to_int() else -1) else fail BadNear { choice }
+        limit = Size.of(digits.to_int() else -1) else fail BadNear { argument }
         request.near_limit = limit
       }
       else => {
-        tag = as_typed(archive, choice.trim_prefix("-"))
-        if choice.starts_with("-") {
+        tag = as_typed(archive, argument.trim_prefix("-"))
+        if argument.starts_with("-") {
           request.query.exclude.push(tag)
         } else {
           request.query.include.push(tag)
@@ -112,9 +112,9 @@ fn read_request(archive: Archive, choices: [Text]) -> Request {
   request
 }
 
-fn browse(choices: [Text]) -> List<Text> {
+fn browse(arguments: [Text]) -> List<Text> {
   archive = build_archive()
-  request = read_request(archive, choices)
+  request = read_request(archive, arguments)
   results = archive.search(request.query)
   var lines: List<Text> = [results.count.with_noun("story", "stories")]
   for id in results.ids() { lines.push("  {shelf[id].0}") }

@@ -41,7 +41,7 @@ test "the demo says how to ask for offers" {
 }
 
 test "the demo lists near misses as they were typed, and none that's excluded" {
-  choices: List<Text> = ["angst", "any:coffee shop au,H/C", "-Death"]
+  arguments: List<Text> = ["angst", "any:coffee shop au,H/C", "-Death"]
   page: List<Text> = [
     "0 stories",
     "Almost what you asked for",
@@ -51,8 +51,8 @@ test "the demo lists near misses as they were typed, and none that's excluded" {
     "  Mended, without angst",
   ]
 
-  expect browse(choices + ["near:10"]) == page
-  expect browse(choices + ["near:1"]) == page[..3]
+  expect browse(arguments + ["near:10"]) == page
+  expect browse(arguments + ["near:1"]) == page[..3]
 }
 
 test "the demo says how to ask for near misses" {

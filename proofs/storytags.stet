@@ -25,14 +25,14 @@ spec fn QueryTags.are_spelled_as(self, requirements: [Requirement]) -> Bool {
     }
 }
 
-// Whether each of a choice's ranks is that of one of the tags, and each tag but `blank` has its
+// Whether each of the ranks is that of one of the tags, and each tag but `blank` has its
 // rank there.
-spec fn is_choice_of(choice: Choice, tags: [u32], index: Index) -> Bool {
+spec fn are_ranks_of(ranks: RankSet, tags: [u32], index: Index) -> Bool {
   (every tag in tags {
-    tag == blank or tag < index.rank_of.size and choice.names(index.rank_of[tag])
+    tag == blank or tag < index.rank_of.size and ranks.has(index.rank_of[tag])
   })
     and every rank: u32 {
-      not choice.names(rank) or any tag in tags {
+      not ranks.has(rank) or any tag in tags {
         tag != blank and tag < index.rank_of.size and index.rank_of[tag] == rank
       }
     }
@@ -43,38 +43,37 @@ proof fn filter_agrees(archive: Archive, selection: Selection, filter: Filter, p
   spec groups = selection.groups.filter(group => group.size > 0)
 
   require identical(selection.source, archive.source), 0 <= position < index.story_count
-  require is_choice_of(filter.included, selection.included, index),
-    is_choice_of(filter.excluded, selection.excluded, index)
+  require are_ranks_of(filter.included, selection.included, index),
+    are_ranks_of(filter.excluded, selection.excluded, index)
   require filter.groups.size == groups.size,
-    every at, group in groups { is_choice_of(filter.groups[at], group, index) }
+    every at, group in groups { are_ranks_of(filter.groups[at], group, index) }
 
   spec story = archive.listing.story_at(position)
   claim selection.matches(position)
     == (not selection.included.has(blank) and filter.matches(index, story))
 
-  choice_agrees(archive, filter.included, selection.included, position)
-  choice_agrees(archive, filter.excluded, selection.excluded, position)
+  ranks_agree(archive, filter.included, selection.included, position)
+  ranks_agree(archive, filter.excluded, selection.excluded, position)
   prove every at, group in groups {
     search.meets(index, story, filter.groups[at]) == selection.source.meets(position, group)
   } by {
-    choice_agrees(archive, filter.groups[at], group, position)
+    ranks_agree(archive, filter.groups[at], group, position)
   }
 }
 
-proof fn choice_agrees(archive: Archive, choice: Choice, tags: [u32], position: Int) {
+proof fn ranks_agree(archive: Archive, ranks: RankSet, tags: [u32], position: Int) {
   spec index = archive.index
 
-  require 0 <= position < index.story_count, is_choice_of(choice, tags, index)
+  require 0 <= position < index.story_count, are_ranks_of(ranks, tags, index)
 
   spec story = archive.listing.story_at(position)
-  claim (search.has_all(index, story, choice.common)
-      and search.has_all(index, story, choice.others))
+  claim (search.has_all(index, story, ranks.common) and search.has_all(index, story, ranks.others))
     == every tag in tags { tag == blank or archive.source.has(position, tag) }
-  claim search.meets(index, story, choice) == any tag in tags { archive.source.has(position, tag) }
+  claim search.meets(index, story, ranks) == any tag in tags { archive.source.has(position, tag) }
 }
 
-proof fn branch_agrees(archive: Archive, branch: Choice, tags: [u32], top: u32) {
-  require is_choice_of(branch, tags, archive.index)
+proof fn branch_agrees(archive: Archive, branch: RankSet, tags: [u32], top: u32) {
+  require are_ranks_of(branch, tags, archive.index)
   require every tag: u32 {
     tags.has(tag) == archive.source.hierarchy.is_beneath(tag, top)
   }
@@ -117,7 +116,7 @@ proof fn counts_agree(
   claim selection.is_changed_by(tag) == truth.is_useful(rank)
 
   positions_agree(archive, selection, stories)
-  choices_divide(selection, tag)
+  tag_divides(selection, tag)
   listing.counts_by_position(archive.listing, stories, story => archive.index.has(story, rank))
   count_same(
     selection.positions(),
@@ -159,10 +158,10 @@ proof fn splits_agree(
   }
 }
 
-// Whether a choice has the ranks of just the tags in the branch of `top`.
-spec fn Archive.is_branch(self, branch: Choice, top: u32) -> Bool {
-  (every rank: u32 { rank < @index.tag_of.size or not branch.names(rank) })
-    and every rank, tag in @index.tag_of { branch.lists(rank) == @source.is_in_branch(tag, top) }
+// Whether a set has the ranks of just the tags in the branch of `top`.
+spec fn Archive.is_branch(self, branch: RankSet, top: u32) -> Bool {
+  (every rank: u32 { rank < @index.tag_of.size or not branch.has(rank) })
+    and every rank, tag in @index.tag_of { branch.has(rank) == @source.is_in_branch(tag, top) }
 }
 
 proof fn branch_splits_agree(
@@ -171,7 +170,7 @@ proof fn branch_splits_agree(
   stories: StorySet,
   aim: Aim,
   top: u32,
-  branch: Choice,
+  branch: RankSet,
   best: [Split],
   limit: Size,
 ) {
@@ -202,14 +201,14 @@ proof fn branch_splits_agree(
   }
 }
 
-// Whether each of the search's choices has the tags of one of the reader's, in order.
-spec fn Archive.are_choices_of(self, choices: [Choice], selection: Selection) -> Bool {
+// Whether each set has the ranks of one of the reader's choices, in order.
+spec fn Archive.are_choices_of(self, choices: [RankSet], selection: Selection) -> Bool {
   choices.size == selection.choices().size and every at, place in selection.choices() {
-    is_choice_of(choices[at], selection.required_at(place), @index)
+    are_ranks_of(choices[at], selection.required_at(place), @index)
   }
 }
 
-proof fn failures_agree(archive: Archive, selection: Selection, choices: [Choice], position: Int) {
+proof fn failures_agree(archive: Archive, selection: Selection, choices: [RankSet], position: Int) {
   spec index = archive.index
   spec places = selection.choices()
 
@@ -226,7 +225,7 @@ proof fn failures_agree(archive: Archive, selection: Selection, choices: [Choice
     search.meets(index, story, choices[at])
       == selection.source.meets(position, selection.required_at(place))
   } by {
-    choice_agrees(archive, choices[at], selection.required_at(place), position)
+    ranks_agree(archive, choices[at], selection.required_at(place), position)
   }
 
   sequences.counts_pair_up(
@@ -240,15 +239,15 @@ proof fn failures_agree(archive: Archive, selection: Selection, choices: [Choice
 proof fn near_misses_agree(
   archive: Archive,
   selection: Selection,
-  choices: [Choice],
-  excluded: Choice,
+  choices: [RankSet],
+  excluded: RankSet,
   stories: StorySet,
 ) {
   spec index = archive.index
   spec listing = archive.listing
 
   require identical(selection.source, archive.source), archive.are_choices_of(choices, selection)
-  require is_choice_of(excluded, selection.excluded, index)
+  require are_ranks_of(excluded, selection.excluded, index)
   require every story: u32 {
     stories.has(story) == search.is_near(index, story, choices, excluded)
   }
@@ -267,6 +266,6 @@ proof fn near_misses_agree(
     stories.has(listing.story_at(position)) == selection.is_near_miss(position)
   } by {
     failures_agree(archive, selection, choices, position)
-    choice_agrees(archive, excluded, selection.excluded, position)
+    ranks_agree(archive, excluded, selection.excluded, position)
   }
 }

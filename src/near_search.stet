@@ -1,25 +1,25 @@
-// Finds the stories that fail just one of a reader's choices. Here each choice is a group, so an
-// included tag is a group of one, and an unknown name is a group that no story meets.
+// Finds the stories that fail just one of a reader's choices. A choice is given as the ranks that
+// would each meet it, so an included tag has one, and an unknown name has none.
 
 part of search
 
-pub spec fn are_valid(index: Index, choices: [Choice]) -> Bool {
+pub spec fn are_valid(index: Index, choices: [RankSet]) -> Bool {
   every choice in choices { choice.is_valid(index.by_story.common.size) }
 }
 
 // How many of the choices a story fails.
-pub spec fn failures(index: Index, story: Int, choices: [Choice]) -> Int {
+pub spec fn failures(index: Index, story: Int, choices: [RankSet]) -> Int {
   choices.count(choice => not meets(index, story, choice))
 }
 
-pub spec fn is_near(index: Index, story: Int, choices: [Choice], excluded: Choice) -> Bool {
+pub spec fn is_near(index: Index, story: Int, choices: [RankSet], excluded: RankSet) -> Bool {
   0 <= story < index.story_count
     and failures(index, story, choices) == 1
     and not meets(index, story, excluded)
 }
 
 // Returns the stories that have no excluded tag, and meet all of the choices but one.
-pub fn nearly_matching(index: Index, choices: [Choice], excluded: Choice) -> StorySet {
+pub fn nearly_matching(index: Index, choices: [RankSet], excluded: RankSet) -> StorySet {
   proved require are_valid(index, choices), excluded.is_valid(index.by_story.common.size)
 
   claim every story: u32 {
@@ -45,8 +45,8 @@ pub fn nearly_matching(index: Index, choices: [Choice], excluded: Choice) -> Sto
 // Searches the tiles in `start..end`, and reads each choice's lists just once.
 simd fn near_tiles(
   index: Index,
-  choices: [Choice],
-  excluded: Choice,
+  choices: [RankSet],
+  excluded: RankSet,
   start: Size,
   end: Size,
 ) -> Piece {
@@ -113,7 +113,7 @@ inline fn whole_crowds(index: Index, start: Size, end: Size) -> List<Crowd> {
 }
 
 // Tries one more choice on the stories that are in the running.
-inline fn apply_choice(index: Index, choice: Choice, edit running: Piece, edit missed: [Tile]) {
+inline fn apply_choice(index: Index, choice: RankSet, edit running: Piece, edit missed: [Tile]) {
   spec start = old running.start
   proved require choice.is_valid(index.by_story.common.size),
     running.is_valid(),
@@ -173,7 +173,7 @@ inline fn add_failures(failed: [Crowd], start: Size, edit running: [Crowd], edit
 }
 
 // Returns the first of the choices that a story fails.
-pub fn first_failed(index: Index, choices: [Choice], story: u32) -> Int? {
+pub fn first_failed(index: Index, choices: [RankSet], story: u32) -> Int? {
   proved require are_valid(index, choices)
 
   claim if result is some(at) {
@@ -185,7 +185,7 @@ pub fn first_failed(index: Index, choices: [Choice], story: u32) -> Int? {
   choices.find_where(choice => lacks(index, story, choice))
 }
 
-inline fn lacks(index: Index, story: u32, choice: Choice) -> Bool {
+inline fn lacks(index: Index, story: u32, choice: RankSet) -> Bool {
   proved require choice.is_valid(index.by_story.common.size)
 
   claim result == not meets(index, story, choice)

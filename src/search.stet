@@ -5,10 +5,11 @@ part near_search, proofs/search
 import parallel
 import ./index { Index }
 import ./interpolative
+import ./rank_set { RankSet }
 import ./sequences { filtered_rising, is_rising }
 import ./story_set { Crowd, Piece, StorySet, are_in_order, max_pieces, spans }
 import ./tag_lists { TagList }
-import ./tag_masks { Mask, empty_mask, marks, mask_bits, mask_words, max_common }
+import ./tag_masks { Mask, empty_mask, marks, mask_bits, mask_words }
 import ./tiles { Tile, holds, is_marked, size_of, tile_size, tile_words }
 
 // With fewer stories than this in a tile, it's quicker to look at each one's tags.
@@ -16,58 +17,10 @@ const least_crowd = 40
 
 const least_piece_tiles = 16
 
-// A query's included tags, its excluded ones, one of its groups, or a branch. `common` and `others`
-// are ranks, in rising order, and `mask` has the common ones' bits.
-pub data Choice { common: List<u32>, others: List<u32>, mask: Mask }
-
-const no_tags = Choice { common: [], others: [], mask: empty_mask }
-
-pub spec fn Choice.is_valid(self, common_count: Int) -> Bool {
-  is_rising(@others)
-    and (every rank in @others { rank >= common_count })
-    and is_rising(@common)
-    and (every rank in @common { rank < common_count })
-    and is_mask_of(@mask, @common)
-}
-
-spec fn is_mask_of(mask: Mask, bits: [u32]) -> Bool {
-  (every bit in bits { marks(mask, bit) })
-    and every bit in 0..mask_bits { marks(mask, bit) == bits.has(u32(bit)) }
-}
-
-pub spec fn Choice.names(self, rank: u32) -> Bool { @common.has(rank) or @others.has(rank) }
-
-pub spec fn Choice.lists(self, rank: Int) -> Bool {
-  0 <= rank <= u32.max_value() and @names(u32(rank))
-}
-
-pub fn Choice.new(take ranks: List<u32>, common_count: Size) -> Choice {
-  proved require common_count <= max_common
-
-  claim result.is_valid(common_count)
-  claim every rank: u32 { result.names(rank) == (old ranks).has(rank) }
-
-  ranks.sort()
-  ranks.dedup()
-  spec all = ranks
-  prove is_rising(all) and every rank: u32 { all.has(rank) == (old ranks).has(rank) }
-  others = ranks.split_off(ranks.partition_point(rank => rank < common_count))
-  var mask = empty_mask
-  for at, bit in ranks {
-    invariant is_mask_of(mask, ranks[..at])
-
-    tag_masks.add(edit mask, bit)
-  }
-
-  Choice { common: ranks, others, mask }
-}
-
-pub fn Choice.size(self) -> Size { @common.size + @others.size }
-
-pub fn Choice.has_common(self, bit: u32) -> Bool { tag_masks.has(@mask, bit) }
+const no_tags = RankSet { common: [], others: [], mask: empty_mask }
 
 // A story needs a tag from each of the groups, so here a group with no tags matches nothing.
-pub data Filter { included: Choice, excluded: Choice, groups: List<Choice> = [] }
+pub data Filter { included: RankSet, excluded: RankSet, groups: List<RankSet> = [] }
 
 pub spec fn Filter.is_valid(self, index: Index) -> Bool {
   @included.is_valid(index.by_story.common.size)
@@ -84,12 +37,12 @@ pub spec fn Filter.matches(self, index: Index, story: Int) -> Bool {
     and meets_all(index, story, @groups)
 }
 
-pub spec fn meets_all(index: Index, story: Int, groups: [Choice]) -> Bool {
+pub spec fn meets_all(index: Index, story: Int, groups: [RankSet]) -> Bool {
   every group in groups { meets(index, story, group) }
 }
 
 // Whether a story has at least one of a group's tags.
-pub spec fn meets(index: Index, story: Int, group: Choice) -> Bool {
+pub spec fn meets(index: Index, story: Int, group: RankSet) -> Bool {
   not (has_none(index, story, group.common) and has_none(index, story, group.others))
 }
 
@@ -192,7 +145,7 @@ simd fn search_tiles(index: Index, filter: Filter, start: Size, end: Size) -> Pi
   piece
 }
 
-inline fn remove_excluded(index: Index, excluded: Choice, edit piece: Piece) {
+inline fn remove_excluded(index: Index, excluded: RankSet, edit piece: Piece) {
   proved require excluded.is_valid(index.by_story.common.size), piece.is_valid()
 
   claim piece.is_valid() and piece.start == old piece.start and piece.end == old piece.end
@@ -271,7 +224,7 @@ inline fn add_tile(edit piece: Piece, bits: Tile, edit buffer: tiles.Members) {
 
 // Keeps the stories that have one of a group's tags, by taking away those that would be left if the
 // group were excluded.
-simd fn keep_group(index: Index, group: Choice, edit piece: Piece) {
+simd fn keep_group(index: Index, group: RankSet, edit piece: Piece) {
   proved require group.is_valid(index.by_story.common.size), piece.is_valid()
 
   claim piece.is_valid() and piece.start == old piece.start and piece.end == old piece.end
@@ -308,7 +261,7 @@ fn drop_empty_crowds(edit piece: Piece) {
 }
 
 // Like `keep_group`, for a list of stories.
-fn screen_group(index: Index, group: Choice, edit stories: List<u32>) {
+fn screen_group(index: Index, group: RankSet, edit stories: List<u32>) {
   proved require group.is_valid(index.by_story.common.size), is_rising(stories)
 
   claim is_rising(stories)
@@ -450,7 +403,7 @@ inline fn remove_story(story: u32, places: Places, edit crowds: [Crowd]) {
 }
 
 // Keeps the stories that have all of the `wanted` common tags and no excluded tag.
-simd fn screen(index: Index, wanted: Choice, excluded: Choice, edit stories: List<u32>) {
+simd fn screen(index: Index, wanted: RankSet, excluded: RankSet, edit stories: List<u32>) {
   proved require wanted.is_valid(index.by_story.common.size),
     excluded.is_valid(index.by_story.common.size)
   proved require is_rising(stories)
@@ -477,7 +430,7 @@ simd fn screen(index: Index, wanted: Choice, excluded: Choice, edit stories: Lis
   }
 }
 
-inline fn screen_masks(index: Index, wanted: Choice, excluded: Choice, edit stories: List<u32>) {
+inline fn screen_masks(index: Index, wanted: RankSet, excluded: RankSet, edit stories: List<u32>) {
   proved require wanted.is_valid(index.by_story.common.size),
     excluded.is_valid(index.by_story.common.size)
 

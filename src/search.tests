@@ -28,8 +28,8 @@ fn index_with(wanted_tiles: [Int]) -> Index {
   index
 }
 
-fn choice_of(index: Index, tags: [u32]) -> Choice {
-  Choice.new(tags.map(tag => index.rank_of[tag]), index.common_count())
+fn ranks_of(index: Index, tags: [u32]) -> RankSet {
+  RankSet.new(tags.map(tag => index.rank_of[tag]), index.common_count())
 }
 
 fn count_matching(
@@ -39,9 +39,9 @@ fn count_matching(
   groups: List<List<u32>> = [],
 ) -> Size {
   filter = Filter {
-    included: choice_of(index, included),
-    excluded: choice_of(index, excluded),
-    groups: groups.map(group => choice_of(index, group)),
+    included: ranks_of(index, included),
+    excluded: ranks_of(index, excluded),
+    groups: groups.map(group => ranks_of(index, group)),
   }
 
   matching(index, filter).count
@@ -83,8 +83,8 @@ test "a story in a tile that has no crowd isn't taken out of the next crowd" {
 fn count_near(index: Index, choices: [List<u32>], excluded: List<u32> = []) -> Size {
   nearly_matching(
     index,
-    choices.map(tags => choice_of(index, tags)),
-    choice_of(index, excluded),
+    choices.map(tags => ranks_of(index, tags)),
+    ranks_of(index, excluded),
   ).count
 }
 

@@ -142,7 +142,7 @@ pub spec fn Selection.near_misses(self) -> [Int] {
 }
 
 // Including a tag leaves the stories that have it, and excluding it leaves the rest.
-pub proof fn choices_divide(selection: Selection, tag: u32) {
+pub proof fn tag_divides(selection: Selection, tag: u32) {
   spec having = selection.positions().count(position => selection.source.has(position, tag))
   claim selection.including(tag).count() == having
   claim selection.excluding(tag).count() == selection.count() - having

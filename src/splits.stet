@@ -9,7 +9,8 @@ part proofs/splits
 import ./counting { having, having_packed, is_of }
 import ./frequent_tags { frequent_end }
 import ./index { Index }
-import ./search { Choice, Filter }
+import ./rank_set { RankSet }
+import ./search { Filter }
 import ./sequences { is_distinct, is_rising }
 import ./story_set { StorySet }
 import ./vocabulary { Vocabulary }
@@ -60,12 +61,12 @@ spec fn Truth.of_all(index: Index) -> Truth {
 }
 
 // Tags outside a branch are treated as if none of the stories had them.
-pub spec fn Truth.within(self, branch: Choice, aim: Aim) -> Truth {
+pub spec fn Truth.within(self, branch: RankSet, aim: Aim) -> Truth {
   Truth {
     total: @total,
     aim,
     counts: range_list(0, @counts.size)
-      .map(rank => if branch.lists(rank) { @counts.get(rank) else 0 } else { 0 }),
+      .map(rank => if branch.has(rank) { @counts.get(rank) else 0 } else { 0 }),
   }
 }
 
@@ -147,7 +148,7 @@ pub fn most_even(judge: Judge, filter: Filter, stories: StorySet, limit: Size) -
 pub fn best_within(
   judge: Judge,
   aim: Aim,
-  branch: Choice,
+  branch: RankSet,
   stories: StorySet,
   limit: Size,
 ) -> List<Split> {

@@ -99,9 +99,9 @@ fn expect_agreement(world: World, queries: [Query], branches: [Text] = []) {
 }
 
 test "small archives agree with the model" (small: SmallWorld) {
-  var choices: List<List<Text>> = [[], ["a", "b"], ["c", "d", "e"]]
-  for name in Name.all { choices.push([spelled(name)]) }
-  queries = choices.flat_map(include => choices.map(exclude => Query { include, exclude }))
+  var name_lists: List<List<Text>> = [[], ["a", "b"], ["c", "d", "e"]]
+  for name in Name.all { name_lists.push([spelled(name)]) }
+  queries = name_lists.flat_map(include => name_lists.map(exclude => Query { include, exclude }))
   expect_agreement(small.world(), queries)
 }
 
@@ -117,9 +117,9 @@ test "tick boxes in small archives agree with the model" (
   groups: List<List<Name>>,
 ) {
   ticked = groups.first_items(3).map(group => all_spelled(group.first_items(3)))
-  choices: List<List<Text>> = [[], ["a"], ["b"]]
-  queries = choices.flat_map(include => {
-    choices.map(exclude => Query { include, exclude, groups: ticked })
+  name_lists: List<List<Text>> = [[], ["a"], ["b"]]
+  queries = name_lists.flat_map(include => {
+    name_lists.map(exclude => Query { include, exclude, groups: ticked })
   })
 
   expect_agreement(small.world(), [Query {}] + queries, all_spelled(Name.all))
@@ -155,17 +155,17 @@ test "choosing a suggestion leaves just as many stories as it said, and fewer th
   var query = Query {}
   loop {
     before = archive.search(query).ids().size
-    var choices = List<Query>()
+    var next_queries = List<Query>()
     for suggestion in archive.search(query).suggest(large_tag_count) {
       including = Query { ..query, include: query.include + [suggestion.tag] }
       excluding = Query { ..query, exclude: query.exclude + [suggestion.tag] }
       expect archive.search(including).ids().size == suggestion.if_included
       expect archive.search(excluding).ids().size == suggestion.if_excluded
       expect suggestion.if_included < before and suggestion.if_excluded < before
-      choices.extend([including, excluding])
+      next_queries.extend([including, excluding])
     }
 
-    query = rng.choice(choices.first_items(6)) else break
+    query = rng.choice(next_queries.first_items(6)) else break
   }
 
   expect query.include.size + query.exclude.size >= 5
@@ -185,17 +185,17 @@ test "taking an offer gives just as many stories as it said, and none that was e
     hidden = Set.of(query.exclude.flat_map(name => archive.search(Query { include: [name] }).ids()))
     for group in 0..query.groups.size {
       before = archive.search(query).ids()
-      var choices = List<Query>()
+      var next_queries = List<Query>()
       for offer in archive.search(query).offers(group, "top", large_tag_count) {
         var wider = copy query
         wider.groups[group].push(offer.tag)
         after = Set.of(archive.search(wider).ids())
         expect after.size == offer.if_added and after.size > before.size
         expect before.all(id => after.has(id)) and not after.has_any(hidden)
-        choices.push(wider)
+        next_queries.push(wider)
       }
 
-      query = rng.choice(choices) else continue
+      query = rng.choice(next_queries) else continue
       taken += 1
     }
   }

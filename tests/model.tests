@@ -65,7 +65,7 @@ fn Model.matches(self, query: Query) -> List<Int> {
 
 pub fn Model.search(self, query: Query) -> List<Int> { @matches(query).map(story => @ids[story]) }
 
-// Tries both choices on every tag, and returns all the tags for which both change something.
+// Tries including and excluding every tag, and returns those for which both change something.
 pub fn Model.suggest(self, query: Query) -> List<Suggestion> {
   now = @matches(query).size
   var suggestions = List<Suggestion>()
