@@ -27,12 +27,7 @@ pub fn nearly_matching(index: Index, choices: [RankSet], excluded: RankSet) -> S
   }
 
   tile_count = index.by_story.tile_count
-  count = (tile_count / least_piece_tiles).clamp(1, max_pieces)
-  pieces = parallel.filled_by(count, piece => {
-    (start, end) = (piece * tile_count / count, (piece + 1) * tile_count / count)
-    near_tiles(index, choices, excluded, start, end)
-  })
-
+  pieces = in_pieces(tile_count, (start, end) => near_tiles(index, choices, excluded, start, end))
   prove every story: u32 {
     story_set.is_in(pieces, story) == is_near(index, story, choices, excluded)
   } by {
@@ -134,8 +129,7 @@ inline fn apply_choice(index: Index, choice: RankSet, edit running: Piece, edit 
   }
 
   var lacking = copy running.crowds
-  remove_common(index, choice.common, edit lacking)
-  remove_listed(index, choice.others, edit lacking)
+  remove_tagged(index, choice, edit lacking)
   add_failures(lacking, running.start, edit running.crowds, edit missed)
   recount(edit running.crowds)
 }

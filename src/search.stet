@@ -1,4 +1,5 @@
-// Finds the stories that have some tags and lack others.
+// Finds the stories that have every included tag, one from each group and no excluded one.
+// near_search.stet finds the near misses, with the same steps.
 
 part near_search, proofs/search
 
@@ -81,11 +82,7 @@ pub fn matching(index: Index, filter: Filter) -> StorySet {
     return StorySet.of([piece])
   }
 
-  count = (tile_count / least_piece_tiles).clamp(1, max_pieces)
-  pieces = parallel.filled_by(count, piece => {
-    search_tiles(index, filter, piece * tile_count / count, (piece + 1) * tile_count / count)
-  })
-
+  pieces = in_pieces(tile_count, (start, end) => search_tiles(index, filter, start, end))
   prove every story: u32 {
     story_set.is_in(pieces, story) == filter.matches(index, story)
   } by {
@@ -93,6 +90,12 @@ pub fn matching(index: Index, filter: Filter) -> StorySet {
   }
 
   StorySet.of(pieces)
+}
+
+// Cuts the tiles into a range for each thread, and returns what `search` finds in each range.
+inline fn in_pieces(tile_count: Size, search: pure fn(Size, Size) -> Piece) -> List<Piece> {
+  count = (tile_count / least_piece_tiles).clamp(1, max_pieces)
+  parallel.filled_by(count, at => search(at * tile_count / count, (at + 1) * tile_count / count))
 }
 
 // Reads the lists of these tags, of which the last is the rarest. That goes first, so that most
@@ -156,8 +159,7 @@ inline fn remove_excluded(index: Index, excluded: RankSet, edit piece: Piece) {
   if excluded.size() == 0 { return }
 
   screen(index, no_tags, excluded, edit piece.loose)
-  remove_common(index, excluded.common, edit piece.crowds)
-  remove_listed(index, excluded.others, edit piece.crowds)
+  remove_tagged(index, excluded, edit piece.crowds)
   recount(edit piece.crowds)
   proof narrowed_piece(piece, old piece, story => not meets(index, story, excluded))
 }
@@ -234,8 +236,7 @@ simd fn keep_group(index: Index, group: RankSet, edit piece: Piece) {
 
   screen_group(index, group, edit piece.loose)
   var lacking = copy piece.crowds
-  remove_common(index, group.common, edit lacking)
-  remove_listed(index, group.others, edit lacking)
+  remove_tagged(index, group, edit lacking)
   for at, edit crowd in piece.crowds { tiles.remove_all(edit crowd.bits, lacking[at].bits) }
   recount(edit piece.crowds)
   proof narrowed_piece(piece, old piece, story => meets(index, story, group))
@@ -272,6 +273,17 @@ fn screen_group(index: Index, group: RankSet, edit stories: List<u32>) {
   var lacking = copy stories
   screen(index, no_tags, group, edit lacking)
   stories.retain(story => not has(lacking, story))
+}
+
+// Removes the stories that have any of the tags from the crowds, and leaves their counts stale.
+inline fn remove_tagged(index: Index, tags: RankSet, edit crowds: [Crowd]) {
+  proved require tags.is_valid(index.by_story.common.size),
+    are_in_order(crowds, 0, story_set.max_tiles)
+
+  claim is_narrowed(crowds, old crowds, story => not meets(index, story, tags))
+
+  remove_common(index, tags.common, edit crowds)
+  remove_listed(index, tags.others, edit crowds)
 }
 
 // Removes these common tags' stories from the crowds.
