@@ -184,6 +184,6 @@ inline fn lacks(index: Index, story: u32, choice: RankSet) -> Bool {
 
   claim result == not meets(index, story, choice)
 
-  passes(index.by_story.masks[story], empty_mask, choice.mask)
-    and not index.by_story.row(story).any(rank => has(choice.others, rank))
+  tag_masks.avoids(index.by_story.masks[story], choice.mask)
+    and not index.by_story.row(story).any(rank => sorted_has(choice.others, rank))
 }

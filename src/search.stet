@@ -10,15 +10,13 @@ import ./rank_set { RankSet }
 import ./sequences { filtered_rising, is_rising }
 import ./story_set { Crowd, Piece, StorySet, are_in_order, max_pieces, spans }
 import ./tag_lists { TagList }
-import ./tag_masks { Mask, empty_mask, marks, mask_bits, mask_words }
+import ./tag_masks { Mask }
 import ./tiles { Tile, holds, is_marked, size_of, tile_size, tile_words }
 
 // With fewer stories than this in a tile, it's quicker to look at each one's tags.
 const least_crowd = 40
 
 const least_piece_tiles = 16
-
-const no_tags = RankSet { common: [], others: [], mask: empty_mask }
 
 // A story needs a tag from each of the groups, so here a group with no tags matches nothing.
 pub data Filter { included: RankSet, excluded: RankSet, groups: List<RankSet> = [] }
@@ -70,8 +68,7 @@ pub fn matching(index: Index, filter: Filter) -> StorySet {
   tile_count = index.by_story.tile_count
   if not filter.included.others.is_empty() {
     var loose = having_all(index, filter.included.others)
-    screen(index, filter.included, filter.excluded, edit loose)
-    for group in filter.groups { screen_group(index, group, edit loose) }
+    screen(index, filter, edit loose)
     piece = Piece { start: 0, end: tile_count, loose }
     prove every story in piece.loose { story < index.story_count } by {
       prove piece.loose.has(story)
@@ -158,7 +155,7 @@ inline fn remove_excluded(index: Index, excluded: RankSet, edit piece: Piece) {
 
   if excluded.size() == 0 { return }
 
-  screen(index, no_tags, excluded, edit piece.loose)
+  screen_out(index, excluded, edit piece.loose)
   remove_tagged(index, excluded, edit piece.crowds)
   recount(edit piece.crowds)
   proof narrowed_piece(piece, old piece, story => not meets(index, story, excluded))
@@ -271,8 +268,8 @@ fn screen_group(index: Index, group: RankSet, edit stories: List<u32>) {
   }
 
   var lacking = copy stories
-  screen(index, no_tags, group, edit lacking)
-  stories.retain(story => not has(lacking, story))
+  screen_out(index, group, edit lacking)
+  stories.retain(story => not sorted_has(lacking, story))
 }
 
 // Removes the stories that have any of the tags from the crowds, and leaves their counts stale.
@@ -414,54 +411,64 @@ inline fn remove_story(story: u32, places: Places, edit crowds: [Crowd]) {
   }
 }
 
-// Keeps the stories that have all of the `wanted` common tags and no excluded tag.
-simd fn screen(index: Index, wanted: RankSet, excluded: RankSet, edit stories: List<u32>) {
-  proved require wanted.is_valid(index.by_story.common.size),
-    excluded.is_valid(index.by_story.common.size)
-  proved require is_rising(stories)
+// Of stories that have all of a filter's `included.others`, keeps those that match the rest of it.
+// To screen stories is to read their own tags, and not the tags' lists.
+simd fn screen(index: Index, filter: Filter, edit stories: List<u32>) {
+  proved require filter.is_valid(index), is_rising(stories)
 
   claim is_rising(stories)
   claim every story: u32 {
     stories.has(story)
       == ((old stories).has(story)
-        and has_all(index, story, wanted.common)
-        and has_none(index, story, excluded.common)
-        and has_none(index, story, excluded.others))
+        and has_all(index, story, filter.included.common)
+        and not meets(index, story, filter.excluded)
+        and meets_all(index, story, filter.groups))
   }
 
-  if not wanted.common.is_empty() or not excluded.common.is_empty() {
-    proof filtered_rising(
-      stories,
-      story => has_all(index, story, wanted.common) and has_none(index, story, excluded.common),
-    )
-    screen_masks(index, wanted, excluded, edit stories)
+  if not filter.included.common.is_empty() or not filter.excluded.common.is_empty() {
+    screen_masks(index, edit stories, mask => {
+      tag_masks.covers(mask, filter.included.mask) & tag_masks.avoids(mask, filter.excluded.mask)
+    })
   }
 
-  if not excluded.others.is_empty() and not stories.is_empty() {
-    screen_rows(index, excluded.others, edit stories)
-  }
+  screen_rows(index, filter.excluded.others, edit stories)
+  for group in filter.groups { screen_group(index, group, edit stories) }
 }
 
-inline fn screen_masks(index: Index, wanted: RankSet, excluded: RankSet, edit stories: List<u32>) {
-  proved require wanted.is_valid(index.by_story.common.size),
-    excluded.is_valid(index.by_story.common.size)
+// Like `remove_tagged`, for a list of stories.
+simd fn screen_out(index: Index, tags: RankSet, edit stories: List<u32>) {
+  proved require tags.is_valid(index.by_story.common.size), is_rising(stories)
 
-  claim stories == (old stories).filter(
-    story => has_all(index, story, wanted.common) and has_none(index, story, excluded.common)
-  )
+  claim is_rising(stories)
+  claim every story: u32 {
+    stories.has(story) == ((old stories).has(story) and not meets(index, story, tags))
+  }
 
+  if not tags.common.is_empty() {
+    screen_masks(index, edit stories, mask => tag_masks.avoids(mask, tags.mask))
+  }
+
+  screen_rows(index, tags.others, edit stories)
+}
+
+// Keeps the stories whose masks pass a test.
+inline fn screen_masks(index: Index, edit stories: List<u32>, test: pure fn(Mask) -> Bool) {
+  spec masks = index.by_story.masks
+  proved require is_rising(stories)
+
+  claim is_rising(stories) and every story in old stories { story < masks.size }
+  claim stories == (old stories).filter(story => masks.get(story) is some(mask) and test(mask))
+
+  proof filtered_rising(stories, story => masks.get(story) is some(mask) and test(mask))
   var kept = 0
   spec var done = 0
   index.by_story.each_mask(copy stories, (story, mask) => {
     invariant 0 <= kept <= done <= stories.size == (old stories).size
-    invariant stories[..kept] == (old stories)[..done].filter(
-      other => has_all(index, other, wanted.common) and has_none(index, other, excluded.common)
-    )
+    invariant stories[..kept]
+      == (old stories)[..done].filter(other => masks.get(other) is some(its) and test(its))
 
-    is_kept = passes(mask, wanted.mask, excluded.mask)
+    is_kept = test(mask)
     prove story == (old stories)[done]
-    prove is_kept
-      == (has_all(index, story, wanted.common) and has_none(index, story, excluded.common))
     stories[kept] = story
     kept += Int(is_kept)
     spec done += 1
@@ -470,41 +477,18 @@ inline fn screen_masks(index: Index, wanted: RankSet, excluded: RankSet, edit st
   stories.truncate(kept)
 }
 
-inline fn passes(mask: Mask, wanted: Mask, excluded: Mask) -> Bool {
-  claim result == every bit in 0..mask_bits {
-    if marks(mask, bit) { not marks(excluded, bit) } else { not marks(wanted, bit) }
-  }
+// Keeps the stories that have none of these tags, which aren't common.
+inline fn screen_rows(index: Index, unwanted: [u32], edit stories: List<u32>) {
+  proved require is_rising(unwanted), every rank in unwanted { rank >= index.by_story.common.size }
 
-  var faults = u64(0)
-  for at in 0..mask_words {
-    invariant (faults == 0) == every bit in 0..64 * at {
-      if marks(mask, bit) { not marks(excluded, bit) } else { not marks(wanted, bit) }
-    }
+  claim stories == (old stories).filter(story => has_none(index, story, unwanted))
 
-    fault = (wanted[at] & ~mask[at]) | (excluded[at] & mask[at])
-    prove every bit in 64 * at..64 * at + 64 {
-      has_bit(fault, bit % 64)
-        == if marks(mask, bit) { marks(excluded, bit) } else { marks(wanted, bit) }
-    }
+  if unwanted.is_empty() or stories.is_empty() { return }
 
-    prove fault == 0
-      or has_bit(fault, (64 * at + fault.trailing_zeros()) % 64) and fault.trailing_zeros() < 64
-    prove (faults | fault == 0) == (faults == 0 and fault == 0)
-    faults |= fault
-  }
-
-  faults == 0
-}
-
-inline fn screen_rows(index: Index, excluded: [u32], edit stories: List<u32>) {
-  proved require is_rising(excluded), every rank in excluded { rank >= index.by_story.common.size }
-
-  claim stories == (old stories).filter(story => has_none(index, story, excluded))
-
-  // A rank can only be excluded if its low bits are those of one that is.
+  // A rank can only be unwanted if its low bits are those of one that is.
   var is_suspect = [false; 1 << 12], kept = 0
-  for at, rank in excluded {
-    invariant every earlier in excluded[..at] { is_suspect[earlier % (1 << 12)] }
+  for at, rank in unwanted {
+    invariant every earlier in unwanted[..at] { is_suspect[earlier % (1 << 12)] }
 
     is_suspect[rank % (1 << 12)] = true
   }
@@ -513,10 +497,10 @@ inline fn screen_rows(index: Index, excluded: [u32], edit stories: List<u32>) {
   index.by_story.each_row(copy stories, (story, ranks) => {
     // The stories that have passed so far are at the front.
     invariant 0 <= kept <= done <= stories.size == (old stories).size
-      and stories[..kept] == (old stories)[..done].filter(other => has_none(index, other, excluded))
+      and stories[..kept] == (old stories)[..done].filter(other => has_none(index, other, unwanted))
 
-    is_kept = not ranks.any(rank => is_suspect[rank % (1 << 12)] and has(excluded, rank))
-    prove is_kept == has_none(index, story, excluded)
+    is_kept = not ranks.any(rank => is_suspect[rank % (1 << 12)] and sorted_has(unwanted, rank))
+    prove is_kept == has_none(index, story, unwanted)
     stories[kept] = story
     kept += Int(is_kept)
     spec done += 1
@@ -525,8 +509,8 @@ inline fn screen_rows(index: Index, excluded: [u32], edit stories: List<u32>) {
   stories.truncate(kept)
 }
 
-fn has(sorted: [u32], rank: u32) -> Bool {
-  claim if is_rising(sorted) { result == sorted.has(rank) }
+fn sorted_has(sorted: [u32], number: u32) -> Bool {
+  claim if is_rising(sorted) { result == sorted.has(number) }
 
-  sorted.get(sorted.partition_point(other => other < rank)) == rank
+  sorted.get(sorted.partition_point(other => other < number)) == number
 }

@@ -30,6 +30,39 @@ pub inline fn has(mask: Mask, bit: u32) -> Bool {
   (mask[bit / 64] >> (bit % 64)) & 1 == 1
 }
 
+// Whether a mask has none of another's bits. It has no branch, since the answer is hard to predict.
+pub inline fn avoids(mask: Mask, other: Mask) -> Bool {
+  claim result == every bit in 0..mask_bits { not (marks(mask, bit) and marks(other, bit)) }
+
+  var in_both = u64(0)
+  for at in 0..mask_words {
+    invariant (in_both == 0)
+      == every bit in 0..64 * at { not (marks(mask, bit) and marks(other, bit)) }
+
+    word = mask[at] & other[at]
+    prove every bit in 64 * at..64 * at + 64 {
+      has_bit(word, bit % 64) == (marks(mask, bit) and marks(other, bit))
+    }
+
+    prove word == 0
+      or has_bit(word, (64 * at + word.trailing_zeros()) % 64) and word.trailing_zeros() < 64
+    prove (in_both | word == 0) == (in_both == 0 and word == 0)
+    in_both |= word
+  }
+
+  in_both == 0
+}
+
+// Whether a mask has all of another's bits.
+pub inline fn covers(mask: Mask, other: Mask) -> Bool {
+  claim result == every bit in 0..mask_bits { marks(mask, bit) or not marks(other, bit) }
+
+  var missing = empty_mask
+  for at in 0..mask_words { missing[at] = ~mask[at] }
+  prove every bit in 0..mask_bits { marks(missing, bit) != marks(mask, bit) }
+  avoids(missing, other)
+}
+
 // Counts how many masks have each bit, with a carry-save adder (Harley and Seal's method).
 //
 // Masks wait in `pending` until there are eight. The low three bits of each count are in `ones`,
