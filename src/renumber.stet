@@ -15,6 +15,12 @@ import ./vocabulary { blank }
 const stories_per_pass = 1 << 13
 const prefetch_distance = 32
 
+// Each field of a story's key is a u16.
+const field_bits = 16
+
+// This many tags have a flag in the key, which fills one field.
+const flag_count = field_bits
+
 data Keyed { key: Int, position: u32 }
 
 // Returns the positions of the rows, in their new order. A row has a story's tags as written.
@@ -74,24 +80,37 @@ fn by_priority(written: [u32], found: Topics) -> List<(u16, u32)> {
   tags
 }
 
-// A story's key is its group, then a bit for each of the 16 most used tags that are in no topic,
-// and then the priority of its next such tag. That last part leaves few ties, which are slow to
-// break.
+// A story's key has three fields, from the most significant:
+// - Its group, which is that of its tag with the least priority.
+// - A flag for each of the most used loners, which are the tags that are in no topic.
+// - The priority of its first loner that has no flag. That leaves few ties, which are slow to
+//   break.
 simd fn fill_keys(stories: Rows, found: Topics, start: Size, edit keys: [Int]) {
   for at, edit key in keys {
-    var best = u32.max_value(), loners = u32(0), next = u16.max_value()
+    var best = u32.max_value(), flags = u32(0), unflagged = u16.max_value()
     for item in stories.start_of(start + at)..stories.start_of(start + at + 1) {
       if stories.items.get(item + prefetch_distance) is some(later) {
         found.placings.prefetch(later)
       }
 
+      // The group is packed below the priority, so that one `min` finds both.
       placing = found.placings[stories.items[item]]
-      best = min(best, (u32(placing.priority) << 16) | placing.group)
-      loners |= u32(1 << 16) >> (Int(placing.priority) + 1 - found.first_loner).clamp(0, 17)
-      is_later = placing.priority >= found.first_loner + 16
-      next = min(next, if is_later { placing.priority } else { u16.max_value() })
+      best = min(best, (u32(placing.priority) << field_bits) | placing.group)
+      flags |= flag_of(Int(placing.priority) - found.first_loner)
+      is_unflagged = placing.priority >= found.first_loner + flag_count
+      unflagged = min(unflagged, if is_unflagged { placing.priority } else { u16.max_value() })
     }
 
-    key = (Int(u16.wrap(best)) << 32) | (Int(~u16.wrap(loners)) << 16) | next
+    // The flags are inverted so that stories with a tag come before those without it, as they do in
+    // the last field.
+    (group, lacking) = (u16.wrap(best), ~u16.wrap(flags))
+    key = (Int(group) << (2 * field_bits)) | (Int(lacking) << field_bits) | unflagged
   }
+}
+
+// Returns the flag of a loner, by its place among them. The most used has the field's highest bit.
+// The clamp spares two branches: a topic's tag, whose place is negative, gets the bit above the
+// field, and a later loner's bit is shifted out.
+inline fn flag_of(place: Int) -> u32 {
+  u32(1 << flag_count) >> (place + 1).clamp(0, flag_count + 1)
 }
