@@ -49,7 +49,18 @@ simd fn span_of(ids: [Int]) -> (Int, Int)? {
   (least, try (try ids.max()).checked_sub(least))
 }
 
-// Puts the ids of the stories at these positions in `out`.
+pub fn Ids.id_at(self, position: u32) -> Int {
+  claim result == @at(position)
+
+  match self {
+    :counting(least) => least + position
+    :narrow(least, offsets) => least + offsets[position]
+    :wide(ids) => ids[position]
+  }
+}
+
+// Puts the ids of the stories at these positions in `out`. It's quicker than `id_at` for each,
+// since it only asks once how they're stored.
 pub inline fn Ids.copy_to(self, positions: [u32], edit out: [Int]) {
   require out.size == positions.size
 

@@ -12,8 +12,10 @@ test "the first repeat is the one that a plain search finds" (numbers: List<u8>)
 }
 
 fn read_back(ids: [Int]) -> List<Int> {
+  (packed, positions) = (Ids.of(copy ids), List.filled_by(ids.size, at => u32(at)))
   var out = List.filled(ids.size, 0)
-  Ids.of(copy ids).copy_to(List.filled_by(ids.size, at => u32(at)), edit out)
+  packed.copy_to(positions, edit out)
+  expect positions.map(position => packed.id_at(position)) == out
   out
 }
 

@@ -112,9 +112,8 @@ pub fn Listing.ids_of(self, index: Index, filter: Filter, stories: StorySet) -> 
     bounds.push(bounds[at] + part.count)
   }
 
-  // The result doesn't rest on the test below.
+  // Between them, the parts fill all of `ids`.
   prove bounds[parts.size] == stories.count
-  if bounds[parts.size] != stories.count { panic("the stories aren't those that match the filter") }
   parallel.parts(edit ids, bounds, (at, edit out) => @write(parts[at], edit out))
   ids
 }
@@ -161,9 +160,7 @@ pub fn Listing.first_of(self, stories: StorySet, limit: Size) -> List<u32> {
 pub fn Listing.id_of(self, story: u32) -> Int {
   claim story < @positions.size and result == @ids.at(@positions[story])
 
-  var id = [0]
-  @ids.copy_to([@positions[story]], edit id)
-  id[0]
+  @ids.id_at(@positions[story])
 }
 
 fn Listing.sorted_positions(self, stories: StorySet) -> List<u32> {
