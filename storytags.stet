@@ -22,7 +22,7 @@ import ./src/look_alikes
 import ./src/rank_set { RankSet }
 import ./src/renumber
 import ./src/rows { Rows }
-import ./src/search { Filter }
+import ./src/search { Filter, Matches }
 import ./src/selection { Selection, Source, tag_divides, widening_adds }
 import ./src/sequences { is_distinct }
 import ./src/splits { Aim, Judge, Split, are_favorites }
@@ -140,18 +140,16 @@ pub type Results {
   archive: read Archive,
   requirements: List<Requirement>,
   tags: QueryTags,
-  filter: Filter,
-  stories: StorySet,
+  matches: Matches,
   selection: ProofOnly<Selection>,
   pub readonly count: Size,
 }
   claim identical(@selection, @archive.selection_of(@tags))
   claim @tags.are_spelled_as(@requirements)
-  claim @archive.selects(@selection, @stories)
-    and (@count == 0 or @filter.finds(@archive.index, @stories))
+  claim @archive.selects(@selection, @matches.stories) and @matches.is_valid(@archive.index)
 
   // The count is how many stories are in the set, and how many match the query.
-  claim @count == @stories.count == @stories.stories().size == @selection.count()
+  claim @count == @matches.stories.count == @matches.stories.stories().size == @selection.count()
 
 pub fn Archive.search(self, query: Query) -> Results {
   from self
@@ -173,15 +171,14 @@ pub fn Archive.search(self, query: Query) -> Results {
     groups: query.groups.map(names => @vocabulary.find_each(names)),
   }
 
-  (filter, stories) = @select(tags)
+  matches = @select(tags)
   Results {
     archive: self,
     requirements: requirements_of(query),
     selection: proof_only(@selection_of(tags)),
     tags,
-    filter,
-    count: stories.count,
-    stories,
+    count: matches.stories.count,
+    matches,
   }
 }
 
@@ -189,7 +186,7 @@ pub fn Archive.search(self, query: Query) -> Results {
 pub fn Results.ids(self) -> List<Int> {
   claim result == @selection.ids() and result.size == @count
 
-  @archive.listing.ids_of(@archive.index, @filter, @stories)
+  @archive.listing.ids_of(@archive.index, @matches)
 }
 
 // A tag, and how many stories would be left if the query also included it, or also excluded it.
@@ -225,8 +222,8 @@ pub fn Results.suggest(self, limit: Size = 10) -> List<Suggestion> {
     }
   }
 
-  best = splits.most_even(@archive.judge(), @filter, @stories, limit)
-  proof splits_agree(@archive, @selection, @stories, best, limit)
+  best = splits.most_even(@archive.judge(), @matches, limit)
+  proof splits_agree(@archive, @selection, @matches.stories, best, limit)
   best.map(split => @archive.suggestion_for(split))
 }
 
@@ -260,8 +257,10 @@ pub fn Results.suggest_from(self, branch: Str, limit: Size = 10) -> List<Suggest
   }
 
   within = @archive.branch_of(branch)
-  best = splits.best_within(@archive.judge(), :narrow, within, @stories, limit)
-  proof branch_splits_agree(@archive, @selection, @stories, :narrow, top, within, best, limit)
+  best = splits.best_within(@archive.judge(), :narrow, within, @matches.stories, limit)
+  proof branch_splits_agree(
+    @archive, @selection, @matches.stories, :narrow, top, within, best, limit,
+  )
   best.map(split => @archive.suggestion_for(split))
 }
 
@@ -304,7 +303,7 @@ pub fn Results.offers(self, group: Int, branch: Str, limit: Size = 10) -> List<O
 
   // A tag would add those of these stories that have it.
   tags = @tags.missed_by(group)
-  (_, missed) = @archive.select(tags)
+  missed = @archive.select(tags).stories
   prove identical(@archive.selection_of(tags), @selection.missed_by(group))
   within = @archive.branch_of(branch)
   best = splits.best_within(@archive.judge(), :widen, within, missed, limit)

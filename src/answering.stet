@@ -22,11 +22,11 @@ data QueryTags {
   groups: List<List<u32>>,
 }
 
-fn Archive.select(self, tags: QueryTags) -> (Filter, StorySet) {
+fn Archive.select(self, tags: QueryTags) -> Matches {
   spec selection = @selection_of(tags)
 
-  claim @selects(selection, result.1) and (result.1.count == 0 or result.0.finds(@index, result.1))
-  claim result.1.count == selection.count()
+  claim @selects(selection, result.stories) and result.is_valid(@index)
+  claim result.stories.count == selection.count()
 
   var filter = Filter { included: @ranks_of(tags.included), excluded: @ranks_of(tags.excluded) }
   for group in tags.groups {
@@ -41,7 +41,7 @@ fn Archive.select(self, tags: QueryTags) -> (Filter, StorySet) {
   }
 
   proof positions_agree(self, selection, stories)
-  (filter, stories)
+  Matches { stories, found_by: filter }
 }
 
 // Leaves out `blank`, which is no tag.

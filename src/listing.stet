@@ -11,7 +11,7 @@ import sorted/numbers
 import ./counting { is_of }
 import ./ids { Ids }
 import ./index { Index }
-import ./search { Filter, has_all, has_none }
+import ./search { Filter, Matches, has_all, has_none }
 import ./sequences { are_inverses, counted_once, is_distinct, is_rising }
 import ./story_set { Piece, StorySet, any_size, stories_in }
 import ./story_tags { is_in_bitmap }
@@ -87,13 +87,12 @@ pub fn Listing.new(take ids: Ids, take positions: List<u32>, index: Index) -> Li
   Listing { ids, positions, stories: proof_only(stories), tile_count, bitmaps }
 }
 
-pub fn Listing.ids_of(self, index: Index, filter: Filter, stories: StorySet) -> List<Int> {
-  proved require @is_for(index),
-    is_of(index, stories),
-    stories.count == 0 or filter.finds(index, stories)
+pub fn Listing.ids_of(self, index: Index, matches: Matches) -> List<Int> {
+  proved require @is_for(index), is_of(index, matches.stories), matches.is_valid(index)
 
-  claim result == @positions_of(stories).map(position => @ids.at(position))
+  claim result == @positions_of(matches.stories).map(position => @ids.at(position))
 
+  stories = matches.stories
   proof counts_by_position(self, stories, _ => true)
   if stories.count == @positions.size { return @ids.first(stories.count) }
 
@@ -103,7 +102,7 @@ pub fn Listing.ids_of(self, index: Index, filter: Filter, stories: StorySet) -> 
     return ids
   }
 
-  parts = @parts_of(index, filter, stories)
+  parts = @parts_of(index, matches.found_by, stories)
   var bounds: List<Int> = [0]
   for at, part in parts {
     invariant bounds.size == at + 1

@@ -60,6 +60,15 @@ pub spec fn Filter.finds(self, index: Index, stories: StorySet) -> Bool {
     and every story: u32 { stories.has(story) == @matches(index, story) }
 }
 
+// What a search found. The filter stays with the stories since listing them and suggesting tags can
+// both skip work by it.
+pub data Matches { stories: StorySet, found_by: Filter }
+
+// An empty set needs no such work, so its filter doesn't matter.
+pub spec fn Matches.is_valid(self, index: Index) -> Bool {
+  @stories.count == 0 or @found_by.finds(index, @stories)
+}
+
 pub fn matching(index: Index, filter: Filter) -> StorySet {
   proved require filter.is_valid(index)
 

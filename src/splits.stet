@@ -10,7 +10,7 @@ import ./counting { having, having_packed, is_of }
 import ./frequent_tags { frequent_end }
 import ./index { Index }
 import ./rank_set { RankSet }
-import ./search { Filter }
+import ./search { Filter, Matches }
 import ./sequences { is_distinct, is_rising }
 import ./story_set { StorySet }
 import ./vocabulary { Vocabulary }
@@ -118,19 +118,19 @@ pub fn find_favorites(index: Index, names: Vocabulary) -> List<u32> {
 }
 
 // Returns up to `limit` splits, best first. A tag that all or none of the stories have isn't one.
-pub fn most_even(judge: Judge, filter: Filter, stories: StorySet, limit: Size) -> List<Split> {
-  proved require stories.count == 0 or filter.finds(judge.index, stories)
-  proved require are_favorites(judge.favorites, judge.index)
+pub fn most_even(judge: Judge, matches: Matches, limit: Size) -> List<Split> {
+  proved require matches.is_valid(judge.index), are_favorites(judge.favorites, judge.index)
 
-  spec truth = Truth.of(judge.index, stories)
+  spec truth = Truth.of(judge.index, matches.stories)
   claim result.size <= limit and truth.allows(result) and truth.is_exhausted_by(result, limit)
 
+  stories = matches.stories
   if limit == 0 or stories.count < 2 { return [] }
 
   index = judge.index
   var best = Best { judge, total: stories.count, limit, truth: proof_only(truth) }
   if stories.count < index.story_count {
-    best.consider_common(index, stories, unnamed_common(index, filter, stories))
+    best.consider_common(index, stories, unnamed_common(index, matches.found_by, stories))
     best.consider_others(index, stories)
   } else {
     proof whole_archive(index, stories)
