@@ -135,17 +135,15 @@ pub fn Archive.list_size(self) -> ListSize {
 // One of a query's included tags or one of its groups, spelled as the query has it.
 pub type Requirement = tag(Text) | group(List<Text>)
 
-// The stories that match a query. `requirements` has its included names, and then its groups.
+// The stories that match a query.
 pub type Results {
   archive: read Archive,
-  requirements: List<Requirement>,
-  tags: QueryTags,
+  query: ResolvedQuery,
   matches: Matches,
   selection: ProofOnly<Selection>,
   pub readonly count: Size,
 }
-  claim identical(@selection, @archive.selection_of(@tags))
-  claim @tags.are_spelled_as(@requirements)
+  claim identical(@selection, @query.selection_in(@archive.source))
   claim @archive.selects(@selection, @matches.stories) and @matches.is_valid(@archive.index)
 
   // The count is how many stories are in the set, and how many match the query.
@@ -161,22 +159,24 @@ pub fn Archive.search(self, query: Query) -> Results {
     result.selection.groups[at] == @vocabulary.find_each(names)
   }
 
-  claim result.requirements == requirements_of(query)
-    and result.selection.included_as == query.include
+  claim result.selection.included_as == query.include
 
-  tags = QueryTags {
-    included: @vocabulary.find_each(query.include),
-    included_as: proof_only(query.include),
-    excluded: @vocabulary.find_each(query.exclude),
-    groups: query.groups.map(names => @vocabulary.find_each(names)),
+  // The requirements that a near miss may show are the included names, and then the groups.
+  claim result.query.requirements().size == query.include.size + query.groups.size
+  claim every at, name in query.include {
+    result.query.requirements()[at] is :tag(shown) and shown == name
   }
 
-  matches = @select(tags)
+  claim every at, names in query.groups {
+    result.query.requirements()[query.include.size + at] is :group(shown) and shown == names
+  }
+
+  resolved = ResolvedQuery.of(query, @vocabulary)
+  matches = @select(resolved)
   Results {
     archive: self,
-    requirements: requirements_of(query),
-    selection: proof_only(@selection_of(tags)),
-    tags,
+    selection: proof_only(resolved.selection_in(@source)),
+    query: resolved,
     count: matches.stories.count,
     matches,
   }
@@ -299,12 +299,12 @@ pub fn Results.offers(self, group: Int, branch: Str, limit: Size = 10) -> List<O
   }
 
   // A group with no names lets every story through, so its first tag could only take some away.
-  if not (@tags.groups.get(group) is some(ticked) and not ticked.is_empty()) { return [] }
+  if not (@query.groups.get(group) is some(ticked) and not ticked.tags.is_empty()) { return [] }
 
   // A tag would add those of these stories that have it.
-  tags = @tags.missed_by(group)
-  missed = @archive.select(tags).stories
-  prove identical(@archive.selection_of(tags), @selection.missed_by(group))
+  query = @query.missed_by(group)
+  missed = @archive.select(query).stories
+  prove identical(query.selection_in(@archive.source), @selection.missed_by(group))
   within = @archive.branch_of(branch)
   best = splits.best_within(@archive.judge(), :widen, within, missed, limit)
   proof branch_splits_agree(
@@ -334,15 +334,15 @@ pub fn Results.near_misses(self, limit: Size = 10) -> List<NearMiss> {
 
   // Beside each is the only choice that it fails.
   claim every at, miss in result {
-    @selection.failed_by(near[at]) is [place] and @requirements.get(place) == miss.failed
+    @selection.failed_by(near[at]) is [place] and @query.requirements().get(place) == miss.failed
   }
 
-  index = @archive.index
-  places = @choice_places()
-  (choices, stories) = @search_near(places)
-  @archive.listing.first_of(stories, limit).map(story => {
-    failed = search.first_failed(index, choices, story) else panic("a near miss fails a choice")
-    NearMiss { id: @archive.listing.id_of(story), failed: @requirements[places[failed]] }
+  choices = @query.choices(@selection)
+  ranks = @archive.ranks_of_each(choices)
+  @archive.listing.first_of(@search_near(ranks), limit).map(story => {
+    failed =
+      search.first_failed(@archive.index, ranks, story) else panic("a near miss fails a choice")
+    NearMiss { id: @archive.listing.id_of(story), failed: choices[failed].requirement() }
   })
 }
 
@@ -350,7 +350,7 @@ pub fn Results.near_misses(self, limit: Size = 10) -> List<NearMiss> {
 pub fn Results.near_miss_count(self) -> Size {
   claim result == @selection.near_misses().size
 
-  (_, stories) = @search_near(@choice_places())
+  stories = @search_near(@archive.ranks_of_each(@query.choices(@selection)))
   proof listing.counts_by_position(@archive.listing, stories, _ => true)
   stories.count
 }

@@ -2,27 +2,37 @@
 
 part of storytags
 
-spec fn Archive.selection_of(self, tags: QueryTags) -> Selection {
+spec fn ResolvedQuery.selection_in(self, source: Source) -> Selection {
   Selection {
-    source: @source,
-    included: tags.included,
-    included_as: tags.included_as,
-    excluded: tags.excluded,
-    groups: tags.groups,
+    source,
+    included: @included.tags,
+    included_as: @included.names.value,
+    excluded: @excluded,
+    groups: @groups.map(group => group.tags),
   }
 }
 
-// Whether the requirements have the included tags' names, and then groups of the same sizes.
-spec fn QueryTags.are_spelled_as(self, requirements: [Requirement]) -> Bool {
-  @included_as.size == @included.size
-    and requirements.size == @included.size + @groups.size
-    and every place, requirement in requirements {
-      match requirement {
-        :tag(name) => place < @included.size and name == @included_as[place]
-        :group(names) =>
-          place >= @included.size and names.size == @groups[place - @included.size].size
-      }
-    }
+// The included names and then the groups, each at its place in a `Selection`.
+spec fn ResolvedQuery.requirements(self) -> [Requirement] {
+  @included.names.map(name => Requirement.tag(name))
+    + @groups.map(group => Requirement.group(group.names.value))
+}
+
+spec fn choices_before(selection: Selection, end: Int) -> [Int] {
+  range_list(0, end).filter(place => selection.is_choice(place))
+}
+
+// Whether the choices are those at these places, in their tags and their spelling.
+spec fn ResolvedQuery.has_choices(
+  self,
+  choices: [Choice],
+  places: [Int],
+  selection: Selection,
+) -> Bool {
+  choices.size == places.size and every at, place in places {
+    choices[at].tags == selection.required_at(place)
+      and @requirements().get(place) == choices[at].requirement()
+  }
 }
 
 // Whether each of the ranks is that of one of the tags, and each tag but `blank` has its

@@ -3,37 +3,20 @@
 
 part of storytags
 
-fn requirements_of(query: Query) -> List<Requirement> {
-  claim result.size == query.include.size + query.groups.size
-  claim every at, name in query.include { result[at] is :tag(shown) and shown == name }
-  claim every at, names in query.groups {
-    result[query.include.size + at] is :group(shown) and shown == names
-  }
-
-  query.include.map(name => Requirement.tag(name))
-    + query.groups.map(names => Requirement.group(names))
-}
-
-// A query whose names have been looked up. A name that's no tag's is `blank` here.
-data QueryTags {
-  included: List<u32>,
-  included_as: ProofOnly<List<Text>>,
-  excluded: List<u32>,
-  groups: List<List<u32>>,
-}
-
-fn Archive.select(self, tags: QueryTags) -> Matches {
-  spec selection = @selection_of(tags)
+fn Archive.select(self, query: ResolvedQuery) -> Matches {
+  spec selection = query.selection_in(@source)
 
   claim @selects(selection, result.stories) and result.is_valid(@index)
   claim result.stories.count == selection.count()
 
-  var filter = Filter { included: @ranks_of(tags.included), excluded: @ranks_of(tags.excluded) }
-  for group in tags.groups {
-    if not group.is_empty() { filter.groups.push(@ranks_of(group)) }
+  included = query.included.tags
+  var filter = Filter { included: @ranks_of(included), excluded: @ranks_of(query.excluded) }
+  for group in query.groups {
+    if not group.tags.is_empty() { filter.groups.push(@ranks_of(group.tags)) }
   }
 
-  stories = if tags.included.has(blank) { StorySet.of([]) } else { search.matching(@index, filter) }
+  // No story has `blank`, but the filter has left it out.
+  stories = if included.has(blank) { StorySet.of([]) } else { search.matching(@index, filter) }
   prove every position in 0..@index.story_count {
     stories.has(@listing.story_at(position)) == selection.matches(position)
   } by {
@@ -57,53 +40,19 @@ fn Archive.ranks_of(self, tags: [u32]) -> RankSet {
   RankSet.new(ranks, @index.common_count())
 }
 
-// Returns a query for the stories that have none of a group's tags, but match all the rest.
-fn QueryTags.missed_by(take self, group: Int) -> QueryTags {
-  @excluded.append(@groups[group].take())
-  self
+fn Archive.ranks_of_each(self, choices: [Choice]) -> List<RankSet> {
+  choices.map(choice => @ranks_of(choice.tags))
 }
 
-// Returns the choices at these places, and the stories that are near misses.
-inline fn Results.search_near(self, places: [Int]) -> (List<RankSet>, StorySet) {
-  proved require places == @selection.choices()
+// Returns the stories that have no excluded tag, and fail just one choice.
+fn Results.search_near(self, choice_ranks: [RankSet]) -> StorySet {
+  proved require @archive.are_choices_of(choice_ranks, @selection),
+    search.are_valid(@archive.index, choice_ranks)
 
-  choices = places.map(place => @archive.ranks_of(@tags.required_at(place)))
-  excluded = @archive.ranks_of(@tags.excluded)
-  stories = search.nearly_matching(@archive.index, choices, excluded)
-  proof near_misses_agree(@archive, @selection, choices, excluded, stories)
-  (choices, stories)
-}
-
-// Returns the places of the reader's choices, among the included tags and then the groups. A tag
-// that was already included isn't another choice, nor is a group with no names. A name that's no
-// tag's goes by how it reads.
-fn Results.choice_places(self) -> List<Int> {
-  claim result == @selection.choices()
-
-  var places = List<Int>(), tags = Set<u32>(), keys = Set<Text>()
-  for place, requirement in @requirements {
-    invariant places == range_list(0, place).filter(earlier => @selection.is_choice(earlier))
-    invariant every tag: u32 {
-      tags.has(tag) == (tag != blank and @tags.included.first_items(place).has(tag))
-    }
-
-    invariant every key: Text { keys.has(key) == @selection.has_unknown_before(place, key) }
-
-    is_choice = match requirement {
-      :tag(name) if @tags.included[place] == blank => keys.add(look_alikes.key_of(name))
-      :tag(_) => tags.add(@tags.included[place])
-      :group(names) => not names.is_empty()
-    }
-
-    if is_choice { places.push(place) }
-  }
-
-  places
-}
-
-// Returns the tags that would each meet the requirement at a place.
-fn QueryTags.required_at(self, place: Int) -> [u32] {
-  if place < @included.size { @included[place..place + 1] } else { @groups[place - @included.size] }
+  excluded = @archive.ranks_of(@query.excluded)
+  stories = search.nearly_matching(@archive.index, choice_ranks, excluded)
+  proof near_misses_agree(@archive, @selection, choice_ranks, excluded, stories)
+  stories
 }
 
 fn Archive.branch_of(self, name: Str) -> RankSet {
