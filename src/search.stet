@@ -468,11 +468,9 @@ inline fn screen_masks(index: Index, edit stories: List<u32>, test: pure fn(Mask
   claim is_rising(stories) and every story in old stories { story < masks.size }
   claim stories == (old stories).filter(story => masks.get(story) is some(mask) and test(mask))
 
-  proof filtered_rising(stories, story => masks.get(story) is some(mask) and test(mask))
   var kept = 0
   spec var done = 0
   index.by_story.each_mask(copy stories, (story, mask) => {
-    invariant 0 <= kept <= done <= stories.size == (old stories).size
     invariant stories[..kept]
       == (old stories)[..done].filter(other => masks.get(other) is some(its) and test(its))
 

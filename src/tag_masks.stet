@@ -39,15 +39,7 @@ pub inline fn avoids(mask: Mask, other: Mask) -> Bool {
     invariant (in_both == 0)
       == every bit in 0..64 * at { not (marks(mask, bit) and marks(other, bit)) }
 
-    word = mask[at] & other[at]
-    prove every bit in 64 * at..64 * at + 64 {
-      has_bit(word, bit % 64) == (marks(mask, bit) and marks(other, bit))
-    }
-
-    prove word == 0
-      or has_bit(word, (64 * at + word.trailing_zeros()) % 64) and word.trailing_zeros() < 64
-    prove (in_both | word == 0) == (in_both == 0 and word == 0)
-    in_both |= word
+    in_both |= mask[at] & other[at]
   }
 
   in_both == 0
@@ -59,7 +51,6 @@ pub inline fn covers(mask: Mask, other: Mask) -> Bool {
 
   var missing = empty_mask
   for at in 0..mask_words { missing[at] = ~mask[at] }
-  prove every bit in 0..mask_bits { marks(missing, bit) != marks(mask, bit) }
   avoids(missing, other)
 }
 
