@@ -47,4 +47,5 @@ None.
 
 ### Speed
 - Renumbering puts stories that are written with the same tags side by side. Of the broader tags, it need only heed those that lead a topic, as a fandom leads its characters.
+- Queries may read bitmaps for the common tags, and an index by story, so long as every tag's list is still coded and the other tags' blocks are skipped.
 - On a million stories, each of these takes under a tenth of a second: a search with a few groups of twenty names, ten suggestions or offers from a branch of fifty thousand tags, and listing ten near misses or counting them all, for a query as large as a full page of tick boxes. Counting them takes about the same memory as listing ten.
